@@ -1,0 +1,90 @@
+// A peg rack, where a few socks wait for their twins.
+import ./sock { Pattern, Sock }
+
+pub const peg_count = 6
+
+// A sock that has been poured in and has no twin yet. `poured_at` is a beat of the laundry.
+pub data Single { sock: Sock, poured_at: Int }
+
+// `hung_at` is a beat of the laundry, and `peg` counts round the rack from 0.
+pub data Waiter { single: Single, peg: Int, hung_at: Int }
+
+pub fn Waiter.pattern(self) -> Pattern { @single.sock.pattern }
+
+// What happened when a sock came to a rack. It took its twin, or it hung on a free peg, or it hung
+// in the place of a sock that the rack released.
+pub type Meeting = paired(twin: Waiter) | hung | swapped(released: Waiter)
+
+// `sightings` counts the socks that have come by, and `last_seen` has what that count was when each
+// pattern last did.
+pub type Rack {
+  pub readonly waiters: List<Waiter> = [],
+  pub readonly sightings: Size = 0,
+  pub readonly pairs_made: Int = 0,
+  pub readonly last_seen: Map<Pattern, Int> = Map(),
+}
+  claim @waiters.size <= peg_count
+  claim every waiter in @waiters { 0 <= @seen_at(waiter.pattern()) < @sightings }
+  // The waiters are in the order in which their patterns were last seen. It follows that twins
+  // never hang side by side.
+  claim every later in 0..@waiters.size {
+    every earlier in 0..later {
+      @seen_at(@waiters[earlier].pattern()) < @seen_at(@waiters[later].pattern())
+    }
+  }
+
+pub fn Rack.new() -> Rack {
+  claim result.waiters.is_empty()
+
+  Rack {}
+}
+
+// It's -1 for a pattern that has never come by.
+pub fn Rack.seen_at(self, pattern: Pattern) -> Int { @last_seen.get(pattern) else -1 }
+
+pub fn Rack.holds_twin_of(self, sock: Sock) -> Bool {
+  @waiters.any(waiter => waiter.single.sock.is_twin_of(sock))
+}
+
+pub fn Rack.meet(edit self, single: Single, beat: Int) -> Meeting {
+  // A sock always takes its waiting twin, and takes no other sock.
+  claim (result is :paired(_)) == (old self).holds_twin_of(single.sock)
+  claim if result is :paired(twin) { twin.single.sock.is_twin_of(single.sock) }
+
+  // Only a full rack releases a sock, and it's the one whose pattern was seen least lately.
+  claim (result is :swapped(_)) == (result is not :paired(_) and old @waiters.size == peg_count)
+  claim if result is :swapped(released) {
+    (old @waiters).has(released) and every waiter in old @waiters {
+      (old self).seen_at(released.pattern()) <= (old self).seen_at(waiter.pattern())
+    }
+  }
+
+  // The rack remembers this pattern as the latest, and its memory of the others stays as it was.
+  claim @seen_at(single.sock.pattern) == old @sightings and @sightings == old @sightings + 1
+  claim every other: Pattern {
+    other == single.sock.pattern or @seen_at(other) == (old self).seen_at(other)
+  }
+
+  pattern = single.sock.pattern
+  @last_seen[pattern] = @sightings
+  @sightings += 1
+  if @waiters.find_where(waiter => waiter.pattern() == pattern) is some(at) {
+    @pairs_made += 1
+    return :paired(@waiters.remove(at))
+  }
+
+  if @waiters.size < peg_count {
+    @waiters.push(Waiter { single, peg: free_peg(@waiters), hung_at: beat })
+    return :hung
+  }
+
+  released = @waiters.remove(0)
+  @waiters.push(Waiter { single, peg: released.peg, hung_at: beat })
+  :swapped(released)
+}
+
+fn free_peg(waiters: [Waiter]) -> Int {
+  var peg = 0
+  while waiters.any(waiter => waiter.peg == peg) { peg += 1 }
+  peg
+}
