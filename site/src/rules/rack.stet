@@ -6,6 +6,10 @@ pub const peg_count = 6
 // A sock that has been poured in and has no twin yet. `poured_at` is a beat of the laundry.
 pub data Single { sock: Sock, poured_at: Int }
 
+spec fn Single.copies_of(self, sock: Sock) -> Int {
+  if @sock == sock { 1 } else { 0 }
+}
+
 // `hung_at` is a beat of the laundry, and `peg` counts round the rack from 0.
 pub data Waiter { single: Single, peg: Int, hung_at: Int }
 
@@ -46,6 +50,10 @@ pub fn Rack.holds_twin_of(self, sock: Sock) -> Bool {
   @waiters.any(waiter => waiter.single.sock.is_twin_of(sock))
 }
 
+pub spec fn Rack.copies_of(self, sock: Sock) -> Int {
+  @waiters.count(waiter => waiter.single.sock == sock)
+}
+
 pub fn Rack.meet(edit self, single: Single, beat: Int) -> Meeting {
   // A sock always takes its waiting twin, and takes no other sock.
   claim (result is :paired(_)) == (old self).holds_twin_of(single.sock)
@@ -57,6 +65,16 @@ pub fn Rack.meet(edit self, single: Single, beat: Int) -> Meeting {
     (old @waiters).has(released) and every waiter in old @waiters {
       (old self).seen_at(released.pattern()) <= (old self).seen_at(waiter.pattern())
     }
+  }
+
+  // Every sock that was here, or has just come, is still here or is handed back.
+  claim every sock: Sock {
+    (old self).copies_of(sock) + single.copies_of(sock)
+      == @copies_of(sock) + match result {
+        :paired(twin) => twin.single.copies_of(sock) + single.copies_of(sock)
+        :hung => 0
+        :swapped(released) => released.single.copies_of(sock)
+      }
   }
 
   // The rack remembers this pattern as the latest, and its memory of the others stays as it was.

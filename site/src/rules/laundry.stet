@@ -1,0 +1,155 @@
+// Where every sock is. Other modules can only change a Laundry through these methods, so its rules
+// hold whatever they do.
+import ./rack { Rack, Single, Waiter }
+import ./routes { Routes, StopId }
+import ./sock { Sock }
+
+pub const beats_per_second = 12
+pub const poured_per_beat = 3
+
+// The pouring waits while this many socks are riding.
+pub const belt_capacity = 6000
+
+// A sock that has been out for this many beats gives up when it next comes to the chute.
+pub const patience = 60 * beats_per_second
+
+// A sock on a belt, which went from one stop to the next at the last beat.
+pub data Rider { single: Single, from: StopId, at: StopId, release: Release? = none }
+
+// The last time that a rack let a sock go.
+pub data Release { rack: StopId, peg: Int, beat: Int }
+
+pub type Pair {
+  pub readonly waited: Single,
+  pub readonly passed: Single,
+  pub readonly rack: StopId,
+  pub readonly beat: Int,
+}
+  // Only identical socks are paired.
+  claim @waited.sock.pattern == @passed.sock.pattern
+
+// A sock that gave up at the chute, or whose belt or rack was taken away.
+pub data Stray { sock: Sock, from: StopId, beat: Int }
+
+// `load` never changes. `unpoured` is poured from its end, and `poured` doesn't count socks that
+// have been tipped back there.
+pub type Laundry {
+  pub readonly load: List<Sock>,
+  pub readonly routes: Routes,
+  pub readonly unpoured: List<Sock>,
+  pub readonly riders: List<Rider> = [],
+  pub readonly racks: Map<StopId, Rack> = Map(),
+  pub readonly pairs: List<Pair> = [],
+  pub readonly strays: List<Stray> = [],
+  pub readonly poured: Int = 0,
+  pub readonly beat: Int = 0,
+}
+  // Twice the pairs plus the singles equals the socks poured in.
+  claim 2 * @pairs.size + @riders.size + hanging_on(@racks) + @strays.size == @poured
+  claim @poured + @unpoured.size == @load.size
+  // No sock is ever lost, copied or changed into another.
+  claim every sock: Sock {
+    @load.count(other => other == sock)
+      == @unpoured.count(other => other == sock)
+        + @riders.count(rider => rider.single.sock == sock)
+        + @racks.values().sum(rack => rack.copies_of(sock))
+        + @pairs.count(pair => pair.waited.sock == sock)
+        + @pairs.count(pair => pair.passed.sock == sock)
+        + @strays.count(stray => stray.sock == sock)
+  }
+
+spec fn hanging_on(racks: Map<StopId, Rack>) -> Int {
+  racks.values().sum(rack => rack.waiters.size)
+}
+
+pub fn Laundry.new(take load: List<Sock>, take routes: Routes) -> Laundry {
+  claim result.load == load and result.poured == 0
+
+  var laundry = Laundry { load, routes, unpoured: load }
+  laundry.add_racks()
+  laundry
+}
+
+// The socks that have been poured in and have no twin: on belts, on pegs or among the strays.
+pub fn Laundry.singles(self) -> Int {
+  claim 2 * @pairs.size + result == @poured
+
+  @riders.size + @hanging() + @strays.size
+}
+
+pub fn Laundry.hanging(self) -> Int {
+  claim result == hanging_on(@racks)
+
+  var total = 0
+  for _, rack in @racks { total += rack.waiters.size }
+  total
+}
+
+// Moves every sock on the belts by one stop, and pours a few more.
+pub fn Laundry.step(edit self) {
+  // Only the player changes a fork.
+  claim identical(@routes, old @routes) and @load == old @load
+
+  @beat += 1
+
+  // Going backward means that a sock which leaves the list doesn't move those still to come.
+  for index in reverse 0..@riders.size { @advance(index) }
+  for _ in 0..poured_per_beat { @pour() }
+}
+
+fn Laundry.pour(edit self) {
+  if @riders.size >= belt_capacity { return }
+  sock = @unpoured.pop() else return
+  single = Single { sock, poured_at: @beat }
+  @riders.push(Rider { single, from: routes.intake, at: routes.intake })
+  @poured += 1
+}
+
+spec fn Laundry.reaches_twin(self, rider: Rider) -> Bool {
+  stop = @routes.stops.get(rider.at) else return false
+  rack = @racks.get(stop.next_for(rider.single.sock, @beat)) else return false
+  gives_up = rider.at == @routes.chute and @beat - rider.single.poured_at >= patience
+  not gives_up and rack.holds_twin_of(rider.single.sock)
+}
+
+fn Laundry.advance(edit self, index: Int) {
+  spec rider = old @riders[index]
+
+  // A sock that the belt brings to its waiting twin leaves in a pair, and no other sock does.
+  claim @pairs.size == old @pairs.size + if (old self).reaches_twin(rider) { 1 } else { 0 }
+  claim if (old self).reaches_twin(rider) { @pairs[@pairs.size - 1].passed == rider.single }
+
+  Rider { single, at, .. } = @riders[index]
+  stop = @routes.stops.get(at) else return @give_up(index)
+  if at == @routes.chute and @beat - single.poured_at >= patience { return @give_up(index) }
+  @riders[index].from = at
+  @riders[index].at = stop.next_for(single.sock, @beat)
+  @visit_rack(index)
+}
+
+fn Laundry.give_up(edit self, index: Int) {
+  rider = @riders.remove(index)
+  @strays.push(Stray { sock: rider.single.sock, from: rider.at, beat: @beat })
+}
+
+fn Laundry.visit_rack(edit self, index: Int) {
+  Rider { single, at, .. } = @riders[index]
+  edit rack = @racks.get(at) else return
+  match rack.meet(single, @beat) {
+    :paired(twin) => {
+      _ = @riders.remove(index)
+      @pairs.push(Pair { waited: twin.single, passed: single, rack: at, beat: @beat })
+    }
+    :hung => _ = @riders.remove(index)
+    :swapped(released) => {
+      @riders[index].single = released.single
+      @riders[index].release = Release { rack: at, peg: released.peg, beat: @beat }
+    }
+  }
+}
+
+fn Laundry.add_racks(edit self) {
+  for stop in @routes.racks {
+    if not @racks.has(stop) { @racks[stop] = Rack.new() }
+  }
+}
