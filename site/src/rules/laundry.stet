@@ -148,6 +148,42 @@ fn Laundry.visit_rack(edit self, index: Int) {
   }
 }
 
+// Changes the belts, forks and racks under the socks. Those on a rack that has gone become strays
+// at once, and those on a belt that has gone do so at the next beat.
+pub fn Laundry.refit(edit self, take routes: Routes) {
+  claim identical(@routes, routes) and @pairs == old @pairs and @poured == old @poured
+
+  for stop in @racks.keys() {
+    if not routes.racks.has(stop) { @take_down_rack(stop) }
+  }
+
+  @routes = routes
+  @add_racks()
+}
+
+// Once the belts are empty, no twin can come for a waiting sock, so it joins the strays.
+pub fn Laundry.clear_pegs(edit self) {
+  for stop in @racks.keys() { @take_down_rack(stop) }
+  @add_racks()
+}
+
+// The strays go to the back of the queue, to be poured again.
+pub fn Laundry.tip_strays_back(edit self) {
+  claim @strays.is_empty() and @poured == old @poured - old @strays.size
+
+  @unpoured = @strays.map(stray => stray.sock) + @unpoured
+  @poured -= @strays.size
+  @strays.clear()
+}
+
+pub fn Laundry.has_run_dry(self) -> Bool { @unpoured.is_empty() and @riders.is_empty() }
+
+fn Laundry.take_down_rack(edit self, stop: StopId) {
+  rack = @racks.swap_remove(stop) else return
+  beat = @beat
+  @strays.append(rack.waiters.map(waiter => Stray { sock: waiter.single.sock, from: stop, beat }))
+}
+
 fn Laundry.add_racks(edit self) {
   for stop in @routes.racks {
     if not @racks.has(stop) { @racks[stop] = Rack.new() }

@@ -62,3 +62,88 @@ test "the pouring waits while the belts are full" {
   run(edit laundry, 2020)
   expect (laundry.riders.size, laundry.unpoured.size) == (6000, 100)
 }
+
+test "taking a loop away makes strays of the socks on it and on its rack, and keeps the other racks" {
+  var laundry = Laundry.new(
+    socks([:blue, :red, :red, :red, :red, :red, :green]),
+    ring(:by_color([:blue, :green]), [4, 11]),
+  )
+  run(edit laundry, 6)
+  var routes = ring(racks: [4])
+  routes.stops.retain((id, _) => id < 10)
+  routes.stops[2] = Stop { next: 3 }
+  laundry.refit(routes)
+  laundry.step()
+  expect laundry.strays.map(stray => (stray.sock.pattern.color, stray.from))
+    == [(:blue, 11), (:green, 10)]
+  expect (laundry.racks.keys(), laundry.hanging(), laundry.pairs.size) == ([4], 1, 2)
+}
+
+test "strays that are tipped back are poured after the rest of the load" {
+  var laundry = Laundry.new(socks([:red, :blue, :green, :pink]), ring())
+  laundry.step()
+  laundry.refit(Routes { stops: Map(), chute: 0 })
+  laundry.advance(0)
+  laundry.tip_strays_back()
+  expect laundry.unpoured.map(sock => sock.pattern.color) == [:red, :pink]
+  expect laundry.poured == 2
+}
+
+test "twins that wait on different racks meet once the pegs are cleared and they're tipped back" {
+  var laundry = Laundry.new(socks([:red, :blue, :green, :red]), ring(:by_color([:red]), [4, 11]))
+  run(edit laundry, 4)
+  laundry.refit(ring(racks: [4, 11]))
+  run(edit laundry, 20)
+  expect laundry.has_run_dry() and laundry.pairs.is_empty()
+  laundry.clear_pegs()
+  expect (laundry.hanging(), laundry.strays.size) == (0, 4)
+  laundry.tip_strays_back()
+  run(edit laundry, 20)
+  expect (laundry.pairs.size, laundry.singles()) == (1, 2)
+}
+
+type Move = run(u8) | fork(Fork) | racks(on_ring: Bool, on_loop: Bool) | clear_pegs | tip_back
+
+// The proofs cover what happens to one sock. This checks that a beat does it to each of them.
+test "whatever the player does, no sock misses a beat or rides past a twin" (moves: List<Move>) {
+  var laundry = Laundry.new(load.new(3, count: 120), ring(racks: [4, 11]))
+  var fork = Fork.coin, racks: List<StopId> = [4, 11]
+  for move in moves {
+    match move {
+      :run(beats) => for _ in 0..beats % 16 { check_step(edit laundry) }
+      :fork(chosen) => fork = chosen
+      :racks(on_ring, on_loop) =>
+        racks = [4, 11].filter(at => if at == 4 { on_ring } else { on_loop })
+      :clear_pegs => laundry.clear_pegs()
+      :tip_back => laundry.tip_strays_back()
+    }
+
+    laundry.refit(ring(fork, racks))
+    expect Set.of(laundry.racks.keys()) == Set.of(racks)
+  }
+}
+
+fn check_step(edit laundry: Laundry) {
+  before = copy laundry
+  laundry.step()
+  for rider in before.riders {
+    sock = rider.single.sock
+    next = before.routes.stops[rider.at].next_for(sock, laundry.beat)
+    is_riding = laundry.riders.any(now => now.single.sock == sock and now.at == next)
+    is_paired = laundry.pairs.any(
+      pair => pair.rack == next and (pair.passed.sock == sock or pair.waited.sock == sock)
+    )
+    is_hanging = laundry.racks.get(next) is some(rack)
+      and rack.waiters.any(waiter => waiter.single.sock == sock)
+    has_given_up = rider.at == 8 and laundry.strays.any(stray => stray.sock == sock)
+    expect is_riding or is_paired or is_hanging or has_given_up
+  }
+
+  // Every sock that comes to a rack is shown to it.
+  for stop, rack in laundry.racks {
+    arrivals = before.riders.count(
+      rider => before.routes.stops[rider.at].next_for(rider.single.sock, laundry.beat) == stop
+    )
+    expect rack.sightings == before.racks[stop].sightings + arrivals
+  }
+}
