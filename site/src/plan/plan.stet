@@ -1,0 +1,197 @@
+// The belts, forks and racks as the player has laid them out. A Plan is a plain value, with no
+// socks in it, so undoing a change is only going back to an earlier one.
+import shading { Vec2 }
+import ../rules/fork { Fork }
+import ../rules/routes { Branch, Routes, Stop, StopId }
+import ./hall
+import ./path { Spot }
+
+pub const most_racks = 20
+pub const most_stops = 4000
+
+// How far from a belt the pointer may be and still touch it.
+pub const reach: F32 = 4.5
+
+const shortest_loop = 10
+const fork_spacing: F32 = 5.0
+
+// A stroke begins about where its turn should end, so its fork goes a few stops earlier.
+const run_up = 3
+
+pub table Refusal | message: Str {
+  starts_off_belt | "Start on a belt."
+  ends_off_belt   | "End on a belt, so that the socks can get back."
+  too_short       | "That's too short for a loop."
+  too_long        | "The laundry has run out of belt."
+  blocked         | "Belts have to stay on the open floor."
+  crowded         | "There's no room there. Try further along the belt."
+  no_racks_left   | "Every rack is in use. Take one down first."
+}
+
+pub data Source { stop: StopId, fork: Fork }
+
+// A belt's stops are numbered on from `first`, and its last one leads to `joins`. Every belt but
+// the main one is a loop, which leaves an older belt at its `source` and joins an older one.
+pub data Belt { first: StopId, spots: List<Spot>, joins: StopId, source: Source? }
+
+pub fn Belt.has(self, stop: StopId) -> Bool { @first <= stop < @first + @spots.size }
+
+pub fn Belt.after(self, stop: StopId) -> StopId {
+  if @has(stop + 1) { stop + 1 } else { @joins }
+}
+
+// A stop's number is never used again, so a sock on an erased belt can't turn up on a new one.
+pub type Plan {
+  pub readonly belts: List<Belt>,
+  pub readonly racks: List<StopId> = [],
+  pub readonly chute: StopId,
+  next_stop: StopId,
+}
+
+// The main belt follows these points, and then goes on from its own spot that's nearest to its end.
+pub fn Plan.new(points: [Vec2], chute_near: Vec2) -> Plan {
+  spots = path.smooth(points)
+  joins = nearest(spots[..spots.size / 2], spots[spots.size - 1].at)
+  belt = Belt { first: 0, spots: spots[..spots.size - 1], joins, source: none }
+  Plan { belts: [belt], chute: nearest(spots, chute_near), next_stop: belt.spots.size }
+}
+
+fn nearest(spots: [Spot], point: Vec2) -> Int {
+  var best = 0
+  for index, spot in spots {
+    if (spot.at - point).length_squared() < (spots[best].at - point).length_squared() {
+      best = index
+    }
+  }
+
+  best
+}
+
+// ## Looking things up
+
+pub fn Plan.belt_of(self, stop: StopId) -> read Belt {
+  index = @belts.find_where(belt => belt.has(stop)) else panic("no belt has that stop")
+  @belts[index]
+}
+
+pub fn Plan.spot(self, stop: StopId) -> Spot {
+  belt = @belt_of(stop)
+  belt.spots[stop - belt.first]
+}
+
+fn Plan.distance(self, stop: StopId, point: Vec2) -> F32 { (@spot(stop).at - point).length() }
+
+pub fn Plan.stop_near(self, point: Vec2) -> StopId? {
+  stops = @belts.map(belt => belt.first + nearest(belt.spots, point))
+  stops.filter(stop => @distance(stop, point) < reach).min_by(stop => @distance(stop, point))
+}
+
+pub fn Plan.forks(self) -> List<Source> { @belts.filter_map(belt => belt.source) }
+
+pub fn Plan.routes(self) -> Routes {
+  var stops = Map<StopId, Stop>()
+  for belt in @belts {
+    for id in belt.first..belt.first + belt.spots.size { stops[id] = Stop { next: belt.after(id) } }
+    if belt.source is some(source) {
+      stops[source.stop].branch = Branch { fork: source.fork, first: belt.first }
+    }
+  }
+
+  Routes { stops, racks: @racks, chute: @chute }
+}
+
+// ## Loops
+
+// The loop that a stroke from one belt to another would make.
+pub fn Plan.loop_along(self, stroke: [Vec2]) -> Belt {
+  start = @fork_site(stroke.first() else fail Refusal.starts_off_belt)
+  end = @stop_near(stroke[stroke.size - 1]) else fail Refusal.ends_off_belt
+  if path.length_of(stroke) < F32(shortest_loop) { fail Refusal.too_short }
+  trail = path.follow(@spot(start), stroke)
+  joins =
+    @stops_from(end, 10).min_by(stop => path.length_of(path.link(trail.end, @spot(stop)))) else end
+  line = path.smooth(trail.points + path.link(trail.end, @spot(joins)))
+  if line.size < shortest_loop { fail Refusal.too_short }
+  if not line.all(spot => hall.is_clear(spot.at)) { fail Refusal.blocked }
+  if @belts.sum(belt => belt.spots.size) + line.size > most_stops { fail Refusal.too_long }
+
+  // The line's two ends are stops of the older belts.
+  spots = line[1..line.size - 1]
+  Belt { first: @next_stop, spots, joins, source: Source { stop: start, fork: :coin } }
+}
+
+// The stop at which a loop would leave, for a stroke that begins at this point.
+pub fn Plan.fork_site(self, point: Vec2) -> StopId {
+  touched = @stop_near(point) else fail Refusal.starts_off_belt
+  earliest = max(touched - run_up, @belt_of(touched).first)
+  @stops_from(earliest, 8).first_where(stop => @has_room(stop, hall.rack_radius, fork_spacing))
+    else fail Refusal.crowded
+}
+
+fn Plan.stops_from(self, first: StopId, count: Int) -> List<StopId> {
+  var stops: List<StopId> = [first]
+  for k in 1..count { stops.push(@belt_of(stops[k - 1]).after(stops[k - 1])) }
+  stops
+}
+
+fn Plan.has_room(self, stop: StopId, from_racks: F32, from_forks: F32) -> Bool {
+  at = @spot(stop).at
+  @racks.all(rack => @distance(rack, at) >= from_racks)
+    and @forks().all(source => @distance(source.stop, at) >= from_forks)
+}
+
+// Returns the stop of the new loop's fork.
+pub fn Plan.add_loop(edit self, stroke: [Vec2], fork: Fork = :coin) -> StopId {
+  belt = @loop_along(stroke)
+  source = belt.source else panic("a loop has a source")
+  @next_stop += belt.spots.size
+  @belts.push(Belt { ..belt, source: Source { stop: source.stop, fork } })
+  source.stop
+}
+
+pub fn Plan.set_fork(edit self, stop: StopId, fork: Fork) {
+  for edit belt in @belts {
+    if edit belt.source is some(source) and source.stop == stop { source.fork = fork }
+  }
+}
+
+// The loop that has this stop, and every loop that would be left hanging without it. The main belt
+// can't be erased, so for one of its stops there are none.
+pub fn Plan.resting_on(self, stop: StopId) -> List<Belt> {
+  var doomed = List<Belt>()
+  for belt in @belts {
+    source = belt.source else continue
+    if belt.has(stop) or doomed.any(older => older.has(source.stop) or older.has(belt.joins)) {
+      doomed.push(belt)
+    }
+  }
+
+  doomed
+}
+
+pub fn Plan.erase_loop(edit self, stop: StopId) {
+  doomed = @resting_on(stop)
+  @belts.retain(belt => not doomed.any(gone => gone.first == belt.first))
+  @racks.retain(rack => not doomed.any(gone => gone.has(rack)))
+}
+
+// ## Racks
+
+// The stop at which a rack would stand, for a touch at this point.
+pub fn Plan.rack_site(self, point: Vec2) -> StopId {
+  stop = @stop_near(point) else fail Refusal.starts_off_belt
+  if @racks.size >= most_racks { fail Refusal.no_racks_left }
+
+  // Socks land on the intake without passing it, so a rack there would miss them.
+  if stop == routes.intake { fail Refusal.crowded }
+  if not @has_room(stop, hall.rack_radius * 1.9, hall.rack_radius) { fail Refusal.crowded }
+  stop
+}
+
+pub fn Plan.add_rack(edit self, point: Vec2) -> StopId {
+  stop = @rack_site(point)
+  @racks.push(stop)
+  stop
+}
+
+pub fn Plan.erase_rack(edit self, stop: StopId) { @racks.retain(rack => rack != stop) }

@@ -1,0 +1,88 @@
+import shading { vec2 }
+import ./layouts
+
+fn stroke(points: [(Int, Int)]) -> List<Vec2> { points.map(((x, y)) => vec2(F32(x), F32(y))) }
+
+// The ring's top runs along y = 22, and its bottom along y = 106.
+const dip: List<(Int, Int)> = [(100, 22), (100, 60), (130, 60), (130, 22)]
+const off_the_dip: List<(Int, Int)> = [(115, 60), (115, 80), (110, 106)]
+
+// Every stop leads to one that's next to it, so no sock falls off an end or jumps across the hall.
+fn expect_sound(plan: Plan) {
+  routes = plan.routes()
+  for id, stop in routes.stops {
+    expect 0.5 < plan.distance(stop.next, plan.spot(id).at) < 1.6
+    if stop.branch is some(branch) { expect plan.distance(branch.first, plan.spot(id).at) < 1.6 }
+  }
+
+  expect routes.stops.count((_, stop) => stop.branch is not none) == plan.belts.size - 1
+  expect routes.racks.all(rack => routes.stops.has(rack)) and routes.stops.has(routes.chute)
+}
+
+test "a loop leaves near the start of its stroke, follows it, and joins near its end" {
+  var plan = layouts.bare_ring()
+  fork = plan.add_loop(stroke(dip))
+  expect plan.distance(fork, vec2(97.0, 22.0)) < 1.0
+  expect plan.stop_near(vec2(115.0, 60.0)) is some(stop) and plan.belts[1].has(stop)
+  expect plan.distance(plan.belts[1].joins, vec2(134.0, 22.0)) < 5.0
+  expect plan.forks() == [Source { stop: fork, fork: :coin }]
+  expect_sound(plan)
+}
+
+test "a stroke that can't be a loop is refused" {
+  plan = layouts.bare_ring()
+  expect plan.loop_along([]) fails Refusal.starts_off_belt
+  expect plan.loop_along(stroke([(120, 64), (120, 22)])) fails Refusal.starts_off_belt
+  expect plan.loop_along(stroke([(120, 22), (120, 64)])) fails Refusal.ends_off_belt
+  expect plan.loop_along(stroke([(120, 22), (122, 23)])) fails Refusal.too_short
+  expect plan.loop_along(stroke([(166, 50), (210, 40), (166, 70)])) fails Refusal.blocked
+  zigzag = List.filled_by(101, k => (120, if k % 2 == 0 { 22 } else { 106 }))
+  expect plan.loop_along(stroke(zigzag)) fails Refusal.too_long
+}
+
+test "erasing a loop takes the loops and racks that rest on it, and nothing else" {
+  var plan = layouts.bare_ring()
+  _ = plan.add_loop(stroke(dip))
+  _ = plan.add_loop(stroke(off_the_dip))
+  kept = plan.add_loop(stroke([(166, 50), (148, 64), (166, 80)]))
+  _ = plan.add_rack(vec2(114.0, 85.0))
+  on_ring = plan.add_rack(vec2(74.0, 80.0))
+  plan.erase_loop(0)
+  expect plan.belts.size == 4
+  plan.erase_loop(plan.belts[1].first)
+  expect plan.forks().map(source => source.stop) == [kept] and plan.racks == [on_ring]
+  expect_sound(plan)
+}
+
+test "racks need room, and there are only twenty" {
+  var plan = layouts.bare_ring()
+  for k in 0..20 { _ = plan.add_rack(plan.spot(70 + k * 11).at) }
+  expect plan.rack_site(plan.spot(20).at) fails Refusal.no_racks_left
+  plan.erase_rack(70)
+  expect plan.rack_site(plan.spot(76).at) fails Refusal.crowded
+  expect plan.rack_site(plan.spot(0).at) fails Refusal.crowded
+  expect plan.rack_site(plan.spot(70).at) == 70
+}
+
+type Edit = draw(from: u16, via: List<(u8, u8)>, to: u16) | place_rack(u16) | erase(u16)
+
+test "whatever is drawn or erased, the belts stay joined up" (edits: List<Edit>) {
+  var plan = layouts.bare_ring()
+  for change in edits[..min(edits.size, 8)] {
+    apply(edit plan, change) catch _ { continue }
+    expect_sound(plan)
+  }
+}
+
+fn apply(edit plan: Plan, change: Edit) {
+  stops = plan.routes().stops.keys()
+  match change {
+    :draw(from, via, to) => {
+      middle = via[..min(via.size, 3)].map(((x, y)) => vec2(60.0 + F32(x) * 0.45, F32(y) / 2.0))
+      (start, end) = (plan.spot(stops[from % stops.size]), plan.spot(stops[to % stops.size]))
+      _ = plan.add_loop([start.at] + middle + [end.at])
+    }
+    :place_rack(at) => _ = plan.add_rack(plan.spot(stops[at % stops.size]).at)
+    :erase(at) => plan.erase_loop(stops[at % stops.size])
+  }
+}
