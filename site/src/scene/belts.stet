@@ -1,0 +1,140 @@
+// The belts, and the socks that ride on them.
+import gpu
+import graphics { Fragment, RenderPass }
+import shading { Quad, Rgb, Rgba, Vec2, black, smoothstep, srgb, vec2 }
+import ../plan/decks { Deck, deck_count }
+import ../plan/hall { belt_radius }
+import ../plan/path { Spot }
+import ../plan/plan { Belt, Plan }
+import ../rules/laundry { Rider }
+import ../rules/routes { StopId }
+import ./knit { Cloth }
+import ./lens { Lens, coverage, shadow_fall, zigzag }
+
+const rubber: Rgb = srgb(0x2b3442)
+const tread: Rgb = srgb(0x3d4959)
+const steel: Rgb = srgb(0xf3efe4)
+const rail_width: F32 = 0.5
+
+// The piece of belt between two stops. `height` is how far it is above the floor.
+data Strip { from: Spot, to: Spot, along: F32, height: F32, rail: Rgb }
+
+// Where a stop is, and the deck after which its socks are drawn.
+data Berth { spot: Spot, deck: Deck }
+
+pub type Belts { strips: List<List<Strip>>, berths: Map<StopId, Berth> }
+
+pub fn Belts.new(plan: Plan) -> Belts {
+  deck_of = decks.of(plan)
+  var strips = List.filled(deck_count, List<Strip>()), berths = Map<StopId, Berth>()
+
+  // An older belt is drawn over a newer one at their junction.
+  for belt in reverse plan.belts {
+    stops = stops_of(belt)
+    for k, stop in stops[..stops.size - 1] {
+      nearby = stops[max(k - 3, 0)..min(k + 5, stops.size)].map(other => deck_of[other])
+      deck = max(deck_of[stop], deck_of[stops[k + 1]])
+      height = 1.0 + F32(nearby.sum()) / F32(nearby.size)
+      (from, to) = (plan.spot(stop), plan.spot(stops[k + 1]))
+      strips[deck].push(Strip { from, to, along: F32(k), height, rail: steel })
+
+      // A sock near a bridge goes with it, or the bridge's end would be drawn over the sock.
+      if belt.has(stop) {
+        berths[stop] = Berth { spot: from, deck: nearby.max() else 0 }
+      }
+    }
+  }
+
+  Belts { strips, berths }
+}
+
+// A belt's stops, with the ones that it leaves and joins.
+fn stops_of(belt: Belt) -> List<StopId> {
+  own = List.filled_by(belt.spots.size, k => belt.first + k) + [belt.joins]
+  if belt.source is some(source) { [source.stop] + own } else { own }
+}
+
+// Where a rider lies when this much of the beat has passed. It's none if its belt has just gone.
+pub fn Belts.cloth_of(self, rider: Rider, fraction: F32) -> Cloth? {
+  spot = (try @berths.get(rider.from)).spot.mix((try @berths.get(rider.at)).spot, fraction)
+  sock = rider.single.sock
+  scatter = knit.scatter(sock.number)
+  Cloth {
+    at: spot.at
+      + spot.right() * (scatter.x * (belt_radius - 0.85))
+      + spot.heading * (scatter.y * 0.5),
+    toward_toe: spot.heading.rotate(knit.twist(sock.number)),
+    pattern: sock.pattern,
+  }
+}
+
+pub fn Belts.draw(self, edit pass: RenderPass, lens: Lens, riders: [Rider], fraction: F32) {
+  var cloths = List.filled(deck_count, List<Cloth>())
+  for rider in riders {
+    if @cloth_of(rider, fraction) is some(cloth) { cloths[@berths[rider.at].deck].push(cloth) }
+  }
+
+  for deck, strips in @strips {
+    if strips.is_empty() { break }
+    draw_strips(edit pass, lens, gpu.Buffer.of(strips))
+    knit.draw(edit pass, lens, cloths[deck])
+  }
+}
+
+// All the rails are drawn before any rubber, so that no rail runs across the mouth of a junction.
+fn draw_strips(edit pass: RenderPass, lens: Lens, strips: gpu.Buffer<Strip>) {
+  pass.draw_quads(
+    strips,
+    :alpha,
+    strip => strip.quad(belt_radius + 1.5, shadow_fall * strip.height),
+    (pixel, strip) => {
+      across = (try strip.place_of(pixel.position_2d() - shadow_fall * strip.height)).y
+      black.with_alpha(0.5 * smoothstep(belt_radius + 1.5, belt_radius - 0.3, across.abs()))
+    },
+  )
+  pass.draw_quads(
+    strips,
+    :alpha,
+    strip => strip.quad(belt_radius + rail_width + lens.pixel, Vec2.zero()),
+    (pixel, strip) => strip.rail_at(try strip.place_of(pixel.position_2d()), lens),
+  )
+  pass.draw_quads(
+    strips,
+    :alpha,
+    strip => strip.quad(belt_radius + lens.pixel, Vec2.zero()),
+    (pixel, strip) => rubber_at(try strip.place_of(pixel.position_2d()), lens),
+  )
+}
+
+fn Strip.quad(self, radius: F32, offset: Vec2) -> Quad {
+  heading = (@to.at - @from.at).normalize_or_zero()
+  Quad {
+    center: @from.at.mix(@to.at, 0.5) + offset,
+    across: heading * 1.2,
+    down: heading.perpendicular() * radius,
+  }
+}
+
+// How far a point is along the belt (x) and to the right of its middle (y). It's none past either
+// end of the strip, and the ends are cut on a slant so that neighbors meet exactly on a bend.
+fn Strip.place_of(self, point: Vec2) -> Vec2? {
+  (past, short) = ((point - @from.at).dot(@from.heading), (@to.at - point).dot(@to.heading))
+
+  // Neighbors overlap by a hair, since rounding would leave pinholes between them.
+  if min(past, short) < -0.0005 { return none }
+  spot = @from.mix(@to, past / (past + short))
+  vec2(@along + past / (past + short), (point - spot.at).dot(spot.right()))
+}
+
+fn Strip.rail_at(self, place: Vec2, lens: Lens) -> Rgba {
+  outside = place.y.abs() - belt_radius - rail_width
+  shine = 0.6 + 0.4 * smoothstep(0.0, -0.2, outside)
+  (@rail * shine).with_alpha(coverage(outside, lens.pixel))
+}
+
+// The treads are chevrons, which point the way that the belt runs.
+fn rubber_at(place: Vec2, lens: Lens) -> Rgba {
+  to_tread = zigzag((place.x + place.y.abs() * 0.45 - lens.beats) / 3.0) * 3.0 - 0.22
+  color = rubber.mix(tread, coverage(to_tread, lens.pixel))
+  color.with_alpha(coverage(place.y.abs() - belt_radius, lens.pixel))
+}

@@ -1,0 +1,24 @@
+// Draws the whole hall, from the floor up.
+import browser
+import graphics { Frame }
+import shading { Camera2d, black }
+import ../world { World }
+import ./belts { Belts }
+import ./floor
+import ./lens { Lens }
+
+// The parts of the picture that last from one frame to the next.
+pub type Scene { belts: Belts }
+
+pub fn Scene.new(world: World) -> Scene { Scene { belts: Belts.new(world.plan) } }
+
+pub fn Scene.draw(self, canvas: HTMLCanvasElement, world: World, camera: Camera2d, seconds: F32) {
+  frame = Frame.new(canvas)
+  beats = F32(F64(world.laundry.beat) + world.fraction)
+  lens = Lens { pixel: camera.size.y / F32(frame.height), beats, seconds }
+  frame.render_to_screen(black, (edit pass) => {
+    pass.camera = camera
+    pass.fill(pixel => floor.color_at(pixel.position_2d(), lens))
+    @belts.draw(edit pass, lens, world.laundry.riders, F32(world.fraction))
+  })
+}

@@ -1,0 +1,31 @@
+// Which part of the hall the window shows.
+import shading { Camera2d, Vec2, vec2 }
+import ./plan/hall
+
+// The bars along the top and the bottom of the page cover this many pixels between them.
+const bars: F32 = 130.0
+
+// `window` is in the page's pixels. At a `zoom` of 1.0, the hall just fits.
+pub data Viewpoint {
+  window: Vec2 = vec2(1280.0, 720.0),
+  center: Vec2 = hall.size / 2.0,
+  zoom: F32 = 1.0,
+}
+
+// The page's pixels to each of the hall's units.
+pub fn Viewpoint.scale(self) -> F32 {
+  fit = min(@window.x / (hall.size.x + 6.0), (@window.y - bars) / hall.size.y)
+  max(fit, 1.0) * @zoom
+}
+
+pub fn Viewpoint.camera(self) -> Camera2d {
+  Camera2d { top_left: @in_hall(Vec2.zero()), size: @window / @scale() }
+}
+
+pub fn Viewpoint.in_hall(self, on_page: Vec2) -> Vec2 {
+  @center + (on_page - @window / 2.0) / @scale()
+}
+
+pub fn Viewpoint.on_page(self, in_hall: Vec2) -> Vec2 {
+  (in_hall - @center) * @scale() + @window / 2.0
+}
