@@ -1,4 +1,7 @@
+import shading { direction, vec2 }
 import test_tabs { open_tab, wait }
+import ./plan/hall
+import ./plan/layouts
 import ./looking { color_in_hall, is_cool, is_floor, is_rubber, is_warm, open_laundry, redraw }
 
 with test_tabs
@@ -21,4 +24,17 @@ test "the belts stand on the floor, and each loop carries the colors of its fork
   expect reds.any(is_warm) and not reds.any(is_cool)
   expect blues.any(is_cool) and not blues.any(is_warm)
   expect (reds + blues).any(is_rubber)
+}
+
+test "the well is full of socks of all colors, and darkens toward the bottom" {
+  set_time_limit(3m)
+  tab = open_laundry()
+  redraw(tab)
+  turn = List.filled_by(
+    40,
+    k => color_in_hall(tab, hall.well + direction(-1.6 - F32(k) * 0.08) * (24.0 - F32(k) * 0.07)),
+  )
+  expect turn.any(is_warm) and turn.any(is_cool) and not turn.any(is_rubber)
+  bottom = color_in_hall(tab, hall.well)
+  expect bottom.r + bottom.g + bottom.b < 150
 }

@@ -7,7 +7,7 @@ pub const rack_radius: F32 = 5.0
 
 // The unpoured socks ride up a spiral belt in a deep well.
 pub const well: Vec2 = vec2(30.0, 96.0)
-pub const well_radius: F32 = 29.0
+pub const well_radius: F32 = 29.5
 pub const spiral_radius: F32 = 24.5
 
 pub const quilt: Vec2 = vec2(211.0, 39.0)

@@ -7,7 +7,7 @@ pub const full_load = 50_000
 // Socks are washed by color, so a load comes in drifts that run through all the colors once in this
 // many socks. Each sock strays from the middle of its drift by about `mixing` socks.
 const drift_length = 640
-const mixing = 170.0
+const mixing = 110.0
 
 // Every color has an equal share. Stripes and sizes are left to chance, so about half of the
 // patterns end up with an odd sock.

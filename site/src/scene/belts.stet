@@ -11,10 +11,13 @@ import ../rules/routes { StopId }
 import ./knit { Cloth }
 import ./lens { Lens, coverage, shadow_fall, zigzag }
 
-const rubber: Rgb = srgb(0x2b3442)
+pub const rubber: Rgb = srgb(0x2b3442)
 const tread: Rgb = srgb(0x3d4959)
-const steel: Rgb = srgb(0xf3efe4)
-const rail_width: F32 = 0.5
+pub const steel: Rgb = srgb(0xf3efe4)
+pub const rail_width: F32 = 0.5
+
+// How far from the middle of a belt a sock may lie.
+pub const lane_radius: F32 = belt_radius - 0.85
 
 // The piece of belt between two stops. `height` is how far it is above the floor.
 data Strip { from: Spot, to: Spot, along: F32, height: F32, rail: Rgb }
@@ -60,9 +63,7 @@ pub fn Belts.cloth_of(self, rider: Rider, fraction: F32) -> Cloth? {
   sock = rider.single.sock
   scatter = knit.scatter(sock.number)
   Cloth {
-    at: spot.at
-      + spot.right() * (scatter.x * (belt_radius - 0.85))
-      + spot.heading * (scatter.y * 0.5),
+    at: spot.at + spot.right() * (scatter.x * lane_radius) + spot.heading * (scatter.y * 0.5),
     toward_toe: spot.heading.rotate(knit.twist(sock.number)),
     pattern: sock.pattern,
   }
@@ -88,7 +89,7 @@ fn draw_strips(edit pass: RenderPass, lens: Lens, strips: gpu.Buffer<Strip>) {
     :alpha,
     strip => strip.quad(belt_radius + 1.5, shadow_fall * strip.height),
     (pixel, strip) => {
-      across = (try strip.place_of(pixel.position_2d() - shadow_fall * strip.height)).y
+      across = (try strip.place_of(lens.point_at(pixel) - shadow_fall * strip.height)).y
       black.with_alpha(0.5 * smoothstep(belt_radius + 1.5, belt_radius - 0.3, across.abs()))
     },
   )
@@ -96,13 +97,13 @@ fn draw_strips(edit pass: RenderPass, lens: Lens, strips: gpu.Buffer<Strip>) {
     strips,
     :alpha,
     strip => strip.quad(belt_radius + rail_width + lens.pixel, Vec2.zero()),
-    (pixel, strip) => strip.rail_at(try strip.place_of(pixel.position_2d()), lens),
+    (pixel, strip) => strip.rail_at(try strip.place_of(lens.point_at(pixel)), lens),
   )
   pass.draw_quads(
     strips,
     :alpha,
     strip => strip.quad(belt_radius + lens.pixel, Vec2.zero()),
-    (pixel, strip) => rubber_at(try strip.place_of(pixel.position_2d()), lens),
+    (pixel, strip) => rubber_at(try strip.place_of(lens.point_at(pixel)), lens),
   )
 }
 
@@ -119,9 +120,7 @@ fn Strip.quad(self, radius: F32, offset: Vec2) -> Quad {
 // end of the strip, and the ends are cut on a slant so that neighbors meet exactly on a bend.
 fn Strip.place_of(self, point: Vec2) -> Vec2? {
   (past, short) = ((point - @from.at).dot(@from.heading), (@to.at - point).dot(@to.heading))
-
-  // Neighbors overlap by a hair, since rounding would leave pinholes between them.
-  if min(past, short) < -0.0005 { return none }
+  if past < 0.0 or short <= 0.0 { return none }
   spot = @from.mix(@to, past / (past + short))
   vec2(@along + past / (past + short), (point - spot.at).dot(spot.right()))
 }

@@ -1,9 +1,16 @@
 // What every shader needs to know about the frame, and the shapes and shadows that they share.
+import graphics { Fragment }
 import shading { Rgb, Rgba, Vec2, black, saturate, vec2 }
 
 // `pixel` is the width of one in the hall's units. `beats` is the laundry's clock, with the part of
 // a beat that has passed, and `seconds` goes on while the laundry is paused.
-pub data Lens { pixel: F32, beats: F32, seconds: F32 }
+pub data Lens { top_left: Vec2, pixel: F32, beats: F32, seconds: F32 }
+
+// A pixel's place in the hall. Unlike `position_2d`, it's exactly the same in every quad, so shapes
+// that meet have no pinholes between them.
+pub fn Lens.point_at(self, fragment: Fragment) -> Vec2 {
+  @top_left + vec2(fragment.x, fragment.y) * @pixel
+}
 
 // Which way shadows fall, for something that's 1.0 above the floor.
 pub const shadow_fall: Vec2 = vec2(0.45, 0.7)

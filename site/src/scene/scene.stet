@@ -6,19 +6,29 @@ import ../world { World }
 import ./belts { Belts }
 import ./floor
 import ./lens { Lens }
+import ./well { Well }
 
 // The parts of the picture that last from one frame to the next.
-pub type Scene { belts: Belts }
+pub type Scene { belts: Belts, well: Well }
 
-pub fn Scene.new(world: World) -> Scene { Scene { belts: Belts.new(world.plan) } }
+pub fn Scene.new(world: World) -> Scene {
+  Scene { belts: Belts.new(world.plan), well: Well.new(world.laundry.unpoured) }
+}
 
 pub fn Scene.draw(self, canvas: HTMLCanvasElement, world: World, camera: Camera2d, seconds: F32) {
   frame = Frame.new(canvas)
   beats = F32(F64(world.laundry.beat) + world.fraction)
-  lens = Lens { pixel: camera.size.y / F32(frame.height), beats, seconds }
+  lens = Lens {
+    top_left: camera.top_left,
+    pixel: camera.size.y / F32(frame.height),
+    beats,
+    seconds,
+  }
+
   frame.render_to_screen(black, (edit pass) => {
     pass.camera = camera
     pass.fill(pixel => floor.color_at(pixel.position_2d(), lens))
+    @well.draw(edit pass, lens, F32(world.laundry.unpoured.size), world.slack())
     @belts.draw(edit pass, lens, world.laundry.riders, F32(world.fraction))
   })
 }
