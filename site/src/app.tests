@@ -2,7 +2,9 @@ import shading { direction, vec2 }
 import test_tabs { open_tab, wait }
 import ./plan/hall
 import ./plan/layouts
-import ./looking { color_in_hall, is_cool, is_floor, is_rubber, is_warm, open_laundry, redraw }
+import ./looking {
+  color_in_hall, is_brass, is_cool, is_dye, is_floor, is_rubber, is_warm, open_laundry, redraw,
+}
 
 with test_tabs
 
@@ -37,4 +39,21 @@ test "the well is full of socks of all colors, and darkens toward the bottom" {
   expect turn.any(is_warm) and turn.any(is_cool) and not turn.any(is_rubber)
   bottom = color_in_hall(tab, hall.well)
   expect bottom.r + bottom.g + bottom.b < 150
+}
+
+test "each rack is a brass wheel with socks on its pegs, and each fork's sign shows its rule" {
+  set_time_limit(3m)
+  tab = open_laundry()
+  redraw(tab)
+  plan = layouts.starter()
+  for rack in plan.racks { expect is_brass(color_in_hall(tab, plan.spot(rack).at)) }
+
+  // This rack's loop takes only blue socks. Above and below the belt, they can only be on pegs.
+  pegs =
+    List.filled_by(24, k => direction(F32(k) * 0.262) * 3.4).filter(offset => offset.y.abs() > 2.0)
+  expect pegs.any(offset => is_cool(color_in_hall(tab, plan.spot(plan.racks[2]).at + offset)))
+
+  sign = plan.belts[1].sign().at
+  expect is_dye(color_in_hall(tab, sign + vec2(1.3, 0.0)), :red)
+  expect is_dye(color_in_hall(tab, sign - vec2(1.3, 0.0)), :orange)
 }

@@ -4,6 +4,7 @@ import shading { Vec2, vec2 }
 pub const size: Vec2 = vec2(244.0, 128.0)
 pub const belt_radius: F32 = 2.3
 pub const rack_radius: F32 = 5.0
+pub const sign_radius: F32 = 2.9
 
 // The unpoured socks ride up a spiral belt in a deep well.
 pub const well: Vec2 = vec2(30.0, 96.0)

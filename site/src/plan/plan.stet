@@ -40,6 +40,9 @@ pub fn Belt.after(self, stop: StopId) -> StopId {
   if @has(stop + 1) { stop + 1 } else { @joins }
 }
 
+// A loop's sign stands a little way in, where it has begun to turn away.
+pub fn Belt.sign(self) -> Spot { @spots[min(6, @spots.size - 1)] }
+
 // A stop's number is never used again, so a sock on an erased belt can't turn up on a new one.
 pub type Plan {
   pub readonly belts: List<Belt>,
@@ -138,6 +141,7 @@ fn Plan.has_room(self, stop: StopId, from_racks: F32, from_forks: F32) -> Bool {
   at = @spot(stop).at
   @racks.all(rack => @distance(rack, at) >= from_racks)
     and @forks().all(source => @distance(source.stop, at) >= from_forks)
+    and @belts.all(belt => belt.source is none or (belt.sign().at - at).length() >= from_forks)
 }
 
 // Returns the stop of the new loop's fork.

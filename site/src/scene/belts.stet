@@ -9,6 +9,7 @@ import ../plan/plan { Belt, Plan }
 import ../rules/laundry { Rider }
 import ../rules/routes { StopId }
 import ./knit { Cloth }
+import ./racks
 import ./lens { Lens, coverage, shadow_fall, zigzag }
 
 pub const rubber: Rgb = srgb(0x2b3442)
@@ -57,22 +58,30 @@ fn stops_of(belt: Belt) -> List<StopId> {
   if belt.source is some(source) { [source.stop] + own } else { own }
 }
 
-// Where a rider lies when this much of the beat has passed. It's none if its belt has just gone.
-pub fn Belts.cloth_of(self, rider: Rider, fraction: F32) -> Cloth? {
-  spot = (try @berths.get(rider.from)).spot.mix((try @berths.get(rider.at)).spot, fraction)
+// Where a rider lies, or has got to on its way down from a peg. It's none if its belt has just
+// gone.
+pub fn Belts.cloth_of(self, rider: Rider, lens: Lens) -> Cloth? {
+  spot = (try @berths.get(rider.from)).spot.mix((try @berths.get(rider.at)).spot, lens.fraction)
   sock = rider.single.sock
   scatter = knit.scatter(sock.number)
-  Cloth {
+  lying = Cloth {
     at: spot.at + spot.right() * (scatter.x * lane_radius) + spot.heading * (scatter.y * 0.5),
     toward_toe: spot.heading.rotate(knit.twist(sock.number)),
     pattern: sock.pattern,
   }
+
+  release = rider.release else return lying
+  fallen = (lens.beats - F32(release.beat)) / racks.drop_beats
+  if fallen >= 1.0 { return lying }
+  center = (try @berths.get(release.rack)).spot.at
+  hanging = racks.on_peg(lying, release.rack, center, release.peg, lens)
+  hanging.mix(lying, smoothstep(0.0, 1.0, fallen))
 }
 
-pub fn Belts.draw(self, edit pass: RenderPass, lens: Lens, riders: [Rider], fraction: F32) {
+pub fn Belts.draw(self, edit pass: RenderPass, lens: Lens, riders: [Rider]) {
   var cloths = List.filled(deck_count, List<Cloth>())
   for rider in riders {
-    if @cloth_of(rider, fraction) is some(cloth) { cloths[@berths[rider.at].deck].push(cloth) }
+    if @cloth_of(rider, lens) is some(cloth) { cloths[@berths[rider.at].deck].push(cloth) }
   }
 
   for deck, strips in @strips {

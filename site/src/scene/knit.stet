@@ -35,6 +35,16 @@ pub table half_length(size: SockSize) -> F32 {
 // A sock somewhere in the hall. `toward_toe` runs down its leg, and has a length of 1.0.
 pub data Cloth { at: Vec2, toward_toe: Vec2, pattern: Pattern, scale: F32 = 1.0, light: F32 = 1.0 }
 
+pub fn Cloth.mix(self, other: Cloth, t: F32) -> Cloth {
+  turn = @toward_toe.cross(other.toward_toe).atan2(@toward_toe.dot(other.toward_toe))
+  Cloth {
+    ..self,
+    at: @at.mix(other.at, t),
+    toward_toe: @toward_toe.rotate(direction(turn * t)),
+    scale: shading.mix(@scale, other.scale, t),
+  }
+}
+
 // Each sock always lands the same way. This is from -1.0 to 1.0 across a belt, and as much along
 // it.
 pub fn scatter(number: Int) -> Vec2 {

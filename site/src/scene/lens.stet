@@ -2,9 +2,9 @@
 import graphics { Fragment }
 import shading { Rgb, Rgba, Vec2, black, saturate, vec2 }
 
-// `pixel` is the width of one in the hall's units. `beats` is the laundry's clock, with the part of
-// a beat that has passed, and `seconds` goes on while the laundry is paused.
-pub data Lens { top_left: Vec2, pixel: F32, beats: F32, seconds: F32 }
+// `pixel` is the width of one in the hall's units. `beats` is the laundry's clock, with the
+// `fraction` of a beat that has passed, and `seconds` goes on while the laundry is paused.
+pub data Lens { top_left: Vec2, pixel: F32, beats: F32, fraction: F32, seconds: F32 }
 
 // A pixel's place in the hall. Unlike `position_2d`, it's exactly the same in every quad, so shapes
 // that meet have no pinholes between them.

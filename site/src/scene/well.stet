@@ -10,7 +10,7 @@ import ./belts { rail_width, rubber, steel }
 import ./knit { Cloth }
 import ./lens { Lens, coverage, shadow_fall, with_shadow, zigzag }
 
-const socks_per_turn: F32 = 1900.0
+const socks_per_turn: F32 = 2080.0
 const shrinkage: F32 = 0.235
 const rim_width: F32 = 1.7
 const gloom: Rgb = srgb(0x0b0d22)

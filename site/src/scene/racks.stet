@@ -1,0 +1,107 @@
+// The peg racks. Each is a wheel over its belt, with a sock hanging out from each busy peg.
+import gpu
+import graphics { RenderPass }
+import math { tau }
+import shading { Quad, Rgb, Rgba, Vec2, direction, saturate, smoothstep, srgb, vec2 }
+import ../plan/hall { rack_radius }
+import ../rules/laundry { Laundry }
+import ../rules/rack { Waiter, peg_count }
+import ../rules/routes { StopId }
+import ./knit { Cloth }
+import ./lens { Lens, coverage, distance_to_box, shadow_fall, with_shadow, zigzag }
+
+const peg_radius: F32 = 2.1
+const tray: Rgb = srgb(0x1d2635)
+const brass: Rgb = srgb(0xe9b64f)
+const peg_wood: Rgb = srgb(0xf2d9a6)
+
+// A sock takes this many beats to swing up to its peg, and to drop from it.
+const swing_beats: F32 = 2.5
+pub const drop_beats: F32 = 6.0
+
+// `glow` fades from 1.0 after the rack makes a pair.
+data Wheel { at: Vec2, angle: F32, glow: F32 }
+
+// Each wheel turns slowly, and starts from an angle of its own.
+fn angle_of(rack: StopId, lens: Lens) -> F32 { F32(rack) + lens.beats * 0.012 }
+
+// How a sock hangs on a peg of the rack that stands at `center`.
+pub fn on_peg(cloth: Cloth, rack: StopId, center: Vec2, peg: Int, lens: Lens) -> Cloth {
+  outward = direction(angle_of(rack, lens) + F32(peg) * tau / F32(peg_count))
+  hanging = outward.rotate(direction((lens.beats * 0.35 + F32(peg) * 2.0).sin() * 0.1))
+  reach = knit.half_length(cloth.pattern.size)
+  Cloth {
+    ..cloth,
+    at: center
+      + outward * (peg_radius - 0.25)
+      + hanging * reach
+      - hanging.perpendicular() * (reach * 0.3),
+    toward_toe: hanging,
+  }
+}
+
+// `center_of` gives the place of a stop.
+pub fn draw(edit pass: RenderPass, lens: Lens, laundry: Laundry, center_of: fn(StopId) -> Vec2) {
+  var wheels = List<Wheel>(), cloths = List<Cloth>()
+  recent_pairs = laundry.pairs[max(laundry.pairs.size - 30, 0)..]
+  for stop, rack in laundry.racks {
+    paired_at = recent_pairs.last_where(pair => pair.rack == stop)?.beat else -100
+    glow = saturate(1.0 - (lens.beats - F32(paired_at)) / 7.0)
+    wheels.push(Wheel { at: center_of(stop), angle: angle_of(stop, lens), glow })
+    for waiter in rack.waiters { cloths.push(cloth_of(waiter, stop, center_of(stop), lens)) }
+  }
+
+  on_gpu = gpu.Buffer.of(wheels)
+  pass.draw_quads(
+    on_gpu,
+    :alpha,
+    wheel => Quad.square(wheel.at, rack_radius + 3.0),
+    (pixel, wheel) => wheel.tray_at(pixel.position_2d() - wheel.at, lens),
+  )
+  knit.draw(edit pass, lens, cloths)
+  pass.draw_quads(
+    on_gpu,
+    :alpha,
+    wheel => Quad.square(wheel.at, peg_radius + 1.0),
+    (pixel, wheel) => wheel.pegs_at(pixel.position_2d() - wheel.at, lens),
+  )
+}
+
+fn cloth_of(waiter: Waiter, rack: StopId, center: Vec2, lens: Lens) -> Cloth {
+  sock = waiter.single.sock
+  on_belt = Cloth {
+    at: center,
+    toward_toe: knit.twist(sock.number),
+    pattern: sock.pattern,
+    scale: 0.6,
+  }
+
+  risen = smoothstep(0.0, swing_beats, lens.beats - F32(waiter.hung_at))
+  on_belt.mix(on_peg(Cloth { ..on_belt, scale: 1.0 }, rack, center, waiter.peg, lens), risen)
+}
+
+// A dark tray sets off the socks that hang over it.
+fn Wheel.tray_at(self, offset: Vec2, lens: Lens) -> Rgba {
+  outside = offset.length() - rack_radius - 0.4
+  hoop = brass * (0.85 - 0.3 * offset.normalize_or_zero().dot(shadow_fall) + @glow * 0.7)
+  inside = tray + brass * (@glow * 0.3 * smoothstep(-4.0, 0.0, outside))
+  shadow = 0.5 * smoothstep(1.3, -0.6, (offset - shadow_fall * 1.6).length() - rack_radius - 0.4)
+  with_shadow(
+    hoop.mix(inside, coverage(outside + 0.5, lens.pixel)),
+    coverage(outside, lens.pixel),
+    shadow,
+  )
+}
+
+fn Wheel.pegs_at(self, offset: Vec2, lens: Lens) -> Rgba {
+  // The six arms are alike, so a point is turned on to the first.
+  sector = tau / F32(peg_count)
+  from_arm = zigzag((offset.y.atan2(offset.x) - @angle) / sector) * sector
+  point = direction(from_arm) * offset.length()
+  to_frame = min(point.length() - 0.6, distance_to_box(point, vec2(peg_radius - 0.4, 0.11), 0.0))
+  to_peg = distance_to_box(point - vec2(peg_radius - 0.25, 0.0), vec2(0.55, 0.19), 0.1)
+  wood = peg_wood * (1.0 - 0.5 * coverage(point.y - 0.025, lens.pixel))
+  color = (brass * (0.9 + @glow * 0.5)).mix(wood, coverage(to_peg, lens.pixel))
+  edge = min(to_frame, to_peg)
+  with_shadow(color, coverage(edge, lens.pixel), 0.4 * smoothstep(0.25, 0.0, edge))
+}
