@@ -3,14 +3,11 @@ import browser
 import gpu
 import graphics
 import shading { vec2 }
-import ./plan/layouts
 import ./scene/scene { Scene }
 import ./viewpoint { Viewpoint }
 import ./world { World }
 
-// The laundry has been running for this many seconds when the page opens.
-const head_start = 45.0
-
+var is_paused = Window.matches_media("(prefers-reduced-motion: reduce)")
 var screen: HTMLCanvasElement? = none
 var has_gpu: Bool? = none
 
@@ -30,15 +27,14 @@ task find_gpu {
 task play {
   run while @has_gpu == true and @screen is some(canvas)
 
-  var world = World.new(1, layouts.starter())
-  world.run(head_start)
-  scene = Scene.new(world)
+  var world = World.opening()
+  var scene = Scene.new(world)
   var last_frame = await Window.next_frame()
   loop {
     now = await Window.next_frame()
 
     // A hidden tab gets no frames, so the gap is limited.
-    world.run(min(now - last_frame, 250.0) / 1000.0)
+    if not @is_paused { world.run(min(now - last_frame, 250.0) / 1000.0) }
     last_frame = now
     graphics.resize_to_display(canvas)
     view = Viewpoint { window: vec2(F32(canvas.client_width), F32(canvas.client_height)) }

@@ -5,13 +5,15 @@ import ./rules/sock { Color }
 import ./scene/knit
 import ./viewpoint { Viewpoint }
 
-pub const opening_view = Viewpoint { window: vec2(960.0, 600.0) }
+pub const opening_view = Viewpoint { window: vec2(1440.0, 810.0) }
 
-// The GPU is drawn in software, so it only draws when a test asks, by `redraw`.
+// The GPU is drawn in software, so it only draws when a test asks, by `redraw`. With reduced motion
+// the page opens paused, and so shows exactly `World.opening()`.
 pub fn open_laundry() -> BrowserTab {
   tab = open_blank_tab()
   tab.add_gpu()
-  tab.resize(960, 600)
+  tab.resize(1440, 810)
+  tab.set_reduced_motion(true)
   tab.set_gpu_drawing(false)
   tab.visit("/")
   wait(100ms)
@@ -33,14 +35,21 @@ pub fn is_floor(color: TestColor) -> Bool { min(color.r, min(color.g, color.b)) 
 
 pub fn is_rubber(color: TestColor) -> Bool { color.r < color.b < 100 and color.r > 25 }
 
-pub fn is_warm(color: TestColor) -> Bool { color.r > color.b + 60 and color.r > color.g + 30 }
-
-pub fn is_cool(color: TestColor) -> Bool { max(color.g, color.b) > color.r + 60 }
-
 pub fn is_brass(color: TestColor) -> Bool { color.r > 200 and color.r > color.g > color.b + 50 }
 
-pub fn is_dye(color: TestColor, wanted: Color) -> Bool {
-  dye = Int(knit.dye(wanted))
-  (color.r - dye / 65536).abs() + (color.g - dye / 256 % 256).abs() + (color.b - dye % 256).abs()
-    < 30
+// Whether it's this color of yarn, in any light and with any stripes blurred into it.
+pub fn has_hue(color: TestColor, wanted: Color) -> Bool {
+  nearest = Color.all.min_by(other => (hue_of(dye_color(other)) - hue_of(color)).length())
+  nearest == wanted and chroma_of(color).length() > 25.0
 }
+
+fn dye_color(color: Color) -> TestColor {
+  dye = Int(knit.dye(color))
+  TestColor { r: dye / 65536, g: dye / 256 % 256, b: dye % 256 }
+}
+
+fn chroma_of(color: TestColor) -> Vec2 {
+  vec2(F32(2 * color.r - color.g - color.b) / 2.0, F32(color.g - color.b) * 0.866)
+}
+
+fn hue_of(color: TestColor) -> Vec2 { chroma_of(color).normalize_or_zero() }

@@ -1,29 +1,54 @@
 // The laundry at work: its socks, its plan and its clock. Nothing here needs a GPU.
+import shading { Vec2 }
+import ./plan/layouts
 import ./plan/plan { Plan }
+import ./quilt { Quilt }
 import ./rules/laundry { Laundry, beats_per_second }
 import ./rules/load
+import ./rules/routes { StopId }
 
 // `fraction` is how much of the latest beat has passed.
 pub type World {
   pub readonly laundry: Laundry,
   pub readonly plan: Plan,
+  pub readonly quilt: Quilt,
   pub readonly fraction: F64 = 0.0,
   just_poured: Int = 0,
 }
 
 pub fn World.new(seed: Int, take plan: Plan) -> World {
-  World { laundry: Laundry.new(load.new(seed), plan.routes()), plan }
+  World { laundry: Laundry.new(load.new(seed), plan.routes()), plan, quilt: Quilt.new(seed) }
+}
+
+// The page opens on a laundry that has been running for a while, so there's something everywhere.
+pub fn World.opening() -> World {
+  var world = World.new(1, layouts.starter())
+  world.run(92.0)
+  world
 }
 
 pub fn World.run(edit self, seconds: F64) {
   @fraction += seconds * F64(beats_per_second)
   while @fraction >= 1.0 {
-    before = @laundry.poured
-    @laundry.step()
-    @just_poured = @laundry.poured - before
+    @beat()
     @fraction -= 1.0
   }
+
+  @quilt.make_room(F32(seconds))
+}
+
+fn World.beat(edit self) {
+  (poured, paired) = (@laundry.poured, @laundry.pairs.size)
+  @laundry.step()
+  @just_poured = @laundry.poured - poured
+  for pair in @laundry.pairs[paired..] {
+    @quilt.send(pair.passed.sock.pattern, @place_of(pair.rack), pair.beat)
+  }
+
+  @quilt.sew(@laundry.beat)
 }
 
 // How many socks' room there is at the front of the queue, which closes up as the beat passes.
 pub fn World.slack(self) -> F32 { F32(F64(@just_poured) * (1.0 - @fraction)) }
+
+pub fn World.place_of(self, stop: StopId) -> Vec2 { @plan.spot(stop).at }

@@ -11,11 +11,12 @@ pub const well: Vec2 = vec2(30.0, 96.0)
 pub const well_radius: F32 = 29.5
 pub const spiral_radius: F32 = 24.5
 
-pub const quilt: Vec2 = vec2(211.0, 39.0)
-pub const quilt_radius: F32 = 31.0
+pub const quilt: Vec2 = vec2(211.0, 36.0)
+pub const quilt_radius: F32 = 32.0
+pub const cloth_radius: F32 = 30.2
 
-pub const basket: Vec2 = vec2(211.0, 102.0)
-pub const basket_radius: F32 = 18.0
+pub const basket: Vec2 = vec2(211.0, 98.0)
+pub const basket_radius: F32 = 20.0
 
 // Whether a belt may run through this point. The floor goes on some way beyond the first view.
 pub fn is_clear(point: Vec2) -> Bool {

@@ -1,10 +1,16 @@
 // What every shader needs to know about the frame, and the shapes and shadows that they share.
 import graphics { Fragment }
 import shading { Rgb, Rgba, Vec2, black, saturate, vec2 }
+import ../world { World }
 
 // `pixel` is the width of one in the hall's units. `beats` is the laundry's clock, with the
 // `fraction` of a beat that has passed, and `seconds` goes on while the laundry is paused.
 pub data Lens { top_left: Vec2, pixel: F32, beats: F32, fraction: F32, seconds: F32 }
+
+pub fn Lens.on(world: World, top_left: Vec2, pixel: F32, seconds: F32) -> Lens {
+  beats = F32(F64(world.laundry.beat) + world.fraction)
+  Lens { top_left, pixel, beats, fraction: F32(world.fraction), seconds }
+}
 
 // A pixel's place in the hall. Unlike `position_2d`, it's exactly the same in every quad, so shapes
 // that meet have no pinholes between them.

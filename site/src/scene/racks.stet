@@ -16,8 +16,8 @@ const brass: Rgb = srgb(0xe9b64f)
 const peg_wood: Rgb = srgb(0xf2d9a6)
 
 // A sock takes this many beats to swing up to its peg, and to drop from it.
-const swing_beats: F32 = 2.5
-pub const drop_beats: F32 = 6.0
+const swing_beats: F32 = 2.0
+pub const drop_beats: F32 = 5.0
 
 // `glow` fades from 1.0 after the rack makes a pair.
 data Wheel { at: Vec2, angle: F32, glow: F32 }
@@ -67,16 +67,17 @@ pub fn draw(edit pass: RenderPass, lens: Lens, laundry: Laundry, center_of: fn(S
   )
 }
 
-fn cloth_of(waiter: Waiter, rack: StopId, center: Vec2, lens: Lens) -> Cloth {
+pub fn cloth_of(waiter: Waiter, rack: StopId, center: Vec2, lens: Lens) -> Cloth {
   sock = waiter.single.sock
   on_belt = Cloth {
     at: center,
     toward_toe: knit.twist(sock.number),
     pattern: sock.pattern,
-    scale: 0.6,
+    scale: 0.9,
   }
 
-  risen = smoothstep(0.0, swing_beats, lens.beats - F32(waiter.hung_at))
+  // It's half way there at once, or a busy rack would never show a sock on a peg.
+  risen = smoothstep(-swing_beats, swing_beats, lens.beats - F32(waiter.hung_at))
   on_belt.mix(on_peg(Cloth { ..on_belt, scale: 1.0 }, rack, center, waiter.peg, lens), risen)
 }
 

@@ -42,10 +42,12 @@ pub fn Well.draw(self, edit pass: RenderPass, lens: Lens, left: F32, slack: F32)
     center => Quad.square(center, well_radius + 3.0),
     (pixel, center) => shaft_at(pixel.position_2d() - center, lens),
   )
+
+  // A sock that has been poured, or is too far down to see, gets an empty quad.
   pass.draw_quads(
     @socks,
     :alpha,
-    sock => if sock.place < left {
+    sock => if sock.place < left and sock.look(left).scale > lens.pixel / 8.0 {
       sock.cloth(left + slack).quad()
     } else {
       Quad.square(hall.well, 0.0)
