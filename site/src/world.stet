@@ -1,5 +1,6 @@
 // The laundry at work: its socks, its plan and its clock. Nothing here needs a GPU.
 import shading { Vec2 }
+import ./pace { Pace }
 import ./plan/layouts
 import ./plan/plan { Plan }
 import ./quilt { Quilt }
@@ -12,6 +13,7 @@ pub type World {
   pub readonly laundry: Laundry,
   pub readonly plan: Plan,
   pub readonly quilt: Quilt,
+  pub readonly pace: Pace = Pace.new(),
   pub readonly fraction: F64 = 0.0,
   just_poured: Int = 0,
 }
@@ -41,6 +43,7 @@ fn World.beat(edit self) {
   (poured, paired) = (@laundry.poured, @laundry.pairs.size)
   @laundry.step()
   @just_poured = @laundry.poured - poured
+  @pace.record(@laundry.beat, @just_poured, @laundry.pairs[paired..])
   for pair in @laundry.pairs[paired..] {
     @quilt.send(pair.passed.sock.pattern, @place_of(pair.rack), pair.beat)
   }

@@ -1,0 +1,67 @@
+// Runs the laundry, and draws it on each frame. The World stays inside one task, and the rest of
+// the page knows it by its report.
+import browser
+import gpu
+import graphics
+import shading { vec2 }
+import ./report { Report }
+import ./scene/scene { Scene }
+import ./viewpoint { Viewpoint }
+import ./world { World }
+
+pub table Speed | label: Str | factor: F64 {
+  slow          | "¼×"       | 0.25
+  normal        | "1×"       | 1.0
+  quick         | "4×"       | 4.0
+  racing        | "20×"      | 20.0
+}
+
+pub var has_gpu: Bool? = none
+pub var report = Report {}
+pub var speed = Speed.normal
+pub var is_paused = Window.matches_media("(prefers-reduced-motion: reduce)")
+var screen: HTMLCanvasElement? = none
+
+pub fn show_on(canvas: HTMLCanvasElement) { @screen = canvas }
+
+pub fn set_speed(chosen: Speed) { (@speed, @is_paused) = (chosen, false) }
+
+pub fn toggle_pause() { @is_paused = not @is_paused }
+
+// A browser may take its GPU away, as after a long sleep, and then have none for a while.
+task find_gpu {
+  loop {
+    @has_gpu = await gpu.start()
+    if @has_gpu == true {
+      await gpu.lost()
+      @has_gpu = none
+    }
+
+    await sleep(2s)
+  }
+}
+
+task play {
+  var world = World.opening(), scene: Scene? = none
+  var last_frame = await Window.next_frame()
+  loop {
+    now = await Window.next_frame()
+
+    // A hidden tab gets no frames, so the gap is limited.
+    seconds = min(now - last_frame, 250.0) / 1000.0
+    last_frame = now
+    if not @is_paused { world.run(seconds * @speed.factor) }
+    @report = Report.on(world)
+    draw(edit scene, world, F32(now / 1000.0))
+  }
+}
+
+// A Scene's buffers go with the GPU, so it's made again when that comes back.
+fn draw(edit scene: Scene?, world: World, seconds: F32) {
+  if @has_gpu != true { scene = none } else if scene is none { scene = Scene.new(world) }
+  canvas = @screen else return
+  edit drawn = scene else return
+  graphics.resize_to_display(canvas)
+  view = Viewpoint { window: vec2(F32(canvas.client_width), F32(canvas.client_height)) }
+  drawn.draw(canvas, world, view.camera(), seconds)
+}

@@ -1,0 +1,51 @@
+import shading { vec2 }
+import ./rules/fork { Fork }
+
+// A loop that leaves the ring's top and comes back, with a rack on it and another beside it.
+fn two_racks(fork: Fork) -> Plan {
+  var plan = layouts.bare_ring()
+  _ = plan.add_loop(
+    [vec2(100.0, 22.0), vec2(100.0, 45.0), vec2(130.0, 45.0), vec2(130.0, 22.0)],
+    fork: fork,
+  ) catch _ {
+    panic("the loop was refused")
+  }
+
+  for point in [vec2(115.0, 45.0), vec2(117.0, 22.0)] {
+    _ = plan.add_rack(point) catch _ { panic("the rack was refused") }
+  }
+
+  plan
+}
+
+fn after(seconds: F64, plan: Plan) -> World {
+  var world = World.new(1, plan)
+  world.run(seconds)
+  world
+}
+
+test "a good fork brings twins together earlier than a coin does" {
+  by_coin = after(120.0, two_racks(:coin))
+  by_stripe = after(120.0, two_racks(:by_stripe([:plain, :banded, :dotted, :candy])))
+  expect by_stripe.laundry.pairs.size * 2 > by_coin.laundry.pairs.size * 3
+  expect (by_stripe.pace.percent() else 0) > (by_coin.pace.percent() else 100)
+}
+
+test "the pace is the share of a batch that was paired within thirty seconds" {
+  expect after(30.0, layouts.starter()).pace.percent() is none
+  expect after(60.0, layouts.bare_ring()).pace.percent() == 0
+
+  // After 100 seconds, the batch is the 648 socks that were poured from 52 up to 70 seconds.
+  world = after(100.0, layouts.starter())
+  early = world.laundry.pairs.sum(pair => [pair.waited, pair.passed].count(single => {
+    52 * 12 <= single.poured_at < 70 * 12 and pair.beat - single.poured_at <= 360
+  }))
+
+  expect world.pace.percent() == early * 100 / 648
+  expect world.pace.trend().last() == world.pace.percent()
+}
+
+test "every pair is either rolling or in the quilt" {
+  world = World.opening()
+  expect world.quilt.sewn + world.quilt.rolls.size == world.laundry.pairs.size > 500
+}
