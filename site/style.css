@@ -27,3 +27,7 @@ header strong { font-size: 1.25rem; }
 .trend polyline { fill: none; stroke: #d9303a; stroke-width: 1.5; stroke-linejoin: round; stroke-linecap: round; }
 
 .notice { position: fixed; inset: 45% 0 auto; font-size: 1.3rem; text-align: center; }
+.corner { position: fixed; inset: auto 0 0 auto; }
+
+/* The labels on the floor */
+.label { position: fixed; padding: 0.1rem 0.6rem; border-radius: 1rem; color: var(--ink); background: var(--paper); box-shadow: var(--lifted); white-space: nowrap; translate: -50% -50%; pointer-events: none; }

@@ -1,18 +1,26 @@
 // The page: the hall on a canvas, with its bars laid over it.
-import browser
+import extra/zoomable/buttons
+import ./camera
 import ./stage
+import ./viewpoint { most_zoom }
+import ./views/hall_canvas { HallCanvas }
+import ./views/labels { Labels }
 import ./views/tally { Tally }
 import ./views/toolbar { Toolbar }
 
 view Page() {
   <main class="light">
-    <canvas
-      role="img"
-      aria-label="Socks riding the belts of a laundry"
-      on.mount={stage.show_on(element)}
-    ></canvas>
+    <HallCanvas/>
+    <Labels report={stage.report}/>
     <Tally report={stage.report}/>
     if stage.has_gpu == false { <p class="notice">"This page needs WebGPU."</p> }
+    <div class="corner">
+      <buttons.Buttons
+        can_zoom_in={camera.viewpoint.zoom < most_zoom}
+        can_zoom_out={not camera.viewpoint.is_home()}
+        on.zoom={camera.zoom(value)}
+      />
+    </div>
     <Toolbar/>
   </main>
 }

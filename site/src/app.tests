@@ -48,3 +48,26 @@ test "the speed buttons set how fast socks are poured, and the sum always holds"
     expect 2 * pairs + singles == poured
   }
 }
+
+test "the labels count the socks, and stay with the hall as it's dragged and zoomed" {
+  tab = open_paused()
+  laundry = World.opening().laundry
+  expect tab.texts(css(".label")) == [
+    "46,688 still to pour",
+    "{laundry.pairs.size} pairs for the quilt",
+    "{laundry.strays.size} strays",
+  ]
+
+  before = tab.bounding_boxes(css(".label"))
+  tab.point_at(css("canvas"), 30.0, 100.0)
+  tab.pointer_down()
+  tab.point_at(css("canvas"), 130.0, 150.0)
+  tab.pointer_up()
+  dragged = tab.bounding_boxes(css(".label"))
+  expect (dragged[0].x - before[0].x).is_near(100.0, 0.5)
+    and (dragged[0].y - before[0].y).is_near(50.0, 0.5)
+
+  tab.click("Zoom in")
+  zoomed = tab.bounding_boxes(css(".label"))
+  expect (zoomed[2].y - zoomed[1].y).is_near(2.0 * (before[2].y - before[1].y), 1.0)
+}

@@ -3,10 +3,9 @@
 import browser
 import gpu
 import graphics
-import shading { vec2 }
+import ./camera
 import ./report { Report }
 import ./scene/scene { Scene }
-import ./viewpoint { Viewpoint }
 import ./world { World }
 
 pub table Speed | label: Str | factor: F64 {
@@ -62,6 +61,5 @@ fn draw(edit scene: Scene?, world: World, seconds: F32) {
   canvas = @screen else return
   edit drawn = scene else return
   graphics.resize_to_display(canvas)
-  view = Viewpoint { window: vec2(F32(canvas.client_width), F32(canvas.client_height)) }
-  drawn.draw(canvas, world, view.camera(), seconds)
+  drawn.draw(canvas, world, camera.viewpoint.camera(), seconds)
 }

@@ -5,6 +5,9 @@ import ./plan/hall
 // The bars along the top and the bottom of the page cover this many pixels between them.
 const bars: F32 = 130.0
 
+pub const least_zoom: F32 = 0.6
+pub const most_zoom: F32 = 32.0
+
 // `window` is in the page's pixels. At a `zoom` of 1.0, the hall just fits.
 pub data Viewpoint {
   window: Vec2 = vec2(1280.0, 720.0),
@@ -18,6 +21,8 @@ pub fn Viewpoint.scale(self) -> F32 {
   max(fit, 1.0) * @zoom
 }
 
+pub fn Viewpoint.is_home(self) -> Bool { self == Viewpoint { window: @window } }
+
 pub fn Viewpoint.camera(self) -> Camera2d {
   Camera2d { top_left: @in_hall(Vec2.zero()), size: @window / @scale() }
 }
@@ -28,4 +33,12 @@ pub fn Viewpoint.in_hall(self, on_page: Vec2) -> Vec2 {
 
 pub fn Viewpoint.on_page(self, in_hall: Vec2) -> Vec2 {
   (in_hall - @center) * @scale() + @window / 2.0
+}
+
+// What was under `from` on the page ends up under `to`, and grows by this factor, as far as the
+// limits allow.
+pub fn Viewpoint.drag(edit self, from: Vec2, to: Vec2, factor: F32) {
+  held = @in_hall(from)
+  @zoom = (@zoom * factor).clamp(least_zoom, most_zoom)
+  @center = (@center + held - @in_hall(to)).max(hall.size * -0.3).min(hall.size * 1.3)
 }

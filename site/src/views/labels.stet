@@ -1,0 +1,23 @@
+// The labels that stand on the floor by the well, the quilt and the basket.
+import shading { Vec2, vec2 }
+import ../camera
+import ../plan/hall
+import ../report { Report }
+
+pub view Labels(report: Report) {
+  <Label at={hall.well - vec2(8.0, hall.well_radius + 3.0)}>
+    <strong>{report.unpoured.with_commas()}</strong>" still to pour"
+  </Label>
+  <Label at={hall.quilt + vec2(0.0, hall.quilt_radius + 0.5)}>
+    <strong>{report.pairs.with_commas()}</strong>" pairs for the quilt"
+  </Label>
+  <Label at={hall.basket + vec2(0.0, hall.basket_radius + 2.5)}>
+    <strong>{report.strays.with_commas()}</strong>
+    if report.strays == 1 { " stray" } else { " strays" }
+  </Label>
+}
+
+view Label(at: Vec2, children: view()) {
+  on_page = camera.viewpoint.on_page(at)
+  <p class="label" style.left="{on_page.x.round_to(1)}px" style.top="{on_page.y.round_to(1)}px">children()</p>
+}
