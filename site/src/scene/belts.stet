@@ -78,9 +78,20 @@ pub fn Belts.cloth_of(self, rider: Rider, lens: Lens) -> Cloth? {
   hanging.mix(lying, smoothstep(0.0, 1.0, fallen))
 }
 
+// The riders that are on their way down from a peg, which have to be drawn over the rack's tray.
+pub fn Belts.falling(self, riders: [Rider], lens: Lens) -> List<Cloth> {
+  riders.filter_map(rider => if has_landed(rider, lens) { none } else { @cloth_of(rider, lens) })
+}
+
+fn has_landed(rider: Rider, lens: Lens) -> Bool {
+  release = rider.release else return true
+  lens.beats - F32(release.beat) >= racks.drop_beats
+}
+
 pub fn Belts.draw(self, edit pass: RenderPass, lens: Lens, riders: [Rider]) {
   var cloths = List.filled(deck_count, List<Cloth>())
   for rider in riders {
+    if not has_landed(rider, lens) { continue }
     if @cloth_of(rider, lens) is some(cloth) { cloths[@berths[rider.at].deck].push(cloth) }
   }
 

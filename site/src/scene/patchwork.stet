@@ -1,13 +1,9 @@
-// The quilt in its wooden frame, and the pairs that roll across the hall to it.
+// The quilt in its wooden frame.
 import gpu
 import graphics { RenderPass }
-import math { pi }
-import shading {
-  Quad, Rgb, Rgba, Vec2, black, floor, noise, random, saturate, smoothstep, srgb, vec2,
-}
+import shading { Quad, Rgb, Rgba, Vec2, floor, noise, smoothstep, srgb, vec2 }
 import ../plan/hall { cloth_radius, quilt_radius }
-import ../quilt { Patch, Quilt, Roll, rings, side }
-import ../rules/sock { Pattern }
+import ../quilt { Patch, Quilt, rings, side }
 import ./knit { cream }
 import ./lens { Lens, coverage, distance_to_box, shadow_fall, with_shadow, zigzag }
 
@@ -49,15 +45,14 @@ fn patch_at(patch: Patch, point: Vec2, pixel: F32) -> Rgb {
     return linen.mix(color, 0.17 + 0.2 * detail * coverage(0.93 - edge, pixel))
   }
 
-  // The twins lie head to toe, one turned half way round from the other.
-  (first, second) = (point * 1.55 + vec2(0.32, -0.36), point * -1.55 + vec2(0.32, -0.36))
-  nearer = if knit.outline(first) < knit.outline(second) { first } else { second }
-  sock = knit.paint(patch.pattern, nearer, pixel * 1.55)
+  // The twins lie side by side, with one's toe over the other's heel.
+  left = knit.paint(patch.pattern, point * 1.4 + vec2(0.5, -0.12), pixel * 1.4)
+  right = knit.paint(patch.pattern, point * 1.4 + vec2(-0.38, 0.14), pixel * 1.4)
   to_stitch =
     max((edge - 0.93).abs() - 0.014, zigzag(min(point.x.abs(), point.y.abs()) * 5.0) / 5.0 - 0.06)
-  backing = (color * 0.62).mix(cream, coverage(to_stitch, pixel) * smoothstep(0.09, 0.03, pixel))
-  close_up = backing.mix(sock.rgb(), sock.a) * (1.08 - 0.5 * edge.powi(14))
-  from_afar = knit.fabric(color, patch.pattern.stripe, point, 1.0) * 0.86
+  backing = (color * 0.36).mix(cream, coverage(to_stitch, pixel) * smoothstep(0.09, 0.03, pixel))
+  close_up = backing.mix(right.rgb(), right.a).mix(left.rgb(), left.a) * (1.15 - 0.5 * edge.powi(14))
+  from_afar = knit.fabric(color, patch.pattern.stripe, point, 1.0) * 0.8
   from_afar.mix(close_up, detail)
 }
 
@@ -74,64 +69,4 @@ fn framed(cloth: Rgb, offset: Vec2, lens: Lens) -> Rgba {
   outline = vec2(quilt_radius, quilt_radius)
   shadow = 0.5 * smoothstep(1.5, -0.6, distance_to_box(offset - shadow_fall * 1.4, outline, 0.8))
   with_shadow(color, coverage(distance_to_box(offset, outline, 0.8), lens.pixel), shadow)
-}
-
-// ## Rolling pairs
-
-// A pair that's rolled into a ball. `lift` is how high it has bounced, and `spin` how far it has
-// turned.
-pub data Ball { at: Vec2, heading: Vec2, radius: F32, lift: F32, spin: F32, pattern: Pattern }
-
-pub fn ball_of(roll: Roll, quilt: Quilt, beats: F32) -> Ball {
-  t = saturate((beats - F32(roll.start)) / F32(roll.end - roll.start))
-  journey = quilt.place_of(roll.square) - roll.from
-  progress = t * (1.4 - 0.4 * t)
-  swerve = journey.perpendicular() * ((random(roll.square) - 0.5) * 0.3)
-  full_size = knit.half_length(roll.pattern.size) * 0.55 + 0.6
-  Ball {
-    at: roll.from + journey * progress + swerve * (progress * pi).sin(),
-    heading: (journey + swerve * (pi * (progress * pi).cos())).normalize_or_zero(),
-    radius: shading.mix(quilt.patch_width() / 2.0, full_size, smoothstep(1.0, 0.88, t))
-      * smoothstep(-0.03, 0.04, t),
-    lift: (t.pow(1.25) * F32(roll.end - roll.start) * 0.3).sin().abs() * 3.2 * (1.0 - t).powi(2),
-    spin: journey.length() * progress * 0.3,
-    pattern: roll.pattern,
-  }
-}
-
-pub fn draw_rolls(edit pass: RenderPass, lens: Lens, quilt: Quilt) {
-  balls = gpu.Buffer.of(quilt.rolls.map(roll => ball_of(roll, quilt, lens.beats)))
-  pass.draw_quads(
-    balls,
-    :alpha,
-    ball => Quad.square(ball.at + shadow_fall * (0.7 + ball.lift * 0.5), ball.radius * 1.4),
-    (pixel, _) => black.with_alpha(
-      0.5 * smoothstep(0.5, 0.15, (pixel.uv - vec2(0.5, 0.5)).length())
-    ),
-  )
-  pass.draw_quads(
-    balls,
-    :alpha,
-    ball => Quad.square(
-      ball.at - vec2(0.0, ball.lift * 0.6),
-      ball.radius * 1.1 * (1.0 + ball.lift * 0.07),
-    ),
-    (pixel, ball) => ball.color_at((pixel.uv - vec2(0.5, 0.5)) * 2.2, lens.pixel / ball.radius),
-  )
-}
-
-// `point` is in radii from the ball's middle.
-fn Ball.color_at(self, point: Vec2, pixel: F32) -> Rgba {
-  height = max(1.0 - point.length_squared(), 0.0).sqrt()
-  (ahead, aside) = (point.dot(@heading), point.cross(@heading))
-  color = knit.yarn(@pattern.color)
-  around = ahead.atan2(height) - @spin
-  knitted = knit.fabric(color, @pattern.stripe, vec2(around * 0.6, aside * 0.8), pixel * 0.8)
-
-  // One cuff is folded over the bundle to hold it.
-  cuff = color.mix(cream, 0.3) * (0.8 + 0.6 * zigzag(around * 3.0))
-  light = 0.35 + 0.75 * saturate(height * 0.85 - point.dot(shadow_fall) * 0.55 + 0.1)
-  (knitted.mix(cuff, coverage(0.55 - aside, pixel)) * light).with_alpha(
-    coverage(point.length() - 1.0, pixel)
-  )
 }

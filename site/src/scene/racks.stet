@@ -4,9 +4,9 @@ import graphics { RenderPass }
 import math { tau }
 import shading { Quad, Rgb, Rgba, Vec2, direction, saturate, smoothstep, srgb, vec2 }
 import ../plan/hall { rack_radius }
-import ../rules/laundry { Laundry }
 import ../rules/rack { Waiter, peg_count }
 import ../rules/routes { StopId }
+import ../world { World }
 import ./knit { Cloth }
 import ./lens { Lens, coverage, distance_to_box, shadow_fall, with_shadow, zigzag }
 
@@ -17,7 +17,7 @@ const peg_wood: Rgb = srgb(0xf2d9a6)
 
 // A sock takes this many beats to swing up to its peg, and to drop from it.
 const swing_beats: F32 = 2.0
-pub const drop_beats: F32 = 5.0
+pub const drop_beats: F32 = 7.0
 
 // `glow` fades from 1.0 after the rack makes a pair.
 data Wheel { at: Vec2, angle: F32, glow: F32 }
@@ -40,15 +40,16 @@ pub fn on_peg(cloth: Cloth, rack: StopId, center: Vec2, peg: Int, lens: Lens) ->
   }
 }
 
-// `center_of` gives the place of a stop.
-pub fn draw(edit pass: RenderPass, lens: Lens, laundry: Laundry, center_of: fn(StopId) -> Vec2) {
-  var wheels = List<Wheel>(), cloths = List<Cloth>()
+// `falling` are the socks that racks have just released.
+pub fn draw(edit pass: RenderPass, lens: Lens, world: World, take falling: List<Cloth>) {
+  laundry = world.laundry
+  var wheels = List<Wheel>(), cloths = falling
   recent_pairs = laundry.pairs[max(laundry.pairs.size - 30, 0)..]
   for stop, rack in laundry.racks {
     paired_at = recent_pairs.last_where(pair => pair.rack == stop)?.beat else -100
     glow = saturate(1.0 - (lens.beats - F32(paired_at)) / 7.0)
-    wheels.push(Wheel { at: center_of(stop), angle: angle_of(stop, lens), glow })
-    for waiter in rack.waiters { cloths.push(cloth_of(waiter, stop, center_of(stop), lens)) }
+    wheels.push(Wheel { at: world.place_of(stop), angle: angle_of(stop, lens), glow })
+    for waiter in rack.waiters { cloths.push(cloth_of(waiter, stop, world.place_of(stop), lens)) }
   }
 
   on_gpu = gpu.Buffer.of(wheels)
@@ -85,7 +86,7 @@ pub fn cloth_of(waiter: Waiter, rack: StopId, center: Vec2, lens: Lens) -> Cloth
 fn Wheel.tray_at(self, offset: Vec2, lens: Lens) -> Rgba {
   outside = offset.length() - rack_radius - 0.4
   hoop = brass * (0.85 - 0.3 * offset.normalize_or_zero().dot(shadow_fall) + @glow * 0.7)
-  inside = tray + brass * (@glow * 0.3 * smoothstep(-4.0, 0.0, outside))
+  inside = tray + brass * (@glow * 0.16 * smoothstep(-4.0, 0.0, outside))
   shadow = 0.5 * smoothstep(1.3, -0.6, (offset - shadow_fall * 1.6).length() - rack_radius - 0.4)
   with_shadow(
     hoop.mix(inside, coverage(outside + 0.5, lens.pixel)),

@@ -9,6 +9,7 @@ import ./floor
 import ./lens { Lens }
 import ./patchwork { Patchwork }
 import ./racks
+import ./rolls
 import ./signs { Signs }
 import ./well { Well }
 
@@ -41,8 +42,8 @@ pub fn Scene.draw(
     basket.draw_wicker(edit pass, lens, world.place_of(world.plan.chute))
     @belts.draw(edit pass, lens, world.laundry.riders)
     @signs.draw(edit pass, lens)
-    racks.draw(edit pass, lens, world.laundry, stop => world.place_of(stop))
+    racks.draw(edit pass, lens, world, @belts.falling(world.laundry.riders, lens))
     basket.draw_strays(edit pass, lens, world)
-    patchwork.draw_rolls(edit pass, lens, world.quilt)
+    rolls.draw(edit pass, lens, world.quilt)
   })
 }

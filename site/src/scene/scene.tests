@@ -7,8 +7,8 @@ import ./basket
 import ./belts { Belts }
 import ./knit { Cloth }
 import ./lens { Lens }
-import ./patchwork
 import ./racks
+import ./rolls
 
 with test_tabs
 
@@ -55,8 +55,8 @@ fn check_racks_and_signs(tab: BrowserTab, world: World, lens: Lens) {
   var hanging = List<Cloth>()
   for stop, rack in world.laundry.racks {
     center = world.place_of(stop)
-    expect is_brass(color_in_hall(tab, center + vec2(-5.15, 0.0)))
-      or is_brass(color_in_hall(tab, center))
+    hoop = List.filled_by(12, k => color_in_hall(tab, center + direction(F32(k) * 0.52) * 5.15))
+    expect hoop.count(is_brass) >= 6
 
     // A sock that's still swinging up is under the pegs.
     settled = rack.waiters.filter(waiter => waiter.hung_at + 2 <= world.laundry.beat)
@@ -64,6 +64,9 @@ fn check_racks_and_signs(tab: BrowserTab, world: World, lens: Lens) {
   }
 
   expect_most_show(tab, hanging)
+
+  // A new pair can hide a wheel's hub.
+  expect world.plan.racks.count(rack => is_brass(color_in_hall(tab, world.place_of(rack)))) >= 4
   sign = world.plan.belts[1].sign().at
   expect has_hue(color_in_hall(tab, sign + vec2(1.3, 0.0)), :red)
   expect has_hue(color_in_hall(tab, sign - vec2(1.3, 0.0)), :orange)
@@ -88,10 +91,10 @@ fn check_quilt(tab: BrowserTab, world: World, lens: Lens) {
 
   expect is_floor(color_in_hall(tab, hall.quilt + vec2(28.0, -28.0)))
   expect has_hue(color_in_hall(tab, hall.quilt + vec2(31.0, 0.0)), :orange)
-  balls = world.quilt.rolls.map(roll => patchwork.ball_of(roll, world.quilt, lens.beats))
-  shown = balls.count(
-    ball => has_hue(color_in_hall(tab, ball.at - vec2(0.0, ball.lift * 0.6)), ball.pattern.color)
-  )
+  balls = world.quilt.rolls
+    .map(roll => rolls.ball_of(roll, world.quilt, lens))
+    .filter(ball => ball.radius > 1.0)
+  shown = balls.count(ball => has_hue(color_in_hall(tab, ball.center()), ball.pattern.color))
   expect shown * 10 >= balls.size * 6 > 0
 }
 
