@@ -31,3 +31,8 @@ header strong { font-size: 1.25rem; }
 
 /* The labels on the floor */
 .label { position: fixed; padding: 0.1rem 0.6rem; border-radius: 1rem; color: var(--ink); background: var(--paper); box-shadow: var(--lifted); white-space: nowrap; translate: -50% -50%; pointer-events: none; }
+
+.segmented [aria-pressed="true"] { color: white; background: var(--primary); }
+.segmented small { color: inherit; opacity: 0.75; }
+.history { display: flex; }
+.toasts { --toasts-inset: auto 1rem 4.5rem auto; }

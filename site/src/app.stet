@@ -1,5 +1,6 @@
 // The page: the hall on a canvas, with its bars laid over it.
 import extra/zoomable/buttons
+import widgets/toasts
 import ./camera
 import ./stage
 import ./viewpoint { most_zoom }
@@ -22,5 +23,6 @@ view Page() {
       />
     </div>
     <Toolbar/>
+    <toasts.ToastList/>
   </main>
 }

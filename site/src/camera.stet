@@ -1,6 +1,6 @@
 // The page's view of the hall, which the player can drag, pinch and scroll.
-import extra/gestures { Motion }
 import shading { Vec2, vec2 }
+import extra/gestures { Motion }
 import ./viewpoint { Viewpoint }
 
 pub var viewpoint = Viewpoint { window: window_size() }

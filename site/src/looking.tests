@@ -53,3 +53,22 @@ fn chroma_of(color: TestColor) -> Vec2 {
 }
 
 fn hue_of(color: TestColor) -> Vec2 { chroma_of(color).normalize_or_zero() }
+
+pub fn point_in_hall(tab: BrowserTab, point: Vec2) {
+  on_page = opening_view.on_page(point)
+  tab.point_at(css("canvas"), F64(on_page.x), F64(on_page.y))
+}
+
+// Presses at the first point and moves through the rest, without letting go.
+pub fn drag_through(tab: BrowserTab, points: [(Int, Int)]) {
+  for k, (x, y) in points {
+    point_in_hall(tab, vec2(F32(x), F32(y)))
+    if k == 0 { tab.pointer_down() }
+  }
+}
+
+pub fn tap_in_hall(tab: BrowserTab, point: Vec2) {
+  point_in_hall(tab, point)
+  tab.pointer_down()
+  tab.pointer_up()
+}

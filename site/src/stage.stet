@@ -3,6 +3,7 @@
 import browser
 import gpu
 import graphics
+import ./bench
 import ./camera
 import ./report { Report }
 import ./scene/scene { Scene }
@@ -41,7 +42,7 @@ task find_gpu {
 }
 
 task play {
-  var world = World.opening(), scene: Scene? = none
+  var world = World.opening(), scene: Scene? = none, revision = 0
   var last_frame = await Window.next_frame()
   loop {
     now = await Window.next_frame()
@@ -49,6 +50,12 @@ task play {
     // A hidden tab gets no frames, so the gap is limited.
     seconds = min(now - last_frame, 250.0) / 1000.0
     last_frame = now
+    if revision != bench.editor.revision {
+      revision = bench.editor.revision
+      world.refit(bench.editor.plan)
+      if edit scene is some(drawn) { drawn.refit(world.plan) }
+    }
+
     if not @is_paused { world.run(seconds * @speed.factor) }
     @report = Report.on(world)
     draw(edit scene, world, F32(now / 1000.0))
@@ -61,5 +68,5 @@ fn draw(edit scene: Scene?, world: World, seconds: F32) {
   canvas = @screen else return
   edit drawn = scene else return
   graphics.resize_to_display(canvas)
-  drawn.draw(canvas, world, camera.viewpoint.camera(), seconds)
+  drawn.draw(canvas, world, bench.chalk, camera.viewpoint.camera(), seconds)
 }

@@ -8,18 +8,27 @@ import ./rules/laundry { Laundry, beats_per_second }
 import ./rules/load
 import ./rules/routes { StopId }
 
-// `fraction` is how much of the latest beat has passed.
+// `fraction` is how much of the latest beat has passed. `places` remembers erased stops too, since
+// strays may still be flying from them.
 pub type World {
   pub readonly laundry: Laundry,
   pub readonly plan: Plan,
   pub readonly quilt: Quilt,
   pub readonly pace: Pace = Pace.new(),
   pub readonly fraction: F64 = 0.0,
+  places: Map<StopId, Vec2> = Map(),
   just_poured: Int = 0,
 }
 
 pub fn World.new(seed: Int, take plan: Plan) -> World {
-  World { laundry: Laundry.new(load.new(seed), plan.routes()), plan, quilt: Quilt.new(seed) }
+  var world = World {
+    laundry: Laundry.new(load.new(seed), plan.routes()),
+    plan,
+    quilt: Quilt.new(seed),
+  }
+
+  world.survey()
+  world
 }
 
 // The page opens on a laundry that has been running for a while, so there's something everywhere.
@@ -54,4 +63,16 @@ fn World.beat(edit self) {
 // How many socks' room there is at the front of the queue, which closes up as the beat passes.
 pub fn World.slack(self) -> F32 { F32(F64(@just_poured) * (1.0 - @fraction)) }
 
-pub fn World.place_of(self, stop: StopId) -> Vec2 { @plan.spot(stop).at }
+pub fn World.refit(edit self, take plan: Plan) {
+  @laundry.refit(plan.routes())
+  @plan = plan
+  @survey()
+}
+
+fn World.survey(edit self) {
+  for belt in @plan.belts {
+    for k, spot in belt.spots { @places[belt.first + k] = spot.at }
+  }
+}
+
+pub fn World.place_of(self, stop: StopId) -> Vec2 { @places[stop] }

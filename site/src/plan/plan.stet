@@ -19,7 +19,7 @@ const fork_spacing: F32 = 5.0
 const run_up = 3
 
 pub table Refusal | message: Str {
-  starts_off_belt | "Start on a belt."
+  starts_off_belt | "That has to be on a belt."
   ends_off_belt   | "End on a belt, so that the socks can get back."
   too_short       | "That's too short for a loop."
   too_long        | "The laundry has run out of belt."
@@ -43,7 +43,7 @@ pub fn Belt.after(self, stop: StopId) -> StopId {
 // A loop's sign stands a little way in, where it has begun to turn away.
 pub fn Belt.sign(self) -> Spot { @spots[min(6, @spots.size - 1)] }
 
-// A stop's number is never used again, so a sock on an erased belt can't turn up on a new one.
+// Erasing a belt doesn't renumber the other belts' stops, so the socks on them stay where they are.
 pub type Plan {
   pub readonly belts: List<Belt>,
   pub readonly racks: List<StopId> = [],
@@ -90,6 +90,11 @@ pub fn Plan.stop_near(self, point: Vec2) -> StopId? {
 }
 
 pub fn Plan.forks(self) -> List<Source> { @belts.filter_map(belt => belt.source) }
+
+// The loop whose fork is at this stop.
+pub fn Plan.loop_from(self, stop: StopId) -> read Belt? {
+  @belts.get(try @belts.find_where(belt => belt.source?.stop == stop))
+}
 
 pub fn Plan.routes(self) -> Routes {
   var stops = Map<StopId, Stop>()

@@ -148,13 +148,17 @@ fn Laundry.visit_rack(edit self, index: Int) {
   }
 }
 
-// Changes the belts, forks and racks under the socks. Those on a rack that has gone become strays
-// at once, and those on a belt that has gone do so at the next beat.
+// Changes the belts, forks and racks under the socks. Those whose belt or rack has gone become
+// strays.
 pub fn Laundry.refit(edit self, take routes: Routes) {
   claim identical(@routes, routes) and @pairs == old @pairs and @poured == old @poured
 
   for stop in @racks.keys() {
     if not routes.racks.has(stop) { @take_down_rack(stop) }
+  }
+
+  for index in reverse 0..@riders.size {
+    if not routes.stops.has(@riders[index].at) { @give_up(index) }
   }
 
   @routes = routes

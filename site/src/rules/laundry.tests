@@ -73,7 +73,6 @@ test "taking a loop away makes strays of the socks on it and on its rack, and ke
   routes.stops.retain((id, _) => id < 10)
   routes.stops[2] = Stop { next: 3 }
   laundry.refit(routes)
-  laundry.step()
   expect laundry.strays.map(stray => (stray.sock.pattern.color, stray.from))
     == [(:blue, 11), (:green, 10)]
   expect (laundry.racks.keys(), laundry.hanging(), laundry.pairs.size) == ([4], 1, 2)
@@ -82,8 +81,7 @@ test "taking a loop away makes strays of the socks on it and on its rack, and ke
 test "strays that are tipped back are poured after the rest of the load" {
   var laundry = Laundry.new(socks([:red, :blue, :green, :pink]), ring())
   laundry.step()
-  laundry.refit(Routes { stops: Map(), chute: 0 })
-  laundry.advance(0)
+  laundry.give_up(0)
   laundry.tip_strays_back()
   expect laundry.unpoured.map(sock => sock.pattern.color) == [:red, :pink]
   expect laundry.poured == 2

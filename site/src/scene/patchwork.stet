@@ -51,7 +51,8 @@ fn patch_at(patch: Patch, point: Vec2, pixel: F32) -> Rgb {
   to_stitch =
     max((edge - 0.93).abs() - 0.014, zigzag(min(point.x.abs(), point.y.abs()) * 5.0) / 5.0 - 0.06)
   backing = (color * 0.36).mix(cream, coverage(to_stitch, pixel) * smoothstep(0.09, 0.03, pixel))
-  close_up = backing.mix(right.rgb(), right.a).mix(left.rgb(), left.a) * (1.15 - 0.5 * edge.powi(14))
+  close_up =
+    backing.mix(right.rgb(), right.a).mix(left.rgb(), left.a) * (1.15 - 0.5 * edge.powi(14))
   from_afar = knit.fabric(color, patch.pattern.stripe, point, 1.0) * 0.8
   from_afar.mix(close_up, detail)
 }

@@ -49,7 +49,9 @@ pub fn draw(edit pass: RenderPass, lens: Lens, world: World, take falling: List<
     paired_at = recent_pairs.last_where(pair => pair.rack == stop)?.beat else -100
     glow = saturate(1.0 - (lens.beats - F32(paired_at)) / 7.0)
     wheels.push(Wheel { at: world.place_of(stop), angle: angle_of(stop, lens), glow })
-    for waiter in rack.waiters { cloths.push(cloth_of(waiter, stop, world.place_of(stop), lens)) }
+    for waiter in rack.waiters {
+      cloths.push(cloth_of(waiter, stop, world.place_of(stop), lens))
+    }
   }
 
   on_gpu = gpu.Buffer.of(wheels)

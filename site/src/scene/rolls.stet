@@ -77,7 +77,11 @@ fn Ball.color_at(self, point: Vec2, pixel: F32) -> Rgba {
   (ahead, aside) = (point.dot(@heading), point.cross(@heading))
   around = ahead.atan2(max(1.0 - ahead * ahead, 0.0).sqrt()) - @spin
   to_cuff = 0.4 + 0.1 * around.sin() - aside
-  edge = distance_to_box(vec2(ahead, aside), vec2(0.84 + 0.12 * smoothstep(0.1, -0.1, to_cuff), 1.1), 0.7)
+  edge = distance_to_box(
+    vec2(ahead, aside),
+    vec2(0.84 + 0.12 * smoothstep(0.1, -0.1, to_cuff), 1.1),
+    0.7,
+  )
   color = knit.yarn(@pattern.color)
   body = knit.fabric(color, @pattern.stripe, vec2(around * 0.6, aside * 0.8), pixel * 0.8)
     * (1.0 - 0.55 * smoothstep(0.25, 0.0, to_cuff))

@@ -2,9 +2,12 @@
 import browser
 import graphics { Frame }
 import shading { Camera2d, black }
+import ../marks { Mark }
+import ../plan/plan { Plan }
 import ../world { World }
 import ./basket
 import ./belts { Belts }
+import ./chalk
 import ./floor
 import ./lens { Lens }
 import ./patchwork { Patchwork }
@@ -25,10 +28,13 @@ pub fn Scene.new(world: World) -> Scene {
   }
 }
 
+pub fn Scene.refit(edit self, plan: Plan) { (@belts, @signs) = (Belts.new(plan), Signs.new(plan)) }
+
 pub fn Scene.draw(
   edit self,
   canvas: HTMLCanvasElement,
   world: World,
+  marks: [Mark],
   camera: Camera2d,
   seconds: F32,
 ) {
@@ -45,5 +51,6 @@ pub fn Scene.draw(
     racks.draw(edit pass, lens, world, @belts.falling(world.laundry.riders, lens))
     basket.draw_strays(edit pass, lens, world)
     rolls.draw(edit pass, lens, world.quilt)
+    chalk.draw(edit pass, lens, marks)
   })
 }

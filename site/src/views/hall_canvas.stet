@@ -1,20 +1,20 @@
-// The canvas, which passes the pointer on to the camera.
+// The canvas, which passes the pointer on to the workbench.
 import browser
 import extra/gestures
+import ../bench
 import ../camera
 import ../stage
 
 pub view HallCanvas() {
-  var pointers = gestures.Pointers.new()
-
   <canvas
     role="img"
     aria-label="Socks riding the belts of a laundry"
     on.mount={stage.show_on(element)}
-    on.pointerdown={@pointers.press(event)}
-    on.pointermove={if @pointers.move(event) is some(motion) { camera.move(motion) }}
-    on.pointerup={@pointers.lift(event)}
-    on.pointercancel={@pointers.cancel(event)}
+    on.pointerdown={bench.press(event)}
+    on.pointermove={bench.move(event)}
+    on.pointerup={bench.lift(event)}
+    on.pointercancel={bench.cancel(event)}
+    on.pointerleave={bench.leave()}
     on.wheel.prevent={camera.move(gestures.wheel(event, always_zooms: true))}
   ></canvas>
 }

@@ -19,5 +19,8 @@ pub view Labels(report: Report) {
 
 view Label(at: Vec2, children: view()) {
   on_page = camera.viewpoint.on_page(at)
-  <p class="label" style.left="{on_page.x.round_to(1)}px" style.top="{on_page.y.round_to(1)}px">children()</p>
+
+  <p class="label" style.left="{on_page.x.round_to(1)}px" style.top="{on_page.y.round_to(1)}px">
+    children()
+  </p>
 }

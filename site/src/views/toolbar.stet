@@ -1,11 +1,55 @@
 // The bar along the bottom, which has the tools and the clock's controls.
 import icons { Icon }
+import ../bench
+import ../editor { Tool }
+import ../plan/plan { most_racks }
 import ../stage { Speed }
 
 pub view Toolbar() {
   <footer class="bar">
+    <Tools/>
     <Speeds/>
   </footer>
+}
+
+view Tools() {
+  racks_left = most_racks - bench.editor.plan.racks.size
+
+  <div class="segmented" role="group" aria-label="Tool">
+    <ToolButton tool={:draw} label="Draw a loop"><Icon name={icons.spline}/>"Loop"</ToolButton>
+    <ToolButton tool={:rack} label="Place a rack">
+      <Icon name={icons.ferris_wheel}/>"Rack"<small>"{racks_left} left"</small>
+    </ToolButton>
+    <ToolButton tool={:erase} label="Erase"><Icon name={icons.eraser}/>"Erase"</ToolButton>
+  </div>
+  <div class="history">
+    <button
+      class="ghost icon"
+      aria-label="Undo"
+      disabled={not bench.editor.history.can_undo()}
+      on.click={bench.undo()}
+    >
+      <Icon name={icons.undo_2}/>
+    </button>
+    <button
+      class="ghost icon"
+      aria-label="Redo"
+      disabled={not bench.editor.history.can_redo()}
+      on.click={bench.redo()}
+    >
+      <Icon name={icons.redo_2}/>
+    </button>
+  </div>
+}
+
+view ToolButton(tool: Tool, label: Str, children: view()) {
+  <button
+    aria-label={label}
+    aria-pressed={bench.editor.tool == tool}
+    on.click={bench.pick_up(tool)}
+  >
+    children()
+  </button>
 }
 
 view Speeds() {

@@ -1,0 +1,60 @@
+// The player's workbench: the editor, and the pointer that works it.
+import shading { Vec2 }
+import extra/gestures
+import widgets/toasts
+import ./camera
+import ./editor { Editor, Tool }
+import ./marks
+import ./plan/layouts
+
+pub var editor = Editor.new(layouts.starter())
+var pointers = gestures.Pointers.new()
+var hovering: Vec2? = none
+
+pub live chalk = marks.of(@editor, @hovering)
+
+pub fn pick_up(tool: Tool) { @editor.pick_up(tool) }
+
+pub fn undo() { @editor.undo() }
+
+pub fn redo() { @editor.redo() }
+
+// A drag draws a loop if it begins on a belt, and otherwise moves the camera. So does a second
+// finger.
+pub fn press(event: PointerEvent) {
+  @pointers.press(event)
+  @editor.drop_stroke()
+  if @pointers.count() == 1 and event.button == 0 { @editor.begin_stroke(camera.in_hall(event)) }
+}
+
+pub fn move(event: PointerEvent) {
+  motion = @pointers.move(event)
+  if @editor.is_drawing() {
+    @editor.extend_stroke(camera.in_hall(event))
+  } else if motion is some(moved) {
+    camera.move(moved)
+  }
+
+  @hovering = if event.touch { none } else { camera.in_hall(event) }
+}
+
+pub fn lift(event: PointerEvent) {
+  is_tap = @pointers.lift(event)
+  _ = {
+    if is_tap and event.button == 0 {
+      @editor.drop_stroke()
+      @editor.tap(camera.in_hall(event))
+    } else if @editor.is_drawing() {
+      @editor.finish_stroke()
+    }
+  } catch refusal {
+    toasts.show(refusal.message, duration: 3s)
+  }
+}
+
+pub fn cancel(event: PointerEvent) {
+  @pointers.cancel(event)
+  @editor.drop_stroke()
+}
+
+pub fn leave() { @hovering = none }

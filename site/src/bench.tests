@@ -1,0 +1,49 @@
+import shading { vec2 }
+import test_tabs { css, wait }
+import ./looking {
+  color_in_hall, drag_through, has_hue, is_brass, is_floor, is_rubber, open_laundry, point_in_hall,
+  redraw, tap_in_hall,
+}
+
+with test_tabs
+
+test "a loop shows in chalk while it's drawn, then is built, given a rack, erased and brought back" {
+  set_time_limit(5m)
+  tab = open_laundry()
+  middle = vec2(100.0, 94.0)
+  drag_through(tab, [(130, 106), (130, 94), (88, 94)])
+  redraw(tab)
+  expect has_hue(color_in_hall(tab, middle + vec2(4.0, 1.2)), :blue)
+
+  point_in_hall(tab, vec2(74.0, 76.0))
+  redraw(tab)
+  expect has_hue(color_in_hall(tab, middle + vec2(4.0, 1.2)), :teal)
+
+  tab.pointer_up()
+  tab.click("Place a rack")
+  tap_in_hall(tab, middle)
+  redraw(tab)
+  expect is_rubber(color_in_hall(tab, middle + vec2(10.0, 0.0)))
+    and is_brass(color_in_hall(tab, middle + vec2(0.0, -5.1)))
+  expect tab.texts(css("footer small")) == ["12 left"]
+
+  tab.click("Erase")
+  point_in_hall(tab, middle + vec2(10.0, 0.0))
+  redraw(tab)
+  expect has_hue(color_in_hall(tab, middle + vec2(10.0, 0.8)), :red)
+
+  tap_in_hall(tab, middle + vec2(10.0, 0.0))
+  redraw(tab)
+  expect is_floor(color_in_hall(tab, middle)) and tab.texts(css("footer small")) == ["13 left"]
+  tab.click("Undo")
+  expect tab.texts(css("footer small")) == ["12 left"]
+}
+
+test "a stroke that ends on the floor is refused, with the reason" {
+  tab = open_laundry()
+  drag_through(tab, [(130, 106), (130, 94), (100, 94)])
+  tab.pointer_up()
+  wait(100ms)
+  expect tab.is_visible("End on a belt, so that the socks can get back.")
+    and tab.is_disabled("Undo")
+}

@@ -1,0 +1,112 @@
+// What the player's tools do to the plan. Points are in the hall's units.
+import shading { Vec2 }
+import extra/undo { History }
+import ./plan/hall
+import ./plan/plan { Plan }
+import ./rules/routes { StopId }
+
+pub type Tool = draw | rack | erase
+
+// A fork goes by the stop that its loop leaves from.
+pub type Part = fork(StopId) | rack(StopId)
+
+// `stroke` is empty unless a loop is being drawn. `revision` changes whenever the plan does.
+pub type Editor {
+  pub readonly plan: Plan,
+  pub readonly revision: Int = 0,
+  pub readonly tool: Tool = :draw,
+  pub readonly stroke: List<Vec2> = [],
+  pub readonly selection: Part? = none,
+  pub readonly history: History<Plan> = History.new(max_steps: 100),
+}
+
+pub fn Editor.new(take plan: Plan) -> Editor { Editor { plan } }
+
+pub fn Editor.pick_up(edit self, tool: Tool) { (@tool, @stroke, @selection) = (tool, [], none) }
+
+pub fn Editor.deselect(edit self) { @selection = none }
+
+pub fn Editor.part_at(self, point: Vec2) -> Part? {
+  for belt in reverse @plan.belts {
+    source = belt.source else continue
+    if (belt.sign().at - point).length() < hall.sign_radius + 0.5 { return :fork(source.stop) }
+  }
+
+  :rack(
+    try @plan.racks.first_where(rack => (@plan.spot(rack).at - point).length() < hall.rack_radius)
+  )
+}
+
+// ## Drawing a loop
+
+pub fn Editor.can_draw_from(self, point: Vec2) -> Bool {
+  @tool == :draw and @part_at(point) is none and @plan.stop_near(point) is not none
+}
+
+pub fn Editor.begin_stroke(edit self, point: Vec2) {
+  if @can_draw_from(point) { @stroke = [point] }
+}
+
+pub fn Editor.is_drawing(self) -> Bool { not @stroke.is_empty() }
+
+pub fn Editor.extend_stroke(edit self, point: Vec2) {
+  if @stroke.last() is some(last) and (point - last).length() >= 0.5 { @stroke.push(point) }
+}
+
+pub fn Editor.drop_stroke(edit self) { @stroke = [] }
+
+// The new loop's fork is selected, since it needs a pattern.
+pub fn Editor.finish_stroke(edit self) {
+  stroke = replace(edit @stroke, [])
+  var plan = @plan
+  @selection = :fork(plan.add_loop(stroke))
+  @adopt(plan)
+}
+
+// ## Other changes
+
+pub fn Editor.tap(edit self, point: Vec2) {
+  part = @part_at(point)
+  var plan = @plan
+  @selection = if @tool == :erase { none } else { part }
+  match (@tool, part) {
+    (:erase, some(:rack(stop))) => plan.erase_rack(stop)
+    (:erase, _) => plan.erase_loop(@loop_at(point) else return)
+    (:rack, none) => @selection = :rack(plan.add_rack(point))
+    else => return
+  }
+
+  @adopt(plan)
+}
+
+// A stop on the loop that the eraser would take from here.
+pub fn Editor.loop_at(self, point: Vec2) -> StopId? {
+  if @part_at(point) is some(:fork(stop)) { return @plan.loop_from(stop)?.first }
+  stop = try @plan.stop_near(point)
+  if @plan.belt_of(stop).source is none { none } else { stop }
+}
+
+pub fn Editor.adopt(edit self, take plan: Plan) {
+  if plan == @plan { return }
+  @history.record(replace(edit @plan, plan))
+  @note_change()
+}
+
+pub fn Editor.undo(edit self) {
+  if @history.undo(edit @plan) { @note_change() }
+}
+
+pub fn Editor.redo(edit self) {
+  if @history.redo(edit @plan) { @note_change() }
+}
+
+fn Editor.note_change(edit self) {
+  @revision += 1
+  still_exists = match @selection {
+    some(:fork(stop)) => @plan.loop_from(stop) is not none
+    some(:rack(stop)) => @plan.racks.has(stop)
+    none => true
+  }
+
+  if not still_exists { @selection = none }
+}

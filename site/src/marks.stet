@@ -1,0 +1,71 @@
+// The chalk marks that show what a tool is about to do, and what's selected.
+import shading { Vec2 }
+import ./editor { Editor, Part }
+import ./plan/hall { belt_radius, rack_radius, sign_radius }
+import ./plan/path
+import ./plan/plan { Plan }
+
+pub type Tone = neutral | ready | refused | white
+pub data Mark { at: Vec2, radius: F32, tone: Tone, is_ring: Bool = false }
+
+pub fn of(editor: Editor, pointer: Vec2?) -> List<Mark> {
+  var marks = List<Mark>()
+  if editor.selection is some(part) { marks.push(around(editor.plan, part, :ready)) }
+  if editor.is_drawing() { return marks + of_stroke(editor.plan, editor.stroke) }
+  if pointer is some(point) { marks + under_pointer(editor, point) } else { marks }
+}
+
+fn around(plan: Plan, part: Part, tone: Tone) -> Mark {
+  (at, radius) = match part {
+    :fork(stop) => ((plan.loop_from(stop) else panic("the fork has gone")).sign().at, sign_radius)
+    :rack(stop) => (plan.spot(stop).at, rack_radius)
+  }
+
+  Mark { at, radius: radius + 1.5, tone, is_ring: true }
+}
+
+fn under_pointer(editor: Editor, point: Vec2) -> List<Mark> {
+  plan = editor.plan
+  part = editor.part_at(point)
+  if editor.tool == :erase and part is not some(:rack(_)) {
+    doomed = plan.resting_on(editor.loop_at(point) else return [])
+    return doomed.flat_map(belt => band(belt.spots.map(spot => spot.at), :refused, 1.2))
+  }
+
+  if part is some(found) {
+    return [around(plan, found, if editor.tool == :erase { :refused } else { :neutral })]
+  }
+
+  at = plan.spot(plan.stop_near(point) else return []).at
+  if editor.tool == :draw {
+    return [Mark { at, radius: belt_radius + 1.0, tone: :neutral, is_ring: true }]
+  }
+
+  site = plan.rack_site(point) catch _ {
+    return [Mark { at, radius: rack_radius, tone: :refused, is_ring: true }]
+  }
+
+  [Mark { at: plan.spot(site).at, radius: rack_radius, tone: :ready, is_ring: true }]
+}
+
+// The loop as it would be built, or as much of it as there is so far.
+fn of_stroke(plan: Plan, stroke: [Vec2]) -> List<Mark> {
+  belt = plan.loop_along(stroke) catch refusal {
+    start = plan.fork_site(stroke[0]) catch _ {
+      return band(path.evenly_spaced(stroke), :refused, 1.2)
+    }
+
+    trail = path.follow(plan.spot(start), stroke)
+    line = path.evenly_spaced(trail.points + [stroke[stroke.size - 1]])
+    is_unfinished = refusal is :ends_off_belt | :too_short and line.all(hall.is_clear)
+    return band(line, if is_unfinished { :neutral } else { :refused }, belt_radius)
+  }
+
+  band(belt.spots.map(spot => spot.at), :ready, belt_radius)
+}
+
+// A stripe of color, with a dotted line down its middle.
+fn band(line: [Vec2], tone: Tone, radius: F32) -> List<Mark> {
+  dots = line.chunks(3).map(points => Mark { at: points[0], radius: 0.45, tone: :white })
+  line.map(at => Mark { at, radius, tone }) + dots
+}
