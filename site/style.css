@@ -36,3 +36,15 @@ header strong { font-size: 1.25rem; }
 .segmented small { color: inherit; opacity: 0.75; }
 .history { display: flex; }
 .toasts { --toasts-inset: auto 1rem 4.5rem auto; }
+
+/* The cards */
+.panel { position: fixed; inset: 3.8rem auto auto 0.75rem; display: grid; gap: 0.6rem; width: 16.5rem; padding: 0.8rem; border-radius: 14px; color: var(--ink); background: var(--paper); box-shadow: var(--lifted); }
+.panel h2 { font-size: 1.15rem; }
+.panel .close { position: absolute; inset: 0.5rem 0.5rem auto auto; }
+.panel .segmented button { flex: 1; padding-inline: 0; }
+.choices { display: grid; grid-template-columns: repeat(auto-fit, minmax(3.5rem, 1fr)); gap: 0.25rem; }
+.choices button { display: grid; justify-items: center; padding: 0.3rem 0 0.1rem; border: 2px solid transparent; border-radius: 10px; font-size: 0.7rem; }
+.choices [aria-pressed="true"] { border-color: #17a864; background: #17a8641f; }
+.choices .absent { opacity: 0.35; }
+.pegs { display: flex; gap: 0.7rem; height: 2.9rem; margin: 0; padding: 0.35rem 0.7rem; border-radius: 10px; background: #22304a14; list-style: none; }
+.pegs li { margin: 0; }

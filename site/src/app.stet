@@ -4,6 +4,7 @@ import widgets/toasts
 import ./camera
 import ./stage
 import ./viewpoint { most_zoom }
+import ./views/cards { SelectionCard }
 import ./views/hall_canvas { HallCanvas }
 import ./views/labels { Labels }
 import ./views/tally { Tally }
@@ -22,6 +23,7 @@ view Page() {
         on.zoom={camera.zoom(value)}
       />
     </div>
+    <SelectionCard/>
     <Toolbar/>
     <toasts.ToastList/>
   </main>

@@ -1,17 +1,8 @@
-import test_tabs { BrowserTab, css, open_blank_tab, open_tab, wait }
+import test_tabs { BrowserTab, css, open_tab, wait }
+import ./looking { open_paused }
 import ./world { World }
 
 with test_tabs
-
-// The laundry runs without a GPU too, which makes these tests quick.
-fn open_paused() -> BrowserTab {
-  tab = open_blank_tab()
-  tab.set_reduced_motion(true)
-  tab.set_frame_rate(10)
-  tab.visit("/")
-  wait(300ms)
-  tab
-}
 
 // The pairs, the singles and the socks poured in.
 fn figures(tab: BrowserTab) -> List<Int> {

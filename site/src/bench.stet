@@ -6,6 +6,8 @@ import ./camera
 import ./editor { Editor, Tool }
 import ./marks
 import ./plan/layouts
+import ./rules/fork { Fork }
+import ./rules/routes { StopId }
 
 pub var editor = Editor.new(layouts.starter())
 var pointers = gestures.Pointers.new()
@@ -14,6 +16,10 @@ var hovering: Vec2? = none
 pub live chalk = marks.of(@editor, @hovering)
 
 pub fn pick_up(tool: Tool) { @editor.pick_up(tool) }
+
+pub fn deselect() { @editor.deselect() }
+
+pub fn set_fork(stop: StopId, fork: Fork) { @editor.set_fork(stop, fork) }
 
 pub fn undo() { @editor.undo() }
 

@@ -1,7 +1,7 @@
 import shading { vec2 }
 import test_tabs { css, wait }
 import ./looking {
-  color_in_hall, drag_through, has_hue, is_brass, is_floor, is_rubber, open_laundry, point_in_hall,
+  color_in_hall, drag_through, has_hue, is_brass, is_floor, is_rubber, open_laundry, open_paused, point_in_hall,
   redraw, tap_in_hall,
 }
 
@@ -40,7 +40,7 @@ test "a loop shows in chalk while it's drawn, then is built, given a rack, erase
 }
 
 test "a stroke that ends on the floor is refused, with the reason" {
-  tab = open_laundry()
+  tab = open_paused()
   drag_through(tab, [(130, 106), (130, 94), (100, 94)])
   tab.pointer_up()
   wait(100ms)

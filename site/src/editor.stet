@@ -3,6 +3,7 @@ import shading { Vec2 }
 import extra/undo { History }
 import ./plan/hall
 import ./plan/plan { Plan }
+import ./rules/fork { Fork }
 import ./rules/routes { StopId }
 
 pub type Tool = draw | rack | erase
@@ -44,7 +45,7 @@ pub fn Editor.can_draw_from(self, point: Vec2) -> Bool {
 }
 
 pub fn Editor.begin_stroke(edit self, point: Vec2) {
-  if @can_draw_from(point) { @stroke = [point] }
+  if @can_draw_from(point) { (@stroke, @selection) = ([point], none) }
 }
 
 pub fn Editor.is_drawing(self) -> Bool { not @stroke.is_empty() }
@@ -84,6 +85,12 @@ pub fn Editor.loop_at(self, point: Vec2) -> StopId? {
   if @part_at(point) is some(:fork(stop)) { return @plan.loop_from(stop)?.first }
   stop = try @plan.stop_near(point)
   if @plan.belt_of(stop).source is none { none } else { stop }
+}
+
+pub fn Editor.set_fork(edit self, stop: StopId, fork: Fork) {
+  var plan = @plan
+  plan.set_fork(stop, fork)
+  @adopt(plan)
 }
 
 pub fn Editor.adopt(edit self, take plan: Plan) {

@@ -20,6 +20,17 @@ pub fn open_laundry() -> BrowserTab {
   tab
 }
 
+// The laundry runs without a GPU too, which is much quicker for a test that needs no picture.
+pub fn open_paused() -> BrowserTab {
+  tab = open_blank_tab()
+  tab.resize(1440, 810)
+  tab.set_reduced_motion(true)
+  tab.set_frame_rate(10)
+  tab.visit("/")
+  wait(300ms)
+  tab
+}
+
 pub fn redraw(tab: BrowserTab) {
   tab.set_gpu_drawing(true)
   wait(34ms)

@@ -1,5 +1,10 @@
 // The figures that the page shows.
+import ./rules/rack { Rack }
+import ./rules/routes { StopId }
+import ./rules/sock { Pattern }
 import ./world { World }
+
+pub data RackReport { waiting: List<Pattern>, pairs: Int, sightings: Int }
 
 pub data Report {
   pairs: Int = 0,
@@ -9,6 +14,7 @@ pub data Report {
   strays: Int = 0,
   early_percent: Int? = none,
   trend: List<Int> = [],
+  racks: Map<StopId, RackReport> = Map(),
 }
 
 pub fn Report.on(world: World) -> Report {
@@ -23,5 +29,11 @@ pub fn Report.on(world: World) -> Report {
     strays: laundry.strays.size,
     early_percent: world.pace.percent(),
     trend: world.pace.trend(),
+    racks: Map.of(laundry.racks.keys(), stop => (stop, RackReport.on(laundry.racks[stop]))),
   }
+}
+
+fn RackReport.on(rack: Rack) -> RackReport {
+  waiting = rack.waiters.map(waiter => waiter.pattern())
+  RackReport { waiting, pairs: rack.pairs_made, sightings: rack.sightings }
 }

@@ -1,6 +1,6 @@
 // How the belts join up. A belt is a row of stops, and a sock moves on by one stop at each beat.
 import ./fork { Fork }
-import ./sock { Sock }
+import ./sock { Pattern, Sock }
 
 pub type StopId = Int
 
@@ -18,8 +18,11 @@ pub fn Stop.has_coin_fork(self) -> Bool { @branch is some(branch) and branch.for
 
 // Where a sock goes from here at this beat.
 pub fn Stop.next_for(self, sock: Sock, beat: Int) -> StopId {
-  branch = @branch else return @next
-  if branch.fork.turns(sock.pattern, toss(sock, beat)) { branch.first } else { @next }
+  if @branch is none { @next } else { @way_for(sock.pattern, toss_for(sock, beat)) }
+}
+
+pub fn Stop.way_for(self, pattern: Pattern, toss: Bool) -> StopId {
+  if @branch is some(branch) and branch.fork.turns(pattern, toss) { branch.first } else { @next }
 }
 
 // Twins go the same way from a stop, however long apart they come, unless a coin decides.
@@ -30,7 +33,7 @@ pub proof fn twins_go_the_same_way(stop: Stop, sock: Sock, twin: Sock, beat: Int
 }
 
 // The top bit of a hash, so that the same load on the same belts always runs the same way.
-fn toss(sock: Sock, beat: Int) -> Bool {
+fn toss_for(sock: Sock, beat: Int) -> Bool {
   mixed = (u32.wrap(sock.number) *% 0x9e3779b1) ^ (u32.wrap(beat) *% 0x85ebca6b)
   (mixed ^ (mixed >> 15)) *% 0x2c1b3c6d >= 0x80000000
 }

@@ -1,0 +1,89 @@
+// The cards that describe a selected fork or rack.
+import icons { Icon }
+import ../bench
+import ../choices { Sorting }
+import ../plan/traffic
+import ../report { RackReport }
+import ../rules/fork { Fork }
+import ../rules/rack { peg_count }
+import ../rules/routes { StopId }
+import ../rules/sock { Pattern }
+import ../stage
+import ./sock_icon { SockIcon }
+
+live plan = bench.editor.plan
+live patterns_at = traffic.of(@plan.routes())
+
+pub view SelectionCard() {
+  match bench.editor.selection {
+    some(:fork(stop)) => if @plan.loop_from(stop)?.source is some(source) {
+      <ForkCard stop={stop} fork={source.fork} arriving={@patterns_at[stop]}/>
+    }
+    some(:rack(stop)) => if stage.report.racks.get(stop) is some(rack) {
+      <RackCard rack={rack} patterns={@patterns_at[stop].size}/>
+    }
+    none => {}
+  }
+}
+
+pub view Card(title: Str, on.close, children: view()) {
+  <aside class="panel" aria-label={title}>
+    <h2>{title}</h2>
+    <button class="ghost icon small close" aria-label="Close" on.click={on.close()}>
+      <Icon name={icons.x}/>
+    </button>
+    children()
+  </aside>
+}
+
+view ForkCard(stop: StopId, fork: Fork, arriving: [Pattern]) {
+  <Card title="Fork" on.close={bench.deselect()}>
+    <div class="segmented" role="group" aria-label="Divide socks by">
+      for sorting in Sorting.all {
+        is_current = choices.sorting_of(fork) == sorting
+        <button
+          aria-pressed={is_current}
+          on.click={if not is_current { bench.set_fork(stop, choices.suggest(sorting, arriving)) }}
+        >
+          {sorting.label}
+        </button>
+      }
+    </div>
+    if fork is :coin {
+      <p>
+        "It tosses a coin for each sock, so it parts twins. Divide them by color, stripe or size."
+      </p>
+    } else {
+      <div class="choices" role="group" aria-label="Socks that turn off">
+        for choice in choices.of(fork, arriving) {
+          <button
+            class="plain"
+            class.absent={not choice.comes_here}
+            aria-pressed={choice.is_chosen}
+            on.click={bench.set_fork(stop, choice.toggled)}
+          >
+            <SockIcon pattern={choice.sample}/>{choice.name}
+          </button>
+        }
+      </div>
+      turning = arriving.count(pattern => fork.turns(pattern, false))
+      <p>"Patterns: {turning} turn off, and {arriving.size - turning} go straight on."</p>
+    }
+  </Card>
+}
+
+view RackCard(rack: RackReport, patterns: Int) {
+  <Card title="Peg rack" on.close={bench.deselect()}>
+    <ol class="pegs" aria-label="Waiting socks, from the next to be released">
+      for k, pattern in rack.waiting key k {
+        <li aria-label={pattern.describe()}><SockIcon pattern={pattern}/></li>
+      }
+    </ol>
+    <p>
+      "{patterns.with_noun("pattern", "patterns")} can come to its {peg_count} pegs. The fewer, the better."
+    </p>
+    <p>
+      "It has made {rack.pairs.with_noun("pair", "pairs")} from {rack.sightings.with_noun("sock", "socks")}."
+    </p>
+  </Card>
+}

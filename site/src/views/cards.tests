@@ -1,0 +1,51 @@
+import test_tabs { css, wait }
+import ../looking { drag_through, open_paused, tap_in_hall }
+import ../plan/layouts
+import ../world { World }
+
+with test_tabs
+
+test "a new loop's fork tosses a coin until it's given a pattern" {
+  tab = open_paused()
+  drag_through(tab, [(130, 106), (130, 94), (88, 94), (74, 76)])
+  tab.pointer_up()
+  expect tab.texts(css(".panel [aria-pressed=true]")) == ["Coin"]
+
+  // The small socks have turned off before they get here.
+  tab.click("Size")
+  expect tab.texts(css(".panel [aria-pressed=true]")) == ["Size", "medium"]
+  expect tab.texts(css(".absent")) == ["small"]
+  tab.click("Stripe")
+  tab.click("zigzag")
+  tab.click("candy")
+  tab.click("plain")
+  expect tab.texts(css(".choices [aria-pressed=true]")) == ["banded", "pinstriped", "candy"]
+  expect tab.texts(css(".panel p")) == ["Patterns: 48 turn off, and 80 go straight on."]
+  tab.click("Close")
+  expect tab.count(css(".panel")) == 0
+}
+
+test "changing a fork changes what comes to the rack on its loop" {
+  tab = open_paused()
+  starter = layouts.starter()
+  tap_in_hall(tab, starter.belts[1].sign().at)
+  for color in ["red", "orange", "purple"] { tab.click(color) }
+  tab.click("20×")
+  wait(1s)
+  tab.click("Pause")
+  tap_in_hall(tab, starter.spot(starter.racks[0]).at)
+  expect tab.texts(css(".panel p"))[0]
+    == "24 patterns can come to its 6 pegs. The fewer, the better."
+  expect tab.count(css(".pegs li")) == tab.count(css(".pegs li[aria-label*=purple]")) > 0
+}
+
+test "a rack's card lists its waiting socks and its takings" {
+  tab = open_paused()
+  world = World.opening()
+  rack = world.laundry.racks[world.plan.racks[2]]
+  tap_in_hall(tab, world.place_of(world.plan.racks[2]))
+  expect tab.attribute(css(".pegs li:first-child"), "aria-label")
+    == rack.waiters[0].pattern().describe()
+  expect tab.texts(css(".panel p"))[1]
+    == "It has made {rack.pairs_made} pairs from {rack.sightings} socks."
+}

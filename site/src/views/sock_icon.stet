@@ -1,0 +1,11 @@
+// A small picture of a sock, for the cards. sock_icon.css knits the stripes.
+import ../rules/sock { Pattern }
+import ../scene/knit
+
+pub view SockIcon(pattern: Pattern) {
+  dye = Int(knit.dye(pattern.color))
+  <span
+    class="sock stripe-{pattern.stripe.name} size-{pattern.size.name}"
+    style.background-color="rgb({dye / 65536} {dye / 256 % 256} {dye % 256})"
+  ></span>
+}
