@@ -26,7 +26,6 @@ header strong { font-size: 1.25rem; }
 .trend { width: 76px; height: 32px; border-radius: 6px; background: #22304a12; }
 .trend polyline { fill: none; stroke: #d9303a; stroke-width: 1.5; stroke-linejoin: round; stroke-linecap: round; }
 
-.notice { position: fixed; inset: 45% 0 auto; font-size: 1.3rem; text-align: center; }
 .corner { position: fixed; inset: auto 0 0 auto; }
 
 /* The labels on the floor */
@@ -48,3 +47,11 @@ header strong { font-size: 1.25rem; }
 .choices .absent { opacity: 0.35; }
 .pegs { display: flex; gap: 0.7rem; height: 2.9rem; margin: 0; padding: 0.35rem 0.7rem; border-radius: 10px; background: #22304a14; list-style: none; }
 .pegs li { margin: 0; }
+
+/* The notices */
+.notice { position: fixed; inset: 40% 0 auto; width: fit-content; max-width: calc(100% - 2rem); margin-inline: auto; padding: 0.8rem 1.2rem; border-radius: 14px; color: var(--ink); background: var(--paper); box-shadow: var(--lifted); text-align: center; }
+.notice.low { top: 4rem; }
+.ending { top: 50%; }
+.ending p { margin: 0.4rem 0 0.8rem; }
+.ending button + button { margin-inline-start: 0.5rem; }
+.label button { margin: 0.15rem -0.35rem 0.15rem 0.5rem; border-radius: 1rem; pointer-events: auto; }

@@ -7,6 +7,7 @@ import ./viewpoint { most_zoom }
 import ./views/cards { SelectionCard }
 import ./views/hall_canvas { HallCanvas }
 import ./views/labels { Labels }
+import ./views/notices { Notice }
 import ./views/tally { Tally }
 import ./views/toolbar { Toolbar }
 
@@ -15,7 +16,7 @@ view Page() {
     <HallCanvas/>
     <Labels report={stage.report}/>
     <Tally report={stage.report}/>
-    if stage.has_gpu == false { <p class="notice">"This page needs WebGPU."</p> }
+    <Notice report={stage.report}/>
     <div class="corner">
       <buttons.Buttons
         can_zoom_in={camera.viewpoint.zoom < most_zoom}

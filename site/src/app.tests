@@ -46,7 +46,7 @@ test "the labels count the socks, and stay with the hall as it's dragged and zoo
   expect tab.texts(css(".label")) == [
     "46,688 still to pour",
     "{laundry.pairs.size} pairs for the quilt",
-    "{laundry.strays.size} strays",
+    "{laundry.strays.size} straysTip back",
   ]
 
   before = tab.bounding_boxes(css(".label"))
@@ -60,5 +60,34 @@ test "the labels count the socks, and stay with the hall as it's dragged and zoo
 
   tab.click("Zoom in")
   zoomed = tab.bounding_boxes(css(".label"))
-  expect (zoomed[2].y - zoomed[1].y).is_near(2.0 * (before[2].y - before[1].y), 1.0)
+  expect (zoomed[0].y - zoomed[1].y).is_near(2.0 * (before[0].y - before[1].y), 1.0)
+}
+
+test "tipping the strays back takes them out of the sum, and puts them in the well" {
+  tab = open_paused()
+  before = figures(tab)
+  strays = World.opening().laundry.strays.size
+  tab.click("Tip back")
+  wait(200ms)
+  expect figures(tab) == [before[0], before[1] - strays, before[2] - strays]
+  expect tab.texts(css(".label strong"))[0] == (46_688 + strays).with_commas()
+  expect tab.is_disabled("Tip back")
+}
+
+test "a whole load runs dry, and a new one can be started" {
+  set_time_limit(3m)
+  tab = open_paused()
+  tab.set_frame_rate(4)
+  tab.click("20×")
+  wait(80s)
+  [pairs, singles, poured] = figures(tab) else panic("a figure is missing")
+  expect poured == 50_000 == 2 * pairs + singles
+  twins_left = (singles - World.opening().odd_socks) / 2
+  expect tab.texts(css(".ending p"))
+    == ["The strays could still make {twins_left.with_commas()} pairs."]
+
+  tab.click("Pause")
+  tab.click("Start a new load")
+  wait(500ms)
+  expect figures(tab) == [0, 0, 0] and tab.count(css(".ending")) == 0
 }

@@ -1,4 +1,5 @@
 // The figures that the page shows.
+import ./rules/laundry { belt_capacity }
 import ./rules/rack { Rack }
 import ./rules/routes { StopId }
 import ./rules/sock { Pattern }
@@ -6,7 +7,11 @@ import ./world { World }
 
 pub data RackReport { waiting: List<Pattern>, pairs: Int, sightings: Int }
 
+// A load that has run dry can't be paired down to fewer singles than its odd socks.
+pub type State = running | jammed | run_dry(odd_socks: Int)
+
 pub data Report {
+  state: State = :running,
   pairs: Int = 0,
   singles: Int = 0,
   poured: Int = 0,
@@ -22,6 +27,7 @@ pub fn Report.on(world: World) -> Report {
 
   laundry = world.laundry
   Report {
+    state: state_of(world),
     pairs: laundry.pairs.size,
     singles: laundry.singles(),
     poured: laundry.poured,
@@ -31,6 +37,11 @@ pub fn Report.on(world: World) -> Report {
     trend: world.pace.trend(),
     racks: Map.of(laundry.racks.keys(), stop => (stop, RackReport.on(laundry.racks[stop]))),
   }
+}
+
+fn state_of(world: World) -> State {
+  if world.laundry.has_run_dry() { return :run_dry(world.odd_socks) }
+  if world.laundry.riders.size > belt_capacity - 50 { :jammed } else { :running }
 }
 
 fn RackReport.on(rack: Rack) -> RackReport {

@@ -16,11 +16,17 @@ pub table Speed | label: Str | factor: F64 {
   racing        | "20×"      | 20.0
 }
 
+// Something for the World to do before the next frame.
+pub type Order = refit | tip_strays_back | new_load
+
 pub var has_gpu: Bool? = none
 pub var report = Report {}
 pub var speed = Speed.normal
 pub var is_paused = Window.matches_media("(prefers-reduced-motion: reduce)")
+var orders: List<Order> = []
 var screen: HTMLCanvasElement? = none
+
+pub fn order(wanted: Order) { @orders.push(wanted) }
 
 pub fn show_on(canvas: HTMLCanvasElement) { @screen = canvas }
 
@@ -42,7 +48,7 @@ task find_gpu {
 }
 
 task play {
-  var world = World.opening(), scene: Scene? = none, revision = 0
+  var world = World.opening(), scene: Scene? = none
   var last_frame = await Window.next_frame()
   loop {
     now = await Window.next_frame()
@@ -50,19 +56,35 @@ task play {
     // A hidden tab gets no frames, so the gap is limited.
     seconds = min(now - last_frame, 250.0) / 1000.0
     last_frame = now
-    if revision != bench.editor.revision {
-      revision = bench.editor.revision
-      world.refit(bench.editor.plan)
-      if edit scene is some(drawn) { drawn.refit(world.plan) }
-    }
-
+    for wanted in replace(edit @orders, []) { obey(wanted, edit world, edit scene) }
     if not @is_paused { world.run(seconds * @speed.factor) }
     @report = Report.on(world)
     draw(edit scene, world, F32(now / 1000.0))
   }
 }
 
-// A Scene's buffers go with the GPU, so it's made again when that comes back.
+task follow_plan {
+  restart on bench.editor.revision
+
+  order(:refit)
+}
+
+fn obey(wanted: Order, edit world: World, edit scene: Scene?) {
+  match wanted {
+    :refit => {
+      world.refit(bench.editor.plan)
+      if edit scene is some(drawn) { drawn.refit(world.plan) }
+    }
+    :tip_strays_back => {
+      world.tip_strays_back()
+      scene = none
+    }
+    :new_load => (world, scene) = (World.new(Random.below(1_000_000), world.plan), none)
+  }
+}
+
+// A Scene's buffers go with the GPU, and its well is of one queue of socks. So it's made again when
+// the GPU comes back, or the queue has grown.
 fn draw(edit scene: Scene?, world: World, seconds: F32) {
   if @has_gpu != true { scene = none } else if scene is none { scene = Scene.new(world) }
   canvas = @screen else return

@@ -12,6 +12,7 @@ import ./rules/routes { StopId }
 // strays may still be flying from them.
 pub type World {
   pub readonly laundry: Laundry,
+  pub readonly odd_socks: Int,
   pub readonly plan: Plan,
   pub readonly quilt: Quilt,
   pub readonly pace: Pace = Pace.new(),
@@ -20,9 +21,12 @@ pub type World {
   just_poured: Int = 0,
 }
 
-pub fn World.new(seed: Int, take plan: Plan) -> World {
+pub fn World.new(seed: Int, take plan: Plan, sock_count: Size = load.full_load) -> World {
+  socks = load.new(seed, count: sock_count)
+  odd_socks = load.count_odd_socks(socks)
   var world = World {
-    laundry: Laundry.new(load.new(seed), plan.routes()),
+    laundry: Laundry.new(socks, plan.routes()),
+    odd_socks,
     plan,
     quilt: Quilt.new(seed),
   }
@@ -58,10 +62,13 @@ fn World.beat(edit self) {
   }
 
   @quilt.sew(@laundry.beat)
+  if @laundry.has_run_dry() and @laundry.hanging() > 0 { @laundry.clear_pegs() }
 }
 
 // How many socks' room there is at the front of the queue, which closes up as the beat passes.
 pub fn World.slack(self) -> F32 { F32(F64(@just_poured) * (1.0 - @fraction)) }
+
+pub fn World.tip_strays_back(edit self) { @laundry.tip_strays_back() }
 
 pub fn World.refit(edit self, take plan: Plan) {
   @laundry.refit(plan.routes())

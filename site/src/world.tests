@@ -49,3 +49,17 @@ test "every pair is either rolling or in the quilt" {
   world = World.opening()
   expect world.quilt.sewn + world.quilt.rolls.size == world.laundry.pairs.size > 500
 }
+
+test "with the strays tipped back often enough, only the odd socks are left, and the quilt has the rest" {
+  var world = World.new(5, layouts.starter(), sock_count: 1500)
+  for _ in 0..12 {
+    world.tip_strays_back()
+    while not world.laundry.has_run_dry() { world.run(10.0) }
+  }
+
+  world.run(10.0)
+  strays = world.laundry.strays
+  expect strays.size == world.odd_socks == world.laundry.singles()
+  expect Set.of(strays.map(stray => stray.sock.pattern)).size == strays.size
+  expect 2 * world.quilt.sewn == 1500 - strays.size
+}

@@ -1,5 +1,6 @@
 // Where every sock is. Other modules can only change a Laundry through these methods, so its rules
 // hold whatever they do.
+import random
 import ./rack { Rack, Single, Waiter }
 import ./routes { Routes, StopId }
 import ./sock { Sock }
@@ -171,11 +172,14 @@ pub fn Laundry.clear_pegs(edit self) {
   @add_racks()
 }
 
-// The strays go to the back of the queue, to be poured again.
+// The strays go to the back of the queue, to be poured again. They tumble as they fall, since in
+// the same order they would only miss their twins in the same way.
 pub fn Laundry.tip_strays_back(edit self) {
   claim @strays.is_empty() and @poured == old @poured - old @strays.size
 
-  @unpoured = @strays.map(stray => stray.sock) + @unpoured
+  var tipped = @strays.map(stray => stray.sock), rng = random.new(@beat)
+  rng.shuffle(edit tipped)
+  @unpoured = tipped + @unpoured
   @poured -= @strays.size
   @strays.clear()
 }

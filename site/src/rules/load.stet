@@ -24,3 +24,13 @@ pub fn new(seed: Int, count: Size = full_load) -> List<Sock> {
   tumbled.sort_by(((place, _)) => place)
   List.filled_by(count, number => Sock { number, pattern: tumbled[number].1 })
 }
+
+// A pattern with an odd number of socks has one that can never be paired.
+pub fn count_odd_socks(socks: [Sock]) -> Int {
+  var unmatched = Set<Pattern>()
+  for sock in socks {
+    if not unmatched.swap_remove(sock.pattern) { unmatched.add(sock.pattern) }
+  }
+
+  unmatched.size
+}

@@ -3,6 +3,7 @@ import shading { Vec2, vec2 }
 import ../camera
 import ../plan/hall
 import ../report { Report }
+import ../stage
 
 pub view Labels(report: Report) {
   <Label at={hall.well - vec2(8.0, hall.well_radius + 3.0)}>
@@ -14,6 +15,7 @@ pub view Labels(report: Report) {
   <Label at={hall.basket + vec2(0.0, hall.basket_radius + 2.5)}>
     <strong>{report.strays.with_commas()}</strong>
     if report.strays == 1 { " stray" } else { " strays" }
+    <button class="small" disabled={report.strays == 0} on.click={stage.order(:tip_strays_back)}>"Tip back"</button>
   </Label>
 }
 
