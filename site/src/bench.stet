@@ -5,7 +5,7 @@ import widgets/toasts
 import ./camera
 import ./editor { Editor, Tool }
 import ./marks
-import ./plan/layouts
+import ./plan/layouts { Layout }
 import ./rules/fork { Fork }
 import ./rules/routes { StopId }
 
@@ -20,6 +20,8 @@ pub fn pick_up(tool: Tool) { @editor.pick_up(tool) }
 pub fn deselect() { @editor.deselect() }
 
 pub fn set_fork(stop: StopId, fork: Fork) { @editor.set_fork(stop, fork) }
+
+pub fn lay_out(layout: Layout) { @editor.adopt(layouts.lay_out(layout, @editor.plan)) }
 
 pub fn undo() { @editor.undo() }
 

@@ -1,9 +1,10 @@
 import shading { vec2 }
 import test_tabs { css, wait }
 import ./looking {
-  color_in_hall, drag_through, has_hue, is_brass, is_floor, is_rubber, open_laundry, open_paused, point_in_hall,
-  redraw, tap_in_hall,
+  color_in_hall, drag_through, has_hue, is_brass, is_floor, is_rubber, open_laundry, open_paused,
+  point_in_hall, redraw, tap_in_hall,
 }
+import ./world { World }
 
 with test_tabs
 
@@ -46,4 +47,22 @@ test "a stroke that ends on the floor is refused, with the reason" {
   wait(100ms)
   expect tab.is_visible("End on a belt, so that the socks can get back.")
     and tab.is_disabled("Undo")
+}
+
+test "the menu lays out other belts, and Undo brings back the old ones" {
+  tab = open_paused()
+  for (layout, racks_left) in [("Belts: Rainbow", "12 left"), ("Belts: Bare ring", "20 left")] {
+    tab.click("Start over")
+    tab.click(layout)
+    expect tab.texts(css("footer small")) == [racks_left]
+  }
+
+  // Every sock on a loop or a rack has been dropped in the basket.
+  wait(200ms)
+  laundry = World.opening().laundry
+  ring = layouts.bare_ring().belts[0]
+  dropped = laundry.hanging() + laundry.riders.count(rider => not ring.has(rider.at))
+  expect tab.texts(css(".label strong"))[2] == (laundry.strays.size + dropped).with_commas()
+  tab.click("Undo")
+  expect tab.texts(css("footer small")) == ["12 left"]
 }

@@ -3,10 +3,10 @@ import ./rules/fork { Fork }
 import ./rules/sock { Color, Pattern, SockSize, Stripe }
 
 pub table Sorting | label: Str {
-  coin   | "Coin"
-  color  | "Color"
-  stripe | "Stripe"
-  size   | "Size"
+  coin            | "Coin"
+  color           | "Color"
+  stripe          | "Stripe"
+  size            | "Size"
 }
 
 pub table sorting_of(fork: Fork) -> Sorting {
@@ -20,16 +20,26 @@ pub table sorting_of(fork: Fork) -> Sorting {
 pub fn suggest(sorting: Sorting, arriving: [Pattern]) -> Fork {
   match sorting {
     :coin => :coin
-    :color => :by_color(first_half(Color.all.filter(color => arriving.any(it => it.color == color))))
-    :stripe => :by_stripe(first_half(Stripe.all.filter(stripe => arriving.any(it => it.stripe == stripe))))
+    :color =>
+      :by_color(first_half(Color.all.filter(color => arriving.any(it => it.color == color))))
+    :stripe =>
+      :by_stripe(first_half(Stripe.all.filter(stripe => arriving.any(it => it.stripe == stripe))))
     :size => :by_size(first_half(SockSize.all.filter(size => arriving.any(it => it.size == size))))
   }
 }
 
-fn first_half<T: Copy>(values: [T]) -> List<T> { values[..min(max(values.size / 2, 1), values.size)] }
+fn first_half<T: Copy>(values: [T]) -> List<T> {
+  values[..min(max(values.size / 2, 1), values.size)]
+}
 
 // One color, stripe or size. `toggled` is the fork that choosing it would make.
-pub data Choice { key name: Text, sample: Pattern, is_chosen: Bool, comes_here: Bool, toggled: Fork }
+pub data Choice {
+  key name: Text,
+  sample: Pattern,
+  is_chosen: Bool,
+  comes_here: Bool,
+  toggled: Fork,
+}
 
 const sample = Pattern { color: :blue, stripe: :plain, size: :medium }
 

@@ -56,7 +56,7 @@ fn of_stroke(plan: Plan, stroke: [Vec2]) -> List<Mark> {
     }
 
     trail = path.follow(plan.spot(start), stroke)
-    line = path.evenly_spaced(trail.points + [stroke[stroke.size - 1]])
+    line = path.evenly_spaced(trail.map(spot => spot.at) + [stroke[stroke.size - 1]])
     is_unfinished = refusal is :ends_off_belt | :too_short and line.all(hall.is_clear)
     return band(line, if is_unfinished { :neutral } else { :refused }, belt_radius)
   }

@@ -2,6 +2,7 @@
 import math { tau }
 import shading { Vec2, direction, vec2 }
 import ../rules/fork { Fork }
+import ../rules/sock { Color }
 import ./hall
 
 import ./plan { Plan }
@@ -26,35 +27,97 @@ pub fn bare_ring() -> Plan {
     }
   }
 
-  Plan.new(points + [entry], hall.basket)
+  Plan.new(points + [entry], vec2(163.0, 96.0))
 }
 
+pub table Layout | label: Str {
+  starter        | "A few loops"
+  rainbow        | "Rainbow"
+  bare_ring      | "Bare ring"
+}
+
+// A loop that comes with a layout, and the places of the racks that it serves.
+data Sketch { fork: Fork, stroke: List<(Int, Int)>, racks: List<(Int, Int)> }
+
 // A few loops to begin with, which leave plenty to improve.
-pub fn starter() -> Plan {
-  var plan = bare_ring()
-  loop_through(edit plan, :by_color([:red, :orange]), [
-    (74, 42), (56, 40), (42, 30), (46, 12), (66, 6), (84, 10), (98, 22),
-  ])
-  loop_through(edit plan, :by_color([:blue, :teal, :green]), [
-    (112, 22), (112, 38), (98, 48), (92, 64), (100, 80), (120, 86), (140, 82), (152, 72), (166, 68),
-  ])
-  loop_through(edit plan, :by_color([:blue]), [
-    (94, 56), (108, 58), (122, 66), (134, 74), (146, 78),
-  ])
-  loop_through(edit plan, :by_stripe([:banded, :zigzag, :dotted, :candy]), [
-    (134, 22), (132, 40), (140, 54), (154, 54), (166, 52),
-  ])
-  loop_through(edit plan, :by_size([:small]), [
-    (146, 106), (140, 120), (120, 122), (104, 120), (96, 106),
-  ])
-  for (x, y) in [(44, 20), (104, 82), (120, 64), (136, 49), (156, 26), (120, 122), (120, 106)] {
-    _ = plan.add_rack(vec2(F32(x), F32(y))) catch refusal { panic("{refusal.message}") }
+const starter_sketches: List<Sketch> = [
+  Sketch {
+    fork: :by_color([:red, :orange]),
+    stroke: [(74, 42), (60, 42), (48, 34), (47, 18), (60, 7), (78, 7), (90, 13), (98, 22)],
+    racks: [(54, 11)],
+  },
+  Sketch {
+    fork: :by_color([:green, :teal, :blue]),
+    stroke: [
+      (112, 22), (111, 36), (97, 47), (91, 62), (97, 78), (114, 87), (136, 87), (152, 78),
+      (166, 76),
+    ],
+    racks: [(104, 82)],
+  },
+  Sketch {
+    fork: :by_color([:blue]),
+    stroke: [
+      (93, 56), (110, 60), (124, 57), (127, 44), (118, 39), (110, 46), (112, 64), (124, 75),
+      (138, 76), (146, 82),
+    ],
+    racks: [(126, 75)],
+  },
+  Sketch {
+    fork: :by_stripe([:banded, :zigzag, :dotted, :candy]),
+    stroke: [(136, 22), (138, 36), (139, 52), (149, 60), (166, 58)],
+    racks: [(140, 50), (159, 28)],
+  },
+  Sketch {
+    fork: :by_size([:small]),
+    stroke: [(146, 106), (140, 119), (120, 121), (104, 119), (96, 106)],
+    racks: [(120, 121), (120, 106)],
+  },
+]
+
+pub fn starter() -> Plan { lay_out(:starter, bare_ring()) }
+
+// Takes down all that's on the ring, and builds the layout there.
+pub fn lay_out(layout: Layout, take plan: Plan) -> Plan {
+  plan.strip()
+  sketches = match layout {
+    :starter => starter_sketches
+    :rainbow => rainbow_sketches()
+    :bare_ring => []
+  }
+
+  _ = {
+    for sketch in sketches {
+      _ = plan.add_loop(sketch.stroke.map(point_of), fork: sketch.fork)
+    }
+
+    for rack in sketches.flat_map(sketch => sketch.racks) { _ = plan.add_rack(point_of(rack)) }
+  } catch refusal {
+    panic("the layout doesn't fit: {refusal.message}")
   }
 
   plan
 }
 
-fn loop_through(edit plan: Plan, fork: Fork, points: [(Int, Int)]) {
-  stroke = points.map(((x, y)) => vec2(F32(x), F32(y)))
-  _ = plan.add_loop(stroke, fork: fork) catch refusal { panic("{refusal.message}") }
+fn point_of(pair: (Int, Int)) -> Vec2 { vec2(F32(pair.0), F32(pair.1)) }
+
+// Each color has an arc of its own, inside the one before, and pink is all that's left on the ring.
+// Red's arc ends on orange's, so they're built from the inside out.
+fn rainbow_sketches() -> List<Sketch> {
+  starts: List<(Int, Int)> = [
+    (74, 46), (81, 28), (94, 22), (105, 22), (116, 22), (127, 22), (138, 22),
+  ]
+  var sketches = List<Sketch>()
+  for k, start in reverse starts {
+    (left, bottom, bend) = (84 + k * 9, 95 - k * 9, 26 - k * 3)
+    var stroke: List<(Int, Int)> = [start, (left, start.1 + 9), (left, bottom - bend)]
+    stroke.extend([(left + bend * 3 / 10, bottom - bend * 3 / 10), (left + bend, bottom)])
+    stroke.extend(
+      if k == 0 { [(134, bottom), (150, bottom - 9)] } else { [(150, bottom), (166, bottom)] }
+    )
+    rack = if k % 2 == 0 { (left + bend + 3, bottom) } else { (left, bottom - bend - 2) }
+    sketches.push(Sketch { fork: :by_color([Color.all[k]]), stroke, racks: [rack] })
+  }
+
+  sketches[0].racks.push((159, 28))
+  sketches
 }

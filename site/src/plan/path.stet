@@ -5,8 +5,6 @@ import shading { Vec2, direction, modulo }
 // A place on a path. Spots are about 1.0 apart, and `heading` has a length of 1.0.
 pub data Spot { at: Vec2, heading: Vec2 }
 
-pub data Trail { points: List<Vec2>, end: Spot }
-
 pub const turning_radius: F32 = 5.0
 const lookahead: F32 = 7.5
 
@@ -20,17 +18,33 @@ fn angle_of(vector: Vec2) -> F32 { vector.y.atan2(vector.x) }
 
 // Drives from `start` along the stroke, always steering for a point that's a little way ahead. It
 // stops short of the end, to leave room for the turn on to another belt.
-pub fn follow(start: Spot, stroke: [Vec2]) -> Trail {
-  var trail = Trail { points: [start.at], end: start }
+pub fn follow(start: Spot, stroke: [Vec2]) -> List<Spot> {
+  var trail: List<Spot> = [start], here = start
   targets = evenly_spaced(stroke)
   for target in targets[..max(targets.size - 4, 0)] {
-    while (target - trail.end.at).length() > lookahead {
-      trail.end = trail.end.steer_toward(target)
-      trail.points.push(trail.end.at)
+    while (target - here.at).length() > lookahead {
+      here = here.steer_toward(target)
+      trail.push(here)
     }
   }
 
   trail
+}
+
+// Links the trail to whichever of the goals makes the neatest turn, and returns that goal's index
+// and the whole line. The trail may give up its last few spots, if that saves going round in a
+// circle.
+pub fn finish(trail: [Spot], goals: [Spot]) -> (Int, List<Vec2>) {
+  var options = List<(Int, Int, F32)>()
+  for lost in 0..min(trail.size, 12) by 4 {
+    for goal, spot in goals {
+      length = shortest_link(trail[trail.size - 1 - lost], spot).length()
+      options.push((trail.size - lost, goal, length - F32(lost) * 0.6))
+    }
+  }
+
+  (kept, goal, _) = options.min_by(option => option.2) else panic("there's no trail, or no goal")
+  (goal, trail[..kept].map(spot => spot.at) + link(trail[kept - 1], goals[goal]))
 }
 
 fn Spot.steer_toward(self, target: Vec2) -> Spot {
@@ -52,15 +66,16 @@ data Link { first_side: F32, first_arc: F32, straight: F32, last_side: F32, last
 
 fn Link.length(self) -> F32 { @first_arc + @straight + @last_arc }
 
-// The points of the shortest such link, which is known as a Dubins path, after `from` and up to
-// `to`.
-pub fn link(from: Spot, to: Spot) -> List<Vec2> {
+// This is known as a Dubins path.
+fn shortest_link(from: Spot, to: Spot) -> Link {
   sides: List<(F32, F32)> = [(1.0, 1.0), (1.0, -1.0), (-1.0, 1.0), (-1.0, -1.0)]
-  best = sides
-      .filter_map(((first, last)) => link_by(from, to, first, last))
-      .min_by(it => it.length())
-    else panic("two turns to the same side can link any spots")
+  links = sides.filter_map(((first, last)) => link_by(from, to, first, last))
+  links.min_by(it => it.length()) else panic("two turns to the same side can link any spots")
+}
 
+// The points of the shortest link, after `from` and up to `to`.
+fn link(from: Spot, to: Spot) -> List<Vec2> {
+  best = shortest_link(from, to)
   var points = List<Vec2>(), here = from
   for (side, length) in [
     (best.first_side, best.first_arc),

@@ -25,10 +25,19 @@ test "a link arrives at its spot, going the right way" (x: i8, y: i8, leaving: u
 
 test "any scribble is followed to its end, with no sharp corner" (scribble: List<(i8, i8)>) {
   stroke = scribble.map(((x, y)) => vec2(F32(x), F32(y)) / 4.0)
-  Trail { points, end } = follow(spot(0, 0, 0), stroke)
+  trail = follow(spot(0, 0, 0), stroke)
+  points = trail.map(spot => spot.at)
   for k in 2..points.size {
     expect (points[k] - points[k - 1]).dot(points[k - 1] - points[k - 2]) > 0.979
   }
 
-  if length_of(stroke) > 5.0 { expect (end.at - stroke[stroke.size - 1]).length() < 12.0 }
+  if length_of(stroke) > 5.0 {
+    expect (points[points.size - 1] - stroke[stroke.size - 1]).length() < 12.0
+  }
+}
+
+test "a trail that comes at a belt against its flow turns early, and doesn't go round in a circle" {
+  trail = follow(spot(0, 0, 224), [vec2(0.0, 0.0), vec2(30.0, -30.0)])
+  (_, line) = finish(trail, List.filled_by(12, k => spot(30, i8(k - 30), 64)))
+  expect line.all(point => point.x < 31.0)
 }

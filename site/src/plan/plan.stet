@@ -115,17 +115,16 @@ pub fn Plan.loop_along(self, stroke: [Vec2]) -> Belt {
   start = @fork_site(stroke.first() else fail Refusal.starts_off_belt)
   end = @stop_near(stroke[stroke.size - 1]) else fail Refusal.ends_off_belt
   if path.length_of(stroke) < F32(shortest_loop) { fail Refusal.too_short }
-  trail = path.follow(@spot(start), stroke)
-  joins =
-    @stops_from(end, 10).min_by(stop => path.length_of(path.link(trail.end, @spot(stop)))) else end
-  line = path.smooth(trail.points + path.link(trail.end, @spot(joins)))
+  goals = @stops_from(end, 12)
+  (goal, points) = path.finish(path.follow(@spot(start), stroke), goals.map(stop => @spot(stop)))
+  line = path.smooth(points)
   if line.size < shortest_loop { fail Refusal.too_short }
   if not line.all(spot => hall.is_clear(spot.at)) { fail Refusal.blocked }
   if @belts.sum(belt => belt.spots.size) + line.size > most_stops { fail Refusal.too_long }
 
   // The line's two ends are stops of the older belts.
   spots = line[1..line.size - 1]
-  Belt { first: @next_stop, spots, joins, source: Source { stop: start, fork: :coin } }
+  Belt { first: @next_stop, spots, joins: goals[goal], source: Source { stop: start, fork: :coin } }
 }
 
 // The stop at which a loop would leave, for a stroke that begins at this point.
@@ -182,6 +181,12 @@ pub fn Plan.erase_loop(edit self, stop: StopId) {
   doomed = @resting_on(stop)
   @belts.retain(belt => not doomed.any(gone => gone.first == belt.first))
   @racks.retain(rack => not doomed.any(gone => gone.has(rack)))
+}
+
+// Leaves only the main belt.
+pub fn Plan.strip(edit self) {
+  @belts.truncate(1)
+  @racks.clear()
 }
 
 // ## Racks

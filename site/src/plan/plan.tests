@@ -29,6 +29,18 @@ test "a loop leaves near the start of its stroke, follows it, and joins near its
   expect_sound(plan)
 }
 
+test "each layout is sound, and can be built over any other" {
+  var plan = layouts.starter()
+  for layout in layouts.Layout.all.reversed() {
+    before = plan.routes().stops.keys().filter(stop => not plan.belts[0].has(stop))
+    plan = layouts.lay_out(layout, plan)
+    expect_sound(plan)
+    expect not before.any(stop => plan.routes().stops.has(stop))
+  }
+
+  expect plan.belts.map(belt => belt.spots) == layouts.starter().belts.map(belt => belt.spots)
+}
+
 test "a stroke that can't be a loop is refused" {
   plan = layouts.bare_ring()
   expect plan.loop_along([]) fails Refusal.starts_off_belt

@@ -20,8 +20,8 @@ pub const rail_width: F32 = 0.5
 // How far from the middle of a belt a sock may lie.
 pub const lane_radius: F32 = belt_radius - 0.85
 
-// The piece of belt between two stops. `height` is how far it is above the floor.
-data Strip { from: Spot, to: Spot, along: F32, height: F32, rail: Rgb }
+// The piece of belt between two stops. `heights` are how far its ends are above the floor.
+data Strip { from: Spot, to: Spot, along: F32, heights: Vec2 }
 
 // Where a stop is, and the deck after which its socks are drawn.
 data Berth { spot: Spot, deck: Deck }
@@ -35,16 +35,19 @@ pub fn Belts.new(plan: Plan) -> Belts {
   // An older belt is drawn over a newer one at their junction.
   for belt in reverse plan.belts {
     stops = stops_of(belt)
+    nearby = List.filled_by(
+      stops.size,
+      k => stops[max(k - 4, 0)..min(k + 5, stops.size)].map(stop => deck_of[stop]),
+    )
+    heights = nearby.map(around => 1.0 + F32(around.sum()) / F32(around.size))
     for k, stop in stops[..stops.size - 1] {
-      nearby = stops[max(k - 3, 0)..min(k + 5, stops.size)].map(other => deck_of[other])
-      deck = max(deck_of[stop], deck_of[stops[k + 1]])
-      height = 1.0 + F32(nearby.sum()) / F32(nearby.size)
       (from, to) = (plan.spot(stop), plan.spot(stops[k + 1]))
-      strips[deck].push(Strip { from, to, along: F32(k), height, rail: steel })
+      strip = Strip { from, to, along: F32(k), heights: vec2(heights[k], heights[k + 1]) }
+      strips[max(deck_of[stop], deck_of[stops[k + 1]])].push(strip)
 
       // A sock near a bridge goes with it, or the bridge's end would be drawn over the sock.
       if belt.has(stop) {
-        berths[stop] = Berth { spot: from, deck: nearby.max() else 0 }
+        berths[stop] = Berth { spot: from, deck: nearby[k].max() else 0 }
       }
     }
   }
@@ -96,7 +99,7 @@ pub fn Belts.draw(self, edit pass: RenderPass, lens: Lens, riders: [Rider]) {
   }
 
   for deck, strips in @strips {
-    if strips.is_empty() { break }
+    if strips.is_empty() { continue }
     draw_strips(edit pass, lens, gpu.Buffer.of(strips))
     knit.draw(edit pass, lens, cloths[deck])
   }
@@ -107,30 +110,37 @@ fn draw_strips(edit pass: RenderPass, lens: Lens, strips: gpu.Buffer<Strip>) {
   pass.draw_quads(
     strips,
     :alpha,
-    strip => strip.quad(belt_radius + 1.5, shadow_fall * strip.height),
+    strip => strip.shadow().quad(belt_radius + 1.5),
     (pixel, strip) => {
-      across = (try strip.place_of(lens.point_at(pixel) - shadow_fall * strip.height)).y
+      across = (try strip.shadow().place_of(lens.point_at(pixel))).y
       black.with_alpha(0.5 * smoothstep(belt_radius + 1.5, belt_radius - 0.3, across.abs()))
     },
   )
   pass.draw_quads(
     strips,
     :alpha,
-    strip => strip.quad(belt_radius + rail_width + lens.pixel, Vec2.zero()),
-    (pixel, strip) => strip.rail_at(try strip.place_of(lens.point_at(pixel)), lens),
+    strip => strip.quad(belt_radius + rail_width + lens.pixel),
+    (pixel, strip) => rail_at(try strip.place_of(lens.point_at(pixel)), lens),
   )
   pass.draw_quads(
     strips,
     :alpha,
-    strip => strip.quad(belt_radius + lens.pixel, Vec2.zero()),
+    strip => strip.quad(belt_radius + lens.pixel),
     (pixel, strip) => rubber_at(try strip.place_of(lens.point_at(pixel)), lens),
   )
 }
 
-fn Strip.quad(self, radius: F32, offset: Vec2) -> Quad {
+fn Strip.shadow(self) -> Strip {
+  var shadow = self
+  shadow.from.at += shadow_fall * @heights.x
+  shadow.to.at += shadow_fall * @heights.y
+  shadow
+}
+
+fn Strip.quad(self, radius: F32) -> Quad {
   heading = (@to.at - @from.at).normalize_or_zero()
   Quad {
-    center: @from.at.mix(@to.at, 0.5) + offset,
+    center: @from.at.mix(@to.at, 0.5),
     across: heading * 1.2,
     down: heading.perpendicular() * radius,
   }
@@ -145,10 +155,10 @@ fn Strip.place_of(self, point: Vec2) -> Vec2? {
   vec2(@along + past / (past + short), (point - spot.at).dot(spot.right()))
 }
 
-fn Strip.rail_at(self, place: Vec2, lens: Lens) -> Rgba {
+fn rail_at(place: Vec2, lens: Lens) -> Rgba {
   outside = place.y.abs() - belt_radius - rail_width
   shine = 0.6 + 0.4 * smoothstep(0.0, -0.2, outside)
-  (@rail * shine).with_alpha(coverage(outside, lens.pixel))
+  (steel * shine).with_alpha(coverage(outside, lens.pixel))
 }
 
 // The treads are chevrons, which point the way that the belt runs.

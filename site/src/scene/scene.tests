@@ -107,6 +107,6 @@ fn check_basket(tab: BrowserTab, world: World, lens: Lens) {
   weave = List.filled_by(16, k => color_in_hall(tab, hall.basket + direction(F32(k) / 8.0) * 15.0))
   expect weave.all(color => color.r > color.g > color.b and color.r > color.b + 30)
   slide =
-    List.filled_by(8, k => color_in_hall(tab, vec2(174.0 + F32(k) * 2.0, 89.5 + F32(k) * 0.4)))
+    List.filled_by(8, k => color_in_hall(tab, vec2(174.0 + F32(k) * 2.0, 96.1 + F32(k) * 0.1)))
   expect slide.any(color => (color.r - color.b).abs() < 16 and 130 < color.r < 180)
 }

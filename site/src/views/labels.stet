@@ -15,7 +15,9 @@ pub view Labels(report: Report) {
   <Label at={hall.basket + vec2(0.0, hall.basket_radius + 2.5)}>
     <strong>{report.strays.with_commas()}</strong>
     if report.strays == 1 { " stray" } else { " strays" }
-    <button class="small" disabled={report.strays == 0} on.click={stage.order(:tip_strays_back)}>"Tip back"</button>
+    <button class="small" disabled={report.strays == 0} on.click={stage.order(:tip_strays_back)}>
+      "Tip back"
+    </button>
   </Label>
 }
 

@@ -6,17 +6,22 @@ pub view Notice(report: Report) {
   if stage.has_gpu == false { <p class="notice">"This page needs WebGPU."</p> }
   match report.state {
     :running => {}
-    :jammed => <p class="notice low" role="status">"The belts are full, so the pouring has to wait. Are socks trapped on a loop?"</p>
+    :jammed => <p class="notice low" role="status">
+      "The belts are full, so the pouring has to wait. Are socks trapped on a loop?"
+    </p>
     :run_dry(odd_socks) => <Ending report={report} odd_socks={odd_socks}/>
   }
 }
 
 view Ending(report: Report, odd_socks: Int) {
   twins_left = (report.strays - odd_socks) / 2
+
   <section class="notice ending" role="status">
     if twins_left == 0 {
       <h2>"The quilt is finished"</h2>
-      <p>"Every twin has been found, and only {odd_socks.with_noun("odd sock", "odd socks")} remain."</p>
+      <p>
+        "Every twin has been found, and only {odd_socks.with_noun("odd sock", "odd socks")} remain."
+      </p>
     } else {
       <h2>"The belts have run dry"</h2>
       <p>"The strays could still make {twins_left.with_noun("pair", "pairs")}."</p>

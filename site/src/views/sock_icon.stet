@@ -4,6 +4,7 @@ import ../scene/knit
 
 pub view SockIcon(pattern: Pattern) {
   dye = Int(knit.dye(pattern.color))
+
   <span
     class="sock stripe-{pattern.stripe.name} size-{pattern.size.name}"
     style.background-color="rgb({dye / 65536} {dye / 256 % 256} {dye % 256})"

@@ -1,7 +1,9 @@
 // The bar along the bottom, which has the tools and the clock's controls.
 import icons { Icon }
+import widgets/menus
 import ../bench
 import ../editor { Tool }
+import ../plan/layouts { Layout }
 import ../plan/plan { most_racks }
 import ../stage { Speed }
 
@@ -9,6 +11,7 @@ pub view Toolbar() {
   <footer class="bar">
     <Tools/>
     <Speeds/>
+    <StartOver/>
   </footer>
 }
 
@@ -66,4 +69,16 @@ view Speeds() {
       </button>
     }
   </div>
+}
+
+view StartOver() {
+  <menus.Menu class="ghost" aria-label="Start over">
+    view label() {
+      <Icon name={icons.washing_machine}/><span class="wide-only">"Start over"</span>
+    }
+    for layout in Layout.all {
+      <menus.MenuItem on.click={bench.lay_out(layout)}>"Belts: {layout.label}"</menus.MenuItem>
+    }
+    <menus.MenuItem on.click={stage.order(:new_load)}>"A new load of socks"</menus.MenuItem>
+  </menus.Menu>
 }
