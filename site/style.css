@@ -55,3 +55,4 @@ header strong { font-size: 1.25rem; }
 .ending p { margin: 0.4rem 0 0.8rem; }
 .ending button + button { margin-inline-start: 0.5rem; }
 .label button { margin: 0.15rem -0.35rem 0.15rem 0.5rem; border-radius: 1rem; pointer-events: auto; }
+.portrait { display: flex; gap: 0.7rem; align-items: center; }

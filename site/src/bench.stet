@@ -8,6 +8,7 @@ import ./marks
 import ./plan/layouts { Layout }
 import ./rules/fork { Fork }
 import ./rules/routes { StopId }
+import ./stage
 
 pub var editor = Editor.new(layouts.starter())
 var pointers = gestures.Pointers.new()
@@ -30,6 +31,7 @@ pub fn redo() { @editor.redo() }
 // A drag draws a loop if it begins on a belt, and otherwise moves the camera. So does a second
 // finger.
 pub fn press(event: PointerEvent) {
+  camera.follow(none)
   @pointers.press(event)
   @editor.drop_stroke()
   if @pointers.count() == 1 and event.button == 0 { @editor.begin_stroke(camera.in_hall(event)) }
@@ -47,17 +49,23 @@ pub fn move(event: PointerEvent) {
 }
 
 pub fn lift(event: PointerEvent) {
-  is_tap = @pointers.lift(event)
+  is_tap = @pointers.lift(event) and event.button == 0
   _ = {
-    if is_tap and event.button == 0 {
-      @editor.drop_stroke()
-      @editor.tap(camera.in_hall(event))
-    } else if @editor.is_drawing() {
-      @editor.finish_stroke()
-    }
+    if is_tap { tap(camera.in_hall(event)) } else if @editor.is_drawing() { @editor.finish_stroke() }
   } catch refusal {
     toasts.show(refusal.message, duration: 3s)
   }
+}
+
+// A tap on a belt draws nothing, so it follows the sock that's there.
+fn tap(point: Vec2) {
+  @editor.drop_stroke()
+  if @editor.can_draw_from(point) { follow_sock_near(point) } else { @editor.tap(point) }
+}
+
+pub fn follow_sock_near(point: Vec2) {
+  @editor.deselect()
+  stage.order(:follow_sock_near(point))
 }
 
 pub fn cancel(event: PointerEvent) {

@@ -1,9 +1,16 @@
 // The page's view of the hall, which the player can drag, pinch and scroll.
 import shading { Vec2, vec2 }
 import extra/gestures { Motion }
+import ./rules/sock { Sock }
 import ./viewpoint { Viewpoint }
 
 pub var viewpoint = Viewpoint { window: window_size() }
+pub var followed: Sock? = none
+
+// The camera closes in on a sock for this many more seconds, and then leaves the zoom to the player.
+var closing_in: F32 = 0.0
+
+const following_zoom: F32 = 3.2
 
 fn window_size() -> Vec2 {
   (width, height) = Window.size()
@@ -25,11 +32,19 @@ pub fn move(motion: Motion) {
 // A factor of 0.0 goes back to the first view.
 pub fn zoom(factor: F64) {
   middle = @viewpoint.window / 2.0
-  if factor == 0.0 {
-    @viewpoint = Viewpoint { window: @viewpoint.window }
-  } else {
-    @viewpoint.drag(middle, middle, F32(factor))
-  }
+  if factor == 0.0 { go_home() } else { @viewpoint.drag(middle, middle, F32(factor)) }
+}
+
+pub fn go_home() { (@viewpoint, @followed) = (Viewpoint { window: @viewpoint.window }, none) }
+
+pub fn follow(sock: Sock?) { (@followed, @closing_in) = (sock, 1.5) }
+
+// Call this on each frame while a sock is followed.
+pub fn glide_toward(point: Vec2, seconds: F32) {
+  ease = min(seconds * 4.0, 1.0)
+  @viewpoint.center = @viewpoint.center.mix(point, ease)
+  if @closing_in > 0.0 { @viewpoint.zoom += max(following_zoom - @viewpoint.zoom, 0.0) * ease }
+  @closing_in -= seconds
 }
 
 pub fn in_hall(event: PointerEvent) -> Vec2 { @viewpoint.in_hall(vec2(F32(event.x), F32(event.y))) }

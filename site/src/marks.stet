@@ -5,7 +5,7 @@ import ./plan/hall { belt_radius, rack_radius, sign_radius }
 import ./plan/path
 import ./plan/plan { Plan }
 
-pub type Tone = neutral | ready | refused | white
+pub type Tone = neutral | ready | refused | white | dark
 pub data Mark { at: Vec2, radius: F32, tone: Tone, is_ring: Bool = false }
 
 pub fn of(editor: Editor, pointer: Vec2?) -> List<Mark> {

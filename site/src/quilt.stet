@@ -18,10 +18,12 @@ pub data Patch { pattern: Pattern, is_sewn: Bool = false }
 // A pair on its way to a square. `start` and `end` are beats.
 pub data Roll { pattern: Pattern, from: Vec2, square: Int, start: Int, end: Int }
 
+// `squares` has each pair's square, in the order that they were made.
 // `free` has each color's squares, with the nearest last. The frame shows `shown_rings` each way
 // from the middle, and so the patches shrink as the quilt grows.
 pub type Quilt {
   pub readonly patches: List<Patch>,
+  pub readonly squares: List<Int> = [],
   pub readonly rolls: List<Roll> = [],
   pub readonly sewn: Int = 0,
   pub readonly shown_rings: F32 = 6.5,
@@ -65,6 +67,7 @@ pub fn Quilt.place_of(self, square: Int) -> Vec2 { hall.quilt + offset_of(square
 pub fn Quilt.send(edit self, pattern: Pattern, from: Vec2, beat: Int) {
   square = @free[Int(pattern.color)].pop() else panic("the load has too many socks of one color")
   beats = ((hall.quilt - from).length() / rolling_speed).to_int_clamped() + 12
+  @squares.push(square)
   @rolls.push(Roll { pattern, from, square, start: beat, end: beat + beats })
   @farthest = max(@farthest, offset_of(square).max_abs_component())
 }

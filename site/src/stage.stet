@@ -3,10 +3,12 @@
 import browser
 import gpu
 import graphics
+import shading { Vec2 }
 import ./bench
 import ./camera
 import ./report { Report }
-import ./scene/scene { Scene }
+import ./scene/scene { Scene, Shot }
+import ./tracking
 import ./world { World }
 
 pub table Speed | label: Str | factor: F64 {
@@ -17,10 +19,11 @@ pub table Speed | label: Str | factor: F64 {
 }
 
 // Something for the World to do before the next frame.
-pub type Order = refit | tip_strays_back | new_load
+pub type Order = refit | tip_strays_back | new_load | follow_sock_near(Vec2)
 
 pub var has_gpu: Bool? = none
 pub var report = Report {}
+pub var news_of_followed = ""
 pub var speed = Speed.normal
 pub var is_paused = Window.matches_media("(prefers-reduced-motion: reduce)")
 var orders: List<Order> = []
@@ -59,7 +62,10 @@ task play {
     for wanted in replace(edit @orders, []) { obey(wanted, edit world, edit scene) }
     if not @is_paused { world.run(seconds * @speed.factor) }
     @report = Report.on(world)
-    draw(edit scene, world, F32(now / 1000.0))
+    if camera.followed is some(sock) { @news_of_followed = tracking.tell(world.laundry, sock) }
+    if draw(edit scene, world, F32(now / 1000.0)) is some(followed_at) {
+      camera.glide_toward(followed_at, F32(seconds * max(@speed.factor, 1.0)))
+    }
   }
 }
 
@@ -79,16 +85,21 @@ fn obey(wanted: Order, edit world: World, edit scene: Scene?) {
       world.tip_strays_back()
       scene = none
     }
-    :new_load => (world, scene) = (World.new(Random.below(1_000_000), world.plan), none)
+    :new_load => {
+      (world, scene) = (World.new(Random.below(1_000_000), world.plan), none)
+      camera.follow(none)
+    }
+    :follow_sock_near(point) => camera.follow(tracking.sock_near(world, point))
   }
 }
 
 // A Scene's buffers go with the GPU, and its well is of one queue of socks. So it's made again when
 // the GPU comes back, or the queue has grown.
-fn draw(edit scene: Scene?, world: World, seconds: F32) {
+fn draw(edit scene: Scene?, world: World, seconds: F32) -> Vec2? {
   if @has_gpu != true { scene = none } else if scene is none { scene = Scene.new(world) }
-  canvas = @screen else return
-  edit drawn = scene else return
+  canvas = try @screen
+  edit drawn = scene else return none
   graphics.resize_to_display(canvas)
-  drawn.draw(canvas, world, bench.chalk, camera.viewpoint.camera(), seconds)
+  shot = Shot { camera: camera.viewpoint.camera(), marks: bench.chalk, followed: camera.followed, seconds }
+  drawn.draw(canvas, world, shot)
 }

@@ -10,6 +10,7 @@ pub const sign_radius: F32 = 2.9
 pub const well: Vec2 = vec2(30.0, 96.0)
 pub const well_radius: F32 = 29.5
 pub const spiral_radius: F32 = 24.5
+pub const intake: Vec2 = well - vec2(0.0, spiral_radius)
 
 pub const quilt: Vec2 = vec2(211.0, 36.0)
 pub const quilt_radius: F32 = 32.0

@@ -13,9 +13,8 @@ const corner_radius: F32 = 22.0
 
 // The main belt comes up out of the well, and then goes clockwise round a ring for ever.
 pub fn bare_ring() -> Plan {
-  lip = hall.well - vec2(0.0, hall.spiral_radius)
   entry = ring_center - vec2(ring_corner.x + corner_radius, 12.0)
-  var points: List<Vec2> = [lip]
+  var points: List<Vec2> = [hall.intake]
   for k in 0..=16 {
     points.push(vec2(entry.x - 19.5, entry.y) + direction(tau / 4.0 * (1.0 - F32(k) / 16.0)) * 19.5)
   }

@@ -10,6 +10,7 @@ table color_of(tone: Tone) -> Rgb {
   :ready   => srgb(0x17a864)
   :refused => srgb(0xe8333f)
   :white   => white
+  :dark    => srgb(0x1d2635)
 }
 
 pub fn draw(edit pass: RenderPass, lens: Lens, marks: [Mark]) {

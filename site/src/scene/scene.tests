@@ -1,8 +1,9 @@
 import shading { Vec2, direction, vec2 }
-import test_tabs { BrowserTab }
+import test_tabs { BrowserTab, css, wait }
 import ../looking { color_in_hall, has_hue, is_brass, is_floor, is_rubber, open_laundry, redraw }
 import ../plan/hall
 import ../rules/sock { Color }
+import ../tracking
 import ./basket
 import ./belts { Belts }
 import ./knit { Cloth }
@@ -109,4 +110,24 @@ fn check_basket(tab: BrowserTab, world: World, lens: Lens) {
   slide =
     List.filled_by(8, k => color_in_hall(tab, vec2(174.0 + F32(k) * 2.0, 96.1 + F32(k) * 0.1)))
   expect slide.any(color => (color.r - color.b).abs() < 16 and 130 < color.r < 180)
+}
+
+test "the camera closes in on a followed sock, and the spotlight dims all but it" {
+  set_time_limit(5m)
+  tab = open_laundry()
+  sock = tracking.sock_near(World.opening(), hall.intake) else panic("the belts are empty")
+  tab.click("Follow a sock")
+  wait(3s)
+  redraw(tab)
+
+  // The ring is 2.8 from the middle of the window, where a unit is now 17 pixels.
+  expect has_hue(tab.color_at(css("canvas"), 720.0, 405.0 - 47.6), :green)
+    or has_hue(tab.color_at(css("canvas"), 720.0, 405.0 - 47.6), :teal)
+  middle = List.filled_by(
+    8,
+    k => tab.color_at(css("canvas"), 720.0 + 7.0 * F64(k).cos(), 405.0 + 7.0 * F64(k).sin()),
+  )
+  expect middle.any(color => has_hue(color, sock.pattern.color))
+  far_floor = tab.color_at(css("canvas"), 720.0, 70.0)
+  expect 110 < far_floor.g < 175
 }

@@ -1,7 +1,9 @@
-// The cards that describe a selected fork or rack.
+// The cards that describe a selected fork or rack, or the sock that's being followed.
 import icons { Icon }
 import ../bench
+import ../camera
 import ../choices { Sorting }
+import ../plan/hall
 import ../plan/traffic
 import ../report { RackReport }
 import ../rules/fork { Fork }
@@ -22,7 +24,7 @@ pub view SelectionCard() {
     some(:rack(stop)) => if stage.report.racks.get(stop) is some(rack) {
       <RackCard rack={rack} patterns={@patterns_at[stop].size}/>
     }
-    none => {}
+    none => if camera.followed is some(sock) { <SockCard pattern={sock.pattern}/> }
   }
 }
 
@@ -85,5 +87,14 @@ view RackCard(rack: RackReport, patterns: Int) {
     <p>
       "It has made {rack.pairs.with_noun("pair", "pairs")} from {rack.sightings.with_noun("sock", "socks")}."
     </p>
+  </Card>
+}
+
+view SockCard(pattern: Pattern) {
+  <Card title="Following" on.close={camera.go_home()}>
+    <p class="portrait"><SockIcon pattern={pattern}/><strong>"A {pattern.describe()}"</strong></p>
+    <p>{stage.news_of_followed}</p>
+    <p class="muted">"Its twins have blue rings."</p>
+    <button on.click={bench.follow_sock_near(hall.intake)}>"Follow another"</button>
   </Card>
 }

@@ -1,6 +1,7 @@
 import test_tabs { css, wait }
 import ../looking { drag_through, open_paused, tap_in_hall }
 import ../plan/layouts
+import ../tracking
 import ../world { World }
 
 with test_tabs
@@ -48,4 +49,21 @@ test "a rack's card lists its waiting socks and its takings" {
     == rack.waiters[0].pattern().describe()
   expect tab.texts(css(".panel p"))[1]
     == "It has made {rack.pairs_made} pairs from {rack.sightings} socks."
+}
+
+test "a tapped sock is followed until it finds its twin or gives up" {
+  tab = open_paused()
+  var world = World.opening()
+  point = world.place_of(world.plan.belts[3].first + 20)
+  sock = tracking.sock_near(world, point) else panic("the belts are empty")
+  tap_in_hall(tab, point)
+  wait(200ms)
+  expect tab.texts(css(".portrait")) == ["A {sock.pattern.describe()}"]
+  expect tab.is_visible(tracking.tell(world.laundry, sock))
+
+  tab.click("20×")
+  wait(6s)
+  world.run(120.0)
+  expect tracking.find(world.laundry, sock) is :paired(_) | :stray(_)
+  expect tab.is_visible(tracking.tell(world.laundry, sock))
 }

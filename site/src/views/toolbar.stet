@@ -3,6 +3,7 @@ import icons { Icon }
 import widgets/menus
 import ../bench
 import ../editor { Tool }
+import ../plan/hall
 import ../plan/layouts { Layout }
 import ../plan/plan { most_racks }
 import ../stage { Speed }
@@ -11,6 +12,9 @@ pub view Toolbar() {
   <footer class="bar">
     <Tools/>
     <Speeds/>
+    <button class="ghost" aria-label="Follow a sock" on.click={bench.follow_sock_near(hall.intake)}>
+      <Icon name={icons.locate_fixed}/><span class="wide-only">"Follow a sock"</span>
+    </button>
     <StartOver/>
   </footer>
 }
