@@ -11,7 +11,8 @@
 }
 
 html, body { height: 100%; overflow: hidden; background: #c5d2d3; }
-canvas { position: fixed; inset: 0; width: 100%; height: 100%; touch-action: none; }
+canvas { position: fixed; inset: 0; width: 100%; height: 100%; touch-action: none; outline: none; cursor: grab; }
+canvas.over-something { cursor: crosshair; }
 h1, h2, p { margin: 0; }
 strong { font-variant-numeric: tabular-nums; }
 
@@ -33,7 +34,7 @@ header strong { font-size: 1.25rem; }
 
 .segmented [aria-pressed="true"] { color: white; background: var(--primary); }
 .segmented small { color: inherit; opacity: 0.75; }
-.history { display: flex; }
+.buttons { display: flex; }
 .toasts { --toasts-inset: auto 1rem 4.5rem auto; }
 
 /* The cards */
@@ -56,3 +57,21 @@ header strong { font-size: 1.25rem; }
 .ending button + button { margin-inline-start: 0.5rem; }
 .label button { margin: 0.15rem -0.35rem 0.15rem 0.5rem; border-radius: 1rem; pointer-events: auto; }
 .portrait { display: flex; gap: 0.7rem; align-items: center; }
+.advice { display: grid; gap: 0.35rem; margin: 0; padding: 0; list-style: none; }
+.advice li { margin: 0; }
+
+@media (max-width: 900px) {
+  header.bar { justify-content: center; gap: 0 1rem; padding: 0.3rem 0.5rem; font-size: 0.8rem; }
+  h1 { font-size: 1.1rem; }
+  header strong { font-size: 1rem; }
+  .trend { width: 50px; height: 20px; }
+  .corner { inset: 7.8rem 0 auto auto; }
+  .panel { top: 4.2rem; font-size: 0.85rem; }
+}
+
+@media (max-width: 600px) {
+  .panel { inset: auto 0.5rem 7.4rem; gap: 0.35rem; width: auto; padding: 0.6rem 0.8rem; }
+  .choices { grid-template-columns: repeat(auto-fit, minmax(2.3rem, 1fr)); gap: 0; }
+  .choices button { font-size: 0.55rem; }
+  footer.bar button { min-height: 2.2rem; }
+}

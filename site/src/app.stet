@@ -1,7 +1,9 @@
 // The page: the hall on a canvas, with its bars laid over it.
 import extra/zoomable/buttons
 import widgets/toasts
+import widgets/tooltips
 import ./camera
+import ./commands
 import ./stage
 import ./viewpoint { most_zoom }
 import ./views/cards { SelectionCard }
@@ -12,7 +14,7 @@ import ./views/tally { Tally }
 import ./views/toolbar { Toolbar }
 
 view Page() {
-  <main class="light">
+  <main class="light" on.keydown={commands.press(event)}>
     <HallCanvas/>
     <Labels report={stage.report}/>
     <Tally report={stage.report}/>
@@ -20,12 +22,13 @@ view Page() {
     <div class="corner">
       <buttons.Buttons
         can_zoom_in={camera.viewpoint.zoom < most_zoom}
-        can_zoom_out={not camera.viewpoint.is_home()}
+        can_zoom_out={true}
         on.zoom={camera.zoom(value)}
       />
     </div>
     <SelectionCard/>
     <Toolbar/>
     <toasts.ToastList/>
+    <tooltips.Tooltips/>
   </main>
 }

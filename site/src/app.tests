@@ -50,9 +50,9 @@ test "the labels count the socks, and stay with the hall as it's dragged and zoo
   ]
 
   before = tab.bounding_boxes(css(".label"))
-  tab.point_at(css("canvas"), 30.0, 100.0)
+  tab.point_at(css("canvas"), 330.0, 60.0)
   tab.pointer_down()
-  tab.point_at(css("canvas"), 130.0, 150.0)
+  tab.point_at(css("canvas"), 430.0, 110.0)
   tab.pointer_up()
   dragged = tab.bounding_boxes(css(".label"))
   expect (dragged[0].x - before[0].x).is_near(100.0, 0.5)
@@ -90,4 +90,30 @@ test "a whole load runs dry, and a new one can be started" {
   tab.click("Start a new load")
   wait(500ms)
   expect figures(tab) == [0, 0, 0] and tab.count(css(".ending")) == 0
+}
+
+test "the keys pick up tools, and the guide has advice for each until it's closed" {
+  tab = open_paused()
+  expect tab.texts(css(".advice strong"))[0] == "Drag from a belt to a belt"
+  tab.press("r")
+  expect tab.texts(css(".advice strong")) == ["Tap a belt"]
+  tab.press("e")
+  expect tab.texts(css(".advice strong")) == ["Tap a rack or a loop"]
+  tab.click("Close")
+  expect tab.count(css(".advice")) == 0
+  tab.press("f")
+  wait(200ms)
+  expect tab.texts(css(".panel h2")) == ["Following"]
+  tab.press("escape")
+  tab.click("Guide")
+  expect tab.texts(css(".advice strong"))[0] == "Drag from a belt to a belt"
+}
+
+test "the bars and the guide fit a phone" {
+  tab = open_paused()
+  tab.resize(390, 800)
+  wait(200ms)
+  boxes = ["header", ".panel", "footer"].map(part => tab.bounding_box(css(part)))
+  expect boxes.all(box => box.x >= 0.0 and box.x + box.width <= 390.0)
+  expect not boxes[1].overlaps(boxes[0]) and not boxes[1].overlaps(boxes[2])
 }

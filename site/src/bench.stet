@@ -15,6 +15,7 @@ var pointers = gestures.Pointers.new()
 var hovering: Vec2? = none
 
 pub live chalk = marks.of(@editor, @hovering)
+pub live is_over_something = @hovering is some(point) and @editor.plan.stop_near(point) is some(_)
 
 pub fn pick_up(tool: Tool) { @editor.pick_up(tool) }
 

@@ -1,5 +1,4 @@
 // The cards that describe a selected fork or rack, or the sock that's being followed.
-import icons { Icon }
 import ../bench
 import ../camera
 import ../choices { Sorting }
@@ -11,6 +10,8 @@ import ../rules/rack { peg_count }
 import ../rules/routes { StopId }
 import ../rules/sock { Pattern }
 import ../stage
+import ./card { Card }
+import ./guide { Guide }
 import ./sock_icon { SockIcon }
 
 live plan = bench.editor.plan
@@ -24,18 +25,12 @@ pub view SelectionCard() {
     some(:rack(stop)) => if stage.report.racks.get(stop) is some(rack) {
       <RackCard rack={rack} patterns={@patterns_at[stop].size}/>
     }
-    none => if camera.followed is some(sock) { <SockCard pattern={sock.pattern}/> }
+    none => if camera.followed is some(sock) {
+      <SockCard pattern={sock.pattern}/>
+    } else {
+      <Guide/>
+    }
   }
-}
-
-pub view Card(title: Str, on.close, children: view()) {
-  <aside class="panel" aria-label={title}>
-    <h2>{title}</h2>
-    <button class="ghost icon small close" aria-label="Close" on.click={on.close()}>
-      <Icon name={icons.x}/>
-    </button>
-    children()
-  </aside>
 }
 
 view ForkCard(stop: StopId, fork: Fork, arriving: [Pattern]) {

@@ -23,7 +23,7 @@ test "a new loop's fork tosses a coin until it's given a pattern" {
   expect tab.texts(css(".choices [aria-pressed=true]")) == ["banded", "pinstriped", "candy"]
   expect tab.texts(css(".panel p")) == ["Patterns: 48 turn off, and 80 go straight on."]
   tab.click("Close")
-  expect tab.count(css(".panel")) == 0
+  expect tab.texts(css(".panel h2")) == ["Every sock has a twin"]
 }
 
 test "changing a fork changes what comes to the rack on its loop" {

@@ -3,12 +3,16 @@ import browser
 import extra/gestures
 import ../bench
 import ../camera
+import ../commands
 import ../stage
 
 pub view HallCanvas() {
   <canvas
     role="img"
     aria-label="Socks riding the belts of a laundry"
+    tabindex="0"
+    class.over-something={bench.is_over_something}
+    on.keydown={commands.steer(event)}
     on.mount={stage.show_on(element)}
     on.pointerdown={bench.press(event)}
     on.pointermove={bench.move(event)}
