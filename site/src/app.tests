@@ -1,119 +1,152 @@
-import test_tabs { BrowserTab, css, open_tab, wait }
-import ./looking { open_paused }
+import shading { Vec2, direction, vec2 }
+import test_tabs { BrowserTab, css, wait }
+import ./looking { color_in_hall, has_hue, is_brass, is_floor, is_rubber, open_laundry, redraw }
+import ./plan/hall
+import ./rules/sock { Color }
+import ./tracking
 import ./world { World }
+import ./scene/basket
+import ./scene/belts { Belts }
+import ./scene/knit { Cloth }
+import ./scene/lens { Lens }
+import ./scene/racks
+import ./scene/rolls
 
 with test_tabs
 
-// The pairs, the singles and the socks poured in.
-fn figures(tab: BrowserTab) -> List<Int> {
-  tab.texts(css(".equation strong"))
-    .map(text => text.replace(",", "").to_int() else panic("not a number"))
-}
-
-test "a browser with no GPU is told what's missing" {
-  tab = open_tab("/")
-  wait(100ms)
-  expect tab.is_visible("This page needs WebGPU.")
-}
-
-test "the tally shows the laundry's own figures" {
-  tab = open_paused()
+// The shaders are slow to compile in software, so one picture serves for everything.
+test "the first picture shows each kind of thing where the laundry has it" {
+  set_time_limit(5m)
+  tab = open_laundry()
+  redraw(tab)
   world = World.opening()
-  pairs = world.laundry.pairs.size
-
-  // It has run for 92 seconds, at 36 socks a second.
-  singles = (3312 - 2 * pairs).with_commas()
-  expect tab.texts(css(".equation")) == ["2 × {pairs} pairs + {singles} singles = 3,312 poured in"]
-  expect tab.texts(css(".pace"))
-    == ["{world.pace.percent() else -1}% find a twin within 30 seconds"]
+  lens = Lens.on(world, Vec2.zero(), 0.25, 0.0)
+  check_belts(tab, world, lens)
+  check_racks_and_signs(tab, world, lens)
+  check_well(tab, world)
+  check_quilt(tab, world, lens)
+  check_basket(tab, world, lens)
 }
 
-test "the speed buttons set how fast socks are poured, and the sum always holds" {
-  tab = open_paused()
-  for (button, per_second) in [("¼×", 9), ("1×", 36), ("4×", 144), ("20×", 720), ("Pause", 0)] {
-    before = figures(tab)[2]
-    tab.click(button)
-    wait(2s)
-    [pairs, singles, poured] = figures(tab) else panic("a figure is missing")
-    expect (poured - before - 2 * per_second).abs() <= 3
-    expect 2 * pairs + singles == poured
+// Looks at the leg of each sock that no later one covers. A few are under a passing pair, or are
+// caught on a white stripe.
+fn expect_most_show(tab: BrowserTab, cloths: [Cloth]) {
+  var looked_for = 0, shown = 0
+  for index, cloth in reverse cloths {
+    leg = cloth.at + cloth.toward_toe.perpendicular() * (0.3 * knit.half_length(cloth.pattern.size))
+    if looked_for == 30 or cloths[index + 1..].any(later => (later.at - leg).length() < 1.6) {
+      continue
+    }
+
+    looked_for += 1
+    if has_hue(color_in_hall(tab, leg), cloth.pattern.color) { shown += 1 }
   }
+
+  expect looked_for >= 15 and shown * 10 >= looked_for * 7
 }
 
-test "the labels count the socks, and stay with the hall as it's dragged and zoomed" {
-  tab = open_paused()
-  laundry = World.opening().laundry
-  expect tab.texts(css(".label")) == [
-    "46,688 still to pour",
-    "{laundry.pairs.size} pairs for the quilt",
-    "{laundry.strays.size} straysTip back",
-  ]
-
-  before = tab.bounding_boxes(css(".label"))
-  tab.point_at(css("canvas"), 330.0, 60.0)
-  tab.pointer_down()
-  tab.point_at(css("canvas"), 430.0, 110.0)
-  tab.pointer_up()
-  dragged = tab.bounding_boxes(css(".label"))
-  expect (dragged[0].x - before[0].x).is_near(100.0, 0.5)
-    and (dragged[0].y - before[0].y).is_near(50.0, 0.5)
-
-  tab.click("Zoom in")
-  zoomed = tab.bounding_boxes(css(".label"))
-  expect (zoomed[0].y - zoomed[1].y).is_near(2.0 * (before[0].y - before[1].y), 1.0)
+fn check_belts(tab: BrowserTab, world: World, lens: Lens) {
+  expect is_floor(color_in_hall(tab, vec2(120.0, 96.0)))
+  blue_loop = world.plan.belts[3]
+  expect blue_loop.spots[26..].any(spot => is_rubber(color_in_hall(tab, spot.at)))
+  belts = Belts.new(world.plan)
+  expect_most_show(tab, world.laundry.riders.filter_map(rider => belts.cloth_of(rider, lens)))
 }
 
-test "tipping the strays back takes them out of the sum, and puts them in the well" {
-  tab = open_paused()
-  before = figures(tab)
-  strays = World.opening().laundry.strays.size
-  tab.click("Tip back")
+fn check_racks_and_signs(tab: BrowserTab, world: World, lens: Lens) {
+  var hanging = List<Cloth>()
+  for stop, rack in world.laundry.racks {
+    center = world.place_of(stop)
+    hoop = List.filled_by(12, k => color_in_hall(tab, center + direction(F32(k) * 0.52) * 5.15))
+    expect hoop.count(is_brass) >= 6
+
+    // A sock that's still swinging up is under the pegs.
+    settled = rack.waiters.filter(waiter => waiter.hung_at + 2 <= world.laundry.beat)
+    hanging.append(settled.map(waiter => racks.cloth_of(waiter, stop, center, lens)))
+  }
+
+  expect_most_show(tab, hanging)
+
+  // A new pair can hide a wheel's hub.
+  expect world.plan.racks.count(rack => is_brass(color_in_hall(tab, world.place_of(rack)))) >= 4
+  sign = world.plan.belts[1].sign().at
+  expect has_hue(color_in_hall(tab, sign + vec2(1.3, 0.0)), :red)
+  expect has_hue(color_in_hall(tab, sign - vec2(1.3, 0.0)), :orange)
+}
+
+fn check_well(tab: BrowserTab, world: World) {
+  first_turn = List.filled_by(60, k => {
+    color_in_hall(tab, hall.well + direction(-1.6 - F32(k) * 0.05) * (24.0 - F32(k) * 0.044))
+  })
+
+  expect Color.all.all(color => first_turn.any(seen => has_hue(seen, color)))
+  bottom = color_in_hall(tab, hall.well)
+  expect bottom.r + bottom.g + bottom.b < 150
+}
+
+fn check_quilt(tab: BrowserTab, world: World, lens: Lens) {
+  middle = world.quilt.patches.size / 2
+  for square in middle - 6..middle + 6 {
+    seen = color_in_hall(tab, world.quilt.place_of(square))
+    expect not is_floor(seen) and has_hue(seen, world.quilt.patches[square].pattern.color)
+  }
+
+  expect is_floor(color_in_hall(tab, hall.quilt + vec2(28.0, -28.0)))
+  expect has_hue(color_in_hall(tab, hall.quilt + vec2(31.0, 0.0)), :orange)
+  balls = world.quilt.rolls
+    .map(roll => rolls.ball_of(roll, world.quilt, lens))
+    .filter(ball => ball.radius > 1.0)
+  shown = balls.count(ball => has_hue(color_in_hall(tab, ball.center()), ball.pattern.color))
+  expect shown * 10 >= balls.size * 6 > 0
+}
+
+fn check_basket(tab: BrowserTab, world: World, lens: Lens) {
+  strays = world.laundry.strays
+  expect_most_show(
+    tab,
+    List.filled_by(strays.size, k => basket.cloth_of(strays[k], k, world, lens)),
+  )
+  weave = List.filled_by(16, k => color_in_hall(tab, hall.basket + direction(F32(k) / 8.0) * 15.0))
+  expect weave.all(color => color.r > color.g > color.b and color.r > color.b + 30)
+  slide =
+    List.filled_by(8, k => color_in_hall(tab, vec2(174.0 + F32(k) * 2.0, 96.1 + F32(k) * 0.1)))
+  expect slide.any(color => (color.r - color.b).abs() < 16 and 130 < color.r < 180)
+}
+
+test "the camera closes in on a followed sock, and the spotlight dims all but it" {
+  set_time_limit(5m)
+  tab = open_laundry()
+  sock = tracking.sock_near(World.opening(), hall.intake) else panic("the belts are empty")
+  tab.click("Follow a sock")
+  wait(3s)
+  redraw(tab)
+
+  // The ring is 2.8 from the middle of the window, where a unit is now 17 pixels.
+  expect has_hue(tab.color_at(css("canvas"), 720.0, 405.0 - 47.6), :green)
+    or has_hue(tab.color_at(css("canvas"), 720.0, 405.0 - 47.6), :teal)
+  middle = List.filled_by(
+    8,
+    k => tab.color_at(css("canvas"), 720.0 + 7.0 * F64(k).cos(), 405.0 + 7.0 * F64(k).sin()),
+  )
+  expect middle.any(color => has_hue(color, sock.pattern.color))
+  far_floor = tab.color_at(css("canvas"), 720.0, 70.0)
+  expect 110 < far_floor.g < 175
+}
+
+test "the laundry carries on when the GPU is lost, and is drawn again when it comes back" {
+  set_time_limit(5m)
+  tab = open_laundry()
+  tab.set_frame_rate(10)
+  tab.lose_gpu(missing_for: 3s)
+  tab.click("1×")
+  wait(2.5s)
+  expect tab.is_visible("This page needs WebGPU.")
+  wait(2.5s)
+  tab.set_frame_rate(60)
   wait(200ms)
-  expect figures(tab) == [before[0], before[1] - strays, before[2] - strays]
-  expect tab.texts(css(".label strong"))[0] == (46_688 + strays).with_commas()
-  expect tab.is_disabled("Tip back")
-}
-
-test "a whole load runs dry, and a new one can be started" {
-  set_time_limit(3m)
-  tab = open_paused()
-  tab.set_frame_rate(4)
-  tab.click("20×")
-  wait(80s)
-  [pairs, singles, poured] = figures(tab) else panic("a figure is missing")
-  expect poured == 50_000 == 2 * pairs + singles
-  twins_left = (singles - World.opening().odd_socks) / 2
-  expect tab.texts(css(".ending p"))
-    == ["The strays could still make {twins_left.with_commas()} pairs."]
-
-  tab.click("Pause")
-  tab.click("Start a new load")
-  wait(500ms)
-  expect figures(tab) == [0, 0, 0] and tab.count(css(".ending")) == 0
-}
-
-test "the keys pick up tools, and the guide has advice for each until it's closed" {
-  tab = open_paused()
-  expect tab.texts(css(".advice strong"))[0] == "Drag from a belt to a belt"
-  tab.press("r")
-  expect tab.texts(css(".advice strong")) == ["Tap a belt"]
-  tab.press("e")
-  expect tab.texts(css(".advice strong")) == ["Tap a rack or a loop"]
-  tab.click("Close")
-  expect tab.count(css(".advice")) == 0
-  tab.press("f")
-  wait(200ms)
-  expect tab.texts(css(".panel h2")) == ["Following"]
-  tab.press("escape")
-  tab.click("Guide")
-  expect tab.texts(css(".advice strong"))[0] == "Drag from a belt to a belt"
-}
-
-test "the bars and the guide fit a phone" {
-  tab = open_paused()
-  tab.resize(390, 800)
-  wait(200ms)
-  boxes = ["header", ".panel", "footer"].map(part => tab.bounding_box(css(part)))
-  expect boxes.all(box => box.x >= 0.0 and box.x + box.width <= 390.0)
-  expect not boxes[1].overlaps(boxes[0]) and not boxes[1].overlaps(boxes[2])
+  redraw(tab)
+  expect not tab.is_visible("This page needs WebGPU.")
+  expect tab.texts(css(".equation strong"))[2].replace(",", "").to_int() is some(poured)
+    and poured > 3312 + 5 * 35
+  expect has_hue(color_in_hall(tab, hall.quilt + vec2(31.0, 0.0)), :orange)
 }

@@ -100,6 +100,12 @@ fn draw(edit scene: Scene?, world: World, seconds: F32) -> Vec2? {
   canvas = try @screen
   edit drawn = scene else return none
   graphics.resize_to_display(canvas)
-  shot = Shot { camera: camera.viewpoint.camera(), marks: bench.chalk, followed: camera.followed, seconds }
+  shot = Shot {
+    camera: camera.viewpoint.camera(),
+    marks: bench.chalk,
+    followed: camera.followed,
+    seconds,
+  }
+
   drawn.draw(canvas, world, shot)
 }

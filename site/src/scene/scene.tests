@@ -1,133 +1,0 @@
-import shading { Vec2, direction, vec2 }
-import test_tabs { BrowserTab, css, wait }
-import ../looking { color_in_hall, has_hue, is_brass, is_floor, is_rubber, open_laundry, redraw }
-import ../plan/hall
-import ../rules/sock { Color }
-import ../tracking
-import ./basket
-import ./belts { Belts }
-import ./knit { Cloth }
-import ./lens { Lens }
-import ./racks
-import ./rolls
-
-with test_tabs
-
-// The shaders are slow to compile in software, so one picture serves for everything.
-test "the first picture shows each kind of thing where the laundry has it" {
-  set_time_limit(5m)
-  tab = open_laundry()
-  redraw(tab)
-  world = World.opening()
-  lens = Lens.on(world, Vec2.zero(), 0.25, 0.0)
-  check_belts(tab, world, lens)
-  check_racks_and_signs(tab, world, lens)
-  check_well(tab, world)
-  check_quilt(tab, world, lens)
-  check_basket(tab, world, lens)
-}
-
-// Looks at the leg of each sock that no later one covers. A few are under a passing pair, or are
-// caught on a white stripe.
-fn expect_most_show(tab: BrowserTab, cloths: [Cloth]) {
-  var looked_for = 0, shown = 0
-  for index, cloth in reverse cloths {
-    leg = cloth.at + cloth.toward_toe.perpendicular() * (0.3 * knit.half_length(cloth.pattern.size))
-    if looked_for == 30 or cloths[index + 1..].any(later => (later.at - leg).length() < 1.6) {
-      continue
-    }
-
-    looked_for += 1
-    if has_hue(color_in_hall(tab, leg), cloth.pattern.color) { shown += 1 }
-  }
-
-  expect looked_for >= 15 and shown * 10 >= looked_for * 7
-}
-
-fn check_belts(tab: BrowserTab, world: World, lens: Lens) {
-  expect is_floor(color_in_hall(tab, vec2(120.0, 96.0)))
-  blue_loop = world.plan.belts[3]
-  expect blue_loop.spots[26..].any(spot => is_rubber(color_in_hall(tab, spot.at)))
-  belts = Belts.new(world.plan)
-  expect_most_show(tab, world.laundry.riders.filter_map(rider => belts.cloth_of(rider, lens)))
-}
-
-fn check_racks_and_signs(tab: BrowserTab, world: World, lens: Lens) {
-  var hanging = List<Cloth>()
-  for stop, rack in world.laundry.racks {
-    center = world.place_of(stop)
-    hoop = List.filled_by(12, k => color_in_hall(tab, center + direction(F32(k) * 0.52) * 5.15))
-    expect hoop.count(is_brass) >= 6
-
-    // A sock that's still swinging up is under the pegs.
-    settled = rack.waiters.filter(waiter => waiter.hung_at + 2 <= world.laundry.beat)
-    hanging.append(settled.map(waiter => racks.cloth_of(waiter, stop, center, lens)))
-  }
-
-  expect_most_show(tab, hanging)
-
-  // A new pair can hide a wheel's hub.
-  expect world.plan.racks.count(rack => is_brass(color_in_hall(tab, world.place_of(rack)))) >= 4
-  sign = world.plan.belts[1].sign().at
-  expect has_hue(color_in_hall(tab, sign + vec2(1.3, 0.0)), :red)
-  expect has_hue(color_in_hall(tab, sign - vec2(1.3, 0.0)), :orange)
-}
-
-fn check_well(tab: BrowserTab, world: World) {
-  first_turn = List.filled_by(60, k => {
-    color_in_hall(tab, hall.well + direction(-1.6 - F32(k) * 0.05) * (24.0 - F32(k) * 0.044))
-  })
-
-  expect Color.all.all(color => first_turn.any(seen => has_hue(seen, color)))
-  bottom = color_in_hall(tab, hall.well)
-  expect bottom.r + bottom.g + bottom.b < 150
-}
-
-fn check_quilt(tab: BrowserTab, world: World, lens: Lens) {
-  middle = world.quilt.patches.size / 2
-  for square in middle - 6..middle + 6 {
-    seen = color_in_hall(tab, world.quilt.place_of(square))
-    expect not is_floor(seen) and has_hue(seen, world.quilt.patches[square].pattern.color)
-  }
-
-  expect is_floor(color_in_hall(tab, hall.quilt + vec2(28.0, -28.0)))
-  expect has_hue(color_in_hall(tab, hall.quilt + vec2(31.0, 0.0)), :orange)
-  balls = world.quilt.rolls
-    .map(roll => rolls.ball_of(roll, world.quilt, lens))
-    .filter(ball => ball.radius > 1.0)
-  shown = balls.count(ball => has_hue(color_in_hall(tab, ball.center()), ball.pattern.color))
-  expect shown * 10 >= balls.size * 6 > 0
-}
-
-fn check_basket(tab: BrowserTab, world: World, lens: Lens) {
-  strays = world.laundry.strays
-  expect_most_show(
-    tab,
-    List.filled_by(strays.size, k => basket.cloth_of(strays[k], k, world, lens)),
-  )
-  weave = List.filled_by(16, k => color_in_hall(tab, hall.basket + direction(F32(k) / 8.0) * 15.0))
-  expect weave.all(color => color.r > color.g > color.b and color.r > color.b + 30)
-  slide =
-    List.filled_by(8, k => color_in_hall(tab, vec2(174.0 + F32(k) * 2.0, 96.1 + F32(k) * 0.1)))
-  expect slide.any(color => (color.r - color.b).abs() < 16 and 130 < color.r < 180)
-}
-
-test "the camera closes in on a followed sock, and the spotlight dims all but it" {
-  set_time_limit(5m)
-  tab = open_laundry()
-  sock = tracking.sock_near(World.opening(), hall.intake) else panic("the belts are empty")
-  tab.click("Follow a sock")
-  wait(3s)
-  redraw(tab)
-
-  // The ring is 2.8 from the middle of the window, where a unit is now 17 pixels.
-  expect has_hue(tab.color_at(css("canvas"), 720.0, 405.0 - 47.6), :green)
-    or has_hue(tab.color_at(css("canvas"), 720.0, 405.0 - 47.6), :teal)
-  middle = List.filled_by(
-    8,
-    k => tab.color_at(css("canvas"), 720.0 + 7.0 * F64(k).cos(), 405.0 + 7.0 * F64(k).sin()),
-  )
-  expect middle.any(color => has_hue(color, sock.pattern.color))
-  far_floor = tab.color_at(css("canvas"), 720.0, 70.0)
-  expect 110 < far_floor.g < 175
-}

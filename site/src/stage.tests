@@ -1,0 +1,119 @@
+import test_tabs { BrowserTab, css, open_tab, wait }
+import ./looking { open_paused }
+import ./world { World }
+
+with test_tabs
+
+// The pairs, the singles and the socks poured in.
+fn figures(tab: BrowserTab) -> List<Int> {
+  tab.texts(css(".equation strong"))
+    .map(text => text.replace(",", "").to_int() else panic("not a number"))
+}
+
+test "a browser with no GPU is told what's missing" {
+  tab = open_tab("/")
+  wait(100ms)
+  expect tab.is_visible("This page needs WebGPU.")
+}
+
+test "the tally shows the laundry's own figures" {
+  tab = open_paused()
+  world = World.opening()
+  pairs = world.laundry.pairs.size
+
+  // It has run for 92 seconds, at 36 socks a second.
+  singles = (3312 - 2 * pairs).with_commas()
+  expect tab.texts(css(".equation")) == ["2 × {pairs} pairs + {singles} singles = 3,312 poured in"]
+  expect tab.texts(css(".pace"))
+    == ["{world.pace.percent() else -1}% find a twin within 30 seconds"]
+}
+
+test "the speed buttons set how fast socks are poured, and the sum always holds" {
+  tab = open_paused()
+  for (button, per_second) in [("¼×", 9), ("1×", 36), ("4×", 144), ("20×", 720), ("Pause", 0)] {
+    before = figures(tab)[2]
+    tab.click(button)
+    wait(2s)
+    [pairs, singles, poured] = figures(tab) else panic("a figure is missing")
+    expect (poured - before - 2 * per_second).abs() <= 3
+    expect 2 * pairs + singles == poured
+  }
+}
+
+test "the labels count the socks, and stay with the hall as it's dragged and zoomed" {
+  tab = open_paused()
+  laundry = World.opening().laundry
+  expect tab.texts(css(".label")) == [
+    "46,688 still to pour",
+    "{laundry.pairs.size} pairs for the quilt",
+    "{laundry.strays.size} straysTip back",
+  ]
+
+  before = tab.bounding_boxes(css(".label"))
+  tab.point_at(css("canvas"), 330.0, 60.0)
+  tab.pointer_down()
+  tab.point_at(css("canvas"), 430.0, 110.0)
+  tab.pointer_up()
+  dragged = tab.bounding_boxes(css(".label"))
+  expect (dragged[0].x - before[0].x).is_near(100.0, 0.5)
+    and (dragged[0].y - before[0].y).is_near(50.0, 0.5)
+
+  tab.click("Zoom in")
+  zoomed = tab.bounding_boxes(css(".label"))
+  expect (zoomed[0].y - zoomed[1].y).is_near(2.0 * (before[0].y - before[1].y), 1.0)
+}
+
+test "tipping the strays back takes them out of the sum, and puts them in the well" {
+  tab = open_paused()
+  before = figures(tab)
+  strays = World.opening().laundry.strays.size
+  tab.click("Tip back")
+  wait(200ms)
+  expect figures(tab) == [before[0], before[1] - strays, before[2] - strays]
+  expect tab.texts(css(".label strong"))[0] == (46_688 + strays).with_commas()
+  expect tab.is_disabled("Tip back")
+}
+
+test "a whole load runs dry, and a new one can be started" {
+  set_time_limit(3m)
+  tab = open_paused()
+  tab.set_frame_rate(4)
+  tab.click("20×")
+  wait(80s)
+  [pairs, singles, poured] = figures(tab) else panic("a figure is missing")
+  expect poured == 50_000 == 2 * pairs + singles
+  twins_left = (singles - World.opening().odd_socks) / 2
+  expect tab.texts(css(".ending p"))
+    == ["The strays could still make {twins_left.with_commas()} pairs."]
+
+  tab.click("Pause")
+  tab.click("Start a new load")
+  wait(500ms)
+  expect figures(tab) == [0, 0, 0] and tab.count(css(".ending")) == 0
+}
+
+test "the keys pick up tools, and the guide has advice for each until it's closed" {
+  tab = open_paused()
+  expect tab.texts(css(".advice strong"))[0] == "Drag from a belt to a belt"
+  tab.press("r")
+  expect tab.texts(css(".advice strong")) == ["Tap a belt"]
+  tab.press("e")
+  expect tab.texts(css(".advice strong")) == ["Tap a rack or a loop"]
+  tab.click("Close")
+  expect tab.count(css(".advice")) == 0
+  tab.press("f")
+  wait(200ms)
+  expect tab.texts(css(".panel h2")) == ["Following"]
+  tab.press("escape")
+  tab.click("Guide")
+  expect tab.texts(css(".advice strong"))[0] == "Drag from a belt to a belt"
+}
+
+test "the bars and the guide fit a phone" {
+  tab = open_paused()
+  tab.resize(390, 800)
+  wait(200ms)
+  boxes = ["header", ".panel", "footer"].map(part => tab.bounding_box(css(part)))
+  expect boxes.all(box => box.x >= 0.0 and box.x + box.width <= 390.0)
+  expect not boxes[1].overlaps(boxes[0]) and not boxes[1].overlaps(boxes[2])
+}
