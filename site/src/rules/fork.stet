@@ -27,6 +27,7 @@ pub fn Fork.turns(self, pattern: Pattern, toss: Bool) -> Bool {
   }
 }
 
+// However the coin falls, a pattern fork treats twins alike.
 pub proof fn keeps_twins_together(fork: Fork, sock: Sock, twin: Sock, toss: Bool, next_toss: Bool) {
   require fork is not :coin and sock.is_twin_of(twin)
 

@@ -120,12 +120,19 @@ fn Laundry.advance(edit self, index: Int) {
   claim @pairs.size == old @pairs.size + if (old self).reaches_twin(rider) { 1 } else { 0 }
   claim if (old self).reaches_twin(rider) { @pairs[@pairs.size - 1].passed == rider.single }
 
-  Rider { single, at, .. } = @riders[index]
+  // Whatever rides on from here is at the stop that the fork, if there is one, chose for this sock.
+  claim if @riders.size == old @riders.size {
+    @routes.stops.get(rider.at) is some(stop)
+      and @riders[index].at == stop.next_for(rider.single.sock, @beat)
+  }
+
+  at = @riders[index].at
   stop = @routes.stops.get(at) else return @give_up(index)
-  if at == @routes.chute and @beat - single.poured_at >= patience { return @give_up(index) }
-  @riders[index].from = at
-  @riders[index].at = stop.next_for(single.sock, @beat)
-  @visit_rack(index)
+  is_tired = @beat - @riders[index].single.poured_at >= patience
+  if is_tired and at == @routes.chute { return @give_up(index) }
+  next = stop.next_for(@riders[index].single.sock, @beat)
+  (@riders[index].from, @riders[index].at) = (at, next)
+  if @racks.has(next) { @visit_rack(index) }
 }
 
 fn Laundry.give_up(edit self, index: Int) {
@@ -135,8 +142,7 @@ fn Laundry.give_up(edit self, index: Int) {
 
 fn Laundry.visit_rack(edit self, index: Int) {
   Rider { single, at, .. } = @riders[index]
-  edit rack = @racks.get(at) else return
-  match rack.meet(single, @beat) {
+  match @racks[at].meet(single, @beat) {
     :paired(twin) => {
       _ = @riders.remove(index)
       @pairs.push(Pair { waited: twin.single, passed: single, rack: at, beat: @beat })
@@ -153,6 +159,7 @@ fn Laundry.visit_rack(edit self, index: Int) {
 // strays.
 pub fn Laundry.refit(edit self, take routes: Routes) {
   claim identical(@routes, routes) and @pairs == old @pairs and @poured == old @poured
+  claim every stop in routes.racks { @racks.has(stop) }
 
   for stop in @racks.keys() {
     if not routes.racks.has(stop) { @take_down_rack(stop) }
@@ -168,6 +175,8 @@ pub fn Laundry.refit(edit self, take routes: Routes) {
 
 // Once the belts are empty, no twin can come for a waiting sock, so it joins the strays.
 pub fn Laundry.clear_pegs(edit self) {
+  claim identical(@routes, old @routes) and @poured == old @poured
+
   for stop in @racks.keys() { @take_down_rack(stop) }
   @add_racks()
 }
@@ -176,6 +185,7 @@ pub fn Laundry.clear_pegs(edit self) {
 // the same order they would only miss their twins in the same way.
 pub fn Laundry.tip_strays_back(edit self) {
   claim @strays.is_empty() and @poured == old @poured - old @strays.size
+  claim identical(@routes, old @routes)
 
   var tipped = @strays.map(stray => stray.sock), rng = random.new(@beat)
   rng.shuffle(edit tipped)

@@ -43,6 +43,13 @@ pub fn Rack.new() -> Rack {
   Rack {}
 }
 
+// The harm that a rack mustn't do is to keep two twins waiting, each for the other.
+pub proof fn never_holds_twins(rack: Rack, earlier: Int, later: Int) {
+  require 0 <= earlier < later < rack.waiters.size
+
+  claim not rack.waiters[earlier].single.sock.is_twin_of(rack.waiters[later].single.sock)
+}
+
 // It's -1 for a pattern that has never come by.
 pub fn Rack.seen_at(self, pattern: Pattern) -> Int { @last_seen.get(pattern) else -1 }
 
