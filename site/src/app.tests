@@ -3,6 +3,7 @@ import test_tabs { BrowserTab, css, wait }
 import ./looking { color_in_hall, has_hue, is_brass, is_floor, is_rubber, open_laundry, redraw }
 import ./plan/hall
 import ./rules/sock { Color }
+import ./scene/well
 import ./tracking
 import ./world { World }
 import ./scene/basket
@@ -72,6 +73,11 @@ fn check_racks_and_signs(tab: BrowserTab, world: World, lens: Lens) {
   sign = world.plan.belts[1].sign().at
   expect has_hue(color_in_hall(tab, sign + vec2(1.3, 0.0)), :red)
   expect has_hue(color_in_hall(tab, sign - vec2(1.3, 0.0)), :orange)
+  stripes = List.filled_by(12, k => world.plan.belts[4].sign().at + direction(F32(k) * 0.52) * 1.5)
+
+  // Navy and cream blur together at this size, but the bare plate has less blue than red.
+  expect stripes.map(point => color_in_hall(tab, point)).count(color => color.b > color.r) >= 4
+  expect has_hue(color_in_hall(tab, world.plan.belts[5].sign().at - vec2(0.3, 0.0)), :blue)
 }
 
 fn check_well(tab: BrowserTab, world: World) {
@@ -80,6 +86,9 @@ fn check_well(tab: BrowserTab, world: World) {
   })
 
   expect Color.all.all(color => first_turn.any(seen => has_hue(seen, color)))
+  (unpoured, front) = (world.laundry.unpoured, F32(world.laundry.unpoured.size) + world.slack())
+  top_turn = well.queue(unpoured).filter(sock => 30.0 < front - sock.place < 1900.0)
+  expect_most_show(tab, top_turn.map(sock => sock.cloth(front)))
   bottom = color_in_hall(tab, hall.well)
   expect bottom.r + bottom.g + bottom.b < 150
 }

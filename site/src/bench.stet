@@ -15,7 +15,7 @@ var pointers = gestures.Pointers.new()
 var hovering: Vec2? = none
 
 pub live chalk = marks.of(@editor, @hovering)
-pub live is_over_something = @hovering is some(point) and @editor.plan.stop_near(point) is some(_)
+pub live is_over_something = @hovering is some(point) and @editor.plan.stop_near(point) is not none
 
 pub fn pick_up(tool: Tool) { @editor.pick_up(tool) }
 
@@ -52,7 +52,11 @@ pub fn move(event: PointerEvent) {
 pub fn lift(event: PointerEvent) {
   is_tap = @pointers.lift(event) and event.button == 0
   _ = {
-    if is_tap { tap(camera.in_hall(event)) } else if @editor.is_drawing() { @editor.finish_stroke() }
+    if is_tap {
+      tap(camera.in_hall(event))
+    } else if @editor.is_drawing() {
+      @editor.finish_stroke()
+    }
   } catch refusal {
     toasts.show(refusal.message, duration: 3s)
   }

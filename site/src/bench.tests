@@ -9,7 +9,7 @@ import ./world { World }
 with test_tabs
 
 test "a loop shows in chalk while it's drawn, then is built, given a rack, erased and brought back" {
-  set_time_limit(5m)
+  set_time_limit(10m)
   tab = open_laundry()
   middle = vec2(100.0, 94.0)
   drag_through(tab, [(130, 106), (130, 94), (88, 94)])

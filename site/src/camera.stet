@@ -7,7 +7,8 @@ import ./viewpoint { Viewpoint }
 pub var viewpoint = Viewpoint { window: window_size() }
 pub var followed: Sock? = none
 
-// The camera closes in on a sock for this many more seconds, and then leaves the zoom to the player.
+// The camera closes in on a sock for this many more seconds, and then leaves the zoom to the
+// player.
 var closing_in: F32 = 0.0
 
 const following_zoom: F32 = 3.2
@@ -35,7 +36,9 @@ pub fn zoom(factor: F64) {
   if factor == 0.0 { go_home() } else { @viewpoint.drag(middle, middle, F32(factor)) }
 }
 
-pub fn go_home() { (@viewpoint, @followed) = (Viewpoint { window: @viewpoint.window }, none) }
+pub fn go_home() {
+  (@viewpoint, @followed) = (Viewpoint { window: @viewpoint.window }, none)
+}
 
 pub fn follow(sock: Sock?) { (@followed, @closing_in) = (sock, 1.5) }
 
@@ -43,7 +46,10 @@ pub fn follow(sock: Sock?) { (@followed, @closing_in) = (sock, 1.5) }
 pub fn glide_toward(point: Vec2, seconds: F32) {
   ease = min(seconds * 4.0, 1.0)
   @viewpoint.center = @viewpoint.center.mix(point, ease)
-  if @closing_in > 0.0 { @viewpoint.zoom += max(following_zoom - @viewpoint.zoom, 0.0) * ease }
+  if @closing_in > 0.0 {
+    @viewpoint.zoom += max(following_zoom - @viewpoint.zoom, 0.0) * ease
+  }
+
   @closing_in -= seconds
 }
 

@@ -1,6 +1,11 @@
 import shading { vec2 }
-import ./plan/layouts
+import ./marks
+import ./plan/layouts { Layout }
 import ./plan/plan { Refusal }
+import ./plan/traffic
+import ./rules/laundry { Laundry }
+import ./rules/load
+import ./scene/belts { Belts }
 
 // This hangs a loop from the top of the ring.
 fn with_a_loop() -> Editor {
@@ -49,4 +54,56 @@ test "a tap places a rack, and the eraser takes the rack first and then its loop
   editor.tap(vec2(115.0, 61.0))
   editor.tap(vec2(120.0, 106.0))
   expect editor.plan.belts == layouts.bare_ring().belts
+}
+
+// A number picks a stop of whichever belts there are by then.
+type Gesture =
+  | drag(from: u16, via: (u8, u8), to: u16)
+  | tap(Tool, u16)
+  | lay_out(Layout)
+  | undo
+  | redo
+
+test "whatever the player does, every sock is on a belt that can be drawn" (
+  gestures: List<Gesture>,
+) {
+  set_time_limit(2m)
+  var editor = Editor.new(layouts.starter())
+  var laundry = Laundry.new(load.new(1, count: 200), editor.plan.routes())
+  for gesture in gestures[..min(gestures.size, 6)] {
+    for _ in 0..50 { laundry.step() }
+    _ = perform(edit editor, gesture) catch _ {}
+    laundry.refit(editor.plan.routes())
+    expect laundry.riders.all(rider => editor.plan.belts.any(belt => belt.has(rider.at)))
+    expect Set.of(laundry.racks.keys()) == Set.of(editor.plan.racks)
+  }
+
+  _ = Belts.new(editor.plan)
+  expect traffic.of(editor.plan.routes())[0].size == 192
+}
+
+fn perform(edit editor: Editor, gesture: Gesture) {
+  spots = editor.plan.belts.flat_map(belt => belt.spots)
+  match gesture {
+    :drag(from, (x, y), to) => {
+      editor.pick_up(:draw)
+      editor.begin_stroke(spots[from % spots.size].at)
+      for point in [vec2(F32(x), F32(y) / 2.0), spots[to % spots.size].at] {
+        editor.extend_stroke(point)
+        _ = marks.of(editor, point)
+      }
+
+      editor.finish_stroke()
+    }
+    :tap(tool, at) => {
+      editor.pick_up(tool)
+      _ = marks.of(editor, spots[at % spots.size].at)
+      editor.tap(spots[at % spots.size].at)
+    }
+    :lay_out(layout) => editor.adopt(layouts.lay_out(layout, editor.plan))
+    :undo => editor.undo()
+    :redo => editor.redo()
+  }
+
+  _ = marks.of(editor, none)
 }

@@ -19,23 +19,18 @@ const neighborhood = 14
 pub fn of(plan: Plan) -> Map<StopId, Deck> {
   var decks = Map<StopId, Deck>()
   for index, belt in plan.belts {
-    var needed = List<Deck>()
     (leaving, joining) = (junction_length(plan, belt), belt.spots.size - merge_length(plan, belt))
-    for k, spot in belt.spots {
-      deck = if k < leaving {
-        decks.get(belt.source?.stop else -1) else 0
-      } else if k >= joining {
-        decks.get(belt.joins) else 0
-      } else {
-        var lowest = clearing(spot, belt.spots[..max(k - neighborhood, 0)], at => needed[at])
-        for older in plan.belts[..index] {
-          lowest = max(lowest, clearing(spot, older.spots, at => decks[older.first + at]))
+    var needed = List<Deck>()
+    for k in 0..belt.spots.size {
+      needed.push(
+        if k < leaving {
+          decks.get(belt.source?.stop else -1) else 0
+        } else if k >= joining {
+          decks.get(belt.joins) else 0
+        } else {
+          max(over_itself(belt, needed), over_older(belt.spots[k], plan.belts[..index], decks))
         }
-
-        lowest
-      }
-
-      needed.push(deck)
+      )
     }
 
     for k in 0..needed.size {
@@ -46,6 +41,16 @@ pub fn of(plan: Plan) -> Map<StopId, Deck> {
   }
 
   decks
+}
+
+// The deck that a belt's next spot needs, given those of its spots so far.
+fn over_itself(belt: Belt, so_far: [Deck]) -> Deck {
+  earlier = belt.spots[..max(so_far.size - neighborhood, 0)]
+  clearing(belt.spots[so_far.size], earlier, at => so_far[at])
+}
+
+fn over_older(spot: Spot, belts: [Belt], decks: Map<StopId, Deck>) -> Deck {
+  belts.map(belt => clearing(spot, belt.spots, at => decks[belt.first + at])).max() else 0
 }
 
 // The lowest deck on which a spot would clear all of these others.

@@ -4,29 +4,30 @@ import shading { Vec2, direction, vec2 }
 import ../rules/fork { Fork }
 import ../rules/sock { Color }
 import ./hall
-
 import ./plan { Plan }
 
 const ring_center: Vec2 = vec2(120.0, 64.0)
 const ring_corner: Vec2 = vec2(24.0, 20.0)
 const corner_radius: F32 = 22.0
+const chute: Vec2 = vec2(163.0, 96.0)
 
 // The main belt comes up out of the well, and then goes clockwise round a ring for ever.
 pub fn bare_ring() -> Plan {
   entry = ring_center - vec2(ring_corner.x + corner_radius, 12.0)
   var points: List<Vec2> = [hall.intake]
-  for k in 0..=16 {
-    points.push(vec2(entry.x - 19.5, entry.y) + direction(tau / 4.0 * (1.0 - F32(k) / 16.0)) * 19.5)
-  }
+  bend = hall.intake.y - entry.y
+  points.append(quarter_circle(entry - vec2(bend, 0.0), bend, 0).reversed())
 
   for quarter, side in [vec2(-1.0, -1.0), vec2(1.0, -1.0), vec2(1.0, 1.0), vec2(-1.0, 1.0)] {
-    for k in 0..=16 {
-      angle = (F32(quarter) + 2.0 + F32(k) / 16.0) * tau / 4.0
-      points.push(ring_center + ring_corner.times(side) + direction(angle) * corner_radius)
-    }
+    points.append(quarter_circle(ring_center + ring_corner.times(side), corner_radius, quarter + 2))
   }
 
-  Plan.new(points + [entry], vec2(163.0, 96.0))
+  Plan.new(points + [entry], chute)
+}
+
+// Quarters are counted clockwise, from 0 at the lower right.
+fn quarter_circle(center: Vec2, radius: F32, quarter: Int) -> List<Vec2> {
+  List.filled_by(17, k => center + direction((F32(quarter) + F32(k) / 16.0) * tau / 4.0) * radius)
 }
 
 pub table Layout | label: Str {

@@ -17,6 +17,10 @@ const rim_width: F32 = 2.0
 // Only this many of the latest strays show, since they bury the rest.
 const top_layer = 1100
 
+// Once the basket has this many, every so often a stray spills on to the floor.
+const brimful = 2400
+const spill_gap = 30
+
 // A stray takes this many beats to get to the basket.
 const travel_beats: F32 = 26.0
 
@@ -78,7 +82,12 @@ fn wicker_at(offset: Vec2, lens: Lens) -> Rgba {
 pub fn draw_strays(edit pass: RenderPass, lens: Lens, world: World) {
   strays = world.laundry.strays
   var cloths = List<Cloth>()
+  for index in brimful..strays.size by spill_gap {
+    cloths.push(cloth_of(strays[index], index, world, lens))
+  }
+
   for index in max(strays.size - top_layer, 0)..strays.size {
+    if has_spilled(index) { continue }
     buried = F32(strays.size - index) / F32(top_layer)
     cloths.push(Cloth { ..cloth_of(strays[index], index, world, lens), light: 1.0 - 0.8 * buried })
   }
@@ -114,8 +123,16 @@ pub fn cloth_of(stray: Stray, index: Int, world: World, lens: Lens) -> Cloth {
   }
 }
 
+fn has_spilled(index: Int) -> Bool { index >= brimful and (index - brimful) % spill_gap == 0 }
+
 // The heap spreads as it grows, until it fills the basket.
 fn place_in_heap(number: Int, index: Int) -> Vec2 {
-  spread = min(3.0 + F32(index).sqrt() * 0.3, basket_radius - rim_width - 0.6)
-  hall.basket + direction(random(number *% 7) * tau) * (random(number *% 7 +% 1).sqrt() * spread)
+  chance = random(number *% 7 +% 1)
+  distance = if has_spilled(index) {
+    basket_radius + 0.3 + chance * chance * F32(index).sqrt() * 0.06
+  } else {
+    chance.sqrt() * min(3.0 + F32(index).sqrt() * 0.3, basket_radius - rim_width - 0.6)
+  }
+
+  hall.basket + direction(random(number *% 7) * tau) * distance
 }

@@ -9,8 +9,8 @@ import ../plan/plan { Belt, Plan }
 import ../rules/laundry { Rider }
 import ../rules/routes { StopId }
 import ./knit { Cloth }
-import ./racks
 import ./lens { Lens, coverage, shadow_fall, zigzag }
+import ./racks
 
 pub const rubber: Rgb = srgb(0x2b3442)
 const tread: Rgb = srgb(0x3d4959)
@@ -21,7 +21,7 @@ pub const rail_width: F32 = 0.5
 pub const lane_radius: F32 = belt_radius - 0.85
 
 // The piece of belt between two stops. `heights` are how far its ends are above the floor.
-data Strip { from: Spot, to: Spot, along: F32, heights: Vec2 }
+data Strip { from: Spot, to: Spot, along: F32, belt_length: F32, heights: Vec2 }
 
 // Where a stop is, and the deck after which its socks are drawn.
 data Berth { spot: Spot, deck: Deck }
@@ -30,29 +30,34 @@ pub type Belts { strips: List<List<Strip>>, berths: Map<StopId, Berth> }
 
 pub fn Belts.new(plan: Plan) -> Belts {
   deck_of = decks.of(plan)
-  var strips = List.filled(deck_count, List<Strip>()), berths = Map<StopId, Berth>()
+  var belts = Belts { strips: List.filled(deck_count, List<Strip>()), berths: Map() }
 
   // An older belt is drawn over a newer one at their junction.
-  for belt in reverse plan.belts {
-    stops = stops_of(belt)
-    nearby = List.filled_by(
-      stops.size,
-      k => stops[max(k - 4, 0)..min(k + 5, stops.size)].map(stop => deck_of[stop]),
-    )
-    heights = nearby.map(around => 1.0 + F32(around.sum()) / F32(around.size))
-    for k, stop in stops[..stops.size - 1] {
-      (from, to) = (plan.spot(stop), plan.spot(stops[k + 1]))
-      strip = Strip { from, to, along: F32(k), heights: vec2(heights[k], heights[k + 1]) }
-      strips[max(deck_of[stop], deck_of[stops[k + 1]])].push(strip)
+  for belt in reverse plan.belts { belts.add(belt, plan, deck_of) }
+  belts
+}
 
-      // A sock near a bridge goes with it, or the bridge's end would be drawn over the sock.
-      if belt.has(stop) {
-        berths[stop] = Berth { spot: from, deck: nearby[k].max() else 0 }
-      }
+fn Belts.add(edit self, belt: Belt, plan: Plan, deck_of: Map<StopId, Deck>) {
+  stops = stops_of(belt)
+  on_deck = stops.map(stop => deck_of[stop])
+  for k, stop in stops[..stops.size - 1] {
+    (from, to) = (plan.spot(stop), plan.spot(stops[k + 1]))
+    heights = vec2(height_at(on_deck, k), height_at(on_deck, k + 1))
+    strip = Strip { from, to, along: F32(k), belt_length: F32(stops.size), heights }
+    @strips[max(on_deck[k], on_deck[k + 1])].push(strip)
+
+    // A sock near a bridge goes with it, or the bridge's end would be drawn over the sock.
+    if belt.has(stop) {
+      @berths[stop] = Berth { spot: from, deck: near(on_deck, k).max() else 0 }
     }
   }
+}
 
-  Belts { strips, berths }
+fn near(on_deck: [Deck], k: Int) -> [Deck] { on_deck[max(k - 4, 0)..min(k + 5, on_deck.size)] }
+
+// An average, so that a bridge's shadow moves away from it gradually.
+fn height_at(on_deck: [Deck], k: Int) -> F32 {
+  1.0 + F32(near(on_deck, k).sum()) / F32(near(on_deck, k).size)
 }
 
 // A belt's stops, with the ones that it leaves and joins.
@@ -111,10 +116,10 @@ fn draw_strips(edit pass: RenderPass, lens: Lens, strips: gpu.Buffer<Strip>) {
     strips,
     :alpha,
     strip => strip.shadow().quad(belt_radius + 1.5),
-    (pixel, strip) => {
-      across = (try strip.shadow().place_of(lens.point_at(pixel))).y
-      black.with_alpha(0.5 * smoothstep(belt_radius + 1.5, belt_radius - 0.3, across.abs()))
-    },
+    (pixel, strip) => shadow_at(
+      try strip.shadow().place_of(lens.point_at(pixel)),
+      strip.belt_length,
+    ),
   )
   pass.draw_quads(
     strips,
@@ -153,6 +158,12 @@ fn Strip.place_of(self, point: Vec2) -> Vec2? {
   if past < 0.0 or short <= 0.0 { return none }
   spot = @from.mix(@to, past / (past + short))
   vec2(@along + past / (past + short), (point - spot.at).dot(spot.right()))
+}
+
+// It fades out toward the belt's ends, where it lies on another belt's shadow.
+fn shadow_at(place: Vec2, belt_length: F32) -> Rgba {
+  fade = smoothstep(1.0, 7.0, min(place.x, belt_length - place.x))
+  black.with_alpha(0.5 * fade * smoothstep(belt_radius + 1.5, belt_radius - 0.3, place.y.abs()))
 }
 
 fn rail_at(place: Vec2, lens: Lens) -> Rgba {

@@ -18,7 +18,8 @@ import ./rolls
 pub fn draw(edit pass: RenderPass, lens: Lens, world: World, belts: Belts, sock: Sock) -> Vec2 {
   found = tracking.find(world.laundry, sock)
   cloth = cloth_of(found, lens, world, belts)
-  at = cloth?.at else if found is :paired(index) { place_of_pair(index, lens, world) } else { hall.well }
+  at = cloth?.at
+    else if found is :paired(index) { place_of_pair(index, lens, world) } else { hall.well }
   pass.fill_with_alpha(:multiply, pixel => {
     white.mix(gray(0.45), smoothstep(5.0, 16.0, (pixel.position_2d() - at).length())).opaque()
   })
@@ -28,7 +29,11 @@ pub fn draw(edit pass: RenderPass, lens: Lens, world: World, belts: Belts, sock:
   var rings = cloths.map(twin => Mark { at: twin.at, radius: 2.1, tone: :neutral, is_ring: true })
   rings.push(Mark { at, radius: 2.8, tone: :ready, is_ring: true })
   if cloth is some(followed) { cloths.push(Cloth { ..followed, scale: 1.35 }) }
-  chalk.draw(edit pass, lens, rings.map(ring => Mark { ..ring, tone: :dark, is_ring: false }) + rings)
+  chalk.draw(
+    edit pass,
+    lens,
+    rings.map(ring => Mark { ..ring, tone: :dark, is_ring: false }) + rings,
+  )
   knit.draw(edit pass, lens, cloths)
   at
 }
@@ -52,12 +57,16 @@ fn place_of_pair(index: Int, lens: Lens, world: World) -> Vec2 {
 fn twins_of(sock: Sock, lens: Lens, world: World, belts: Belts) -> List<Cloth> {
   var twins = List<Whereabouts>()
   for rider in world.laundry.riders {
-    if rider.single.sock.is_twin_of(sock) and rider.single.sock != sock { twins.push(:riding(rider)) }
+    if rider.single.sock.is_twin_of(sock) and rider.single.sock != sock {
+      twins.push(:riding(rider))
+    }
   }
 
   for stop, rack in world.laundry.racks {
     for waiter in rack.waiters {
-      if waiter.single.sock.is_twin_of(sock) and waiter.single.sock != sock { twins.push(:hanging(stop, waiter)) }
+      if waiter.single.sock.is_twin_of(sock) and waiter.single.sock != sock {
+        twins.push(:hanging(stop, waiter))
+      }
     }
   }
 

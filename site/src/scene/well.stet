@@ -17,20 +17,21 @@ const gloom: Rgb = srgb(0x0b0d22)
 const drum: Rgb = srgb(0x44506b)
 
 // `place` is the sock's index among the unpoured.
-data Queued { place: F32, lane: F32, twist: Vec2, pattern: Pattern }
+pub data Queued { place: F32, lane: F32, twist: Vec2, pattern: Pattern }
 
 // The socks stay on the GPU, which works out where each one has got to.
 pub type Well { socks: gpu.Buffer<Queued> }
 
-pub fn Well.new(unpoured: [Sock]) -> Well {
-  var socks = List.filled_by(unpoured.size, place => {
+pub fn Well.new(unpoured: [Sock]) -> Well { Well { socks: gpu.Buffer.of(queue(unpoured)) } }
+
+// They're jumbled, since in order each sock would hide all but a sliver of the one before.
+pub fn queue(unpoured: [Sock]) -> List<Queued> {
+  socks = List.filled_by(unpoured.size, place => {
     Sock { number, pattern } = unpoured[place]
     Queued { place: F32(place), lane: knit.scatter(number).x, twist: knit.twist(number), pattern }
   })
 
-  // In the queue's order, each sock would hide all but a sliver of the one before.
-  socks.sort_by(sock => fract(sock.lane * 1000.0))
-  Well { socks: gpu.Buffer.of(socks) }
+  socks.sorted_by(sock => fract(sock.lane * 1000.0))
 }
 
 // `left` is how many socks are still unpoured. The queue is `slack` socks short of the lip, so that
@@ -69,7 +70,8 @@ fn Queued.look(self, front: F32) -> Cloth {
   }
 }
 
-fn Queued.cloth(self, front: F32) -> Cloth {
+// `front` is the place that has reached the lip.
+pub fn Queued.cloth(self, front: F32) -> Cloth {
   look = @look(front)
   outward = direction(-tau * (0.25 + (front - @place) / socks_per_turn))
   Cloth {

@@ -10,7 +10,9 @@ pub fn toggle() { @is_open = not @is_open }
 pub view Guide() {
   if not @is_open { return }
   <Card title="Every sock has a twin" on.close={toggle()}>
-    <p>"Well, nearly. A rack has only six pegs to wait on, so twins meet sooner where fewer patterns pass."</p>
+    <p>
+      "Well, nearly. A rack has only six pegs to wait on, so twins meet sooner where fewer patterns pass."
+    </p>
     <Advice tool={bench.editor.tool}/>
   </Card>
 }
@@ -19,7 +21,9 @@ view Advice(tool: Tool) {
   <ul class="advice">
     match tool {
       :draw => {
-        <li><strong>"Drag from a belt to a belt"</strong>" to draw a loop, and then give it a rack."</li>
+        <li>
+          <strong>"Drag from a belt to a belt"</strong>" to draw a loop, and then give it a rack."
+        </li>
         <li><strong>"Tap a round sign"</strong>" to choose which socks its fork turns off."</li>
         <li><strong>"Tap a sock"</strong>" to follow it."</li>
       }

@@ -21,9 +21,17 @@ pub view Toolbar() {
         data-tip="Ride along with a sock"
         data-tip-keys="F"
         on.click={bench.follow_sock_near(hall.intake)}
-      ><Icon name={icons.locate_fixed}/><span class="wide-only">"Follow a sock"</span></button>
+      >
+        <Icon name={icons.locate_fixed}/><span class="wide-only">"Follow a sock"</span>
+      </button>
       <StartOver/>
-      <button class="ghost icon" aria-label="Guide" data-tip="Show or hide the guide" aria-pressed={guide.is_open} on.click={guide.toggle()}>
+      <button
+        class="ghost icon"
+        aria-label="Guide"
+        data-tip="Show or hide the guide"
+        aria-pressed={guide.is_open}
+        on.click={guide.toggle()}
+      >
         <Icon name={icons.info}/>
       </button>
     </div>
@@ -32,8 +40,11 @@ pub view Toolbar() {
 
 view Tools() {
   racks_left = most_racks - bench.editor.plan.racks.size
+
   <div class="segmented" role="group" aria-label="Tool">
-    <ToolButton tool={:draw} label="Draw a loop" keys="L"><Icon name={icons.spline}/>"Loop"</ToolButton>
+    <ToolButton tool={:draw} label="Draw a loop" keys="L">
+      <Icon name={icons.spline}/>"Loop"
+    </ToolButton>
     <ToolButton tool={:rack} label="Place a rack" keys="R">
       <Icon name={icons.ferris_wheel}/>"Rack"<small>"{racks_left} left"</small>
     </ToolButton>
@@ -48,16 +59,31 @@ view ToolButton(tool: Tool, label: Str, keys: Str, children: view()) {
     data-tip={label}
     data-tip-keys={keys}
     on.click={bench.pick_up(tool)}
-  >children()</button>
+  >
+    children()
+  </button>
 }
 
 view UndoAndRedo() {
   history = bench.editor.history
+
   <div class="buttons">
-    <button class="ghost icon" aria-label="Undo" data-tip="Undo" disabled={not history.can_undo()} on.click={bench.undo()}>
+    <button
+      class="ghost icon"
+      aria-label="Undo"
+      data-tip="Undo"
+      disabled={not history.can_undo()}
+      on.click={bench.undo()}
+    >
       <Icon name={icons.undo_2}/>
     </button>
-    <button class="ghost icon" aria-label="Redo" data-tip="Redo" disabled={not history.can_redo()} on.click={bench.redo()}>
+    <button
+      class="ghost icon"
+      aria-label="Redo"
+      data-tip="Redo"
+      disabled={not history.can_redo()}
+      on.click={bench.redo()}
+    >
       <Icon name={icons.redo_2}/>
     </button>
   </div>
@@ -65,11 +91,20 @@ view UndoAndRedo() {
 
 view Speeds() {
   <div class="segmented" role="group" aria-label="Speed">
-    <button aria-label="Pause" data-tip="Pause" data-tip-keys="P" aria-pressed={stage.is_paused} on.click={stage.toggle_pause()}>
+    <button
+      aria-label="Pause"
+      data-tip="Pause"
+      data-tip-keys="P"
+      aria-pressed={stage.is_paused}
+      on.click={stage.toggle_pause()}
+    >
       <Icon name={icons.pause}/>
     </button>
     for speed in Speed.all {
-      <button aria-pressed={speed == stage.speed and not stage.is_paused} on.click={stage.set_speed(speed)}>
+      <button
+        aria-pressed={speed == stage.speed and not stage.is_paused}
+        on.click={stage.set_speed(speed)}
+      >
         {speed.label}
       </button>
     }
@@ -78,7 +113,9 @@ view Speeds() {
 
 view StartOver() {
   <menus.Menu class="ghost" aria-label="Start over">
-    view label() { <Icon name={icons.washing_machine}/><span class="wide-only">"Start over"</span> }
+    view label() {
+      <Icon name={icons.washing_machine}/><span class="wide-only">"Start over"</span>
+    }
     for layout in Layout.all {
       <menus.MenuItem on.click={bench.lay_out(layout)}>"Belts: {layout.label}"</menus.MenuItem>
     }
