@@ -1,6 +1,7 @@
 import shading { Vec2, direction, vec2 }
 import test_tabs { BrowserTab, css, wait }
 import ./looking { color_in_hall, has_hue, is_brass, is_floor, is_rubber, open_laundry, redraw }
+import ./plan/decks
 import ./plan/hall
 import ./rules/sock { Color }
 import ./scene/well
@@ -52,6 +53,15 @@ fn check_belts(tab: BrowserTab, world: World, lens: Lens) {
   expect blue_loop.spots[26..].any(spot => is_rubber(color_in_hall(tab, spot.at)))
   belts = Belts.new(world.plan)
   expect_most_show(tab, world.laundry.riders.filter_map(rider => belts.cloth_of(rider, lens)))
+
+  // The blue loop crosses itself, and the socks on its bridge are drawn over the bridge.
+  deck_of = decks.of(world.plan)
+  on_bridge = world.laundry.riders
+    .filter(rider => deck_of[rider.at] > 0)
+    .filter_map(rider => belts.cloth_of(rider, lens))
+  expect on_bridge.count(cloth => has_hue(color_in_hall(tab, cloth.at), :blue)) * 2
+    > on_bridge.size
+    > 0
 }
 
 fn check_racks_and_signs(tab: BrowserTab, world: World, lens: Lens) {
@@ -158,4 +168,15 @@ test "the laundry carries on when the GPU is lost, and is drawn again when it co
   expect tab.texts(css(".equation strong"))[2].replace(",", "").to_int() is some(poured)
     and poured > 3312 + 5 * 35
   expect has_hue(color_in_hall(tab, hall.quilt + vec2(31.0, 0.0)), :orange)
+}
+
+test "the quilt grows in its frame as the laundry runs" {
+  set_time_limit(5m)
+  tab = open_laundry()
+  tab.click("20×")
+  wait(12s)
+  tab.click("Pause")
+  redraw(tab)
+  ring = List.filled_by(30, k => color_in_hall(tab, hall.quilt + direction(F32(k)) * 13.0))
+  expect ring.count(color => not is_floor(color)) >= 24
 }
