@@ -159,7 +159,7 @@ fn Laundry.visit_rack(edit self, index: Int) {
 // strays.
 pub fn Laundry.refit(edit self, take routes: Routes) {
   claim identical(@routes, routes) and @pairs == old @pairs and @poured == old @poured
-  claim every stop in routes.racks { @racks.has(stop) }
+  claim @load == old @load and every stop in routes.racks { @racks.has(stop) }
 
   for stop in @racks.keys() {
     if not routes.racks.has(stop) { @take_down_rack(stop) }
@@ -175,7 +175,7 @@ pub fn Laundry.refit(edit self, take routes: Routes) {
 
 // Once the belts are empty, no twin can come for a waiting sock, so it joins the strays.
 pub fn Laundry.clear_pegs(edit self) {
-  claim identical(@routes, old @routes) and @poured == old @poured
+  claim identical(@routes, old @routes) and @load == old @load and @poured == old @poured
 
   for stop in @racks.keys() { @take_down_rack(stop) }
   @add_racks()
@@ -185,7 +185,7 @@ pub fn Laundry.clear_pegs(edit self) {
 // the same order they would only miss their twins in the same way.
 pub fn Laundry.tip_strays_back(edit self) {
   claim @strays.is_empty() and @poured == old @poured - old @strays.size
-  claim identical(@routes, old @routes)
+  claim identical(@routes, old @routes) and @load == old @load
 
   var tipped = @strays.map(stray => stray.sock), rng = random.new(@beat)
   rng.shuffle(edit tipped)

@@ -18,6 +18,13 @@ pub fn Stop.has_coin_fork(self) -> Bool { @branch is some(branch) and branch.for
 
 // Where a sock goes from here at this beat.
 pub fn Stop.next_for(self, sock: Sock, beat: Int) -> StopId {
+  claim if @branch is some(branch) {
+    result
+      == if branch.fork.turns(sock.pattern, toss_for(sock, beat)) { branch.first } else { @next }
+  } else {
+    result == @next
+  }
+
   if @branch is none { @next } else { @way_for(sock.pattern, toss_for(sock, beat)) }
 }
 
