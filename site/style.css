@@ -46,7 +46,7 @@ header strong { font-size: 1.25rem; }
 .choices button { display: grid; justify-items: center; padding: 0.3rem 0 0.1rem; border: 2px solid transparent; border-radius: 10px; font-size: 0.7rem; }
 .choices [aria-pressed="true"] { border-color: #17a864; background: #17a8641f; }
 .choices .absent { opacity: 0.35; }
-.pegs { display: flex; gap: 0.7rem; height: 2.9rem; margin: 0; padding: 0.35rem 0.7rem; border-radius: 10px; background: #22304a14; list-style: none; }
+.pegs { display: flex; gap: 0.7rem; height: 2.9rem; margin: 0; padding: 0.35rem 0.7rem; border-radius: 10px; background: #1d2635; list-style: none; }
 .pegs li { margin: 0; }
 
 /* The notices */
