@@ -4,6 +4,7 @@ import random
 import ./rack { Rack, Single, Waiter }
 import ./routes { Routes, StopId }
 import ./sock { Sock }
+import ./turn
 
 pub const beats_per_second = 12
 pub const poured_per_beat = 3
@@ -115,6 +116,7 @@ spec fn Laundry.reaches_twin(self, rider: Rider) -> Bool {
 
 fn Laundry.advance(edit self, index: Int) {
   spec rider = old @riders[index]
+  claim turn.is_taken(old self, index, self)
 
   // A sock that the belt brings to its waiting twin leaves in a pair, and no other sock does.
   claim @pairs.size == old @pairs.size + if (old self).reaches_twin(rider) { 1 } else { 0 }
@@ -141,6 +143,8 @@ fn Laundry.give_up(edit self, index: Int) {
 }
 
 fn Laundry.visit_rack(edit self, index: Int) {
+  claim turn.meets_rack(old self, index, old @riders[index], self)
+
   Rider { single, at, .. } = @riders[index]
   match @racks[at].meet(single, @beat) {
     :paired(twin) => {

@@ -57,6 +57,22 @@ test "a sock gives up at the chute once it has been out for a minute" {
   expect laundry.strays.map(stray => stray.from) == [8] and laundry.riders.is_empty()
 }
 
+test "a released sock is still timed from when it was poured, and so is the one that displaced it" {
+  var laundry = Laundry.new(socks(Color.all[..7]), ring(racks: [4]))
+  run(edit laundry, 7)
+
+  // Yellow was poured at beat 1, and was hung first. Purple was poured at beat 3.
+  expect laundry.riders.map(rider => (rider.single.sock.pattern.color, rider.single.poured_at))
+    == [(:yellow, 1)]
+  newest = laundry.racks[4].waiters[5].single
+  expect (newest.sock.pattern.color, newest.poured_at) == (:purple, 3)
+
+  // It's at the chute at beat 722, when purple's minute wouldn't be up.
+  laundry.refit(ring())
+  run(edit laundry, 715)
+  expect laundry.riders.is_empty() and laundry.strays[6].beat == 722
+}
+
 test "the pouring waits while the belts are full" {
   var laundry = Laundry.new(load.new(1, count: 6100), Routes { ..ring(), chute: -1 })
   run(edit laundry, 2020)

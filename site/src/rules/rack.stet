@@ -61,6 +61,30 @@ pub spec fn Rack.copies_of(self, sock: Sock) -> Int {
   @waiters.count(waiter => waiter.single.sock == sock)
 }
 
+pub spec fn Rack.twin_of(self, sock: Sock) -> Waiter? {
+  @waiters.first_where(waiter => waiter.single.sock.is_twin_of(sock))
+}
+
+// The waiter whose pattern was seen least lately.
+pub spec fn Rack.stalest(self) -> Waiter? { @waiters.min_by(waiter => @seen_at(waiter.pattern())) }
+
+pub spec fn Rack.without(self, gone: Waiter) -> [Waiter] {
+  @waiters.filter(waiter => waiter != gone)
+}
+
+// `single` was hung at this beat, and `others` are all that hang beside it.
+pub spec fn Rack.has_hung(self, single: Single, beat: Int, others: [Waiter]) -> Bool {
+  newest = @waiters.last() else return false
+  @waiters == others + [newest] and newest.single == single and newest.hung_at == beat
+}
+
+// The rack remembers this pattern as the latest, and its memory of the others stays as it was.
+pub spec fn Rack.has_just_seen(self, pattern: Pattern, before: Rack) -> Bool {
+  @seen_at(pattern) == before.sightings
+    and @sightings == before.sightings + 1
+    and every other: Pattern { other == pattern or @seen_at(other) == before.seen_at(other) }
+}
+
 pub fn Rack.meet(edit self, single: Single, beat: Int) -> Meeting {
   // A sock always takes its waiting twin, and takes no other sock.
   claim (result is :paired(_)) == (old self).holds_twin_of(single.sock)
@@ -74,6 +98,15 @@ pub fn Rack.meet(edit self, single: Single, beat: Int) -> Meeting {
     }
   }
 
+  // A sock that takes no twin is hung, and the socks that aren't handed back stay as they were.
+  claim match result {
+    :paired(twin) =>
+      (old self).twin_of(single.sock) == twin and @waiters == (old self).without(twin)
+    :hung => @has_hung(single, beat, old @waiters)
+    :swapped(released) =>
+      (old self).stalest() == released and @has_hung(single, beat, (old self).without(released))
+  }
+
   // Every sock that was here, or has just come, is still here or is handed back.
   claim every sock: Sock {
     (old self).copies_of(sock) + single.copies_of(sock)
@@ -84,11 +117,7 @@ pub fn Rack.meet(edit self, single: Single, beat: Int) -> Meeting {
       }
   }
 
-  // The rack remembers this pattern as the latest, and its memory of the others stays as it was.
-  claim @seen_at(single.sock.pattern) == old @sightings and @sightings == old @sightings + 1
-  claim every other: Pattern {
-    other == single.sock.pattern or @seen_at(other) == (old self).seen_at(other)
-  }
+  claim @has_just_seen(single.sock.pattern, old self)
 
   pattern = single.sock.pattern
   @last_seen[pattern] = @sightings
@@ -103,6 +132,7 @@ pub fn Rack.meet(edit self, single: Single, beat: Int) -> Meeting {
     return :hung
   }
 
+  proof filter_all(@waiters[1..], waiter => waiter != @waiters[0])
   released = @waiters.remove(0)
   @waiters.push(Waiter { single, peg: released.peg, hung_at: beat })
   :swapped(released)
