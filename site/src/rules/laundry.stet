@@ -87,16 +87,63 @@ pub fn Laundry.hanging(self) -> Int {
   total
 }
 
-// Moves every sock on the belts by one stop, and pours a few more.
-pub fn Laundry.step(edit self) {
+// Moves every sock on the belts by one stop, and pours a few more. The result is only for proofs:
+// its item `k` is the laundry just after rider `k` has had its turn.
+pub fn Laundry.step(edit self) -> ignorable ProofOnly<List<Laundry>> {
   // Only the player changes a fork.
   claim identical(@routes, old @routes) and @load == old @load
 
+  // Every sock has exactly one turn, and nothing else happens but the pouring.
+  claim turn.are_taken_from(0, old self, result)
+  claim turn.has_poured(result[0], poured_per_beat, self) and @beat == old @beat + 1
+
+  // So each sock that finds its twin waiting on its turn ends the beat in a pair.
+  claim every index, rider in old @riders {
+    if result[index + 1].reaches_twin(rider) { @pairs.any(pair => pair.passed == rider.single) }
+  }
+
+  // The harm, in terms of no moments between: a sock heads for its twin, and they aren't paired.
+  claim every index, rider in old @riders {
+    if turn.twin_ahead(old self, @beat, index) is some(twin) { @has_pair(twin, rider.single) }
+  }
+
   @beat += 1
+  spec var moments: List<Laundry> = [self]
 
   // Going backward means that a sock which leaves the list doesn't move those still to come.
-  for index in reverse 0..@riders.size { @advance(index) }
-  for _ in 0..poured_per_beat { @pour() }
+  for index in reverse 0..@riders.size {
+    invariant turn.are_taken_from(index, old self, moments) and identical(moments[0], self)
+    invariant index <= @riders.size and @riders[..index] == (old @riders)[..index]
+    invariant every k in index..(old @riders.size) {
+      if moments[k - index + 1].reaches_twin((old @riders)[k]) {
+        @pairs.any(pair => pair.passed == (old @riders)[k].single)
+      }
+    }
+
+    invariant every k in index..(old @riders.size) {
+      if turn.twin_ahead(old self, @beat, k) is some(twin) {
+        @has_pair(twin, (old @riders)[k].single)
+      }
+    }
+
+    // A rack is as it was until a sock comes to it.
+    invariant every stop: StopId {
+      identical(@racks.get(stop), (old @racks).get(stop)) or any k in index..(old @riders.size) {
+        turn.destination(@routes, @beat, (old @riders)[k]) == stop
+      }
+    }
+
+    @advance(index)
+    spec moments = [self] + moments
+  }
+
+  for count in 0..poured_per_beat {
+    invariant turn.has_poured(moments[0], count, self)
+
+    @pour()
+  }
+
+  proof_only(moments)
 }
 
 fn Laundry.pour(edit self) {
@@ -105,6 +152,10 @@ fn Laundry.pour(edit self) {
   single = Single { sock, poured_at: @beat }
   @riders.push(Rider { single, from: routes.intake, at: routes.intake })
   @poured += 1
+}
+
+spec fn Laundry.has_pair(self, waited: Single, passed: Single) -> Bool {
+  @pairs.any(pair => pair.waited == waited and pair.passed == passed)
 }
 
 spec fn Laundry.reaches_twin(self, rider: Rider) -> Bool {

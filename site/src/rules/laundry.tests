@@ -118,7 +118,7 @@ test "twins that wait on different racks meet once the pegs are cleared and they
 
 type Move = run(u8) | fork(Fork) | racks(on_ring: Bool, on_loop: Bool) | clear_pegs | tip_back
 
-// The proofs cover what happens to one sock. This checks that a beat does it to each of them.
+// This is proved too, but by way of turn.stet, with which it shares nothing.
 test "whatever the player does, no sock misses a beat or rides past a twin" (moves: List<Move>) {
   var laundry = Laundry.new(load.new(3, count: 120), ring(racks: [4, 11]))
   var fork = Fork.coin, racks: List<StopId> = [4, 11]

@@ -1,29 +1,94 @@
 // What has to happen to a sock on its turn in a beat. Nothing here is ever run: these are the rules
 // that laundry.stet is proved to follow, so they mustn't call the code that moves socks.
-import ./laundry { Laundry, Release, Rider, Stray, patience }
+import ./laundry { Laundry, Release, Rider, Stray, belt_capacity, patience }
 import ./rack { Rack, Single, Waiter, peg_count }
-import ./routes { StopId }
+import ./routes { Routes, StopId, intake }
+
+// Whether `moments` shows the riders from `first` on each having one turn, in the beat that follows
+// `before`. It's the latest moment first, since the last rider goes first.
+pub spec fn are_taken_from(first: Int, before: Laundry, moments: [Laundry]) -> Bool {
+  require 0 <= first <= before.riders.size
+
+  if moments.size != before.riders.size - first + 1 { return false }
+  start = moments[moments.size - 1]
+  has_one_turn_each = every index in first..before.riders.size {
+    (due, done) = (moments[index - first + 1], moments[index - first])
+    due.riders.get(index) == before.riders[index] and is_taken(due, index, done)
+  }
+
+  start.riders == before.riders
+    and moves_only_riders(before, start)
+    and has_one_turn_each
+    and every moment in moments {
+      moment.beat == before.beat + 1
+        and identical(moment.routes, before.routes)
+        and moment.unpoured == before.unpoured
+    }
+}
+
+// Whether `after` is `before` with this many socks poured in, or as many as it has socks and room
+// for.
+pub spec fn has_poured(before: Laundry, most: Int, after: Laundry) -> Bool {
+  require most >= 0
+
+  count = min(min(most, before.unpoured.size), max(belt_capacity - before.riders.size, 0))
+  left = before.unpoured.size - count
+  moves_only_riders(before, after)
+    and after.unpoured == before.unpoured[..left]
+    and after.riders.size == before.riders.size + count
+    and after.riders[..before.riders.size] == before.riders
+    and every k in 0..count {
+      single = Single {
+        sock: before.unpoured[before.unpoured.size - 1 - k],
+        poured_at: before.beat,
+      }
+
+      after.riders[before.riders.size + k] == Rider { single, from: intake, at: intake }
+    }
+}
+
+spec fn moves_only_riders(before: Laundry, after: Laundry) -> Bool {
+  after.strays == before.strays
+    and after.pairs == before.pairs
+    and identical(after.racks, before.racks)
+}
 
 // The stop that the belts take this sock to. It's none if the sock gives up, or its belt has gone.
-pub spec fn destination(laundry: Laundry, rider: Rider) -> StopId? {
-  stop = try laundry.routes.stops.get(rider.at)
-  is_tired = laundry.beat - rider.single.poured_at >= patience
-  if is_tired and rider.at == laundry.routes.chute { return none }
-  stop.next_for(rider.single.sock, laundry.beat)
+pub spec fn destination(routes: Routes, beat: Int, rider: Rider) -> StopId? {
+  stop = try routes.stops.get(rider.at)
+  is_tired = beat - rider.single.poured_at >= patience
+  if is_tired and rider.at == routes.chute { return none }
+  stop.next_for(rider.single.sock, beat)
+}
+
+// The twin that waits where this rider is about to go, if no other sock gets there before it.
+pub spec fn twin_ahead(laundry: Laundry, beat: Int, index: Int) -> Single? {
+  require 0 <= index < laundry.riders.size
+
+  rider = laundry.riders[index]
+  stop = try destination(laundry.routes, beat, rider)
+  is_first = every ahead in index + 1..laundry.riders.size {
+    destination(laundry.routes, beat, laundry.riders[ahead]) != stop
+  }
+
+  if is_first {
+    (try laundry.racks.get(stop)).twin_of(rider.single.sock)?.single
+  } else {
+    none
+  }
 }
 
 // Whether `after` is `before` once the rider at `index` has had its turn.
 pub spec fn is_taken(before: Laundry, index: Int, after: Laundry) -> Bool {
+  opaque
+
   require 0 <= index < before.riders.size
 
   rider = before.riders[index]
-  stop = destination(before, rider) else return gives_up(before, index, after)
+  stop = destination(before.routes, before.beat, rider) else return gives_up(before, index, after)
   moved = Rider { ..rider, from: rider.at, at: stop }
   if before.racks.has(stop) { return meets_rack(before, index, moved, after) }
-  replaces(before, index, moved, after)
-    and after.strays == before.strays
-    and after.pairs == before.pairs
-    and identical(after.racks, before.racks)
+  replaces(before, index, moved, after) and moves_only_riders(before, after)
 }
 
 spec fn gives_up(before: Laundry, index: Int, after: Laundry) -> Bool {
