@@ -59,13 +59,23 @@ pub type Laundry {
         + @pairs.count(pair => pair.passed.sock == sock)
         + @strays.count(stray => stray.sock == sock)
   }
+  // A method that's added later can't change the load or a fork either, or make a pair outside a
+  // beat.
+  claim every method { @load == old @load }
+  claim every method except [refit] { identical(@routes, old @routes) }
+  claim every pub method except [step] { @pairs == old @pairs }
 
 spec fn hanging_on(racks: Map<StopId, Rack>) -> Int {
   racks.values().sum(rack => rack.waiters.size)
 }
 
+// The belts have this shape, and there's a rack at each of its racks' stops and nowhere else.
+pub spec fn Laundry.runs_on(self, routes: Routes) -> Bool {
+  identical(@routes, routes) and every stop: StopId { @racks.has(stop) == routes.racks.has(stop) }
+}
+
 pub fn Laundry.new(take load: List<Sock>, take routes: Routes) -> Laundry {
-  claim result.load == load and result.poured == 0
+  claim result.load == load and result.poured == 0 and result.runs_on(routes)
 
   var laundry = Laundry { load, routes, unpoured: load }
   laundry.add_racks()
@@ -90,8 +100,9 @@ pub fn Laundry.hanging(self) -> Int {
 // Moves every sock on the belts by one stop, and pours a few more. The result is only for proofs:
 // its item `k` is the laundry just after rider `k` has had its turn.
 pub fn Laundry.step(edit self) -> ignorable ProofOnly<List<Laundry>> {
-  // Only the player changes a fork.
+  // Only the player changes a fork or a rack.
   claim identical(@routes, old @routes) and @load == old @load
+  claim every stop: StopId { @racks.has(stop) == (old @racks).has(stop) }
 
   // Every sock has exactly one turn, and nothing else happens but the pouring.
   claim turn.are_taken_from(0, old self, result)
@@ -214,13 +225,28 @@ fn Laundry.visit_rack(edit self, index: Int) {
 // strays.
 pub fn Laundry.refit(edit self, take routes: Routes) {
   claim identical(@routes, routes) and @pairs == old @pairs and @poured == old @poured
-  claim @load == old @load and every stop in routes.racks { @racks.has(stop) }
+  claim @load == old @load and @runs_on(routes)
 
-  for stop in @racks.keys() {
+  // Whatever is on a belt or a rack that stays is left alone.
+  claim @riders == (old @riders).filter(rider => routes.stops.has(rider.at))
+  claim every stop, rack in old @racks {
+    if routes.racks.has(stop) { identical(@racks.get(stop), some(rack)) }
+  }
+
+  stops = @racks.keys()
+  for at, stop in stops {
+    invariant every other: StopId {
+      is_down = stops[..at].has(other) and not routes.racks.has(other)
+      identical(@racks.get(other), if is_down { none } else { (old @racks).get(other) })
+    }
+
     if not routes.racks.has(stop) { @take_down_rack(stop) }
   }
 
   for index in reverse 0..@riders.size {
+    invariant @riders
+      == (old @riders)[..index] + (old @riders)[index..].filter(rider => routes.stops.has(rider.at))
+
     if not routes.stops.has(@riders[index].at) { @give_up(index) }
   }
 
@@ -231,8 +257,17 @@ pub fn Laundry.refit(edit self, take routes: Routes) {
 // Once the belts are empty, no twin can come for a waiting sock, so it joins the strays.
 pub fn Laundry.clear_pegs(edit self) {
   claim identical(@routes, old @routes) and @load == old @load and @poured == old @poured
+  claim @runs_on(@routes)
 
-  for stop in @racks.keys() { @take_down_rack(stop) }
+  stops = @racks.keys()
+  for at, stop in stops {
+    invariant every other: StopId {
+      if @racks.has(other) { stops[at..].has(other) }
+    }
+
+    @take_down_rack(stop)
+  }
+
   @add_racks()
 }
 
@@ -241,6 +276,7 @@ pub fn Laundry.clear_pegs(edit self) {
 pub fn Laundry.tip_strays_back(edit self) {
   claim @strays.is_empty() and @poured == old @poured - old @strays.size
   claim identical(@routes, old @routes) and @load == old @load
+  claim @riders == old @riders and identical(@racks, old @racks)
 
   var tipped = @strays.map(stray => stray.sock), rng = random.new(@beat)
   rng.shuffle(edit tipped)
@@ -258,6 +294,12 @@ fn Laundry.take_down_rack(edit self, stop: StopId) {
 }
 
 fn Laundry.add_racks(edit self) {
+  claim every stop: StopId {
+    @racks.has(stop) == ((old @racks).has(stop) or @routes.racks.has(stop))
+  }
+
+  claim every stop, rack in old @racks { identical(@racks.get(stop), some(rack)) }
+
   for stop in @routes.racks {
     if not @racks.has(stop) { @racks[stop] = Rack.new() }
   }
