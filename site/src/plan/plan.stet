@@ -50,16 +50,50 @@ pub type Plan {
   pub readonly chute: StopId,
   next_stop: StopId,
 }
+  // The main belt comes first. It has the intake and the chute, and comes round to itself.
+  claim @belts.first() is some(main)
+    and main.source is none
+    and main.first == routes.intake
+    and main.has(main.joins)
+    and main.has(@chute)
+  // No two belts share a stop, and a new belt's stops are new.
+  claim every belt in @belts { belt.first < belt.end() <= @next_stop }
+  claim every later in 0..@belts.size {
+    every earlier in 0..later { @belts[earlier].end() <= @belts[later].first }
+  }
+  // Every loop leaves and joins belts that are there, so no sock can fall off an end.
+  claim every loop_index in 1..@belts.size {
+    belt = @belts[loop_index]
+    belt.source is some(source)
+      and source.stop < belt.first
+      and @has(source.stop)
+      and belt.joins < belt.first
+      and @has(belt.joins)
+  }
+  // No stop has two forks, of which one would have to be ignored.
+  claim every later in 0..@belts.size {
+    every earlier in 0..later { @belts[earlier].source?.stop != @belts[later].source?.stop }
+  }
+  // Every rack is on a belt, and none is at the intake, where socks land without passing it.
+  claim @racks.size <= most_racks
+  claim every rack in @racks { @has(rack) and rack != routes.intake }
+
+spec fn Belt.end(self) -> Int { @first + @spots.size }
+
+pub spec fn Plan.has(self, stop: StopId) -> Bool { @belts.any(belt => belt.has(stop)) }
 
 // The main belt follows these points, and then goes on from its own spot that's nearest to its end.
 pub fn Plan.new(points: [Vec2], chute_near: Vec2) -> Plan {
   spots = path.smooth(points)
+  if spots.size < shortest_loop { panic("the main belt is too short") }
   joins = nearest(spots[..spots.size / 2], spots[spots.size - 1].at)
   belt = Belt { first: 0, spots: spots[..spots.size - 1], joins, source: none }
-  Plan { belts: [belt], chute: nearest(spots, chute_near), next_stop: belt.spots.size }
+  Plan { belts: [belt], chute: nearest(belt.spots, chute_near), next_stop: belt.spots.size }
 }
 
 fn nearest(spots: [Spot], point: Vec2) -> Int {
+  claim spots.is_empty() or 0 <= result < spots.size
+
   var best = 0
   for index, spot in spots {
     if (spot.at - point).length_squared() < (spots[best].at - point).length_squared() {
@@ -85,6 +119,8 @@ pub fn Plan.spot(self, stop: StopId) -> Spot {
 fn Plan.distance(self, stop: StopId, point: Vec2) -> F32 { (@spot(stop).at - point).length() }
 
 pub fn Plan.stop_near(self, point: Vec2) -> StopId? {
+  claim if result is some(stop) { @has(stop) }
+
   stops = @belts.map(belt => belt.first + nearest(belt.spots, point))
   stops.filter(stop => @distance(stop, point) < reach).min_by(stop => @distance(stop, point))
 }
@@ -112,6 +148,12 @@ pub fn Plan.routes(self) -> Routes {
 
 // The loop that a stroke from one belt to another would make.
 pub fn Plan.loop_along(self, stroke: [Vec2]) -> Belt {
+  claim if succeeds {
+    result.first == @next_stop and result.spots.size > 0 and @has(result.joins)
+  }
+
+  claim if succeeds { result.source is some(source) and @can_fork_at(source.stop) }
+
   start = @fork_site(stroke.first() else fail Refusal.starts_off_belt)
   end = @stop_near(stroke[stroke.size - 1]) else fail Refusal.ends_off_belt
   if path.length_of(stroke) < F32(shortest_loop) { fail Refusal.too_short }
@@ -127,8 +169,14 @@ pub fn Plan.loop_along(self, stroke: [Vec2]) -> Belt {
   Belt { first: @next_stop, spots, joins: goals[goal], source: Source { stop: start, fork: :coin } }
 }
 
+spec fn Plan.can_fork_at(self, stop: StopId) -> Bool {
+  @has(stop) and every belt in @belts { belt.source?.stop != stop }
+}
+
 // The stop at which a loop would leave, for a stroke that begins at this point.
 pub fn Plan.fork_site(self, point: Vec2) -> StopId {
+  claim if succeeds { @can_fork_at(result) }
+
   touched = @stop_near(point) else fail Refusal.starts_off_belt
   earliest = max(touched - run_up, @belt_of(touched).first)
   @stops_from(earliest, 8).first_where(stop => @has_room(stop, hall.rack_radius, fork_spacing))
@@ -136,6 +184,10 @@ pub fn Plan.fork_site(self, point: Vec2) -> StopId {
 }
 
 fn Plan.stops_from(self, first: StopId, count: Int) -> List<StopId> {
+  claim if @has(first) {
+    every stop in result { @has(stop) }
+  }
+
   var stops: List<StopId> = [first]
   for k in 1..count { stops.push(@belt_of(stops[k - 1]).after(stops[k - 1])) }
   stops
@@ -144,7 +196,7 @@ fn Plan.stops_from(self, first: StopId, count: Int) -> List<StopId> {
 fn Plan.has_room(self, stop: StopId, from_racks: F32, from_forks: F32) -> Bool {
   at = @spot(stop).at
   @racks.all(rack => @distance(rack, at) >= from_racks)
-    and @forks().all(source => @distance(source.stop, at) >= from_forks)
+    and @forks().all(source => source.stop != stop and @distance(source.stop, at) >= from_forks)
     and @belts.all(belt => belt.source is none or (belt.sign().at - at).length() >= from_forks)
 }
 
@@ -163,9 +215,22 @@ pub fn Plan.set_fork(edit self, stop: StopId, fork: Fork) {
   }
 }
 
+spec fn Belt.falls_with(self, stop: StopId, others: [Belt]) -> Bool {
+  source = @source else return false
+  @has(stop) or others.any(other => other.has(source.stop) or other.has(@joins))
+}
+
 // The loop that has this stop, and every loop that would be left hanging without it. The main belt
 // can't be erased, so for one of its stops there are none.
 pub fn Plan.resting_on(self, stop: StopId) -> List<Belt> {
+  claim every gone in result {
+    any belt in @belts { identical(belt, gone) }
+  }
+
+  claim every belt in @belts {
+    result.any(gone => gone.first == belt.first) == belt.falls_with(stop, result)
+  }
+
   var doomed = List<Belt>()
   for belt in @belts {
     source = belt.source else continue
@@ -193,6 +258,10 @@ pub fn Plan.strip(edit self) {
 
 // The stop at which a rack would stand, for a touch at this point.
 pub fn Plan.rack_site(self, point: Vec2) -> StopId {
+  claim if succeeds {
+    @has(result) and result != routes.intake and @racks.size < most_racks
+  }
+
   stop = @stop_near(point) else fail Refusal.starts_off_belt
   if @racks.size >= most_racks { fail Refusal.no_racks_left }
 
