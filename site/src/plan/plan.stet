@@ -77,10 +77,29 @@ pub type Plan {
   // Every rack is on a belt, and none is at the intake, where socks land without passing it.
   claim @racks.size <= most_racks
   claim every rack in @racks { @has(rack) and rack != routes.intake }
+  // A fork holds until the player changes that fork, or erases its loop.
+  claim every method except [set_fork] { @keeps_forks_of(old self) }
+  claim every method except [set_fork, erase_loop, strip] { @builds_on(old self) }
 
 spec fn Belt.end(self) -> Int { @first + @spots.size }
 
 pub spec fn Plan.has(self, stop: StopId) -> Bool { @belts.any(belt => belt.has(stop)) }
+
+pub spec fn Plan.fork_at(self, stop: StopId) -> Fork? {
+  @belts.first_where(belt => belt.source?.stop == stop)?.source?.fork
+}
+
+// Each of the earlier plan's forks is as it was, or has gone.
+pub spec fn Plan.keeps_forks_of(self, before: Plan) -> Bool {
+  every stop: StopId {
+    if before.fork_at(stop) is some(was) and @fork_at(stop) is some(now) { now == was }
+  }
+}
+
+// All of the earlier plan's belts are here, with their forks, just as they were.
+pub spec fn Plan.builds_on(self, before: Plan) -> Bool {
+  @belts.size >= before.belts.size and identical(@belts[..before.belts.size], before.belts[..])
+}
 
 // The main belt follows these points, and then goes on from its own spot that's nearest to its end.
 pub fn Plan.new(points: [Vec2], chute_near: Vec2) -> Plan {
@@ -202,6 +221,9 @@ fn Plan.has_room(self, stop: StopId, from_racks: F32, from_forks: F32) -> Bool {
 
 // Returns the stop of the new loop's fork.
 pub fn Plan.add_loop(edit self, stroke: [Vec2], fork: Fork = :coin) -> StopId {
+  claim if fails { identical(self, old self) } else { @fork_at(result) == fork }
+  claim @racks == old @racks
+
   belt = @loop_along(stroke)
   source = belt.source else panic("a loop has a source")
   @next_stop += belt.spots.size
@@ -210,6 +232,19 @@ pub fn Plan.add_loop(edit self, stroke: [Vec2], fork: Fork = :coin) -> StopId {
 }
 
 pub fn Plan.set_fork(edit self, stop: StopId, fork: Fork) {
+  claim if (old self).fork_at(stop) is not none { @fork_at(stop) == fork }
+
+  // No other fork changes, and nothing else does either.
+  claim every other: StopId {
+    other == stop or @fork_at(other) == (old self).fork_at(other)
+  }
+
+  claim @belts.size == old @belts.size and @racks == old @racks
+  claim every index, was in old @belts {
+    identical(@belts[index], Belt { ..was, source: @belts[index].source })
+      and @belts[index].source?.stop == was.source?.stop
+  }
+
   for edit belt in @belts {
     if edit belt.source is some(source) and source.stop == stop { source.fork = fork }
   }
@@ -243,9 +278,36 @@ pub fn Plan.resting_on(self, stop: StopId) -> List<Belt> {
 }
 
 pub fn Plan.erase_loop(edit self, stop: StopId) {
+  // A loop goes if it has this stop, or would be left hanging. The other belts stay as they were.
+  claim identical(@belts, (old @belts).filter(belt => @has(belt.first)))
+  claim every belt in old @belts {
+    @has(belt.first) == match belt.source {
+      some(source) => not belt.has(stop) and @has(source.stop) and @has(belt.joins)
+      none => true
+    }
+  }
+
+  claim @racks == (old @racks).filter(rack => @has(rack))
+
   doomed = @resting_on(stop)
   @belts.retain(belt => not doomed.any(gone => gone.first == belt.first))
   @racks.retain(rack => not doomed.any(gone => gone.has(rack)))
+  prove every belt in old @belts {
+    every at: StopId {
+      if belt.has(at) { @has(at) == not doomed.any(gone => gone.first == belt.first) }
+    }
+  }
+
+  prove every at: StopId {
+    @has(at) == ((old self).has(at) and not doomed.any(gone => gone.has(at)))
+  }
+
+  proof filter_same(
+    old @belts,
+    belt => not doomed.any(gone => gone.first == belt.first),
+    belt => @has(belt.first),
+  )
+  proof filter_same(old @racks, rack => not doomed.any(gone => gone.has(rack)), rack => @has(rack))
 }
 
 // Leaves only the main belt.
@@ -272,9 +334,17 @@ pub fn Plan.rack_site(self, point: Vec2) -> StopId {
 }
 
 pub fn Plan.add_rack(edit self, point: Vec2) -> StopId {
+  claim if fails { identical(self, old self) } else { @racks == old @racks + [result] }
+
   stop = @rack_site(point)
   @racks.push(stop)
   stop
 }
 
-pub fn Plan.erase_rack(edit self, stop: StopId) { @racks.retain(rack => rack != stop) }
+pub fn Plan.erase_rack(edit self, stop: StopId) {
+  claim every rack: StopId {
+    @racks.has(rack) == (rack != stop and (old @racks).has(rack))
+  }
+
+  @racks.retain(rack => rack != stop)
+}

@@ -66,6 +66,32 @@ test "erasing a loop takes the loops and racks that rest on it, and nothing else
   expect_sound(plan)
 }
 
+// The forks that the socks would meet, from the oldest loop's to the newest's.
+fn forks_in_use(plan: Plan) -> List<Fork> {
+  routes = plan.routes()
+  plan.forks().filter_map(source => routes.stops[source.stop].branch?.fork)
+}
+
+test "setting one fork leaves the others as they were" {
+  which = each(0..5)
+  var plan = layouts.starter(), wanted = forks_in_use(plan)
+  wanted[which] = :by_size([:large])
+  plan.set_fork(plan.forks()[which].stop, :by_size([:large]))
+  expect forks_in_use(plan) == wanted
+}
+
+test "the forks that outlast an erased loop keep their patterns" {
+  var plan = layouts.starter()
+
+  // The blue loop rests on this one.
+  plan.erase_loop(plan.belts[2].first)
+  expect forks_in_use(plan) == [
+    :by_color([:red, :orange]),
+    :by_stripe([:banded, :zigzag, :dotted, :candy]),
+    :by_size([:small]),
+  ]
+}
+
 test "racks need room, and there are only twenty" {
   var plan = layouts.bare_ring()
   for k in 0..20 { _ = plan.add_rack(plan.spot(70 + k * 11).at) }
