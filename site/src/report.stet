@@ -24,6 +24,7 @@ pub data Report {
 
 pub fn Report.on(world: World) -> Report {
   claim 2 * result.pairs + result.singles == result.poured
+  claim result.pairs == world.laundry.pairs.size and result.poured == world.laundry.poured
 
   laundry = world.laundry
   Report {

@@ -76,6 +76,10 @@ task follow_plan {
 }
 
 fn obey(wanted: Order, edit world: World, edit scene: Scene?) {
+  // Only a refit changes the belts, forks and racks, and it takes the player's. A new load keeps
+  // them.
+  claim identical(world.plan, if wanted is :refit { old bench.editor.plan } else { old world.plan })
+
   match wanted {
     :refit => {
       world.refit(bench.editor.plan)

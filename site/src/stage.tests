@@ -1,5 +1,6 @@
+import shading { vec2 }
 import test_tabs { BrowserTab, css, open_tab, wait }
-import ./looking { open_paused }
+import ./looking { drag_through, open_paused, tap_in_hall }
 import ./world { World }
 
 with test_tabs
@@ -90,6 +91,27 @@ test "a whole load runs dry, and a new one can be started" {
   tab.click("Start a new load")
   wait(500ms)
   expect figures(tab) == [0, 0, 0] and tab.count(css(".ending")) == 0
+}
+
+test "a new load runs on the player's own belts, forks and racks" {
+  tab = open_paused()
+  tab.click("Start over")
+  tab.click("Belts: Bare ring")
+  drag_through(tab, [(100, 22), (100, 60), (130, 60), (130, 22)])
+  tab.pointer_up()
+  for button in ["Size", "small", "large", "Place a rack"] { tab.click(button) }
+  tap_in_hall(tab, vec2(115.0, 60.0))
+
+  tab.click("Start over")
+  tab.click("A new load of socks")
+  wait(200ms)
+  expect figures(tab) == [0, 0, 0]
+  tab.click("20×")
+  wait(2s)
+
+  // The card and the tally are both of the laundry. Its only rack has made every pair.
+  expect tab.count(css(".pegs li")) == tab.count(css(".pegs li[aria-label^=large]")) > 0
+  expect tab.texts(css(".panel p"))[1].starts_with("It has made {figures(tab)[0]} pairs from")
 }
 
 test "the keys pick up tools, and the guide has advice for each until it's closed" {

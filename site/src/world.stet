@@ -20,8 +20,13 @@ pub type World {
   places: Map<StopId, Vec2> = Map(),
   just_poured: Int = 0,
 }
+  // The socks ride the plan's belts, and meet its forks and racks.
+  claim @plan.is_mapped_by(@laundry.routes) and @laundry.runs_on(@laundry.routes)
+  claim every method except [refit] { identical(@plan, old @plan) }
 
 pub fn World.new(seed: Int, take plan: Plan, sock_count: Size = load.full_load) -> World {
+  claim identical(result.plan, plan) and result.laundry.poured == 0
+
   socks = load.new(seed, count: sock_count)
   odd_socks = load.count_odd_socks(socks)
   var world = World {
@@ -53,6 +58,11 @@ pub fn World.run(edit self, seconds: F64) {
 }
 
 fn World.beat(edit self) {
+  // A sock isn't taken off its peg while its twin could still come.
+  claim before Laundry.clear_pegs(emptied) {
+    emptied.unpoured.is_empty() and emptied.riders.is_empty()
+  }
+
   (poured, paired) = (@laundry.poured, @laundry.pairs.size)
   @laundry.step()
   @just_poured = @laundry.poured - poured
@@ -71,6 +81,8 @@ pub fn World.slack(self) -> F32 { F32(F64(@just_poured) * (1.0 - @fraction)) }
 pub fn World.tip_strays_back(edit self) { @laundry.tip_strays_back() }
 
 pub fn World.refit(edit self, take plan: Plan) {
+  claim identical(@plan, plan)
+
   @laundry.refit(plan.routes())
   @plan = plan
   @survey()

@@ -151,16 +151,61 @@ pub fn Plan.loop_from(self, stop: StopId) -> read Belt? {
   @belts.get(try @belts.find_where(belt => belt.source?.stop == stop))
 }
 
+// Whether `routes` has just this plan's belts, forks, racks and chute.
+pub spec fn Plan.is_mapped_by(self, routes: Routes) -> Bool {
+  opaque
+
+  routes.racks == @racks and routes.chute == @chute and has_stops_of(@belts, routes.stops)
+}
+
+spec fn has_stops_of(belts: [Belt], stops: Map<StopId, Stop>) -> Bool {
+  every id: StopId { stops.get(id) == stop_on(belts, id) }
+}
+
+spec fn stop_on(belts: [Belt], id: StopId) -> Stop? {
+  belt = try belts.first_where(it => it.has(id))
+  next = if id + 1 < belt.end() { id + 1 } else { belt.joins }
+  fed = belts.first_where(it => it.source?.stop == id) else return Stop { next }
+  Stop { next, branch: Branch { fork: (try fed.source).fork, first: fed.first } }
+}
+
 pub fn Plan.routes(self) -> Routes {
+  claim @is_mapped_by(result)
+
   var stops = Map<StopId, Stop>()
-  for belt in @belts {
-    for id in belt.first..belt.first + belt.spots.size { stops[id] = Stop { next: belt.after(id) } }
+  for index, belt in @belts {
+    invariant has_stops_of(@belts[..index], stops)
+
+    for id in belt.first..belt.first + belt.spots.size {
+      invariant every other: StopId {
+        stops.get(other)
+          == if belt.first <= other < id {
+            some(Stop { next: belt.after(other) })
+          } else {
+            stop_on(@belts[..index], other)
+          }
+      }
+
+      stops[id] = Stop { next: belt.after(id) }
+    }
+
     if belt.source is some(source) {
       stops[source.stop].branch = Branch { fork: source.fork, first: belt.first }
     }
   }
 
   Routes { stops, racks: @racks, chute: @chute }
+}
+
+// The socks meet exactly the forks that the player set, and wherever they're sent, there's a belt.
+pub proof fn routes_are_sound(plan: Plan, routes: Routes, id: StopId) {
+  require plan.is_mapped_by(routes)
+
+  claim routes.stops.get(id)?.branch?.fork == plan.fork_at(id)
+  claim routes.stops.has(id) == plan.has(id)
+  claim if routes.stops.get(id) is some(stop) {
+    plan.has(stop.next) and if stop.branch is some(branch) { plan.has(branch.first) }
+  }
 }
 
 // ## Loops
