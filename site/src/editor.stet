@@ -20,6 +20,14 @@ pub type Editor {
   pub readonly selection: Part? = none,
   pub readonly history: History<Plan> = History.new(max_steps: 100),
 }
+  // The stage refits the laundry when the revision changes, so no change can go by without that.
+  claim every method { identical(@plan, old @plan) or @revision > old @revision }
+  // A fork changes only if the player sets it, undoes or redoes a step, or adopts another layout.
+  claim every method except [set_fork, undo, redo, adopt] { @plan.keeps_forks_of(old @plan) }
+  // Of the tools, only the eraser takes a loop away.
+  claim every method except [set_fork, undo, redo, adopt] {
+    old @tool == :erase or @plan.builds_on(old @plan)
+  }
 
 pub fn Editor.new(take plan: Plan) -> Editor { Editor { plan } }
 
@@ -88,6 +96,11 @@ pub fn Editor.loop_at(self, point: Vec2) -> StopId? {
 }
 
 pub fn Editor.set_fork(edit self, stop: StopId, fork: Fork) {
+  claim if (old @plan).fork_at(stop) is not none { @plan.fork_at(stop) == fork }
+  claim every other: StopId {
+    other == stop or @plan.fork_at(other) == (old @plan).fork_at(other)
+  }
+
   var plan = @plan
   plan.set_fork(stop, fork)
   @adopt(plan)

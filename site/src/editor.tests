@@ -1,7 +1,7 @@
 import shading { vec2 }
 import ./marks
 import ./plan/layouts { Layout }
-import ./plan/plan { Refusal }
+import ./plan/plan { Refusal, Source }
 import ./plan/traffic
 import ./rules/laundry { Laundry }
 import ./rules/load
@@ -106,4 +106,37 @@ fn perform(edit editor: Editor, gesture: Gesture) {
   }
 
   _ = marks.of(editor, none)
+}
+
+type ForkEdit = set(which: u8, Fork) | undo | redo
+
+// The proofs leave out Undo and Redo, which may change any fork.
+test "Undo and Redo bring back the forks of one step, like a plain list of versions" (
+  edits: List<ForkEdit>,
+) {
+  var editor = Editor.new(layouts.starter())
+  var versions: List<List<Source>> = [editor.plan.forks()], current = 0
+  for change in edits {
+    match change {
+      :set(which, fork) => {
+        var forks = versions[current]
+        forks[which % forks.size].fork = fork
+        editor.set_fork(forks[which % forks.size].stop, fork)
+        if forks != versions[current] {
+          current += 1
+          versions = versions[..current] + [forks]
+        }
+      }
+      :undo => {
+        editor.undo()
+        current = max(current - 1, 0)
+      }
+      :redo => {
+        editor.redo()
+        current = min(current + 1, versions.size - 1)
+      }
+    }
+
+    expect editor.plan.forks() == versions[current]
+  }
 }
