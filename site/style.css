@@ -70,7 +70,11 @@ header strong { font-size: 1.25rem; }
 }
 
 @media (max-width: 600px) {
-  .panel { inset: auto 0.5rem 7.4rem; gap: 0.35rem; width: auto; padding: 0.6rem 0.8rem; }
+  /* The card stands on the toolbar, which is taller on a touch screen. */
+  .dock { position: fixed; inset: auto 0.5rem 0.6rem; display: grid; gap: 0.5rem; pointer-events: none; }
+  .dock > .panel, .dock > footer.bar { position: relative; inset: auto; max-width: none; pointer-events: auto; }
+  .panel { gap: 0.35rem; width: auto; padding: 0.6rem 0.8rem; }
+  .ending { top: 8rem; }
   .choices { grid-template-columns: repeat(auto-fit, minmax(2.3rem, 1fr)); gap: 0; }
   .choices button { font-size: 0.55rem; }
   footer.bar button { min-height: 2.2rem; }

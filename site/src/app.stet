@@ -26,8 +26,10 @@ view Page() {
         on.zoom={camera.zoom(value)}
       />
     </div>
-    <SelectionCard/>
-    <Toolbar/>
+    <div class="dock">
+      <SelectionCard/>
+      <Toolbar/>
+    </div>
     <toasts.ToastList/>
     <tooltips.Tooltips/>
   </main>

@@ -7,6 +7,8 @@ import ../commands
 import ../stage
 
 pub view HallCanvas() {
+  // A browser follows a finger's tap with a click on whatever is there by then, which may be a
+  // button on the card that the tap opened. Preventing `touchend` stops that.
   <canvas
     role="img"
     aria-label="Socks riding the belts of a laundry"
@@ -19,6 +21,7 @@ pub view HallCanvas() {
     on.pointerup={bench.lift(event)}
     on.pointercancel={bench.cancel(event)}
     on.pointerleave={bench.leave()}
+    on.touchend.prevent={}
     on.wheel.prevent={camera.move(gestures.wheel(event, always_zooms: true))}
   ></canvas>
 }

@@ -1,0 +1,193 @@
+// Playing with fingers, on a phone.
+import shading { Vec2, vec2 }
+import test_tabs { BrowserTab, css, open_blank_tab, wait }
+import ../plan/hall
+import ../plan/layouts
+import ../tracking
+import ../viewpoint { Viewpoint }
+import ../world { World }
+
+with test_tabs
+
+const phone = Viewpoint { window: vec2(390.0, 800.0) }
+
+// The guide is closed, so that the whole hall is within reach.
+fn open_phone() -> BrowserTab {
+  tab = open_blank_tab()
+  tab.add_touch_screen()
+  tab.resize(390, 800)
+  tab.set_reduced_motion(true)
+  tab.set_frame_rate(10)
+  tab.visit("/")
+  wait(300ms)
+  tab.tap("Close")
+
+  // The page would take another Close in the same place for a double press.
+  wait(1s)
+  tab
+}
+
+fn touch(tab: BrowserTab, on_page: Vec2, finger: Int = 1) {
+  tab.finger_down(css("canvas"), F64(on_page.x), F64(on_page.y), finger: finger)
+}
+
+fn slide(tab: BrowserTab, on_page: Vec2, finger: Int = 1) {
+  tab.finger_move(css("canvas"), F64(on_page.x), F64(on_page.y), finger: finger)
+}
+
+fn tap_at(tab: BrowserTab, on_page: Vec2) {
+  touch(tab, on_page)
+  tab.finger_up()
+}
+
+// Draws a whole loop, and leaves the finger down at its end.
+fn trace_loop(tab: BrowserTab) {
+  touch(tab, phone.on_page(vec2(130.0, 106.0)))
+  for point in [vec2(130.0, 94.0), vec2(88.0, 94.0), vec2(74.0, 76.0)] {
+    slide(tab, phone.on_page(point))
+  }
+}
+
+// Two labels stand at known places in the hall, so they show where the camera is.
+fn expect_view(
+  tab: BrowserTab,
+  shift: Vec2 = Vec2.zero(),
+  zoom: F32 = 1.0,
+  about: Vec2 = Vec2.zero(),
+) {
+  places = [
+    hall.well - vec2(8.0, hall.well_radius + 3.0),
+    hall.quilt + vec2(0.0, hall.quilt_radius + 0.5),
+  ]
+
+  for k, box in tab.bounding_boxes(css(".label"))[..2] {
+    seen = vec2(F32(box.x + box.width / 2.0), F32(box.y + box.height / 2.0))
+    wanted = about + (phone.on_page(places[k]) - about) * zoom + shift
+    expect (seen - wanted).length() < 1.0
+  }
+}
+
+// This is open floor, inside the ring.
+fn floor() -> Vec2 { phone.on_page(vec2(120.0, 96.0)) }
+
+test "a finger draws a loop, and taps give it a pattern and a rack, and erase it" {
+  tab = open_phone()
+  trace_loop(tab)
+  tab.finger_up()
+  expect tab.texts(css(".panel [aria-pressed=true]")) == ["Coin"]
+  expect_view(tab)
+  for button in ["Stripe", "candy", "plain"] { tab.tap(button) }
+  expect tab.texts(css(".choices [aria-pressed=true]"))
+    == ["banded", "pinstriped", "zigzag", "candy"]
+
+  tab.tap("Place a rack")
+  tap_at(tab, phone.on_page(vec2(100.0, 94.0)))
+  expect tab.texts(css("footer small")) == ["12 left"]
+  tab.tap("Erase")
+  tap_at(tab, phone.on_page(vec2(110.0, 94.0)))
+  expect tab.texts(css("footer small")) == ["13 left"]
+}
+
+test "a tap on a belt follows the sock that's there, and draws nothing" {
+  tab = open_phone()
+  world = World.opening()
+  point = world.place_of(world.plan.belts[3].first + 20)
+  sock = tracking.sock_near(world, point) else panic("the belts are empty")
+  tap_at(tab, phone.on_page(point))
+  wait(200ms)
+  expect tab.texts(css(".portrait")) == ["A {sock.pattern.describe()}"] and tab.is_disabled("Undo")
+}
+
+test "a finger on the floor drags the hall" {
+  tab = open_phone()
+  touch(tab, floor())
+  slide(tab, floor() + vec2(60.0, -90.0))
+  tab.finger_up()
+  expect_view(tab, shift: vec2(60.0, -90.0))
+  expect tab.is_disabled("Undo")
+}
+
+test "a pinch zooms about the point between the fingers" {
+  (gap, zoom) = each((F32(100.0), F32(2.0)), (F32(30.0), F32(0.6)))
+  tab = open_phone()
+  for finger, side in [F32(-1.0), 1.0] {
+    touch(tab, floor() + vec2(side * 50.0, 0.0), finger: finger + 1)
+  }
+
+  for finger, side in [F32(-1.0), 1.0] {
+    slide(tab, floor() + vec2(side * gap, 0.0), finger: finger + 1)
+  }
+
+  for finger in 1..=2 { tab.finger_up(finger: finger) }
+  expect_view(tab, zoom: zoom, about: floor())
+  expect tab.is_disabled("Undo") and tab.count(css(".panel")) == 0
+}
+
+test "a second finger calls off a loop, and the one that's left drags the hall" {
+  tab = open_phone()
+  trace_loop(tab)
+
+  // This is on a belt, where a first finger would draw.
+  touch(tab, phone.on_page(vec2(130.0, 106.0)), finger: 2)
+  tab.finger_up(finger: 1)
+  slide(tab, phone.on_page(vec2(130.0, 106.0)) + vec2(0.0, -100.0), finger: 2)
+  tab.finger_up(finger: 2)
+  expect_view(tab, shift: vec2(0.0, -100.0))
+  expect tab.is_disabled("Undo") and tab.count(css(".panel")) == 0
+}
+
+test "two fingers that touch and lift aren't a tap, so they erase nothing" {
+  tab = open_phone()
+  starter = layouts.starter()
+  rack = phone.on_page(starter.spot(starter.racks[3]).at)
+  tab.tap("Erase")
+  touch(tab, floor())
+  touch(tab, rack, finger: 2)
+  for finger in 1..=2 { tab.finger_up(finger: finger) }
+  expect tab.is_disabled("Undo")
+  tap_at(tab, rack)
+  expect tab.texts(css("footer small")) == ["14 left"]
+}
+
+test "an interrupted touch builds nothing, and the next one works" {
+  tab = open_phone()
+  trace_loop(tab)
+  tab.cancel_touch()
+  expect tab.is_disabled("Undo")
+  trace_loop(tab)
+  tab.finger_up()
+  expect not tab.is_disabled("Undo")
+}
+
+test "tapping a fork's sign doesn't press the button that appears under the finger" {
+  tab = open_phone()
+  sign = phone.on_page(layouts.starter().belts[5].sign().at)
+  tap_at(tab, sign)
+  button = tab.bounding_box("Color")
+  under_button = vec2(F32(button.x + button.width / 2.0), F32(button.y + button.height / 2.0))
+  tab.tap("Close")
+  touch(tab, floor())
+  slide(tab, floor() + under_button - sign)
+  tab.finger_up()
+
+  tap_at(tab, under_button)
+  wait(500ms)
+  expect tab.texts(css(".panel [aria-pressed=true]")) == ["Size", "small"]
+    and tab.is_disabled("Undo")
+}
+
+test "the toolbar's larger buttons don't cover a card" {
+  tab = open_phone()
+  tap_at(tab, phone.on_page(layouts.starter().belts[2].sign().at))
+  expect not tab.bounding_box(css(".panel")).overlaps(tab.bounding_box(css("footer")))
+}
+
+test "the guide doesn't cover the buttons that come when a load has run dry" {
+  set_time_limit(3m)
+  tab = open_phone()
+  tab.tap("Guide")
+  tab.set_frame_rate(4)
+  tab.tap("20×")
+  wait(80s)
+  expect not tab.bounding_box(css(".ending")).overlaps(tab.bounding_box(css(".panel")))
+}
