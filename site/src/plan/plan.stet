@@ -352,7 +352,6 @@ pub fn Plan.erase_loop(edit self, stop: StopId) {
     belt => not doomed.any(gone => gone.first == belt.first),
     belt => @has(belt.first),
   )
-  proof filter_same(old @racks, rack => not doomed.any(gone => gone.has(rack)), rack => @has(rack))
 }
 
 // Leaves only the main belt.
