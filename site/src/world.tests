@@ -45,6 +45,17 @@ test "the pace is the share of a batch that was paired within thirty seconds" {
   expect world.pace.trend().last() == world.pace.percent()
 }
 
+test "a sock that's paired after exactly thirty seconds is early, and a beat later it isn't" {
+  (beat, percent) = each((360, 100), (361, 0))
+  var pace = Pace.new()
+  pair = World.opening().laundry.pairs.first_where(it => it.waited.poured_at == it.passed.poured_at)
+    else panic("no twins were poured together")
+  pace.record(pair.waited.poured_at, 2, [])
+  pace.record(pair.waited.poured_at + beat, 0, [pair])
+  pace.record(pair.waited.poured_at + 400, 0, [])
+  expect pace.percent() == percent
+}
+
 test "every pair is either rolling or in the quilt" {
   world = World.opening()
   expect world.quilt.sewn + world.quilt.rolls.size == world.laundry.pairs.size > 500

@@ -113,7 +113,7 @@ pub fn Laundry.step(edit self) -> ignorable ProofOnly<List<Laundry>> {
     if result[index + 1].reaches_twin(rider) { @pairs.any(pair => pair.passed == rider.single) }
   }
 
-  // The harm, in terms of no moments between: a sock heads for its twin, and they aren't paired.
+  // Seen from outside the beat, a sock that's the first to head for its twin's rack pairs with it.
   claim every index, rider in old @riders {
     if turn.twin_ahead(old self, @beat, index) is some(twin) { @has_pair(twin, rider.single) }
   }

@@ -40,6 +40,23 @@ test "changing a fork changes what comes to the rack on its loop" {
   expect tab.count(css(".pegs li")) == tab.count(css(".pegs li[aria-label*=purple]")) > 0
 }
 
+test "a card changes only its own fork, and pressing the current sorting changes nothing" {
+  tab = open_paused()
+  signs = layouts.starter().belts.map(belt => belt.sign().at)
+  tap_in_hall(tab, signs[2])
+  for button in ["teal", "Color"] { tab.click(button) }
+  for (belt, pressed) in [
+    (2, "Color green blue"),
+    (3, "Color blue"),
+    (4, "Stripe banded zigzag dotted candy"),
+    (5, "Size small"),
+    (1, "Color red orange"),
+  ] {
+    tap_in_hall(tab, signs[belt])
+    expect tab.texts(css(".panel [aria-pressed=true]")).join(" ") == pressed
+  }
+}
+
 test "a rack's card lists its waiting socks and its takings" {
   tab = open_paused()
   world = World.opening()

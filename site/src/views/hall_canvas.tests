@@ -107,19 +107,20 @@ test "a finger on the floor drags the hall" {
   expect tab.is_disabled("Undo")
 }
 
-test "a pinch zooms about the point between the fingers" {
+test "a pinch zooms about the point between the fingers, even if they land on a belt" {
   (gap, zoom) = each((F32(100.0), F32(2.0)), (F32(30.0), F32(0.6)))
+  middle = each(floor(), phone.on_page(vec2(120.0, 106.0)))
   tab = open_phone()
   for finger, side in [F32(-1.0), 1.0] {
-    touch(tab, floor() + vec2(side * 50.0, 0.0), finger: finger + 1)
+    touch(tab, middle + vec2(side * 50.0, 0.0), finger: finger + 1)
   }
 
   for finger, side in [F32(-1.0), 1.0] {
-    slide(tab, floor() + vec2(side * gap, 0.0), finger: finger + 1)
+    slide(tab, middle + vec2(side * gap, 0.0), finger: finger + 1)
   }
 
   for finger in 1..=2 { tab.finger_up(finger: finger) }
-  expect_view(tab, zoom: zoom, about: floor())
+  expect_view(tab, zoom: zoom, about: middle)
   expect tab.is_disabled("Undo") and tab.count(css(".panel")) == 0
 }
 
