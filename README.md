@@ -24,45 +24,63 @@ paused if the device asks for reduced motion.
 
 ## The rules, and what's proved
 
-These are proved of the code in site/src/rules, for any socks on any belts:
+These are proved, for any socks on any belts:
 
 - **Only identical socks are paired.**
-- **Twice the pairs plus the singles equals the socks poured in.** Singles are on belts, on pegs or among
-  the strays, and a stray that's tipped back counts as unpoured again. No sock is ever lost, copied or
-  changed into another.
-- **A sock that's moved to a rack where its twin waits always takes it,** and no rack holds two twins.
-  That a beat moves every sock exactly once is only tested.
-- **A full rack releases the sock whose pattern it has seen least lately.** A sock that comes to a rack
-  with a free peg displaces nobody, and no rack holds more than six.
+- **Twice the pairs plus the singles equals the socks poured in,** in the laundry and in the figures
+  that it hands to the page. Singles are on belts, on pegs or among the strays, and a stray that's tipped
+  back counts as unpoured again. No sock is ever lost, copied or changed into another.
+- **A sock that comes to its waiting twin always takes it.** At every beat, each sock on the belts has
+  exactly one turn, and if it finds its twin on a peg, the two end that beat as a pair. No rack holds two
+  twins, or stands where socks are poured on to it.
+- **A full rack releases the sock whose pattern it has seen least lately.** A sock with no twin waiting is
+  always hung, and displaces nobody if there's a free peg. The sock that rides on is the released one,
+  and both are still timed from when they were poured. No rack holds more than six.
 - **A pattern fork sends twins the same way.** It turns off exactly the socks that it lists, and a sock
-  goes where its fork says. Running the belts never changes a fork. A coin fork isn't a pattern fork, and
-  does part twins.
+  goes where its fork says. A coin fork isn't a pattern fork, and does part twins.
+- **A fork holds until the player changes it.** Setting one fork changes no other. Drawing a loop,
+  placing a rack or erasing changes no fork that stays. Running the belts, tipping the strays back and
+  starting a new load change no belt or fork, and move no rack.
+- **The belts stay joined up, and the socks meet the forks and racks of the plan that the laundry was
+  given.** Every stop leads to a stop that's there, and none has two forks. Erasing a loop takes just the
+  loops and racks that rest on it, and leaves alone the socks on the other belts and racks.
+- **A sock gives up only** at the chute, once its minute is up, or if its belt or rack is taken away, or if
+  it's still on a peg when the belts have run dry.
 
-These are only tested:
+A proof says nothing of a call that panics. It takes numbers such as the six pegs and the minute from the
+code, and tests check those. It also stops short of these, which are only tested:
 
-- Loops that the player draws or erases stay joined up, and the laundry's belts, forks and racks are
-  the ones in the player's plan.
-- The pace of pouring, when a sock gives up, and the share of socks that are paired early.
-- Every pair gets a patch of its own, and tipping back often enough left only the odd socks of one small
-  load.
+- That a click, a tap, a drag or a pinch works the right tool on the right thing, and that the page then
+  passes the changed plan to the laundry. Fingers are tested in Chromium's imitation of a phone, and not
+  on a real one.
+- Undo, Redo and the menu's layouts, which replace the whole plan and so may change any fork.
+- The belts' geometry: that a fair stroke or rack is accepted, and that stops which join are side by side.
+- How many beats there are in a second, and the share of socks that are paired early.
+- That every pair gets a patch of its own, and that tipping back often enough leaves only the odd socks
+  of one small load.
 - The page's figures and cards, and its picture. Those tests look for each kind of thing where the laundry
   has it, on a software GPU. It hasn't been run on a real one.
+
+Two things are checked as it runs, and would panic: that a layout fits the ring, and that the quilt has a
+square left for a pair's color.
 
 ## Where the brief was silent
 
 - "Seen least lately" is read as "last seen longest ago", and not as "seen least often of late". A twin
   always takes a waiting sock, so that's also the sock which has hung the longest.
+- Socks that reach a rack in the same beat come to it one at a time. So one of them may take, or
+  displace, the twin that another was heading for.
 - The socks are all on the spiral belt from the start, but "poured in" counts those that have left it, at
   36 a second. The pouring waits while 6,000 are riding, as happens if a loop traps them.
 - Socks also leave a rack when it's taken down, and when the belts have run dry. They become strays.
 
 ## The code
 
-It's all in site/src.
+It's all in site/src. proofs/ has the proofs that took Stet a long search, which it saves by itself.
 
 | | |
 |-|-|
-| rules/ | Socks, forks, racks and the laundry, in whole numbers. Start with laundry.stet |
+| rules/ | Socks, forks, racks and the laundry, in whole numbers. Start with laundry.stet. turn.stet says what a beat has to do |
 | plan/ | Where the belts run, and how a stroke becomes a loop |
 | world.stet, quilt.stet, pace.stet, tracking.stet | The laundry at work, with no GPU |
 | editor.stet, marks.stet, choices.stet | What the player's tools do |
