@@ -4,6 +4,7 @@ import widgets/toasts
 import widgets/tooltips
 import ./camera
 import ./commands
+import ./rules/laundry { Laundry }
 import ./stage
 import ./viewpoint { most_zoom }
 import ./views/cards { SelectionCard }
@@ -12,6 +13,11 @@ import ./views/labels { Labels }
 import ./views/notices { Notice }
 import ./views/tally { Tally }
 import ./views/toolbar { Toolbar }
+
+// Nothing clears the pegs while a twin could still come.
+claim before Laundry.clear_pegs(emptied) {
+  emptied.unpoured.is_empty() and emptied.riders.is_empty()
+}
 
 view Page() {
   <main class="light" on.keydown={commands.press(event)}>

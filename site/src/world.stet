@@ -58,11 +58,6 @@ pub fn World.run(edit self, seconds: F64) {
 }
 
 fn World.beat(edit self) {
-  // A sock isn't taken off its peg while its twin could still come.
-  claim before Laundry.clear_pegs(emptied) {
-    emptied.unpoured.is_empty() and emptied.riders.is_empty()
-  }
-
   (poured, paired) = (@laundry.poured, @laundry.pairs.size)
   @laundry.step()
   @just_poured = @laundry.poured - poured
