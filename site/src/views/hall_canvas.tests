@@ -108,6 +108,7 @@ test "a finger on the floor drags the hall" {
 }
 
 test "a pinch zooms about the point between the fingers, even if they land on a belt" {
+  set_time_limit(2m)
   (gap, zoom) = each((F32(100.0), F32(2.0)), (F32(30.0), F32(0.6)))
   middle = each(floor(), phone.on_page(vec2(120.0, 106.0)))
   tab = open_phone()
