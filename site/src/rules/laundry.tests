@@ -42,6 +42,15 @@ test "twins meet at a rack, and the odd one waits" {
   expect (laundry.riders.size, laundry.hanging(), laundry.singles()) == (0, 1, 1)
 }
 
+test "a sock takes its waiting twin, even if another comes beside it to a full rack" {
+  // The first six fill the rack, and yellow has hung the longest when the last two come together.
+  last_two = each([Color.yellow, :purple], [Color.purple, :yellow])
+  var laundry = Laundry.new(socks(Color.all[..6] + last_two), ring(racks: [4]))
+  run(edit laundry, 7)
+  expect laundry.pairs.map(pair => pair.waited.sock.pattern.color) == [:yellow]
+  expect (laundry.riders.size, laundry.hanging()) == (0, 6)
+}
+
 test "a fork takes its colors to the rack on its loop, and the others never get there" {
   var laundry = Laundry.new(socks([:red, :blue, :red, :blue]), ring(:by_color([:blue]), [11]))
   run(edit laundry, 30)
