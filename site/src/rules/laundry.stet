@@ -113,9 +113,13 @@ pub fn Laundry.step(edit self) -> ignorable ProofOnly<List<Laundry>> {
     if result[index + 1].reaches_twin(rider) { @pairs.any(pair => pair.passed == rider.single) }
   }
 
-  // Seen from outside the beat, a sock that's the first to head for its twin's rack pairs with it.
+  // Seen from outside the beat, a waiting sock whose twin comes is paired, whatever else comes too.
+  // If several of its twins come at once, the first takes it.
   claim every index, rider in old @riders {
-    if turn.twin_ahead(old self, @beat, index) is some(twin) { @has_pair(twin, rider.single) }
+    if turn.twin_ahead(old self, @beat, rider) is some(twin) {
+      @pairs.any(pair => pair.waited == twin)
+        and if turn.leads_its_twins(old self, @beat, index) { @has_pair(twin, rider.single) }
+    }
   }
 
   @beat += 1
@@ -132,8 +136,11 @@ pub fn Laundry.step(edit self) -> ignorable ProofOnly<List<Laundry>> {
     }
 
     invariant every k in index..(old @riders.size) {
-      if turn.twin_ahead(old self, @beat, k) is some(twin) {
-        @has_pair(twin, (old @riders)[k].single)
+      if turn.twin_ahead(old self, @beat, (old @riders)[k]) is some(twin) {
+        @pairs.any(pair => pair.waited == twin)
+          and if turn.leads_its_twins(old self, @beat, k) {
+            @has_pair(twin, (old @riders)[k].single)
+          }
       }
     }
 

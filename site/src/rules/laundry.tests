@@ -160,6 +160,12 @@ fn check_step(edit laundry: Laundry) {
       and rack.waiters.any(waiter => waiter.single.sock == sock)
     has_given_up = rider.at == 8 and laundry.strays.any(stray => stray.sock == sock)
     expect is_riding or is_paired or is_hanging or has_given_up
+
+    // A twin that was waiting there is paired, whatever else came in the same beat.
+    waiters = before.racks.get(next)?.waiters else continue
+    for waiter in waiters.filter(it => it.pattern() == sock.pattern) {
+      expect has_given_up or laundry.pairs.any(pair => pair.waited == waiter.single)
+    }
   }
 
   // Every sock that comes to a rack is shown to it.

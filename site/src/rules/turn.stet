@@ -61,20 +61,21 @@ pub spec fn destination(routes: Routes, beat: Int, rider: Rider) -> StopId? {
   stop.next_for(rider.single.sock, beat)
 }
 
-// The twin that waits where this rider is about to go, if no other sock gets there before it.
-pub spec fn twin_ahead(laundry: Laundry, beat: Int, index: Int) -> Single? {
+// The twin that waits where this rider is about to go.
+pub spec fn twin_ahead(laundry: Laundry, beat: Int, rider: Rider) -> Single? {
+  rack = try laundry.racks.get(try destination(laundry.routes, beat, rider))
+  rack.twin_of(rider.single.sock)?.single
+}
+
+// Whether no twin of this rider gets to its next stop before it, in the same beat.
+pub spec fn leads_its_twins(laundry: Laundry, beat: Int, index: Int) -> Bool {
   require 0 <= index < laundry.riders.size
 
   rider = laundry.riders[index]
-  stop = try destination(laundry.routes, beat, rider)
-  is_first = every ahead in index + 1..laundry.riders.size {
-    destination(laundry.routes, beat, laundry.riders[ahead]) != stop
-  }
-
-  if is_first {
-    (try laundry.racks.get(stop)).twin_of(rider.single.sock)?.single
-  } else {
-    none
+  every ahead in index + 1..laundry.riders.size {
+    not laundry.riders[ahead].single.sock.is_twin_of(rider.single.sock)
+      or destination(laundry.routes, beat, laundry.riders[ahead])
+        != destination(laundry.routes, beat, rider)
   }
 }
 
