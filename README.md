@@ -31,8 +31,9 @@ These are proved, for any socks on any belts:
   that it hands to the page. Singles are on belts, on pegs or among the strays, and a stray that's tipped
   back counts as unpoured again. No sock is ever lost, copied or changed into another.
 - **A sock that comes to its waiting twin always takes it.** At every beat, each sock on the belts has
-  exactly one turn, and if it finds its twin on a peg, the two end that beat as a pair. No rack holds two
-  twins, or stands where socks are poured on to it.
+  exactly one turn, and if it finds its twin on a peg, the two end that beat as a pair. Other socks that
+  come in the same beat can't displace that twin, and if two come for it, the first takes it. No rack holds
+  two twins, or stands where socks are poured on to it.
 - **A full rack releases the sock whose pattern it has seen least lately.** A sock with no twin waiting is
   always hung, and displaces nobody if there's a free peg. The sock that rides on is the released one,
   and both are still timed from when they were poured. No rack holds more than six.
@@ -68,8 +69,8 @@ square left for a pair's color.
 
 - "Seen least lately" is read as "last seen longest ago", and not as "seen least often of late". A twin
   always takes a waiting sock, so that's also the sock which has hung the longest.
-- Socks that reach a rack in the same beat come to it one at a time. So one of them may take, or
-  displace, the twin that another was heading for.
+- Of the socks that reach a rack in the same beat, those whose twins are waiting go first. The rest come
+  one at a time, so in a crowd a sock may be hung and released again within the beat.
 - The socks are all on the spiral belt from the start, but "poured in" counts those that have left it, at
   36 a second. The pouring waits while 6,000 are riding, as happens if a loop traps them.
 - Socks also leave a rack when it's taken down, and when the belts have run dry. They become strays.

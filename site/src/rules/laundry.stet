@@ -97,21 +97,21 @@ pub fn Laundry.hanging(self) -> Int {
   total
 }
 
-// Moves every sock on the belts by one stop, and pours a few more. The result is only for proofs:
-// its item `k` is the laundry just after rider `k` has had its turn.
-pub fn Laundry.step(edit self) -> ignorable ProofOnly<List<Laundry>> {
+// Moves every sock on the belts by one stop, and pours a few more. The result is only for proofs.
+// It has a list for each round, whose item `k` is the laundry just after that round's rider `k`.
+pub fn Laundry.step(edit self) -> ignorable ProofOnly<(List<Laundry>, List<Laundry>)> {
   // Only the player changes a fork or a rack.
   claim identical(@routes, old @routes) and @load == old @load
   claim every stop: StopId { @racks.has(stop) == (old @racks).has(stop) }
 
   // Every sock has exactly one turn, and nothing else happens but the pouring.
-  claim turn.are_taken_from(0, old self, result)
-  claim turn.has_poured(result[0], poured_per_beat, self) and @beat == old @beat + 1
+  claim turn.are_taken_from(0, :twins_only, @beat, old self, result.0)
+  claim turn.are_taken_from(0, :everyone, @beat, result.0[0], result.1)
+  claim turn.has_poured(result.1[0], poured_per_beat, self) and @beat == old @beat + 1
 
   // So each sock that finds its twin waiting on its turn ends the beat in a pair.
-  claim every index, rider in old @riders {
-    if result[index + 1].reaches_twin(rider) { @pairs.any(pair => pair.passed == rider.single) }
-  }
+  claim @has_paired_all_that_met(old @riders, result.0)
+  claim @has_paired_all_that_met(result.0[0].riders, result.1)
 
   // Seen from outside the beat, a waiting sock whose twin comes is paired, whatever else comes too.
   // If several of its twins come at once, the first takes it.
@@ -123,18 +123,37 @@ pub fn Laundry.step(edit self) -> ignorable ProofOnly<List<Laundry>> {
   }
 
   @beat += 1
+  pairing = @take_waiting_twins()
+  moving = @move_riders()
+  for count in 0..poured_per_beat {
+    invariant turn.has_poured(moving[0], count, self)
+
+    @pour()
+  }
+
+  proof_only((pairing, moving))
+}
+
+// This comes first, or a sock that came to a full rack could displace the twin of one beside it.
+fn Laundry.take_waiting_twins(edit self) -> ProofOnly<List<Laundry>> {
+  claim turn.are_taken_from(0, :twins_only, @beat, old self, result) and identical(result[0], self)
+  claim every stop: StopId { @racks.has(stop) == (old @racks).has(stop) }
+  claim @has_paired_all_that_met(old @riders, result)
+  claim every index, rider in old @riders {
+    if turn.twin_ahead(old self, @beat, rider) is some(twin) {
+      @pairs.any(pair => pair.waited == twin)
+        and if turn.leads_its_twins(old self, @beat, index) { @has_pair(twin, rider.single) }
+    }
+  }
+
   spec var moments: List<Laundry> = [self]
 
   // Going backward means that a sock which leaves the list doesn't move those still to come.
   for index in reverse 0..@riders.size {
-    invariant turn.are_taken_from(index, old self, moments) and identical(moments[0], self)
+    invariant turn.are_taken_from(index, :twins_only, @beat, old self, moments)
+      and identical(moments[0], self)
     invariant index <= @riders.size and @riders[..index] == (old @riders)[..index]
-    invariant every k in index..(old @riders.size) {
-      if moments[k - index + 1].reaches_twin((old @riders)[k]) {
-        @pairs.any(pair => pair.passed == (old @riders)[k].single)
-      }
-    }
-
+    invariant @has_paired_all_that_met((old @riders)[index..], moments)
     invariant every k in index..(old @riders.size) {
       if turn.twin_ahead(old self, @beat, (old @riders)[k]) is some(twin) {
         @pairs.any(pair => pair.waited == twin)
@@ -144,21 +163,37 @@ pub fn Laundry.step(edit self) -> ignorable ProofOnly<List<Laundry>> {
       }
     }
 
-    // A rack is as it was until a sock comes to it.
-    invariant every stop: StopId {
-      identical(@racks.get(stop), (old @racks).get(stop)) or any k in index..(old @riders.size) {
-        turn.destination(@routes, @beat, (old @riders)[k]) == stop
+    // A waiting sock stays on its peg until a twin takes it.
+    invariant every j in 0..index {
+      if turn.twin_ahead(old self, @beat, (old @riders)[j]) is some(twin) {
+        turn.twin_ahead(self, @beat, (old @riders)[j]) == twin
+          or (@pairs.any(pair => pair.waited == twin)
+            and not turn.leads_its_twins(old self, @beat, j))
       }
     }
 
-    @advance(index)
+    if @reaches_twin(@riders[index]) { @advance(index) }
     spec moments = [self] + moments
   }
 
-  for count in 0..poured_per_beat {
-    invariant turn.has_poured(moments[0], count, self)
+  proof_only(moments)
+}
 
-    @pour()
+fn Laundry.move_riders(edit self) -> ProofOnly<List<Laundry>> {
+  claim turn.are_taken_from(0, :everyone, @beat, old self, result) and identical(result[0], self)
+  claim every stop: StopId { @racks.has(stop) == (old @racks).has(stop) }
+  claim @has_paired_all_that_met(old @riders, result)
+  claim every pair in old @pairs { @pairs.has(pair) }
+
+  spec var moments: List<Laundry> = [self]
+  for index in reverse 0..@riders.size {
+    invariant turn.are_taken_from(index, :everyone, @beat, old self, moments)
+      and identical(moments[0], self)
+    invariant index <= @riders.size and @riders[..index] == (old @riders)[..index]
+    invariant @has_paired_all_that_met((old @riders)[index..], moments)
+
+    @advance(index)
+    spec moments = [self] + moments
   }
 
   proof_only(moments)
@@ -176,7 +211,16 @@ spec fn Laundry.has_pair(self, waited: Single, passed: Single) -> Bool {
   @pairs.any(pair => pair.waited == waited and pair.passed == passed)
 }
 
-spec fn Laundry.reaches_twin(self, rider: Rider) -> Bool {
+// `moments[k + 1]` is the laundry as rider `k` found it.
+spec fn Laundry.has_paired_all_that_met(self, riders: [Rider], moments: [Laundry]) -> Bool {
+  moments.size == riders.size + 1 and every k, rider in riders {
+    if moments[k + 1].reaches_twin(rider) { @pairs.any(pair => pair.passed == rider.single) }
+  }
+}
+
+fn Laundry.reaches_twin(self, rider: Rider) -> Bool {
+  claim result == (turn.twin_ahead(self, @beat, rider) is not none)
+
   stop = @routes.stops.get(rider.at) else return false
   rack = @racks.get(stop.next_for(rider.single.sock, @beat)) else return false
   gives_up = rider.at == @routes.chute and @beat - rider.single.poured_at >= patience
@@ -190,6 +234,17 @@ fn Laundry.advance(edit self, index: Int) {
   // A sock that the belt brings to its waiting twin leaves in a pair, and no other sock does.
   claim @pairs.size == old @pairs.size + if (old self).reaches_twin(rider) { 1 } else { 0 }
   claim if (old self).reaches_twin(rider) { @pairs[@pairs.size - 1].passed == rider.single }
+
+  // Taking a twin leaves every other sock's twin waiting for it.
+  claim if turn.twin_ahead(old self, @beat, rider) is some(taken) {
+    @has_pair(taken, rider.single) and every other: Rider {
+      if turn.ride_together(@routes, @beat, rider, other) {
+        turn.twin_ahead(old self, @beat, other) == taken
+      } else {
+        turn.twin_ahead(self, @beat, other) == turn.twin_ahead(old self, @beat, other)
+      }
+    }
+  }
 
   // Whatever rides on from here is at the stop that the fork, if there is one, chose for this sock.
   claim if @riders.size == old @riders.size {

@@ -107,6 +107,13 @@ pub fn Rack.meet(edit self, single: Single, beat: Int) -> Meeting {
       (old self).stalest() == released and @has_hung(single, beat, (old self).without(released))
   }
 
+  // Taking one sock leaves the others to be found by their own twins.
+  claim if result is :paired(_) {
+    every other: Sock {
+      other.is_twin_of(single.sock) or @twin_of(other) == (old self).twin_of(other)
+    }
+  }
+
   // Every sock that was here, or has just come, is still here or is handed back.
   claim every sock: Sock {
     (old self).copies_of(sock) + single.copies_of(sock)

@@ -4,23 +4,38 @@ import ./laundry { Laundry, Release, Rider, Stray, belt_capacity, patience }
 import ./rack { Rack, Single, Waiter, peg_count }
 import ./routes { Routes, StopId, intake }
 
-// Whether `moments` shows the riders from `first` on each having one turn, in the beat that follows
-// `before`. It's the latest moment first, since the last rider goes first.
-pub spec fn are_taken_from(first: Int, before: Laundry, moments: [Laundry]) -> Bool {
+// A beat has two rounds. The socks that find a twin waiting have their turns in the first, and so
+// leave the belts. All the rest have theirs in the second.
+pub type Round = twins_only | everyone
+
+// Whether `moments` shows the riders from `first` on going through one round of this beat, starting
+// from `before`. It's the latest moment first, since the last rider goes first.
+pub spec fn are_taken_from(
+  first: Int,
+  round: Round,
+  beat: Int,
+  before: Laundry,
+  moments: [Laundry],
+) -> Bool {
   require 0 <= first <= before.riders.size
 
   if moments.size != before.riders.size - first + 1 { return false }
   start = moments[moments.size - 1]
   has_one_turn_each = every index in first..before.riders.size {
     (due, done) = (moments[index - first + 1], moments[index - first])
-    due.riders.get(index) == before.riders[index] and is_taken(due, index, done)
+    due.riders.get(index) == before.riders[index]
+      and if round == :everyone or twin_ahead(due, beat, before.riders[index]) is not none {
+        is_taken(due, index, done)
+      } else {
+        identical(done, due)
+      }
   }
 
   start.riders == before.riders
     and moves_only_riders(before, start)
     and has_one_turn_each
     and every moment in moments {
-      moment.beat == before.beat + 1
+      moment.beat == beat
         and identical(moment.routes, before.routes)
         and moment.unpoured == before.unpoured
     }
@@ -71,12 +86,15 @@ pub spec fn twin_ahead(laundry: Laundry, beat: Int, rider: Rider) -> Single? {
 pub spec fn leads_its_twins(laundry: Laundry, beat: Int, index: Int) -> Bool {
   require 0 <= index < laundry.riders.size
 
-  rider = laundry.riders[index]
   every ahead in index + 1..laundry.riders.size {
-    not laundry.riders[ahead].single.sock.is_twin_of(rider.single.sock)
-      or destination(laundry.routes, beat, laundry.riders[ahead])
-        != destination(laundry.routes, beat, rider)
+    not ride_together(laundry.routes, beat, laundry.riders[ahead], laundry.riders[index])
   }
+}
+
+// Whether two riders are twins, and come to the same stop in this beat.
+pub spec fn ride_together(routes: Routes, beat: Int, rider: Rider, other: Rider) -> Bool {
+  rider.single.sock.is_twin_of(other.single.sock)
+    and destination(routes, beat, rider) == destination(routes, beat, other)
 }
 
 // Whether `after` is `before` once the rider at `index` has had its turn.
