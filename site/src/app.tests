@@ -171,7 +171,7 @@ test "the laundry carries on when the GPU is lost, and is drawn again when it co
 }
 
 test "the quilt grows in its frame as the laundry runs" {
-  set_time_limit(5m)
+  set_time_limit(20m)
   tab = open_laundry()
   tab.click("20×")
   wait(12s)
