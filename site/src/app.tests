@@ -170,6 +170,25 @@ test "the laundry carries on when the GPU is lost, and is drawn again when it co
   expect has_hue(color_in_hall(tab, hall.quilt + vec2(31.0, 0.0)), :orange)
 }
 
+test "the laundry carries on if the GPU goes and comes back while the tab is hidden" {
+  set_time_limit(10m)
+  tab = open_laundry()
+  tab.set_frame_rate(10)
+  tab.click("1×")
+  tab.hide()
+  tab.lose_gpu(missing_for: 1s)
+  wait(5s)
+  tab.show()
+  expect_pouring(tab)
+}
+
+fn expect_pouring(tab: BrowserTab) {
+  wait(300ms)
+  before = tab.texts(css(".equation strong"))[2]
+  wait(300ms)
+  expect tab.texts(css(".equation strong"))[2] != before
+}
+
 test "the quilt grows in its frame as the laundry runs" {
   set_time_limit(20m)
   tab = open_laundry()
