@@ -182,6 +182,24 @@ test "the laundry carries on if the GPU goes and comes back while the tab is hid
   expect_pouring(tab)
 }
 
+// The stages are before the GPU goes, while it's missing, and once it's back.
+test "whichever stages of losing the GPU the page sees, the laundry carries on" {
+  set_time_limit(10m)
+  tab = open_laundry()
+  tab.set_frame_rate(4)
+  tab.click("1×")
+  for seen in 0..8 {
+    for stage, time in [300ms, 1s, 2s] {
+      if (seen >> stage) % 2 == 1 { tab.show() } else { tab.hide() }
+      if stage == 1 { tab.lose_gpu(missing_for: 1s) }
+      wait(time)
+    }
+
+    tab.show()
+    expect_pouring(tab)
+  }
+}
+
 fn expect_pouring(tab: BrowserTab) {
   wait(300ms)
   before = tab.texts(css(".equation strong"))[2]
