@@ -19,7 +19,7 @@ pub table Speed | label: Str | factor: F64 {
 }
 
 // Something for the World to do before the next frame.
-pub type Order = refit | tip_strays_back | new_load | follow_sock_near(Vec2)
+pub type Order = refit | tip_strays_back | new_load | follow_sock_near(Vec2) | drop_scene
 
 pub var has_gpu: Bool? = none
 pub var report = Report {}
@@ -44,6 +44,9 @@ task find_gpu {
     if @has_gpu == true {
       await gpu.lost()
       @has_gpu = none
+
+      // A hidden tab has no frames, so the next one may not come until there's a new GPU.
+      order(:drop_scene)
     }
 
     await sleep(2s)
@@ -94,13 +97,14 @@ fn obey(wanted: Order, edit world: World, edit scene: Scene?) {
       camera.follow(none)
     }
     :follow_sock_near(point) => camera.follow(tracking.sock_near(world, point))
+    :drop_scene => scene = none
   }
 }
 
 // A Scene's buffers go with the GPU, and its well is of one queue of socks. So it's made again when
 // the GPU comes back, or the queue has grown.
 fn draw(edit scene: Scene?, world: World, seconds: F32) -> Vec2? {
-  if @has_gpu != true { scene = none } else if scene is none { scene = Scene.new(world) }
+  if @has_gpu == true and scene is none { scene = Scene.new(world) }
   canvas = try @screen
   edit drawn = scene else return none
   graphics.resize_to_display(canvas)
