@@ -26,6 +26,9 @@ pub fn Report.on(world: World) -> Report {
   claim 2 * result.pairs + result.singles == result.poured
   claim result.pairs == world.laundry.pairs.size and result.poured == world.laundry.poured
 
+  // The closing notice counts the strays, so by then there must be no other singles.
+  claim if result.state is :run_dry(_) { result.strays == result.singles }
+
   laundry = world.laundry
   Report {
     state: state_of(world),

@@ -22,6 +22,8 @@ pub type World {
 }
   // The socks ride the plan's belts, and meet its forks and racks.
   claim @plan.is_mapped_by(@laundry.routes) and @laundry.runs_on(@laundry.routes)
+  // No sock is left waiting for a twin that can't come.
+  claim if @laundry.has_run_dry() { @laundry.hanging() == 0 }
   claim every method except [refit] { identical(@plan, old @plan) }
 
 pub fn World.new(seed: Int, take plan: Plan, sock_count: Size = load.full_load) -> World {
