@@ -46,7 +46,7 @@ These are proved, for any socks on any belts:
   given.** Every stop leads to a stop that's there, and none has two forks. Erasing a loop takes just the
   loops and racks that rest on it, and leaves alone the socks on the other belts and racks.
 - **A sock gives up only** at the chute, once its minute is up, or if its belt or rack is taken away, or if
-  it's still on a peg when the belts have run dry.
+  it's still on a peg when the belts have run dry. By then every single is among the strays.
 
 A proof says nothing of a call that panics. It takes numbers such as the six pegs and the minute from the
 code, and tests check those. It also stops short of these, which are only tested:

@@ -62,6 +62,7 @@ pub fn World.run(edit self, seconds: F64) {
 fn World.beat(edit self) {
   (poured, paired) = (@laundry.poured, @laundry.pairs.size)
   @laundry.step()
+  clear_pegs_if_dry(edit @laundry)
   @just_poured = @laundry.poured - poured
   @pace.record(@laundry.beat, @just_poured, @laundry.pairs[paired..])
   for pair in @laundry.pairs[paired..] {
@@ -69,7 +70,10 @@ fn World.beat(edit self) {
   }
 
   @quilt.sew(@laundry.beat)
-  if @laundry.has_run_dry() and @laundry.hanging() > 0 { @laundry.clear_pegs() }
+}
+
+fn clear_pegs_if_dry(edit laundry: Laundry) {
+  if laundry.has_run_dry() and laundry.hanging() > 0 { laundry.clear_pegs() }
 }
 
 // How many socks' room there is at the front of the queue, which closes up as the beat passes.
@@ -81,6 +85,7 @@ pub fn World.refit(edit self, take plan: Plan) {
   claim identical(@plan, plan)
 
   @laundry.refit(plan.routes())
+  clear_pegs_if_dry(edit @laundry)
   @plan = plan
   @survey()
 }

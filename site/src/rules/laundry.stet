@@ -319,7 +319,7 @@ pub fn Laundry.refit(edit self, take routes: Routes) {
 // Once the belts are empty, no twin can come for a waiting sock, so it joins the strays.
 pub fn Laundry.clear_pegs(edit self) {
   claim identical(@routes, old @routes) and @load == old @load and @poured == old @poured
-  claim @runs_on(@routes)
+  claim @runs_on(@routes) and hanging_on(@racks) == 0
 
   stops = @racks.keys()
   for at, stop in stops {
