@@ -1,6 +1,9 @@
+import shading { Vec2 }
 import test_tabs { css, wait }
 import ../looking { drag_through, open_paused, tap_in_hall }
 import ../plan/layouts
+import ../scene/belts { Belts }
+import ../scene/lens { Lens }
 import ../tracking
 import ../world { World }
 
@@ -66,6 +69,18 @@ test "a rack's card lists its waiting socks and its takings" {
     == rack.waiters[0].pattern().describe()
   expect tab.texts(css(".panel p"))[1]
     == "It has made {rack.pairs_made} pairs from {rack.sightings} socks."
+}
+
+test "the sock that's followed is the one that was tapped, and not one beside it" {
+  tab = open_paused()
+  world = World.opening()
+
+  // The newest sock at a stop lies on top of the others.
+  rider = world.laundry.riders.last_where(it => it.at == 30) else panic("the stop is empty")
+  cloth = Belts.new(world.plan).cloth_of(rider, Lens.on(world, Vec2.zero(), 1.0, 0.0))
+  tap_in_hall(tab, cloth?.at else panic("it isn't drawn"))
+  wait(200ms)
+  expect tab.texts(css(".portrait")) == ["A {rider.single.sock.pattern.describe()}"]
 }
 
 test "a tapped sock is followed until it finds its twin or gives up" {
