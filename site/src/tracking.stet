@@ -4,6 +4,8 @@ import ./rules/laundry { Laundry, Rider, beats_per_second }
 import ./rules/rack { Waiter }
 import ./rules/routes { StopId }
 import ./rules/sock { Sock }
+import ./scene/belts { Belts }
+import ./scene/lens { Lens }
 import ./world { World }
 
 // An index is into the laundry's pairs or strays.
@@ -30,9 +32,10 @@ pub fn find(laundry: Laundry, sock: Sock) -> Whereabouts {
   :stray(laundry.strays.find_last_where(it => it.sock == sock) else return :unpoured)
 }
 
-// The sock on a belt that's nearest to this point.
+// The sock on a belt that the picture shows at this point, or else the nearest one.
 pub fn sock_near(world: World, point: Vec2) -> Sock? {
-  world.laundry.riders.min_by(rider => (world.place_of(rider.at) - point).length())?.single.sock
+  lens = Lens.on(world, Vec2.zero(), 1.0, 0.0)
+  Belts.new(world.plan).rider_near(world.laundry.riders, lens, point)?.single.sock
 }
 
 pub fn tell(laundry: Laundry, sock: Sock) -> Text {

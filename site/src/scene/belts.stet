@@ -96,6 +96,19 @@ fn has_landed(rider: Rider, lens: Lens) -> Bool {
   lens.beats - F32(release.beat) >= racks.drop_beats
 }
 
+// The rider that's drawn on top at this point, or else the nearest one.
+pub fn Belts.rider_near(self, riders: [Rider], lens: Lens, point: Vec2) -> Rider? {
+  drawn = riders.filter_map(rider => (rider, try @cloth_of(rider, lens)))
+  covering = drawn.filter(((_, cloth)) => cloth.covers(point))
+  top = covering.sorted_by(((rider, _)) => @layer_of(rider, lens)).last()
+  (top else try drawn.min_by(((_, cloth)) => (cloth.at - point).length())).0
+}
+
+// A sock that's falling from a peg is over every deck.
+fn Belts.layer_of(self, rider: Rider, lens: Lens) -> Int {
+  if has_landed(rider, lens) { @berths[rider.at].deck } else { deck_count }
+}
+
 pub fn Belts.draw(self, edit pass: RenderPass, lens: Lens, riders: [Rider]) {
   var cloths = List.filled(deck_count, List<Cloth>())
   for rider in riders {

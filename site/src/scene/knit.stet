@@ -70,6 +70,11 @@ pub fn Cloth.quad(self) -> Quad {
   Quad { center: @at, across: down.perpendicular() * -margin.x, down: down * margin.y }
 }
 
+pub fn Cloth.covers(self, point: Vec2) -> Bool {
+  offset = (point - @at) / (half_length(@pattern.size) * @scale)
+  outline(vec2(-offset.dot(@toward_toe.perpendicular()), offset.dot(@toward_toe))) <= 0.0
+}
+
 pub fn Cloth.color_at(self, fragment: Fragment, pixel: F32) -> Rgba? {
   point = (fragment.uv * 2.0 - vec2(1.0, 1.0)).times(margin)
   if outline(point) > 0.18 { return none }
