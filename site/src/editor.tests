@@ -56,6 +56,18 @@ test "a tap places a rack, and the eraser takes the rack first and then its loop
   expect editor.plan.belts == layouts.bare_ring().belts
 }
 
+test "a new loop's sign doesn't hide under a rack, where erasing the rack would take the loop" {
+  var editor = Editor.new(layouts.starter())
+  rack = editor.plan.racks[4]
+  editor.begin_stroke(vec2(154.0, 25.0))
+  editor.extend_stroke(vec2(165.0, 40.0))
+  _ = editor.finish_stroke() catch _ {}
+  belts = copy editor.plan.belts
+  editor.pick_up(:erase)
+  editor.tap(editor.plan.spot(rack).at)
+  expect not editor.plan.racks.has(rack) and editor.plan.belts == belts
+}
+
 // A number picks a stop of whichever belts there are by then.
 type Gesture =
   | drag(from: u16, via: (u8, u8), to: u16)
