@@ -1,4 +1,4 @@
-import shading { vec2 }
+import shading { direction, vec2 }
 import ./marks
 import ./plan/layouts { Layout }
 import ./plan/plan { Refusal, Source }
@@ -68,6 +68,36 @@ test "a new loop's sign doesn't hide under a rack, where erasing the rack would 
   expect not editor.plan.racks.has(rack) and editor.plan.belts == belts
 }
 
+fn expect_each_part_can_be_tapped(editor: Editor) {
+  for rack in editor.plan.racks {
+    expect editor.part_at(editor.plan.spot(rack).at) == :rack(rack)
+  }
+
+  for belt in editor.plan.belts {
+    if belt.source is some(source) { expect editor.part_at(belt.sign().at) == :fork(source.stop) }
+  }
+}
+
+test "wherever a loop begins and whichever way it sets off, each rack and sign can still be tapped" {
+  set_time_limit(2m)
+  plan = layouts.lay_out(each(Layout.starter, Layout.rainbow), layouts.bare_ring())
+  spots = plan.belts.flat_map(belt => belt.spots)
+  var built = 0
+  for k in 0..spots.size by 3 {
+    for turn in 0..6 {
+      var editor = Editor.new(plan)
+      editor.begin_stroke(spots[k].at)
+      editor.extend_stroke(spots[k].at + spots[k].heading.rotate(direction(F32(turn))) * 12.0)
+      editor.extend_stroke(vec2(120.0, 106.0))
+      editor.finish_stroke() catch _ { continue }
+      expect_each_part_can_be_tapped(editor)
+      built += 1
+    }
+  }
+
+  expect built >= spots.size
+}
+
 // A number picks a stop of whichever belts there are by then.
 type Gesture =
   | drag(from: u16, via: (u8, u8), to: u16)
@@ -88,6 +118,7 @@ test "whatever the player does, every sock is on a belt that can be drawn" (
     laundry.refit(editor.plan.routes())
     expect laundry.riders.all(rider => editor.plan.belts.any(belt => belt.has(rider.at)))
     expect Set.of(laundry.racks.keys()) == Set.of(editor.plan.racks)
+    expect_each_part_can_be_tapped(editor)
   }
 
   _ = Belts.new(editor.plan)
