@@ -230,7 +230,10 @@ pub fn Plan.loop_along(self, stroke: [Vec2]) -> Belt {
 
   // The line's two ends are stops of the older belts.
   spots = line[1..line.size - 1]
-  Belt { first: @next_stop, spots, joins: goals[goal], source: Source { stop: start, fork: :coin } }
+  source = Source { stop: start, fork: :coin }
+  belt = Belt { first: @next_stop, spots, joins: goals[goal], source }
+  if not @has_room_at(belt.sign().at, hall.rack_radius, fork_spacing) { fail Refusal.crowded }
+  belt
 }
 
 spec fn Plan.can_fork_at(self, stop: StopId) -> Bool {
@@ -259,9 +262,14 @@ fn Plan.stops_from(self, first: StopId, count: Int) -> List<StopId> {
 
 fn Plan.has_room(self, stop: StopId, from_racks: F32, from_forks: F32) -> Bool {
   at = @spot(stop).at
-  @racks.all(rack => @distance(rack, at) >= from_racks)
+  @has_room_at(at, from_racks, from_forks)
     and @forks().all(source => source.stop != stop and @distance(source.stop, at) >= from_forks)
-    and @belts.all(belt => belt.source is none or (belt.sign().at - at).length() >= from_forks)
+}
+
+// Racks and signs are kept apart, so that each can be seen and tapped.
+fn Plan.has_room_at(self, point: Vec2, from_racks: F32, from_signs: F32) -> Bool {
+  @racks.all(rack => @distance(rack, point) >= from_racks)
+    and @belts.all(belt => belt.source is none or (belt.sign().at - point).length() >= from_signs)
 }
 
 // Returns the stop of the new loop's fork.
