@@ -139,3 +139,10 @@ test "the bars and the guide fit a phone" {
   expect boxes.all(box => box.x >= 0.0 and box.x + box.width <= 390.0)
   expect not boxes[1].overlaps(boxes[0]) and not boxes[1].overlaps(boxes[2])
 }
+
+test "the toolbar doesn't cover the zoom buttons in a small laptop's window" {
+  tab = open_paused()
+  tab.resize(960, 600)
+  wait(200ms)
+  expect not tab.bounding_box("Zoom in").overlaps(tab.bounding_box(css("footer")))
+}

@@ -193,3 +193,20 @@ test "the guide doesn't cover the buttons that come when a load has run dry" {
   wait(80s)
   expect not tab.bounding_box(css(".ending")).overlaps(tab.bounding_box(css(".panel")))
 }
+
+test "on a phone that's turned sideways, the toolbar doesn't cover a fork's card" {
+  tab = open_phone()
+  tap_at(tab, phone.on_page(layouts.starter().belts[2].sign().at))
+  tab.resize(844, 390)
+  wait(200ms)
+  expect not tab.bounding_box(css(".panel")).overlaps(tab.bounding_box(css("footer")))
+  tab.tap("pink")
+  expect tab.texts(css(".choices [aria-pressed=true]")) == ["green", "teal", "blue", "pink"]
+}
+
+test "the guide leaves the whole ring within reach" {
+  tab = open_phone()
+  tab.tap("Guide")
+  foot_of_ring = phone.on_page(vec2(120.0, 106.0 + hall.belt_radius))
+  expect tab.bounding_box(css(".panel")).y > F64(foot_of_ring.y)
+}
