@@ -16,10 +16,15 @@ canvas.over-something { cursor: crosshair; }
 h1, h2, p { margin: 0; }
 strong { font-variant-numeric: tabular-nums; }
 
+/* All that lies over the hall has a cell of one grid, so nothing covers anything else. A card or a
+   notice that's too tall for its cell scrolls. */
+.overlay { position: fixed; inset: 0; display: grid; grid-template: "tally tally tally" auto "card notices zoom" minmax(0, 1fr) "tools tools tools" auto / 1fr auto 1fr; pointer-events: none; }
+.overlay :is(.bar, .panel, .ending, .corner) { pointer-events: auto; }
+
 /* The bars */
-.bar { position: fixed; display: flex; flex-wrap: wrap; align-items: center; color: var(--ink); background: var(--paper); box-shadow: var(--lifted); }
-header.bar { inset: 0 0 auto; gap: 0 2rem; justify-content: space-between; padding: 0.5rem 1.25rem; }
-footer.bar { inset: auto 0 0.6rem; gap: 0.4rem 0.75rem; justify-content: center; width: fit-content; max-width: calc(100% - 1rem); margin-inline: auto; padding: 0.4rem; border-radius: 14px; }
+.bar { display: flex; flex-wrap: wrap; align-items: center; color: var(--ink); background: var(--paper); box-shadow: var(--lifted); }
+header.bar { grid-area: tally; gap: 0 2rem; justify-content: space-between; padding: 0.5rem 1.25rem; }
+footer.bar { grid-area: tools; justify-self: center; gap: 0.4rem 0.75rem; justify-content: center; margin: 0 0.5rem 0.6rem; padding: 0.4rem; border-radius: 14px; }
 h1 { font-size: 1.45rem; white-space: nowrap; }
 header strong { font-size: 1.25rem; }
 .figure { white-space: nowrap; }
@@ -27,7 +32,8 @@ header strong { font-size: 1.25rem; }
 .trend { width: 76px; height: 32px; border-radius: 6px; background: #22304a12; }
 .trend polyline { fill: none; stroke: #d9303a; stroke-width: 1.5; stroke-linejoin: round; stroke-linecap: round; }
 
-.corner { position: fixed; inset: auto 0 0 auto; }
+.corner { grid-area: zoom; place-self: end; margin: 0.6rem 0.6rem 0; }
+.corner > * { position: static; }
 
 /* The labels on the floor */
 .label { position: fixed; padding: 0.1rem 0.6rem; border-radius: 1rem; color: var(--ink); background: var(--paper); box-shadow: var(--lifted); white-space: nowrap; translate: -50% -50%; pointer-events: none; }
@@ -38,7 +44,7 @@ header strong { font-size: 1.25rem; }
 .toasts { --toasts-inset: auto 1rem 4.5rem auto; }
 
 /* The cards */
-.panel { position: fixed; inset: 3.8rem auto auto 0.75rem; display: grid; gap: 0.6rem; width: 16.5rem; padding: 0.8rem; border-radius: 14px; color: var(--ink); background: var(--paper); box-shadow: var(--lifted); }
+.panel { position: relative; grid-area: card; align-self: start; display: grid; gap: 0.6rem; width: 16.5rem; max-height: calc(100% - 1rem); margin: 0.5rem 0.75rem; overflow-y: auto; padding: 0.8rem; border-radius: 14px; color: var(--ink); background: var(--paper); box-shadow: var(--lifted); }
 .panel h2 { font-size: 1.15rem; }
 .panel .close { position: absolute; inset: 0.5rem 0.5rem auto auto; }
 .panel .segmented button { flex: 1; padding-inline: 0; }
@@ -50,9 +56,9 @@ header strong { font-size: 1.25rem; }
 .pegs li { margin: 0; }
 
 /* The notices */
-.notice { position: fixed; inset: 40% 0 auto; width: fit-content; max-width: calc(100% - 2rem); margin-inline: auto; padding: 0.8rem 1.2rem; border-radius: 14px; color: var(--ink); background: var(--paper); box-shadow: var(--lifted); text-align: center; }
-.notice.low { top: 4rem; }
-.ending { top: 50%; }
+.notices { grid-area: notices; display: flex; flex-direction: column; gap: 0.5rem; align-items: center; justify-content: center; min-height: 0; margin: 0.5rem; }
+.notice { overflow-y: auto; padding: 0.8rem 1.2rem; border-radius: 14px; color: var(--ink); background: var(--paper); box-shadow: var(--lifted); text-align: center; }
+.jam { margin-bottom: auto; }
 .ending p { margin: 0.4rem 0 0.8rem; }
 .ending button + button { margin-inline-start: 0.5rem; }
 .label button { margin: 0.15rem -0.35rem 0.15rem 0.5rem; border-radius: 1rem; pointer-events: auto; }
@@ -60,22 +66,29 @@ header strong { font-size: 1.25rem; }
 .advice { display: grid; gap: 0.35rem; margin: 0; padding: 0; list-style: none; }
 .advice li { margin: 0; }
 
+@media (max-width: 1200px) {
+  .corner { align-self: start; }
+}
+
 @media (max-width: 900px) {
   header.bar { justify-content: center; gap: 0 1rem; padding: 0.3rem 0.5rem; font-size: 0.8rem; }
   h1 { font-size: 1.1rem; }
   header strong { font-size: 1rem; }
   .trend { width: 50px; height: 20px; }
-  .corner { inset: 7.8rem 0 auto auto; }
-  .panel { top: 4.2rem; font-size: 0.85rem; }
+  .overlay { grid-template: "tally tally" auto "card zoom" auto "card notices" minmax(0, 1fr) "tools tools" auto / auto 1fr; }
+  .panel { font-size: 0.85rem; }
 }
 
-@media (max-width: 600px) {
-  /* The card stands on the toolbar, which is taller on a touch screen. */
-  .dock { position: fixed; inset: auto 0.5rem 0.6rem; display: grid; gap: 0.5rem; pointer-events: none; }
-  .dock > .panel, .dock > footer.bar { position: relative; inset: auto; max-width: none; pointer-events: auto; }
-  .panel { gap: 0.35rem; width: auto; padding: 0.6rem 0.8rem; }
-  .ending { top: 8rem; }
-  .choices { grid-template-columns: repeat(auto-fit, minmax(2.3rem, 1fr)); gap: 0; }
+/* On an upright phone, the card stands on the toolbar. */
+@media (max-width: 600px) and (orientation: portrait) {
+  .overlay { grid-template: "tally" auto "zoom" auto "notices" minmax(0, auto) "." 1fr "card" minmax(0, auto) "tools" auto / 100%; }
+  .panel { align-self: end; gap: 0.35rem; width: auto; margin: 0.5rem; padding: 0.6rem 0.8rem; }
+  .notices { justify-content: start; margin-bottom: 0; }
+  .choices { grid-template-columns: repeat(auto-fit, minmax(2rem, 1fr)); gap: 0; }
   .choices button { font-size: 0.55rem; }
   footer.bar button { min-height: 2.2rem; }
+}
+
+@media (max-width: 360px) {
+  footer.bar .segmented button { padding-inline: 0.45rem; }
 }

@@ -23,16 +23,16 @@ view Page() {
   <main class="light" on.keydown={commands.press(event)}>
     <HallCanvas/>
     <Labels report={stage.report}/>
-    <Tally report={stage.report}/>
-    <Notice report={stage.report}/>
-    <div class="corner">
-      <buttons.Buttons
-        can_zoom_in={camera.viewpoint.zoom < most_zoom}
-        can_zoom_out={true}
-        on.zoom={camera.zoom(value)}
-      />
-    </div>
-    <div class="dock">
+    <div class="overlay">
+      <Tally report={stage.report}/>
+      <div class="notices"><Notice report={stage.report}/></div>
+      <div class="corner">
+        <buttons.Buttons
+          can_zoom_in={camera.viewpoint.zoom < most_zoom}
+          can_zoom_out={true}
+          on.zoom={camera.zoom(value)}
+        />
+      </div>
       <SelectionCard/>
       <Toolbar/>
     </div>

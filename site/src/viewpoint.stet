@@ -29,7 +29,7 @@ fn Viewpoint.is_tall(self) -> Bool { @window.x < @window.y }
 
 // Where the center is on the page. In a tall window it's higher, to clear the card at the bottom.
 fn Viewpoint.middle(self) -> Vec2 {
-  @window.times(vec2(0.5, if @is_tall() { 0.37 } else { 0.5 }))
+  @window.times(vec2(0.5, if @is_tall() { 0.35 } else { 0.5 }))
 }
 
 pub fn Viewpoint.camera(self) -> Camera2d {

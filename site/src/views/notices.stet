@@ -6,7 +6,7 @@ pub view Notice(report: Report) {
   if stage.has_gpu == false { <p class="notice">"This page needs WebGPU."</p> }
   match report.state {
     :running => {}
-    :jammed => <p class="notice low" role="status">
+    :jammed => <p class="notice jam" role="status">
       "The belts are full, so the pouring has to wait. Are socks trapped on a loop?"
     </p>
     :run_dry(odd_socks) => <Ending report={report} odd_socks={odd_socks}/>
