@@ -66,3 +66,15 @@ test "the menu lays out other belts, and Undo brings back the old ones" {
   tab.click("Undo")
   expect tab.texts(css("footer small")) == ["12 left"]
 }
+
+test "a tool points at what's under the mouse now, after Escape has moved the hall" {
+  tab = open_paused()
+  drag_through(tab, [(120, 96), (120, 86)])
+  tab.pointer_up()
+
+  // The foot of the ring has been dragged up to here.
+  point_in_hall(tab, vec2(108.0, 96.0))
+  expect tab.count(css("canvas.over-something")) == 1
+  tab.press("escape")
+  expect tab.count(css("canvas.over-something")) == 0
+}
