@@ -78,3 +78,32 @@ test "a tool points at what's under the mouse now, after Escape has moved the ha
   tab.press("escape")
   expect tab.count(css("canvas.over-something")) == 0
 }
+
+type ViewChange = escape | resize | follow | zoom_button
+
+test "however the hall moves under the mouse, nudging the mouse then changes nothing" {
+  set_time_limit(5m)
+  tab = open_paused()
+  tab.click("Close")
+  for change in ViewChange.all {
+    for x in [100.0, 108.0, 130.0] {
+      tab.resize(1440, 810)
+      drag_through(tab, [(120, 96), (120, 86)])
+      tab.pointer_up()
+      point_in_hall(tab, vec2(F32(x), 96.0))
+      match change {
+        :escape => tab.press("escape")
+        :resize => tab.resize(1100, 700)
+        :follow => tab.press("f")
+        :zoom_button => tab.press_in("Zoom in", "enter")
+      }
+
+      // The camera has settled by then.
+      wait(3s)
+      before = tab.count(css("canvas.over-something"))
+      point_in_hall(tab, vec2(F32(x) + 0.2, 96.0))
+      expect tab.count(css("canvas.over-something")) == before
+      tab.press("escape")
+    }
+  }
+}
