@@ -1,5 +1,5 @@
 // The player's workbench: the editor, and the pointer that works it.
-import shading { Vec2 }
+import shading { Vec2, vec2 }
 import extra/gestures
 import widgets/toasts
 import ./camera
@@ -12,7 +12,10 @@ import ./stage
 
 pub var editor = Editor.new(layouts.starter())
 var pointers = gestures.Pointers.new()
-var hovering: Vec2? = none
+
+// This is on the page, since the hall can move under a mouse that's still.
+var mouse: Vec2? = none
+live hovering = @mouse.map(at => camera.viewpoint.in_hall(at))
 
 pub live chalk = marks.of(@editor, @hovering)
 pub live is_over_something = @hovering is some(point) and @editor.plan.stop_near(point) is not none
@@ -46,7 +49,7 @@ pub fn move(event: PointerEvent) {
     camera.move(moved)
   }
 
-  @hovering = if event.touch { none } else { camera.in_hall(event) }
+  @mouse = if event.touch { none } else { vec2(F32(event.x), F32(event.y)) }
 }
 
 pub fn lift(event: PointerEvent) {
@@ -78,4 +81,4 @@ pub fn cancel(event: PointerEvent) {
   @editor.drop_stroke()
 }
 
-pub fn leave() { @hovering = none }
+pub fn leave() { @mouse = none }
