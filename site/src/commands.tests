@@ -1,6 +1,7 @@
 // Playing with only a keyboard.
-import test_tabs { BrowserTab, css }
-import ./looking { open_paused }
+import shading { vec2 }
+import test_tabs { BrowserTab, css, wait }
+import ./looking { open_paused, opening_view, tap_in_hall }
 
 with test_tabs
 
@@ -37,4 +38,30 @@ test "the keyboard draws a loop, gives it a pattern and a rack, and erases it" {
   steer_by(tab, 4, 0)
   tab.press("space")
   expect tab.texts(css("footer small")) == ["13 left"]
+}
+
+test "with each tool, on each kind of thing, Enter does what a click does" {
+  set_time_limit(10m)
+  (by_mouse, by_keys) = (open_paused(), open_paused())
+  for tool in ["l", "r", "e"] {
+    // These are a rack, a sign, a loop, the ring and the floor, in presses from the middle.
+    for (across, down) in [(1, 4), (-8, -2), (-10, 1), (-16, 3), (0, 10)] {
+      for tab in [by_mouse, by_keys] {
+        tab.press("escape")
+        tab.press(tool)
+      }
+
+      on_page = opening_view.window / 2.0 + vec2(F32(across), F32(down)) * 16.0
+      tap_in_hall(by_mouse, opening_view.in_hall(on_page))
+      by_keys.focus(css("canvas"))
+      steer_by(by_keys, across, down)
+      by_keys.press("enter")
+
+      // On a belt that began a loop, and a loop that goes nowhere is a tap.
+      if tool == "l" { by_keys.press("enter") }
+      wait(200ms)
+      outcome = css(".panel, footer, .equation, .label, .toasts")
+      expect by_keys.texts(outcome) == by_mouse.texts(outcome)
+    }
+  }
 }
