@@ -14,6 +14,8 @@ socks until few patterns pass each rack. The figure at the top right shows how w
 - **Tap a sock** to ride along with it. Drag the floor, scroll or pinch to look closely at anything.
 - A load takes 23 minutes to pour, or about 70 seconds at the top speed. "Start over" has other layouts.
 - The keys are L, R and E for the tools, P to pause, F to follow, Escape, and Ctrl+Z.
+- **Without a pointer,** Tab to the hall. The arrows move it under a crosshair (faster with Shift), and
+  + and - zoom. Enter or Space taps there, or begins and ends a loop. Twice on a belt follows a sock.
 
 It's written in Stet, and needs a browser that has WebGPU. Nothing is saved across a reload. It opens
 paused if the device asks for reduced motion.

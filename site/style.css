@@ -13,6 +13,8 @@
 html, body { height: 100%; overflow: hidden; background: #c5d2d3; }
 canvas { position: fixed; inset: 0; width: 100%; height: 100%; touch-action: none; outline: none; cursor: grab; }
 canvas.over-something { cursor: crosshair; }
+.crosshair { position: fixed; inset: 50% auto auto 50%; z-index: 1; width: 14px; height: 14px; border: 2px solid white; border-radius: 50%; outline: 2px solid var(--ink); translate: -50% -50%; pointer-events: none; }
+.crosshair p { top: 3.5rem; left: 50%; }
 h1, h2, p { margin: 0; }
 strong { font-variant-numeric: tabular-nums; }
 
@@ -36,7 +38,7 @@ header strong { font-size: 1.25rem; }
 .corner > * { position: static; }
 
 /* The labels on the floor */
-.label { position: fixed; padding: 0.1rem 0.6rem; border-radius: 1rem; color: var(--ink); background: var(--paper); box-shadow: var(--lifted); white-space: nowrap; translate: -50% -50%; pointer-events: none; }
+.label, .crosshair p { position: fixed; padding: 0.1rem 0.6rem; border-radius: 1rem; color: var(--ink); background: var(--paper); box-shadow: var(--lifted); white-space: nowrap; translate: -50% -50%; pointer-events: none; }
 
 .segmented [aria-pressed="true"] { color: white; background: var(--primary); }
 .segmented small { color: inherit; opacity: 0.75; }

@@ -1,4 +1,4 @@
-// The player's workbench: the editor, and the pointer that works it.
+// The player's workbench: the editor, and the pointer and keys that work it.
 import shading { Vec2, vec2 }
 import extra/gestures
 import widgets/toasts
@@ -13,10 +13,18 @@ import ./stage
 pub var editor = Editor.new(layouts.starter())
 var pointers = gestures.Pointers.new()
 
-// This is on the page, since the hall can move under a mouse that's still.
-var mouse: Vec2? = none
-live hovering = @mouse.map(at => camera.viewpoint.in_hall(at))
+// What the tools point with. A mouse's place is on the page, since the hall can move under it. The
+// keyboard's crosshair stays in the middle of the window.
+type Aim = nothing | mouse(Vec2) | crosshair
 
+var aim = Aim.nothing
+live hovering: Vec2? = match @aim {
+  :nothing => none
+  :mouse(at) => camera.viewpoint.in_hall(at)
+  :crosshair => camera.under_crosshair()
+}
+
+pub live has_crosshair = @aim == :crosshair
 pub live chalk = marks.of(@editor, @hovering)
 pub live is_over_something = @hovering is some(point) and @editor.plan.stop_near(point) is not none
 
@@ -36,12 +44,15 @@ pub fn redo() { @editor.redo() }
 // finger.
 pub fn press(event: PointerEvent) {
   camera.follow(none)
+  put_crosshair_away()
   @pointers.press(event)
   @editor.drop_stroke()
   if @pointers.count() == 1 and event.button == 0 { @editor.begin_stroke(camera.in_hall(event)) }
 }
 
 pub fn move(event: PointerEvent) {
+  // A nudge of the mouse mustn't spoil a loop that the keys are drawing.
+  if @has_crosshair and @editor.is_drawing() { return }
   motion = @pointers.move(event)
   if @editor.is_drawing() {
     @editor.extend_stroke(camera.in_hall(event))
@@ -49,14 +60,18 @@ pub fn move(event: PointerEvent) {
     camera.move(moved)
   }
 
-  @mouse = if event.touch { none } else { vec2(F32(event.x), F32(event.y)) }
+  @aim = if event.touch { :nothing } else { :mouse(vec2(F32(event.x), F32(event.y))) }
 }
 
 pub fn lift(event: PointerEvent) {
   is_tap = @pointers.lift(event) and event.button == 0
+  let_go(camera.in_hall(event), is_tap)
+}
+
+fn let_go(point: Vec2, is_tap: Bool) {
   _ = {
     if is_tap {
-      tap(camera.in_hall(event))
+      tap(point)
     } else if @editor.is_drawing() {
       @editor.finish_stroke()
     }
@@ -81,4 +96,38 @@ pub fn cancel(event: PointerEvent) {
   @editor.drop_stroke()
 }
 
-pub fn leave() { @mouse = none }
+pub fn leave() {
+  if @aim is :mouse(_) { @aim = :nothing }
+}
+
+// ## The keyboard
+
+// It waits while a pointer is down, which may be drawing a loop of its own.
+pub fn show_crosshair() {
+  if @pointers.count() == 0 { @aim = :crosshair }
+}
+
+pub fn put_crosshair_away() {
+  if not @has_crosshair { return }
+  @aim = :nothing
+  @editor.drop_stroke()
+}
+
+// Call this when a key has moved the hall.
+pub fn track_crosshair() {
+  show_crosshair()
+  if @has_crosshair { @editor.extend_stroke(camera.under_crosshair()) }
+}
+
+// Begins or ends a loop, or else taps. A loop that has gone nowhere is a tap too.
+pub fn press_crosshair() {
+  track_crosshair()
+  if not @has_crosshair { return }
+  camera.follow(none)
+  point = camera.under_crosshair()
+  if not @editor.is_drawing() and @editor.can_draw_from(point) {
+    @editor.begin_stroke(point)
+  } else {
+    let_go(point, @editor.stroke.size <= 1)
+  }
+}

@@ -54,3 +54,5 @@ pub fn glide_toward(point: Vec2, seconds: F32) {
 }
 
 pub fn in_hall(event: PointerEvent) -> Vec2 { @viewpoint.in_hall(vec2(F32(event.x), F32(event.y))) }
+
+pub fn under_crosshair() -> Vec2 { @viewpoint.in_hall(@viewpoint.window / 2.0) }

@@ -1,5 +1,5 @@
 // The keyboard's shortcuts.
-import extra/gestures
+import extra/gestures { Motion }
 import widgets/shortcuts { Command }
 import ./bench
 import ./camera
@@ -26,11 +26,29 @@ pub fn press(event: KeyEvent) {
   if @listener.press(event, commands) is some(action) { run(action) }
 }
 
-// The arrows, plus and minus work while the canvas has the focus.
+// An arrow moves the hall by this many pixels, which is fine enough to aim at a belt.
+const arrow_step = 16.0
+
+// These keys work while the canvas has the focus. With Shift, an arrow moves by a tenth of the
+// window.
 pub fn steer(event: KeyEvent) {
+  if event.key is "Enter" | " " {
+    if not event.repeat { bench.press_crosshair() }
+    return
+  }
+
   window = camera.viewpoint.window
   motion = gestures.key(event, F64(window.x), F64(window.y)) else return
-  if motion.scale == 0.0 { camera.go_home() } else { camera.move(motion) }
+  if motion.scale == 0.0 {
+    camera.go_home()
+  } else if motion.scale != 1.0 {
+    camera.move(motion)
+  } else {
+    camera.follow(none)
+    shrink = if event.shift { 1.0 } else { arrow_step / max(motion.dx.abs(), motion.dy.abs()) }
+    camera.move(Motion { ..motion, dx: motion.dx * shrink, dy: motion.dy * shrink })
+    bench.track_crosshair()
+  }
 }
 
 fn run(action: Action) {

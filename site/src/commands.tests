@@ -65,3 +65,38 @@ test "with each tool, on each kind of thing, Enter does what a click does" {
     }
   }
 }
+
+test "the crosshair shows while the keys have the hall, and a mouse doesn't spoil their loop" {
+  set_time_limit(5m)
+  tab = open_paused()
+  expect tab.count(css(".crosshair")) == 0
+  tab.press("tab")
+  expect tab.texts(css(".crosshair")) == ["Arrows move, and Enter uses the tool"]
+
+  // This is the ring's left side, and the loop goes straight across to another.
+  steer_by(tab, -16, 3)
+  tab.press("enter")
+  tab.point_at(css("canvas"), 1200.0, 200.0)
+  steer_by(tab, 7, 0)
+  expect tab.texts(css(".crosshair")) == ["Enter on a belt ends the loop"]
+  tab.press("enter")
+  expect tab.texts(css(".panel h2")) == ["Fork"]
+
+  // Leaving the hall calls off a loop.
+  tab.press("ctrl+z")
+  tab.press("enter")
+  steer_by(tab, -7, 0)
+  tab.press("tab")
+  expect tab.count(css(".crosshair")) == 0
+  tab.press_in(css("canvas"), "enter")
+  expect tab.is_disabled("Undo")
+}
+
+test "an arrow moves the hall a little, and with Shift by a tenth of the window" {
+  tab = open_paused()
+  before = tab.bounding_boxes(css(".label"))[0]
+  tab.press_in(css("canvas"), "right")
+  tab.press("shift+down")
+  after = tab.bounding_boxes(css(".label"))[0]
+  expect (before.x - after.x).is_near(16.0, 0.5) and (before.y - after.y).is_near(81.0, 0.5)
+}

@@ -1,4 +1,4 @@
-// The canvas, which passes the pointer on to the workbench.
+// The canvas, which passes the pointer and the keys on to the workbench.
 import browser
 import extra/gestures
 import ../bench
@@ -15,6 +15,8 @@ pub view HallCanvas() {
     tabindex="0"
     class.over-something={bench.is_over_something}
     on.keydown={commands.steer(event)}
+    on.keyup={if event.key == "Tab" { bench.show_crosshair() }}
+    on.blur={bench.put_crosshair_away()}
     on.mount={stage.show_on(element)}
     on.pointerdown={bench.press(event)}
     on.pointermove={bench.move(event)}
@@ -24,4 +26,11 @@ pub view HallCanvas() {
     on.touchend.prevent={}
     on.wheel.prevent={camera.move(gestures.wheel(event, always_zooms: true))}
   ></canvas>
+  if bench.has_crosshair {
+    <div class="crosshair">
+      <p>
+        if bench.editor.is_drawing() { "Enter on a belt ends the loop" } else { "Arrows move, and Enter uses the tool" }
+      </p>
+    </div>
+  }
 }
