@@ -18,6 +18,7 @@ var pointers = gestures.Pointers.new()
 type Aim = nothing | mouse(Vec2) | crosshair
 
 var aim = Aim.nothing
+
 live hovering: Vec2? = match @aim {
   :nothing => none
   :mouse(at) => camera.viewpoint.in_hall(at)
@@ -70,11 +71,7 @@ pub fn lift(event: PointerEvent) {
 
 fn let_go(point: Vec2, is_tap: Bool) {
   _ = {
-    if is_tap {
-      tap(point)
-    } else if @editor.is_drawing() {
-      @editor.finish_stroke()
-    }
+    if is_tap { tap(point) } else if @editor.is_drawing() { @editor.finish_stroke() }
   } catch refusal {
     toasts.show(refusal.message, duration: 3s)
   }
