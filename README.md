@@ -17,8 +17,9 @@ socks until few patterns pass each rack. The figure at the top right shows how w
 - **Without a pointer,** Tab to the hall. The arrows move it under a crosshair (faster with Shift), and
   + and - zoom. Enter or Space taps there, or begins and ends a loop. Twice on a belt follows a sock.
 
-It's written in Stet, and needs a browser that has WebGPU. Nothing is saved across a reload. It opens
-paused if the device asks for reduced motion.
+It's written in Stet, and needs a browser that has WebGPU. Nothing is saved across a reload, so once
+the player has changed the belts, the browser asks before they leave. It opens paused if the device asks
+for reduced motion.
 
     stet run      # serves it at http://127.0.0.1:8080
     stet prove    # proves the claims

@@ -1,4 +1,5 @@
 // The player's workbench: the editor, and the pointer and keys that work it.
+import router
 import shading { Vec2, vec2 }
 import extra/gestures
 import widgets/toasts
@@ -28,6 +29,13 @@ live hovering: Vec2? = match @aim {
 pub live has_crosshair = @aim == :crosshair
 pub live chalk = marks.of(@editor, @hovering)
 pub live is_over_something = @hovering is some(point) and @editor.plan.stop_near(point) is not none
+
+// Nothing is saved.
+task guard_plan {
+  run while @editor.revision > 0
+
+  await router.ask_before_leaving("Leave the laundry? Your belts won't be kept.")
+}
 
 pub fn pick_up(tool: Tool) { @editor.pick_up(tool) }
 
