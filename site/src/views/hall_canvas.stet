@@ -29,7 +29,11 @@ pub view HallCanvas() {
   if bench.has_crosshair {
     <div class="crosshair">
       <p>
-        if bench.editor.is_drawing() { "Enter on a belt ends the loop" } else { "Arrows move, and Enter uses the tool" }
+        if bench.editor.is_drawing() {
+          "Enter on a belt ends the loop"
+        } else {
+          "Arrows move, and Enter uses the tool"
+        }
       </p>
     </div>
   }
