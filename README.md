@@ -43,8 +43,9 @@ These are proved, for any socks on any belts:
 - **A pattern fork sends twins the same way.** It turns off exactly the socks that it lists, and a sock
   goes where its fork says. A coin fork isn't a pattern fork, and does part twins.
 - **A fork holds until the player changes it.** Setting one fork changes no other. Drawing a loop,
-  placing a rack or erasing changes no fork that stays. Running the belts, tipping the strays back and
-  starting a new load change no belt or fork, and move no rack.
+  placing a rack or erasing changes no fork that stays, and of the tools only the eraser takes a loop or
+  a rack away. Running the belts, tipping the strays back and starting a new load change no belt or fork,
+  and move no rack.
 - **The belts stay joined up, and the socks meet the forks and racks of the plan that the laundry was
   given.** Every stop leads to a stop that's there, and none has two forks. Erasing a loop takes just the
   loops and racks that rest on it, and leaves alone the socks on the other belts and racks.

@@ -28,6 +28,10 @@ pub type Editor {
   claim every method except [set_fork, undo, redo, adopt] {
     old @tool == :erase or @plan.builds_on(old @plan)
   }
+  // Or a rack.
+  claim every method except [undo, redo, adopt] {
+    old @tool == :erase or every rack in old @plan.racks { @plan.racks.has(rack) }
+  }
 
 pub fn Editor.new(take plan: Plan) -> Editor { Editor { plan } }
 

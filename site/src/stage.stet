@@ -83,6 +83,11 @@ fn obey(wanted: Order, edit world: World, edit scene: Scene?) {
   // them.
   claim identical(world.plan, if wanted is :refit { old bench.editor.plan } else { old world.plan })
 
+  // Only a new load takes away the socks, or the pairs that have been made.
+  claim if wanted is not :new_load {
+    world.laundry.load == old world.laundry.load and world.laundry.pairs == old world.laundry.pairs
+  }
+
   match wanted {
     :refit => {
       world.refit(bench.editor.plan)

@@ -64,6 +64,9 @@ pub type Laundry {
   claim every method { @load == old @load }
   claim every method except [refit] { identical(@routes, old @routes) }
   claim every pub method except [step] { @pairs == old @pairs }
+  // Nor can it take a sock off a belt or a peg.
+  claim every pub method except [step, refit] { @riders == old @riders }
+  claim every pub method except [step, refit, clear_pegs] { identical(@racks, old @racks) }
 
 spec fn hanging_on(racks: Map<StopId, Rack>) -> Int {
   racks.values().sum(rack => rack.waiters.size)
