@@ -2,7 +2,7 @@ import shading { vec2 }
 import test_tabs { css, wait }
 import ./looking {
   color_in_hall, drag_through, has_hue, is_brass, is_floor, is_rubber, open_laundry, open_paused,
-  point_in_hall, redraw, tap_in_hall,
+  opening_view, point_in_hall, redraw, tap_in_hall,
 }
 import ./world { World }
 
@@ -38,6 +38,19 @@ test "a loop shows in chalk while it's drawn, then is built, given a rack, erase
   expect is_floor(color_in_hall(tab, middle)) and tab.texts(css("footer small")) == ["13 left"]
   tab.click("Undo")
   expect tab.texts(css("footer small")) == ["12 left"]
+}
+
+test "an interrupted touch leaves no chalk behind" {
+  set_time_limit(10m)
+  tab = open_laundry()
+  (start, end) = (opening_view.on_page(vec2(130.0, 106.0)), opening_view.on_page(vec2(130.0, 92.0)))
+  tab.finger_down(css("canvas"), F64(start.x), F64(start.y))
+  tab.finger_move(css("canvas"), F64(end.x), F64(end.y))
+  redraw(tab)
+  expect has_hue(color_in_hall(tab, vec2(131.0, 93.0)), :blue)
+  tab.cancel_touch()
+  redraw(tab)
+  expect is_floor(color_in_hall(tab, vec2(131.0, 93.0)))
 }
 
 test "a stroke that ends on the floor is refused, with the reason" {
