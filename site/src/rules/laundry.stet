@@ -117,13 +117,7 @@ pub fn Laundry.step(edit self) -> ignorable ProofOnly<(List<Laundry>, List<Laund
   claim @has_paired_all_that_met(result.0[0].riders, result.1)
 
   // Seen from outside the beat, a waiting sock whose twin comes is paired, whatever else comes too.
-  // If several of its twins come at once, the first takes it.
-  claim every index, rider in old @riders {
-    if turn.twin_ahead(old self, @beat, rider) is some(twin) {
-      @pairs.any(pair => pair.waited == twin)
-        and if turn.leads_its_twins(old self, @beat, index) { @has_pair(twin, rider.single) }
-    }
-  }
+  claim every index in 0..(old @riders.size) { @has_paired_twin_ahead(old self, index) }
 
   @beat += 1
   pairing = @take_waiting_twins()
@@ -142,12 +136,7 @@ fn Laundry.take_waiting_twins(edit self) -> ProofOnly<List<Laundry>> {
   claim turn.are_taken_from(0, :twins_only, @beat, old self, result) and identical(result[0], self)
   claim every stop: StopId { @racks.has(stop) == (old @racks).has(stop) }
   claim @has_paired_all_that_met(old @riders, result)
-  claim every index, rider in old @riders {
-    if turn.twin_ahead(old self, @beat, rider) is some(twin) {
-      @pairs.any(pair => pair.waited == twin)
-        and if turn.leads_its_twins(old self, @beat, index) { @has_pair(twin, rider.single) }
-    }
-  }
+  claim every index in 0..(old @riders.size) { @has_paired_twin_ahead(old self, index) }
 
   spec var moments: List<Laundry> = [self]
 
@@ -157,14 +146,7 @@ fn Laundry.take_waiting_twins(edit self) -> ProofOnly<List<Laundry>> {
       and identical(moments[0], self)
     invariant index <= @riders.size and @riders[..index] == (old @riders)[..index]
     invariant @has_paired_all_that_met((old @riders)[index..], moments)
-    invariant every k in index..(old @riders.size) {
-      if turn.twin_ahead(old self, @beat, (old @riders)[k]) is some(twin) {
-        @pairs.any(pair => pair.waited == twin)
-          and if turn.leads_its_twins(old self, @beat, k) {
-            @has_pair(twin, (old @riders)[k].single)
-          }
-      }
-    }
+    invariant every k in index..(old @riders.size) { @has_paired_twin_ahead(old self, k) }
 
     // A waiting sock stays on its peg until a twin takes it.
     invariant every j in 0..index {
@@ -193,7 +175,6 @@ fn Laundry.move_riders(edit self) -> ProofOnly<List<Laundry>> {
     invariant turn.are_taken_from(index, :everyone, @beat, old self, moments)
       and identical(moments[0], self)
     invariant index <= @riders.size and @riders[..index] == (old @riders)[..index]
-    invariant @has_paired_all_that_met((old @riders)[index..], moments)
 
     @advance(index)
     spec moments = [self] + moments
@@ -212,6 +193,17 @@ fn Laundry.pour(edit self) {
 
 spec fn Laundry.has_pair(self, waited: Single, passed: Single) -> Bool {
   @pairs.any(pair => pair.waited == waited and pair.passed == passed)
+}
+
+// The twin that was waiting for this rider of `before`, if there was one, is in a pair. If several
+// of its twins came at once, the first has taken it.
+spec fn Laundry.has_paired_twin_ahead(self, before: Laundry, index: Int) -> Bool {
+  require 0 <= index < before.riders.size
+
+  rider = before.riders[index]
+  twin = turn.twin_ahead(before, @beat, rider) else return true
+  @pairs.any(pair => pair.waited == twin)
+    and if turn.leads_its_twins(before, @beat, index) { @has_pair(twin, rider.single) }
 }
 
 // `moments[k + 1]` is the laundry as rider `k` found it.
