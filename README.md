@@ -55,19 +55,31 @@ These are proved, for any socks on any belts:
 A proof says nothing of a call that panics. It takes numbers such as the six pegs and the minute from the
 code, and tests check those. It also stops short of these, which are only tested:
 
-- That a click, a tap, a drag or a pinch works the right tool on the right thing, and that the page then
-  passes the changed plan to the laundry. Fingers are tested in Chromium's imitation of a phone, and not
-  on a real one.
+- That a click, a tap, a drag, a pinch or a key works the right tool on the right thing, and that the page
+  then passes the changed plan to the laundry. Fingers are tested in Chromium's imitation of a phone, and
+  not on a real one.
 - Undo, Redo and the menu's layouts, which replace the whole plan and so may change any fork.
-- The belts' geometry: that a fair stroke or rack is accepted, and that stops which join are side by side.
+- The belts' geometry: that a fair stroke or rack is accepted, that stops which join are side by side, and
+  that no sign or rack hides another.
 - How many beats there are in a second, and the share of socks that are paired early.
 - That every pair gets a patch of its own, and that tipping back often enough leaves only the odd socks
   of one small load.
 - The page's figures and cards, and its picture. Those tests look for each kind of thing where the laundry
   has it, on a software GPU. It hasn't been run on a real one.
+- That the page fits windows from 320 pixels across, and carries on when the GPU is lost.
 
 Two things are checked as it runs, and would panic: that a layout fits the ring, and that the quilt has a
 square left for a pair's color.
+
+## Questions for the owner
+
+- **Should a load always end?** If pattern forks send socks round the chute, those that find no peg ride
+  for ever, and the closing notice never comes. The page says nothing unless the belts jam. A tired sock
+  could instead give up wherever it is.
+- **Should a rack serve both belts where two cross or merge?** It can stand there, and serves only one. A
+  sock on the other then seems to pass its waiting twin. Such a place could instead be refused.
+- **Should the belts, or the quilt, be kept across a reload?** And should "A new load of socks" ask first?
+  It throws the quilt away, and Undo doesn't bring that back.
 
 ## Where the brief was silent
 
@@ -77,6 +89,8 @@ square left for a pair's color.
   one at a time, so in a crowd a sock may be hung and released again within the beat.
 - The socks are all on the spiral belt from the start, but "poured in" counts those that have left it, at
   36 a second. The pouring waits while 6,000 are riding, as happens if a loop traps them.
+- Bridges stack three high. A loop that crosses the highest is drawn level with it, though no sock changes
+  belts there.
 - Socks also leave a rack when it's taken down, and when the belts have run dry. They become strays.
 
 ## The code
@@ -90,7 +104,7 @@ It's all in site/src. proofs/ has the proofs that took Stet a long search, which
 | world.stet, quilt.stet, pace.stet, tracking.stet | The laundry at work, with no GPU |
 | editor.stet, marks.stet, choices.stet | What the player's tools do |
 | scene/ | The shaders, in the order that scene.stet draws them. There are no images |
-| stage.stet, bench.stet, camera.stet, views/ | The page's state and its markup |
+| stage.stet, bench.stet, camera.stet, commands.stet, views/ | The page's state and its markup |
 
 Of Stet's parts for pages, it uses the look, icons, menus, toasts, tooltips, shortcuts, extra/undo,
 extra/gestures and extra/zoomable's buttons. It leaves out `Zoomable` itself, which scales a picture that
