@@ -1,8 +1,8 @@
 import shading { vec2 }
 import test_tabs { css, wait }
 import ./looking {
-  color_in_hall, drag_through, has_hue, is_brass, is_floor, is_rubber, open_laundry, open_paused,
-  opening_view, point_in_hall, redraw, tap_in_hall,
+  backward_loop, color_in_hall, drag_through, has_hue, is_brass, is_floor, is_rubber, open_laundry,
+  open_paused, opening_view, point_in_hall, redraw, tap_in_hall,
 }
 import ./world { World }
 
@@ -60,6 +60,25 @@ test "a stroke that ends on the floor is refused, with the reason" {
   wait(100ms)
   expect tab.is_visible("End on a belt, so that the socks can get back.")
     and tab.is_disabled("Undo")
+}
+
+test "a rack at a crossing and a loop through a rack are refused, with the reason" {
+  tab = open_paused()
+  tab.click("Place a rack")
+  tap_in_hall(tab, vec2(111.0, 60.0))
+  expect tab.has_text(css(".toasts"), "A belt would run under a rack")
+  wait(5s)
+  expect tab.count(css(".toast")) == 0
+
+  tab.click("Draw a loop")
+  drag_through(tab, [(130, 106), (124, 97), (104, 82), (96, 76), (84, 70), (74, 66)])
+  tab.pointer_up()
+  expect tab.has_text(css(".toasts"), "A belt would run under a rack")
+  expect tab.texts(css("footer small")) == ["13 left"] and tab.is_disabled("Undo")
+
+  drag_through(tab, backward_loop)
+  tab.pointer_up()
+  expect tab.texts(css(".panel h2")) == ["Fork"] and not tab.is_disabled("Undo")
 }
 
 test "the menu lays out other belts, and Undo brings back the old ones" {

@@ -7,6 +7,11 @@ import ./viewpoint { Viewpoint }
 
 pub const opening_view = Viewpoint { window: vec2(1440.0, 810.0) }
 
+// This leaves the foot of the ring and joins it further back, so its socks never reach the chute.
+pub const backward_loop: List<(Int, Int)> = [
+  (100, 106), (100, 98), (110, 94), (135, 97), (140, 106),
+]
+
 // The GPU is drawn in software, so it only draws when a test asks, by `redraw`. With reduced motion
 // the page opens paused, and so shows exactly `World.opening()`.
 pub fn open_laundry() -> BrowserTab {

@@ -1,4 +1,4 @@
-import shading { Vec2 }
+import shading { Vec2, vec2 }
 import test_tabs { css, wait }
 import ../looking { drag_through, open_paused, tap_in_hall }
 import ../plan/layouts
@@ -98,4 +98,13 @@ test "a tapped sock is followed until it finds its twin or gives up" {
   world.run(120.0)
   expect tracking.find(world.laundry, sock) is :paired(_) | :stray(_)
   expect tab.is_visible(tracking.tell(world.laundry, sock))
+}
+
+test "a rack that's tapped on a merge stands past it, and both belts' patterns come to it" {
+  tab = open_paused()
+  tab.click("Place a rack")
+  tap_in_hall(tab, vec2(166.0, 62.0))
+  wait(200ms)
+  expect tab.texts(css(".panel p"))[0]
+    == "120 patterns can come to its 6 pegs. The fewer, the better."
 }
