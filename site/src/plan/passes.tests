@@ -1,16 +1,16 @@
 // Wherever the middle of a belt runs under a rack's disc, its socks call at that rack on that pass.
 import shading { Vec2, vec2 }
+import ../rules/routes { Routes, StopId, intake }
+import ../scene/lens { distance_to_line }
 import ../world { World }
 import ./hall
-import ./layouts
+import ./layouts { Layout }
 import ./plan { Plan }
-
-fn stroke(points: [(Int, Int)]) -> List<Vec2> { points.map(((x, y)) => vec2(F32(x), F32(y))) }
 
 test "a rack where the new socks join the ring is called at from the well and from the ring" {
   var plan = layouts.starter()
   rack = plan.add_rack(vec2(74.0, 55.0))
-  var world = World.new(1, plan), comes_from = Set<Int>()
+  var world = World.new(1, plan), comes_from = Set<StopId>()
   for _ in 0..600 {
     world.run(0.1)
     for rider in world.laundry.riders {
@@ -21,4 +21,97 @@ test "a rack where the new socks join the ring is called at from the well and fr
   // The ring's last stop is the main belt's last.
   expect comes_from == Set.of([rack - 1, plan.belts[0].spots.size - 1])
   expect (plan.spot(rack).at - vec2(74.0, 55.0)).length() < hall.rack_radius
+}
+
+// ## A plain model, which follows every way that a sock could go
+
+// The belts' middles, as straight lines from stop to stop.
+data Survey { ways: Map<StopId, List<StopId>>, places: Map<StopId, Vec2> }
+
+fn Survey.new(plan: Plan) -> Survey {
+  stops = plan.routes().stops
+  var survey = Survey { ways: Map(), places: Map.of(stops.keys(), id => (id, plan.spot(id).at)) }
+  for id, stop in stops {
+    survey.ways[id] = [stop.next]
+    if stop.branch is some(branch) { survey.ways[id].push(branch.first) }
+  }
+
+  survey
+}
+
+// Whether a sock could come under a disc at this stop, and leave it again without having been
+// there.
+fn Survey.can_slip_past(self, rack: StopId, radius: F32) -> Bool {
+  center = @places[rack]
+  var to_visit = List<StopId>(), seen = Set<StopId>()
+  if (@places[intake] - center).length() < radius { to_visit.push(intake) }
+  for from, ways in @ways {
+    if (@places[from] - center).length() < radius { continue }
+    to_visit.append(
+      ways.filter(to => distance_to_line(center, @places[from], @places[to]) < radius)
+    )
+  }
+
+  while to_visit.pop() is some(stop) {
+    if stop == rack or not seen.add(stop) { continue }
+    if (@places[stop] - center).length() >= radius { return true }
+    to_visit.extend(@ways[stop])
+  }
+
+  false
+}
+
+// At a disc's very edge, the model and the plan may round differently.
+const sliver: F32 = 0.01
+
+fn expect_no_sock_slips_past(plan: Plan) {
+  survey = Survey.new(plan)
+  expect not plan.racks.any(rack => survey.can_slip_past(rack, hall.rack_radius - sliver))
+}
+
+test "wherever a rack is tapped, no sock can ride under it without calling" {
+  plan = layouts.lay_out(each(Layout.all), layouts.bare_ring())
+  expect_no_sock_slips_past(plan)
+  survey = Survey.new(plan)
+  for _, point in survey.places {
+    site = plan.rack_site(point) catch _ { continue }
+    expect not survey.can_slip_past(site, hall.rack_radius - sliver)
+  }
+}
+
+test "wherever a loop is drawn, no sock can ride under a rack without calling" {
+  set_time_limit(2m)
+  plan = layouts.lay_out(each(Layout.starter, Layout.rainbow), layouts.bare_ring())
+  spots = plan.belts.flat_map(belt => belt.spots)
+  for k in 0..spots.size by 3 {
+    var built = copy plan
+    _ = built.add_loop([spots[k * 37 % spots.size].at, spots[k].at]) catch _ { continue }
+    expect_no_sock_slips_past(built)
+  }
+}
+
+// A number picks a stop of whichever belts there are by then.
+type Edit = draw(from: u16, via: (u8, u8), to: u16) | place_rack(u16) | erase(u16)
+
+test "however the belts are built, no sock can ride under a rack without calling" (
+  edits: List<Edit>,
+) {
+  set_time_limit(2m)
+  var plan = layouts.starter()
+  for change in edits[..min(edits.size, 12)] {
+    apply(edit plan, change) catch _ { continue }
+    expect_no_sock_slips_past(plan)
+  }
+}
+
+fn apply(edit plan: Plan, change: Edit) {
+  stops = plan.routes().stops.keys()
+  match change {
+    :draw(from, (x, y), to) => {
+      (start, end) = (plan.spot(stops[from % stops.size]), plan.spot(stops[to % stops.size]))
+      _ = plan.add_loop([start.at, vec2(60.0 + F32(x) * 0.45, F32(y) / 2.0), end.at])
+    }
+    :place_rack(at) => _ = plan.add_rack(plan.spot(stops[at % stops.size]).at)
+    :erase(at) => plan.erase_loop(stops[at % stops.size])
+  }
 }

@@ -14,6 +14,14 @@ pub fn Spot.mix(self, other: Spot, t: F32) -> Spot {
   Spot { at: @at.mix(other.at, t), heading: @heading.mix(other.heading, t).normalize_or_zero() }
 }
 
+// Whether the step from here to `next` draws level with the point, less than `radius` from it.
+pub fn Spot.passes(self, next: Spot, point: Vec2, radius: F32) -> Bool {
+  (ahead, behind) = ((point - @at).dot(@heading), (next.at - point).dot(next.heading))
+  ahead > 0.0
+    and behind >= 0.0
+    and (@at.mix(next.at, ahead / (ahead + behind)) - point).length() < radius
+}
+
 fn angle_of(vector: Vec2) -> F32 { vector.y.atan2(vector.x) }
 
 // Drives from `start` along the stroke, always steering for a point that's a little way ahead. It

@@ -3,6 +3,7 @@
 import shading { Vec2 }
 import ../rules/fork { Fork }
 import ../rules/routes { Branch, Routes, Stop, StopId }
+import ../rules/sock { Sock }
 import ./hall
 import ./path { Spot }
 
@@ -77,6 +78,10 @@ pub type Plan {
   // Every rack is on a belt, and none is at the intake, where socks land without passing it.
   claim @racks.size <= most_racks
   claim every rack in @racks { @has(rack) and rack != routes.intake }
+  // A belt passes under a rack only by way of the rack's own stop, so its socks call there.
+  claim every rack in @racks {
+    every belt in @belts { @calls_at(belt, rack) }
+  }
   // A fork holds until the player changes that fork, or erases its loop.
   claim every method except [set_fork] { @keeps_forks_of(old self) }
   claim every method except [set_fork, erase_loop, strip] { @builds_on(old self) }
@@ -87,6 +92,21 @@ pub spec fn Plan.has(self, stop: StopId) -> Bool { @belts.any(belt => belt.has(s
 
 pub spec fn Plan.fork_at(self, stop: StopId) -> Fork? {
   @belts.first_where(belt => belt.source?.stop == stop)?.source?.fork
+}
+
+// Whether a sock can go between these stops in one beat, on this belt or by turning on to it.
+spec fn Belt.leads(self, from: StopId, to: StopId) -> Bool {
+  (@has(from) and to == @after(from)) or (@source?.stop == from and to == @first)
+}
+
+spec fn Plan.calls_at(self, belt: Belt, rack: StopId) -> Bool {
+  every from: StopId {
+    every to: StopId {
+      if belt.leads(from, to) and @spot(from).passes(@spot(to), @spot(rack).at, hall.rack_radius) {
+        to == rack
+      }
+    }
+  }
 }
 
 // Each of the earlier plan's forks is as it was, or has gone.
@@ -205,6 +225,16 @@ pub proof fn routes_are_sound(plan: Plan, routes: Routes, id: StopId) {
   claim routes.stops.has(id) == plan.has(id)
   claim if routes.stops.get(id) is some(stop) {
     plan.has(stop.next) and if stop.branch is some(branch) { plan.has(branch.first) }
+  }
+}
+
+// Whichever way the forks send a sock, if that takes it under a rack, it's to the rack's own stop.
+pub proof fn socks_call_at_racks(plan: Plan, routes: Routes, from: StopId, sock: Sock, beat: Int) {
+  require plan.is_mapped_by(routes) and routes.stops.has(from)
+
+  spec to = routes.stops[from].next_for(sock, beat)
+  claim every rack in routes.racks {
+    if plan.spot(from).passes(plan.spot(to), plan.spot(rack).at, hall.rack_radius) { to == rack }
   }
 }
 
