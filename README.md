@@ -11,6 +11,9 @@ socks until few patterns pass each rack. The figure at the top right shows how w
 - **Drag from a belt to a belt** to draw a loop, which bridges any belt that it crosses.
 - **Tap a fork's round sign** to choose the colors, stripes or sizes that turn off. A new fork tosses a coin.
 - **Place racks, erase, and undo.** Socks on whatever is erased go to the strays, which can be tipped back.
+- **Wherever the middle of a belt runs under a rack's disc, its socks call at that rack.** A tap on a merge
+  puts the rack where the belts have joined, if there's room. Any other rack or loop that would let socks
+  slip by is refused, as at a crossing. The chalk shows beforehand where a rack will stand, or turns red.
 - **Tap a sock** to ride along with it. Drag the floor, scroll or pinch to look closely at anything.
 - A load takes 23 minutes to pour, or about 70 seconds at the top speed. "Start over" has other layouts.
 - The keys are L, R and E for the tools, P to pause, F to follow, Escape, and Ctrl+Z.
@@ -37,6 +40,8 @@ These are proved, for any socks on any belts:
   exactly one turn, and if it finds its twin on a peg, the two end that beat as a pair. Other socks that
   come in the same beat can't displace that twin, and if two come for it, the first takes it. No rack holds
   two twins, or stands where socks are poured on to it.
+- **A sock that rides past a rack's middle, under its disc, comes to that rack,** however the belts were
+  built. Each new rack and loop is checked for this, and erasing or setting a fork can't spoil it.
 - **A full rack releases the sock whose pattern it has seen least lately.** A sock with no twin waiting is
   always hung, and displaces nobody if there's a free peg. The sock that rides on is the released one,
   and both are still timed from when they were poured. No rack holds more than six.
@@ -60,7 +65,8 @@ code, and tests check those. It also stops short of these, which are only tested
   not on a real one.
 - Undo, Redo and the menu's layouts, which replace the whole plan and so may change any fork.
 - The belts' geometry: that a fair stroke or rack is accepted, that stops which join are side by side, and
-  that no sign or rack hides another.
+  that no sign or rack hides another. So is where a tap on a merge puts its rack, and that the measure of
+  riding past a rack catches every way of going under its disc.
 - How many beats there are in a second, and the share of socks that are paired early.
 - That every pair gets a patch of its own, and that tipping back often enough leaves only the odd socks
   of one small load.
@@ -76,8 +82,6 @@ square left for a pair's color.
 - **Should a load always end?** If pattern forks send socks round the chute, those that find no peg ride
   for ever, and the closing notice never comes. The page says nothing unless the belts jam. A tired sock
   could instead give up wherever it is.
-- **Should a rack serve both belts where two cross or merge?** It can stand there, and serves only one. A
-  sock on the other then seems to pass its waiting twin. Such a place could instead be refused.
 - **Should the belts, or the quilt, be kept across a reload?** And should "A new load of socks" ask first?
   It throws the quilt away, and Undo doesn't bring that back.
 
@@ -91,6 +95,9 @@ square left for a pair's color.
   36 a second. The pouring waits while 6,000 are riding, as happens if a loop traps them.
 - Bridges stack three high. A loop that crosses the highest is drawn level with it, though no sock changes
   belts there.
+- A merge is where two belts run side by side, within a rack's reach, all the way until they join. Belts
+  that cross and part before they join make a crossing.
+- A sock whose time is up gives up where it is, even at the edge of a rack that it hasn't come to yet.
 - Socks also leave a rack when it's taken down, and when the belts have run dry. They become strays.
 
 ## The code

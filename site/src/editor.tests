@@ -1,5 +1,5 @@
 import shading { direction, vec2 }
-import ./marks
+import ./marks { Tone }
 import ./plan/layouts { Layout }
 import ./plan/plan { Refusal, Source }
 import ./plan/traffic
@@ -68,6 +68,24 @@ test "a new loop's sign doesn't hide under a rack, where erasing the rack would 
   expect not editor.plan.racks.has(rack) and editor.plan.belts == belts
 }
 
+test "the chalk shows where a rack will stand, or that a rack or a loop will be refused" {
+  var editor = Editor.new(layouts.starter())
+  editor.begin_stroke(vec2(130.0, 106.0))
+  for point in [vec2(124.0, 97.0), vec2(104.0, 82.0), vec2(84.0, 70.0), vec2(74.0, 66.0)] {
+    editor.extend_stroke(point)
+  }
+
+  expect Set.of(marks.of(editor, none).map(mark => mark.tone)) == Set.of([Tone.refused, :white])
+  expect editor.finish_stroke() fails Refusal.under_rack
+
+  editor.pick_up(:rack)
+  expect marks.of(editor, vec2(111.0, 60.0)).map(mark => mark.tone) == [:refused]
+  chalk = marks.of(editor, vec2(166.0, 62.0)).map(mark => (mark.at, mark.tone))
+  editor.tap(vec2(166.0, 62.0))
+  expect editor.plan.racks.last() == editor.plan.belts[4].joins
+  expect chalk == [(editor.plan.spot(editor.plan.belts[4].joins).at, :ready)]
+}
+
 fn expect_each_part_can_be_tapped(editor: Editor) {
   for rack in editor.plan.racks {
     expect editor.part_at(editor.plan.spot(rack).at) == :rack(rack)
@@ -84,11 +102,13 @@ test "wherever a loop begins and whichever way it sets off, each rack and sign c
   spots = plan.belts.flat_map(belt => belt.spots)
   var built = 0
   for k in 0..spots.size by 3 {
-    for turn in 0..6 {
+    for turn in 0..12 {
       var editor = Editor.new(plan)
       editor.begin_stroke(spots[k].at)
-      editor.extend_stroke(spots[k].at + spots[k].heading.rotate(direction(F32(turn))) * 12.0)
-      editor.extend_stroke(vec2(120.0, 106.0))
+      editor.extend_stroke(spots[k].at + spots[k].heading.rotate(direction(F32(turn % 6))) * 12.0)
+
+      // The first end is on one of the starter's racks, and the second is on open belt.
+      editor.extend_stroke(vec2(if turn < 6 { 120.0 } else { 138.0 }, 106.0))
       editor.finish_stroke() catch _ { continue }
       expect_each_part_can_be_tapped(editor)
       built += 1

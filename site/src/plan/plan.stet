@@ -19,6 +19,9 @@ const fork_spacing: F32 = 5.0
 // A stroke begins about where its turn should end, so its fork goes a few stops earlier.
 const run_up = 3
 
+// One rack would cover two belts this close, give or take a stop.
+const side_by_side: F32 = hall.rack_radius + 1.0
+
 pub table Refusal | message: Str {
   starts_off_belt | "That has to be on a belt."
   ends_off_belt   | "End on a belt, so that the socks can get back."
@@ -27,6 +30,8 @@ pub table Refusal | message: Str {
   blocked         | "Belts have to stay on the open floor."
   crowded         | "There's no room there. Try further along the belt."
   no_racks_left   | "Every rack is in use. Take one down first."
+  under_rack      | "A belt would run under a rack without calling at it."
+  crowded_merge   | "A belt would run under a rack here, and there's no room where the belts join."
 }
 
 pub data Source { stop: StopId, fork: Fork }
@@ -39,6 +44,17 @@ pub fn Belt.has(self, stop: StopId) -> Bool { @first <= stop < @first + @spots.s
 
 pub fn Belt.after(self, stop: StopId) -> StopId {
   if @has(stop + 1) { stop + 1 } else { @joins }
+}
+
+// Its stops, with the ones that it leaves and joins.
+pub fn Belt.course(self) -> List<StopId> {
+  spec before = if @source is none { 0 } else { 1 }
+  claim result.size == before + @spots.size + 1 and result.last() == @joins
+  claim if @source is some(source) { result[0] == source.stop }
+  claim every stop in @first..@end() { result[before + stop - @first] == stop }
+
+  own = List.filled_by(@spots.size, k => @first + k) + [@joins]
+  if @source is some(source) { [source.stop] + own } else { own }
 }
 
 // A loop's sign stands a little way in, where it has begun to turn away.
@@ -80,7 +96,7 @@ pub type Plan {
   claim every rack in @racks { @has(rack) and rack != routes.intake }
   // A belt passes under a rack only by way of the rack's own stop, so its socks call there.
   claim every rack in @racks {
-    every belt in @belts { @calls_at(belt, rack) }
+    every belt in @belts { calls_at(@belts, belt, rack) }
   }
   // A fork holds until the player changes that fork, or erases its loop.
   claim every method except [set_fork] { @keeps_forks_of(old self) }
@@ -99,11 +115,23 @@ spec fn Belt.leads(self, from: StopId, to: StopId) -> Bool {
   (@has(from) and to == @after(from)) or (@source?.stop == from and to == @first)
 }
 
-spec fn Plan.calls_at(self, belt: Belt, rack: StopId) -> Bool {
+spec fn spot_on(belts: [Belt], stop: StopId) -> Spot? {
+  belt = try belts.first_where(it => it.has(stop))
+  belt.spots[stop - belt.first]
+}
+
+spec fn goes_under(from: Spot?, to: Spot?, rack: Spot?) -> Bool {
+  opaque
+
+  (from, to, rack) is (some(here), some(next), some(center))
+    and here.passes(next, center.at, hall.rack_radius)
+}
+
+spec fn calls_at(belts: [Belt], belt: Belt, rack: StopId) -> Bool {
   every from: StopId {
     every to: StopId {
-      if belt.leads(from, to) and @spot(from).passes(@spot(to), @spot(rack).at, hall.rack_radius) {
-        to == rack
+      if belt.leads(from, to) and to != rack {
+        not goes_under(spot_on(belts, from), spot_on(belts, to), spot_on(belts, rack))
       }
     }
   }
@@ -150,12 +178,20 @@ pub fn Plan.belt_of(self, stop: StopId) -> read Belt {
   @belts[index]
 }
 
-pub fn Plan.spot(self, stop: StopId) -> Spot {
-  belt = @belt_of(stop)
-  belt.spots[stop - belt.first]
+pub fn Plan.spot(self, stop: StopId) -> Spot { spot_among(@belts, stop) }
+
+fn spot_among(belts: [Belt], stop: StopId) -> Spot {
+  claim identical(spot_on(belts, stop), some(result))
+
+  index = belts.find_where(belt => belt.has(stop)) else panic("no belt has that stop")
+  belts[index].spots[stop - belts[index].first]
 }
 
 fn Plan.distance(self, stop: StopId, point: Vec2) -> F32 { (@spot(stop).at - point).length() }
+
+fn Plan.gap(self, stop: StopId, other: StopId) -> F32 { @distance(stop, @spot(other).at) }
+
+fn Plan.after(self, stop: StopId) -> StopId { @belt_of(stop).after(stop) }
 
 pub fn Plan.stop_near(self, point: Vec2) -> StopId? {
   claim if result is some(stop) { @has(stop) }
@@ -234,7 +270,9 @@ pub proof fn socks_call_at_racks(plan: Plan, routes: Routes, from: StopId, sock:
 
   spec to = routes.stops[from].next_for(sock, beat)
   claim every rack in routes.racks {
-    if plan.spot(from).passes(plan.spot(to), plan.spot(rack).at, hall.rack_radius) { to == rack }
+    if goes_under(spot_on(plan.belts, from), spot_on(plan.belts, to), spot_on(plan.belts, rack)) {
+      to == rack
+    }
   }
 }
 
@@ -247,6 +285,9 @@ pub fn Plan.loop_along(self, stroke: [Vec2]) -> Belt {
   }
 
   claim if succeeds { result.source is some(source) and @can_fork_at(source.stop) }
+  claim if succeeds {
+    every rack in @racks { calls_at(@belts + [result], result, rack) }
+  }
 
   start = @fork_site(stroke.first() else fail Refusal.starts_off_belt)
   end = @stop_near(stroke[stroke.size - 1]) else fail Refusal.ends_off_belt
@@ -263,6 +304,8 @@ pub fn Plan.loop_along(self, stroke: [Vec2]) -> Belt {
   source = Source { stop: start, fork: :coin }
   belt = Belt { first: @next_stop, spots, joins: goals[goal], source }
   if not @has_room_at(belt.sign().at, hall.rack_radius, fork_spacing) { fail Refusal.crowded }
+  belts = @belts + [belt]
+  if @racks.any(rack => not bypasses(belts, belt, rack).is_empty()) { fail Refusal.under_rack }
   belt
 }
 
@@ -286,7 +329,7 @@ fn Plan.stops_from(self, first: StopId, count: Int) -> List<StopId> {
   }
 
   var stops: List<StopId> = [first]
-  for k in 1..count { stops.push(@belt_of(stops[k - 1]).after(stops[k - 1])) }
+  for k in 1..count { stops.push(@after(stops[k - 1])) }
   stops
 }
 
@@ -309,8 +352,14 @@ pub fn Plan.add_loop(edit self, stroke: [Vec2], fork: Fork = :coin) -> StopId {
 
   belt = @loop_along(stroke)
   source = belt.source else panic("a loop has a source")
+  spec checked = @belts + [belt]
   @next_stop += belt.spots.size
   @belts.push(Belt { ..belt, source: Source { stop: source.stop, fork } })
+  prove every stop: StopId { identical(spot_on(@belts, stop), spot_on(checked, stop)) }
+  prove every stop: StopId {
+    if (old self).has(stop) { identical(spot_on(@belts, stop), spot_on(old @belts, stop)) }
+  }
+
   source.stop
 }
 
@@ -331,6 +380,8 @@ pub fn Plan.set_fork(edit self, stop: StopId, fork: Fork) {
   for edit belt in @belts {
     if edit belt.source is some(source) and source.stop == stop { source.fork = fork }
   }
+
+  prove every at: StopId { identical(spot_on(@belts, at), spot_on(old @belts, at)) }
 }
 
 spec fn Belt.falls_with(self, stop: StopId, others: [Belt]) -> Bool {
@@ -375,6 +426,10 @@ pub fn Plan.erase_loop(edit self, stop: StopId) {
   doomed = @resting_on(stop)
   @belts.retain(belt => not doomed.any(gone => gone.first == belt.first))
   @racks.retain(rack => not doomed.any(gone => gone.has(rack)))
+  prove every at: StopId {
+    if @belts.any(belt => belt.has(at)) { identical(spot_on(@belts, at), spot_on(old @belts, at)) }
+  }
+
   prove every belt in old @belts {
     every at: StopId {
       if belt.has(at) { @has(at) == not doomed.any(gone => gone.first == belt.first) }
@@ -406,13 +461,87 @@ pub fn Plan.rack_site(self, point: Vec2) -> StopId {
     @has(result) and result != routes.intake and @racks.size < most_racks
   }
 
+  claim if succeeds {
+    every belt in @belts { calls_at(@belts, belt, result) }
+  }
+
   stop = @stop_near(point) else fail Refusal.starts_off_belt
   if @racks.size >= most_racks { fail Refusal.no_racks_left }
 
-  // Socks land on the intake without passing it, so a rack there would miss them.
-  if stop == routes.intake { fail Refusal.crowded }
-  if not @has_room(stop, hall.rack_radius * 1.9, hall.rack_radius) { fail Refusal.crowded }
+  // On a merge, the rack moves on to where the belts have joined, and so serves both.
+  passing = @all_bypasses(stop)
+  merges = passing.filter_map(other => @merge_of(stop, other))
+  if not merges.is_empty() {
+    return merges.first_where(
+      merge => @has_room_for_rack(merge) and @all_bypasses(merge).is_empty()
+    ) else fail Refusal.crowded_merge
+  }
+
+  if not @has_room_for_rack(stop) { fail Refusal.crowded }
+  if not passing.is_empty() { fail Refusal.under_rack }
   stop
+}
+
+// Socks land on the intake without passing it, so a rack there would miss them.
+fn Plan.has_room_for_rack(self, stop: StopId) -> Bool {
+  stop != routes.intake and @has_room(stop, hall.rack_radius * 1.9, hall.rack_radius)
+}
+
+// The stops to which this belt would carry socks under a rack at that stop, without their calling.
+fn bypasses(belts: [Belt], belt: Belt, rack: StopId) -> List<StopId> {
+  claim if result.is_empty() and belt.spots.size > 0 { calls_at(belts, belt, rack) }
+
+  (stops, center) = (belt.course(), spot_among(belts, rack))
+  var found = List<StopId>()
+  for k in 1..stops.size {
+    invariant if found.is_empty() {
+      every j in 1..k {
+        stops[j] == rack
+          or not goes_under(
+            spot_on(belts, stops[j - 1]),
+            spot_on(belts, stops[j]),
+            spot_on(belts, rack),
+          )
+      }
+    }
+
+    (from, to) = (spot_among(belts, stops[k - 1]), spot_among(belts, stops[k]))
+    if stops[k] != rack and from.passes(to, center.at, hall.rack_radius) { found.push(stops[k]) }
+  }
+
+  prove every stop in belt.first..belt.end() {
+    k = stop - belt.first + if belt.source is none { 1 } else { 2 }
+    stops[k - 1] == stop and stops[k] == belt.after(stop)
+  }
+
+  found
+}
+
+fn Plan.all_bypasses(self, rack: StopId) -> List<StopId> {
+  claim if result.is_empty() {
+    every belt in @belts { calls_at(@belts, belt, rack) }
+  }
+
+  @belts.flat_map(belt => bypasses(@belts, belt, rack))
+}
+
+// Where the belts through these stops join, if they run side by side until then.
+fn Plan.merge_of(self, stop: StopId, other: StopId) -> StopId? {
+  claim if result is some(merge) and @has(stop) { @has(merge) }
+
+  var left = stop, right = other
+  while left != right {
+    (next_left, next_right) = (@after(left), @after(right))
+    if @gap(next_left, right) < @gap(left, next_right) {
+      left = next_left
+    } else {
+      right = next_right
+    }
+
+    if @gap(left, right) > side_by_side { return none }
+  }
+
+  left
 }
 
 pub fn Plan.add_rack(edit self, point: Vec2) -> StopId {

@@ -38,7 +38,7 @@ pub fn Belts.new(plan: Plan) -> Belts {
 }
 
 fn Belts.add(edit self, belt: Belt, plan: Plan, deck_of: Map<StopId, Deck>) {
-  stops = stops_of(belt)
+  stops = belt.course()
   on_deck = stops.map(stop => deck_of[stop])
   for k, stop in stops[..stops.size - 1] {
     (from, to) = (plan.spot(stop), plan.spot(stops[k + 1]))
@@ -58,12 +58,6 @@ fn near(on_deck: [Deck], k: Int) -> [Deck] { on_deck[max(k - 4, 0)..min(k + 5, o
 // An average, so that a bridge's shadow moves away from it gradually.
 fn height_at(on_deck: [Deck], k: Int) -> F32 {
   1.0 + F32(near(on_deck, k).sum()) / F32(near(on_deck, k).size)
-}
-
-// A belt's stops, with the ones that it leaves and joins.
-fn stops_of(belt: Belt) -> List<StopId> {
-  own = List.filled_by(belt.spots.size, k => belt.first + k) + [belt.joins]
-  if belt.source is some(source) { [source.stop] + own } else { own }
 }
 
 // Where a rider lies, or has got to on its way down from a peg. It's none if its belt has just
