@@ -1,5 +1,9 @@
 import shading { vec2 }
+import ./looking { backward_loop }
+import ./plan/layouts { Layout }
+import ./report { Report }
 import ./rules/fork { Fork }
+import ./rules/sock { SockSize }
 
 // A loop that leaves the ring's top and comes back, with a rack on it and another beside it.
 fn two_racks(fork: Fork) -> Plan {
@@ -73,4 +77,46 @@ test "with the strays tipped back often enough, only the odd socks are left, and
   expect strays.size == world.odd_socks == world.laundry.singles()
   expect Set.of(strays.map(stray => stray.sock.pattern)).size == strays.size
   expect 2 * world.quilt.sewn == 1500 - strays.size
+}
+
+// ## The opening load, from its first beat to its last
+
+fn with_backward_loop(take plan: Plan, fork: Fork) -> Plan {
+  _ = plan.add_loop(backward_loop.map(((x, y)) => vec2(F32(x), F32(y))), fork: fork)
+  plan
+}
+
+// Returns the closing figures.
+fn run_dry_within(minutes: Int, plan: Plan) -> (Int, Int) {
+  var world = World.new(1, plan)
+  world.run(F64(minutes) * 60.0)
+  report = Report.on(world)
+  expect report.state == :run_dry(world.odd_socks)
+  (report.pairs, report.strays)
+}
+
+test "the opening load runs dry on the menu's layouts" {
+  set_time_limit(5m)
+  (layout, figures) = each((Layout.starter, (13_246, 23_508)), (Layout.rainbow, (19_096, 11_808)))
+  expect run_dry_within(30, layouts.lay_out(layout, layouts.bare_ring())) == figures
+}
+
+test "a load runs dry even if a loop keeps one color from the chute" {
+  set_time_limit(5m)
+  plan = with_backward_loop(layouts.starter(), :by_color([:pink]))
+  expect run_dry_within(25, plan) == (14_506, 20_988)
+}
+
+test "a loop that traps every sock jams the belts, and they run dry three minutes after the last is poured" {
+  set_time_limit(10m)
+  var world = World.new(1, with_backward_loop(layouts.bare_ring(), :by_size(SockSize.all)))
+  while world.laundry.beat < 2160 { world.beat() }
+  expect world.laundry.strays.is_empty() and Report.on(world).state == :jammed
+  world.beat()
+  expect world.laundry.strays.size == 3 and Report.on(world).state == :jammed
+
+  while not world.laundry.unpoured.is_empty() { world.beat() }
+  expect world.laundry.beat == 17_947
+  while not world.laundry.has_run_dry() { world.beat() }
+  expect (world.laundry.beat, world.laundry.strays.size) == (20_107, 50_000)
 }
