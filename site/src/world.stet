@@ -24,6 +24,8 @@ pub type World {
   claim @plan.is_mapped_by(@laundry.routes) and @laundry.runs_on(@laundry.routes)
   // No sock is left waiting for a twin that can't come.
   claim if @laundry.has_run_dry() { @laundry.hanging() == 0 }
+  // Whatever the belts and forks, no sock is riding three minutes after the last was poured.
+  claim not @laundry.is_overdue()
   claim every method except [refit] { identical(@plan, old @plan) }
 
 pub fn World.new(seed: Int, take plan: Plan, sock_count: Size = load.full_load) -> World {

@@ -34,7 +34,7 @@ pub type Pair {
 pub data Stray { sock: Sock, from: StopId, beat: Int }
 
 // `load` never changes. `unpoured` is poured from its end, and `poured` doesn't count socks that
-// have been tipped back there.
+// have been tipped back there. `last_poured_at` is a beat.
 pub type Laundry {
   pub readonly load: List<Sock>,
   pub readonly routes: Routes,
@@ -45,6 +45,7 @@ pub type Laundry {
   pub readonly strays: List<Stray> = [],
   pub readonly poured: Int = 0,
   pub readonly beat: Int = 0,
+  last_poured_at: ProofOnly<Int> = proof_only(0),
 }
   // Twice the pairs plus the singles equals the socks poured in.
   claim 2 * @pairs.size + @riders.size + hanging_on(@racks) + @strays.size == @poured
@@ -59,6 +60,15 @@ pub type Laundry {
         + @pairs.count(pair => pair.passed.sock == sock)
         + @strays.count(stray => stray.sock == sock)
   }
+  // No sock's time is counted from later than the last pouring.
+  claim @last_poured_at <= @beat
+  claim every rider in @riders { rider.single.poured_at <= @last_poured_at }
+  claim every _, rack in @racks {
+    every waiter in rack.waiters { waiter.single.poured_at <= @last_poured_at }
+  }
+  claim every pub method {
+    @last_poured_at == if @poured > old @poured { @beat } else { old @last_poured_at }
+  }
   // A method that's added later can't change the load or a fork either, or make a pair outside a
   // beat.
   claim every method { @load == old @load }
@@ -70,6 +80,11 @@ pub type Laundry {
 
 spec fn hanging_on(racks: Map<StopId, Rack>) -> Int {
   racks.values().sum(rack => rack.waiters.size)
+}
+
+// Whether socks are still riding three minutes after the last was poured.
+pub spec fn Laundry.is_overdue(self) -> Bool {
+  not @riders.is_empty() and @beat - @last_poured_at >= 3 * 60 * beats_per_second
 }
 
 // The belts have this shape, and there's a rack at each of its racks' stops and nowhere else.
@@ -106,6 +121,9 @@ pub fn Laundry.step(edit self) -> ignorable ProofOnly<(List<Laundry>, List<Laund
   // Only the player changes a fork or a rack.
   claim identical(@routes, old @routes) and @load == old @load
   claim every stop: StopId { @racks.has(stop) == (old @racks).has(stop) }
+
+  // Whatever the belts and forks, a load comes to an end.
+  claim not @is_overdue()
 
   // Every sock has exactly one turn, and nothing else happens but the pouring.
   claim turn.are_taken_from(0, :twins_only, @beat, old self, result.0)
@@ -189,6 +207,7 @@ fn Laundry.pour(edit self) {
   single = Single { sock, poured_at: @beat }
   @riders.push(Rider { single, from: routes.intake, at: routes.intake })
   @poured += 1
+  @last_poured_at = proof_only(@beat)
 }
 
 spec fn Laundry.has_pair(self, waited: Single, passed: Single) -> Bool {

@@ -125,6 +125,38 @@ test "twins that wait on different racks meet once the pegs are cleared and they
   expect (laundry.pairs.size, laundry.singles()) == (1, 2)
 }
 
+// The loop joins the ring before its own fork, so the socks that it takes never get to the chute.
+fn trap(fork: Fork, racks: List<StopId> = []) -> Routes {
+  var routes = ring(fork, racks)
+  routes.stops[12] = Stop { next: 1 }
+  routes
+}
+
+test "whatever the forks and racks, a sock gives up just when its time is up, and the load ends" (
+  fork: Fork,
+  is_trap: Bool,
+  rack_stops: List<u8>,
+) {
+  set_time_limit(2m)
+  racks = List.filled_by(12, k => k + 1).filter(stop => rack_stops.any(it => it % 32 == stop))
+  routes = if is_trap { trap(fork, racks) } else { ring(fork, racks) }
+  var laundry = Laundry.new(load.new(3, count: 30), routes)
+
+  // The last sock is poured at beat 10.
+  for beat in 1..=10 + 2160 {
+    due = laundry.riders.filter(rider => {
+      beat - rider.single.poured_at >= if rider.at == 8 { 720 } else { 2160 }
+    })
+
+    earlier = laundry.strays.size
+    laundry.step()
+    expect laundry.strays[earlier..].reversed()
+      == due.map(rider => Stray { sock: rider.single.sock, from: rider.at, beat })
+  }
+
+  expect laundry.has_run_dry()
+}
+
 type Move = run(u8) | fork(Fork) | racks(on_ring: Bool, on_loop: Bool) | clear_pegs | tip_back
 
 // This is proved too, but by way of turn.stet, with which it shares nothing.
