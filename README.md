@@ -3,7 +3,9 @@
 A giant laundry has tipped fifty thousand patterned socks on to its belts. They climb a spiral out of a
 deep well and circulate, looking for their twins. A peg rack lets six of them wait. Twins that meet roll
 up together and bounce away to a star quilt, which has a patch for every pair. A sock that has been out
-for a minute gives up when it next passes the chute, and slides into the basket of strays.
+for a minute gives up when it next passes the chute, and slides into the basket of strays. After three
+minutes it gives up wherever it's riding, and is tossed there. Time on a peg counts, but a hanging sock
+stays until it's taken or released. A stray that's tipped back starts afresh.
 
 There are 192 patterns (8 colors, 8 stripes and 3 sizes) and only 20 racks, so the game is to divide the
 socks until few patterns pass each rack. The figure at the top right shows how well that's going.
@@ -54,8 +56,10 @@ These are proved, for any socks on any belts:
 - **The belts stay joined up, and the socks meet the forks and racks of the plan that the laundry was
   given.** Every stop leads to a stop that's there, and none has two forks. Erasing a loop takes just the
   loops and racks that rest on it, and leaves alone the socks on the other belts and racks.
-- **A sock gives up only** at the chute, once its minute is up, or if its belt or rack is taken away, or if
-  it's still on a peg when the belts have run dry. By then every single is among the strays.
+- **A sock gives up only** at the chute once its minute is up, or on any belt once its three minutes are
+  up, or if its belt or rack is taken away, or if it's still on a peg when the belts have run dry. By then
+  every single is among the strays.
+- **No sock is riding three minutes after the last was poured,** whatever the belts and forks.
 
 A proof says nothing of a call that panics. It takes numbers such as the six pegs and the minute from the
 code, and tests check those. It also stops short of these, which are only tested:
@@ -79,9 +83,6 @@ square left for a pair's color.
 
 ## Questions for the owner
 
-- **Should a load always end?** If pattern forks send socks round the chute, those that find no peg ride
-  for ever, and the closing notice never comes. The page says nothing unless the belts jam. A tired sock
-  could instead give up wherever it is.
 - **Should the belts, or the quilt, be kept across a reload?** And should "A new load of socks" ask first?
   It throws the quilt away, and Undo doesn't bring that back.
 

@@ -1,6 +1,6 @@
 import shading { vec2 }
 import test_tabs { BrowserTab, css, open_blank_tab, open_tab, wait }
-import ./looking { drag_through, open_paused, tap_in_hall }
+import ./looking { backward_loop, drag_through, open_paused, tap_in_hall }
 import ./plan/layouts
 import ./world { World }
 
@@ -92,6 +92,19 @@ test "a whole load runs dry, and a new one can be started" {
   tab.click("Start a new load")
   wait(500ms)
   expect figures(tab) == [0, 0, 0] and tab.count(css(".ending")) == 0
+}
+
+test "the closing notice comes even if a loop keeps one color from the chute" {
+  set_time_limit(5m)
+  tab = open_paused()
+  drag_through(tab, backward_loop)
+  tab.pointer_up()
+  for button in ["Color", "red", "orange", "yellow", "green", "pink"] { tab.click(button) }
+  expect tab.texts(css(".choices [aria-pressed=true]")) == ["pink"]
+  tab.set_frame_rate(4)
+  tab.click("20×")
+  wait(80s)
+  expect tab.is_visible("The belts have run dry")
 }
 
 test "a new load runs on the player's own belts, forks and racks" {

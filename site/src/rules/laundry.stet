@@ -15,6 +15,9 @@ pub const belt_capacity = 6000
 // A sock that has been out for this many beats gives up when it next comes to the chute.
 pub const patience = 60 * beats_per_second
 
+// After this many, it gives up wherever it's riding.
+pub const longest_search = 3 * 60 * beats_per_second
+
 // A sock on a belt, which went from one stop to the next at the last beat.
 pub data Rider { single: Single, from: StopId, at: StopId, release: Release? = none }
 
@@ -30,7 +33,7 @@ pub type Pair {
   // Only identical socks are paired.
   claim @waited.sock.pattern == @passed.sock.pattern
 
-// A sock that gave up at the chute, or whose belt or rack was taken away.
+// A sock whose time was up, or whose belt or rack was taken away.
 pub data Stray { sock: Sock, from: StopId, beat: Int }
 
 // `load` never changes. `unpoured` is poured from its end, and `poured` doesn't count socks that
@@ -187,12 +190,14 @@ fn Laundry.move_riders(edit self) -> ProofOnly<List<Laundry>> {
   claim every stop: StopId { @racks.has(stop) == (old @racks).has(stop) }
   claim @has_paired_all_that_met(old @riders, result)
   claim every pair in old @pairs { @pairs.has(pair) }
+  claim @last_poured_at == old @last_poured_at and not @is_overdue()
 
   spec var moments: List<Laundry> = [self]
   for index in reverse 0..@riders.size {
     invariant turn.are_taken_from(index, :everyone, @beat, old self, moments)
       and identical(moments[0], self)
     invariant index <= @riders.size and @riders[..index] == (old @riders)[..index]
+    invariant if @beat - @last_poured_at >= longest_search { @riders.size == index }
 
     @advance(index)
     spec moments = [self] + moments
@@ -237,8 +242,12 @@ fn Laundry.reaches_twin(self, rider: Rider) -> Bool {
 
   stop = @routes.stops.get(rider.at) else return false
   rack = @racks.get(stop.next_for(rider.single.sock, @beat)) else return false
-  gives_up = rider.at == @routes.chute and @beat - rider.single.poured_at >= patience
-  not gives_up and rack.holds_twin_of(rider.single.sock)
+  not @is_out_of_time(rider) and rack.holds_twin_of(rider.single.sock)
+}
+
+fn Laundry.is_out_of_time(self, rider: Rider) -> Bool {
+  @beat - rider.single.poured_at
+    >= if rider.at == @routes.chute { patience } else { longest_search }
 }
 
 fn Laundry.advance(edit self, index: Int) {
@@ -268,8 +277,7 @@ fn Laundry.advance(edit self, index: Int) {
 
   at = @riders[index].at
   stop = @routes.stops.get(at) else return @give_up(index)
-  is_tired = @beat - @riders[index].single.poured_at >= patience
-  if is_tired and at == @routes.chute { return @give_up(index) }
+  if @is_out_of_time(@riders[index]) { return @give_up(index) }
   next = stop.next_for(@riders[index].single.sock, @beat)
   (@riders[index].from, @riders[index].at) = (at, next)
   if @racks.has(next) { @visit_rack(index) }

@@ -157,6 +157,36 @@ test "whatever the forks and racks, a sock gives up just when its time is up, an
   expect laundry.has_run_dry()
 }
 
+test "time on a peg counts, but a sock hangs there until it's taken or released" {
+  last = each(Color.purple, :yellow)
+  var laundry = Laundry.new(socks(Color.all[..6] + [last]), ring(racks: [4]))
+
+  // The last sock is held back until the six on the pegs are out of time.
+  run(edit laundry, 3)
+  laundry.give_up(6)
+  run(edit laundry, 3000)
+  expect laundry.hanging() == 6
+  laundry.tip_strays_back()
+  run(edit laundry, 5)
+  expect (laundry.pairs.size, laundry.riders.size) == if last == :yellow { (1, 0) } else { (0, 1) }
+
+  // Purple has released yellow, which goes no further.
+  laundry.step()
+  expect laundry.strays.map(stray => (stray.sock.pattern.color, stray.from))
+    == if last == :yellow { [] } else { [(Color.yellow, 4)] }
+}
+
+test "a stray that's tipped back has three minutes again" {
+  var laundry = Laundry.new(socks([:red]), trap(:by_color([:red])))
+  for _ in 0..2 {
+    run(edit laundry, 2160)
+    expect laundry.strays.is_empty()
+    laundry.step()
+    expect laundry.strays.size == 1
+    laundry.tip_strays_back()
+  }
+}
+
 type Move = run(u8) | fork(Fork) | racks(on_ring: Bool, on_loop: Bool) | clear_pegs | tip_back
 
 // This is proved too, but by way of turn.stet, with which it shares nothing.
@@ -190,7 +220,8 @@ fn check_step(edit laundry: Laundry) {
     )
     is_hanging = laundry.racks.get(next) is some(rack)
       and rack.waiters.any(waiter => waiter.single.sock == sock)
-    has_given_up = rider.at == 8 and laundry.strays.any(stray => stray.sock == sock)
+    may_give_up = rider.at == 8 or laundry.beat - rider.single.poured_at >= 2160
+    has_given_up = may_give_up and laundry.strays.any(stray => stray.sock == sock)
     expect is_riding or is_paired or is_hanging or has_given_up
 
     // A twin that was waiting there is paired, whatever else came in the same beat.

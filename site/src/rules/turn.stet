@@ -1,6 +1,6 @@
 // What has to happen to a sock on its turn in a beat. Nothing here is ever run: these are the rules
 // that laundry.stet is proved to follow, so they mustn't call the code that moves socks.
-import ./laundry { Laundry, Release, Rider, Stray, belt_capacity, patience }
+import ./laundry { Laundry, Release, Rider, Stray, belt_capacity, longest_search, patience }
 import ./rack { Rack, Single, Waiter, peg_count }
 import ./routes { Routes, StopId, intake }
 
@@ -73,6 +73,7 @@ pub spec fn destination(routes: Routes, beat: Int, rider: Rider) -> StopId? {
   stop = try routes.stops.get(rider.at)
   is_tired = beat - rider.single.poured_at >= patience
   if is_tired and rider.at == routes.chute { return none }
+  if beat - rider.single.poured_at >= longest_search { return none }
   stop.next_for(rider.single.sock, beat)
 }
 

@@ -1,6 +1,31 @@
+import ../looking { backward_loop }
+import ../plan/layouts
+import ../rules/sock { SockSize }
+
 test "strays stay in the basket until it's brimful, and then one in thirty spills" {
   spilled = List
     .filled_by(5400, index => index)
     .filter(index => (place_in_heap(index * 7, index) - hall.basket).length() > basket_radius)
   expect spilled.first() == 2400 and spilled.size == 100
+}
+
+test "a sock that gives up on a belt is tossed straight from there to the basket" {
+  var plan = layouts.bare_ring()
+  _ = plan.add_loop(
+    backward_loop.map(((x, y)) => vec2(F32(x), F32(y))),
+    fork: :by_size(SockSize.all),
+  )
+  var world = World.new(1, plan, sock_count: 1)
+  world.run(180.0)
+  rider = world.laundry.riders[0]
+  (start, end) = (plan.spot(rider.at).at, place_in_heap(rider.single.sock.number, 0))
+  world.run(0.09)
+  var seen = List<Vec2>()
+  for _ in 0..30 {
+    seen.push(cloth_of(world.laundry.strays[0], 0, world, Lens.on(world, Vec2.zero(), 1.0, 0.0)).at)
+    world.run(0.1)
+  }
+
+  expect (seen[0] - start).length() < 2.5 and seen.last() == end
+  expect seen.all(at => lens.distance_to_line(at, seen[0], end) < 0.01)
 }
