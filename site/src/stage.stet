@@ -29,7 +29,12 @@ pub var is_paused = Window.matches_media("(prefers-reduced-motion: reduce)")
 var orders: List<Order> = []
 var screen: HTMLCanvasElement? = none
 
-pub fn order(wanted: Order) { @orders.push(wanted) }
+pub fn order(wanted: Order) {
+  // A new load throws the quilt away, so no control may order one without asking.
+  proved require wanted is not :new_load
+
+  @orders.push(wanted)
+}
 
 pub fn show_on(canvas: HTMLCanvasElement) { @screen = canvas }
 
