@@ -18,6 +18,8 @@ socks until few patterns pass each rack. The figure at the top right shows how w
   slip by is refused, as at a crossing. The chalk shows beforehand where a rack will stand, or turns red.
 - **Tap a sock** to ride along with it. Drag the floor, scroll or pinch to look closely at anything.
 - A load takes 23 minutes to pour, or about 70 seconds at the top speed. "Start over" has other layouts.
+- **A new load** throws the quilt away, so if any pair has been made, it asks first and says how many will
+  go. The belts wait for the answer, and no or Escape changes nothing.
 - The keys are L, R and E for the tools, P to pause, F to follow, Escape, and Ctrl+Z.
 - **Without a pointer,** Tab to the hall. The arrows move it under a crosshair (faster with Shift), and
   + and - zoom. Enter or Space taps there, or begins and ends a loop. Twice on a belt follows a sock.
@@ -71,6 +73,7 @@ code, and tests check those. It also stops short of these, which are only tested
 - The belts' geometry: that a fair stroke or rack is accepted, that stops which join are side by side, and
   that no sign or rack hides another. So is where a tap on a merge puts its rack, and that the measure of
   riding past a rack catches every way of going under its disc.
+- That a new load asks first, by mouse, finger and keyboard.
 - How many beats there are in a second, and the share of socks that are paired early.
 - That every pair gets a patch of its own, and that tipping back often enough leaves only the odd socks
   of one small load.
@@ -80,11 +83,6 @@ code, and tests check those. It also stops short of these, which are only tested
 
 Two things are checked as it runs, and would panic: that a layout fits the ring, and that the quilt has a
 square left for a pair's color.
-
-## Questions for the owner
-
-- **Should the belts, or the quilt, be kept across a reload?** And should "A new load of socks" ask first?
-  It throws the quilt away, and Undo doesn't bring that back.
 
 ## Where the brief was silent
 
@@ -114,7 +112,7 @@ It's all in site/src. proofs/ has the proofs that took Stet a long search, which
 | scene/ | The shaders, in the order that scene.stet draws them. There are no images |
 | stage.stet, bench.stet, camera.stet, commands.stet, views/ | The page's state and its markup |
 
-Of Stet's parts for pages, it uses the look, icons, menus, toasts, tooltips, shortcuts, extra/undo,
+Of Stet's parts for pages, it uses the look, icons, menus, dialog, toasts, tooltips, shortcuts, extra/undo,
 extra/gestures and extra/zoomable's buttons. It leaves out `Zoomable` itself, which scales a picture that
-has edges, where this one is drawn afresh through a camera. It also leaves out dialogs, which are modal,
-since the belts should stay in reach while a card is open.
+has edges, where this one is drawn afresh through a camera. The cards aren't dialogs, which are modal,
+since the belts should stay in reach while one is open.

@@ -1,5 +1,6 @@
 // The page: the hall on a canvas, with its bars laid over it.
 import extra/zoomable/buttons
+import widgets/dialog
 import widgets/toasts
 import widgets/tooltips
 import ./camera
@@ -36,6 +37,7 @@ view Page() {
       <SelectionCard/>
       <Toolbar/>
     </div>
+    <dialog.ConfirmDialog/>
     <toasts.ToastList/>
     <tooltips.Tooltips/>
   </main>

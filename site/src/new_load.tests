@@ -14,6 +14,7 @@ fn choose_new_load(tab: BrowserTab) {
 fn figures(tab: BrowserTab) -> List<Text> { tab.texts(css(".equation, .label, footer small")) }
 
 test "a new load asks first if there are pairs to lose, and only a yes takes them" {
+  set_time_limit(2m)
   tab = open_paused()
   before = figures(tab)
   choose_new_load(tab)
@@ -37,4 +38,79 @@ test "a new load asks first if there are pairs to lose, and only a yes takes the
   expect tab.is_disabled("Undo")
   choose_new_load(tab)
   expect tab.count(css("dialog")) == 0
+}
+
+test "Escape declines, and no key works a shortcut behind the question" {
+  set_time_limit(2m)
+  tab = open_paused()
+  drag_through(tab, [(120, 96), (120, 86)])
+  tab.pointer_up()
+  tab.click("Place a rack")
+  tap_in_hall(tab, vec2(74.0, 63.0))
+  wait(200ms)
+  before = (tab.screen(), tab.texts(css("[aria-pressed=true]")), tab.bounding_boxes(css(".label")))
+  expect tab.texts(css("footer small")) == ["12 left"]
+
+  choose_new_load(tab)
+  for key in ["e", "p", "f", "ctrl+z", "escape"] { tab.press(key) }
+  wait(1s)
+  expect tab.count(css("dialog")) == 0
+  expect (tab.screen(), tab.texts(css("[aria-pressed=true]")), tab.bounding_boxes(css(".label")))
+    == before
+
+  // The shortcuts work again.
+  tab.press("ctrl+z")
+  expect tab.texts(css("footer small")) == ["13 left"]
+}
+
+test "the keyboard can answer either way, and Enter alone keeps the quilt" {
+  set_time_limit(2m)
+  tab = open_paused()
+  for (keys, pairs) in [("enter", "609"), ("tab space", "0")] {
+    tab.press_in("Start over", "enter")
+    for key in ["end", "enter"] { tab.press(key) }
+    expect tab.is_visible("Start a new load?")
+    for key in keys.split(' ') { tab.press(key) }
+    wait(1s)
+    expect tab.texts(css(".equation strong"))[0] == pairs and tab.is_focused("Start over")
+  }
+}
+
+test "the belts wait for the answer, so the count stays true, and then run on" {
+  set_time_limit(2m)
+  tab = open_paused()
+  tab.click("20×")
+  wait(1s)
+  choose_new_load(tab)
+  wait(2s)
+  pairs = tab.texts(css(".equation strong"))[0]
+  expect tab.texts(css("dialog p")) == ["The quilt's {pairs} pairs will be thrown away."]
+  tab.click("Keep the quilt")
+  wait(1s)
+  expect tab.texts(css(".equation strong"))[0] != pairs
+}
+
+test "the question fits a phone, and a finger can answer either way" {
+  set_time_limit(2m)
+  (width, height) = each((320, 568), (568, 320))
+  tab = open_blank_tab()
+  tab.add_touch_screen()
+  tab.resize(width, height)
+  tab.set_reduced_motion(true)
+  tab.set_frame_rate(10)
+  tab.visit("/")
+  wait(300ms)
+  for (answer, pairs) in [("Keep the quilt", "609"), ("Throw it away", "0")] {
+    tab.tap("Start over")
+    tab.tap("A new load of socks")
+    for box in tab.bounding_boxes(css("dialog, dialog button")) {
+      expect box.x >= 0.0 and box.x + box.width <= F64(width)
+      expect box.y >= 0.0 and box.y + box.height <= F64(height)
+    }
+
+    expect not tab.overflows_horizontally(css("dialog"))
+    tab.tap(answer)
+    wait(1s)
+    expect tab.texts(css(".equation strong"))[0] == pairs
+  }
 }

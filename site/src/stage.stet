@@ -4,6 +4,7 @@ import browser
 import gpu
 import graphics
 import shading { Vec2 }
+import widgets/dialog
 import ./bench
 import ./camera
 import ./report { Report }
@@ -34,6 +35,25 @@ pub fn order(wanted: Order) {
   proved require wanted is not :new_load
 
   @orders.push(wanted)
+}
+
+// The belts wait for the answer, so that the question's count stays true.
+pub action ask_for_new_load() {
+  skip if running
+
+  if @report.pairs > 0 {
+    pairs = @report.pairs.with_noun("pair", "pairs")
+    is_agreed = await dialog.confirm(
+      "Start a new load?",
+      detail: "The quilt's {pairs} will be thrown away.",
+      accept: "Throw it away",
+      decline: "Keep the quilt",
+      is_destructive: true,
+    )
+    if not is_agreed { return }
+  }
+
+  @orders.push(:new_load)
 }
 
 pub fn show_on(canvas: HTMLCanvasElement) { @screen = canvas }
@@ -68,7 +88,7 @@ task play {
     seconds = min(now - last_frame, 250.0) / 1000.0
     last_frame = now
     for wanted in replace(edit @orders, []) { obey(wanted, edit world, edit scene) }
-    if not @is_paused { world.run(seconds * @speed.factor) }
+    if not (@is_paused or ask_for_new_load.running) { world.run(seconds * @speed.factor) }
     @report = Report.on(world)
     if camera.followed is some(sock) { @news_of_followed = tracking.tell(world.laundry, sock) }
     if draw(edit scene, world, F32(now / 1000.0)) is some(followed_at) {

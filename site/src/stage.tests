@@ -90,6 +90,13 @@ test "a whole load runs dry, and a new one can be started" {
 
   tab.click("Pause")
   tab.click("Start a new load")
+  expect tab.texts(css("dialog p")) == ["The quilt's 13,246 pairs will be thrown away."]
+  tab.click("Keep the quilt")
+  wait(1s)
+  expect figures(tab) == [pairs, singles, poured] and tab.count(css(".ending")) == 1
+
+  tab.click("Start a new load")
+  tab.click("Throw it away")
   wait(500ms)
   expect figures(tab) == [0, 0, 0] and tab.count(css(".ending")) == 0
 }
@@ -118,6 +125,7 @@ test "a new load runs on the player's own belts, forks and racks" {
 
   tab.click("Start over")
   tab.click("A new load of socks")
+  tab.click("Throw it away")
   wait(200ms)
   expect figures(tab) == [0, 0, 0]
   tab.click("20×")

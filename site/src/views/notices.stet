@@ -27,6 +27,6 @@ view Ending(report: Report, odd_socks: Int) {
       <p>"The strays could still make {twins_left.with_noun("pair", "pairs")}."</p>
       <button class="primary" on.click={stage.order(:tip_strays_back)}>"Tip them back in"</button>
     }
-    <button on.click={stage.order(:new_load)}>"Start a new load"</button>
+    <button on.click={stage.ask_for_new_load()}>"Start a new load"</button>
   </section>
 }

@@ -119,6 +119,6 @@ view StartOver() {
     for layout in Layout.all {
       <menus.MenuItem on.click={bench.lay_out(layout)}>"Belts: {layout.label}"</menus.MenuItem>
     }
-    <menus.MenuItem on.click={stage.order(:new_load)}>"A new load of socks"</menus.MenuItem>
+    <menus.MenuItem on.click={stage.ask_for_new_load()}>"A new load of socks"</menus.MenuItem>
   </menus.Menu>
 }
