@@ -1,3 +1,4 @@
+import ../editor { Editor }
 import ../looking { backward_loop }
 import ../plan/layouts
 import ../rules/sock { SockSize }
@@ -28,4 +29,36 @@ test "a sock that gives up on a belt is tossed straight from there to the basket
 
   expect (seen[0] - start).length() < 2.5 and seen.last() == end
   expect seen.all(at => lens.distance_to_line(at, seen[0], end) < 0.01)
+}
+
+fn draw_loop(edit editor: Editor, edit world: World, points: [(Int, Int)]) {
+  stroke = points.map(((x, y)) => vec2(F32(x), F32(y)))
+  editor.begin_stroke(stroke[0])
+  for point in stroke[1..] { editor.extend_stroke(point) }
+  editor.finish_stroke()
+  world.refit(editor.plan)
+}
+
+fn places_of_strays(world: World) -> List<Vec2> {
+  (strays, lens) = (world.laundry.strays, Lens.on(world, Vec2.zero(), 1.0, 0.0))
+  List.filled_by(strays.size, k => cloth_of(strays[k], k, world, lens).at)
+}
+
+test "the strays of an undone loop stay put when another is drawn, and fly from there" {
+  var editor = Editor.new(layouts.starter()), world = World.opening()
+  draw_loop(edit editor, edit world, backward_loop)
+  world.run(10.0)
+  earlier = world.laundry.strays.size
+  editor.undo()
+  world.refit(editor.plan)
+  var untouched = copy world
+  count = world.laundry.strays.size
+  expect count - earlier > 50
+
+  draw_loop(edit editor, edit world, [(122, 22), (124, 10), (136, 6), (148, 10), (150, 22)])
+  for _ in 0..4 {
+    expect places_of_strays(world)[..count] == places_of_strays(untouched)[..count]
+    world.run(0.5)
+    untouched.run(0.5)
+  }
 }
