@@ -22,6 +22,8 @@ pub type Editor {
 }
   // The stage refits the laundry when the revision changes, so no change can go by without that.
   claim every method { identical(@plan, old @plan) or @revision > old @revision }
+  // Socks know their places by stops' numbers, so no number is given out twice.
+  claim every method except [adopt] { @plan.next_stop >= old @plan.next_stop }
   // A fork changes only if the player sets it, undoes or redoes a step, or adopts another layout.
   claim every method except [set_fork, undo, redo, adopt] { @plan.keeps_forks_of(old @plan) }
   // Of the tools, only the eraser takes a loop away.

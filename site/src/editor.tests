@@ -145,6 +145,21 @@ test "whatever the player does, every sock is on a belt that can be drawn" (
   expect traffic.of(editor.plan.routes())[0].size == 192
 }
 
+test "whatever the player does or undoes, a stop's number never comes to mean another place" (
+  gestures: List<Gesture>,
+) {
+  set_time_limit(2m)
+  var editor = Editor.new(layouts.starter()), places = Map<StopId, Vec2>()
+  for gesture in gestures[..min(gestures.size, 12)] {
+    _ = perform(edit editor, gesture) catch _ {}
+    for belt in editor.plan.belts {
+      for k, spot in belt.spots {
+        expect places.get_or_insert(belt.first + k, spot.at) == spot.at
+      }
+    }
+  }
+}
+
 fn perform(edit editor: Editor, gesture: Gesture) {
   spots = editor.plan.belts.flat_map(belt => belt.spots)
   match gesture {

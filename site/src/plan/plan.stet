@@ -65,7 +65,7 @@ pub type Plan {
   pub readonly belts: List<Belt>,
   pub readonly racks: List<StopId> = [],
   pub readonly chute: StopId,
-  next_stop: StopId,
+  pub readonly next_stop: StopId,
 }
   // The main belt comes first. It has the intake and the chute, and comes round to itself.
   claim @belts.first() is some(main)
@@ -78,6 +78,7 @@ pub type Plan {
   claim every later in 0..@belts.size {
     every earlier in 0..later { @belts[earlier].end() <= @belts[later].first }
   }
+  claim every method { @next_stop >= old @next_stop }
   // Every loop leaves and joins belts that are there, so no sock can fall off an end.
   claim every loop_index in 1..@belts.size {
     belt = @belts[loop_index]
