@@ -69,7 +69,8 @@ code, and tests check those. It also stops short of these, which are only tested
 - That a click, a tap, a drag, a pinch or a key works the right tool on the right thing, and that the page
   then passes the changed plan to the laundry. Fingers are tested in Chromium's imitation of a phone, and
   not on a real one.
-- Undo, Redo and the menu's layouts, which replace the whole plan and so may change any fork.
+- Undo, Redo and the menu's layouts, which replace the whole plan and so may change any fork, and that
+  the strays of an undone loop stay put and fly from there.
 - The belts' geometry: that a fair stroke or rack is accepted, that stops which join are side by side, and
   that no sign or rack hides another. So is where a tap on a merge puts its rack, and that the measure of
   riding past a rack catches every way of going under its disc.

@@ -22,8 +22,8 @@ pub type Editor {
 }
   // The stage refits the laundry when the revision changes, so no change can go by without that.
   claim every method { identical(@plan, old @plan) or @revision > old @revision }
-  // Socks know their places by stops' numbers, so no number is given out twice.
-  claim every method except [adopt] { @plan.next_stop >= old @plan.next_stop }
+  // Socks know their places by stops' numbers, so not even Undo lets one be given out twice.
+  claim every method { @plan.next_stop >= old @plan.next_stop }
   // A fork changes only if the player sets it, undoes or redoes a step, or adopts another layout.
   claim every method except [set_fork, undo, redo, adopt] { @plan.keeps_forks_of(old @plan) }
   // Of the tools, only the eraser takes a loop away.
@@ -114,19 +114,24 @@ pub fn Editor.set_fork(edit self, stop: StopId, fork: Fork) {
 
 pub fn Editor.adopt(edit self, take plan: Plan) {
   if plan == @plan { return }
+  next_stop = @plan.next_stop
   @history.record(replace(edit @plan, plan))
-  @note_change()
+  @note_change(next_stop)
 }
 
 pub fn Editor.undo(edit self) {
-  if @history.undo(edit @plan) { @note_change() }
+  next_stop = @plan.next_stop
+  if @history.undo(edit @plan) { @note_change(next_stop) }
 }
 
 pub fn Editor.redo(edit self) {
-  if @history.redo(edit @plan) { @note_change() }
+  next_stop = @plan.next_stop
+  if @history.redo(edit @plan) { @note_change(next_stop) }
 }
 
-fn Editor.note_change(edit self) {
+// `next_stop` is that of the plan which has just been replaced.
+fn Editor.note_change(edit self, next_stop: StopId) {
+  @plan.retire_stops_below(next_stop)
   @revision += 1
   still_exists = match @selection {
     some(:fork(stop)) => @plan.loop_from(stop) is not none

@@ -23,7 +23,9 @@ test "a finished stroke is a loop, whose fork is selected until it's undone" {
   var editor = with_a_loop()
   expect editor.selection == :fork(editor.plan.forks()[0].stop) and not editor.is_drawing()
   editor.undo()
-  expect editor.plan == layouts.bare_ring() and editor.selection is none
+  var bare = layouts.bare_ring()
+  bare.retire_stops_below(with_a_loop().plan.next_stop)
+  expect editor.plan == bare and editor.selection is none
   editor.redo()
   expect editor.plan == with_a_loop().plan and editor.revision == 3
 }

@@ -454,6 +454,9 @@ pub fn Plan.strip(edit self) {
   @racks.clear()
 }
 
+// No belt that's added from now on will have a stop below this one.
+pub fn Plan.retire_stops_below(edit self, stop: StopId) { @next_stop = max(@next_stop, stop) }
+
 // ## Racks
 
 // The stop at which a rack would stand, for a touch at this point.
