@@ -72,13 +72,23 @@ try {
   while ((await read(".equation strong", "textContent"))?.[0] !== "609") await sleep(100);
   const opening = await view();
 
-  await mouse("mousePressed", [120, 96], "right", 2);
-  for (const pixels of [100, 200]) await mouse("mouseMoved", [120 + pixels / scale, 96], "none", 0);
-  assert.deepEqual(await view(), opening, "the hall followed the mouse");
+  // These are a belt, a rack and the floor.
+  for (const [x, y] of [[130, 106], [104, 82], [120, 96]]) {
+    await drag("right", 2, [[x, y], [x, 70], [74, 70]]);
+    assert.deepEqual(await view(), opening, "the right button dragged the hall");
+
+    await mouse("mousePressed", [x, y], "right", 2);
+    for (const pixels of [100, 200]) await mouse("mouseMoved", [x + pixels / scale, y], "none", 0);
+    assert.deepEqual(await view(), opening, "the hall followed the mouse");
+    assert.deepEqual(await read("[aria-label=Undo]", "disabled"), [true]);
+  }
 
   await drag("left", 1, [[130, 106], [130, 94], [88, 94], [74, 76]]);
   assert.deepEqual(await read(".panel h2", "textContent"), ["Fork"], "the next drag drew no loop");
   assert.deepEqual(await view(), opening);
+
+  await drag("middle", 4, [[120, 80], [140, 80]]);
+  assert.notDeepEqual(await view(), opening, "the middle button didn't drag the hall");
 } finally {
   chromium.kill();
   await exit;
