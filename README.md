@@ -17,6 +17,7 @@ socks until few patterns pass each rack. The figure at the top right shows how w
   puts the rack where the belts have joined, if there's room. Any other rack or loop that would let socks
   slip by is refused, as at a crossing. The chalk shows beforehand where a rack will stand, or turns red.
 - **Tap a sock** to ride along with it. Drag the floor, scroll or pinch to look closely at anything.
+  The right button never begins a drag.
 - A load takes 23 minutes to pour, or about 70 seconds at the top speed. "Start over" has other layouts.
 - **A new load** throws the quilt away, so if any pair has been made, it asks first and says how many will
   go. The belts wait for the answer, and no or Escape changes nothing.
@@ -30,7 +31,7 @@ for reduced motion.
 
     stet run      # serves it at http://127.0.0.1:8080
     stet prove    # proves the claims
-    stet test     # runs the tests, some of them in Chromium with a software GPU
+    stet test     # runs the tests, some of them in Chromium with a software GPU. --scripts adds test/
 
 ## The rules, and what's proved
 
@@ -68,7 +69,7 @@ code, and tests check those. It also stops short of these, which are only tested
 
 - That a click, a tap, a drag, a pinch or a key works the right tool on the right thing, and that the page
   then passes the changed plan to the laundry. Fingers are tested in Chromium's imitation of a phone, and
-  not on a real one.
+  not on a real one. A right press is tested with its release held back, and not with a real menu.
 - Undo, Redo and the menu's layouts, which replace the whole plan and so may change any fork, and that
   the strays of an undone loop stay put and fly from there.
 - The belts' geometry: that a fair stroke or rack is accepted, that stops which join are side by side, and

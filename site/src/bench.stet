@@ -11,6 +11,8 @@ import ./rules/fork { Fork }
 import ./rules/routes { StopId }
 import ./stage
 
+const right_button = 2
+
 pub var editor = Editor.new(layouts.starter())
 var pointers = gestures.Pointers.new()
 
@@ -54,7 +56,9 @@ pub fn redo() { @editor.redo() }
 pub fn press(event: PointerEvent) {
   camera.follow(none)
   put_crosshair_away()
-  @pointers.press(event)
+
+  // The browser's menu may swallow the right button's release, so that drag might never end.
+  if event.button != right_button { @pointers.press(event) }
   @editor.drop_stroke()
   if @pointers.count() == 1 and event.button == 0 { @editor.begin_stroke(camera.in_hall(event)) }
 }
