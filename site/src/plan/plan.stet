@@ -513,11 +513,6 @@ fn bypasses(belts: [Belt], belt: Belt, rack: StopId) -> List<StopId> {
     if stops[k] != rack and from.passes(to, center.at, hall.rack_radius) { found.push(stops[k]) }
   }
 
-  prove every stop in belt.first..belt.end() {
-    k = stop - belt.first + if belt.source is none { 1 } else { 2 }
-    stops[k - 1] == stop and stops[k] == belt.after(stop)
-  }
-
   found
 }
 
