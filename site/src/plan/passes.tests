@@ -5,7 +5,7 @@ import ../scene/lens { distance_to_line }
 import ../world { World }
 import ./hall
 import ./layouts { Layout }
-import ./plan { Plan, Refusal }
+import ./plan { Edit, Plan, Refusal, apply }
 
 test "a rack where the new socks join the ring is called at from the well and from the ring" {
   var plan = layouts.starter()
@@ -155,9 +155,6 @@ fn would_slip_past(plan: Plan, stroke: [Vec2]) -> Bool {
   plan.racks.any(rack => survey.can_slip_past(rack, hall.rack_radius + sliver))
 }
 
-// A number picks a stop of whichever belts there are by then.
-type Edit = draw(from: u16, via: (u8, u8), to: u16) | place_rack(u16) | erase(u16)
-
 test "however the belts are built, no sock can ride under a rack without calling" (
   edits: List<Edit>,
 ) {
@@ -166,17 +163,5 @@ test "however the belts are built, no sock can ride under a rack without calling
   for change in edits[..min(edits.size, 12)] {
     apply(edit plan, change) catch _ { continue }
     expect_no_sock_slips_past(plan)
-  }
-}
-
-fn apply(edit plan: Plan, change: Edit) {
-  stops = plan.routes().stops.keys()
-  match change {
-    :draw(from, (x, y), to) => {
-      (start, end) = (plan.spot(stops[from % stops.size]), plan.spot(stops[to % stops.size]))
-      _ = plan.add_loop([start.at, vec2(60.0 + F32(x) * 0.45, F32(y) / 2.0), end.at])
-    }
-    :place_rack(at) => _ = plan.add_rack(plan.spot(stops[at % stops.size]).at)
-    :erase(at) => plan.erase_loop(stops[at % stops.size])
   }
 }

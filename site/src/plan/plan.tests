@@ -102,7 +102,7 @@ test "racks need room, and there are only twenty" {
   expect plan.rack_site(plan.spot(70).at) == 70
 }
 
-type Edit = draw(from: u16, via: List<(u8, u8)>, to: u16) | place_rack(u16) | erase(u16)
+pub type Edit = draw(from: u16, via: List<(u8, u8)>, to: u16) | place_rack(u16) | erase(u16)
 
 test "whatever is drawn or erased, the belts stay joined up" (edits: List<Edit>) {
   var plan = layouts.bare_ring()
@@ -112,7 +112,7 @@ test "whatever is drawn or erased, the belts stay joined up" (edits: List<Edit>)
   }
 }
 
-fn apply(edit plan: Plan, change: Edit) {
+pub fn apply(edit plan: Plan, change: Edit) {
   stops = plan.routes().stops.keys()
   match change {
     :draw(from, via, to) => {
