@@ -73,9 +73,10 @@ code, and tests check those. It also stops short of these, which are only tested
 - Undo, Redo and the menu's layouts, which replace the whole plan and so may change any fork, and that
   the strays of an undone loop stay put and fly from there.
 - The belts' geometry: that a fair stroke or rack is accepted, that stops which join are side by side, and
-  that no sign or rack hides another. So is where a tap on a merge puts its rack, and that the measure of
-  riding past a rack catches every way of going under its disc.
-- That a new load asks first, by mouse, finger and keyboard.
+  that no sign or rack hides another.
+- That a belt can't go under a disc and out again without riding past the rack's middle, as `Spot.passes`
+  measures that, and where a tap on a merge puts its rack.
+- That a new load asks first, by mouse, finger and keyboard, and names the right number of pairs.
 - How many beats there are in a second, and the share of socks that are paired early.
 - That every pair gets a patch of its own, and that tipping back often enough leaves only the odd socks
   of one small load.
@@ -103,7 +104,8 @@ square left for a pair's color.
 
 ## The code
 
-It's all in site/src. proofs/ has the proofs that took Stet a long search, which it saves by itself.
+It's all in site/src. proofs/ has the proofs that took Stet a long search, which it saves by itself, and
+test/ has a script for the right button, which a page test can't hold down.
 
 | | |
 |-|-|
