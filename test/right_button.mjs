@@ -12,10 +12,12 @@ import { setTimeout as sleep } from "node:timers/promises";
 
 const types = { ".html": "text/html", ".js": "text/javascript", ".css": "text/css", ".wasm": "application/wasm" };
 const server = createServer(async (request, response) => {
-  const path = request.url === "/" ? "index.html" : new URL(request.url, process.env.URL).pathname;
+  const path = request.url === "/" ? "index.html" : new URL(request.url, address).pathname;
   const body = await readFile(join(process.env.SITE, path)).catch(() => null);
   response.writeHead(body ? 200 : 404, { "content-type": types[extname(path)] ?? "text/plain" }).end(body);
-}).listen(process.env.PORT, "127.0.0.1");
+}).listen(0, "127.0.0.1");
+await once(server, "listening");
+const address = `http://127.0.0.1:${server.address().port}`;
 
 // With reduced motion, the page opens paused.
 const profile = await mkdtemp(join(tmpdir(), "socks-"));
@@ -68,7 +70,7 @@ try {
   const { targetId } = await send("Target.createTarget", { url: "about:blank" });
   ({ sessionId } = await send("Target.attachToTarget", { targetId, flatten: true }));
   await send("Emulation.setDeviceMetricsOverride", { width: 1440, height: 810, deviceScaleFactor: 1, mobile: false });
-  await send("Page.navigate", { url: process.env.URL });
+  await send("Page.navigate", { url: address });
   while ((await read(".equation strong", "textContent"))?.[0] !== "609") await sleep(100);
   const opening = await view();
 
