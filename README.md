@@ -21,13 +21,35 @@ socks until few patterns pass each rack. The figure at the top right shows how w
 - A load takes 23 minutes to pour, or about 70 seconds at the top speed. "Start over" has other layouts.
 - **A new load** throws the quilt away, so if any pair has been made, it asks first and says how many will
   go. The belts wait for the answer, and no or Escape changes nothing.
-- The keys are L, R and E for the tools, P to pause, F to follow, Escape, and Ctrl+Z.
+- The keys are L, R and E for the tools, T for a trial and C to cancel it, P to pause, F to follow, Escape,
+  and Ctrl+Z.
 - **Without a pointer,** Tab to the hall. The arrows move it under a crosshair (faster with Shift), and
   + and - zoom. Enter or Space taps there, or begins and ends a loop. Twice on a belt follows a sock.
 
-It's written in Stet, and needs a browser that has WebGPU. Nothing is saved across a reload, so once
-the player has changed the belts, the browser asks before they leave. It opens paused if the device asks
-for reduced motion.
+## Trials, and the record book
+
+- **A trial** runs the opening load through the belts as they stand, from empty until dry, with nothing
+  tipped back. It runs out of sight, one at a time, and never changes the hall. The same belts always get
+  the same result, which is just what the hall would make of that load on them.
+- **The score** is the number of socks paired within 30 seconds of being poured, each by its own clock.
+  20,000 earns a bronze rosette, 30,000 silver and 40,000 gold. The card charts the misses of all 192
+  patterns, and names the color, stripe and size that have most. A tie goes to the first in a fork's card.
+  While it's open and the hall has the belts that were tried, each rack is labelled with its pairs.
+- **The record book** keeps the five best trials: highest score first, then fewest racks, then earliest.
+  Belts with the same loops, forks and racks are the same belts, however they got there, and are entered
+  once. "Lay out" brings an entry's belts back as one step of Undo, unless they're there already.
+  Deleting an entry asks first.
+- **The browser keeps the book and the latest belts,** but no socks or quilt. The page opens on those
+  belts, 92 seconds into the opening load, with nothing to undo. Two tabs share the book, and neither
+  changes the other's hall. The browser asks before leaving only if the quilt has 5,000 pairs or more, or
+  something couldn't be saved, which the page says.
+- **Saved belts that are unreadable, or break a rule on this page, are never used.** The page says so, and
+  opens on "A few loops". A bad entry is left out of the book, and the rest stay.
+
+## Running it
+
+It's written in Stet, and needs a browser that has WebGPU. It opens paused if the device asks for reduced
+motion.
 
     stet run      # serves it at http://127.0.0.1:8080
     stet prove    # proves the claims
