@@ -1,6 +1,8 @@
 // Helpers for the page tests, which look at the picture by places in the hall.
 import shading { Vec2, vec2 }
 import test_tabs { BrowserTab, TestColor, css, open_blank_tab, wait }
+import ./plan/plan { Plan }
+import ./rules/fork { Fork }
 import ./rules/sock { Color }
 import ./scene/knit
 import ./viewpoint { Viewpoint }
@@ -11,6 +13,11 @@ pub const opening_view = Viewpoint { window: vec2(1440.0, 810.0) }
 pub const backward_loop: List<(Int, Int)> = [
   (100, 106), (100, 98), (110, 94), (135, 97), (140, 106),
 ]
+
+pub fn with_backward_loop(take plan: Plan, fork: Fork) -> Plan {
+  _ = plan.add_loop(backward_loop.map(((x, y)) => vec2(F32(x), F32(y))), fork: fork)
+  plan
+}
 
 // The GPU is drawn in software, so it only draws when a test asks, by `redraw`. With reduced motion
 // the page opens paused, and so shows exactly `World.opening()`.

@@ -1,10 +1,15 @@
 // Measures how good the forks are: the share of socks that find their twins early.
 import ./rules/laundry { Pair, beats_per_second }
+import ./rules/rack { Single }
 
 pub const early_seconds = 30
 
 // About one drift of colors, so that the share doesn't swing with them.
 const batch_seconds = 18
+
+pub fn is_early(single: Single, paired_at: Int) -> Bool {
+  paired_at - single.poured_at <= early_seconds * beats_per_second
+}
 
 // The socks that were poured in one second, and how many of them have been paired early.
 data Cohort { poured: Int = 0, early: Int = 0 }
@@ -19,9 +24,7 @@ pub fn Pace.record(edit self, beat: Int, poured: Int, pairs: [Pair]) {
   @cohorts[beat / beats_per_second].poured += poured
   for pair in pairs {
     for single in [pair.waited, pair.passed] {
-      if beat - single.poured_at <= early_seconds * beats_per_second {
-        @cohorts[single.poured_at / beats_per_second].early += 1
-      }
+      if is_early(single, beat) { @cohorts[single.poured_at / beats_per_second].early += 1 }
     }
   }
 }

@@ -8,6 +8,9 @@ import ./rules/laundry { Laundry, beats_per_second }
 import ./rules/load
 import ./rules/routes { StopId }
 
+// This makes the opening load, which is the page's first and every trial's.
+pub const opening_seed = 1
+
 // `fraction` is how much of the latest beat has passed. `places` remembers erased stops too, since
 // strays may still be flying from them.
 pub type World {
@@ -46,7 +49,7 @@ pub fn World.new(seed: Int, take plan: Plan, sock_count: Size = load.full_load) 
 
 // The page opens on a laundry that has been running for a while, so there's something everywhere.
 pub fn World.opening() -> World {
-  var world = World.new(1, layouts.starter())
+  var world = World.new(opening_seed, layouts.starter())
   world.run(92.0)
   world
 }

@@ -1,5 +1,5 @@
 import shading { vec2 }
-import ./looking { backward_loop }
+import ./looking { with_backward_loop }
 import ./plan/layouts { Layout }
 import ./report { Report }
 import ./rules/fork { Fork }
@@ -80,11 +80,6 @@ test "with the strays tipped back often enough, only the odd socks are left, and
 }
 
 // ## The opening load, from its first beat to its last
-
-fn with_backward_loop(take plan: Plan, fork: Fork) -> Plan {
-  _ = plan.add_loop(backward_loop.map(((x, y)) => vec2(F32(x), F32(y))), fork: fork)
-  plan
-}
 
 // Returns the closing figures.
 fn run_dry_within(minutes: Int, plan: Plan) -> (Int, Int) {
