@@ -139,6 +139,24 @@ pub fn smooth(points: [Vec2]) -> List<Spot> {
   })
 }
 
+// Whether a line is as even as `smooth` leaves one, with room to spare. Its steps are from 0.94 to
+// 1.06 long, and at most 0.26 off the heading at either end. A NaN fails each of these tests.
+pub fn is_smooth(line: [Spot]) -> Bool {
+  for k in 1..line.size {
+    (before, here) = (line[k - 1], line[k])
+    step = here.at - before.at
+    is_even = 0.8 < step.length() < 1.2 and before.faces(step, 0.4) and here.faces(step, 0.4)
+    is_aligned = k == line.size - 1 or here.faces(line[k + 1].at - before.at, 0.05)
+    if not (is_even and is_aligned) { return false }
+  }
+
+  true
+}
+
+fn Spot.faces(self, way: Vec2, leeway: F32) -> Bool {
+  (@heading - way.normalize_or_zero()).length() < leeway
+}
+
 pub fn length_of(points: [Vec2]) -> F32 {
   var length: F32 = 0.0
   for k in 1..points.size { length += (points[k] - points[k - 1]).length() }

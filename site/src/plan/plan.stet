@@ -32,6 +32,7 @@ pub table Refusal | message: Str {
   no_racks_left   | "Every rack is in use. Take one down first."
   under_rack      | "A belt would run under a rack without calling at it."
   crowded_merge   | "A belt would run under a rack here, and there's no room where the belts join."
+  broken          | "A belt can't have a gap or a kink in it."
 }
 
 pub data Source { stop: StopId, fork: Fork }
@@ -179,6 +180,8 @@ pub fn Plan.belt_of(self, stop: StopId) -> read Belt {
   @belts[index]
 }
 
+fn Plan.has_stop(self, stop: StopId) -> Bool { @belts.any(belt => belt.has(stop)) }
+
 pub fn Plan.spot(self, stop: StopId) -> Spot { spot_among(@belts, stop) }
 
 fn spot_among(belts: [Belt], stop: StopId) -> Spot {
@@ -297,17 +300,28 @@ pub fn Plan.loop_along(self, stroke: [Vec2]) -> Belt {
   (goal, points) = path.finish(path.follow(@spot(start), stroke), goals.map(stop => @spot(stop)))
   line = path.smooth(points)
   if line.size < shortest_loop { fail Refusal.too_short }
-  if not line.all(spot => hall.is_clear(spot.at)) { fail Refusal.blocked }
-  if @belts.sum(belt => belt.spots.size) + line.size > most_stops { fail Refusal.too_long }
 
   // The line's two ends are stops of the older belts.
-  spots = line[1..line.size - 1]
+  if not [line[0], line[line.size - 1]].all(spot => hall.is_clear(spot.at)) { fail Refusal.blocked }
   source = Source { stop: start, fork: :coin }
-  belt = Belt { first: @next_stop, spots, joins: goals[goal], source }
+  belt = Belt { first: @next_stop, spots: line[1..line.size - 1], joins: goals[goal], source }
+  @check_loop(belt)
+  belt
+}
+
+// Refuses a loop that doesn't fit among the belts, signs and racks that are here.
+fn Plan.check_loop(self, belt: Belt) {
+  require belt.spots.size > 0
+
+  claim if succeeds {
+    every rack in @racks { calls_at(@belts + [belt], belt, rack) }
+  }
+
+  if not belt.spots.all(spot => hall.is_clear(spot.at)) { fail Refusal.blocked }
+  if @belts.sum(it => it.spots.size) + belt.course().size > most_stops { fail Refusal.too_long }
   if not @has_room_at(belt.sign().at, hall.rack_radius, fork_spacing) { fail Refusal.crowded }
   belts = @belts + [belt]
   if @racks.any(rack => not bypasses(belts, belt, rack).is_empty()) { fail Refusal.under_rack }
-  belt
 }
 
 spec fn Plan.can_fork_at(self, stop: StopId) -> Bool {
@@ -362,6 +376,25 @@ pub fn Plan.add_loop(edit self, stroke: [Vec2], fork: Fork = :coin) -> StopId {
   }
 
   source.stop
+}
+
+// Builds a loop again, spot for spot. It's refused unless it keeps the rules of one that's drawn.
+pub fn Plan.restore_loop(edit self, source: Source, take spots: List<Spot>, joins: StopId) {
+  spec restored = Belt { first: old @next_stop, spots: old spots, joins, source }
+  claim if succeeds {
+    identical(@belts, old @belts + [restored]) and @racks == old @racks
+  }
+
+  if not @has_stop(source.stop) { fail Refusal.starts_off_belt }
+  if not @has_stop(joins) { fail Refusal.ends_off_belt }
+  line = [@spot(source.stop)] + spots + [@spot(joins)]
+  if line.size < shortest_loop { fail Refusal.too_short }
+  if not path.is_smooth(line) { fail Refusal.broken }
+  if not @has_room(source.stop, hall.rack_radius, fork_spacing) { fail Refusal.crowded }
+  belt = Belt { first: @next_stop, spots, joins, source }
+  @check_loop(belt)
+  @next_stop += belt.spots.size
+  @belts.push(belt)
 }
 
 pub fn Plan.set_fork(edit self, stop: StopId, fork: Fork) {
@@ -549,6 +582,19 @@ pub fn Plan.add_rack(edit self, point: Vec2) -> StopId {
   stop = @rack_site(point)
   @racks.push(stop)
   stop
+}
+
+// Puts a rack back at just this stop. It's refused unless a tap could have put it there.
+pub fn Plan.restore_rack(edit self, stop: StopId) {
+  claim if succeeds {
+    @racks == old @racks + [stop] and identical(@belts, old @belts)
+  }
+
+  if not @has_stop(stop) { fail Refusal.starts_off_belt }
+  if @racks.size >= most_racks { fail Refusal.no_racks_left }
+  if not @has_room_for_rack(stop) { fail Refusal.crowded }
+  if not @all_bypasses(stop).is_empty() { fail Refusal.under_rack }
+  @racks.push(stop)
 }
 
 pub fn Plan.erase_rack(edit self, stop: StopId) {

@@ -1,9 +1,21 @@
 // A fork decides which socks turn off a belt on to a loop.
+import json { Json }
 import ./sock { Color, Pattern, Sock, SockSize, Stripe }
 
 // A pattern fork lists the colors, stripes or sizes that turn off. A `coin` fork has been given no
 // pattern yet, and sends about half of all socks each way.
 pub type Fork = coin | by_color(List<Color>) | by_stripe(List<Stripe>) | by_size(List<SockSize>)
+pub Fork is Json
+
+// The same fork, with its list in the order of its card.
+pub fn Fork.tidied(self) -> Fork {
+  match self {
+    :coin => :coin
+    :by_color(colors) => :by_color(Color.all.filter(color => colors.has(color)))
+    :by_stripe(stripes) => :by_stripe(Stripe.all.filter(stripe => stripes.has(stripe)))
+    :by_size(sizes) => :by_size(SockSize.all.filter(size => sizes.has(size)))
+  }
+}
 
 // `toss` is how the coin fell, which only matters to a coin fork.
 pub fn Fork.turns(self, pattern: Pattern, toss: Bool) -> Bool {

@@ -1,0 +1,76 @@
+// A plan's loops, forks and racks, without its stops' numbers, which depend on all that was built
+// and erased before. This is how belts are saved and compared. A Blueprint may have been written by
+// hand, so it's only used by building it, which checks it.
+import json { Json }
+import shading { vec2 }
+import ../rules/fork { Fork }
+import ../rules/routes { StopId }
+import ./path { Spot }
+import ./plan { Belt, Plan, Refusal, Source }
+
+// Belt 0 is the ring, and the loops follow. `stop` counts along that belt, from 0.
+pub data Place { belt: Int, stop: Int }
+
+// Each spot is its x and y, and then its heading's.
+pub data Loop { leaves: Place, joins: Place, fork: Fork, spots: List<(F32, F32, F32, F32)> }
+
+// The loops are in the order that they were built, which decides which goes over at a bridge.
+pub data Blueprint { loops: List<Loop>, racks: List<Place> }
+pub Blueprint is Json { is_saved = true }
+
+pub fn Blueprint.of(plan: Plan) -> Blueprint { draw_up(plan.belts, plan.racks) }
+
+// `belts` begins with the ring.
+fn draw_up(belts: [Belt], racks: [StopId]) -> Blueprint {
+  Blueprint {
+    loops: belts[1..].map(belt => loop_of(belts, belt)),
+    racks: racks.map(rack => place_of(belts, rack)),
+  }
+}
+
+fn loop_of(belts: [Belt], belt: Belt) -> Loop {
+  source = belt.source else panic("a loop has a source")
+  Loop {
+    leaves: place_of(belts, source.stop),
+    joins: place_of(belts, belt.joins),
+    fork: source.fork,
+    spots: belt.spots.map(spot => (spot.at.x, spot.at.y, spot.heading.x, spot.heading.y)),
+  }
+}
+
+fn place_of(belts: [Belt], stop: StopId) -> Place {
+  belt = belts.find_where(it => it.has(stop)) else panic("no belt has that stop")
+  Place { belt, stop: stop - belts[belt].first }
+}
+
+// Takes down all that's on the ring, and builds these belts there, on new stops.
+pub fn Blueprint.build(self, take plan: Plan) -> Plan {
+  plan.strip()
+  for drawn in @loops {
+    source = Source { stop: stop_at(plan, drawn.leaves), fork: drawn.fork }
+    spots = drawn.spots.map(((x, y, dx, dy)) => Spot { at: vec2(x, y), heading: vec2(dx, dy) })
+    plan.restore_loop(source, spots, stop_at(plan, drawn.joins))
+  }
+
+  for rack in @racks { plan.restore_rack(stop_at(plan, rack)) }
+  plan
+}
+
+fn stop_at(plan: Plan, place: Place) -> StopId {
+  belt = plan.belts.get(place.belt) else fail Refusal.starts_off_belt
+  if not (0 <= place.stop < belt.spots.size) { fail Refusal.starts_off_belt }
+  belt.first + place.stop
+}
+
+// Two plans have the same Shape if they have the same loops, forks and racks, in whatever order
+// those were built.
+pub type Shape { text: Text }
+
+pub fn Shape.of(plan: Plan) -> Shape {
+  // No two loops have their signs in one place.
+  loops = plan.belts[1..].sorted_by(belt => (belt.sign().at.x, belt.sign().at.y))
+  var tidy = draw_up(plan.belts[..1] + loops, plan.racks)
+  tidy.racks.sort_by(place => (place.belt, place.stop))
+  for edit drawn in tidy.loops { drawn.fork = drawn.fork.tidied() }
+  Shape { text: json.encode(tidy) }
+}
