@@ -20,7 +20,7 @@ strong { font-variant-numeric: tabular-nums; }
 
 /* All that lies over the hall has a cell of one grid, so nothing covers anything else. A card or a
    notice that's too tall for its cell scrolls. */
-.overlay { position: fixed; inset: 0; display: grid; grid-template: "tally tally tally" auto "card notices zoom" minmax(0, 1fr) "tools tools tools" auto / 1fr auto 1fr; pointer-events: none; }
+.overlay { position: fixed; inset: 0; display: grid; grid-template: "tally tally tally" auto "card notices trial" minmax(0, 1fr) "card notices zoom" auto "tray tray tray" auto "tools tools tools" auto / 1fr auto 1fr; pointer-events: none; }
 .overlay :is(.bar, .panel, .ending, .corner) { pointer-events: auto; }
 
 /* The bars */
@@ -57,6 +57,18 @@ header strong { font-size: 1.25rem; }
 .pegs { display: flex; gap: 0.7rem; height: 2.9rem; margin: 0; padding: 0.35rem 0.7rem; border-radius: 10px; background: #1d2635; list-style: none; }
 .pegs li { margin: 0; }
 
+/* A trial's card hangs over the quilt, where no belt can run. */
+.trial { grid-area: trial; justify-self: end; width: 18rem; }
+.trial :is(.headline, .details) { display: grid; gap: inherit; }
+.trial :is(.raise, .unfold) { display: none; position: absolute; inset: 0.5rem 2.9rem auto auto; }
+.progress { display: flex; gap: 0.6rem; align-items: center; }
+.progress progress { flex: 1; min-width: 0; }
+.score { display: flex; gap: 0.7rem; align-items: center; }
+.score > p > * { display: block; }
+.score strong { font: bold 2rem/1.1 var(--font-heading); }
+.changed { padding: 0.2rem 0.6rem; border-radius: 8px; background: #ffd02e47; }
+.label.takings { padding: 0 0.35rem; border: 1.5px solid #d9a441; font-size: 0.8rem; }
+
 /* The notices */
 .notices { grid-area: notices; display: flex; flex-direction: column; gap: 0.5rem; align-items: center; justify-content: center; min-height: 0; margin: 0.5rem; }
 .notice { overflow-y: auto; padding: 0.8rem 1.2rem; border-radius: 14px; color: var(--ink); background: var(--paper); box-shadow: var(--lifted); text-align: center; }
@@ -69,7 +81,13 @@ header strong { font-size: 1.25rem; }
 .advice li { margin: 0; }
 
 @media (max-width: 1200px) {
-  .corner { align-self: start; }
+  .overlay { grid-template-rows: auto auto minmax(0, 1fr) auto auto; }
+  .corner { grid-row: 2; }
+  .trial { grid-row: 3; }
+}
+
+@media (max-width: 1100px) {
+  footer.bar .wide-only { display: none; }
 }
 
 @media (max-width: 900px) {
@@ -77,18 +95,40 @@ header strong { font-size: 1.25rem; }
   h1 { font-size: 1.1rem; }
   header strong { font-size: 1rem; }
   .trend { width: 50px; height: 20px; }
-  .overlay { grid-template: "tally tally" auto "card zoom" auto "card notices" minmax(0, 1fr) "tools tools" auto / auto 1fr; }
+  .overlay { grid-template: "tally tally" auto "card zoom" auto "card notices" minmax(0, 1fr) "card trial" minmax(0, auto) "tray tray" minmax(0, auto) "tools tools" auto / auto 1fr; }
   .panel { font-size: 0.85rem; }
+  .label.takings { padding: 0 0.2rem; font-size: 0.65rem; }
+  .score strong { font-size: 1.5rem; }
+
+  /* There's room for only one whole card. The guide gives way to a trial, which gives way to the rest. */
+  .guide:has(+ .trial), .panel:not(.guide) + .trial :is(h2, .details, .raise) { display: none; }
+  .panel:not(.guide) + .trial { padding-block: 0.4rem; }
+  .panel:not(.guide) + .trial .progress { margin-right: 2.4rem; }
+  .panel:not(.guide) + .trial .unfold { display: inline-flex; }
+}
+
+@media (max-width: 900px) and (orientation: landscape) {
+  .trial { grid-area: card; }
+  .panel:not(.guide) + .trial { grid-area: trial; width: 14rem; }
+  .panel:not(.guide) + .trial :is(.rosette, .score span) { display: none; }
 }
 
 /* On an upright phone, the card stands on the toolbar. */
 @media (max-width: 600px) and (orientation: portrait) {
-  .overlay { grid-template: "tally" auto "zoom" auto "notices" minmax(0, auto) "." 1fr "card" minmax(0, auto) "tools" auto / 100%; }
+  .overlay { grid-template: "tally" auto "zoom" auto "notices" minmax(0, auto) "." 1fr "card" minmax(0, auto) "tray" minmax(0, auto) "tools" auto / 100%; }
   .panel { align-self: end; gap: 0.35rem; width: auto; margin: 0.5rem; padding: 0.6rem 0.8rem; }
+  .guide { gap: 0.25rem; font-size: 0.75rem; }
   .notices { justify-content: start; margin-bottom: 0; }
   .choices { grid-template-columns: repeat(auto-fit, minmax(2rem, 1fr)); gap: 0; }
   .choices button { font-size: 0.55rem; }
   footer.bar button { min-height: 2.2rem; }
+}
+
+/* In a tall window the ring fills the top, so a trial's card stays below it until it's raised. */
+@media (orientation: portrait) {
+  .trial { grid-area: tray; justify-self: stretch; width: auto; max-height: min(max(65dvh - 43vw - 10.5rem, 9rem), 100% - 0.5rem); margin-top: 0; }
+  .trial:has(.raise[aria-expanded="true"]) { max-height: calc(100% - 0.5rem); }
+  .trial .raise { display: inline-flex; }
 }
 
 @media (max-width: 360px) {

@@ -14,6 +14,7 @@ import ./views/labels { Labels }
 import ./views/notices { Notice }
 import ./views/tally { Tally }
 import ./views/toolbar { Toolbar }
+import ./views/trial_card { TrialCard }
 
 // Nothing clears the pegs while a twin could still come.
 claim before Laundry.clear_pegs(emptied) {
@@ -35,6 +36,7 @@ view Page() {
         />
       </div>
       <SelectionCard/>
+      <TrialCard/>
       <Toolbar/>
     </div>
     <dialog.ConfirmDialog/>

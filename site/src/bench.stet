@@ -6,6 +6,7 @@ import widgets/toasts
 import ./camera
 import ./editor { Editor, Tool }
 import ./marks
+import ./plan/blueprint { Shape }
 import ./plan/layouts { Layout }
 import ./rules/fork { Fork }
 import ./rules/routes { StopId }
@@ -14,6 +15,11 @@ import ./stage
 const right_button = 2
 
 pub var editor = Editor.new(layouts.starter())
+
+// The editor changes at each move of a stroke, and its plan only when that's finished.
+pub live plan = @editor.plan
+pub live shape = Shape.of(@plan)
+
 var pointers = gestures.Pointers.new()
 
 // What the tools point with. A mouse's place is on the page, since the hall can move under it. The

@@ -6,8 +6,9 @@ import ./camera
 import ./editor { Tool }
 import ./plan/hall
 import ./stage
+import ./trials/judge
 
-type Action = pick_up(Tool) | undo | redo | pause | follow | back_out
+type Action = pick_up(Tool) | undo | redo | pause | follow | start_trial | cancel_trial | back_out
 
 const commands: List<Command<Action>> = [
   Command { id: :pick_up(:draw), label: "Draw a loop", keys: "l" },
@@ -17,6 +18,8 @@ const commands: List<Command<Action>> = [
   Command { id: :redo, label: "Redo", keys: "mod+shift+z" },
   Command { id: :pause, label: "Pause", keys: "p" },
   Command { id: :follow, label: "Follow a sock", keys: "f" },
+  Command { id: :start_trial, label: "Trial", keys: "t" },
+  Command { id: :cancel_trial, label: "Cancel the trial", keys: "c" },
   Command { id: :back_out, label: "Show the whole hall", keys: "escape" },
 ]
 
@@ -58,6 +61,8 @@ fn run(action: Action) {
     :redo => bench.redo()
     :pause => stage.toggle_pause()
     :follow => bench.follow_sock_near(hall.intake)
+    :start_trial => judge.start()
+    :cancel_trial => judge.cancel()
     :back_out => {
       bench.pick_up(:draw)
       camera.go_home()

@@ -1,6 +1,6 @@
 // Helpers for the page tests, which look at the picture by places in the hall.
 import shading { Vec2, vec2 }
-import test_tabs { BrowserTab, TestColor, css, open_blank_tab, wait }
+import test_tabs { BrowserTab, TestColor, becomes_true, css, open_blank_tab, wait }
 import ./plan/plan { Plan }
 import ./rules/fork { Fork }
 import ./rules/sock { Color }
@@ -94,4 +94,26 @@ pub fn tap_in_hall(tab: BrowserTab, point: Vec2) {
   point_in_hall(tab, point)
   tab.pointer_down()
   tab.pointer_up()
+}
+
+pub fn choose_layout(tab: BrowserTab, label: Str) {
+  tab.click("Start over")
+  tab.click("Belts: {label}")
+}
+
+// Waits for the trial that's running, and returns its score.
+pub fn await_score(tab: BrowserTab) -> Text {
+  expect becomes_true(10s, () => tab.count(css(".score")) == 1)
+  wait(100ms)
+  tab.texts(css(".score strong"))[0]
+}
+
+pub fn run_trial(tab: BrowserTab) -> Text {
+  tab.press("t")
+  await_score(tab)
+}
+
+// All that the page says about the hall.
+pub fn hall_figures(tab: BrowserTab) -> List<Text> {
+  tab.texts(css(".equation, .pace, .label:not(.takings), footer small, footer :disabled"))
 }

@@ -14,12 +14,11 @@ import ./card { Card }
 import ./guide { Guide }
 import ./sock_icon { SockIcon }
 
-live plan = bench.editor.plan
-live patterns_at = traffic.of(@plan.routes())
+live patterns_at = traffic.of(bench.plan.routes())
 
 pub view SelectionCard() {
   match bench.editor.selection {
-    some(:fork(stop)) => if @plan.loop_from(stop)?.source is some(source) {
+    some(:fork(stop)) => if bench.plan.loop_from(stop)?.source is some(source) {
       <ForkCard stop={stop} fork={source.fork} arriving={@patterns_at[stop]}/>
     }
     some(:rack(stop)) => if stage.report.racks.get(stop) is some(rack) {

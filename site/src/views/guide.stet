@@ -1,7 +1,9 @@
 // The card that says what to do, whenever no other card is showing.
 import ../bench
 import ../editor { Tool }
+import ../trials/rosette { Rosette }
 import ./card { Card }
+import ../pace { early_seconds }
 
 pub var is_open = true
 
@@ -9,11 +11,12 @@ pub fn toggle() { @is_open = not @is_open }
 
 pub view Guide() {
   if not @is_open { return }
-  <Card title="Every sock has a twin" on.close={toggle()}>
+  <Card title="Every sock has a twin" class="guide" on.close={toggle()}>
     <p>
       "Well, nearly. A rack has only six pegs to wait on, so twins meet sooner where fewer patterns pass."
     </p>
     <Advice tool={bench.editor.tool}/>
+    <Goal/>
   </Card>
 }
 
@@ -37,4 +40,13 @@ view Advice(tool: Tool) {
       }
     }
   </ul>
+}
+
+view Goal() {
+  [bronze, silver, gold] = Rosette.all.map(it => it.least_score.with_commas()) else return
+
+  <p class="goal">
+    <strong>"Win a rosette"</strong>" in a Trial: pair {bronze} socks within {early_seconds} seconds "
+    "for bronze, {silver} for silver or {gold} for gold."
+  </p>
 }

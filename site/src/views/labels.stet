@@ -1,9 +1,12 @@
-// The labels that stand on the floor by the well, the quilt and the basket.
+// The labels that stand on the floor by the well, the quilt and the basket, and on the racks after
+// a trial.
 import shading { Vec2, vec2 }
+import ../bench
 import ../camera
 import ../plan/hall
 import ../report { Report }
 import ../stage
+import ../trials/judge
 
 pub view Labels(report: Report) {
   <Label at={hall.well - vec2(8.0, hall.well_radius + 3.0)}>
@@ -19,12 +22,19 @@ pub view Labels(report: Report) {
       "Tip back"
     </button>
   </Label>
+  if judge.state is :finished(verdict) and verdict.shape == bench.shape {
+    for k, rack in verdict.outcome.racks key k {
+      <Label at={rack.at} class="takings">
+        <strong>{rack.pairs.with_commas()}</strong><span class="sr-only">" pairs in the trial"</span>
+      </Label>
+    }
+  }
 }
 
-view Label(at: Vec2, children: view()) {
+view Label(at: Vec2, children: view(), ...p) {
   on_page = camera.viewpoint.on_page(at)
 
-  <p class="label" style.left="{on_page.x.round_to(1)}px" style.top="{on_page.y.round_to(1)}px">
+  <p class="label" style.left="{on_page.x.round_to(1)}px" style.top="{on_page.y.round_to(1)}px" ...>
     children()
   </p>
 }

@@ -7,6 +7,7 @@ import ../plan/hall
 import ../plan/layouts { Layout }
 import ../plan/plan { most_racks }
 import ../stage { Speed }
+import ../trials/judge
 import ./guide
 
 pub view Toolbar() {
@@ -15,6 +16,15 @@ pub view Toolbar() {
     <UndoAndRedo/>
     <Speeds/>
     <div class="buttons">
+      <button
+        class="ghost"
+        aria-label="Trial"
+        data-tip="Put these belts on trial"
+        data-tip-keys="T"
+        on.click={judge.start()}
+      >
+        <Icon name={icons.award}/>"Trial"
+      </button>
       <button
         class="ghost"
         aria-label="Follow a sock"
