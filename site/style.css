@@ -128,7 +128,7 @@ header strong { font-size: 1.25rem; }
 @media (orientation: portrait) {
   .trial { grid-area: tray; justify-self: stretch; width: auto; max-height: min(max(65dvh - 43vw - 10.5rem, 9rem), 100% - 0.5rem); margin-top: 0; }
   .trial:has(.raise[aria-expanded="true"]) { max-height: calc(100% - 0.5rem); }
-  .trial .raise { display: inline-flex; }
+  .trial .raise { display: inline-flex; background: none; }
 }
 
 @media (max-width: 360px) {

@@ -40,7 +40,7 @@ pub data Misses { pattern: Pattern, count: Int }
 // A rack goes by its place in the hall, since the same belts may number their stops differently.
 pub data Takings { at: Vec2, pairs: Int }
 
-// `misses` has every pattern.
+// `misses` has every pattern, in the order of `all_patterns`.
 pub data Outcome { score: Int, pairs: Int, strays: Int, misses: List<Misses>, racks: List<Takings> }
 
 fn Outcome.of(world: World) -> Outcome {

@@ -7,6 +7,7 @@ import ../trials/judge { Verdict }
 import ../trials/rosette
 import ../trials/trial { Outcome }
 import ./card { Card }
+import ./miss_chart { MissChart }
 import ./rosette_icon { RosetteIcon }
 
 pub view TrialCard() {
@@ -43,15 +44,25 @@ view Score(verdict: Verdict) {
       <span>" socks paired within {early_seconds} seconds"</span>
     </p>
   </div>
-  if verdict.shape != bench.shape { <p class="changed">"The belts have changed since this trial."</p> }
+  if verdict.shape != bench.shape {
+    <p class="changed">"The belts have changed since this trial."</p>
+  }
 }
 
 view Details(verdict: Verdict) {
   var is_raised = false
   outcome = verdict.outcome
 
-  <button class="ghost small raise" aria-expanded={@is_raised} on.click={@is_raised = not @is_raised}>
-    if @is_raised { <Icon name={icons.chevron_down}/>"Less" } else { <Icon name={icons.chevron_up}/>"More" }
+  <button
+    class="ghost small raise"
+    aria-expanded={@is_raised}
+    on.click={@is_raised = not @is_raised}
+  >
+    if @is_raised {
+      <Icon name={icons.chevron_down}/>"Less"
+    } else {
+      <Icon name={icons.chevron_up}/>"More"
+    }
   </button>
   <button class="ghost small unfold" on.click={close_other_cards()}>"Details"</button>
   <div class="details">
@@ -62,6 +73,7 @@ view Details(verdict: Verdict) {
       </p>
     </div>
     <Culprits outcome={outcome}/>
+    <MissChart misses={outcome.misses}/>
   </div>
 }
 

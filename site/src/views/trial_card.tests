@@ -1,0 +1,110 @@
+import shading { vec2 }
+import test_tabs { BrowserTab, css, open_blank_tab, wait }
+import ../looking { await_score, open_paused, run_trial, tap_in_hall }
+import ../plan/hall
+import ../plan/layouts
+import ../rules/sock
+import ../trials/trial { run_to_end }
+import ../viewpoint { Viewpoint }
+
+with test_tabs
+
+fn reading(tab: BrowserTab) -> Text { tab.texts(css("figcaption p"))[0] }
+
+// The headings come before the pegs.
+fn peg(index: Int) -> Text { ".peg:nth-child({index + 9})" }
+
+test "a pattern's sock is longer the more its misses, which the mouse and the keys can read" {
+  set_time_limit(5m)
+  misses = run_to_end(layouts.starter()).misses
+  expect misses.map(it => it.pattern) == sock.all_patterns()
+  worst = misses.max_by(it => it.count) else panic("there are no patterns")
+  fewest = misses.map(it => it.count).min() else 0
+  tab = open_paused()
+  _ = run_trial(tab)
+  lengths = tab.bounding_boxes(css(".peg span")).map(box => box.height)
+  longest = lengths.max() else 0.0
+  expect lengths.size == 192 and longest > 20.0
+  for k, length in lengths {
+    share = F64(misses[k].count - fewest) / F64(worst.count - fewest)
+    expect (length / longest).is_near(0.25 + 0.75 * share, 0.02)
+  }
+
+  expect reading(tab) == "{worst.count} misses: {worst.pattern.describe()}"
+  expect tab.has_text(css("figcaption"), "has {fewest} misses, and the longest {worst.count}.")
+  tab.hover(css(peg(0)))
+  expect reading(tab) == "{misses[0].count} misses: small red plain sock"
+  tab.focus(css(".lines"))
+  for key in ["up", "left", "down", "right", "right", "right", "right"] { tab.press(key) }
+  expect reading(tab) == "{misses[28].count} misses: medium orange banded sock"
+}
+
+test "on a phone, a finger runs a trial and reads its chart, and the ring stays within reach" {
+  set_time_limit(5m)
+  phone = Viewpoint { window: vec2(390.0, 800.0) }
+  tab = open_blank_tab()
+  tab.add_touch_screen()
+  tab.resize(390, 800)
+  tab.set_reduced_motion(true)
+  tab.set_frame_rate(10)
+  tab.visit("/")
+  wait(300ms)
+  tab.tap("Trial")
+  tab.tap("Cancel")
+  wait(1s)
+  tab.tap("Trial")
+  expect await_score(tab) == "16,515"
+  foot_of_ring = phone.on_page(vec2(120.0, 106.0 + hall.belt_radius))
+  expect tab.bounding_box(css(".trial")).y > F64(foot_of_ring.y)
+
+  // A rack's card takes the place of the details, until they're asked for.
+  rack = phone.on_page(vec2(104.0, 82.0))
+  tab.finger_down(css("canvas"), F64(rack.x), F64(rack.y))
+  tab.finger_up()
+  expect tab.is_visible("Peg rack")
+    and tab.is_visible("16,515")
+    and not tab.is_visible(css(".prize"))
+  tab.tap("Details")
+  expect tab.is_visible(css(".prize")) and not tab.is_visible("Peg rack")
+
+  tab.tap("More")
+  (card, chart) = (tab.bounding_box(css(".trial")), tab.bounding_box(css(".lines")))
+  expect chart.y + chart.height <= card.y + card.height
+  tab.tap(css(peg(191)))
+  expect reading(tab).ends_with("misses: large pink candy sock")
+}
+
+test "in a window of any shape, a result fits beside the other cards without overlapping" {
+  set_time_limit(10m)
+  tab = open_blank_tab()
+  if each(false, true) { tab.add_touch_screen() }
+  tab.resize(1440, 810)
+  tab.set_reduced_motion(true)
+  tab.set_frame_rate(4)
+  tab.visit("/")
+  wait(500ms)
+  _ = run_trial(tab)
+  expect_fit(tab)
+  tap_in_hall(tab, layouts.starter().belts[5].sign().at)
+  tab.click("Stripe")
+  expect_fit(tab)
+}
+
+fn expect_fit(tab: BrowserTab) {
+  for (width, height) in [
+    (320, 568), (390, 664), (568, 320), (844, 390), (768, 1024), (901, 600), (1024, 1366),
+    (1201, 640), (1440, 810),
+  ] {
+    tab.resize(width, height)
+    boxes =
+      tab.bounding_boxes(css("header, .panel, .corner, footer")).filter(box => box.width > 0.0)
+    for k, box in boxes {
+      expect box.x >= 0.0 and box.x + box.width <= F64(width)
+      expect box.y >= 0.0 and box.y + box.height <= F64(height)
+      expect not boxes[..k].any(other => other.overlaps(box))
+    }
+
+    expect not tab.overflows_horizontally(css(".trial, footer"))
+    for target in [css(".trial .close"), css(".score strong")] { tab.hover(target) }
+  }
+}
