@@ -72,7 +72,9 @@ header strong { font-size: 1.25rem; }
 /* The notices */
 .notices { grid-area: notices; display: flex; flex-direction: column; gap: 0.5rem; align-items: center; justify-content: center; min-height: 0; margin: 0.5rem; }
 .notice { overflow-y: auto; padding: 0.8rem 1.2rem; border-radius: 14px; color: var(--ink); background: var(--paper); box-shadow: var(--lifted); text-align: center; }
-.jam { margin-bottom: auto; }
+.jam, .mishap { margin-bottom: auto; }
+.mishap { flex: none; display: flex; gap: 0.6rem; align-items: center; max-height: 100%; padding: 0.3rem 0.8rem; background: #fff0b8; font-size: 0.85rem; }
+.mishap button { pointer-events: auto; }
 .ending p { margin: 0.4rem 0 0.8rem; }
 .ending button + button { margin-inline-start: 0.5rem; }
 .label button { margin: 0.15rem -0.35rem 0.15rem 0.5rem; border-radius: 1rem; pointer-events: auto; }

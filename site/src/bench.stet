@@ -1,5 +1,4 @@
 // The player's workbench: the editor, and the pointer and keys that work it.
-import router
 import shading { Vec2, vec2 }
 import extra/gestures
 import widgets/toasts
@@ -10,11 +9,12 @@ import ./plan/blueprint { Shape }
 import ./plan/layouts { Layout }
 import ./rules/fork { Fork }
 import ./rules/routes { StopId }
+import ./saving
 import ./stage
 
 const right_button = 2
 
-pub var editor = Editor.new(layouts.starter())
+pub var editor = Editor.new(saving.found.opening_plan())
 
 // The editor changes at each move of a stroke, and its plan only when that's finished.
 pub live plan = @editor.plan
@@ -37,13 +37,6 @@ live hovering: Vec2? = match @aim {
 pub live has_crosshair = @aim == :crosshair
 pub live chalk = marks.of(@editor, @hovering)
 pub live is_over_something = @hovering is some(point) and @editor.plan.stop_near(point) is not none
-
-// Nothing is saved.
-task guard_plan {
-  run while @editor.revision > 0
-
-  await router.ask_before_leaving("Leave the laundry? Your belts won't be kept.")
-}
 
 pub fn pick_up(tool: Tool) { @editor.pick_up(tool) }
 

@@ -139,16 +139,3 @@ test "however the hall moves under the mouse, nudging the mouse then changes not
     }
   }
 }
-
-test "the browser asks before a reload throws away what the player has built" {
-  tab = open_paused()
-  tab.click("Place a rack")
-  tab.reload()
-  expect tab.browser_messages().is_empty()
-
-  tab.click("Place a rack")
-  tap_in_hall(tab, vec2(74.0, 73.0))
-  expect tab.texts(css("footer small")) == ["12 left"]
-  tab.reload()
-  expect tab.browser_messages() == ["Leave site?"]
-}

@@ -43,6 +43,11 @@ pub fn open_paused() -> BrowserTab {
   tab
 }
 
+pub fn reload(tab: BrowserTab) {
+  tab.reload()
+  wait(300ms)
+}
+
 pub fn redraw(tab: BrowserTab) {
   tab.set_gpu_drawing(true)
   wait(34ms)

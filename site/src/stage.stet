@@ -79,7 +79,7 @@ task find_gpu {
 }
 
 task play {
-  var world = World.opening(), scene: Scene? = none
+  var world = World.opening(plan: bench.editor.plan), scene: Scene? = none
   var last_frame = await Window.next_frame()
   loop {
     now = await Window.next_frame()

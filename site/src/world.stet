@@ -48,8 +48,10 @@ pub fn World.new(seed: Int, take plan: Plan, sock_count: Size = load.full_load) 
 }
 
 // The page opens on a laundry that has been running for a while, so there's something everywhere.
-pub fn World.opening() -> World {
-  var world = World.new(opening_seed, layouts.starter())
+pub fn World.opening(take plan: Plan = layouts.starter()) -> World {
+  claim identical(result.plan, plan)
+
+  var world = World.new(opening_seed, plan)
   world.run(92.0)
   world
 }

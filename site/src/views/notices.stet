@@ -1,8 +1,12 @@
-// What the page says when the laundry has stopped, or can't be drawn.
+// What the page says when the laundry has stopped, or can't be drawn or saved.
+import ../bench
+import ../plan/layouts { Layout }
 import ../report { Report }
+import ../saving
 import ../stage
 
 pub view Notice(report: Report) {
+  <SavingNotice/>
   if stage.has_gpu == false { <p class="notice">"This page needs WebGPU."</p> }
   match report.state {
     :running => {}
@@ -10,6 +14,22 @@ pub view Notice(report: Report) {
       "The belts are full, so the pouring has to wait. Are socks trapped on a loop?"
     </p>
     :run_dry(odd_socks) => <Ending report={report} odd_socks={odd_socks}/>
+  }
+}
+
+view SavingNotice() {
+  var is_dismissed = false
+
+  if saving.found is :unusable and bench.editor.revision == 0 and not @is_dismissed {
+    <div class="notice mishap" role="alert">
+      <p>"Your saved belts couldn't be used, so here are “{Layout.starter.label}”."</p>
+      <button class="small" on.click={@is_dismissed = true}>"OK"</button>
+    </div>
+  }
+  if saving.has_failed {
+    <p class="notice mishap" role="alert">
+      "The browser couldn't save your latest changes, so they'll be lost if you leave."
+    </p>
   }
 }
 
