@@ -88,7 +88,7 @@ header strong { font-size: 1.25rem; }
   .trial { grid-row: 3; }
 }
 
-@media (max-width: 1100px) {
+@media (max-width: 1140px) {
   footer.bar .wide-only { display: none; }
 }
 

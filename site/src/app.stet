@@ -7,11 +7,13 @@ import ./camera
 import ./commands
 import ./rules/laundry { Laundry }
 import ./stage
+import ./trials/shelf
 import ./viewpoint { most_zoom }
 import ./views/cards { SelectionCard }
 import ./views/hall_canvas { HallCanvas }
 import ./views/labels { Labels }
 import ./views/notices { Notice }
+import ./views/record_book { RecordBook }
 import ./views/tally { Tally }
 import ./views/toolbar { Toolbar }
 import ./views/trial_card { TrialCard }
@@ -20,6 +22,9 @@ import ./views/trial_card { TrialCard }
 claim before Laundry.clear_pegs(emptied) {
   emptied.unpoured.is_empty() and emptied.riders.is_empty()
 }
+
+// An entry is deleted from the record book only after a yes.
+claim before shelf.delete(_) { dialog.confirm returned true }
 
 view Page() {
   <main class="light" on.keydown={commands.press(event)}>
@@ -39,6 +44,7 @@ view Page() {
       <TrialCard/>
       <Toolbar/>
     </div>
+    <RecordBook/>
     <dialog.ConfirmDialog/>
     <toasts.ToastList/>
     <tooltips.Tooltips/>

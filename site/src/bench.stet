@@ -5,8 +5,9 @@ import widgets/toasts
 import ./camera
 import ./editor { Editor, Tool }
 import ./marks
-import ./plan/blueprint { Shape }
+import ./plan/blueprint { Blueprint, Shape }
 import ./plan/layouts { Layout }
+import ./plan/plan { Plan }
 import ./rules/fork { Fork }
 import ./rules/routes { StopId }
 import ./saving
@@ -45,6 +46,13 @@ pub fn deselect() { @editor.deselect() }
 pub fn set_fork(stop: StopId, fork: Fork) { @editor.set_fork(stop, fork) }
 
 pub fn lay_out(layout: Layout) { @editor.adopt(layouts.lay_out(layout, @editor.plan)) }
+
+// Lays out belts from the record book, unless they're here already.
+pub fn bring_back(saved: Plan) {
+  if Shape.of(saved) == @shape { return }
+  built = Blueprint.of(saved).build(@plan) catch _ { panic("the book has only sound belts") }
+  @editor.adopt(built)
+}
 
 pub fn undo() { @editor.undo() }
 

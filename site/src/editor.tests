@@ -1,5 +1,6 @@
 import shading { direction, vec2 }
 import ./marks { Tone }
+import ./plan/blueprint { Blueprint }
 import ./plan/layouts { Layout }
 import ./plan/plan { Refusal, Source }
 import ./plan/traffic
@@ -125,6 +126,7 @@ type Gesture =
   | drag(from: u16, via: (u8, u8), to: u16)
   | tap(Tool, u16)
   | lay_out(Layout)
+  | bring_back(Layout)
   | undo
   | redo
 
@@ -181,6 +183,8 @@ fn perform(edit editor: Editor, gesture: Gesture) {
       editor.tap(spots[at % spots.size].at)
     }
     :lay_out(layout) => editor.adopt(layouts.lay_out(layout, editor.plan))
+    :bring_back(layout) =>
+      editor.adopt(Blueprint.of(layouts.lay_out(layout, layouts.bare_ring())).build(editor.plan))
     :undo => editor.undo()
     :redo => editor.redo()
   }

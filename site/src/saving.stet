@@ -7,6 +7,7 @@ import ./plan/blueprint { Blueprint }
 import ./plan/layouts
 import ./plan/plan { Plan }
 import ./stage
+import ./trials/shelf
 
 const belts_key = "belts"
 
@@ -16,7 +17,8 @@ const quilt_worth_keeping = 5000
 pub type Found = nothing | unusable | belts(Plan)
 
 pub var found = read_belts()
-pub var has_failed = false
+var are_belts_unsaved = false
+pub live has_failed = @are_belts_unsaved or shelf.has_failed
 
 fn read_belts() -> Found {
   text = Storage.get(:local, belts_key) else return :nothing
@@ -32,7 +34,8 @@ task save_belts {
   run while bench.editor.revision > 0
   restart on bench.editor.revision
 
-  @has_failed = not Storage.set(:local, belts_key, json.encode(Blueprint.of(bench.editor.plan)))
+  text = json.encode(Blueprint.of(bench.editor.plan))
+  @are_belts_unsaved = not Storage.set(:local, belts_key, text)
 }
 
 task guard_what_isnt_saved {

@@ -1,5 +1,6 @@
 import ../editor { Editor }
-import ../looking { backward_loop }
+import ../looking { backward_loop, with_backward_loop }
+import ../plan/blueprint { Blueprint }
 import ../plan/layouts
 import ../rules/sock { SockSize }
 
@@ -60,5 +61,18 @@ test "the strays of an undone loop stay put when another is drawn, and fly from 
     expect places_of_strays(world)[..count] == places_of_strays(untouched)[..count]
     world.run(0.5)
     untouched.run(0.5)
+  }
+}
+
+test "when belts come back from the book, the strays of the old loops fly from where those were" {
+  saved = Blueprint.of(with_backward_loop(layouts.starter(), :by_color([:pink])))
+  rainbow = layouts.lay_out(:rainbow, layouts.bare_ring())
+  var world = World.opening(plan: rainbow)
+  earlier = world.laundry.strays.size
+  world.refit(saved.build(rainbow))
+  (strays, places) = (world.laundry.strays[earlier..], places_of_strays(world)[earlier..])
+  expect strays.size > 400
+  for k, stray in strays {
+    expect (places[k] - rainbow.spot(stray.from).at).length() < 2.5
   }
 }

@@ -19,6 +19,12 @@ pub table dye(color: Color) -> u32 {
   :pink   => 0xff86be
 }
 
+// A dye's red, green and blue, from 0 to 255, for the page's markup.
+pub fn channels(color: Color) -> (Int, Int, Int) {
+  packed = Int(dye(color))
+  (packed / 65536, packed / 256 % 256, packed % 256)
+}
+
 const yarns: [Rgb; 8] = [
   srgb(dye(:red)), srgb(dye(:orange)), srgb(dye(:yellow)), srgb(dye(:green)),
   srgb(dye(:teal)), srgb(dye(:blue)), srgb(dye(:purple)), srgb(dye(:pink)),

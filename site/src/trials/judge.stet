@@ -3,6 +3,7 @@ import worker
 import widgets/toasts
 import ../bench
 import ../plan/blueprint { Shape }
+import ./shelf
 import ./trial { Outcome, Trial }
 
 // `shape` is that of the belts which were tried.
@@ -27,7 +28,7 @@ pub action start() {
       :running(percent) => @state = :running(percent)
       :finished(outcome) => {
         @state = :finished(Verdict { shape: Shape.of(plan), outcome })
-        return
+        return shelf.add(plan, outcome.score)
       }
     }
   }

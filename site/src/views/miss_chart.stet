@@ -62,11 +62,11 @@ pub view MissChart(misses: [Misses]) {
 }
 
 view Stocking(color: Color, percent: Int) {
-  dye = Int(knit.dye(color))
+  (red, green, blue) = knit.channels(color)
 
   <span
     style.height="{percent}%"
     style.opacity="{30 + percent * 7 / 10}%"
-    style.background-color="rgb({dye / 65536} {dye / 256 % 256} {dye % 256})"
+    style.background-color="rgb({red} {green} {blue})"
   ></span>
 }

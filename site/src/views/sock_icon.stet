@@ -3,10 +3,10 @@ import ../rules/sock { Pattern }
 import ../scene/knit
 
 pub view SockIcon(pattern: Pattern) {
-  dye = Int(knit.dye(pattern.color))
+  (red, green, blue) = knit.channels(pattern.color)
 
   <span
     class="sock stripe-{pattern.stripe.name} size-{pattern.size.name}"
-    style.background-color="rgb({dye / 65536} {dye / 256 % 256} {dye % 256})"
+    style.background-color="rgb({red} {green} {blue})"
   ></span>
 }

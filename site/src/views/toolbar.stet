@@ -9,6 +9,7 @@ import ../plan/plan { most_racks }
 import ../stage { Speed }
 import ../trials/judge
 import ./guide
+import ./record_book
 
 pub view Toolbar() {
   <footer class="bar">
@@ -24,6 +25,14 @@ pub view Toolbar() {
         on.click={judge.start()}
       >
         <Icon name={icons.award}/>"Trial"
+      </button>
+      <button
+        class="ghost"
+        aria-label="Record book"
+        data-tip="The best trials"
+        on.click={record_book.open()}
+      >
+        <Icon name={icons.book_marked}/><span class="wide-only">"Record book"</span>
       </button>
       <button
         class="ghost"

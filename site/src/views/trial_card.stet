@@ -5,9 +5,11 @@ import ../camera
 import ../pace { early_seconds }
 import ../trials/judge { Verdict }
 import ../trials/rosette
+import ../trials/shelf
 import ../trials/trial { Outcome }
 import ./card { Card }
 import ./miss_chart { MissChart }
+import ./record_book
 import ./rosette_icon { RosetteIcon }
 
 pub view TrialCard() {
@@ -68,6 +70,7 @@ view Details(verdict: Verdict) {
   <div class="details">
     <div>
       <p class="prize">{describe_prize(outcome.score)}</p>
+      <Standing place={shelf.book.place_of(verdict.shape)}/>
       <p class="totals">
         "{outcome.pairs.with_noun("pair", "pairs")} and {outcome.strays.with_noun("stray", "strays")} in all."
       </p>
@@ -91,6 +94,13 @@ fn describe_prize(score: Int) -> Text {
 expect describe_prize(19_999) == "No rosette: 1 short of bronze."
 expect describe_prize(30_000) == "Silver rosette: 10,000 short of gold."
 expect describe_prize(40_000) == "Gold rosette, the highest there is!"
+
+view Standing(place: Int?) {
+  <p class="standing">
+    if place is some(held) { "It's "<strong>{record_book.ordinal(held)}</strong> } else { "It has no place" }
+    " in the "<button class="link" on.click={record_book.open()}>"record book"</button>"."
+  </p>
+}
 
 view Culprits(outcome: Outcome) {
   (color, stripe, size) = (outcome.worst_color(), outcome.worst_stripe(), outcome.worst_size())

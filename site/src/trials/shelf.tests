@@ -1,0 +1,213 @@
+import json
+import shading { vec2 }
+import test_tabs { BrowserTab, css, open_blank_tab, wait }
+import ../looking {
+  await_score, choose_layout, hall_figures, open_paused, reload, run_trial, tap_in_hall,
+  with_backward_loop,
+}
+import ../plan/blueprint { Blueprint, Place }
+import ../plan/layouts
+
+with test_tabs
+
+fn read_book(tab: BrowserTab) -> List<Text> {
+  tab.click("Record book")
+  lines = tab.texts(css(".feat"))
+  expect tab.count(css(".book .sketch")) == lines.size
+  tab.press("escape")
+  wait(1s)
+  lines
+}
+
+fn standing(tab: BrowserTab) -> Text { tab.texts(css(".standing"))[0] }
+
+fn store(tab: BrowserTab, id: Str, score: Score, belts: Blueprint) {
+  record = Record { score, finished: Moment.from_ms(0), belts }
+  tab.store_file("book/{id}", json.encode(record).bytes)
+}
+
+const full_book: List<Text> = [
+  "24,528 Bronze, 8 racks",
+  "17,501 No rosette, 7 racks",
+  "17,413 No rosette, 7 racks",
+  "16,515 No rosette, 7 racks",
+  "16,515 No rosette, 8 racks",
+]
+
+// book.tests runs these trials.
+fn fill_book(tab: BrowserTab) {
+  var unused_loop = with_backward_loop(layouts.starter(), :by_color([]))
+  _ = unused_loop.add_rack(vec2(118.0, 95.0))
+  store(tab, "b", 16_515, Blueprint.of(unused_loop))
+  store(tab, "c", 16_515, Blueprint.of(layouts.starter()))
+  store(tab, "d", 17_413, Blueprint.of(with_backward_loop(layouts.starter(), :by_color([:pink]))))
+  store(tab, "e", 17_501, Blueprint.of(with_backward_loop(layouts.starter(), :coin)))
+  store(tab, "f", 24_528, Blueprint.of(layouts.lay_out(:rainbow, layouts.bare_ring())))
+  wait(300ms)
+}
+
+test "a finished trial is entered once, however its belts got there, and a cancelled one isn't" {
+  set_time_limit(5m)
+  tab = open_paused()
+  tab.press("t")
+  wait(300ms)
+  tab.click("Cancel")
+  wait(2s)
+  expect read_book(tab).is_empty()
+  for _ in 0..2 {
+    for layout in ["Bare ring", "Rainbow"] { choose_layout(tab, layout) }
+    expect run_trial(tab) == "24,528" and standing(tab) == "It's first in the record book."
+    expect read_book(tab) == ["24,528 Bronze, 8 racks"]
+  }
+}
+
+test "a sixth trial drops the worst from the book for good, or else has no place" {
+  set_time_limit(5m)
+  tab = open_paused()
+  fill_book(tab)
+  choose_layout(tab, "Bare ring")
+  expect run_trial(tab) == "0" and standing(tab) == "It has no place in the record book."
+  expect read_book(tab) == full_book
+
+  choose_layout(tab, "A few loops")
+  tab.press("r")
+  tap_in_hall(tab, vec2(74.0, 51.0))
+  expect run_trial(tab) == "17,015" and standing(tab) == "It's fourth in the record book."
+  for button in ["record book", "Delete the first", "Delete it", "Close the book"] {
+    tab.click(button)
+  }
+
+  expect standing(tab) == "It's third in the record book."
+  reload(tab)
+  expect read_book(tab) == full_book[1..3] + ["17,015 No rosette, 8 racks", full_book[3]]
+}
+
+fn lay_out(tab: BrowserTab, place: Str) {
+  for button in ["Record book", "Lay out the {place}"] { tab.click(button) }
+  wait(1s)
+}
+
+fn tally(tab: BrowserTab) -> List<Int> {
+  tab.texts(css(".equation strong, .label strong"))
+    .map(text => text.replace(",", "").to_int() else panic("not a number"))
+}
+
+test "Lay out is one step of Undo that keeps the quilt, and its belts outlast a reload" {
+  set_time_limit(5m)
+  tab = open_paused()
+  fill_book(tab)
+  choose_layout(tab, "Rainbow")
+  tab.click("1×")
+  wait(10s)
+  tab.click("Pause")
+  wait(200ms)
+  [_, _, strays, pairs, singles, poured] = tally(tab) else panic("a figure is missing")
+  lay_out(tab, "third")
+  expect tally(tab)[3..] == [pairs, singles, poured] and 2 * pairs + singles == poured
+  expect tally(tab)[2] > strays and tab.texts(css("footer small")) == ["13 left"]
+
+  // By now there are socks on its loops, which would fall if those were built again.
+  tab.click("1×")
+  wait(5s)
+  tab.click("Pause")
+  wait(200ms)
+  before = hall_figures(tab)
+  lay_out(tab, "third")
+  expect hall_figures(tab) == before
+  tab.click("Undo")
+  expect tab.texts(css("footer small")) == ["12 left"]
+
+  tab.click("Redo")
+  reload(tab)
+  expect tab.browser_messages().is_empty() and read_book(tab) == full_book
+  expect tab.texts(css(".label strong"))[1..] == ["640", "183"]
+  expect run_trial(tab) == "17,413" and standing(tab) == "It's third in the record book."
+}
+
+test "the keyboard opens the book, lays out an entry, and deletes one only after a yes" {
+  set_time_limit(5m)
+  tab = open_paused()
+  fill_book(tab)
+  tab.press_in("Record book", "enter")
+  for key in ["tab", "tab", "enter"] { tab.press(key) }
+  expect tab.is_visible("The belts that scored 24,528 will be struck from the book.")
+  for key in ["escape", "shift+tab", "enter"] { tab.press(key) }
+  expect tab.texts(css("footer small")) == ["12 left"] and tab.is_focused("Record book")
+  wait(1s)
+  expect read_book(tab) == full_book
+
+  tab.press_in("Record book", "enter")
+  for key in ["tab", "tab", "enter", "tab", "space"] { tab.press(key) }
+  wait(1s)
+  expect tab.texts(css(".feat")) == full_book[1..] and tab.texts(css("footer small")) == ["12 left"]
+  tab.press("tab")
+  expect tab.is_focused("Lay out the first")
+}
+
+test "bad entries and bad belts leave the rest of the book whole" {
+  set_time_limit(5m)
+  tab = open_paused()
+  fill_book(tab)
+  store(tab, "crowded", 30_000, Blueprint {
+    loops: [],
+    racks: List.filled(21, Place { belt: 0, stop: 70 }),
+  })
+
+  tab.store_file("book/torn", "\{\"score\":".bytes)
+  tab.store_file(
+    "book/boast",
+    `{"score":50001,"finished":"2027-01-09T00:00:00Z","belts":{"loops":[],"racks":[]}}`.bytes,
+  )
+  tab.store(:local, "belts", "torn")
+  reload(tab)
+  expect read_book(tab) == full_book and tab.texts(css(".label strong"))[1] == "609"
+}
+
+test "if an entry can't be saved, the page says so, shows it still, and asks before leaving" {
+  set_time_limit(5m)
+  tab = open_paused()
+  tab.set_storage_full(true)
+  expect run_trial(tab) == "16,515" and read_book(tab) == ["16,515 No rosette, 7 racks"]
+  expect tab.has_text(css(".mishap"), "couldn't save")
+  reload(tab)
+  expect tab.browser_messages() == ["Leave site?"]
+}
+
+test "two tabs share the book, even if their trials end together" {
+  set_time_limit(5m)
+  (first, second) = (open_paused(), open_paused())
+  choose_layout(first, "Rainbow")
+  first.press("t")
+  if each(true, false) { _ = await_score(first) }
+  expect run_trial(second) == "16,515" and await_score(first) == "24,528"
+  for tab in [first, second] { expect read_book(tab) == [full_book[0], full_book[3]] }
+  expect standing(second) == "It's second in the record book."
+  expect second.is_disabled("Undo") and second.texts(css("footer small")) == ["13 left"]
+}
+
+test "the book fits a phone, where a finger can lay out and delete" {
+  set_time_limit(5m)
+  (width, height) = each((320, 568), (568, 320))
+  tab = open_blank_tab()
+  tab.add_touch_screen()
+  tab.resize(width, height)
+  tab.set_reduced_motion(true)
+  tab.set_frame_rate(10)
+  tab.visit("/")
+  fill_book(tab)
+  tab.tap("Record book")
+  box = tab.bounding_box(css(".book"))
+  expect box.x >= 0.0 and box.x + box.width <= F64(width)
+  expect box.y >= 0.0 and box.y + box.height <= F64(height)
+  expect not tab.overflows_horizontally(css(".book"))
+  for button in ["Delete the fifth", "Delete it"] {
+    // The page would take a quick tap in the same place for a double press.
+    wait(1s)
+    tab.tap(button)
+  }
+
+  wait(1s)
+  expect tab.texts(css(".feat")) == full_book[..4]
+  tab.tap("Lay out the first")
+  expect tab.texts(css("footer small")) == ["12 left"] and tab.count(css(".book")) == 0
+}
