@@ -1,7 +1,9 @@
 import shading { vec2 }
 import ../looking { with_backward_loop }
 import ../plan/layouts
+import ../rules/fork { Fork }
 import ../rules/load
+import ./rosette
 
 pub fn run_to_end(plan: Plan) -> Outcome {
   var trial = Trial.new(plan), so_far = 0
@@ -74,4 +76,48 @@ test "a trial's result is what the hall makes of the opening load, at any frame 
     == plan.racks.map(rack => hall.laundry.pairs.count(pair => pair.rack == rack))
   late = load.new(1).filter(sock => not early.has(sock.number))
   expect outcome.misses.all(it => it.count == late.count(sock => sock.pattern == it.pattern))
+}
+
+const four_stripes = Fork.by_stripe([:plain, :banded, :pinstriped, :zigzag])
+
+// These divide the socks by color, and then by size or stripe, so that each rack has 8 or 12
+// patterns.
+const golden_loops: List<(Fork, List<(Int, Int)>)> = [
+  (:by_color([:red, :orange, :yellow, :green]), [(57, 71), (102, 21), (161, 98)]),
+  (:by_color([:red, :orange]), [(64, 64), (44, 2), (166, 76)]),
+  (:by_color([:red]), [(61, 51), (146, 1), (166, 70)]),
+  (:by_size([:small]), [(69, 44), (69, 10), (117, 18)]),
+  (:by_size([:medium]), [(78, 41), (95, 54), (135, 8)]),
+  (four_stripes, [(58, 45), (30, 63), (59, 9)]),
+  (:by_color([:yellow]), [(69, 58), (111, 88), (141, 106)]),
+  (:by_size([:small]), [(80, 63), (103, 50), (131, 96)]),
+  (:by_size([:medium]), [(85, 69), (113, 54), (120, 93)]),
+  (four_stripes, [(75, 51), (58, 22), (107, 27)]),
+  (:by_color([:teal, :blue]), [(68, 65), (122, 106), (166, 69)]),
+  (:by_color([:teal]), [(79, 68), (54, 139), (166, 63)]),
+  (:by_size([:small]), [(75, 83), (89, 96), (60, 123)]),
+  (:by_size([:medium]), [(71, 91), (87, 120), (57, 135)]),
+  (four_stripes, [(87, 80), (107, 74), (138, 93)]),
+  (:by_color([:purple]), [(76, 35), (136, 40), (138, 106)]),
+  (:by_size([:small]), [(89, 34), (98, 57), (137, 50)]),
+  (:by_size([:medium]), [(97, 37), (108, 14), (137, 60)]),
+  (four_stripes, [(83, 27), (109, 48), (145, 22)]),
+]
+
+const golden_racks: List<(Int, Int)> = [
+  (71, 32), (88, 47), (119, 17), (48, 47), (56, 38), (91, 59), (100, 61), (91, 74), (62, 29),
+  (109, 29), (82, 93), (76, 102), (67, 103), (103, 76), (94, 85), (116, 54), (120, 33), (131, 40),
+  (134, 30), (141, 22),
+]
+
+test "gold can be reached" {
+  set_time_limit(5m)
+  var plan = layouts.bare_ring()
+  for (fork, points) in golden_loops {
+    _ = plan.add_loop(points.map(((x, y)) => vec2(F32(x), F32(y))), fork: fork)
+  }
+
+  for (x, y) in golden_racks { _ = plan.add_rack(vec2(F32(x), F32(y))) }
+  score = run_to_end(plan).score
+  expect score == 42_034 and rosette.earned_by(score) == :gold
 }
