@@ -18,7 +18,34 @@ pub data Loop { leaves: Place, joins: Place, fork: Fork, spots: List<(F32, F32, 
 pub data Blueprint { loops: List<Loop>, racks: List<Place> }
 pub Blueprint is Json { is_saved = true }
 
-pub fn Blueprint.of(plan: Plan) -> Blueprint { draw_up(plan.belts, plan.racks) }
+// Whether the plan has just these loops, forks and racks, spot for spot.
+spec fn Blueprint.describes(self, plan: Plan) -> Bool {
+  plan.belts.size == @loops.size + 1
+    and plan.racks.size == @racks.size
+    and every k, drawn in @loops { drawn.describes(plan.belts, plan.belts[k + 1]) }
+    and every k, place in @racks { place.is_at(plan.belts, plan.racks[k]) }
+}
+
+spec fn Loop.describes(self, belts: [Belt], belt: Belt) -> Bool {
+  belt.source is some(source)
+    and source.fork == @fork
+    and @leaves.is_at(belts, source.stop)
+    and @joins.is_at(belts, belt.joins)
+    and belt.spots.size == @spots.size
+    and every k, spot in belt.spots {
+      identical(@spots[k], (spot.at.x, spot.at.y, spot.heading.x, spot.heading.y))
+    }
+}
+
+spec fn Place.is_at(self, belts: [Belt], stop: StopId) -> Bool {
+  0 <= @belt < belts.size and belts[@belt].has(stop) and stop == belts[@belt].first + @stop
+}
+
+pub fn Blueprint.of(plan: Plan) -> Blueprint {
+  claim result.describes(plan)
+
+  draw_up(plan.belts, plan.racks)
+}
 
 // `belts` begins with the ring.
 fn draw_up(belts: [Belt], racks: [StopId]) -> Blueprint {
@@ -45,14 +72,37 @@ fn place_of(belts: [Belt], stop: StopId) -> Place {
 
 // Takes down all that's on the ring, and builds these belts there, on new stops.
 pub fn Blueprint.build(self, take plan: Plan) -> Plan {
+  claim if succeeds {
+    @describes(result) and identical(result.belts[0], old plan.belts[0])
+  }
+
+  // Strays may still be flying from the stops that were taken down.
+  claim if succeeds {
+    every belt in result.belts[1..] { belt.first >= old plan.next_stop }
+  }
+
   plan.strip()
-  for drawn in @loops {
+  for index, drawn in @loops {
+    invariant plan.belts.size == index + 1 and plan.racks.is_empty()
+    invariant identical(plan.belts[0], old plan.belts[0]) and plan.next_stop >= old plan.next_stop
+    invariant every k in 0..index {
+      @loops[k].describes(plan.belts, plan.belts[k + 1])
+        and plan.belts[k + 1].first >= old plan.next_stop
+    }
+
     source = Source { stop: stop_at(plan, drawn.leaves), fork: drawn.fork }
     spots = drawn.spots.map(((x, y, dx, dy)) => Spot { at: vec2(x, y), heading: vec2(dx, dy) })
     plan.restore_loop(source, spots, stop_at(plan, drawn.joins))
   }
 
-  for rack in @racks { plan.restore_rack(stop_at(plan, rack)) }
+  spec belts = plan.belts
+  for index, rack in @racks {
+    invariant identical(plan.belts, belts) and plan.racks.size == index
+    invariant every k in 0..index { @racks[k].is_at(belts, plan.racks[k]) }
+
+    plan.restore_rack(stop_at(plan, rack))
+  }
+
   plan
 }
 

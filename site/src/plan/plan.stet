@@ -395,6 +395,9 @@ pub fn Plan.restore_loop(edit self, source: Source, take spots: List<Spot>, join
   @check_loop(belt)
   @next_stop += belt.spots.size
   @belts.push(belt)
+  prove every stop: StopId {
+    if (old self).has(stop) { identical(spot_on(@belts, stop), spot_on(old @belts, stop)) }
+  }
 }
 
 pub fn Plan.set_fork(edit self, stop: StopId, fork: Fork) {

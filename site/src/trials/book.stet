@@ -20,6 +20,7 @@ pub type Entry {
   pub readonly plan: Plan,
   pub readonly shape: Shape,
 }
+  claim @shape == Shape.of(@plan)
 
 // It's none if the record's belts break a rule.
 pub fn Entry.read(id: Str, record: Record) -> Entry? {

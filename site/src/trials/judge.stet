@@ -2,7 +2,10 @@
 import worker
 import widgets/toasts
 import ../bench
+import ../editor { Editor }
 import ../plan/blueprint { Shape }
+import ../plan/plan { Plan }
+import ../stage
 import ./shelf
 import ./trial { Outcome, Trial }
 
@@ -13,25 +16,11 @@ pub type State = idle | running(percent: Int) | finished(Verdict)
 
 pub var state = State.idle
 
-pub action start() {
-  skip if running
+// The belts as they stood when the latest trial was asked for.
+var on_trial: Plan? = none
 
-  plan = copy bench.editor.plan
-  @state = :running(0)
-  var trial = await worker.keep(() => Trial.new(plan)) else {
-    @state = :idle
-    return toasts.show("The trial couldn't start. Check your connection.", kind: :error)
-  }
-
-  loop {
-    match await trial.run(it => it.advance()) {
-      :running(percent) => @state = :running(percent)
-      :finished(outcome) => {
-        @state = :finished(Verdict { shape: Shape.of(plan), outcome })
-        return shelf.add(plan, outcome.score)
-      }
-    }
-  }
+pub fn start() {
+  if @state is not :running(_) { (@state, @on_trial) = (:running(0), bench.plan) }
 }
 
 pub fn cancel() {
@@ -39,7 +28,31 @@ pub fn cancel() {
 }
 
 // Puts the result away, or cancels the trial if there isn't one yet.
-pub fn close() {
-  start.stop()
-  @state = :idle
+pub fn close() { @state = :idle }
+
+// The worker ends when this task does.
+task hold_trial {
+  run while @state is :running(_)
+  restart on @on_trial
+
+  // Nothing that a trial does can change the hall's socks, belts or steps of Undo.
+  claim stage.order never called and stage.ask_for_new_load never called
+  claim Editor.adopt never called and Editor.undo never called and Editor.redo never called
+
+  plan = copy (@on_trial else return)
+  var trial = await worker.keep(() => Trial.new(plan)) else {
+    toasts.show("The trial couldn't start. Check your connection.", kind: :error)
+    return close()
+  }
+
+  loop {
+    match await trial.run(it => it.advance()) {
+      :running(percent) => @state = :running(percent)
+      :finished(outcome) => {
+        shelf.add(plan, outcome.score)
+        @state = :finished(Verdict { shape: Shape.of(plan), outcome })
+        return
+      }
+    }
+  }
 }

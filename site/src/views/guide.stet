@@ -46,7 +46,8 @@ view Goal() {
   [bronze, silver, gold] = Rosette.all.map(it => it.least_score.with_commas()) else return
 
   <p class="goal">
-    <strong>"Win a rosette"</strong>" in a Trial: pair {bronze} socks within {early_seconds} seconds "
+    <strong>"Win a rosette"</strong>
+    " in a Trial: pair {bronze} socks within {early_seconds} seconds "
     "for bronze, {silver} for silver or {gold} for gold."
   </p>
 }

@@ -25,7 +25,8 @@ pub view Labels(report: Report) {
   if judge.state is :finished(verdict) and verdict.shape == bench.shape {
     for k, rack in verdict.outcome.racks key k {
       <Label at={rack.at} class="takings">
-        <strong>{rack.pairs.with_commas()}</strong><span class="sr-only">" pairs in the trial"</span>
+        <strong>{rack.pairs.with_commas()}</strong>
+        <span class="sr-only">" pairs in the trial"</span>
       </Label>
     }
   }

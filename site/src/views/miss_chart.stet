@@ -43,11 +43,15 @@ pub view MissChart(misses: [Misses]) {
       for k, it in misses key k {
         <div
           class="peg"
+          role="presentation"
           class.shown={k == @shown}
           on.pointerenter={@picked = k}
           on.click={@picked = k}
         >
-          <Stocking color={it.pattern.color} percent={100 - (@most - it.count) * 75 / max(@most - @fewest, 1)}/>
+          <Stocking
+            color={it.pattern.color}
+            percent={100 - (@most - it.count) * 75 / max(@most - @fewest, 1)}
+          />
         </div>
       }
     </div>
@@ -56,7 +60,9 @@ pub view MissChart(misses: [Misses]) {
         <strong>{misses[@shown].count.with_noun("miss", "misses")}</strong>
         ": {misses[@shown].pattern.describe()}"
       </p>
-      <p class="muted">"The shortest sock has {@fewest} misses, and the longest {@most}. Each stripe hangs from small to large."</p>
+      <p class="muted">
+        "The shortest sock has {@fewest} misses, and the longest {@most}. Each stripe hangs from small to large."
+      </p>
     </figcaption>
   </figure>
 }

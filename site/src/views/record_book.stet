@@ -28,7 +28,9 @@ pub view RecordBook() {
       <Icon name={icons.x}/>
     </button>
     if shelf.book.entries.is_empty() {
-      <p class="muted">"It's still blank. Put your belts on trial, and the {places} best are kept here."</p>
+      <p class="muted">
+        "It's still blank. Put your belts on trial, and the {places} best are kept here."
+      </p>
     }
     <ol tabindex="-1">
       for k, entry in shelf.book.entries key entry.id { <Line place={k + 1} entry={entry}/> }
@@ -51,11 +53,15 @@ view Line(place: Int, entry: Entry) {
       <RosetteIcon rosette={prize}/>
       <p>
         <strong>{entry.score.with_commas()}</strong>
-        <span>" {prize?.label else "No rosette"}, {entry.plan.racks.size.with_noun("rack", "racks")}"</span>
+        <span>
+          " {prize?.label else "No rosette"}, {entry.plan.racks.size.with_noun("rack", "racks")}"
+        </span>
       </p>
     </div>
     <div class="buttons">
-      <button class="small" aria-label="Lay out the {ordinal(place)}" on.click={lay_out()}>"Lay out"</button>
+      <button class="small" aria-label="Lay out the {ordinal(place)}" on.click={lay_out()}>
+        "Lay out"
+      </button>
       <button
         class="ghost icon small"
         aria-label="Delete the {ordinal(place)}"

@@ -12,7 +12,11 @@ pub view RosetteIcon(rosette: Rosette?) {
     "{point.x.to_fixed(1)},{point.y.to_fixed(1)}"
   })
 
-  <svg class="rosette rosette-{rosette?.name else "none"}" viewBox="-15 -15 30 40" aria-hidden="true">
+  <svg
+    class="rosette rosette-{rosette?.name else "none"}"
+    viewBox="-15 -15 30 40"
+    aria-hidden="true"
+  >
     <path class="tails" d="M-8 6l-4 16l5 -2l3 4l4 -14l4 14l3 -4l5 2l-4 -16z"/>
     <polygon points={frill.join(" ")}/>
     <circle r="7.5"/>

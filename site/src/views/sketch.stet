@@ -36,7 +36,10 @@ pub view Sketch(plan: Plan) {
 }
 
 view Line(plan: Plan, belt: Belt) {
-  points = belt.course().map(stop => plan.spot(stop).at).map(at => "{at.x.to_fixed(1)},{at.y.to_fixed(1)}").join(" ")
+  points = belt.course()
+    .map(stop => plan.spot(stop).at)
+    .map(at => "{at.x.to_fixed(1)},{at.y.to_fixed(1)}")
+    .join(" ")
 
   <polyline class="belt" points={points}/>
   match belt.source?.fork {

@@ -97,7 +97,11 @@ expect describe_prize(40_000) == "Gold rosette, the highest there is!"
 
 view Standing(place: Int?) {
   <p class="standing">
-    if place is some(held) { "It's "<strong>{record_book.ordinal(held)}</strong> } else { "It has no place" }
+    if place is some(held) {
+      "It's "<strong>{record_book.ordinal(held)}</strong>
+    } else {
+      "It has no place"
+    }
     " in the "<button class="link" on.click={record_book.open()}>"record book"</button>"."
   </p>
 }
