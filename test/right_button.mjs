@@ -2,76 +2,12 @@
 // A browser's menu may swallow the release of the right button. A page test can't press that button
 // and leave it down, so this drives the built site in Chromium.
 import assert from "node:assert/strict";
-import { spawn } from "node:child_process";
-import { once } from "node:events";
-import { mkdtemp, readFile, rm } from "node:fs/promises";
-import { createServer } from "node:http";
-import { tmpdir } from "node:os";
-import { extname, join } from "node:path";
-import { setTimeout as sleep } from "node:timers/promises";
-
-const types = { ".html": "text/html", ".js": "text/javascript", ".css": "text/css", ".wasm": "application/wasm" };
-const server = createServer(async (request, response) => {
-  const path = request.url === "/" ? "index.html" : new URL(request.url, address).pathname;
-  const body = await readFile(join(process.env.SITE, path)).catch(() => null);
-  response.writeHead(body ? 200 : 404, { "content-type": types[extname(path)] ?? "text/plain" }).end(body);
-}).listen(0, "127.0.0.1");
-await once(server, "listening");
-const address = `http://127.0.0.1:${server.address().port}`;
-
-// With reduced motion, the page opens paused.
-const profile = await mkdtemp(join(tmpdir(), "socks-"));
-const chromium = spawn(
-  process.env.CHROME_PATH ?? process.env.CHROME ?? "chromium",
-  ["--headless", "--no-sandbox", "--remote-debugging-pipe", "--force-prefers-reduced-motion", `--user-data-dir=${profile}`],
-  { stdio: ["ignore", "ignore", "ignore", "pipe", "pipe"], timeout: 240_000 },
-);
-const exit = once(chromium, "exit");
-
-// The DevTools protocol is JSON, with a zero byte after each message.
-const replies = [];
-let unread = "", sessionId;
-chromium.stdio[4].setEncoding("utf8").on("data", (chunk) => {
-  const messages = (unread + chunk).split("\0");
-  unread = messages.pop();
-  for (const message of messages.map((text) => JSON.parse(text))) replies[message.id]?.(message);
-});
-
-async function send(method, params) {
-  const reply = new Promise((resolve) => replies.push(resolve));
-  chromium.stdio[3].write(JSON.stringify({ id: replies.length - 1, sessionId, method, params }) + "\0");
-  const { result, error } = await Promise.race([reply, exit.then(() => ({ error: "Chromium has gone" }))]);
-  assert.equal(error, undefined);
-  return result;
-}
-
-// Reads the page once it has had two frames to catch up.
-async function read(selector, property) {
-  const expression = `new Promise((done) => requestAnimationFrame(() => requestAnimationFrame(done)))
-    .then(() => [...document.querySelectorAll("${selector}")].map((it) => it.${property}))`;
-  return (await send("Runtime.evaluate", { expression, awaitPromise: true, returnByValue: true })).result.value;
-}
-
-// A point is in the hall's units, in a window of 1440 by 810. `buttons` are those that are down.
-const scale = 680 / 128;
-const mouse = (type, [x, y], button, buttons) =>
-  send("Input.dispatchMouseEvent", { type, x: 720 + (x - 122) * scale, y: 405 + (y - 64) * scale, button, buttons });
-
-async function drag(button, buttons, points) {
-  await mouse("mousePressed", points[0], button, buttons);
-  for (const point of points) await mouse("mouseMoved", point, button, buttons);
-  await mouse("mouseReleased", points.at(-1), button, 0);
-}
+import { drag, mouse, read, scale, withPage } from "./support/chromium.mjs";
 
 // The labels stand on the floor, so they show where the hall is.
 const view = () => read(".label", "getBoundingClientRect().toJSON()");
 
-try {
-  const { targetId } = await send("Target.createTarget", { url: "about:blank" });
-  ({ sessionId } = await send("Target.attachToTarget", { targetId, flatten: true }));
-  await send("Emulation.setDeviceMetricsOverride", { width: 1440, height: 810, deviceScaleFactor: 1, mobile: false });
-  await send("Page.navigate", { url: address });
-  while ((await read(".equation strong", "textContent"))?.[0] !== "609") await sleep(100);
+await withPage(async () => {
   const opening = await view();
 
   // These are a belt, a rack and the floor.
@@ -91,9 +27,4 @@ try {
 
   await drag("middle", 4, [[120, 80], [140, 80]]);
   assert.notDeepEqual(await view(), opening, "the middle button didn't drag the hall");
-} finally {
-  chromium.kill();
-  await exit;
-  server.close();
-  await rm(profile, { recursive: true, maxRetries: 10 });
-}
+});
