@@ -21,8 +21,8 @@ socks until few patterns pass each rack. The figure at the top right shows how w
 - A load takes 23 minutes to pour, or about 70 seconds at the top speed. "Start over" has other layouts.
 - **A new load** throws the quilt away, so if any pair has been made, it asks first and says how many will
   go. The belts wait for the answer, and no or Escape changes nothing.
-- The keys are L, R and E for the tools, T for a trial and C to cancel it, P to pause, F to follow, Escape,
-  and Ctrl+Z.
+- The keys are L, R and E for the tools, T for a trial and C to cancel or close it, P to pause, F to
+  follow, Escape, and Ctrl+Z.
 - **Without a pointer,** Tab to the hall. The arrows move it under a crosshair (faster with Shift), and
   + and - zoom. Enter or Space taps there, or begins and ends a loop. Twice on a belt follows a sock.
 

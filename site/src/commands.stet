@@ -8,7 +8,7 @@ import ./plan/hall
 import ./stage
 import ./trials/judge
 
-type Action = pick_up(Tool) | undo | redo | pause | follow | start_trial | cancel_trial | back_out
+type Action = pick_up(Tool) | undo | redo | pause | follow | start_trial | close_trial | back_out
 
 const commands: List<Command<Action>> = [
   Command { id: :pick_up(:draw), label: "Draw a loop", keys: "l" },
@@ -19,7 +19,7 @@ const commands: List<Command<Action>> = [
   Command { id: :pause, label: "Pause", keys: "p" },
   Command { id: :follow, label: "Follow a sock", keys: "f" },
   Command { id: :start_trial, label: "Trial", keys: "t" },
-  Command { id: :cancel_trial, label: "Cancel the trial", keys: "c" },
+  Command { id: :close_trial, label: "Cancel or close the trial", keys: "c" },
   Command { id: :back_out, label: "Show the whole hall", keys: "escape" },
 ]
 
@@ -62,7 +62,7 @@ fn run(action: Action) {
     :pause => stage.toggle_pause()
     :follow => bench.follow_sock_near(hall.intake)
     :start_trial => judge.start()
-    :cancel_trial => judge.cancel()
+    :close_trial => judge.close()
     :back_out => {
       bench.pick_up(:draw)
       camera.go_home()

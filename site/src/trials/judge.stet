@@ -23,10 +23,6 @@ pub fn start() {
   if @state is not :running(_) { (@state, @on_trial) = (:running(0), bench.plan) }
 }
 
-pub fn cancel() {
-  if @state is :running(_) { close() }
-}
-
 // Puts the result away, or cancels the trial if there isn't one yet.
 pub fn close() { @state = :idle }
 

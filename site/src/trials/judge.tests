@@ -97,9 +97,13 @@ test "a trial shows its progress, and one that's cancelled has no result" {
     expect tab.count(css(".trial, .takings")) == 0
   }
 
-  expect run_trial(tab) == "16,515"
-  tab.press("c")
+  expect run_trial(tab) == "16,515" and takings(tab) == starter_takings
+
+  // Escape is for the hall, and leaves a result open.
+  tab.press("escape")
   expect takings(tab) == starter_takings
+  tab.press("c")
+  expect tab.count(css(".trial, .takings")) == 0
 }
 
 test "a running hall goes on just the same, with a trial or without" {

@@ -30,7 +30,7 @@ pub view TrialCard() {
 view Progress(percent: Int) {
   <div class="progress">
     <progress aria-label="The trial's progress" max="100" value={percent}></progress>
-    <button class="small" data-tip="Cancel the trial" data-tip-keys="C" on.click={judge.cancel()}>
+    <button class="small" data-tip="Cancel the trial" data-tip-keys="C" on.click={judge.close()}>
       "Cancel"
     </button>
   </div>
