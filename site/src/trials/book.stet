@@ -93,8 +93,9 @@ pub fn Book.add(edit self, id: Str, plan: Plan, score: Score, now: Moment) {
   // The same belts always get the same score, so an entry that has another has been tampered with.
   if @entries.any(it => it.shape == shape and it.score != score) { @remove(shape) }
 
-  // The device's clock may have been put back.
-  finished = ([now] + @entries.map(it => it.finished + 1ms)).max() else now
+  // It comes after those that it ties with, even if the device's clock has been put back.
+  ties = @entries.filter(it => it.score == score)
+  finished = ([now] + ties.map(it => it.finished + 1ms)).max() else now
   @enter(Entry { id, score, finished, plan, shape })
 }
 

@@ -173,6 +173,20 @@ test "if an entry can't be saved, the page says so, shows it still, and asks bef
   expect tab.browser_messages() == ["Leave site?"]
 }
 
+test "an entry that couldn't be saved is saved with the next, once there's room" {
+  set_time_limit(5m)
+  tab = open_paused()
+  tab.set_storage_full(true)
+  _ = run_trial(tab)
+  tab.set_storage_full(false)
+  choose_layout(tab, "Rainbow")
+  _ = run_trial(tab)
+  wait(1s)
+  expect tab.count(css(".mishap")) == 0
+  reload(tab)
+  expect tab.browser_messages().is_empty() and read_book(tab) == [full_book[0], full_book[3]]
+}
+
 test "two tabs share the book, even if their trials end together" {
   set_time_limit(5m)
   (first, second) = (open_paused(), open_paused())
@@ -183,6 +197,15 @@ test "two tabs share the book, even if their trials end together" {
   for tab in [first, second] { expect read_book(tab) == [full_book[0], full_book[3]] }
   expect standing(second) == "It's second in the record book."
   expect second.is_disabled("Undo") and second.texts(css("footer small")) == ["13 left"]
+}
+
+test "whatever is pressed, with a full book and reloads among the steps, the page carries on" {
+  set_time_limit(10m)
+  tab = open_paused()
+  fill_book(tab)
+  _ = run_trial(tab)
+  tab.run_random_steps(40)
+  expect tab.count(css(".equation")) == 1
 }
 
 test "the book fits a phone, where a finger can lay out and delete" {
