@@ -74,6 +74,7 @@ header strong { font-size: 1.25rem; }
 .notice { overflow-y: auto; padding: 0.8rem 1.2rem; border-radius: 14px; color: var(--ink); background: var(--paper); box-shadow: var(--lifted); text-align: center; }
 .jam, .mishap { margin-bottom: auto; }
 .mishap { flex: none; display: flex; gap: 0.6rem; align-items: center; max-height: 100%; padding: 0.3rem 0.8rem; background: #fff0b8; font-size: 0.85rem; }
+.mishap:has(+ :is(.mishap, .jam)) { margin-bottom: 0; }
 .mishap button { pointer-events: auto; }
 .ending p { margin: 0.4rem 0 0.8rem; }
 .ending button + button { margin-inline-start: 0.5rem; }

@@ -69,6 +69,8 @@ test "if the belts can't be saved, the page says so and asks before leaving, unt
   tab.pointer_up()
   expect tab.is_visible(unsaved) and tab.texts(css(".panel h2")) == ["Fork"]
   expect run_trial(tab) == "17,501"
+  tab.click("OK")
+  expect not tab.is_visible(unsaved)
   reload(tab)
   expect tab.browser_messages() == ["Leave site?"]
 }

@@ -61,7 +61,7 @@ pub view MissChart(misses: [Misses]) {
         ": {misses[@shown].pattern.describe()}"
       </p>
       <p class="muted">
-        "The shortest sock has {@fewest} misses, and the longest {@most}. Each stripe hangs from small to large."
+        "Longer socks missed more, from {@fewest} to {@most}. Each stripe hangs small to large."
       </p>
     </figcaption>
   </figure>

@@ -6,7 +6,12 @@ import ../saving
 import ../stage
 
 pub view Notice(report: Report) {
-  <SavingNotice/>
+  if saving.found is :unusable and bench.editor.revision == 0 {
+    <Mishap>"Your saved belts couldn't be used, so here are “{Layout.starter.label}”."</Mishap>
+  }
+  if saving.has_failed {
+    <Mishap>"The browser couldn't save your latest changes, so they'll be lost if you leave."</Mishap>
+  }
   if stage.has_gpu == false { <p class="notice">"This page needs WebGPU."</p> }
   match report.state {
     :running => {}
@@ -17,20 +22,15 @@ pub view Notice(report: Report) {
   }
 }
 
-view SavingNotice() {
+// On a phone this hides the top of the ring, so it can be put away.
+view Mishap(children: view()) {
   var is_dismissed = false
 
-  if saving.found is :unusable and bench.editor.revision == 0 and not @is_dismissed {
-    <div class="notice mishap" role="alert">
-      <p>"Your saved belts couldn't be used, so here are “{Layout.starter.label}”."</p>
-      <button class="small" on.click={@is_dismissed = true}>"OK"</button>
-    </div>
-  }
-  if saving.has_failed {
-    <p class="notice mishap" role="alert">
-      "The browser couldn't save your latest changes, so they'll be lost if you leave."
-    </p>
-  }
+  if @is_dismissed { return }
+  <div class="notice mishap" role="alert">
+    <p>children()</p>
+    <button class="small" on.click={@is_dismissed = true}>"OK"</button>
+  </div>
 }
 
 view Ending(report: Report, odd_socks: Int) {

@@ -31,7 +31,7 @@ test "a pattern's sock is longer the more its misses, which the mouse and the ke
   }
 
   expect reading(tab) == "{worst.count} misses: {worst.pattern.describe()}"
-  expect tab.has_text(css("figcaption"), "has {fewest} misses, and the longest {worst.count}.")
+  expect tab.has_text(css("figcaption"), "missed more, from {fewest} to {worst.count}.")
   tab.hover(css(peg(0)))
   expect reading(tab) == "{misses[0].count} misses: small red plain sock"
   tab.focus(css(".lines"))
