@@ -85,6 +85,15 @@ These are proved, for any socks on any belts:
   up, or if its belt or rack is taken away, or if it's still on a peg when the belts have run dry. By then
   every single is among the strays.
 - **No sock is riding three minutes after the last was poured,** whatever the belts and forks.
+- **A trial is a laundry like the hall's,** so all of that holds in it. It has no result until every sock
+  is in a pair or among the strays. Its score is exactly the socks that were paired by their own 360th
+  beat, and each rosette goes to just the scores above.
+- **A trial gives the hall no order,** and doesn't change the belts, undo or redo.
+- **The book has at most five entries, in order, and no two have the same `Shape`.** A new entry goes in
+  behind those that it doesn't beat, and only the last of six drops out. The Delete button does nothing
+  without a yes.
+- **Saved belts are either refused, or built just as they were drawn up,** spot for spot, with the same
+  forks and racks, and with their loops on stops that have never been used. The rules above hold on them.
 
 A proof says nothing of a call that panics. It takes numbers such as the six pegs and the minute from the
 code, and tests check those. It also stops short of these, which are only tested:
@@ -104,10 +113,16 @@ code, and tests check those. It also stops short of these, which are only tested
   of one small load.
 - The page's figures and cards, and its picture. Those tests look for each kind of thing where the laundry
   has it, on a software GPU. It hasn't been run on a real one.
+- That a trial's result is the hall's for the opening load, and the same for the same belts. So are its
+  misses, its racks' pairs, and that gold can be reached, which trial.tests does with 42,034.
+- That belts have the same `Shape` just when they have the same loops, forks and racks.
+- That belts which the player built are never refused when they come back, that their text reads back
+  exactly, and that saved belts with a gap, a kink or too little room or floor are refused.
+- Saving, failing to save, sharing the book between tabs, and when the browser asks before leaving.
 - That the page fits windows from 320 pixels across, and carries on when the GPU is lost.
 
-Two things are checked as it runs, and would panic: that a layout fits the ring, and that the quilt has a
-square left for a pair's color.
+Three things are checked as it runs, and would panic: that a layout fits the ring, that an entry which is
+in the book can be laid out, and that the quilt has a square left for a pair's color.
 
 ## Where the brief was silent
 
@@ -123,22 +138,35 @@ square left for a pair's color.
   that cross and part before they join make a crossing.
 - A sock whose time is up gives up where it is, even at the edge of a rack that it hasn't come to yet.
 - Socks also leave a rack when it's taken down, and when the belts have run dry. They become strays.
+- Loops are the same only if they run through exactly the same spots, in whatever order they were built.
+  Forks are the same if they're set alike, so one with no color differs from one with no size.
+- "Lay out" takes down every loop, as the menu does, even one that both sets of belts have.
+- A result's place is its place now, which moves as the book changes. Closing a running trial cancels it.
+- The latest belts are those that were last changed, in any tab. Saved belts that can't be used stay in
+  storage until the next change. What couldn't be saved is tried again at its next change.
+- A saved score isn't run again when the book is read, so one that's been changed by hand to another
+  possible score stands until its belts are next tried.
+- A small screen has room for one whole card, so a result shrinks to its score while another is open.
 
 ## The code
 
 It's all in site/src. proofs/ has the proofs that took Stet a long search, which it saves by itself, and
-test/ has a script for the right button, which a page test can't hold down.
+saved/ has its record of the types that the browser keeps. test/ has scripts for what a page test can't
+do: hold down the right button, and use a real worker and real storage.
 
 | | |
 |-|-|
 | rules/ | Socks, forks, racks and the laundry, in whole numbers. Start with laundry.stet. turn.stet says what a beat has to do |
-| plan/ | Where the belts run, and how a stroke becomes a loop |
+| plan/ | Where the belts run, how a stroke becomes a loop, and the blueprints that are saved and compared |
 | world.stet, quilt.stet, pace.stet, tracking.stet | The laundry at work, with no GPU |
+| trials/ | A trial and the record book. judge.stet and shelf.stet are their state on the page |
 | editor.stet, marks.stet, choices.stet | What the player's tools do |
 | scene/ | The shaders, in the order that scene.stet draws them. There are no images |
-| stage.stet, bench.stet, camera.stet, commands.stet, views/ | The page's state and its markup |
+| stage.stet, bench.stet, camera.stet, commands.stet, saving.stet, views/ | The page's state and its markup |
 
-Of Stet's parts for pages, it uses the look, icons, menus, dialog, toasts, tooltips, shortcuts, extra/undo,
-extra/gestures and extra/zoomable's buttons. It leaves out `Zoomable` itself, which scales a picture that
-has edges, where this one is drawn afresh through a camera. The cards aren't dialogs, which are modal,
-since the belts should stay in reach while one is open.
+Of Stet's parts for pages, it uses the look, icons, menus, dialog, toasts, tooltips, shortcuts, storage,
+worker, extra/undo, extra/gestures and extra/zoomable's buttons. It leaves out `Zoomable` itself, which
+scales a picture that has edges, where this one is drawn afresh through a camera. The cards aren't
+dialogs, which are modal, since the belts should stay in reach while one is open. It leaves out
+extra/data_table, since the book is a list of five pictures in a fixed order, and the misses are a chart.
+The latest belts aren't in a `storage.slot`, which would follow other tabs.
