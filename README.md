@@ -87,7 +87,7 @@ These are proved, for any socks on any belts:
 - **No sock is riding three minutes after the last was poured,** whatever the belts and forks.
 - **A trial is a laundry like the hall's,** so all of that holds in it. It has no result until every sock
   is in a pair or among the strays. Its score is exactly the socks that were paired by their own 360th
-  beat, and each rosette goes to just the scores above.
+  beat, and a rosette is earned from exactly 20,000, 30,000 and 40,000.
 - **A trial gives the hall no order,** and doesn't change the belts, undo or redo.
 - **The book has at most five entries, in order, and no two have the same `Shape`.** A new entry goes in
   behind those that it doesn't beat, and only the last of six drops out. The Delete button does nothing

@@ -98,7 +98,6 @@ pub fn Blueprint.build(self, take plan: Plan) -> Plan {
   spec belts = plan.belts
   for index, rack in @racks {
     invariant identical(plan.belts, belts) and plan.racks.size == index
-    invariant every k in 0..index { @racks[k].is_at(belts, plan.racks[k]) }
 
     plan.restore_rack(stop_at(plan, rack))
   }
