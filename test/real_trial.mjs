@@ -31,8 +31,7 @@ await withPage(async () => {
   const score = await trial();
   await sleep(1000);
   await send("Page.reload");
-  await sleep(1000);
-  await until(".equation");
+  await until("main:not(:has(.trial)) .equation");
   assert.deepEqual(await read(".mishap", "textContent"), []);
   assert.equal(await trial(), score, "the belts weren't the same after a reload");
   await click("Record book");

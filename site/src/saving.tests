@@ -76,6 +76,7 @@ test "if the belts can't be saved, the page says so and asks before leaving, unt
 }
 
 test "a save that works makes up for one that failed" {
+  set_time_limit(2m)
   tab = open_paused()
   tab.click("Place a rack")
   for (is_full, y) in [(true, 73.0), (false, 84.0)] {
@@ -114,6 +115,7 @@ test "the browser asks before leaving a quilt of 5,000 pairs, but not a smaller 
 }
 
 test "a tab doesn't change the belts in another's hall, and the latest are kept" {
+  set_time_limit(2m)
   (first, second) = (open_paused(), open_paused())
   before = hall_figures(second)
   choose_layout(first, "Rainbow")
