@@ -10,7 +10,9 @@ pub view Notice(report: Report) {
     <Mishap>"Your saved belts couldn't be used, so here are “{Layout.starter.label}”."</Mishap>
   }
   if saving.has_failed {
-    <Mishap>"The browser couldn't save your latest changes, so they'll be lost if you leave."</Mishap>
+    <Mishap>
+      "The browser couldn't save your latest changes, so they'll be lost if you leave."
+    </Mishap>
   }
   if stage.has_gpu == false { <p class="notice">"This page needs WebGPU."</p> }
   match report.state {
