@@ -29,6 +29,16 @@ pub fn Report.on(world: World) -> Report {
   // The closing notice counts the strays, so by then there must be no other singles.
   claim if result.state is :run_dry(_) { result.strays == result.singles }
 
+  // Each rack's card has that rack's own counts, and they account for the whole quilt.
+  claim every stop: StopId { result.racks.has(stop) == world.laundry.racks.has(stop) }
+  claim every stop, rack in result.racks {
+    (rack.pairs, rack.sightings) == world.laundry.counts_at(stop)
+  }
+
+  claim if world.laundry.has_all_its_racks() {
+    result.racks.values().sum(rack => rack.pairs) == result.pairs
+  }
+
   laundry = world.laundry
   Report {
     state: state_of(world),

@@ -113,6 +113,13 @@ fn obey(wanted: Order, edit world: World, edit scene: Scene?) {
     world.laundry.load == old world.laundry.load and world.laundry.pairs == old world.laundry.pairs
   }
 
+  // Nor does anything else change the counts of a rack that stays.
+  claim if wanted is not :new_load {
+    every stop, _ in world.laundry.racks {
+      world.laundry.counts_at(stop) == (old world.laundry).counts_at(stop)
+    }
+  }
+
   match wanted {
     :refit => {
       world.refit(bench.editor.plan)

@@ -115,3 +115,18 @@ test "a loop that traps every sock jams the belts, and they run dry three minute
   while not world.laundry.has_run_dry() { world.beat() }
   expect (world.laundry.beat, world.laundry.strays.size) == (20_107, 50_000)
 }
+
+// The order in which the pegs are cleared decides how the strays tumble, and so every later pair.
+test "the same play always makes the same pairs, however often the strays are tipped back" {
+  var plan = layouts.starter(), world = World.new(1, plan, sock_count: 1500)
+  plan.erase_rack(plan.racks[0])
+  world.refit(plan)
+  var pairs = List<Int>()
+  for _ in 0..5 {
+    world.tip_strays_back()
+    while not world.laundry.has_run_dry() { world.run(10.0) }
+    pairs.push(world.laundry.pairs.size)
+  }
+
+  expect pairs == [370, 517, 605, 658, 678]
+}

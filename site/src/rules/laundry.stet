@@ -49,6 +49,7 @@ pub type Laundry {
   pub readonly poured: Int = 0,
   pub readonly beat: Int = 0,
   last_poured_at: ProofOnly<Int> = proof_only(0),
+  has_lost_rack: ProofOnly<Bool> = proof_only(false),
 }
   // Twice the pairs plus the singles equals the socks poured in.
   claim 2 * @pairs.size + @riders.size + hanging_on(@racks) + @strays.size == @poured
@@ -80,10 +81,30 @@ pub type Laundry {
   // Nor can it take a sock off a belt or a peg.
   claim every pub method except [step, refit] { @riders == old @riders }
   claim every pub method except [step, refit, clear_pegs] { identical(@racks, old @racks) }
+  // A rack's counts start from nothing when it's put up, and then change only in a beat.
+  claim every pub method except [step] {
+    every stop: StopId {
+      not @racks.has(stop) or @counts_at(stop) == (old self).counts_at(stop)
+    }
+  }
+  // Until the player takes a rack down, the racks' pairs add up to the laundry's.
+  claim @has_lost_rack or paired_on(@racks) == @pairs.size
+  claim every pub method except [refit] { @has_lost_rack == old @has_lost_rack }
 
 spec fn hanging_on(racks: Map<StopId, Rack>) -> Int {
   racks.values().sum(rack => rack.waiters.size)
 }
+
+spec fn paired_on(racks: Map<StopId, Rack>) -> Int { racks.values().sum(rack => rack.pairs_made) }
+
+// The pairs that the rack at this stop has made, and the calls that socks have paid it.
+pub spec fn Laundry.counts_at(self, stop: StopId) -> (Int, Int) {
+  rack = @racks.get(stop) else return (0, 0)
+  (rack.pairs_made, rack.sightings)
+}
+
+// Whether no rack has been taken down since the load began.
+pub spec fn Laundry.has_all_its_racks(self) -> Bool { not @has_lost_rack }
 
 // Whether socks are still riding three minutes after the last was poured.
 pub spec fn Laundry.is_overdue(self) -> Bool {
@@ -97,6 +118,7 @@ pub spec fn Laundry.runs_on(self, routes: Routes) -> Bool {
 
 pub fn Laundry.new(take load: List<Sock>, take routes: Routes) -> Laundry {
   claim result.load == load and result.poured == 0 and result.runs_on(routes)
+  claim result.has_all_its_racks() and every stop: StopId { result.counts_at(stop) == (0, 0) }
 
   var laundry = Laundry { load, routes, unpoured: load }
   laundry.add_racks()
@@ -310,6 +332,8 @@ fn Laundry.visit_rack(edit self, index: Int) {
 pub fn Laundry.refit(edit self, take routes: Routes) {
   claim identical(@routes, routes) and @pairs == old @pairs and @poured == old @poured
   claim @load == old @load and @runs_on(routes)
+  claim @has_lost_rack
+    == (old @has_lost_rack or any stop, _ in old @racks { not routes.racks.has(stop) })
 
   // Whatever is on a belt or a rack that stays is left alone.
   claim @riders == (old @riders).filter(rider => routes.stops.has(rider.at))
@@ -373,6 +397,7 @@ pub fn Laundry.has_run_dry(self) -> Bool { @unpoured.is_empty() and @riders.is_e
 
 fn Laundry.take_down_rack(edit self, stop: StopId) {
   rack = @racks.swap_remove(stop) else return
+  @has_lost_rack = proof_only(true)
   beat = @beat
   @strays.append(rack.waiters.map(waiter => Stray { sock: waiter.single.sock, from: stop, beat }))
 }
@@ -383,6 +408,7 @@ fn Laundry.add_racks(edit self) {
   }
 
   claim every stop, rack in old @racks { identical(@racks.get(stop), some(rack)) }
+  claim every stop: StopId { @counts_at(stop) == (old self).counts_at(stop) }
 
   for stop in @routes.racks {
     if not @racks.has(stop) { @racks[stop] = Rack.new() }

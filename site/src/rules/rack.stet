@@ -38,7 +38,7 @@ pub type Rack {
   }
 
 pub fn Rack.new() -> Rack {
-  claim result.waiters.is_empty()
+  claim result.waiters.is_empty() and result.pairs_made == 0 and result.sightings == 0
 
   Rack {}
 }
@@ -125,6 +125,7 @@ pub fn Rack.meet(edit self, single: Single, beat: Int) -> Meeting {
   }
 
   claim @has_just_seen(single.sock.pattern, old self)
+  claim @pairs_made == old @pairs_made + if result is :paired(_) { 1 } else { 0 }
 
   pattern = single.sock.pattern
   @last_seen[pattern] = @sightings

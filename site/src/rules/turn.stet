@@ -134,7 +134,8 @@ pub spec fn meets_rack(before: Laundry, index: Int, rider: Rider, after: Laundry
   }
 
   is_seen = now.has_just_seen(single.sock.pattern, rack)
-  if not (is_seen and others_stay and after.strays == before.strays) { return false }
+  is_counted = now.pairs_made - rack.pairs_made == after.pairs.size - before.pairs.size
+  if not (is_seen and is_counted and others_stay and after.strays == before.strays) { return false }
 
   // It takes its twin.
   if rack.twin_of(single.sock) is some(twin) {
