@@ -16,6 +16,9 @@ socks until few patterns pass each rack. The figure at the top right shows how w
 - **Wherever the middle of a belt runs under a rack's disc, its socks call at that rack.** A tap on a merge
   puts the rack where the belts have joined, if there's room. Any other rack or loop that would let socks
   slip by is refused, as at a crossing. The chalk shows beforehand where a rack will stand, or turns red.
+- **Tap a rack** to see the pairs that it has made, and how often a sock has called, since the load began
+  or the rack was put up. Running dry and tipping back change neither count. A rack that Undo brings back
+  starts from 0, and one on the ring that stays through a change of layout goes on counting.
 - **Tap a sock** to ride along with it. Drag the floor, scroll or pinch to look closely at anything.
   The right button never begins a drag.
 - A load takes 23 minutes to pour, or about 70 seconds at the top speed. "Start over" has other layouts.
@@ -72,6 +75,10 @@ These are proved, for any socks on any belts:
 - **A full rack releases the sock whose pattern it has seen least lately.** A sock with no twin waiting is
   always hung, and displaces nobody if there's a free peg. The sock that rides on is the released one,
   and both are still timed from when they were poured. No rack holds more than six.
+- **A rack keeps its counts for as long as it stands.** They start from 0, with the load or the rack, and
+  gain one for each call and each pair. Running dry, tipping back and changing other belts or racks leave
+  them alone. Until a rack is taken down, the racks' pairs add up to the quilt's, in the laundry and in
+  the figures that it hands to the page.
 - **A pattern fork sends twins the same way.** It turns off exactly the socks that it lists, and a sock
   goes where its fork says. A coin fork isn't a pattern fork, and does part twins.
 - **A fork holds until the player changes it.** Setting one fork changes no other. Drawing a loop,

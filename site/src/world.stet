@@ -80,6 +80,8 @@ fn World.beat(edit self) {
 }
 
 fn clear_pegs_if_dry(edit laundry: Laundry) {
+  proved require laundry.runs_on(laundry.routes)
+
   if laundry.has_run_dry() and laundry.hanging() > 0 { laundry.clear_pegs() }
 }
 

@@ -364,19 +364,47 @@ pub fn Laundry.refit(edit self, take routes: Routes) {
 
 // Once the belts are empty, no twin can come for a waiting sock, so it joins the strays.
 pub fn Laundry.clear_pegs(edit self) {
+  proved require @runs_on(@routes)
+
   claim identical(@routes, old @routes) and @load == old @load and @poured == old @poured
   claim @runs_on(@routes) and hanging_on(@racks) == 0
 
   stops = @racks.keys()
   for at, stop in stops {
     invariant every other: StopId {
-      if @racks.has(other) { stops[at..].has(other) }
+      @racks.has(other) == (old @racks).has(other)
+        and @counts_at(other) == (old self).counts_at(other)
     }
 
-    @take_down_rack(stop)
+    invariant every other, rack in @racks { rack.waiters.is_empty() or stops[at..].has(other) }
+
+    @empty_rack(stop)
   }
 
-  @add_racks()
+  // The racks' order decides how the next strays will tumble, and from here on it's the plan's.
+  @racks = in_order(@racks, @routes.racks)
+}
+
+fn in_order(take racks: Map<StopId, Rack>, stops: [StopId]) -> Map<StopId, Rack> {
+  proved require every stop, _ in racks { stops.has(stop) }
+
+  claim every stop: StopId { identical(result.get(stop), (old racks).get(stop)) }
+  claim paired_on(result) == paired_on(old racks)
+
+  var ordered = Map<StopId, Rack>()
+  for at, stop in stops {
+    invariant every other: StopId {
+      (was, is_moved) = ((old racks).get(other), stops[..at].has(other))
+      identical(ordered.get(other), if is_moved { was } else { none })
+        and identical(racks.get(other), if is_moved { none } else { was })
+    }
+
+    invariant paired_on(ordered) + paired_on(racks) == paired_on(old racks)
+
+    if racks.swap_remove(stop) is some(rack) { ordered[stop] = rack }
+  }
+
+  ordered
 }
 
 // The strays go to the back of the queue, to be poured again. They tumble as they fall, since in
@@ -395,11 +423,15 @@ pub fn Laundry.tip_strays_back(edit self) {
 
 pub fn Laundry.has_run_dry(self) -> Bool { @unpoured.is_empty() and @riders.is_empty() }
 
+fn Laundry.empty_rack(edit self, stop: StopId) {
+  (waiters, beat) = (@racks[stop].release_all(), @beat)
+  @strays.append(waiters.map(waiter => Stray { sock: waiter.single.sock, from: stop, beat }))
+}
+
 fn Laundry.take_down_rack(edit self, stop: StopId) {
-  rack = @racks.swap_remove(stop) else return
+  @empty_rack(stop)
+  _ = @racks.swap_remove(stop)
   @has_lost_rack = proof_only(true)
-  beat = @beat
-  @strays.append(rack.waiters.map(waiter => Stray { sock: waiter.single.sock, from: stop, beat }))
 }
 
 fn Laundry.add_racks(edit self) {

@@ -146,6 +146,8 @@ pub fn Rack.meet(edit self, single: Single, beat: Int) -> Meeting {
   :swapped(released)
 }
 
+pub fn Rack.release_all(edit self) -> List<Waiter> { replace(edit @waiters, []) }
+
 fn free_peg(waiters: [Waiter]) -> Int {
   var peg = 0
   while waiters.any(waiter => waiter.peg == peg) { peg += 1 }
