@@ -33,8 +33,9 @@ pub fn open_laundry() -> BrowserTab {
 }
 
 // The laundry runs without a GPU too, which is much quicker for a test that needs no picture.
-pub fn open_paused() -> BrowserTab {
+pub fn open_paused(has_touch: Bool = false) -> BrowserTab {
   tab = open_blank_tab()
+  if has_touch { tab.add_touch_screen() }
   tab.resize(1440, 810)
   tab.set_reduced_motion(true)
   tab.set_frame_rate(10)
