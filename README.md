@@ -26,6 +26,9 @@ socks until few patterns pass each rack. The figure at the top right shows how w
   go. The belts wait for the answer, and no or Escape changes nothing.
 - The keys are L, R and E for the tools, T for a trial and C to cancel or close it, P to pause, F to
   follow, Escape, and Ctrl+Z.
+- **In a window of at least 1280 by 650,** with the whole hall shown, no card covers the well's label, the
+  strays' label or "Tip back", and a result's chart and the line under it show without scrolling. A result
+  may cover the quilt and its label.
 - **Without a pointer,** Tab to the hall. The arrows move it under a crosshair (faster with Shift), and
   + and - zoom. Enter or Space taps there, or begins and ends a loop. Twice on a belt follows a sock.
 
@@ -127,6 +130,7 @@ code, and tests check those. It also stops short of these, which are only tested
   exactly, and that saved belts with a gap, a kink or too little room or floor are refused.
 - Saving, failing to save, sharing the book between tabs, and when the browser asks before leaving.
 - That the page fits windows from 320 pixels across, and carries on when the GPU is lost.
+- That cards leave the labels in view, which is tried in 36 large windows, in Chromium and one font.
 
 Three things are checked as it runs, and would panic: that a layout fits the ring, that an entry which is
 in the book can be laid out, and that the quilt has a square left for a pair's color.
@@ -154,6 +158,8 @@ in the book can be laid out, and that the quilt has a square left for a pair's c
 - A saved score isn't run again when the book is read, so one that's been changed by hand to another
   possible score stands until its belts are next tried.
 - A small screen has room for one whole card, so a result shrinks to its score while another is open.
+- A window that's taller than it's wide opens on the ring and not the whole hall, however large it is, so
+  its result stays below the ring as on a phone.
 
 ## The code
 

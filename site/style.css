@@ -83,6 +83,18 @@ header strong { font-size: 1.25rem; }
 .advice { display: grid; gap: 0.35rem; margin: 0; padding: 0; list-style: none; }
 .advice li { margin: 0; }
 
+/* A result ends above the strays' label, with room for the top bar and half of that label. In a low
+   window it's set closer, so that its chart and the line under it still fit. A touch screen has larger
+   type, so there it starts sooner. */
+@media (min-width: 1201px) {
+  .trial { max-height: min(100% - 1rem, var(--strays-depth) - 5.25rem); }
+}
+
+@media (min-width: 1201px) and ((max-height: 800px) or ((pointer: coarse) and (max-height: 900px))) {
+  .trial { --line-gap: clamp(1.05rem, (100dvh - 32rem) / 8, 1.65rem); gap: 0.35rem; padding-block: 0.6rem; font-size: 0.8rem; }
+  .score strong { font-size: 1.5rem; }
+}
+
 @media (max-width: 1200px) {
   .overlay { grid-template-rows: auto auto minmax(0, 1fr) auto auto; }
   .corner { grid-row: 2; }
@@ -128,7 +140,7 @@ header strong { font-size: 1.25rem; }
 }
 
 /* In a tall window the ring fills the top, so a trial's card stays below it until it's raised. */
-@media (orientation: portrait) {
+@media (aspect-ratio < 1) or ((orientation: portrait) and (max-width: 1200px)) {
   .trial { grid-area: tray; justify-self: stretch; width: auto; max-height: min(max(65dvh - 43vw - 10.5rem, 9rem), 100% - 0.5rem); margin-top: 0; }
   .trial:has(.raise[aria-expanded="true"]) { max-height: calc(100% - 0.5rem); }
   .trial .raise { display: inline-flex; background: none; }

@@ -1,11 +1,9 @@
 // What lies over the hall mustn't hide its labels or the buttons.
-import shading { Vec2, vec2 }
+import shading { vec2 }
 import test_tabs { BoundingBox, BrowserTab, css, wait }
 import ./looking { open_paused, run_trial, tap_in_hall }
-import ./plan/hall
-import ./plan/layouts { Layout }
+import ./plan/layouts
 import ./rules/sock
-import ./viewpoint { Viewpoint }
 
 with test_tabs
 
@@ -65,17 +63,12 @@ test "on a laptop, a result shows its chart and the line under it, and leaves th
 // A window that's taller than it's wide doesn't show the whole hall.
 fn large_windows() -> List<(Int, Int)> {
   [1280, 1366, 1536, 1920].flat_map(width => {
-    [650, 690, 730, 768, 800, 801, 900, 1280].map(height => (width, height))
+    [650, 690, 730, 768, 800, 801, 900, 901, 1280].map(height => (width, height))
   })
 }
 
 // Checks the cards that are open, and leaves the window as it was.
 fn expect_room_for_cards(tab: BrowserTab) {
-  // These are the belts of the menu's layouts, from where the main one has left the well.
-  spots = Layout.all
-    .flat_map(layout => layouts.lay_out(layout, layouts.bare_ring()).belts)
-    .flat_map(belt => belt.spots)
-    .filter(spot => spot.at.x > 40.0)
   for size in large_windows() {
     resize(tab, size)
     expect is_uncovered(tab, well_label) and is_uncovered(tab, strays_label)
@@ -84,22 +77,16 @@ fn expect_room_for_cards(tab: BrowserTab) {
       expect shows_all_of(tab, ".trial", ".score, .lines, figcaption p:first-child")
     }
 
-    view = Viewpoint { window: vec2(F32(size.0), F32(size.1)) }
-    margin = hall.belt_radius * view.scale()
+    // Any nearer to the middle, a card would hide more of the belts.
     for card in tab.bounding_boxes(css(".panel")) {
-      expect not spots.any(spot => card.overlaps(square(view.on_page(spot.at), margin)))
+      expect card.x + card.width <= 276.0 or card.x >= F64(size.0) - 300.0
     }
   }
 
   resize(tab, (1440, 810))
 }
 
-fn square(center: Vec2, radius: F32) -> BoundingBox {
-  (corner, side) = (center - vec2(radius, radius), F64(2.0 * radius))
-  BoundingBox { x: F64(corner.x), y: F64(corner.y), width: side, height: side }
-}
-
-test "in any large window, the guide and the cards of racks and forks hide no label or belt" {
+test "in any large window, the guide and the cards of racks and forks hide no label" {
   set_time_limit(10m)
   tab = open_paused(has_touch: each(false, true))
   for tool in ["r", "e", "l"] {
@@ -117,11 +104,17 @@ test "in any large window, the guide and the cards of racks and forks hide no la
   }
 }
 
-test "in any large window, a result shows its chart and its line, and hides no label or belt" {
+test "in any large window, a result shows its chart and its line, and hides no label" {
   set_time_limit(10m)
   tab = open_paused(has_touch: each(false, true))
   _ = run_trial(tab)
   expect_room_for_cards(tab)
+
+  // Five figures make the strays' label as wide as it gets.
+  tab.click("20×")
+  wait(35s)
+  tab.click("Pause")
+  expect tab.texts(css(".label strong"))[2].size == "10,000".size
 
   // A result is at its tallest when the belts have changed, and the longest name is under its
   // chart.

@@ -7,15 +7,30 @@ import ../plan/hall
 import ../report { Report }
 import ../stage
 import ../trials/judge
+import ../viewpoint { Viewpoint }
+
+// This is a little to the left, to keep clear of the zoom buttons.
+const below_basket: Vec2 = hall.basket + vec2(-7.0, hall.basket_radius + 2.5)
+
+// A card can reach the top of the well, but on a phone the toolbar can reach its foot.
+live by_well = hall.well
+  + if camera.viewpoint.window.x > 1200.0 {
+    vec2(0.0, hall.well_radius - 2.0)
+  } else {
+    vec2(-8.0, -hall.well_radius - 3.0)
+  }
+
+// How far down the page the strays' label is when the whole hall is shown.
+pub live strays_depth = Viewpoint { window: camera.viewpoint.window }.on_page(below_basket).y
 
 pub view Labels(report: Report) {
-  <Label at={hall.well - vec2(8.0, hall.well_radius + 3.0)}>
+  <Label at={@by_well}>
     <strong>{report.unpoured.with_commas()}</strong>" still to pour"
   </Label>
   <Label at={hall.quilt + vec2(0.0, hall.quilt_radius + 0.5)}>
     <strong>{report.pairs.with_commas()}</strong>" pairs for the quilt"
   </Label>
-  <Label at={hall.basket + vec2(0.0, hall.basket_radius + 2.5)}>
+  <Label at={below_basket}>
     <strong>{report.strays.with_commas()}</strong>
     if report.strays == 1 { " stray" } else { " strays" }
     <button class="small" disabled={report.strays == 0} on.click={stage.order(:tip_strays_back)}>

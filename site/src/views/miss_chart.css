@@ -2,7 +2,7 @@
 .misses figcaption { margin: 0; color: inherit; font-size: inherit; }
 .misses .muted { font-size: 0.75rem; }
 
-.lines { display: grid; grid-template: 1.9rem repeat(8, 1.65rem) / repeat(24, minmax(0, 1fr)); padding: 0 0.3rem 0.2rem; border-radius: 10px; background: #1d2635; }
+.lines { display: grid; grid-template: 1.9rem repeat(8, var(--line-gap, 1.65rem)) / repeat(24, minmax(0, 1fr)); padding: 0 0.3rem 0.2rem; border-radius: 10px; background: #1d2635; }
 .lines .heading { grid-column: span 3; display: grid; place-content: center; min-height: 0; }
 
 /* The eight headings come first, and then a stripe's three sizes hang close together. */
