@@ -4,6 +4,7 @@ import test_tabs { BoundingBox, BrowserTab, css, wait }
 import ./looking { open_paused, run_trial, tap_in_hall }
 import ./plan/layouts
 import ./rules/sock
+import ./viewpoint { Viewpoint }
 
 with test_tabs
 
@@ -126,4 +127,34 @@ test "in any large window, a result shows its chart and its line, and hides no l
   tab.hover("Trial")
   expect tab.is_visible(css(".changed")) and tab.has_text(css("figcaption"), longest.describe())
   expect_room_for_cards(tab)
+}
+
+// ## Refusals
+
+// The newest message can be read, and none covers any of these buttons.
+fn expect_refusal_clear_of(tab: BrowserTab, buttons: Str) {
+  expect is_inside(tab.bounding_box(css(".toast:first-child")), tab.bounding_box(css("canvas")))
+  expect shows_all_of(tab, ".toasts", ".toast:first-child")
+  boxes = tab.bounding_boxes(css(buttons))
+  for toast in tab.bounding_boxes(css(".toast")) {
+    expect not boxes.is_empty() and not boxes.any(box => box.overlaps(toast))
+  }
+}
+
+test "a refusal covers no zoom or toolbar button, and on a laptop it leaves Tip back too" {
+  set_time_limit(5m)
+  tab = open_paused()
+  _ = run_trial(tab)
+  tab.click("Place a rack")
+  for size in laptops + [(390, 800)] {
+    resize(tab, size)
+    floor = Viewpoint { window: vec2(F32(size.0), F32(size.1)) }.on_page(vec2(120.0, 96.0))
+    tab.point_at(css("canvas"), F64(floor.x), F64(floor.y))
+    tab.click(css("canvas"))
+    wait(500ms)
+    expect tab.texts(css(".toast span")) == ["That has to be on a belt."]
+    expect_refusal_clear_of(tab, "footer button, .corner button")
+    if laptops.has(size) { expect_refusal_clear_of(tab, ".label button") }
+    wait(4s)
+  }
 }
