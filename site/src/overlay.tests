@@ -3,6 +3,7 @@ import shading { vec2 }
 import test_tabs { BoundingBox, BrowserTab, css, wait }
 import ./looking { open_paused, run_trial, tap_in_hall }
 import ./plan/layouts
+import ./plan/plan { Refusal }
 import ./rules/sock
 import ./viewpoint { Viewpoint }
 
@@ -156,5 +157,28 @@ test "a refusal covers no zoom or toolbar button, and on a laptop it leaves Tip 
     expect_refusal_clear_of(tab, "footer button, .corner button")
     if laptops.has(size) { expect_refusal_clear_of(tab, ".label button") }
     wait(4s)
+  }
+}
+
+test "in a window of any shape, three of the longest refusal cover no button" {
+  set_time_limit(10m)
+  tab = open_paused(has_touch: each(false, true))
+  longest = Refusal.all.max_by(refusal => refusal.message.size) else panic("there are none")
+
+  // The first tap on this merge puts a rack where its belts join, and leaves no room for another.
+  tab.click("Place a rack")
+  tap_in_hall(tab, vec2(74.0, 62.0))
+  for width in [320, 360, 390, 568, 600, 601, 667, 844, 900, 901, 1024, 1200, 1201, 1280, 1920] {
+    resize(tab, (1440, 810))
+    for _ in 0..3 { tap_in_hall(tab, vec2(74.0, 62.0)) }
+    wait(500ms)
+    expect tab.texts(css(".toast span")) == List<Text>.filled(3, longest.message)
+    for height in [320, 390, 480, 568, 650, 720, 810, 1080, 1400] {
+      // No screen is this small both ways.
+      if max(width, height) < 568 { continue }
+      resize(tab, (width, height))
+      expect_refusal_clear_of(tab, "footer button, .corner button")
+      if width >= 1024 and height >= 568 { expect_refusal_clear_of(tab, ".label button") }
+    }
   }
 }
