@@ -29,6 +29,9 @@ socks until few patterns pass each rack. The figure at the top right shows how w
 - **In a window of at least 1280 by 650,** with the whole hall shown, no card covers the well's label, the
   strays' label or "Tip back", and a result's chart and the line under it show without scrolling. A result
   may cover the quilt and its label.
+- **A refusal's message** shows under the top bar, or on an upright phone just above the toolbar, and
+  hides any earlier one. It covers no zoom or toolbar button, and on a laptop it leaves "Tip back" clear
+  unless the hall has been dragged so that the button is under it.
 - **Without a pointer,** Tab to the hall. The arrows move it under a crosshair (faster with Shift), and
   + and - zoom. Enter or Space taps there, or begins and ends a loop. Twice on a belt follows a sock.
 
@@ -54,8 +57,8 @@ socks until few patterns pass each rack. The figure at the top right shows how w
 
 ## Running it
 
-It's written in Stet, and needs a browser that has WebGPU. It opens paused if the device asks for reduced
-motion.
+It's written in Stet, and needs a browser that has WebGPU and CSS anchor positioning. It opens paused if
+the device asks for reduced motion.
 
     stet run      # serves it at http://127.0.0.1:8080
     stet prove    # proves the claims
@@ -130,7 +133,8 @@ code, and tests check those. It also stops short of these, which are only tested
   exactly, and that saved belts with a gap, a kink or too little room or floor are refused.
 - Saving, failing to save, sharing the book between tabs, and when the browser asks before leaving.
 - That the page fits windows from 320 pixels across, and carries on when the GPU is lost.
-- That cards leave the labels in view, which is tried in 36 large windows, in Chromium and one font.
+- That cards leave the labels in view, and refusals the buttons. That's tried in windows of many sizes,
+  with a mouse and a finger, but only in Chromium and one font.
 
 Three things are checked as it runs, and would panic: that a layout fits the ring, that an entry which is
 in the book can be laid out, and that the quilt has a square left for a pair's color.

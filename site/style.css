@@ -25,8 +25,8 @@ strong { font-variant-numeric: tabular-nums; }
 
 /* The bars */
 .bar { display: flex; flex-wrap: wrap; align-items: center; color: var(--ink); background: var(--paper); box-shadow: var(--lifted); }
-header.bar { grid-area: tally; gap: 0 2rem; justify-content: space-between; padding: 0.5rem 1.25rem; }
-footer.bar { grid-area: tools; justify-self: center; gap: 0.4rem 0.75rem; justify-content: center; margin: 0 0.5rem 0.6rem; padding: 0.4rem; border-radius: 14px; }
+header.bar { grid-area: tally; anchor-name: --tally; gap: 0 2rem; justify-content: space-between; padding: 0.5rem 1.25rem; }
+footer.bar { grid-area: tools; anchor-name: --tools; justify-self: center; gap: 0.4rem 0.75rem; justify-content: center; margin: 0 0.5rem 0.6rem; padding: 0.4rem; border-radius: 14px; }
 h1 { font-size: 1.45rem; white-space: nowrap; }
 header strong { font-size: 1.25rem; }
 .figure { white-space: nowrap; }
@@ -34,7 +34,7 @@ header strong { font-size: 1.25rem; }
 .trend { width: 76px; height: 32px; border-radius: 6px; background: #22304a12; }
 .trend polyline { fill: none; stroke: #d9303a; stroke-width: 1.5; stroke-linejoin: round; stroke-linecap: round; }
 
-.corner { grid-area: zoom; place-self: end; margin: 0.6rem 0.6rem 0; }
+.corner { grid-area: zoom; anchor-name: --zoom; place-self: end; margin: 0.6rem 0.6rem 0; }
 .corner > * { position: static; }
 
 /* The labels on the floor */
@@ -43,7 +43,12 @@ header strong { font-size: 1.25rem; }
 .segmented [aria-pressed="true"] { color: white; background: var(--primary); }
 .segmented small { color: inherit; opacity: 0.75; }
 .buttons { display: flex; }
-.toasts { --toasts-inset: auto 1rem 4.5rem auto; }
+
+/* A refusal's message floats over the page and can't have a cell, so it's anchored to the edges of
+   the bars. Only the newest shows, since a stack would reach the ring, or on a phone the toolbar. */
+.toasts { --toasts-inset: anchor(--tally bottom) 0 anchor(--tools top); width: auto; max-width: 22rem; height: auto; margin: 0 auto; padding: 0 0.5rem 0.5rem; overflow: hidden; pointer-events: none; }
+.toast { pointer-events: auto; }
+.toast + .toast { display: none; }
 
 /* The cards */
 .panel { position: relative; grid-area: card; align-self: start; display: grid; gap: 0.6rem; width: 16.5rem; max-height: calc(100% - 1rem); margin: 0.5rem 0.75rem; overflow-y: auto; padding: 0.8rem; border-radius: 14px; color: var(--ink); background: var(--paper); box-shadow: var(--lifted); }
@@ -111,6 +116,7 @@ header strong { font-size: 1.25rem; }
   header strong { font-size: 1rem; }
   .trend { width: 50px; height: 20px; }
   .overlay { grid-template: "tally tally" auto "card zoom" auto "card notices" minmax(0, 1fr) "card trial" minmax(0, auto) "tray tray" minmax(0, auto) "tools tools" auto / auto 1fr; }
+  .toasts { --toasts-inset: anchor(--tally bottom) anchor(--zoom left) anchor(--tools top) 0; }
   .panel { font-size: 0.85rem; }
   .label.takings { padding: 0 0.2rem; font-size: 0.65rem; }
   .score strong { font-size: 1.5rem; }
@@ -134,6 +140,7 @@ header strong { font-size: 1.25rem; }
   .panel { align-self: end; gap: 0.35rem; width: auto; margin: 0.5rem; padding: 0.6rem 0.8rem; }
   .guide { gap: 0.25rem; font-size: 0.75rem; }
   .notices { justify-content: start; margin-bottom: 0; }
+  .toasts { --toasts-inset: anchor(--zoom bottom) 0 anchor(--tools top); align-content: end; }
   .choices { grid-template-columns: repeat(auto-fit, minmax(2rem, 1fr)); gap: 0; }
   .choices button { font-size: 0.55rem; }
   footer.bar button { min-height: 2.2rem; }

@@ -132,6 +132,8 @@ test "in any large window, a result shows its chart and its line, and hides no l
 
 // ## Refusals
 
+const bare_floor = vec2(120.0, 96.0)
+
 // The newest message can be read, and none covers any of these buttons.
 fn expect_refusal_clear_of(tab: BrowserTab, buttons: Str) {
   expect is_inside(tab.bounding_box(css(".toast:first-child")), tab.bounding_box(css("canvas")))
@@ -149,7 +151,7 @@ test "a refusal covers no zoom or toolbar button, and on a laptop it leaves Tip 
   tab.click("Place a rack")
   for size in laptops + [(390, 800)] {
     resize(tab, size)
-    floor = Viewpoint { window: vec2(F32(size.0), F32(size.1)) }.on_page(vec2(120.0, 96.0))
+    floor = Viewpoint { window: vec2(F32(size.0), F32(size.1)) }.on_page(bare_floor)
     tab.point_at(css("canvas"), F64(floor.x), F64(floor.y))
     tab.click(css("canvas"))
     wait(500ms)
@@ -160,19 +162,20 @@ test "a refusal covers no zoom or toolbar button, and on a laptop it leaves Tip 
   }
 }
 
-test "in a window of any shape, three of the longest refusal cover no button" {
+test "in a window of any shape, the newest of three refusals shows, and covers no button" {
   set_time_limit(10m)
   tab = open_paused(has_touch: each(false, true))
   longest = Refusal.all.max_by(refusal => refusal.message.size) else panic("there are none")
 
   // The first tap on this merge puts a rack where its belts join, and leaves no room for another.
+  merge = vec2(74.0, 62.0)
   tab.click("Place a rack")
-  tap_in_hall(tab, vec2(74.0, 62.0))
+  tap_in_hall(tab, merge)
   for width in [320, 360, 390, 568, 600, 601, 667, 844, 900, 901, 1024, 1200, 1201, 1280, 1920] {
     resize(tab, (1440, 810))
-    for _ in 0..3 { tap_in_hall(tab, vec2(74.0, 62.0)) }
+    for point in [bare_floor, merge, merge] { tap_in_hall(tab, point) }
     wait(500ms)
-    expect tab.texts(css(".toast span")) == List<Text>.filled(3, longest.message)
+    expect tab.texts(css(".toast span")) == [longest.message]
     for height in [320, 390, 480, 568, 650, 720, 810, 1080, 1400] {
       // No screen is this small both ways.
       if max(width, height) < 568 { continue }
