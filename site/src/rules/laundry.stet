@@ -188,7 +188,6 @@ fn Laundry.take_waiting_twins(edit self) -> ProofOnly<List<Laundry>> {
     invariant turn.are_taken_from(index, :twins_only, @beat, old self, moments)
       and identical(moments[0], self)
     invariant index <= @riders.size and @riders[..index] == (old @riders)[..index]
-    invariant @has_paired_all_that_met((old @riders)[index..], moments)
     invariant every k in index..(old @riders.size) { @has_paired_twin_ahead(old self, k) }
 
     // A waiting sock stays on its peg until a twin takes it.
