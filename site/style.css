@@ -146,7 +146,8 @@ header strong { font-size: 1.25rem; }
   footer.bar button { min-height: 2.2rem; }
 }
 
-/* In a tall window the ring fills the top, so a trial's card stays below it until it's raised. */
+/* In a tall window the ring fills the top, so a trial's card stays below it until it's raised.
+   A large square window isn't tall, since it shows the whole hall. */
 @media (aspect-ratio < 1) or ((orientation: portrait) and (max-width: 1200px)) {
   .trial { grid-area: tray; justify-self: stretch; width: auto; max-height: min(max(65dvh - 43vw - 10.5rem, 9rem), 100% - 0.5rem); margin-top: 0; }
   .trial:has(.raise[aria-expanded="true"]) { max-height: calc(100% - 0.5rem); }

@@ -21,7 +21,7 @@ fn is_inside(inner: BoundingBox, outer: BoundingBox) -> Bool {
     and inner.y + inner.height <= outer.y + outer.height
 }
 
-// The page moves its labels on the next frame.
+// Gives the page a frame in which to move its labels.
 fn resize(tab: BrowserTab, size: (Int, Int)) {
   tab.resize(size.0, size.1)
   wait(100ms)

@@ -37,7 +37,8 @@ pub type Pair {
 pub data Stray { sock: Sock, from: StopId, beat: Int }
 
 // `load` never changes. `unpoured` is poured from its end, and `poured` doesn't count socks that
-// have been tipped back there. `last_poured_at` is a beat.
+// have been tipped back there. `last_poured_at` is a beat. `has_lost_rack` is whether a rack has
+// been taken down since the load began.
 pub type Laundry {
   pub readonly load: List<Sock>,
   pub readonly routes: Routes,
@@ -103,7 +104,6 @@ pub spec fn Laundry.counts_at(self, stop: StopId) -> (Int, Int) {
   (rack.pairs_made, rack.sightings)
 }
 
-// Whether no rack has been taken down since the load began.
 pub spec fn Laundry.has_all_its_racks(self) -> Bool { not @has_lost_rack }
 
 // Whether socks are still riding three minutes after the last was poured.

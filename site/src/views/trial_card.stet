@@ -15,7 +15,12 @@ import ./rosette_icon { RosetteIcon }
 
 pub view TrialCard() {
   if judge.state is :idle { return }
-  <Card title="Belts on trial" class="trial" style.--strays-depth="{labels.strays_depth.round_to(1)}px" on.close={judge.close()}>
+  <Card
+    title="Belts on trial"
+    class="trial"
+    style.--strays-depth="{labels.strays_depth.round_to(1)}px"
+    on.close={judge.close()}
+  >
     // This is there from the start, so that a screen reader tells of the score when it comes.
     <div class="headline" aria-live="polite">
       match judge.state {
