@@ -19,6 +19,12 @@ socks until few patterns pass each rack. The figure at the top right shows how w
 - **Tap a rack** to see the pairs that it has made, and how often a sock has called, since the load began
   or the rack was put up. Running dry and tipping back change neither count. A rack that Undo brings back
   starts from 0, and one on the ring that stays through a change of layout goes on counting.
+- **The "Closed" switch** on a rack's card stops it hanging socks. It turns them away, uncounted, and they
+  ride on. The socks on its pegs stay, and a twin that comes by still takes one, which counts as a call and
+  a pair. A striped barrier lies across a closed rack. Closing or opening moves no sock and changes no count.
+- **Being closed is part of the belts,** like a fork's setting. It's one step of Undo, lasts through a new
+  load, is saved, and holds in a trial. A closed rack still counts as a rack, and needs the same room. A
+  new rack is open, and so is every rack of the menu's layouts, and of belts saved before racks could close.
 - **Tap a sock** to ride along with it. Drag the floor, scroll or pinch to look closely at anything.
   The right button never begins a drag.
 - A load takes 23 minutes to pour, or about 70 seconds at the top speed. "Start over" has other layouts.
@@ -45,9 +51,9 @@ socks until few patterns pass each rack. The figure at the top right shows how w
   patterns, and names the color, stripe and size that have most. A tie goes to the first in a fork's card.
   While it's open and the hall has the belts that were tried, each rack is labelled with its pairs.
 - **The record book** keeps the five best trials: highest score first, then fewest racks, then earliest.
-  Belts with the same loops, forks and racks are the same belts, however they got there, and are entered
-  once. "Lay out" brings an entry's belts back as one step of Undo, unless they're there already.
-  Deleting an entry asks first.
+  Belts with the same loops, forks and racks, and the same racks closed, are the same belts, however they
+  got there, and are entered once. "Lay out" brings an entry's belts back, closed racks and all, as one
+  step of Undo, unless they're there already. Deleting an entry asks first.
 - **The browser keeps the book and the latest belts,** but no socks or quilt. The page opens on those
   belts, 92 seconds into the opening load, with nothing to undo. Two tabs share the book, and neither
   changes the other's hall. The browser asks before leaving only if the quilt has 5,000 pairs or more, or
@@ -145,6 +151,8 @@ in the book can be laid out, and that the quilt has a square left for a pair's c
   always takes a waiting sock, so that's also the sock which has hung the longest.
 - Of the socks that reach a rack in the same beat, those whose twins are waiting go first. The rest come
   one at a time, so in a crowd a sock may be hung and released again within the beat.
+- A closed rack "turns socks away", but "a sock passing its waiting twin always takes it". The second rule
+  wins, so a closed rack turns away every sock but one whose twin is on its pegs, and slowly empties.
 - The socks are all on the spiral belt from the start, but "poured in" counts those that have left it, at
   36 a second. The pouring waits while 6,000 are riding, as happens if a loop traps them.
 - Bridges stack three high. A loop that crosses the highest is drawn level with it, though no sock changes
@@ -155,7 +163,8 @@ in the book can be laid out, and that the quilt has a square left for a pair's c
 - Socks also leave a rack when it's taken down, and when the belts have run dry. They become strays.
 - Loops are the same only if they run through exactly the same spots, in whatever order they were built.
   Forks are the same if they're set alike, so one with no color differs from one with no size.
-- "Lay out" takes down every loop, as the menu does, even one that both sets of belts have.
+- "Lay out" takes down every loop, as the menu does, even one that both sets of belts have, and even if
+  they differ only in which racks are closed.
 - A result's place is its place now, which moves as the book changes. Closing a running trial cancels it.
 - The latest belts are those that were last changed, in any tab. Saved belts that can't be used stay in
   storage until the next change. What couldn't be saved is tried again at its next change.
