@@ -82,6 +82,8 @@ pub type Laundry {
   // Nor can it take a sock off a belt or a peg.
   claim every pub method except [step, refit] { @riders == old @riders }
   claim every pub method except [step, refit, clear_pegs] { identical(@racks, old @racks) }
+  // No sock is ever hung on a closed rack.
+  claim every pub method { @has_hung_none_on_closed_racks(old self) }
   // A rack's counts start from nothing when it's put up, and then change only in a beat.
   claim every pub method except [step] {
     every stop: StopId {
@@ -102,6 +104,17 @@ spec fn paired_on(racks: Map<StopId, Rack>) -> Int { racks.values().sum(rack => 
 pub spec fn Laundry.counts_at(self, stop: StopId) -> (Int, Int) {
   rack = @racks.get(stop) else return (0, 0)
   (rack.pairs_made, rack.sightings)
+}
+
+// Each sock on a closed rack was there before, on the same peg and hung at the same beat.
+spec fn Laundry.has_hung_none_on_closed_racks(self, before: Laundry) -> Bool {
+  every stop, rack in @racks {
+    if @routes.closed.has(stop) {
+      every waiter in rack.waiters {
+        before.racks.get(stop) is some(was) and was.waiters.has(waiter)
+      }
+    }
+  }
 }
 
 pub spec fn Laundry.has_all_its_racks(self) -> Bool { not @has_lost_rack }
@@ -301,7 +314,13 @@ fn Laundry.advance(edit self, index: Int) {
   if @is_out_of_time(@riders[index]) { return @give_up(index) }
   next = stop.next_for(@riders[index].single.sock, @beat)
   (@riders[index].from, @riders[index].at) = (at, next)
-  if @racks.has(next) { @visit_rack(index) }
+  if @has_rack_for(@riders[index]) { @visit_rack(index) }
+}
+
+// A closed rack turns socks away, but not even that keeps a sock from its waiting twin.
+fn Laundry.has_rack_for(self, rider: Rider) -> Bool {
+  rack = @racks.get(rider.at) else return false
+  not @routes.closed.has(rider.at) or rack.holds_twin_of(rider.single.sock)
 }
 
 fn Laundry.give_up(edit self, index: Int) {

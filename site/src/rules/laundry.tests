@@ -4,13 +4,13 @@ import ./routes { Branch, Stop }
 import ./sock { Color, Pattern }
 
 // A ring of stops 0 to 9, with the chute at 8. A loop of stops 10 to 12 leaves at 2 and joins at 6.
-fn ring(fork: Fork = :by_color([]), racks: List<StopId> = []) -> Routes {
+fn ring(fork: Fork = :by_color([]), racks: List<StopId> = [], closed: List<StopId> = []) -> Routes {
   var stops = Map<StopId, Stop>()
   for id in 0..13 { stops[id] = Stop { next: id + 1 } }
   stops[2] = Stop { next: 3, branch: Branch { fork, first: 10 } }
   stops[9] = Stop { next: 0 }
   stops[12] = Stop { next: 6 }
-  Routes { stops, racks, chute: 8 }
+  Routes { stops, racks, closed, chute: 8 }
 }
 
 // Plain socks, which are poured in this order.
@@ -49,6 +49,30 @@ test "a sock takes its waiting twin, even if another comes beside it to a full r
   run(edit laundry, 7)
   expect laundry.pairs.map(pair => pair.waited.sock.pattern.color) == [:yellow]
   expect (laundry.riders.size, laundry.hanging()) == (0, 6)
+}
+
+test "a closed rack turns socks away uncounted, and they meet at the next" {
+  var laundry = Laundry.new(socks([:red, :blue, :red]), ring(racks: [4, 7], closed: [4]))
+  run(edit laundry, 10)
+  expect laundry.racks[4] == Rack.new()
+  expect laundry.pairs.map(pair => pair.rack) == [7] and laundry.racks[7].sightings == 3
+}
+
+test "a sock still takes its twin from a closed rack, which hangs socks again once it's open" {
+  var laundry = Laundry.new(socks(Color.all[..6] + [:pink, :red, :red]), ring(racks: [4]))
+  run(edit laundry, 6)
+  expect (laundry.hanging(), laundry.riders.size) == (6, 3)
+
+  // The first red takes its twin. The second and the pink ride on, though there's now a free peg.
+  laundry.refit(ring(racks: [4], closed: [4]))
+  run(edit laundry, 25)
+  expect laundry.riders.map(rider => rider.single.sock.pattern.color) == [:pink, :red]
+  expect (laundry.hanging(), laundry.racks[4].pairs_made, laundry.racks[4].sightings) == (5, 1, 7)
+
+  laundry.refit(ring(racks: [4]))
+  run(edit laundry, 6)
+  expect laundry.racks[4].waiters[4..].map(waiter => waiter.pattern().color) == [:red, :pink]
+  expect laundry.racks[4].sightings == 9
 }
 
 test "a fork takes its colors to the rack on its loop, and the others never get there" {
@@ -187,23 +211,31 @@ test "a stray that's tipped back has three minutes again" {
   }
 }
 
-type Move = run(u8) | fork(Fork) | racks(on_ring: Bool, on_loop: Bool) | clear_pegs | tip_back
+type Move =
+  | run(u8)
+  | fork(Fork)
+  | racks(on_ring: Bool, on_loop: Bool)
+  | close(on_ring: Bool, on_loop: Bool)
+  | clear_pegs
+  | tip_back
 
 // This is proved too, but by way of turn.stet, with which it shares nothing.
 test "whatever the player does, no sock misses a beat or rides past a twin" (moves: List<Move>) {
   var laundry = Laundry.new(load.new(3, count: 120), ring(racks: [4, 11]))
-  var fork = Fork.coin, racks: List<StopId> = [4, 11]
+  var fork = Fork.coin, racks: List<StopId> = [4, 11], closed = List<StopId>()
   for move in moves {
     match move {
       :run(beats) => for _ in 0..beats % 16 { check_step(edit laundry) }
       :fork(chosen) => fork = chosen
       :racks(on_ring, on_loop) =>
         racks = [4, 11].filter(at => if at == 4 { on_ring } else { on_loop })
+      :close(on_ring, on_loop) =>
+        closed = [4, 11].filter(at => if at == 4 { on_ring } else { on_loop })
       :clear_pegs => laundry.clear_pegs()
       :tip_back => laundry.tip_strays_back()
     }
 
-    laundry.refit(ring(fork, racks))
+    laundry.refit(ring(fork, racks, closed))
     expect Set.of(laundry.racks.keys()) == Set.of(racks)
   }
 }
@@ -231,11 +263,20 @@ fn check_step(edit laundry: Laundry) {
     }
   }
 
-  // Every sock that comes to a rack is shown to it.
+  // Every sock that comes to an open rack is shown to it. A closed one hangs none, and counts only
+  // those that take a twin.
   for stop, rack in laundry.racks {
     arrivals = before.riders.count(
       rider => before.routes.stops[rider.at].next_for(rider.single.sock, laundry.beat) == stop
     )
-    expect rack.sightings == before.racks[stop].sightings + arrivals
+    was = before.racks[stop]
+    if before.routes.closed.has(stop) {
+      taken = laundry.pairs[before.pairs.size..].filter(pair => pair.rack == stop)
+      expect rack.waiters
+        == was.waiters.filter(it => not taken.any(pair => pair.waited == it.single))
+      expect rack.sightings == was.sightings + taken.size
+    } else {
+      expect rack.sightings == was.sightings + arrivals
+    }
   }
 }

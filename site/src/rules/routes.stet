@@ -11,8 +11,14 @@ pub const intake: StopId = 0
 pub data Branch { fork: Fork, first: StopId }
 pub data Stop { next: StopId, branch: Branch? = none }
 
-// `racks` are the stops that have a rack, and socks that give up leave the belts at `chute`.
-pub data Routes { stops: Map<StopId, Stop>, racks: List<StopId> = [], chute: StopId }
+// `racks` are the stops that have a rack, and `closed` those whose rack hangs no more socks. Socks
+// that give up leave the belts at `chute`.
+pub data Routes {
+  stops: Map<StopId, Stop>,
+  racks: List<StopId> = [],
+  closed: List<StopId> = [],
+  chute: StopId,
+}
 
 pub fn Stop.has_coin_fork(self) -> Bool { @branch is some(branch) and branch.fork is :coin }
 

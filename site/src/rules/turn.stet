@@ -107,7 +107,13 @@ pub spec fn is_taken(before: Laundry, index: Int, after: Laundry) -> Bool {
   rider = before.riders[index]
   stop = destination(before.routes, before.beat, rider) else return gives_up(before, index, after)
   moved = Rider { ..rider, from: rider.at, at: stop }
-  if before.racks.has(stop) { return meets_rack(before, index, moved, after) }
+
+  // A closed rack turns away every sock but one whose twin is waiting there.
+  is_turned_away = before.routes.closed.has(stop) and twin_ahead(before, before.beat, rider) is none
+  if before.racks.has(stop) and not is_turned_away {
+    return meets_rack(before, index, moved, after)
+  }
+
   replaces(before, index, moved, after) and moves_only_riders(before, after)
 }
 
