@@ -34,6 +34,8 @@ pub type Editor {
   claim every method except [undo, redo, adopt] {
     old @tool == :erase or every rack in old @plan.racks { @plan.racks.has(rack) }
   }
+  // A rack is closed or opened only by its switch, by Undo or Redo, or with another layout.
+  claim every method except [set_closed, undo, redo, adopt] { @plan.keeps_closed_as(old @plan) }
 
 pub fn Editor.new(take plan: Plan) -> Editor { Editor { plan } }
 
@@ -109,6 +111,19 @@ pub fn Editor.set_fork(edit self, stop: StopId, fork: Fork) {
 
   var plan = @plan
   plan.set_fork(stop, fork)
+  @adopt(plan)
+}
+
+pub fn Editor.set_closed(edit self, rack: StopId, is_closed: Bool) {
+  claim if @plan.racks.has(rack) { @plan.closed.has(rack) == is_closed }
+  claim every other: StopId {
+    other == rack or @plan.closed.has(other) == (old @plan.closed).has(other)
+  }
+
+  claim @plan.racks == old @plan.racks and identical(@plan.belts, old @plan.belts)
+
+  var plan = @plan
+  plan.set_closed(rack, is_closed)
   @adopt(plan)
 }
 

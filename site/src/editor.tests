@@ -224,3 +224,38 @@ test "Undo and Redo bring back the forks of one step, like a plain list of versi
     expect editor.plan.forks() == versions[current]
   }
 }
+
+type RackEdit = set(which: u8, is_closed: Bool) | undo | redo
+
+test "closing or opening a rack is one step of Undo, like a plain list of versions" (
+  edits: List<RackEdit>,
+) {
+  starter = layouts.starter()
+  var editor = Editor.new(starter)
+  var versions: List<List<Bool>> = [List.filled(7, false)]
+  var current = 0
+  for change in edits {
+    match change {
+      :set(which, is_closed) => {
+        var switches = versions[current]
+        switches[which % 7] = is_closed
+        editor.set_closed(starter.racks[which % 7], is_closed)
+        if switches != versions[current] {
+          current += 1
+          versions = versions[..current] + [switches]
+        }
+      }
+      :undo => {
+        editor.undo()
+        current = max(current - 1, 0)
+      }
+      :redo => {
+        editor.redo()
+        current = min(current + 1, versions.size - 1)
+      }
+    }
+
+    expect starter.racks.map(rack => editor.plan.closed.has(rack)) == versions[current]
+    expect editor.plan.racks == starter.racks and editor.plan.belts == starter.belts
+  }
+}

@@ -1,7 +1,7 @@
 import shading { vec2 }
 import ./looking { with_backward_loop }
 import ./plan/layouts { Layout }
-import ./report { Report }
+import ./report { RackReport, Report }
 import ./rules/fork { Fork }
 import ./rules/sock { SockSize }
 
@@ -114,6 +114,23 @@ test "a loop that traps every sock jams the belts, and they run dry three minute
   expect world.laundry.beat == 17_947
   while not world.laundry.has_run_dry() { world.beat() }
   expect (world.laundry.beat, world.laundry.strays.size) == (20_107, 50_000)
+}
+
+test "a rack that's closed with socks on its pegs gives them to their twins, and hangs no more" {
+  set_time_limit(5m)
+  var plan = layouts.starter(), world = World.opening()
+  (rack, before) = (plan.racks[0], copy world.laundry)
+  plan.set_closed(rack, true)
+  world.refit(plan)
+  expect (world.laundry.riders, world.laundry.strays) == (before.riders, before.strays)
+  expect world.laundry.racks == before.racks
+
+  world.run(30.0 * 60.0)
+  taken = world.laundry.pairs[before.pairs.size..].filter(pair => pair.rack == rack)
+  expect Set.of(taken.map(pair => pair.waited))
+    == Set.of(before.racks[rack].waiters.map(it => it.single))
+  expect Report.on(world).racks[rack]
+    == RackReport { waiting: [], pairs: 115 + 6, sightings: 946 + 6 }
 }
 
 // The order in which the pegs are cleared decides how the strays tumble, and so every later pair.

@@ -62,9 +62,11 @@ pub fn Belt.course(self) -> List<StopId> {
 pub fn Belt.sign(self) -> Spot { @spots[min(6, @spots.size - 1)] }
 
 // Erasing a belt doesn't renumber the other belts' stops, so the socks on them stay where they are.
+// `closed` are the racks that hang no more socks.
 pub type Plan {
   pub readonly belts: List<Belt>,
   pub readonly racks: List<StopId> = [],
+  pub readonly closed: List<StopId> = [],
   pub readonly chute: StopId,
   pub readonly next_stop: StopId,
 }
@@ -103,6 +105,9 @@ pub type Plan {
   // A fork holds until the player changes that fork, or erases its loop.
   claim every method except [set_fork] { @keeps_forks_of(old self) }
   claim every method except [set_fork, erase_loop, strip] { @builds_on(old self) }
+  // A new rack is open, and a rack that stays is closed or opened only by the player.
+  claim every stop in @closed { @racks.has(stop) }
+  claim every method except [set_closed] { @keeps_closed_as(old self) }
 
 spec fn Belt.end(self) -> Int { @first + @spots.size }
 
@@ -143,6 +148,13 @@ spec fn calls_at(belts: [Belt], belt: Belt, rack: StopId) -> Bool {
 pub spec fn Plan.keeps_forks_of(self, before: Plan) -> Bool {
   every stop: StopId {
     if before.fork_at(stop) is some(was) and @fork_at(stop) is some(now) { now == was }
+  }
+}
+
+// The closed racks are just those that were closed in the earlier plan, and are still standing.
+pub spec fn Plan.keeps_closed_as(self, before: Plan) -> Bool {
+  every stop: StopId {
+    @closed.has(stop) == (before.closed.has(stop) and @racks.has(stop))
   }
 }
 
@@ -211,11 +223,14 @@ pub fn Plan.loop_from(self, stop: StopId) -> read Belt? {
   @belts.get(try @belts.find_where(belt => belt.source?.stop == stop))
 }
 
-// Whether `routes` has just this plan's belts, forks, racks and chute.
+// Whether `routes` has just this plan's belts, forks, racks and chute, with the same racks closed.
 pub spec fn Plan.is_mapped_by(self, routes: Routes) -> Bool {
   opaque
 
-  routes.racks == @racks and routes.chute == @chute and has_stops_of(@belts, routes.stops)
+  routes.racks == @racks
+    and routes.closed == @closed
+    and routes.chute == @chute
+    and has_stops_of(@belts, routes.stops)
 }
 
 spec fn has_stops_of(belts: [Belt], stops: Map<StopId, Stop>) -> Bool {
@@ -254,7 +269,7 @@ pub fn Plan.routes(self) -> Routes {
     }
   }
 
-  Routes { stops, racks: @racks, chute: @chute }
+  Routes { stops, racks: @racks, closed: @closed, chute: @chute }
 }
 
 // The socks meet exactly the forks that the player set, and wherever they're sent, there's a belt.
@@ -463,6 +478,7 @@ pub fn Plan.erase_loop(edit self, stop: StopId) {
   doomed = @resting_on(stop)
   @belts.retain(belt => not doomed.any(gone => gone.first == belt.first))
   @racks.retain(rack => not doomed.any(gone => gone.has(rack)))
+  @closed.retain(rack => not doomed.any(gone => gone.has(rack)))
   prove every at: StopId {
     if @belts.any(belt => belt.has(at)) { identical(spot_on(@belts, at), spot_on(old @belts, at)) }
   }
@@ -488,6 +504,7 @@ pub fn Plan.erase_loop(edit self, stop: StopId) {
 pub fn Plan.strip(edit self) {
   @belts.truncate(1)
   @racks.clear()
+  @closed.clear()
 }
 
 // No belt that's added from now on will have a stop below this one.
@@ -606,4 +623,22 @@ pub fn Plan.erase_rack(edit self, stop: StopId) {
   }
 
   @racks.retain(rack => rack != stop)
+  @closed.retain(rack => rack != stop)
+}
+
+pub fn Plan.set_closed(edit self, rack: StopId, is_closed: Bool) {
+  claim if @racks.has(rack) { @closed.has(rack) == is_closed }
+
+  // No other rack changes, and no fork or belt does.
+  claim every other: StopId {
+    other == rack or @closed.has(other) == (old @closed).has(other)
+  }
+
+  claim identical(self, Plan { ..old self, closed: @closed })
+
+  if not is_closed {
+    @closed.retain(other => other != rack)
+  } else if @racks.has(rack) and not @closed.has(rack) {
+    @closed.push(rack)
+  }
 }

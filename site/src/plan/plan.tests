@@ -1,5 +1,5 @@
 import shading { vec2 }
-import ./layouts
+import ./layouts { Layout }
 
 fn stroke(points: [(Int, Int)]) -> List<Vec2> { points.map(((x, y)) => vec2(F32(x), F32(y))) }
 
@@ -31,7 +31,7 @@ test "a loop leaves near the start of its stroke, follows it, and joins near its
 
 test "each layout is sound, and can be built over any other" {
   var plan = layouts.starter()
-  for layout in layouts.Layout.all.reversed() {
+  for layout in Layout.all.reversed() {
     before = plan.routes().stops.keys().filter(stop => not plan.belts[0].has(stop))
     plan = layouts.lay_out(layout, plan)
     expect_sound(plan)
@@ -100,6 +100,30 @@ test "racks need room, and there are only twenty" {
   expect plan.rack_site(plan.spot(76).at) fails Refusal.crowded
   expect plan.rack_site(plan.spot(0).at) fails Refusal.crowded
   expect plan.rack_site(plan.spot(70).at) == 70
+}
+
+test "a closed rack is one of the twenty, and takes up the same room" {
+  var plan = layouts.bare_ring()
+  for k in 0..20 {
+    plan.set_closed(plan.add_rack(plan.spot(70 + k * 11).at), true)
+  }
+
+  expect plan.routes().closed == plan.racks
+  expect plan.rack_site(plan.spot(20).at) fails Refusal.no_racks_left
+  plan.erase_rack(70)
+  expect plan.rack_site(plan.spot(76).at) fails Refusal.crowded
+}
+
+test "a new rack is open, even where a closed one stood, and so is every rack of a layout" {
+  var plan = layouts.starter()
+  racks = copy plan.racks
+  for rack in racks { plan.set_closed(rack, true) }
+  expect Layout.all.all(layout => layouts.lay_out(layout, plan).closed.is_empty())
+
+  plan.erase_rack(racks[4])
+  expect plan.add_rack(vec2(159.0, 28.0)) == racks[4]
+  plan.erase_loop(racks[1])
+  expect plan.closed == [racks[0], racks[3], racks[5], racks[6]]
 }
 
 pub type Edit = draw(from: u16, via: List<(u8, u8)>, to: u16) | place_rack(u16) | erase(u16)

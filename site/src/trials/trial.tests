@@ -35,6 +35,17 @@ test "a trial of A few loops" {
     == [2822, 2673, 2264, 2166, 2215, 911, 195]
 }
 
+test "a trial runs with the closed racks closed, and scores what it would without them" {
+  set_time_limit(5m)
+  (which, score) = each((0, 15_820), (6, 16_239))
+  var closed = layouts.starter(), erased = layouts.starter()
+  closed.set_closed(closed.racks[which], true)
+  erased.erase_rack(erased.racks[which])
+  var outcome = run_to_end(closed)
+  expect outcome.score == score and outcome.racks.remove(which).pairs == 0
+  expect outcome == run_to_end(erased)
+}
+
 test "a trial of Rainbow is the same, whatever stood on the ring before it" {
   set_time_limit(5m)
   rainbow = layouts.lay_out(:rainbow, layouts.starter())
