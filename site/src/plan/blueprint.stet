@@ -15,15 +15,19 @@ pub data Place { belt: Int, stop: Int }
 pub data Loop { leaves: Place, joins: Place, fork: Fork, spots: List<(F32, F32, F32, F32)> }
 
 // The loops are in the order that they were built, which decides which goes over at a bridge.
-pub data Blueprint { loops: List<Loop>, racks: List<Place> }
+// Belts that were saved before racks could close have no `closed`.
+pub data Blueprint { loops: List<Loop>, racks: List<Place>, closed: List<Place> = [] }
 pub Blueprint is Json { is_saved = true }
 
-// Whether the plan has just these loops, forks and racks, spot for spot.
+// Whether the plan has just these loops, forks and racks, spot for spot, with these racks closed.
 spec fn Blueprint.describes(self, plan: Plan) -> Bool {
   plan.belts.size == @loops.size + 1
     and plan.racks.size == @racks.size
     and every k, drawn in @loops { drawn.describes(plan.belts, plan.belts[k + 1]) }
     and every k, place in @racks { place.is_at(plan.belts, plan.racks[k]) }
+    and every stop: StopId {
+      plan.closed.has(stop) == @closed.any(place => place.is_at(plan.belts, stop))
+    }
 }
 
 spec fn Loop.describes(self, belts: [Belt], belt: Belt) -> Bool {
@@ -44,14 +48,15 @@ spec fn Place.is_at(self, belts: [Belt], stop: StopId) -> Bool {
 pub fn Blueprint.of(plan: Plan) -> Blueprint {
   claim result.describes(plan)
 
-  draw_up(plan.belts, plan.racks)
+  draw_up(plan.belts, plan.racks, plan.closed)
 }
 
 // `belts` begins with the ring.
-fn draw_up(belts: [Belt], racks: [StopId]) -> Blueprint {
+fn draw_up(belts: [Belt], racks: [StopId], closed: [StopId]) -> Blueprint {
   Blueprint {
     loops: belts[1..].map(belt => loop_of(belts, belt)),
     racks: racks.map(rack => place_of(belts, rack)),
+    closed: closed.map(rack => place_of(belts, rack)),
   }
 }
 
@@ -102,6 +107,12 @@ pub fn Blueprint.build(self, take plan: Plan) -> Plan {
     plan.restore_rack(stop_at(plan, rack))
   }
 
+  for place in @closed {
+    rack = stop_at(plan, place)
+    if not plan.racks.has(rack) { fail Refusal.not_a_rack }
+    plan.set_closed(rack, true)
+  }
+
   plan
 }
 
@@ -111,15 +122,16 @@ fn stop_at(plan: Plan, place: Place) -> StopId {
   belt.first + place.stop
 }
 
-// Two plans have the same Shape if they have the same loops, forks and racks, in whatever order
-// those were built.
+// Two plans have the same Shape if they have the same loops, forks and racks, and the same racks
+// closed, in whatever order that was done.
 pub type Shape { text: Text }
 
 pub fn Shape.of(plan: Plan) -> Shape {
   // No two loops have their signs in one place.
   loops = plan.belts[1..].sorted_by(belt => (belt.sign().at.x, belt.sign().at.y))
-  var tidy = draw_up(plan.belts[..1] + loops, plan.racks)
+  var tidy = draw_up(plan.belts[..1] + loops, plan.racks, plan.closed)
   tidy.racks.sort_by(place => (place.belt, place.stop))
+  tidy.closed.sort_by(place => (place.belt, place.stop))
   for edit drawn in tidy.loops { drawn.fork = drawn.fork.tidied() }
   Shape { text: json.encode(tidy) }
 }

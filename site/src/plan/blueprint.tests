@@ -6,10 +6,10 @@ import ./plan { Edit, apply }
 fn stroke(points: [(Int, Int)]) -> List<Vec2> { points.map(((x, y)) => vec2(F32(x), F32(y))) }
 
 // All that can be seen of a plan, with places in the hall for its stops' numbers.
-fn seen(plan: Plan) -> (List<(List<Spot>, Fork?)>, List<Spot>) {
+fn seen(plan: Plan) -> (List<(List<Spot>, Fork?)>, List<(Spot, Bool)>) {
   (
     plan.belts.map(belt => (belt.course().map(stop => plan.spot(stop)), belt.source?.fork)),
-    plan.racks.map(rack => plan.spot(rack)),
+    plan.racks.map(rack => (plan.spot(rack), plan.closed.has(rack))),
   )
 }
 
@@ -90,6 +90,23 @@ test "belts are the same in whatever order they were built, and any change makes
   expect others.all(other => Shape.of(other) != Shape.of(plan))
 }
 
+test "belts differ by which racks are closed, and not by the order of closing or building" {
+  var plan = built_in_order([0, 1], :coin), other = built_in_order([1, 0], :coin)
+  var shapes: List<Shape> = [Shape.of(plan)]
+  for (rack, is_closed) in [(0, true), (1, true), (0, false)] {
+    plan.set_closed(plan.racks[rack], is_closed)
+    expect not shapes.has(Shape.of(plan))
+    shapes.push(Shape.of(plan))
+    expect_comes_back(plan)
+  }
+
+  // The first rack of one plan is the second of the other.
+  for (rack, is_closed, shape) in [(0, true, 3), (1, true, 2), (0, false, 1), (1, false, 0)] {
+    other.set_closed(other.racks[rack], is_closed)
+    expect Shape.of(other) == shapes[shape]
+  }
+}
+
 // ## Blueprints that have been changed by hand
 
 fn refusal_of(change: fn(edit Blueprint)) -> Refusal? {
@@ -137,6 +154,12 @@ test "a rack can't be on a crossing, a merge, a sign, another rack or the intake
   for place in [Place { belt: 1, stop: 6 }, place_near(54.0, 11.0), Place { belt: 0, stop: 0 }] {
     expect refusal_of(it => it.racks.push(place)) == :crowded
   }
+}
+
+test "only a rack can be closed" {
+  expect refusal_of(it => it.closed = [place_near(54.0, 11.0)]) is none
+  expect refusal_of(it => it.closed = [place_near(74.0, 80.0)]) == :not_a_rack
+  expect refusal_of(it => it.closed = [Place { belt: 9, stop: 0 }]) == :starts_off_belt
 }
 
 test "there can be twenty racks, and no more" {

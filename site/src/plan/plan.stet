@@ -33,6 +33,7 @@ pub table Refusal | message: Str {
   under_rack      | "A belt would run under a rack without calling at it."
   crowded_merge   | "A belt would run under a rack here, and there's no room where the belts join."
   broken          | "A belt can't have a gap or a kink in it."
+  not_a_rack      | "Only a rack can be closed."
 }
 
 pub data Source { stop: StopId, fork: Fork }

@@ -126,7 +126,11 @@ test "a new rack is open, even where a closed one stood, and so is every rack of
   expect plan.closed == [racks[0], racks[3], racks[5], racks[6]]
 }
 
-pub type Edit = draw(from: u16, via: List<(u8, u8)>, to: u16) | place_rack(u16) | erase(u16)
+pub type Edit =
+  | draw(from: u16, via: List<(u8, u8)>, to: u16)
+  | place_rack(u16)
+  | close_rack(u8)
+  | erase(u16)
 
 test "whatever is drawn or erased, the belts stay joined up" (edits: List<Edit>) {
   var plan = layouts.bare_ring()
@@ -145,6 +149,9 @@ pub fn apply(edit plan: Plan, change: Edit) {
       _ = plan.add_loop([start.at] + middle + [end.at])
     }
     :place_rack(at) => _ = plan.add_rack(plan.spot(stops[at % stops.size]).at)
+    :close_rack(which) => if plan.racks.get(which % 8) is some(rack) {
+      plan.set_closed(copy rack, true)
+    }
     :erase(at) => plan.erase_loop(stops[at % stops.size])
   }
 }

@@ -163,6 +163,24 @@ test "bad entries and bad belts leave the rest of the book whole" {
   expect read_book(tab) == full_book and tab.texts(css(".label strong"))[1] == "609"
 }
 
+// The page wrote this entry before racks could close.
+const old_entry: [u8] = embed "old_entry.json"
+
+test "belts and a book from before racks could close open as they were, with every rack open" {
+  set_time_limit(5m)
+  tab = open_paused()
+  tab.store_file("book/old", old_entry)
+  tab.store(:local, "belts", json.parse(old_entry).at("belts").json())
+  reload(tab)
+  expect tab.count(css(".mishap")) == 0 and tab.texts(css("footer small")) == ["18 left"]
+  expect read_book(tab) == ["7,067 No rosette, 2 racks"]
+  expect run_trial(tab) == "7,067" and read_book(tab) == ["7,067 No rosette, 2 racks"]
+
+  choose_layout(tab, "Rainbow")
+  lay_out(tab, "first")
+  expect run_trial(tab) == "7,067" and read_book(tab) == ["7,067 No rosette, 2 racks"]
+}
+
 test "if an entry can't be saved, the page says so, shows it still, and asks before leaving" {
   set_time_limit(5m)
   tab = open_paused()
