@@ -61,6 +61,8 @@ header strong { font-size: 1.25rem; }
 .choices .absent { opacity: 0.35; }
 .pegs { display: flex; gap: 0.7rem; height: 2.9rem; margin: 0; padding: 0.35rem 0.7rem; border-radius: 10px; background: #1d2635; list-style: none; }
 .pegs li { margin: 0; }
+.closing { display: grid; gap: 0.15rem; }
+.closing small { font-size: 0.85em; line-height: 1.3; }
 
 /* A trial's card hangs over the quilt, where no belt can run. */
 .trial { grid-area: trial; justify-self: end; width: 18rem; }

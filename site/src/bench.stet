@@ -45,6 +45,8 @@ pub fn deselect() { @editor.deselect() }
 
 pub fn set_fork(stop: StopId, fork: Fork) { @editor.set_fork(stop, fork) }
 
+pub fn set_closed(rack: StopId, is_closed: Bool) { @editor.set_closed(rack, is_closed) }
+
 pub fn lay_out(layout: Layout) { @editor.adopt(layouts.lay_out(layout, @editor.plan)) }
 
 // Lays out belts from the record book, unless they're here already.

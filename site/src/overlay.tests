@@ -74,7 +74,7 @@ fn expect_room_for_cards(tab: BrowserTab) {
   for size in large_windows() {
     resize(tab, size)
     expect is_uncovered(tab, well_label) and is_uncovered(tab, strays_label)
-    expect shows_all_of(tab, ".panel:not(.trial)", "h2, p, li, button")
+    expect shows_all_of(tab, ".panel:not(.trial)", "h2, p, li, button, label, small")
     if tab.count(css(".lines")) > 0 {
       expect shows_all_of(tab, ".trial", ".score, .lines, figcaption p:first-child")
     }

@@ -6,7 +6,7 @@ import ./plan/layouts
 
 with test_tabs
 
-const starter_racks: List<(Int, Int)> = [
+pub const starter_racks: List<(Int, Int)> = [
   (54, 11), (104, 82), (126, 75), (140, 50), (159, 28), (120, 121), (120, 106),
 ]
 
@@ -14,7 +14,7 @@ fn number_in(text: Str) -> Int { text.replace(",", "").to_int() else panic("not 
 
 // Taps a rack, and reads the pairs and the socks from its card. The closing notice stands over the
 // middle of the ring, so that's moved to the left by two tenths of the window.
-fn counts_at(tab: BrowserTab, place: (Int, Int)) -> (Int, Int) {
+pub fn counts_at(tab: BrowserTab, place: (Int, Int)) -> (Int, Int) {
   presses = if place.0 > 80 { 2 } else { 0 }
   tab.press("escape")
   for _ in 0..presses { tab.press_in(css("canvas"), "shift+right") }
@@ -32,7 +32,7 @@ fn starter_counts(tab: BrowserTab) -> List<(Int, Int)> {
 fn quilt_pairs(tab: BrowserTab) -> Int { number_in(tab.texts(css(".equation strong"))[0]) }
 
 // Leaves the page paused.
-fn run_dry(tab: BrowserTab) {
+pub fn run_dry(tab: BrowserTab) {
   tab.set_frame_rate(4)
   tab.click("20×")
   wait(80s)

@@ -10,7 +10,7 @@ import ../plan/layouts
 
 with test_tabs
 
-fn read_book(tab: BrowserTab) -> List<Text> {
+pub fn read_book(tab: BrowserTab) -> List<Text> {
   tab.click("Record book")
   lines = tab.texts(css(".feat"))
   expect tab.count(css(".book .sketch")) == lines.size
@@ -82,7 +82,7 @@ test "a sixth trial drops the worst from the book for good, or else has no place
   expect read_book(tab) == full_book[1..3] + ["17,015 No rosette, 8 racks", full_book[3]]
 }
 
-fn lay_out(tab: BrowserTab, place: Str) {
+pub fn lay_out(tab: BrowserTab, place: Str) {
   for button in ["Record book", "Lay out the {place}"] { tab.click(button) }
   wait(1s)
 }

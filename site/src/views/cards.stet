@@ -22,7 +22,7 @@ pub view SelectionCard() {
       <ForkCard stop={stop} fork={source.fork} arriving={@patterns_at[stop]}/>
     }
     some(:rack(stop)) => if stage.report.racks.get(stop) is some(rack) {
-      <RackCard rack={rack} patterns={@patterns_at[stop].size}/>
+      <RackCard stop={stop} rack={rack} patterns={@patterns_at[stop].size}/>
     }
     none => if camera.followed is some(sock) {
       <SockCard pattern={sock.pattern}/>
@@ -68,7 +68,7 @@ view ForkCard(stop: StopId, fork: Fork, arriving: [Pattern]) {
   </Card>
 }
 
-view RackCard(rack: RackReport, patterns: Int) {
+view RackCard(stop: StopId, rack: RackReport, patterns: Int) {
   <Card title="Peg rack" on.close={bench.deselect()}>
     <ol class="pegs" aria-label="Waiting socks, from the next to be released">
       for k, pattern in rack.waiting key k {
@@ -81,7 +81,28 @@ view RackCard(rack: RackReport, patterns: Int) {
     <p>
       "It has made {rack.pairs.with_noun("pair", "pairs")} from {rack.sightings.with_noun("sock", "socks")}."
     </p>
+    <ClosedSwitch rack={stop} is_closed={bench.plan.closed.has(stop)}/>
   </Card>
+}
+
+// The hint always shows, so that the card keeps its size and the switch stays under the finger.
+view ClosedSwitch(rack: StopId, is_closed: Bool) {
+  <div class="closing">
+    <label>
+      <input
+        type="checkbox"
+        role="switch"
+        aria-describedby="closing-hint"
+        checked={is_closed}
+        on.change={bench.set_closed(rack, checked)}
+        on.keydown.enter={if not event.repeat { bench.set_closed(rack, not is_closed) }}
+      />
+      "Closed"
+    </label>
+    <small id="closing-hint" class="muted">
+      "A closed rack hangs no more socks. They ride on uncounted, unless their twin is already waiting here."
+    </small>
+  </div>
 }
 
 view SockCard(pattern: Pattern) {

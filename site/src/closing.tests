@@ -1,0 +1,158 @@
+// Closing a rack by the switch on its card.
+import shading { vec2 }
+import test_tabs { BrowserTab, css, wait }
+import ./looking { choose_layout, open_paused, reload, run_trial, tap_in_hall }
+import ./rack_counts { counts_at, run_dry, starter_racks }
+import ./trials/shelf { lay_out, read_book }
+import ./viewpoint { Viewpoint }
+
+with test_tabs
+
+const first_rack = (54, 11)
+
+fn open_card(tab: BrowserTab, place: (Int, Int)) { _ = counts_at(tab, place) }
+
+fn flip(tab: BrowserTab, place: (Int, Int)) {
+  open_card(tab, place)
+  tab.click("Closed")
+  wait(300ms)
+}
+
+fn is_closed(tab: BrowserTab, place: (Int, Int)) -> Bool {
+  open_card(tab, place)
+  tab.is_checked("Closed")
+}
+
+fn closed_racks(tab: BrowserTab) -> List<(Int, Int)> {
+  starter_racks.filter(place => is_closed(tab, place))
+}
+
+fn pairs_and_strays(tab: BrowserTab) -> List<Text> { tab.texts(css(".label strong"))[1..3] }
+
+test "closing a rack moves no sock and changes no count, and once it's open it works as before" {
+  set_time_limit(5m)
+  tab = open_paused()
+  flip(tab, first_rack)
+  expect closed_racks(tab) == [first_rack]
+  expect counts_at(tab, first_rack) == (115, 946) and tab.count(css(".pegs li")) == 6
+  expect pairs_and_strays(tab) == ["609", "229"] and tab.texts(css("footer small")) == ["13 left"]
+  expect tab.has_text(css(".panel"), "A closed rack hangs no more socks.")
+
+  tab.click("Undo")
+  expect not tab.is_checked("Closed") and tab.is_disabled("Undo")
+  tab.click("Redo")
+  expect tab.is_checked("Closed")
+  tab.click("Closed")
+  run_dry(tab)
+  expect pairs_and_strays(tab) == ["13,246", "23,508"]
+  expect counts_at(tab, first_rack) == (2822, 27_222)
+}
+
+test "while the belts run, a closed rack counts only the twins that come for its socks" {
+  set_time_limit(5m)
+  tab = open_paused()
+  flip(tab, first_rack)
+  tab.click("20×")
+  wait(5s)
+  tab.click("Pause")
+  expect counts_at(tab, first_rack) == (115 + 6, 946 + 6) and tab.count(css(".pegs li")) == 0
+}
+
+test "a trial runs with a rack closed, and the book keeps those belts apart and brings them back" {
+  set_time_limit(5m)
+  tab = open_paused()
+  expect run_trial(tab) == "16,515"
+  flip(tab, first_rack)
+  expect tab.is_visible("The belts have changed since this trial.")
+  expect run_trial(tab) == "15,820"
+  expect tab.texts(css(".totals")) == ["12,545 pairs and 24,910 strays in all."]
+  takings = tab.texts(css(".takings strong"))
+  expect (takings[0], takings[4]) == ("0", "3,239")
+  expect read_book(tab) == ["16,515 No rosette, 7 racks", "15,820 No rosette, 7 racks"]
+
+  reload(tab)
+  lay_out(tab, "first")
+  expect closed_racks(tab).is_empty()
+  lay_out(tab, "second")
+  expect closed_racks(tab) == [first_rack]
+}
+
+test "a rack is still closed after a reload, and has been since the load began" {
+  set_time_limit(5m)
+  tab = open_paused()
+  flip(tab, first_rack)
+  reload(tab)
+  expect counts_at(tab, first_rack) == (0, 0) and tab.count(css(".pegs li")) == 0
+  expect tab.is_checked("Closed") and pairs_and_strays(tab) == ["554", "206"]
+  tab.click("Closed")
+  run_dry(tab)
+  expect pairs_and_strays(tab) == ["13,166", "23,668"]
+  expect counts_at(tab, first_rack) == (2704, 26_364)
+}
+
+test "a closed rack counts in the book's fewest racks, and Undo brings an erased one back closed" {
+  set_time_limit(5m)
+  tab = open_paused()
+  flip(tab, (120, 106))
+  expect run_trial(tab) == "16,239"
+  for key in ["escape", "e"] { tab.press(key) }
+  tap_in_hall(tab, vec2(120.0, 106.0))
+  expect run_trial(tab) == "16,239"
+  expect read_book(tab) == ["16,239 No rosette, 6 racks", "16,239 No rosette, 7 racks"]
+  tab.click("Undo")
+  wait(300ms)
+  expect closed_racks(tab) == [(120, 106)]
+}
+
+test "closed racks stay closed through a new load, and a layout from the menu opens them" {
+  set_time_limit(5m)
+  tab = open_paused()
+  for place in starter_racks { flip(tab, place) }
+  for button in ["Start over", "A new load of socks", "Throw it away"] { tab.click(button) }
+  wait(1s)
+  expect closed_racks(tab) == starter_racks
+  run_dry(tab)
+  expect pairs_and_strays(tab) == ["0", "50,000"]
+  choose_layout(tab, "A few loops")
+  wait(300ms)
+  expect closed_racks(tab).is_empty()
+}
+
+test "the keyboard reaches the switch and works it, and the shortcuts still work from there" {
+  set_time_limit(2m)
+  tab = open_paused()
+
+  // This takes the crosshair to the rack at (126, 75).
+  for key in ["tab", "right", "down", "down", "down", "down", "enter"] { tab.press(key) }
+  for _ in 0..6 {
+    if not tab.is_focused("Closed") { tab.press("tab") }
+  }
+
+  for (key, is_on) in [
+    ("space", true), ("enter", false), ("ctrl+z", true), ("space", false), ("enter", true),
+  ] {
+    tab.press(key)
+    expect tab.is_checked("Closed") == is_on and tab.is_focused("Closed")
+  }
+
+  tab.press("t")
+  expect tab.is_visible("Belts on trial") and closed_racks(tab) == [(126, 75)]
+}
+
+test "on a phone, a finger opens a rack's card without closing it, and then works the switch" {
+  set_time_limit(2m)
+  (width, height) = each((320, 568), (390, 800), (568, 320))
+  tab = open_paused(has_touch: true)
+  tab.resize(width, height)
+  wait(200ms)
+  tab.tap("Close")
+  rack = Viewpoint { window: vec2(F32(width), F32(height)) }.on_page(vec2(126.0, 75.0))
+  tab.finger_down(css("canvas"), F64(rack.x), F64(rack.y))
+  tab.finger_up()
+  for is_on in [false, true, false] {
+    // The page would take a quick tap in the same place for a double press.
+    wait(1s)
+    expect tab.is_checked("Closed") == is_on and not tab.overflows_horizontally(css(".panel"))
+    tab.tap("Closed")
+  }
+}
