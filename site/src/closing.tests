@@ -1,7 +1,11 @@
 // Closing a rack by the switch on its card.
 import shading { vec2 }
 import test_tabs { BrowserTab, css, wait }
-import ./looking { choose_layout, open_paused, reload, run_trial, tap_in_hall }
+import ./looking {
+  choose_layout, color_in_hall, has_hue, is_floor, open_laundry, open_paused, redraw, reload,
+  run_trial, tap_in_hall,
+}
+import ./plan/layouts
 import ./rack_counts { counts_at, run_dry, starter_racks }
 import ./trials/shelf { lay_out, read_book }
 import ./viewpoint { Viewpoint }
@@ -71,6 +75,12 @@ test "a trial runs with a rack closed, and the book keeps those belts apart and 
   expect read_book(tab) == ["16,515 No rosette, 7 racks", "15,820 No rosette, 7 racks"]
 
   reload(tab)
+  tab.click("Record book")
+  expect tab.count(css(".barrier")) == 1 == tab.count(css(".book li:last-child .barrier"))
+  expect tab.attribute(css(".book li:last-child .sketch"), "aria-label")
+    == "A ring with 5 loops and 1 closed rack"
+  tab.press("escape")
+  wait(1s)
   lay_out(tab, "first")
   expect closed_racks(tab).is_empty()
   lay_out(tab, "second")
@@ -155,4 +165,29 @@ test "on a phone, a finger opens a rack's card without closing it, and then work
     expect tab.is_checked("Closed") == is_on and not tab.overflows_horizontally(css(".panel"))
     tab.tap("Closed")
   }
+}
+
+// The racks that have light and red stripes, by turns, along the line that a barrier would take.
+fn barred_racks(tab: BrowserTab) -> List<Int> {
+  redraw(tab)
+  plan = layouts.starter()
+  List.filled_by(7, k => k).filter(k => {
+    center = plan.spot(plan.racks[k]).at
+    [-3, -2, -1, 0, 1, 2, 3].all(stripe => {
+      seen = color_in_hall(tab, center + vec2(1.34, -1.34) * F32(stripe))
+      if stripe % 2 == 0 { is_floor(seen) } else { has_hue(seen, :red) }
+    })
+  })
+}
+
+test "a striped barrier lies across a closed rack, until it's opened" {
+  set_time_limit(10m)
+  tab = open_laundry()
+  for place in [first_rack, (120, 106)] { flip(tab, place) }
+  tab.press("escape")
+  tab.hover("Trial")
+  expect barred_racks(tab) == [0, 6]
+  tab.click("Undo")
+  wait(100ms)
+  expect barred_racks(tab) == [0]
 }

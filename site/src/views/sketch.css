@@ -4,3 +4,4 @@
 .sketch .by-pattern { stroke: #fff6e3; stroke-dasharray: 4 3; }
 .sketch .by-coin { stroke: #aab3bf; stroke-dasharray: 0 6; stroke-linecap: round; }
 .sketch circle { fill: #1d2635; stroke: #e9ae3c; stroke-width: 2.4; }
+.sketch .barrier { fill: #fffaf0; stroke: #1d2635; stroke-width: 1.6; }

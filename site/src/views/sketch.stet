@@ -21,18 +21,39 @@ fn frame_of(plan: Plan) -> (Vec2, Vec2) {
 
 pub view Sketch(plan: Plan) {
   (corner, size) = frame_of(plan)
+  loops = (plan.belts.size - 1).with_noun("loop", "loops")
+  closed = plan.closed.size.with_noun("closed rack", "closed racks")
 
   <svg
     class="sketch"
     viewBox="{corner.x} {corner.y} {size.x} {size.y}"
     role="img"
-    aria-label="A ring with {(plan.belts.size - 1).with_noun("loop", "loops")}"
+    aria-label={
+      if plan.closed.is_empty() {
+        "A ring with {loops}"
+      } else {
+        "A ring with {loops} and {closed}"
+      }
+    }
   >
     for belt in plan.belts key belt.first { <Line plan={plan} belt={belt}/> }
     for rack in plan.racks {
       <circle cx={plan.spot(rack).at.x} cy={plan.spot(rack).at.y} r={hall.rack_radius}/>
     }
+    for rack in plan.closed { <Barrier at={plan.spot(rack).at}/> }
   </svg>
+}
+
+// At this size, stripes would be lost among the loops' stitches.
+view Barrier(at: Vec2) {
+  <rect
+    class="barrier"
+    x="-11"
+    y="-2.7"
+    width="22"
+    height="5.4"
+    transform="translate({at.x} {at.y}) rotate(-45)"
+  />
 }
 
 view Line(plan: Plan, belt: Belt) {
