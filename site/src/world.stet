@@ -25,6 +25,7 @@ pub type World {
 }
   // The socks ride the plan's belts, and meet its forks and racks.
   claim @plan.is_mapped_by(@laundry.routes) and @laundry.runs_on(@laundry.routes)
+  claim @laundry.routes.is_joined_up()
   // No sock is left waiting for a twin that can't come.
   claim if @laundry.has_run_dry() { @laundry.hanging() == 0 }
   // Whatever the belts and forks, no sock is riding three minutes after the last was poured.
@@ -92,6 +93,15 @@ pub fn World.tip_strays_back(edit self) { @laundry.tip_strays_back() }
 
 pub fn World.refit(edit self, take plan: Plan) {
   claim identical(@plan, plan)
+
+  // If the belts and racks all stay, as when a rack is closed or opened, no sock moves.
+  claim if identical(plan.belts, old @plan.belts) and plan.racks == old @plan.racks {
+    @laundry.riders == old @laundry.riders
+      and @laundry.strays == old @laundry.strays
+      and every stop: StopId {
+        identical(@laundry.racks.get(stop), (old @laundry.racks).get(stop))
+      }
+  }
 
   @laundry.refit(plan.routes())
   clear_pegs_if_dry(edit @laundry)

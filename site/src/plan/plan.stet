@@ -246,7 +246,7 @@ spec fn stop_on(belts: [Belt], id: StopId) -> Stop? {
 }
 
 pub fn Plan.routes(self) -> Routes {
-  claim @is_mapped_by(result)
+  claim @is_mapped_by(result) and result.is_joined_up()
 
   var stops = Map<StopId, Stop>()
   for index, belt in @belts {

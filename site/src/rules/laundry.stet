@@ -65,6 +65,10 @@ pub type Laundry {
         + @pairs.count(pair => pair.passed.sock == sock)
         + @strays.count(stray => stray.sock == sock)
   }
+  // On belts that join up, every rider is on a belt.
+  claim if @routes.is_joined_up() {
+    every rider in @riders { @routes.stops.has(rider.at) }
+  }
   // No sock's time is counted from later than the last pouring.
   claim @last_poured_at <= @beat
   claim every rider in @riders { rider.single.poured_at <= @last_poured_at }
@@ -193,6 +197,7 @@ fn Laundry.take_waiting_twins(edit self) -> ProofOnly<List<Laundry>> {
   claim every stop: StopId { @racks.has(stop) == (old @racks).has(stop) }
   claim @has_paired_all_that_met(old @riders, result)
   claim every index in 0..(old @riders.size) { @has_paired_twin_ahead(old self, index) }
+  claim @has_hung_none_on_closed_racks(old self)
 
   spec var moments: List<Laundry> = [self]
 
@@ -225,6 +230,7 @@ fn Laundry.move_riders(edit self) -> ProofOnly<List<Laundry>> {
   claim @has_paired_all_that_met(old @riders, result)
   claim every pair in old @pairs { @pairs.has(pair) }
   claim @last_poured_at == old @last_poured_at and not @is_overdue()
+  claim @has_hung_none_on_closed_racks(old self)
 
   spec var moments: List<Laundry> = [self]
   for index in reverse 0..@riders.size {
@@ -287,6 +293,7 @@ fn Laundry.is_out_of_time(self, rider: Rider) -> Bool {
 fn Laundry.advance(edit self, index: Int) {
   spec rider = old @riders[index]
   claim turn.is_taken(old self, index, self)
+  claim @has_hung_none_on_closed_racks(old self)
 
   // A sock that the belt brings to its waiting twin leaves in a pair, and no other sock does.
   claim @pairs.size == old @pairs.size + if (old self).reaches_twin(rider) { 1 } else { 0 }
@@ -359,6 +366,11 @@ pub fn Laundry.refit(edit self, take routes: Routes) {
     if routes.racks.has(stop) { identical(@racks.get(stop), some(rack)) }
   }
 
+  claim if @riders.size == old @riders.size
+      and every stop, _ in old @racks { routes.racks.has(stop) } {
+    @strays == old @strays
+  }
+
   stops = @racks.keys()
   for at, stop in stops {
     invariant every other: StopId {
@@ -407,7 +419,7 @@ fn in_order(take racks: Map<StopId, Rack>, stops: [StopId]) -> Map<StopId, Rack>
   proved require every stop, _ in racks { stops.has(stop) }
 
   claim every stop: StopId { identical(result.get(stop), (old racks).get(stop)) }
-  claim paired_on(result) == paired_on(old racks)
+  claim paired_on(result) == paired_on(old racks) and hanging_on(result) == hanging_on(old racks)
 
   var ordered = Map<StopId, Rack>()
   for at, stop in stops {
@@ -418,6 +430,7 @@ fn in_order(take racks: Map<StopId, Rack>, stops: [StopId]) -> Map<StopId, Rack>
     }
 
     invariant paired_on(ordered) + paired_on(racks) == paired_on(old racks)
+    invariant hanging_on(ordered) + hanging_on(racks) == hanging_on(old racks)
 
     if racks.swap_remove(stop) is some(rack) { ordered[stop] = rack }
   }

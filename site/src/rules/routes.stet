@@ -20,6 +20,13 @@ pub data Routes {
   chute: StopId,
 }
 
+// Wherever a sock is poured or sent, there's a belt.
+pub spec fn Routes.is_joined_up(self) -> Bool {
+  @stops.has(intake) and every _, stop in @stops {
+    @stops.has(stop.next) and if stop.branch is some(branch) { @stops.has(branch.first) }
+  }
+}
+
 pub fn Stop.has_coin_fork(self) -> Bool { @branch is some(branch) and branch.fork is :coin }
 
 // Where a sock goes from here at this beat.
