@@ -35,5 +35,17 @@ await withPage(async () => {
   assert.deepEqual(await read(".mishap", "textContent"), []);
   assert.equal(await trial(), score, "the belts weren't the same after a reload");
   await click("Record book");
-  assert.deepEqual((await read(".feat strong", "textContent")).sort(), [score, "16,515"].sort());
+  const scores = await read(".feat strong", "textContent");
+  assert.deepEqual(scores.toSorted(), [score, "16,515"].sort());
+
+  // A closed rack has to get through the storage and to the worker too.
+  await click("Lay out the " + ["first", "second"][scores.indexOf("16,515")]);
+  await sleep(500);
+  await drag("left", 1, [[54, 11]]);
+  await until(".closing");
+  await read("[role=switch]", "click()");
+  await sleep(500);
+  await send("Page.reload");
+  await until("main:not(:has(.trial)) .equation");
+  assert.equal(await trial(), "15,820");
 });

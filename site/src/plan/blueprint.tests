@@ -56,8 +56,10 @@ pub fn crowded_plan(seed: Int) -> Plan {
 
 test "a hall that's packed with loops and racks comes back just as it was" {
   set_time_limit(2m)
-  plan = crowded_plan(each(0..3))
+  var plan = crowded_plan(each(0..3))
   expect plan.racks.size == 20 and plan.belts.sum(belt => belt.spots.size) > 3900
+  expect_comes_back(plan)
+  for rack in plan.racks.reversed() { plan.set_closed(rack, true) }
   expect_comes_back(plan)
 }
 
