@@ -78,15 +78,20 @@ These are proved, for any socks on any belts:
 - **Twice the pairs plus the singles equals the socks poured in,** in the laundry and in the figures
   that it hands to the page. Singles are on belts, on pegs or among the strays, and a stray that's tipped
   back counts as unpoured again. No sock is ever lost, copied or changed into another.
-- **A sock that comes to its waiting twin always takes it.** At every beat, each sock on the belts has
-  exactly one turn, and if it finds its twin on a peg, the two end that beat as a pair. Other socks that
-  come in the same beat can't displace that twin, and if two come for it, the first takes it. No rack holds
-  two twins, or stands where socks are poured on to it.
+- **A sock that comes to its waiting twin always takes it,** even from a closed rack. At every beat, each
+  sock on the belts has exactly one turn, and if it finds its twin on a peg, the two end that beat as a
+  pair. Other socks that come in the same beat can't displace that twin, and if two come for it, the first
+  takes it. No rack holds two twins, or stands where socks are poured on to it.
 - **A sock that rides past a rack's middle, under its disc, comes to that rack,** however the belts were
   built. Each new rack and loop is checked for this, and erasing or setting a fork can't spoil it.
-- **A full rack releases the sock whose pattern it has seen least lately.** A sock with no twin waiting is
-  always hung, and displaces nobody if there's a free peg. The sock that rides on is the released one,
-  and both are still timed from when they were poured. No rack holds more than six.
+- **A full rack releases the sock whose pattern it has seen least lately.** At an open rack, a sock with no
+  twin waiting is always hung, and displaces nobody if there's a free peg. The sock that rides on is the
+  released one, and both are still timed from when they were poured. No rack holds more than six.
+- **No sock is ever hung on a closed rack.** One with no twin waiting there rides on, and leaves the rack
+  and its counts just as they were.
+- **Closing or opening a rack changes no other rack, and no fork or belt.** Nor does it move a sock or
+  change a count. Drawing a loop, setting a fork, placing a rack and erasing never close a rack, or open
+  one that stays.
 - **A rack keeps its counts for as long as it stands.** They start from 0, with the load or the rack, and
   gain one for each call and each pair. Running dry, tipping back and changing other belts or racks leave
   them alone. Until a rack is taken down, the racks' pairs add up to the quilt's, in the laundry and in
@@ -112,7 +117,8 @@ These are proved, for any socks on any belts:
   behind those that it doesn't beat, and only the last of six drops out. The Delete button does nothing
   without a yes.
 - **Saved belts are either refused, or built just as they were drawn up,** spot for spot, with the same
-  forks and racks, and with their loops on stops that have never been used. The rules above hold on them.
+  forks and racks, the same racks closed, and their loops on stops that have never been used. The rules
+  above hold on them.
 
 A proof says nothing of a call that panics. It takes numbers such as the six pegs and the minute from the
 code, and tests check those. It also stops short of these, which are only tested:
@@ -120,8 +126,10 @@ code, and tests check those. It also stops short of these, which are only tested
 - That a click, a tap, a drag, a pinch or a key works the right tool on the right thing, and that the page
   then passes the changed plan to the laundry. Fingers are tested in Chromium's imitation of a phone, and
   not on a real one. A right press is tested with its release held back, and not with a real menu.
-- Undo, Redo and the menu's layouts, which replace the whole plan and so may change any fork, and that
-  the strays of an undone loop stay put and fly from there.
+- Undo, Redo and the menu's layouts, which replace the whole plan and so may change any fork or close
+  or open any rack, and that the strays of an undone loop stay put and fly from there.
+- That the "Closed" switch works its own rack, by mouse, finger and keyboard. That a new rack is open, as
+  are those of the menu's layouts and of older saves, and that with all open the figures are as they were.
 - The belts' geometry: that a fair stroke or rack is accepted, that stops which join are side by side, and
   that no sign or rack hides another.
 - That a belt can't go under a disc and out again without riding past the rack's middle, as `Spot.passes`
@@ -134,7 +142,7 @@ code, and tests check those. It also stops short of these, which are only tested
   has it, on a software GPU. It hasn't been run on a real one.
 - That a trial's result is the hall's for the opening load, and the same for the same belts. So are its
   misses, its racks' pairs, and that gold can be reached, which trial.tests does with 42,034.
-- That belts have the same `Shape` just when they have the same loops, forks and racks.
+- That belts have the same `Shape` just when they have the same loops, forks and racks, closed alike.
 - That belts which the player built are never refused when they come back, that their text reads back
   exactly, and that saved belts with a gap, a kink or too little room or floor are refused.
 - Saving, failing to save, sharing the book between tabs, and when the browser asks before leaving.
@@ -178,7 +186,8 @@ in the book can be laid out, and that the quilt has a square left for a pair's c
 
 It's all in site/src. proofs/ has the proofs that took Stet a long search, which it saves by itself, and
 saved/ has its record of the types that the browser keeps. test/ has scripts for what a page test can't
-do: hold down the right button, and use a real worker and real storage.
+do: hold down the right button, and use a real worker and real storage. trials/old_entry.json is a record
+from before racks could close, which a test opens.
 
 | | |
 |-|-|
