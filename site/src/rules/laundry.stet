@@ -234,6 +234,7 @@ fn Laundry.move_riders(edit self) -> ProofOnly<List<Laundry>> {
 
   spec var moments: List<Laundry> = [self]
   for index in reverse 0..@riders.size {
+    // The riders from `index` on have each had their turn.
     invariant turn.are_taken_from(index, :everyone, @beat, old self, moments)
       and identical(moments[0], self)
     invariant index <= @riders.size and @riders[..index] == (old @riders)[..index]
