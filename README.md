@@ -72,83 +72,83 @@ the device asks for reduced motion.
 
 ## The rules, and what's proved
 
-These are proved, for any socks on any belts:
+The belts move in beats, twelve to a second. These rules are proved, for any socks on any belts:
 
 - **Only identical socks are paired.**
-- **Twice the pairs plus the singles equals the socks poured in,** in the laundry and in the figures
-  that it hands to the page. Singles are on belts, on pegs or among the strays, and a stray that's tipped
-  back counts as unpoured again. No sock is ever lost, copied or changed into another.
-- **A sock that comes to its waiting twin always takes it,** even from a closed rack. At every beat, each
-  sock on the belts has exactly one turn, and if it finds its twin on a peg, the two end that beat as a
-  pair. Other socks that come in the same beat can't displace that twin, and if two come for it, the first
-  takes it. No rack holds two twins, or stands where socks are poured on to it.
-- **A sock that rides past a rack's middle, under its disc, comes to that rack,** however the belts were
+- **Twice the pairs plus the singles equals the socks poured in,** and so it does in the figures that the
+  page is given. Singles are on belts, on pegs or among the strays, and a stray that's tipped back counts
+  as unpoured again. No sock is ever lost, copied or changed into another.
+- **A sock that comes to its waiting twin always takes it,** even from a closed rack. Each sock on the
+  belts has exactly one turn in a beat. Other socks that come in the same beat can't displace the twin, and
+  if two come for it, the first takes it. No rack holds two twins, or stands where socks land from the well.
+- **A sock that rides under a rack's disc and past its middle calls at that rack,** however the belts were
   built. Each new rack and loop is checked for this, and erasing or setting a fork can't spoil it.
 - **A full rack releases the sock whose pattern it has seen least lately.** At an open rack, a sock with no
-  twin waiting is always hung, and displaces nobody if there's a free peg. The sock that rides on is the
-  released one, and both are still timed from when they were poured. No rack holds more than six.
+  twin waiting is always hung, and displaces nobody if there's a free peg. The released sock rides on, and
+  both are still timed from when they were poured. No rack holds more than six.
 - **No sock is ever hung on a closed rack.** One with no twin waiting there rides on, and leaves the rack
   and its counts just as they were.
-- **Closing or opening a rack changes no other rack, and no fork or belt.** Nor does it move a sock or
-  change a count. Drawing a loop, setting a fork, placing a rack and erasing never close a rack, or open
-  one that stays.
+- **Closing or opening a rack by its switch changes no other rack, and no fork or belt.** Nor does it move a
+  sock or change a count. Drawing a loop, setting a fork, placing a rack and erasing never close a rack, or
+  open one that stays.
 - **A rack keeps its counts for as long as it stands.** They start from 0, with the load or the rack, and
   gain one for each call and each pair. Running dry, tipping back and changing other belts or racks leave
-  them alone. Until a rack is taken down, the racks' pairs add up to the quilt's, in the laundry and in
-  the figures that it hands to the page.
+  them alone. Until a rack is taken down, the racks' pairs add up to the quilt's.
 - **A pattern fork sends twins the same way.** It turns off exactly the socks that it lists, and a sock
-  goes where its fork says. A coin fork isn't a pattern fork, and does part twins.
+  goes where its fork says. A coin fork isn't a pattern fork, and may part twins.
 - **A fork holds until the player changes it.** Setting one fork changes no other. Drawing a loop,
   placing a rack or erasing changes no fork that stays, and of the tools only the eraser takes a loop or
   a rack away. Running the belts, tipping the strays back and starting a new load change no belt or fork,
   and move no rack.
-- **The belts stay joined up, and the socks meet the forks and racks of the plan that the laundry was
-  given.** Every stop leads to a stop that's there, and none has two forks. Erasing a loop takes just the
-  loops and racks that rest on it, and leaves alone the socks on the other belts and racks.
+- **The belts stay joined up,** so no sock falls off an end, and no two forks are in one place. Erasing a
+  loop takes just the loops and racks that rest on it, and leaves alone the socks on the others.
 - **A sock gives up only** at the chute once its minute is up, or on any belt once its three minutes are
   up, or if its belt or rack is taken away, or if it's still on a peg when the belts have run dry. By then
   every single is among the strays.
 - **No sock is riding three minutes after the last was poured,** whatever the belts and forks.
-- **A trial is a laundry like the hall's,** so all of that holds in it. It has no result until every sock
-  is in a pair or among the strays. Its score is exactly the socks that were paired by their own 360th
-  beat, and a rosette is earned from exactly 20,000, 30,000 and 40,000.
-- **A trial gives the hall no order,** and doesn't change the belts, undo or redo.
-- **The book has at most five entries, in order, and no two have the same `Shape`.** A new entry goes in
-  behind those that it doesn't beat, and only the last of six drops out. The Delete button does nothing
-  without a yes.
-- **Saved belts are either refused, or built just as they were drawn up,** spot for spot, with the same
-  forks and racks, the same racks closed, and their loops on stops that have never been used. The rules
-  above hold on them.
+- **All of that holds in a trial too.** A trial has no result until every sock is in a pair or among the
+  strays. Its score counts exactly the socks that were paired within 30 seconds of being poured, and the
+  rosettes begin at exactly 20,000, 30,000 and 40,000.
+- **A running trial leaves the hall alone.** It never changes the belts, undoes or redoes a step, tips the
+  strays back or starts a new load.
+- **The book has at most five entries, best first, and never the same belts twice.** When a new entry is
+  ranked, it goes in behind those that it doesn't beat, and pushes out only the last of six. The Delete
+  button does nothing without a yes. Getting an entry into the book, and keeping it there, are only tested.
+- **Saved belts are either refused, or rebuilt exactly,** with the same loops, forks and racks, and the
+  same racks closed. The rules above hold on them. That good belts aren't refused is only tested.
 
-A proof says nothing of a call that panics. It takes numbers such as the six pegs and the minute from the
-code, and tests check those. It also stops short of these, which are only tested:
+Undo, Redo, "Lay out" and the menu's layouts replace the belts as a whole, so they may change any fork, close
+or open any rack, and take down loops with their socks and counts. That Undo and Redo bring the right belts,
+and that the menu and the book choose the right ones, is only tested.
 
-- That a click, a tap, a drag, a pinch or a key works the right tool on the right thing, and that the page
-  then passes the changed plan to the laundry. Fingers are tested in Chromium's imitation of a phone, and
-  not on a real one. A right press is tested with its release held back, and not with a real menu.
-- Undo, Redo and the menu's layouts, which replace the whole plan and so may change any fork or close
-  or open any rack, and that the strays of an undone loop stay put and fly from there.
-- That the "Closed" switch works its own rack, by mouse, finger and keyboard. That a new rack is open, as
-  are those of the menu's layouts and of older saves, and that with all open the figures are as they were.
-- The belts' geometry: that a fair stroke or rack is accepted, that stops which join are side by side, and
-  that no sign or rack hides another.
-- That a belt can't go under a disc and out again without riding past the rack's middle, as `Spot.passes`
-  measures that, and where a tap on a merge puts its rack.
-- That a new load asks first, by mouse, finger and keyboard, and names the right number of pairs.
-- How many beats there are in a second, and the share of socks that are paired early.
-- That every pair gets a patch of its own, and that tipping back often enough leaves only the odd socks
-  of one small load.
-- The page's figures and cards, and its picture. Those tests look for each kind of thing where the laundry
-  has it, on a software GPU. It hasn't been run on a real one.
-- That a trial's result is the hall's for the opening load, and the same for the same belts. So are its
-  misses, its racks' pairs, and that gold can be reached, which trial.tests does with 42,034.
-- That belts have the same `Shape` just when they have the same loops, forks and racks, closed alike.
-- That belts which the player built are never refused when they come back, that their text reads back
-  exactly, and that saved belts with a gap, a kink or too little room or floor are refused.
-- Saving, failing to save, sharing the book between tabs, and when the browser asks before leaving.
-- That the page fits windows from 320 pixels across, and carries on when the GPU is lost.
-- That cards leave the labels in view, and refusals the buttons. That's tried in windows of many sizes,
-  with a mouse and a finger, but only in Chromium and one font.
+A proof says nothing of a call that panics. It takes numbers such as the six pegs, the minute and the twelve
+beats from the code, and tests check those. These are only tested too:
+
+- **The controls.** That a click, a tap, a drag, a pinch or a key works the right tool or switch on the
+  right thing, and that the change then reaches the running belts. That a new load asks first, and names
+  the right number of pairs. Fingers are tested in Chromium's imitation of a phone, and a right click
+  without the browser's real menu.
+- **The belts' geometry.** That a fair stroke or rack is accepted, that belts meet where they join, that no
+  sign or rack hides another, and where a tap on a merge puts its rack. That "under a rack's disc and past
+  its middle" is measured rightly, and covers every way for a belt to go under a disc and out again.
+- **Closed racks.** That a new rack is open, as are those of the menu's layouts and of older saves, and
+  that with all open the figures are as they were before racks could close.
+- **Trials.** That a trial is of the belts as they stood, gets what the hall would from the opening load,
+  and gets the same each time. That the card and the book are given its score, and that its misses and its
+  racks' pairs are right. That gold can be reached, which trial.tests does with 42,034.
+- **The book.** That a finished trial is entered, that the entries are saved, read back and shared between
+  tabs with none lost, and that Delete takes the right one. That belts count as the same just when they
+  have the same loops, forks and racks, closed alike.
+- **Saving.** That the player's belts are written out and read back exactly, and that belts with a gap, a
+  kink or too little room or floor are refused. What happens when a save fails, and when the browser asks
+  before leaving.
+- **The quilt and the figures.** That every pair gets a patch of its own, that tipping back often enough
+  leaves only the odd socks (on one small load), and that the page's figures and cards are right, among
+  them the share of socks that are paired early.
+- **The picture.** That each kind of thing is drawn where it is, that the strays of an undone loop fly from
+  where they were, and that the page carries on when the GPU is lost. It has run only on a software GPU.
+- **The layout.** That the page fits windows from 320 pixels across, that cards leave the labels in view,
+  and that refusals leave the buttons in view. That's tried only in Chromium, with one font.
 
 Three things are checked as it runs, and would panic: that a layout fits the ring, that an entry which is
 in the book can be laid out, and that the quilt has a square left for a pair's color.
