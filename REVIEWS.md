@@ -48,3 +48,59 @@ software GPU, and nothing ran on a real phone or in another browser.
 One more wasn't seen with a real mouse. If the release of a *left* press on the floor never arrives, the
 hall follows the mouse with no button down. That was done by holding the release back. A Mac's Ctrl+click
 opens the browser's menu, and might do the same.
+
+## 2027-01-09, of 93c5996
+
+A second look, at what the review above didn't try. **Two bugs were found,** both in what a tap picks. Places
+are in the hall's units, and each case starts on the opening hall, paused, with nothing saved.
+
+### Bugs
+
+1. **The eraser, tapped on a bridge, can take the loop that's hidden under it.**
+   - Input: draw (110, 106) (84, 90) (84, 40) (100, 34) (126, 34) (130, 22), which bridges the loop for green,
+     teal and blue. Take the eraser, and tap (111, 35). That's well inside the new belt's rails, and none of
+     the lower belt shows there.
+   - Right answer: the new, empty loop goes, and nothing else. It's the loop that was tapped, and the guide
+     says "Tap a rack or a loop to take it down."
+   - What happened: the new loop stayed. The loop under it went, with the blue loop and both their racks,
+     and the strays went from 229 to 567. Undo brings back the belts, but not their socks or counts: the rack
+     at (104, 82) had made 127 pairs from 1,041 socks, and then has 0 from 0.
+   - It happens by mouse, and by finger at 390 by 800. Of 42 clicks spread over that bridge, 15 did it. A
+     mouse's chalk does mark the lower loops first, but a finger gets no warning.
+2. **A tap on a rack's rim, or on the end of its barrier, misses the rack, so the eraser takes its whole loop.**
+   - Input: close the rack at (54, 11), take the eraser, and click the red end of its barrier, at (58, 7). Or
+     leave it open, and click its brass rim at (57.7, 7.3).
+   - Right answer: only the rack goes, with its six socks, which makes 235 strays. The rim and the barrier
+     are drawn as parts of the rack, over the belt.
+   - What happened: the loop for red and orange went too, and there were 383 strays. With the loop tool, a
+     click on that end of the barrier follows a sock, and doesn't open the card that has the switch.
+
+### What was tried
+
+The built page ran in Chromium, on a software GPU where the picture mattered. Nothing ran on a real phone.
+
+- Taps on the edges of things, checked against the picture. Taps done twice, and shortcuts after the
+  focused button has gone or been disabled.
+- A trial whose worker can't be fetched, which says so and works at the next try. The site's data cleared
+  under an open page, which saves its next change and its next entry.
+- About 100 random steps at 20× with the GPU drawing, often following a sock through Undo, tipping back,
+  other layouts, new loads and resizing. Nothing panicked, and the sum held.
+- Outside the browser, 12,000 halls made of 78,491 short, tight loops, most of them near the end of another
+  belt. Every hall was read back from its saved text as the same belts.
+- Speed, with no GPU. A trial takes 6 seconds with every sock trapped, and 8 on nearly the longest belts.
+  A jammed hall keeps 60 frames a second at 20×.
+- Dark mode, forced colors, a larger font, and a window of 568 by 320.
+
+### For the owner to decide
+
+1. **A double click with the eraser takes a rack and then its loop.** At (104, 82) it takes two loops and two
+   racks, and the strays go from 229 to 567. Should the second click count?
+2. **Space uses the tool in the middle of the window, even when no crosshair is showing.** Choose "Rainbow",
+   take the eraser, click the bare floor at (185, 60), and press Space, as a player might to pause. A loop
+   and its rack are erased. Should the first press only show the crosshair?
+3. **With forced colors, as in Windows' contrast themes, the chart of misses is eight empty lines.** A fork's
+   card also loses the socks of the colors that aren't chosen, and the names of those that are can hardly
+   be read. This was Chromium's imitation, with a light theme.
+4. **With the browser's font size at 24, the laptop's layout doesn't hold.** At 1366 by 650, a result's chart
+   and its line need scrolling, and the toolbar hides half of the well's label. README.md promises the
+   first for any window of that size, but says that it was tried with one font.
