@@ -16,7 +16,7 @@ const first_rack = (54, 11)
 
 fn open_card(tab: BrowserTab, place: (Int, Int)) { _ = counts_at(tab, place) }
 
-fn flip(tab: BrowserTab, place: (Int, Int)) {
+pub fn flip(tab: BrowserTab, place: (Int, Int)) {
   open_card(tab, place)
   tab.click("Closed")
   wait(300ms)
