@@ -1,7 +1,9 @@
 // Several tabs, which have a hall each and one set of saved belts between them.
+import random
 import test_tabs { BrowserTab, css, wait }
 import ./closing { flip }
 import ./looking { choose_layout, hall_figures, open_paused, reload }
+import ./plan/layouts { Layout }
 
 with test_tabs
 
@@ -54,4 +56,63 @@ test "a change saves a tab's belts again, and tabs with the same belts have noth
   choose_layout(second, "Rainbow")
   expect notices([first, second]) == [false, false]
   expect not asks_to_reload(first) and not asks_to_reload(second)
+}
+
+// ## Any order of changes
+
+table racks_left(layout: Layout) -> Str {
+  :starter   => "13 left"
+  :rainbow   => "12 left"
+  :bare_ring => "20 left"
+}
+
+// `is_overtaken` says that another tab has changed the saved belts since this one saved or opened.
+data Hall { belts: Layout, is_overtaken: Bool = false }
+
+type Step = change | change_that_cant_be_saved | reload
+
+test "whatever three tabs do, one asks before it's left just when its belts would be lost" {
+  set_time_limit(10m)
+  var rng = random.new(each(0..2)), saved = Layout.starter
+  tabs = List.filled_by(3, _ => open_paused())
+  var halls = List.filled(3, Hall { belts: saved })
+  for _ in 0..50 {
+    k = rng.below(3)
+    others = Layout.all.filter(layout => layout != halls[k].belts)
+    match Step.all[rng.below(3)] {
+      :change => {
+        chosen = others[rng.below(2)]
+        choose_layout(tabs[k], chosen.label)
+        for edit hall in halls { hall.is_overtaken = hall.is_overtaken or chosen != saved }
+        (saved, halls[k]) = (chosen, Hall { belts: chosen })
+      }
+      :change_that_cant_be_saved => {
+        halls[k].belts = others.filter(layout => layout != saved)[0]
+        tabs[k].set_storage_full(true)
+        choose_layout(tabs[k], halls[k].belts.label)
+        tabs[k].set_storage_full(false)
+      }
+      :reload => {
+        expect asks_to_reload(tabs[k]) == (halls[k].belts != saved)
+        halls[k] = Hall { belts: saved }
+      }
+    }
+
+    expect notices(tabs) == halls.map(hall => hall.is_overtaken and hall.belts != saved)
+    for index, tab in tabs {
+      expect tab.texts(css("footer small")) == [racks_left(halls[index].belts)]
+    }
+  }
+}
+
+test "a tab that slept through another's change finds out when it's shown again" {
+  set_time_limit(2m)
+  tab = open_paused()
+  choose_layout(tab, "Bare ring")
+  bare_ring = tab.stored(:local, "belts")
+  choose_layout(tab, "Rainbow")
+  tab.hide()
+  tab.store(:local, "belts", bare_ring, is_heard: false)
+  tab.show()
+  expect notices([tab]) == [true] and asks_to_reload(tab)
 }
