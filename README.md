@@ -56,8 +56,11 @@ socks until few patterns pass each rack. The figure at the top right shows how w
   step of Undo, unless they're there already. Deleting an entry asks first.
 - **The browser keeps the book and the latest belts,** but no socks or quilt. The page opens on those
   belts, 92 seconds into the opening load, with nothing to undo. Two tabs share the book, and neither
-  changes the other's hall. The browser asks before leaving only if the quilt has 5,000 pairs or more, or
-  something couldn't be saved, which the page says.
+  changes the other's hall. The browser asks before leaving only if the quilt has 5,000 pairs or more,
+  something couldn't be saved, which the page says, or another tab has replaced the saved belts.
+- **While another tab's different belts are the saved ones,** a tab says so, and that a change here will
+  save its own instead. The notice can be put away, but the tab still asks before it's left or reloaded.
+  Both end when its belts are the saved ones again, whichever tab saved them.
 - **Saved belts that are unreadable, or break a rule on this page, are never used.** The page says so, and
   opens on "A few loops". A bad entry is left out of the book, and the rest stay.
 
@@ -140,8 +143,8 @@ beats from the code, and tests check those. These are only tested too:
   tabs with none lost, and that Delete takes the right one. That belts count as the same just when they
   have the same loops, forks and racks, closed alike.
 - **Saving.** That the player's belts are written out and read back exactly, and that belts with a gap, a
-  kink or too little room or floor are refused. What happens when a save fails, and when the browser asks
-  before leaving.
+  kink or too little room or floor are refused. What happens when a save fails or another tab saves, that
+  no tab changes another's hall, and when the browser asks before leaving.
 - **The quilt and the figures.** That every pair gets a patch of its own, that tipping back often enough
   leaves only the odd socks (on one small load), and that the page's figures and cards are right, among
   them the share of socks that are paired early.
@@ -176,6 +179,8 @@ in the book can be laid out, and that the quilt has a square left for a pair's c
 - A result's place is its place now, which moves as the book changes. Closing a running trial cancels it.
 - The latest belts are those that were last changed, in any tab. Saved belts that can't be used stay in
   storage until the next change. What couldn't be saved is tried again at its next change.
+- Another tab's belts are "different" as the record book tells belts apart. If they're then cleared from
+  storage, or spoiled, the tab whose belts they replaced goes on asking, since its own still aren't saved.
 - A saved score isn't run again when the book is read, so one that's been changed by hand to another
   possible score stands until its belts are next tried.
 - A small screen has room for one whole card, so a result shrinks to its score while another is open.

@@ -73,7 +73,7 @@ type Step = change | change_that_cant_be_saved | reload
 
 test "whatever three tabs do, one asks before it's left just when its belts would be lost" {
   set_time_limit(10m)
-  var rng = random.new(each(0..2)), saved = Layout.starter
+  var rng = random.new(each(0..2)), saved = Layout.starter, has_saved = false
   tabs = List.filled_by(3, _ => open_paused())
   var halls = List.filled(3, Hall { belts: saved })
   for _ in 0..50 {
@@ -83,8 +83,11 @@ test "whatever three tabs do, one asks before it's left just when its belts woul
       :change => {
         chosen = others[rng.below(2)]
         choose_layout(tabs[k], chosen.label)
-        for edit hall in halls { hall.is_overtaken = hall.is_overtaken or chosen != saved }
-        (saved, halls[k]) = (chosen, Hall { belts: chosen })
+        for edit hall in halls {
+          hall.is_overtaken = hall.is_overtaken or chosen != saved or not has_saved
+        }
+
+        (saved, has_saved, halls[k]) = (chosen, true, Hall { belts: chosen })
       }
       :change_that_cant_be_saved => {
         halls[k].belts = others.filter(layout => layout != saved)[0]

@@ -1,9 +1,9 @@
-// Keeps the latest belts in the browser. They're read only as the page opens, so that no tab
+// Keeps the latest belts in the browser. They're laid out only as the page opens, so that no tab
 // changes the belts in another's hall.
 import json
 import router
 import ./bench
-import ./plan/blueprint { Blueprint }
+import ./plan/blueprint { Blueprint, Shape }
 import ./plan/layouts
 import ./plan/plan { Plan }
 import ./stage
@@ -16,12 +16,20 @@ const quilt_worth_keeping = 5000
 
 pub type Found = nothing | unusable | belts(Plan)
 
-pub var found = read_belts()
-var are_belts_unsaved = false
-pub live has_failed = @are_belts_unsaved or shelf.has_failed
+// The saved text, as this tab last read or wrote it.
+var known_text = Storage.get(:local, belts_key)
 
-fn read_belts() -> Found {
-  text = Storage.get(:local, belts_key) else return :nothing
+pub var found = belts_in(@known_text)
+var are_belts_unsaved = false
+
+// The belts that another tab has saved since this one opened, or last saved its own.
+var rival: Shape? = none
+
+pub live has_failed = (@are_belts_unsaved and @rival != bench.shape) or shelf.has_failed
+pub live are_belts_replaced = @rival is some(shape) and shape != bench.shape
+
+fn belts_in(stored: Str?) -> Found {
+  text = stored else return :nothing
   saved = json.try_decode<Blueprint>(text) else return :unusable
   :belts(saved.build(layouts.bare_ring()) catch _ { return :unusable })
 }
@@ -36,10 +44,22 @@ task save_belts {
 
   text = json.encode(Blueprint.of(bench.editor.plan))
   @are_belts_unsaved = not Storage.set(:local, belts_key, text)
+  if not @are_belts_unsaved { (@known_text, @rival) = (text, none) }
+}
+
+task watch_other_tabs {
+  loop {
+    text = Storage.get(:local, belts_key)
+    if text != @known_text and belts_in(text) is :belts(plan) { @rival = Shape.of(plan) }
+    @known_text = text
+
+    // A tab that's frozen, or has been left for another site, hears nothing until it's back.
+    await Window.wait_for(["storage", "visibilitychange"])
+  }
 }
 
 task guard_what_isnt_saved {
-  run while @has_failed or stage.report.pairs >= quilt_worth_keeping
+  run while @has_failed or @are_belts_replaced or stage.report.pairs >= quilt_worth_keeping
 
   await router.ask_before_leaving("Leave the laundry? What hasn't been saved will be lost.")
 }

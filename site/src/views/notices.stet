@@ -14,6 +14,11 @@ pub view Notice(report: Report) {
       "The browser couldn't save your latest changes, so they'll be lost if you leave."
     </Mishap>
   }
+  if saving.are_belts_replaced {
+    <Mishap>
+      "Another tab has saved different belts. A change here will save these belts instead."
+    </Mishap>
+  }
   if stage.has_gpu == false { <p class="notice">"This page needs WebGPU."</p> }
   match report.state {
     :running => {}
