@@ -58,6 +58,17 @@ test "a change saves a tab's belts again, and tabs with the same belts have noth
   expect not asks_to_reload(first) and not asks_to_reload(second)
 }
 
+test "a tab whose belts were replaced goes on asking if the other's are cleared or spoiled" {
+  set_time_limit(5m)
+  (first, second) = rival_tabs()
+  for text in [none, some("\{}")] {
+    first.store(:local, "belts", text)
+    expect notices([first, second]) == [true, false]
+  }
+
+  expect asks_to_reload(first)
+}
+
 // ## Any order of changes
 
 table racks_left(layout: Layout) -> Str {

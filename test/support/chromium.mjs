@@ -1,7 +1,7 @@
 // Serves the built site, and drives it in Chromium, for the scripts in test/.
 import assert from "node:assert/strict";
 import { spawn } from "node:child_process";
-import { once } from "node:events";
+import { EventEmitter, once } from "node:events";
 import { mkdtemp, readFile, rm } from "node:fs/promises";
 import { createServer } from "node:http";
 import { tmpdir } from "node:os";
@@ -28,11 +28,15 @@ const exit = once(chromium, "exit");
 
 // The DevTools protocol is JSON, with a zero byte after each message.
 const replies = [];
+export const events = new EventEmitter();
 let unread = "", sessionId;
 chromium.stdio[4].setEncoding("utf8").on("data", (chunk) => {
   const messages = (unread + chunk).split("\0");
   unread = messages.pop();
-  for (const message of messages.map((text) => JSON.parse(text))) replies[message.id]?.(message);
+  for (const message of messages.map((text) => JSON.parse(text))) {
+    if (message.method) events.emit(message.method, message.params);
+    else replies[message.id](message);
+  }
 });
 
 export async function send(method, params) {
@@ -61,15 +65,27 @@ export async function drag(button, buttons, points) {
   await mouse("mouseReleased", points.at(-1), button, 0);
 }
 
+// Opens the page in a new tab, which gets the steps that follow.
+export async function openTab() {
+  const { targetId } = await send("Target.createTarget", { url: "about:blank" });
+  ({ sessionId } = await send("Target.attachToTarget", { targetId, flatten: true }));
+  await send("Page.enable");
+  await send("Emulation.setDeviceMetricsOverride", { width: 1440, height: 810, deviceScaleFactor: 1, mobile: false });
+  await send("Page.navigate", { url: address });
+  while ((await read(".equation strong", "textContent"))?.[0] !== "609") await sleep(100);
+  return sessionId;
+}
+
+// A tab that isn't brought to the front has no frames, so it can't be read.
+export async function turnTo(tab, { toFront = true } = {}) {
+  sessionId = tab;
+  if (toFront) await send("Page.bringToFront");
+}
+
 // Opens the page, runs the steps, and then stops Chromium and the server.
 export async function withPage(steps) {
   try {
-    const { targetId } = await send("Target.createTarget", { url: "about:blank" });
-    ({ sessionId } = await send("Target.attachToTarget", { targetId, flatten: true }));
-    await send("Emulation.setDeviceMetricsOverride", { width: 1440, height: 810, deviceScaleFactor: 1, mobile: false });
-    await send("Page.navigate", { url: address });
-    while ((await read(".equation strong", "textContent"))?.[0] !== "609") await sleep(100);
-    await steps();
+    await steps(await openTab());
   } finally {
     chromium.kill();
     await exit;
