@@ -19,6 +19,11 @@ pub fn with_backward_loop(take plan: Plan, fork: Fork) -> Plan {
   plan
 }
 
+// This bridges the loop for green, teal and blue, at about (108, 35).
+pub const bridging_loop: List<(Int, Int)> = [
+  (110, 106), (84, 90), (84, 40), (100, 34), (126, 34), (130, 22),
+]
+
 // The GPU is drawn in software, so it only draws when a test asks, by `redraw`. With reduced motion
 // the page opens paused, and so shows exactly `World.opening()`.
 pub fn open_laundry() -> BrowserTab {

@@ -1,0 +1,74 @@
+// What the eraser takes, by mouse and by finger.
+import json
+import shading { Vec2, vec2 }
+import test_tabs { BrowserTab, css, wait }
+import ./looking { bridging_loop, drag_through, open_paused, opening_view }
+import ./plan/blueprint { Blueprint }
+import ./plan/layouts
+import ./rack_counts { counts_at }
+import ./viewpoint { Viewpoint }
+
+with test_tabs
+
+type Hand = mouse | finger
+
+fn Hand.viewpoint(self) -> Viewpoint {
+  if self == :mouse { opening_view } else { Viewpoint { window: vec2(390.0, 800.0) } }
+}
+
+fn Hand.tap(self, tab: BrowserTab, point: Vec2) {
+  on_page = @viewpoint().on_page(point)
+  if self == :mouse {
+    tab.point_at(css("canvas"), F64(on_page.x), F64(on_page.y))
+    tab.pointer_down()
+    tab.pointer_up()
+  } else {
+    tab.finger_down(css("canvas"), F64(on_page.x), F64(on_page.y))
+    tab.finger_up()
+  }
+}
+
+// Draws a loop along the stroke, if it has any points, and picks up the eraser.
+fn open_with_eraser(hand: Hand, stroke: [(Int, Int)] = []) -> BrowserTab {
+  tab = open_paused(has_touch: hand == :finger)
+  if not stroke.is_empty() {
+    drag_through(tab, stroke)
+    tab.pointer_up()
+  }
+
+  if hand == :finger { tab.resize(390, 800) }
+  tab.press("e")
+  wait(200ms)
+  tab
+}
+
+fn saved_belts(tab: BrowserTab) -> Blueprint {
+  json.decode<Blueprint>(tab.stored(:local, "belts") else panic("nothing has been saved"))
+}
+
+// The strays, the loops and the racks that are left to place.
+fn remains(tab: BrowserTab) -> (Text, Int, Text) {
+  wait(200ms)
+  strays = tab.texts(css(".label strong"))[2]
+  (strays, saved_belts(tab).loops.size, tab.texts(css("footer small"))[0])
+}
+
+test "on a bridge, the eraser takes the loop that's on top" {
+  set_time_limit(2m)
+  hand = each(Hand.all)
+  tab = open_with_eraser(hand, stroke: bridging_loop)
+  hand.tap(tab, vec2(111.0, 35.0))
+  expect remains(tab) == ("229", 5, "13 left")
+  expect saved_belts(tab) == Blueprint.of(layouts.starter())
+  tab.resize(1440, 810)
+  tab.press("l")
+  expect counts_at(tab, (104, 82)) == (127, 1041)
+}
+
+test "where the lower loop shows, the eraser takes it and what rests on it, and not the bridge" {
+  set_time_limit(2m)
+  tab = open_with_eraser(:mouse, stroke: bridging_loop)
+  bridge = saved_belts(tab).loops.last()
+  Hand.mouse.tap(tab, vec2(97.0, 47.0))
+  expect remains(tab) == ("567", 4, "15 left") and saved_belts(tab).loops.last() == bridge
+}
