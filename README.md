@@ -13,6 +13,9 @@ socks until few patterns pass each rack. The figure at the top right shows how w
 - **Drag from a belt to a belt** to draw a loop, which bridges any belt that it crosses.
 - **Tap a fork's round sign** to choose the colors, stripes or sizes that turn off. A new fork tosses a coin.
 - **Place racks, erase, and undo.** Socks on whatever is erased go to the strays, which can be tipped back.
+- **The eraser takes what's drawn on top** where it's tapped, and whatever rests on that. A belt includes its
+  rails, a sign stands for its loop, and if the ring is on top, nothing goes. On bare floor, it takes the
+  nearest belt within reach. The chalk shows beforehand what will go.
 - **Wherever the middle of a belt runs under a rack's disc, its socks call at that rack.** A tap on a merge
   puts the rack where the belts have joined, if there's room. Any other rack or loop that would let socks
   slip by is refused, as at a crossing. The chalk shows beforehand where a rack will stand, or turns red.

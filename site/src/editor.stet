@@ -5,6 +5,7 @@ import ./plan/hall
 import ./plan/plan { Plan }
 import ./rules/fork { Fork }
 import ./rules/routes { StopId }
+import ./scene/belts { Belts }
 
 pub type Tool = draw | rack | erase
 
@@ -12,6 +13,7 @@ pub type Tool = draw | rack | erase
 pub type Part = fork(StopId) | rack(StopId)
 
 // `stroke` is empty unless a loop is being drawn. `revision` changes whenever the plan does.
+// `picture` is the plan's belts as they're drawn. It's slow to make, so only the eraser has one.
 pub type Editor {
   pub readonly plan: Plan,
   pub readonly revision: Int = 0,
@@ -19,6 +21,7 @@ pub type Editor {
   pub readonly stroke: List<Vec2> = [],
   pub readonly selection: Part? = none,
   pub readonly history: History<Plan> = History.new(max_steps: 100),
+  picture: Belts? = none,
 }
   // The stage refits the laundry when the revision changes, so no change can go by without that.
   claim every method { identical(@plan, old @plan) or @revision > old @revision }
@@ -39,7 +42,14 @@ pub type Editor {
 
 pub fn Editor.new(take plan: Plan) -> Editor { Editor { plan } }
 
-pub fn Editor.pick_up(edit self, tool: Tool) { (@tool, @stroke, @selection) = (tool, [], none) }
+pub fn Editor.pick_up(edit self, tool: Tool) {
+  (@tool, @stroke, @selection) = (tool, [], none)
+  @update_picture()
+}
+
+fn Editor.update_picture(edit self) {
+  @picture = if @tool == :erase { Belts.new(@plan) } else { none }
+}
 
 pub fn Editor.deselect(edit self) { @selection = none }
 
@@ -99,7 +109,7 @@ pub fn Editor.tap(edit self, point: Vec2) {
 // A stop on the loop that the eraser would take from here.
 pub fn Editor.loop_at(self, point: Vec2) -> StopId? {
   if @part_at(point) is some(:fork(stop)) { return @plan.loop_from(stop)?.first }
-  stop = try @plan.stop_near(point)
+  stop = (try @picture).belt_at(point) else try @plan.stop_near(point)
   if @plan.belt_of(stop).source is none { none } else { stop }
 }
 
@@ -148,6 +158,7 @@ pub fn Editor.redo(edit self) {
 fn Editor.note_change(edit self, next_stop: StopId) {
   @plan.retire_stops_below(next_stop)
   @revision += 1
+  @update_picture()
   still_exists = match @selection {
     some(:fork(stop)) => @plan.loop_from(stop) is not none
     some(:rack(stop)) => @plan.racks.has(stop)

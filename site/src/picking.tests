@@ -9,6 +9,12 @@ import ./plan/layouts { Layout }
 import ./plan/plan { Edit, Plan, apply }
 import ./scene/belts { Belts, painted_belt }
 
+fn bridged_starter() -> Plan {
+  var plan = layouts.starter()
+  _ = plan.add_loop(bridging_loop.map(((x, y)) => vec2(F32(x), F32(y))))
+  plan
+}
+
 // The plan that the eraser should leave.
 fn erased_at(take plan: Plan, belts: Belts, point: Vec2) -> Plan {
   stop = (painted_belt(plan, belts, point)?.first else plan.stop_near(point) else return plan)
@@ -48,8 +54,7 @@ test "whatever is drawn, the eraser and its chalk pick what's painted on top" (
   seed: Int,
 ) {
   set_time_limit(2m)
-  var plan = layouts.starter()
-  _ = plan.add_loop(bridging_loop.map(((x, y)) => vec2(F32(x), F32(y))))
+  var plan = bridged_starter()
   for change in edits[..min(edits.size, 12)] {
     apply(edit plan, change) catch _ { continue }
   }
@@ -60,4 +65,15 @@ test "whatever is drawn, the eraser and its chalk pick what's painted on top" (
 test "in a hall that's packed with bridges, the eraser and its chalk pick what's painted on top" {
   set_time_limit(5m)
   expect_taps_match_picture(crowded_plan(0), 1, 2000)
+}
+
+test "the eraser goes by the belts as they are now, after it has taken one and after Undo" {
+  var editor = Editor.new(bridged_starter())
+  editor.pick_up(:erase)
+  (bridge, under) = (editor.plan.belts[6].first, editor.plan.belts[2].first)
+  point = vec2(111.0, 35.0)
+  editor.tap(point)
+  expect editor.loop_at(point) == under
+  editor.undo()
+  expect editor.loop_at(point) == bridge
 }

@@ -20,8 +20,9 @@ pub const rail_width: F32 = 0.5
 // How far from the middle of a belt a sock may lie.
 pub const lane_radius: F32 = belt_radius - 0.85
 
-// The piece of belt between two stops. `heights` are how far its ends are above the floor.
-data Strip { from: Spot, to: Spot, along: F32, belt_length: F32, heights: Vec2 }
+// The piece of belt between two stops. `heights` are how far its ends are above the floor, and
+// `owner` is the first stop of its belt.
+data Strip { from: Spot, to: Spot, along: F32, belt_length: F32, heights: Vec2, owner: StopId }
 
 // Where a stop is, and the deck after which its socks are drawn.
 data Berth { spot: Spot, deck: Deck }
@@ -43,7 +44,7 @@ fn Belts.add(edit self, belt: Belt, plan: Plan, deck_of: Map<StopId, Deck>) {
   for k, stop in stops[..stops.size - 1] {
     (from, to) = (plan.spot(stop), plan.spot(stops[k + 1]))
     heights = vec2(height_at(on_deck, k), height_at(on_deck, k + 1))
-    strip = Strip { from, to, along: F32(k), belt_length: F32(stops.size), heights }
+    strip = Strip { from, to, along: F32(k), belt_length: F32(stops.size), heights, owner: belt.first }
     @strips[max(on_deck[k], on_deck[k + 1])].push(strip)
 
     // A sock near a bridge goes with it, or the bridge's end would be drawn over the sock.
@@ -101,6 +102,18 @@ pub fn Belts.rider_near(self, riders: [Rider], lens: Lens, point: Vec2) -> Rider
 // A sock that's falling from a peg is over every deck.
 fn Belts.layer_of(self, rider: Rider, lens: Lens) -> Int {
   if has_landed(rider, lens) { @berths[rider.at].deck } else { deck_count }
+}
+
+// The first stop of the belt that's drawn on top at this point, rails included.
+pub fn Belts.belt_at(self, point: Vec2) -> StopId? {
+  for strips in reverse @strips {
+    // A deck's rubber is drawn over all of its rails.
+    for radius in [belt_radius, belt_radius + rail_width] {
+      if strips.last_where(strip => strip.covers(point, radius)) is some(top) { return top.owner }
+    }
+  }
+
+  none
 }
 
 pub fn Belts.draw(self, edit pass: RenderPass, lens: Lens, riders: [Rider]) {
@@ -165,6 +178,10 @@ fn Strip.place_of(self, point: Vec2) -> Vec2? {
   if past < 0.0 or short <= 0.0 { return none }
   spot = @from.mix(@to, past / (past + short))
   vec2(@along + past / (past + short), (point - spot.at).dot(spot.right()))
+}
+
+fn Strip.covers(self, point: Vec2, radius: F32) -> Bool {
+  @place_of(point) is some(place) and place.y.abs() <= radius
 }
 
 // It fades out toward the belt's ends, where it lies on another belt's shadow.
