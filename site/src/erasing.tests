@@ -2,7 +2,8 @@
 import json
 import shading { Vec2, vec2 }
 import test_tabs { BrowserTab, css, wait }
-import ./looking { bridging_loop, drag_through, open_paused, opening_view }
+import ./closing { flip }
+import ./looking { bridging_loop, drag_through, open_paused, opening_view, tap_in_hall }
 import ./plan/blueprint { Blueprint }
 import ./plan/layouts
 import ./rack_counts { counts_at }
@@ -71,4 +72,38 @@ test "where the lower loop shows, the eraser takes it and what rests on it, and 
   bridge = saved_belts(tab).loops.last()
   Hand.mouse.tap(tab, vec2(97.0, 47.0))
   expect remains(tab) == ("567", 4, "15 left") and saved_belts(tab).loops.last() == bridge
+}
+
+// ## The edges of a rack
+
+test "on a rack's rim or the end of its barrier, the eraser takes only the rack" {
+  set_time_limit(2m)
+  (is_closed, point) = each((false, vec2(57.7, 7.3)), (true, vec2(58.0, 7.0)))
+  tab = open_paused()
+  if is_closed { flip(tab, (54, 11)) }
+  tab.press("e")
+  tap_in_hall(tab, point)
+  expect remains(tab) == ("235", 5, "14 left")
+}
+
+test "on the belt beside a rack, the eraser takes the loop with its rack" {
+  set_time_limit(2m)
+  tab = open_with_eraser(:mouse)
+  tap_in_hall(tab, vec2(64.0, 7.0))
+  expect remains(tab) == ("383", 4, "14 left")
+}
+
+test "with the other tools, a click on the end of a barrier opens the rack's card" {
+  set_time_limit(2m)
+  tab = open_paused()
+  flip(tab, (54, 11))
+  for tool in ["l", "r"] {
+    tab.click("Close")
+    wait(1s)
+    tab.press(tool)
+    tap_in_hall(tab, vec2(58.0, 7.0))
+    wait(300ms)
+    expect tab.texts(css(".panel h2")) == ["Peg rack"] and tab.is_checked("Closed")
+    expect tab.count(css(".toast")) == 0 and remains(tab) == ("229", 5, "13 left")
+  }
 }
