@@ -3,7 +3,7 @@ import shading { Quad }
 // Its pixels are so small that every edge is sharp.
 pub const fine_lens = Lens {
   top_left: Vec2.zero(),
-  pixel: 0.00001,
+  pixel: 1e-12,
   beats: 0.0,
   fraction: 0.0,
   seconds: 0.0,
