@@ -13,6 +13,8 @@ socks until few patterns pass each rack. The figure at the top right shows how w
 - **Drag from a belt to a belt** to draw a loop, which bridges any belt that it crosses.
 - **Tap a fork's round sign** to choose the colors, stripes or sizes that turn off. A new fork tosses a coin.
 - **Place racks, erase, and undo.** Socks on whatever is erased go to the strays, which can be tipped back.
+- **With every tool, a tap on any part of a rack or a sign** is a tap on that rack or sign, with its rim, its
+  barrier or its point, but not its shadow. Where two overlap, it's the one that's drawn on top.
 - **The eraser takes what's drawn on top** where it's tapped, and whatever rests on that. A belt includes its
   rails, a sign stands for its loop, and if the ring is on top, nothing goes. On bare floor, it takes the
   nearest belt within reach. The chalk shows beforehand what will go.

@@ -139,3 +139,11 @@ test "however the hall moves under the mouse, nudging the mouse then changes not
     }
   }
 }
+
+test "the cursor shows that a rack's rim can be tapped, far as that is from the belt" {
+  tab = open_paused()
+  for (y, count) in [(100.8, 1), (100.3, 0)] {
+    point_in_hall(tab, vec2(120.0, F32(y)))
+    expect tab.count(css("canvas.over-something")) == count
+  }
+}

@@ -1,11 +1,12 @@
 // What the player's tools do to the plan. Points are in the hall's units.
 import shading { Vec2 }
 import extra/undo { History }
-import ./plan/hall
 import ./plan/plan { Plan }
 import ./rules/fork { Fork }
 import ./rules/routes { StopId }
 import ./scene/belts { Belts }
+import ./scene/racks
+import ./scene/signs
 
 pub type Tool = draw | rack | erase
 
@@ -53,15 +54,10 @@ fn Editor.update_picture(edit self) {
 
 pub fn Editor.deselect(edit self) { @selection = none }
 
+// Racks are drawn over signs, and both over the belts.
 pub fn Editor.part_at(self, point: Vec2) -> Part? {
-  for belt in reverse @plan.belts {
-    source = belt.source else continue
-    if (belt.sign().at - point).length() < hall.sign_radius + 0.5 { return :fork(source.stop) }
-  }
-
-  :rack(
-    try @plan.racks.first_where(rack => (@plan.spot(rack).at - point).length() < hall.rack_radius)
-  )
+  if racks.rack_at(@plan, point) is some(rack) { return :rack(rack) }
+  :fork(try signs.fork_at(@plan, point))
 }
 
 // ## Drawing a loop

@@ -6,7 +6,7 @@ import ./plan/plan { Refusal, Source }
 import ./plan/traffic
 import ./rules/laundry { Laundry }
 import ./rules/load
-import ./scene/belts { Belts }
+import ./scene/racks { painted_rack }
 
 // This hangs a loop from the top of the ring.
 fn with_a_loop() -> Editor {
@@ -95,7 +95,13 @@ fn expect_each_part_can_be_tapped(editor: Editor) {
   }
 
   for belt in editor.plan.belts {
-    if belt.source is some(source) { expect editor.part_at(belt.sign().at) == :fork(source.stop) }
+    source = belt.source else continue
+    middle = belt.sign().at
+
+    // A rack's rim may be drawn over the middle of a sign, and then the rest of it has to serve.
+    around = List.filled_by(12, k => middle + direction(F32(k) * 0.52) * 2.5)
+    points: List<Vec2> = if painted_rack(editor.plan, middle) is none { [middle] } else { around }
+    expect points.any(point => editor.part_at(point) == :fork(source.stop))
   }
 }
 

@@ -5,12 +5,14 @@ import graphics { RenderPass }
 import math { tau }
 import shading { Quad, Rgb, Rgba, Vec2, direction, saturate, smoothstep, srgb, vec2 }
 import ../plan/hall { rack_radius }
+import ../plan/plan { Plan }
 import ../rules/rack { Waiter, peg_count }
 import ../rules/routes { StopId }
 import ../world { World }
 import ./knit { Cloth }
 import ./lens { Lens, coverage, distance_to_box, shadow_fall, with_shadow, zigzag }
 
+const hoop_radius = rack_radius + 0.4
 const peg_radius: F32 = 2.1
 const tray: Rgb = srgb(0x1d2635)
 const brass: Rgb = srgb(0xe9b64f)
@@ -49,12 +51,23 @@ pub fn on_peg(cloth: Cloth, rack: StopId, center: Vec2, peg: Int, lens: Lens) ->
   }
 }
 
+// The rack that's drawn on top at this point. Every barrier lies over every wheel.
+pub fn rack_at(plan: Plan, point: Vec2) -> StopId? {
+  barred = plan.racks.last_where(rack => {
+    plan.closed.has(rack) and distance_to_barrier(point - plan.spot(rack).at) < 0.0
+  })
+
+  barred else try plan.racks.last_where(rack => (point - plan.spot(rack).at).length() < hoop_radius)
+}
+
 // `falling` are the socks that racks have just released.
 pub fn draw(edit pass: RenderPass, lens: Lens, world: World, take falling: List<Cloth>) {
   laundry = world.laundry
   var wheels = List<Wheel>(), cloths = falling
   recent_pairs = laundry.pairs[max(laundry.pairs.size - 30, 0)..]
-  for stop, rack in laundry.racks {
+
+  // Racks may overlap, so they're drawn in the order that `rack_at` goes by.
+  for stop in world.plan.racks {
     paired_at = recent_pairs.last_where(pair => pair.rack == stop)?.beat else -100
     glow = saturate(1.0 - (lens.beats - F32(paired_at)) / 7.0)
     wheels.push(Wheel {
@@ -64,7 +77,7 @@ pub fn draw(edit pass: RenderPass, lens: Lens, world: World, take falling: List<
       is_closed: laundry.routes.closed.has(stop),
     })
 
-    for waiter in rack.waiters {
+    for waiter in laundry.racks[stop].waiters {
       cloths.push(cloth_of(waiter, stop, world.place_of(stop), lens))
     }
   }
@@ -107,11 +120,11 @@ pub fn cloth_of(waiter: Waiter, rack: StopId, center: Vec2, lens: Lens) -> Cloth
 
 // A dark tray sets off the socks that hang over it.
 fn Wheel.tray_at(self, offset: Vec2, lens: Lens) -> Rgba {
-  outside = offset.length() - rack_radius - 0.4
+  outside = offset.length() - hoop_radius
   metal = if @is_closed { steel } else { brass }
   hoop = metal * (0.85 - 0.3 * offset.normalize_or_zero().dot(shadow_fall) + @glow * 0.7)
   inside = tray + brass * (@glow * 0.16 * smoothstep(-4.0, 0.0, outside))
-  shadow = 0.5 * smoothstep(1.3, -0.6, (offset - shadow_fall * 1.6).length() - rack_radius - 0.4)
+  shadow = 0.5 * smoothstep(1.3, -0.6, (offset - shadow_fall * 1.6).length() - hoop_radius)
   with_shadow(
     hoop.mix(inside, coverage(outside + 0.5, lens.pixel)),
     coverage(outside, lens.pixel),

@@ -1,4 +1,3 @@
-import ../plan/plan { Plan }
 import ./belts { fine_lens, is_solid }
 
 // Paints one point with the shaders, as `draw` does, and returns the last rack to cover it.

@@ -6,6 +6,7 @@ import shading { Quad, Rgb, Rgba, Vec2, fract, smoothstep, srgb, vec2 }
 import ../plan/hall
 import ../plan/plan { Belt, Plan }
 import ../rules/fork { Fork }
+import ../rules/routes { StopId }
 import ../rules/sock { Color, Pattern, Stripe }
 import ./knit { Cloth, cream }
 import ./lens { Lens, coverage, shadow_fall, with_shadow }
@@ -54,6 +55,25 @@ fn Signs.add_wedges(edit self, at: Vec2, swatches: [(Rgb, Stripe)]) {
   }
 }
 
+// The fork whose sign is drawn on top at this point. Every face lies over every plate.
+pub fn fork_at(plan: Plan, point: Vec2) -> StopId? {
+  var on_plate: StopId? = none
+  for belt in plan.belts {
+    source = belt.source else continue
+    var sign = Signs {}
+    sign.add(belt, source.fork)
+    if sign.has_face_at(point) { return source.stop }
+    if sign.plates.any(plate => plate.outline(point - plate.at) < 0.0) { on_plate = source.stop }
+  }
+
+  on_plate
+}
+
+fn Signs.has_face_at(self, point: Vec2) -> Bool {
+  @wedges.any(wedge => wedge.outline(point - wedge.at) < 0.0)
+    or @socks.any(sock => sock.covers(point))
+}
+
 pub fn Signs.draw(self, edit pass: RenderPass, lens: Lens) {
   pass.draw_quads(
     gpu.Buffer.of(@plates),
@@ -89,11 +109,14 @@ fn Plate.color_at(self, offset: Vec2, lens: Lens) -> Rgba {
   with_shadow(color, coverage(edge, lens.pixel), shadow)
 }
 
-fn Wedge.color_at(self, offset: Vec2, lens: Lens) -> Rgba {
+fn Wedge.outline(self, offset: Vec2) -> F32 {
   from_middle = (fract(offset.y.atan2(offset.x) / tau + 0.75 - (@start + @end) / 2.0) - 0.5).abs()
   to_side = (from_middle - (@end - @start) / 2.0) * tau * offset.length() + 0.06
   to_rim = offset.length() - radius + 0.55
-  edge = if @end - @start > 0.99 { to_rim } else { max(to_rim, to_side) }
+  if @end - @start > 0.99 { to_rim } else { max(to_rim, to_side) }
+}
+
+fn Wedge.color_at(self, offset: Vec2, lens: Lens) -> Rgba {
   knit.fabric(@color, @stripe, offset / 1.8, lens.pixel / 1.8)
-    .with_alpha(coverage(edge, lens.pixel))
+    .with_alpha(coverage(@outline(offset), lens.pixel))
 }
