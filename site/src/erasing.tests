@@ -3,7 +3,9 @@ import json
 import shading { Vec2, vec2 }
 import test_tabs { BrowserTab, css, wait }
 import ./closing { flip }
-import ./looking { bridging_loop, drag_through, open_paused, opening_view, tap_in_hall }
+import ./looking {
+  bridging_loop, choose_layout, drag_through, open_paused, opening_view, tap_in_hall,
+}
 import ./plan/blueprint { Blueprint }
 import ./plan/layouts
 import ./rack_counts { counts_at }
@@ -106,4 +108,23 @@ test "with the other tools, a click on the end of a barrier opens the rack's car
     expect tab.texts(css(".panel h2")) == ["Peg rack"] and tab.is_checked("Closed")
     expect tab.count(css(".toast")) == 0 and remains(tab) == ("229", 5, "13 left")
   }
+}
+
+// ## The keys
+
+test "after a click on the hall, Space does nothing, and Enter only shows the crosshair" {
+  set_time_limit(2m)
+  tab = open_with_eraser(:mouse)
+  choose_layout(tab, "Rainbow")
+  tap_in_hall(tab, vec2(185.0, 60.0))
+  before = remains(tab)
+  expect (before.1, before.2) == (7, "12 left")
+  for (key, crosshairs) in [("space", 0), ("space", 0), ("enter", 1)] {
+    tab.press(key)
+    expect remains(tab) == before and tab.count(css(".crosshair")) == crosshairs
+  }
+
+  tab.press("space")
+  (_, loops, racks_left) = remains(tab)
+  expect (loops, racks_left) == (6, "13 left")
 }
