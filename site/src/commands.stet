@@ -35,6 +35,9 @@ const arrow_step = 16.0
 // These keys work while the canvas has the focus. With Shift, an arrow moves by a tenth of the
 // window.
 pub fn steer(event: KeyEvent) {
+  // None of them changes the belts unless the player could see where it was aimed.
+  claim old bench.has_crosshair or identical(bench.editor.plan, old bench.editor.plan)
+
   if event.key is "Enter" | " " {
     if not event.repeat { bench.press_crosshair() }
     return

@@ -92,6 +92,44 @@ test "the crosshair shows while the keys have the hall, and a mouse doesn't spoi
   expect tab.is_disabled("Undo")
 }
 
+type Hiding = click | nudge | touch | leave_and_return
+
+test "however the crosshair went, with each tool, Space does nothing and Enter only shows it" {
+  set_time_limit(10m)
+  tab = open_paused(has_touch: true)
+  outcome = css(".panel, footer, .equation, .label, .toasts")
+  floor = opening_view.on_page(vec2(185.0, 60.0))
+  for tool in ["l", "r", "e"] {
+    for hiding in Hiding.all {
+      for key in ["escape", tool] { tab.press(key) }
+
+      // This is a loop, on which every tool has something to do.
+      tab.focus(css("canvas"))
+      steer_by(tab, -10, 1)
+      expect tab.count(css(".crosshair")) == 1
+      match hiding {
+        :click => tap_in_hall(tab, vec2(215.0, 60.0))
+        :nudge => tab.point_at(css("canvas"), F64(floor.x), F64(floor.y))
+        :touch => {
+          tab.finger_down(css("canvas"), F64(floor.x), F64(floor.y))
+          tab.cancel_touch()
+        }
+        :leave_and_return => for target in ["Trial", css("canvas")] { tab.focus(target) }
+      }
+
+      // A refusal's message has gone by then.
+      wait(4s)
+      before = tab.texts(outcome)
+      tab.press("space")
+      expect tab.count(css(".crosshair")) == 0
+      tab.press("enter")
+      wait(200ms)
+      expect tab.texts(css(".crosshair")) == ["Arrows move, and Enter uses the tool"]
+      expect tab.texts(outcome) == before and tab.is_disabled("Undo")
+    }
+  }
+}
+
 test "an arrow moves the hall a little, and with Shift by a tenth of the window" {
   tab = open_paused()
   before = tab.bounding_boxes(css(".label"))[0]
