@@ -45,6 +45,7 @@ socks until few patterns pass each rack. The figure at the top right shows how w
   unless the hall has been dragged so that the button is under it.
 - **Without a pointer,** Tab to the hall. The arrows move it under a crosshair (faster with Shift), and
   + and - zoom. Enter or Space taps there, or begins and ends a loop. Twice on a belt follows a sock.
+  While no crosshair is showing, as after a click, Space does nothing and Enter only shows it.
 
 ## Trials, and the record book
 

@@ -140,8 +140,9 @@ pub fn track_crosshair() {
 
 // Begins or ends a loop, or else taps. A loop that has gone nowhere is a tap too.
 pub fn press_crosshair() {
+  proved require @has_crosshair
+
   track_crosshair()
-  if not @has_crosshair { return }
   camera.follow(none)
   point = camera.under_crosshair()
   if not @editor.is_drawing() and @editor.can_draw_from(point) {

@@ -39,7 +39,13 @@ pub fn steer(event: KeyEvent) {
   claim old bench.has_crosshair or identical(bench.editor.plan, old bench.editor.plan)
 
   if event.key is "Enter" | " " {
-    if not event.repeat { bench.press_crosshair() }
+    if event.repeat { return }
+    if bench.has_crosshair {
+      bench.press_crosshair()
+    } else if event.key == "Enter" {
+      bench.show_crosshair()
+    }
+
     return
   }
 

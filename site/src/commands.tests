@@ -88,7 +88,7 @@ test "the crosshair shows while the keys have the hall, and a mouse doesn't spoi
   steer_by(tab, -7, 0)
   tab.press("tab")
   expect tab.count(css(".crosshair")) == 0
-  tab.press_in(css("canvas"), "enter")
+  for _ in 0..2 { tab.press_in(css("canvas"), "enter") }
   expect tab.is_disabled("Undo")
 }
 
