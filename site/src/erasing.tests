@@ -128,3 +128,43 @@ test "after a click on the hall, Space does nothing, and Enter only shows the cr
   (_, loops, racks_left) = remains(tab)
   expect (loops, racks_left) == (6, "13 left")
 }
+
+// ## Double taps
+
+fn Hand.double_tap(self, tab: BrowserTab, point: Vec2) {
+  @tap(tab, point)
+  wait(150ms)
+  @tap(tab, point)
+}
+
+test "a double tap with the eraser takes only the rack, and a later tap takes its loop" {
+  set_time_limit(2m)
+  (hand, rack) = (each(Hand.all), vec2(104.0, 82.0))
+  tab = open_with_eraser(hand)
+  hand.double_tap(tab, rack)
+  expect remains(tab) == ("235", 5, "14 left")
+  wait(1s)
+  hand.tap(tab, rack)
+  expect remains(tab) == ("567", 3, "15 left")
+
+  // Each was one step.
+  tab.press("ctrl+z")
+  expect remains(tab) == ("567", 5, "14 left")
+  tab.press("ctrl+z")
+  expect remains(tab) == ("567", 5, "13 left") and tab.is_disabled("Undo")
+}
+
+test "a double tap on a bridge takes only the bridge" {
+  set_time_limit(2m)
+  hand = each(Hand.all)
+  tab = open_with_eraser(hand, stroke: bridging_loop)
+  hand.double_tap(tab, vec2(111.0, 35.0))
+  expect remains(tab) == ("229", 5, "13 left")
+}
+
+test "the eraser takes two racks that are far apart, however quickly they're clicked" {
+  set_time_limit(2m)
+  tab = open_with_eraser(:mouse)
+  for rack in [vec2(104.0, 82.0), vec2(54.0, 11.0)] { tap_in_hall(tab, rack) }
+  expect remains(tab) == ("241", 5, "15 left")
+}
