@@ -1,8 +1,10 @@
 // What the eraser takes, by mouse and by finger.
 import json
+import random
 import shading { Vec2, vec2 }
 import test_tabs { BrowserTab, css, wait }
 import ./closing { flip }
+import ./editor { Editor }
 import ./looking {
   bridging_loop, choose_layout, drag_through, open_paused, opening_view, tap_in_hall,
 }
@@ -167,4 +169,53 @@ test "the eraser takes two racks that are far apart, however quickly they're cli
   tab = open_with_eraser(:mouse)
   for rack in [vec2(104.0, 82.0), vec2(54.0, 11.0)] { tap_in_hall(tab, rack) }
   expect remains(tab) == ("241", 5, "15 left")
+}
+
+// Three of these are by one rack, at 19, 21 and 38 pixels from the first.
+fn targets(hand: Hand) -> List<Vec2> {
+  offsets: List<Vec2> = [Vec2.zero(), vec2(19.0, 0.0), vec2(-15.0, -15.0), vec2(38.0, 0.0)]
+  offsets.map(offset => vec2(104.0, 82.0) + offset / hand.viewpoint().scale()) + [vec2(140.0, 50.0)]
+}
+
+test "in any burst of taps, just those within half a second and 20 pixels of an erasure do nothing" {
+  set_time_limit(10m)
+  hand = each(Hand.all)
+  (tab, points) = (open_with_eraser(hand), targets(hand))
+  var rng = random.new(1), now = 0, ignored = 0
+  for _ in 0..25 {
+    var model = Editor.new(layouts.starter()), erasures = List<(Int, Vec2)>()
+    model.pick_up(:erase)
+    choose_layout(tab, "A few loops")
+    wait(1s)
+    for _ in 0..5 {
+      (pause, point) = ([0, 160, 160, 470, 530][rng.below(5)], points[rng.below(points.size)])
+      wait(Duration.from_ms(pause))
+      now += pause
+      hand.tap(tab, point)
+      is_too_soon = erasures.any(((time, at)) => {
+        now - time <= 500 and (at - point).length() * hand.viewpoint().scale() <= 20.0
+      })
+
+      revision = model.revision
+      if is_too_soon { ignored += 1 } else { model.tap(point) }
+      if model.revision > revision { erasures.push((now, point)) }
+      expect saved_belts(tab) == Blueprint.of(model.plan)
+    }
+  }
+
+  expect ignored >= 10
+}
+
+test "a click that erased nothing holds back no other, and one that did holds back every tool" {
+  set_time_limit(2m)
+  tab = open_with_eraser(:mouse)
+
+  // The first is on the ring, just beside the rack.
+  for x in [126.0, 124.0] { tap_in_hall(tab, vec2(F32(x), 106.0)) }
+  tab.press("r")
+  tap_in_hall(tab, vec2(124.0, 106.0))
+  expect remains(tab) == ("235", 5, "14 left")
+  wait(1s)
+  tap_in_hall(tab, vec2(124.0, 106.0))
+  expect remains(tab) == ("235", 5, "13 left")
 }
