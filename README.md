@@ -18,6 +18,8 @@ socks until few patterns pass each rack. The figure at the top right shows how w
 - **The eraser takes what's drawn on top** where it's tapped, and whatever rests on that. A belt includes its
   rails, a sign stands for its loop, and if the ring is on top, nothing goes. On bare floor, it takes the
   nearest belt within reach. The chalk shows beforehand what will go.
+- **Once a click or a finger's tap has erased something,** any other that's within both half a second and
+  20 pixels of it does nothing, whatever the tool. The time runs from one release to the next.
 - **Wherever the middle of a belt runs under a rack's disc, its socks call at that rack.** A tap on a merge
   puts the rack where the belts have joined, if there's room. Any other rack or loop that would let socks
   slip by is refused, as at a crossing. The chalk shows beforehand where a rack will stand, or turns red.

@@ -15,6 +15,10 @@ import ./stage
 
 const right_button = 2
 
+// A tap that's this soon after an erasure, and this near it, is the rest of a double tap.
+const double_tap_ms = 500.0
+const double_tap_pixels: F32 = 20.0
+
 pub var editor = Editor.new(saving.found.opening_plan())
 
 // The editor changes at each move of a stroke, and its plan only when that's finished.
@@ -22,6 +26,11 @@ pub live plan = @editor.plan
 pub live shape = Shape.of(@plan)
 
 var pointers = gestures.Pointers.new()
+
+// A click or a finger's tap with which the eraser took something.
+data Erasure { on_page: Vec2, time_stamp: F64 }
+
+var recent_erasures: List<Erasure> = []
 
 // What the tools point with. A mouse's place is on the page, since the hall can move under it. The
 // keyboard's crosshair stays in the middle of the window.
@@ -88,7 +97,18 @@ pub fn move(event: PointerEvent) {
 
 pub fn lift(event: PointerEvent) {
   is_tap = @pointers.lift(event) and event.button == 0
+  (on_page, time_stamp) = (vec2(F32(event.x), F32(event.y)), event.time_stamp)
+  @recent_erasures.retain(it => time_stamp - it.time_stamp <= double_tap_ms)
+  if is_tap and @recent_erasures.any(it => (it.on_page - on_page).length() <= double_tap_pixels) {
+    @editor.drop_stroke()
+    return
+  }
+
+  revision = @editor.revision
   let_go(camera.in_hall(event), is_tap)
+  if @editor.tool == :erase and @editor.revision > revision {
+    @recent_erasures.push(Erasure { on_page, time_stamp })
+  }
 }
 
 fn let_go(point: Vec2, is_tap: Bool) {
