@@ -6,7 +6,8 @@ import test_tabs { BrowserTab, css, wait }
 import ./closing { flip }
 import ./editor { Editor }
 import ./looking {
-  bridging_loop, choose_layout, drag_through, open_paused, opening_view, tap_in_hall,
+  bridging_loop, choose_layout, color_in_hall, has_hue, is_rubber, open_laundry, point_in_hall,
+  redraw, drag_through, open_paused, opening_view, tap_in_hall,
 }
 import ./plan/blueprint { Blueprint }
 import ./plan/layouts
@@ -218,4 +219,18 @@ test "a click that erased nothing holds back no other, and one that did holds ba
   wait(1s)
   tap_in_hall(tab, vec2(124.0, 106.0))
   expect remains(tab) == ("235", 5, "13 left")
+}
+
+test "the picture has the bridge on top, and the eraser's chalk marks it and not the loop below" {
+  set_time_limit(10m)
+  tab = open_laundry()
+  drag_through(tab, bridging_loop)
+  tab.pointer_up()
+  tab.press("e")
+  point_in_hall(tab, vec2(111.0, 35.0))
+  redraw(tab)
+
+  // The bridge has no socks yet, and the lower loop has no red ones.
+  is_chalked = [vec2(84.8, 65.0), vec2(91.8, 62.0)].map(at => has_hue(color_in_hall(tab, at), :red))
+  expect is_chalked == [true, false] and is_rubber(color_in_hall(tab, vec2(111.0, 35.8)))
 }
