@@ -49,6 +49,12 @@ socks until few patterns pass each rack. The figure at the top right shows how w
   + and - zoom. Enter or Space taps there, or begins and ends a loop. Twice on a belt follows a sock.
   While no crosshair is showing, as after a click, Space does nothing and Enter only shows it.
 
+It has three limits:
+
+- Undo goes back 100 steps.
+- The laptop's layout is promised only at the browser's usual font size.
+- Forced colors, as in Windows' contrast themes, hide the chart of misses and some of a fork's card.
+
 ## Trials, and the record book
 
 - **A trial** runs the opening load through the belts as they stand, from empty until dry, with nothing
@@ -70,7 +76,8 @@ socks until few patterns pass each rack. The figure at the top right shows how w
   save its own instead. The notice can be put away, but the tab still asks before it's left or reloaded.
   Both end when its belts are the saved ones again, whichever tab saved them.
 - **Saved belts that are unreadable, or break a rule on this page, are never used.** The page says so, and
-  opens on "A few loops". A bad entry is left out of the book, and the rest stay.
+  opens on "A few loops". Closing a place that has no rack is such a fault. A bad entry is left out of the
+  book, and the rest stay.
 
 ## Running it
 
@@ -113,6 +120,8 @@ The belts move in beats, twelve to a second. These rules are proved, for any soc
   and move no rack.
 - **The belts stay joined up,** so no sock falls off an end, and no two forks are in one place. Erasing a
   loop takes just the loops and racks that rest on it, and leaves alone the socks on the others.
+- **While the crosshair is put away, no key that steers the hall changes the belts.** Those are Enter, Space,
+  the arrows and the zoom keys. That the crosshair is on the screen when it's out is only tested.
 - **A sock gives up only** at the chute once its minute is up, or on any belt once its three minutes are
   up, or if its belt or rack is taken away, or if it's still on a peg when the belts have run dry. By then
   every single is among the strays.
@@ -139,6 +148,8 @@ beats from the code, and tests check those. These are only tested too:
   right thing, and that the change then reaches the running belts. That a new load asks first, and names
   the right number of pairs. Fingers are tested in Chromium's imitation of a phone, and a right click
   without the browser's real menu.
+- **What the eraser picks.** That it's the rack, sign or belt on top, that the chalk agrees, and that a
+  double tap takes no more. The picks are compared with the shaders' own paint, run without a GPU.
 - **The belts' geometry.** That a fair stroke or rack is accepted, that belts meet where they join, that no
   sign or rack hides another, and where a tap on a merge puts its rack. That "under a rack's disc and past
   its middle" is measured rightly, and covers every way for a belt to go under a disc and out again.
@@ -178,6 +189,8 @@ in the book can be laid out, and that the quilt has a square left for a pair's c
   belts there.
 - A merge is where two belts run side by side, within a rack's reach, all the way until they join. Belts
   that cross and part before they join make a crossing.
+- Where a loop leaves or joins a belt, the older belt is drawn on top, so that's the one the eraser is on.
+  Socks, pairs and labels don't count as being on top of anything.
 - A sock whose time is up gives up where it is, even at the edge of a rack that it hasn't come to yet.
 - Socks also leave a rack when it's taken down, and when the belts have run dry. They become strays.
 - Loops are the same only if they run through exactly the same spots, in whatever order they were built.
@@ -199,8 +212,8 @@ in the book can be laid out, and that the quilt has a square left for a pair's c
 
 It's all in site/src. proofs/ has the proofs that took Stet a long search, which it saves by itself, and
 saved/ has its record of the types that the browser keeps. test/ has scripts for what a page test can't
-do: hold down the right button, and use a real worker and real storage. trials/old_entry.json is a record
-from before racks could close, which a test opens.
+do: hold down the right button, use a real worker and real storage, and refuse to leave a tab.
+trials/old_entry.json is a record from before racks could close, which a test opens.
 
 | | |
 |-|-|
@@ -209,7 +222,7 @@ from before racks could close, which a test opens.
 | world.stet, quilt.stet, pace.stet, tracking.stet | The laundry at work, with no GPU |
 | trials/ | A trial and the record book. judge.stet and shelf.stet are their state on the page |
 | editor.stet, marks.stet, choices.stet | What the player's tools do |
-| scene/ | The shaders, in the order that scene.stet draws them. There are no images |
+| scene/ | The shaders, in the order that scene.stet draws them, and what each shows at a point. There are no images |
 | stage.stet, bench.stet, camera.stet, commands.stet, saving.stet, views/ | The page's state and its markup |
 
 Of Stet's parts for pages, it uses the look, icons, menus, dialog, toasts, tooltips, shortcuts, storage,
@@ -217,4 +230,6 @@ worker, extra/undo, extra/gestures and extra/zoomable's buttons. It leaves out `
 scales a picture that has edges, where this one is drawn afresh through a camera. The cards aren't
 dialogs, which are modal, since the belts should stay in reach while one is open. It leaves out
 extra/data_table, since the book is a list of five pictures in a fixed order, and the misses are a chart.
-The latest belts aren't in a `storage.slot`, which would follow other tabs.
+The latest belts aren't in a `storage.slot`, which would follow other tabs, or under `storage.watch`, which
+didn't tell a tab of a save that it had slept through. The eraser doesn't use `gestures.Taps`, since its
+half second and 20 pixels run from an erasure, and not from any tap.

@@ -46,6 +46,7 @@ live hovering: Vec2? = match @aim {
 
 pub live has_crosshair = @aim == :crosshair
 pub live chalk = marks.of(@editor, @hovering)
+
 pub live is_over_something = @hovering is some(point)
   and (@editor.part_at(point) is not none or @plan.stop_near(point) is not none)
 

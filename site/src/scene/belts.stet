@@ -44,7 +44,15 @@ fn Belts.add(edit self, belt: Belt, plan: Plan, deck_of: Map<StopId, Deck>) {
   for k, stop in stops[..stops.size - 1] {
     (from, to) = (plan.spot(stop), plan.spot(stops[k + 1]))
     heights = vec2(height_at(on_deck, k), height_at(on_deck, k + 1))
-    strip = Strip { from, to, along: F32(k), belt_length: F32(stops.size), heights, owner: belt.first }
+    strip = Strip {
+      from,
+      to,
+      along: F32(k),
+      belt_length: F32(stops.size),
+      heights,
+      owner: belt.first,
+    }
+
     @strips[max(on_deck[k], on_deck[k + 1])].push(strip)
 
     // A sock near a bridge goes with it, or the bridge's end would be drawn over the sock.
