@@ -49,11 +49,16 @@ socks until few patterns pass each rack. The figure at the top right shows how w
   + and - zoom. Enter or Space taps there, or begins and ends a loop. Twice on a belt follows a sock.
   While no crosshair is showing, as after a click, Space does nothing and Enter only shows it.
 
-It has three limits:
+It has these limits:
 
 - Undo goes back 100 steps.
 - The laptop's layout is promised only at the browser's usual font size.
 - Forced colors, as in Windows' contrast themes, hide the chart of misses and some of a fork's card.
+- A loop that's begun or ended on a bridge goes by the nearest belt, which may be the hidden one.
+- A yellow notice lets taps through to the hall, except on its OK.
+- "The belts have run dry" can hide racks until the hall is dragged.
+- At 568 by 320, a rack's card has to be scrolled to reach its switch.
+- If the browser never reports the left button's release, the hall follows the mouse.
 
 ## Trials, and the record book
 
