@@ -1,8 +1,9 @@
 import shading { vec2 }
 import test_tabs { css, wait }
+import ./helpers/plans { backward_loop }
 import ./looking {
-  backward_loop, color_in_hall, drag_through, has_hue, is_brass, is_floor, is_rubber, open_laundry,
-  open_paused, opening_view, point_in_hall, redraw, tap_in_hall,
+  color_in_hall, drag_through, has_hue, is_brass, is_floor, is_rubber, open_laundry, open_paused,
+  opening_view, point_in_hall, redraw, tap_in_hall,
 }
 import ./world { World }
 

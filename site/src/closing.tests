@@ -1,12 +1,13 @@
 // Closing a rack by the switch on its card.
 import shading { vec2 }
 import test_tabs { BrowserTab, css, wait }
+import ./helpers/plans { starter_racks }
 import ./looking {
   choose_layout, color_in_hall, has_hue, is_floor, open_laundry, open_paused, redraw, reload,
   run_trial, tap_in_hall,
 }
 import ./plan/layouts
-import ./rack_counts { counts_at, run_dry, starter_racks }
+import ./rack_counts { counts_at, run_dry }
 import ./trials/shelf { lay_out, read_book }
 import ./viewpoint { Viewpoint }
 

@@ -1,4 +1,5 @@
 import shading { direction, vec2 }
+import ./helpers/plans { dip, stroke, to_point }
 import ./marks { Tone }
 import ./plan/blueprint { Blueprint }
 import ./plan/layouts { Layout }
@@ -11,11 +12,8 @@ import ./scene/racks { painted_rack }
 // This hangs a loop from the top of the ring.
 fn with_a_loop() -> Editor {
   var editor = Editor.new(layouts.bare_ring())
-  editor.begin_stroke(vec2(100.0, 22.0))
-  for point in [vec2(100.0, 60.0), vec2(130.0, 60.0), vec2(130.0, 22.0)] {
-    editor.extend_stroke(point)
-  }
-
+  editor.begin_stroke(to_point(dip[0]))
+  for point in stroke(dip[1..]) { editor.extend_stroke(point) }
   editor.finish_stroke() catch _ { panic("the loop was refused") }
   editor
 }

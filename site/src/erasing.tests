@@ -5,9 +5,10 @@ import shading { Vec2, vec2 }
 import test_tabs { BrowserTab, css, wait }
 import ./closing { flip }
 import ./editor { Editor }
+import ./helpers/plans { bridging_loop }
 import ./looking {
-  bridging_loop, choose_layout, color_in_hall, has_hue, is_rubber, open_laundry, point_in_hall,
-  redraw, drag_through, open_paused, opening_view, tap_in_hall,
+  choose_layout, color_in_hall, has_hue, is_rubber, open_laundry, point_in_hall, redraw,
+  drag_through, open_paused, opening_view, tap_in_hall,
 }
 import ./plan/blueprint { Blueprint }
 import ./plan/layouts

@@ -1,28 +1,12 @@
 // Helpers for the page tests, which look at the picture by places in the hall.
 import shading { Vec2, vec2 }
 import test_tabs { BrowserTab, TestColor, becomes_true, css, open_blank_tab, wait }
-import ./plan/plan { Plan }
-import ./rules/fork { Fork }
+import ./helpers/plans { stroke }
 import ./rules/sock { Color }
 import ./scene/knit
 import ./viewpoint { Viewpoint }
 
 pub const opening_view = Viewpoint { window: vec2(1440.0, 810.0) }
-
-// This leaves the foot of the ring and joins it further back, so its socks never reach the chute.
-pub const backward_loop: List<(Int, Int)> = [
-  (100, 106), (100, 98), (110, 94), (135, 97), (140, 106),
-]
-
-pub fn with_backward_loop(take plan: Plan, fork: Fork) -> Plan {
-  _ = plan.add_loop(backward_loop.map(((x, y)) => vec2(F32(x), F32(y))), fork: fork)
-  plan
-}
-
-// This bridges the loop for green, teal and blue, at about (108, 35).
-pub const bridging_loop: List<(Int, Int)> = [
-  (110, 106), (84, 90), (84, 40), (100, 34), (126, 34), (130, 22),
-]
 
 // The GPU is drawn in software, so it only draws when a test asks, by `redraw`. With reduced motion
 // the page opens paused, and so shows exactly `World.opening()`.
@@ -95,8 +79,8 @@ pub fn point_in_hall(tab: BrowserTab, point: Vec2) {
 
 // Presses at the first point and moves through the rest, without letting go.
 pub fn drag_through(tab: BrowserTab, points: [(Int, Int)]) {
-  for k, (x, y) in points {
-    point_in_hall(tab, vec2(F32(x), F32(y)))
+  for k, point in stroke(points) {
+    point_in_hall(tab, point)
     if k == 0 { tab.pointer_down() }
   }
 }

@@ -3,11 +3,10 @@ import math { tau }
 import random
 import shading { Vec2, direction, vec2 }
 import ./editor { Editor, Part, Tool }
-import ./looking { bridging_loop }
+import ./helpers/plans { Edit, apply, bridging_loop, crowded_plan, stroke }
 import ./marks
-import ./plan/blueprint { crowded_plan }
 import ./plan/layouts { Layout }
-import ./plan/plan { Edit, Plan, apply }
+import ./plan/plan { Plan }
 import ./rules/fork { Fork }
 import ./scene/belts { Belts, painted_belt }
 import ./scene/racks { painted_rack }
@@ -15,7 +14,7 @@ import ./scene/signs { Signs, painted_sign }
 
 fn bridged_starter() -> Plan {
   var plan = layouts.starter()
-  _ = plan.add_loop(bridging_loop.map(((x, y)) => vec2(F32(x), F32(y))))
+  _ = plan.add_loop(stroke(bridging_loop))
   plan
 }
 

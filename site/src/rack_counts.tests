@@ -1,14 +1,11 @@
 // What the racks' cards count, through a load and after it.
 import shading { vec2 }
 import test_tabs { BrowserTab, css, wait }
+import ./helpers/plans { starter_racks }
 import ./looking { choose_layout, open_paused, opening_view, reload, run_trial, tap_in_hall }
 import ./plan/layouts
 
 with test_tabs
-
-pub const starter_racks: List<(Int, Int)> = [
-  (54, 11), (104, 82), (126, 75), (140, 50), (159, 28), (120, 121), (120, 106),
-]
 
 fn number_in(text: Str) -> Int { text.replace(",", "").to_int() else panic("not a number") }
 

@@ -23,8 +23,8 @@ test "when a load has run dry, the pegs are cleared and every single is a stray"
 
 test "erasing the loop that has the last socks ends the load at once, with every single a stray" {
   var plan = layouts.bare_ring()
-  dip = [vec2(100.0, 22.0), vec2(100.0, 80.0), vec2(130.0, 80.0), vec2(130.0, 22.0)]
-  _ = plan.add_loop(dip, fork: :by_size(SockSize.all))
+  deep = [vec2(100.0, 22.0), vec2(100.0, 80.0), vec2(130.0, 80.0), vec2(130.0, 22.0)]
+  _ = plan.add_loop(deep, fork: :by_size(SockSize.all))
   _ = plan.add_rack(vec2(74.0, 44.0))
   var world = World.new(1, plan, sock_count: 12)
   world.run(12.0)

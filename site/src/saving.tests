@@ -1,8 +1,8 @@
 import shading { vec2 }
 import test_tabs { BrowserTab, css, wait }
+import ./helpers/plans { backward_loop }
 import ./looking {
-  backward_loop, choose_layout, drag_through, hall_figures, open_paused, reload, run_trial,
-  tap_in_hall,
+  choose_layout, drag_through, hall_figures, open_paused, reload, run_trial, tap_in_hall,
 }
 import ./plan/blueprint { Place }
 

@@ -1,6 +1,7 @@
 import shading { vec2 }
 import test_tabs { BrowserTab, css, open_blank_tab, open_tab, wait }
-import ./looking { backward_loop, drag_through, open_paused, tap_in_hall }
+import ./helpers/plans { backward_loop, dip }
+import ./looking { drag_through, open_paused, tap_in_hall }
 import ./plan/layouts
 import ./world { World }
 
@@ -118,7 +119,7 @@ test "a new load runs on the player's own belts, forks and racks" {
   tab = open_paused()
   tab.click("Start over")
   tab.click("Belts: Bare ring")
-  drag_through(tab, [(100, 22), (100, 60), (130, 60), (130, 22)])
+  drag_through(tab, dip)
   tab.pointer_up()
   for button in ["Size", "small", "large", "Place a rack"] { tab.click(button) }
   tap_in_hall(tab, vec2(115.0, 60.0))

@@ -1,5 +1,5 @@
 import shading { vec2 }
-import ./looking { with_backward_loop }
+import ./helpers/plans { with_backward_loop }
 import ./plan/layouts { Layout }
 import ./report { RackReport, Report }
 import ./rules/fork { Fork }

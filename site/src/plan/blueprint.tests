@@ -1,9 +1,6 @@
-import random
-import shading { Vec2 }
+import ../helpers/plans { Edit, apply, crowded_plan, dip, stroke }
 import ./layouts { Layout }
-import ./plan { Edit, apply }
-
-fn stroke(points: [(Int, Int)]) -> List<Vec2> { points.map(((x, y)) => vec2(F32(x), F32(y))) }
+import ./plan
 
 // All that can be seen of a plan, with places in the hall for its stops' numbers.
 fn seen(plan: Plan) -> (List<(List<Spot>, Fork?)>, List<(Spot, Bool)>) {
@@ -37,23 +34,6 @@ test "whatever is drawn or erased comes back just as it was" (edits: List<Edit>,
   expect_comes_back(plan)
 }
 
-// Short and wild strokes make the tightest bends.
-pub fn crowded_plan(seed: Int) -> Plan {
-  var plan = layouts.bare_ring(), rng = random.new(seed)
-  for turn in 0..2500 {
-    spots = plan.belts.flat_map(belt => belt.spots)
-    var points: List<Vec2> = [spots[rng.below(spots.size)].at]
-    for k in 0..rng.below(5) {
-      points.push(points[k] + vec2(F32(rng.below(41) - 20), F32(rng.below(41) - 20)))
-    }
-
-    if turn % 3 == 0 { points.push(spots[rng.below(spots.size)].at) }
-    _ = (if turn % 2 == 0 { plan.add_rack(points[0]) } else { plan.add_loop(points) }) catch _ {}
-  }
-
-  plan
-}
-
 test "a hall that's packed with loops and racks comes back just as it was" {
   set_time_limit(2m)
   var plan = crowded_plan(each(0..3))
@@ -65,10 +45,7 @@ test "a hall that's packed with loops and racks comes back just as it was" {
 
 // ## Which belts are the same
 
-const strokes: List<List<(Int, Int)>> = [
-  [(100, 22), (100, 60), (130, 60), (130, 22)],
-  [(166, 50), (148, 64), (166, 80)],
-]
+const strokes: List<List<(Int, Int)>> = [dip, [(166, 50), (148, 64), (166, 80)]]
 
 fn built_in_order(order: [Int], fork: Fork) -> Plan {
   var plan = layouts.lay_out(:bare_ring, layouts.lay_out(Layout.all[order[0]], layouts.bare_ring()))

@@ -1,11 +1,12 @@
 // Wherever the middle of a belt runs under a rack's disc, its socks call at that rack on that pass.
 import shading { Vec2, vec2 }
-import ../rules/routes { Routes, StopId, intake }
+import ../helpers/plans { Edit, apply, dip, stroke }
+import ../rules/routes { StopId, intake }
 import ../scene/lens { distance_to_line }
 import ../world { World }
 import ./hall
 import ./layouts { Layout }
-import ./plan { Edit, Plan, Refusal, apply }
+import ./plan { Plan, Refusal }
 
 test "a rack where the new socks join the ring is called at from the well and from the ring" {
   var plan = layouts.starter()
@@ -57,14 +58,13 @@ test "a crossing isn't a merge, even if its belts join soon afterward" {
 
 test "a loop may join a belt just before a rack, but not just after it" {
   var plan = layouts.bare_ring()
-  dip = [vec2(100.0, 22.0), vec2(100.0, 60.0), vec2(130.0, 60.0), vec2(130.0, 22.0)]
-  joins = plan.loop_along(dip).joins
+  joins = plan.loop_along(stroke(dip)).joins
   offset = each(-4..=4)
   _ = plan.add_rack(plan.spot(joins + offset).at)
   if offset >= 0 {
-    expect plan.loop_along(dip).joins == joins
+    expect plan.loop_along(stroke(dip)).joins == joins
   } else {
-    expect plan.loop_along(dip) fails Refusal.under_rack
+    expect plan.loop_along(stroke(dip)) fails Refusal.under_rack
   }
 }
 
@@ -137,9 +137,9 @@ test "a new loop takes no sock past a rack, and is refused for that only if it w
   spots = plan.belts.flat_map(belt => belt.spots)
   for k in 0..spots.size by 3 {
     var built = copy plan
-    stroke = [spots[k * 37 % spots.size].at, spots[k].at]
-    _ = built.add_loop(stroke) catch refusal {
-      if refusal == :under_rack { expect would_slip_past(plan, stroke) }
+    ends = [spots[k * 37 % spots.size].at, spots[k].at]
+    _ = built.add_loop(ends) catch refusal {
+      if refusal == :under_rack { expect would_slip_past(plan, ends) }
     }
 
     expect_no_sock_slips_past(built)
@@ -147,10 +147,10 @@ test "a new loop takes no sock past a rack, and is refused for that only if it w
 }
 
 // The loop is built with the racks out of its way.
-fn would_slip_past(plan: Plan, stroke: [Vec2]) -> Bool {
+fn would_slip_past(plan: Plan, ends: [Vec2]) -> Bool {
   var built = copy plan
   for rack in plan.racks { built.erase_rack(rack) }
-  _ = built.add_loop(stroke)
+  _ = built.add_loop(ends)
   survey = Survey.new(built)
   plan.racks.any(rack => survey.can_slip_past(rack, hall.rack_radius + sliver))
 }

@@ -1,10 +1,7 @@
 import shading { vec2 }
+import ../helpers/plans { Edit, apply, dip, stroke }
 import ./layouts { Layout }
 
-fn stroke(points: [(Int, Int)]) -> List<Vec2> { points.map(((x, y)) => vec2(F32(x), F32(y))) }
-
-// The ring's top runs along y = 22, and its bottom along y = 106.
-const dip: List<(Int, Int)> = [(100, 22), (100, 60), (130, 60), (130, 22)]
 const off_the_dip: List<(Int, Int)> = [(115, 60), (115, 80), (110, 106)]
 
 // Every stop leads to one that's next to it, so no sock falls off an end or jumps across the hall.
@@ -126,32 +123,10 @@ test "a new rack is open, even where a closed one stood, and so is every rack of
   expect plan.closed == [racks[0], racks[3], racks[5], racks[6]]
 }
 
-pub type Edit =
-  | draw(from: u16, via: List<(u8, u8)>, to: u16)
-  | place_rack(u16)
-  | close_rack(u8)
-  | erase(u16)
-
 test "whatever is drawn or erased, the belts stay joined up" (edits: List<Edit>) {
   var plan = layouts.bare_ring()
   for change in edits[..min(edits.size, 8)] {
     apply(edit plan, change) catch _ { continue }
     expect_sound(plan)
-  }
-}
-
-pub fn apply(edit plan: Plan, change: Edit) {
-  stops = plan.routes().stops.keys()
-  match change {
-    :draw(from, via, to) => {
-      middle = via[..min(via.size, 3)].map(((x, y)) => vec2(60.0 + F32(x) * 0.45, F32(y) / 2.0))
-      (start, end) = (plan.spot(stops[from % stops.size]), plan.spot(stops[to % stops.size]))
-      _ = plan.add_loop([start.at] + middle + [end.at])
-    }
-    :place_rack(at) => _ = plan.add_rack(plan.spot(stops[at % stops.size]).at)
-    :close_rack(which) => if plan.racks.get(which % 8) is some(rack) {
-      plan.set_closed(copy rack, true)
-    }
-    :erase(at) => plan.erase_loop(stops[at % stops.size])
   }
 }

@@ -1,9 +1,9 @@
-import shading { vec2 }
+import ../helpers/plans { dip, stroke }
 import ./layouts
 
 test "a pattern fork divides the patterns, a coin fork doesn't, and a merge brings them together" {
   var plan = layouts.bare_ring()
-  fork = plan.add_loop([vec2(100.0, 22.0), vec2(100.0, 60.0), vec2(130.0, 60.0), vec2(130.0, 22.0)])
+  fork = plan.add_loop(stroke(dip))
   (on_loop, beside_it, after_it) = (plan.belts[1].first, fork + 1, plan.belts[1].joins)
   expect [on_loop, beside_it].map(stop => of(plan.routes())[stop].size) == [192, 192]
 

@@ -1,5 +1,5 @@
 import ../editor { Editor }
-import ../looking { backward_loop, with_backward_loop }
+import ../helpers/plans { backward_loop, stroke, to_point, with_backward_loop }
 import ../plan/blueprint { Blueprint }
 import ../plan/layouts
 import ../rules/sock { SockSize }
@@ -12,11 +12,7 @@ test "strays stay in the basket until it's brimful, and then one in thirty spill
 }
 
 test "a sock that gives up on a belt is tossed straight from there to the basket" {
-  var plan = layouts.bare_ring()
-  _ = plan.add_loop(
-    backward_loop.map(((x, y)) => vec2(F32(x), F32(y))),
-    fork: :by_size(SockSize.all),
-  )
+  plan = with_backward_loop(layouts.bare_ring(), :by_size(SockSize.all))
   var world = World.new(1, plan, sock_count: 1)
   world.run(180.0)
   rider = world.laundry.riders[0]
@@ -32,10 +28,9 @@ test "a sock that gives up on a belt is tossed straight from there to the basket
   expect seen.all(at => lens.distance_to_line(at, seen[0], end) < 0.01)
 }
 
-fn draw_loop(edit editor: Editor, edit world: World, points: [(Int, Int)]) {
-  stroke = points.map(((x, y)) => vec2(F32(x), F32(y)))
-  editor.begin_stroke(stroke[0])
-  for point in stroke[1..] { editor.extend_stroke(point) }
+fn draw_loop(edit editor: Editor, edit world: World, places: [(Int, Int)]) {
+  editor.begin_stroke(to_point(places[0]))
+  for point in stroke(places[1..]) { editor.extend_stroke(point) }
   editor.finish_stroke()
   world.refit(editor.plan)
 }

@@ -1,7 +1,6 @@
 import shading { vec2 }
-import ../looking { with_backward_loop }
+import ../helpers/plans { run_to_end, with_backward_loop }
 import ../plan/blueprint { Place }
-import ./trial { run_to_end }
 
 const noon = Moment.from_ms(1_800_000_000_000)
 

@@ -1,5 +1,6 @@
 import shading { vec2 }
 import test_tabs { BrowserTab, css, wait }
+import ../helpers/plans { starter_racks, to_point }
 import ../looking {
   await_score, choose_layout, hall_figures, open_paused, opening_view, run_trial, tap_in_hall,
 }
@@ -26,10 +27,9 @@ test "a trial of the paused hall gives its result, labels the racks and changes 
   ]
 
   expect takings(tab) == starter_takings
-  places = [(54, 11), (104, 82), (126, 75), (140, 50), (159, 28), (120, 121), (120, 106)]
   for k, box in tab.bounding_boxes(css(".takings")) {
     middle = vec2(F32(box.x + box.width / 2.0), F32(box.y + box.height / 2.0))
-    expect (opening_view.in_hall(middle) - vec2(F32(places[k].0), F32(places[k].1))).length() < 4.0
+    expect (opening_view.in_hall(middle) - to_point(starter_racks[k])).length() < 4.0
   }
 
   expect hall_figures(tab) == before and tab.is_disabled("Undo")

@@ -1,9 +1,9 @@
 import json
 import shading { vec2 }
 import test_tabs { BrowserTab, css, open_blank_tab, wait }
+import ../helpers/plans { with_backward_loop }
 import ../looking {
   await_score, choose_layout, hall_figures, open_paused, reload, run_trial, tap_in_hall,
-  with_backward_loop,
 }
 import ../plan/blueprint { Blueprint, Place }
 import ../plan/layouts

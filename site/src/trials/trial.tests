@@ -1,25 +1,11 @@
-import shading { vec2 }
-import ../looking { with_backward_loop }
+import ../helpers/plans { run_to_end, starter_racks, stroke, to_point, with_backward_loop }
 import ../plan/layouts
 import ../rules/fork { Fork }
 import ../rules/load
 import ./rosette
 
-pub fn run_to_end(plan: Plan) -> Outcome {
-  var trial = Trial.new(plan), so_far = 0
-  loop {
-    match trial.advance() {
-      :finished(outcome) => return outcome
-      :running(percent) => {
-        expect so_far <= percent < 100
-        so_far = percent
-      }
-    }
-  }
-}
-
-fn pairs_near(outcome: Outcome, x: Int, y: Int) -> Int? {
-  outcome.racks.first_where(rack => (rack.at - vec2(F32(x), F32(y))).length() < 4.0)?.pairs
+fn pairs_near(outcome: Outcome, place: (Int, Int)) -> Int? {
+  outcome.racks.first_where(rack => (rack.at - to_point(place)).length() < 4.0)?.pairs
 }
 
 test "a trial of A few loops" {
@@ -30,8 +16,7 @@ test "a trial of A few loops" {
   expect outcome.worst_stripe() == (:checked, 4204)
   expect outcome.worst_size() == (:large, 11_529)
   expect outcome.misses.size == 192 and outcome.misses.sum(it => it.count) == 50_000 - 16_515
-  places = [(54, 11), (104, 82), (126, 75), (140, 50), (159, 28), (120, 121), (120, 106)]
-  expect places.filter_map(((x, y)) => pairs_near(outcome, x, y))
+  expect starter_racks.filter_map(place => pairs_near(outcome, place))
     == [2822, 2673, 2264, 2166, 2215, 911, 195]
 }
 
@@ -124,11 +109,9 @@ const golden_racks: List<(Int, Int)> = [
 test "gold can be reached" {
   set_time_limit(5m)
   var plan = layouts.bare_ring()
-  for (fork, points) in golden_loops {
-    _ = plan.add_loop(points.map(((x, y)) => vec2(F32(x), F32(y))), fork: fork)
-  }
+  for (fork, points) in golden_loops { _ = plan.add_loop(stroke(points), fork: fork) }
 
-  for (x, y) in golden_racks { _ = plan.add_rack(vec2(F32(x), F32(y))) }
+  for place in golden_racks { _ = plan.add_rack(to_point(place)) }
   score = run_to_end(plan).score
   expect score == 42_034 and rosette.earned_by(score) == :gold
 }

@@ -1,10 +1,10 @@
 import shading { vec2 }
 import test_tabs { BrowserTab, css, open_blank_tab, wait }
+import ../helpers/plans { run_to_end }
 import ../looking { await_score, open_paused, run_trial, tap_in_hall }
 import ../plan/hall
 import ../plan/layouts
 import ../rules/sock
-import ../trials/trial { run_to_end }
 import ../viewpoint { Viewpoint }
 
 with test_tabs
