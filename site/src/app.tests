@@ -1,25 +1,26 @@
 import shading { Vec2, direction, vec2 }
 import test_tabs { BrowserTab, css, wait }
-import ./looking { color_in_hall, has_hue, is_brass, is_floor, is_rubber, open_laundry, redraw }
+import ./helpers/picture { color_in_hall, has_hue, is_brass, is_floor, is_rubber, redraw }
+import ./helpers/tabs { open_with_gpu }
 import ./plan/decks
 import ./plan/hall
 import ./rules/sock { Color }
-import ./scene/well
-import ./tracking
-import ./world { World }
 import ./scene/basket
 import ./scene/belts { Belts }
 import ./scene/knit { Cloth }
 import ./scene/lens { Lens }
 import ./scene/racks
 import ./scene/rolls
+import ./scene/well
+import ./tracking
+import ./world { World }
 
 with test_tabs
 
 // The shaders are slow to compile in software, so one picture serves for everything.
 test "the first picture shows each kind of thing where the laundry has it" {
   set_time_limit(5m)
-  tab = open_laundry()
+  tab = open_with_gpu()
   redraw(tab)
   world = World.opening()
   lens = Lens.on(world, Vec2.zero(), 0.25, 0.0)
@@ -134,7 +135,7 @@ fn check_basket(tab: BrowserTab, world: World, lens: Lens) {
 
 test "the camera closes in on a followed sock, and the spotlight dims all but it" {
   set_time_limit(5m)
-  tab = open_laundry()
+  tab = open_with_gpu()
   sock = tracking.sock_near(World.opening(), hall.intake) else panic("the belts are empty")
   tab.click("Follow a sock")
   wait(3s)
@@ -154,7 +155,7 @@ test "the camera closes in on a followed sock, and the spotlight dims all but it
 
 test "the laundry carries on when the GPU is lost, and is drawn again when it comes back" {
   set_time_limit(5m)
-  tab = open_laundry()
+  tab = open_with_gpu()
   tab.set_frame_rate(10)
   tab.lose_gpu(missing_for: 3s)
   tab.click("1×")
@@ -172,7 +173,7 @@ test "the laundry carries on when the GPU is lost, and is drawn again when it co
 
 test "the laundry carries on if the GPU goes and comes back while the tab is hidden" {
   set_time_limit(10m)
-  tab = open_laundry()
+  tab = open_with_gpu()
   tab.set_frame_rate(10)
   tab.click("1×")
   tab.hide()
@@ -185,7 +186,7 @@ test "the laundry carries on if the GPU goes and comes back while the tab is hid
 // The stages are before the GPU goes, while it's missing, and once it's back.
 test "whichever stages of losing the GPU the page sees, the laundry carries on" {
   set_time_limit(10m)
-  tab = open_laundry()
+  tab = open_with_gpu()
   tab.set_frame_rate(4)
   tab.click("1×")
   for seen in 0..8 {
@@ -209,7 +210,7 @@ fn expect_pouring(tab: BrowserTab) {
 
 test "the quilt grows in its frame as the laundry runs" {
   set_time_limit(20m)
-  tab = open_laundry()
+  tab = open_with_gpu()
   tab.click("20×")
   wait(12s)
   tab.click("Pause")

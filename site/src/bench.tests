@@ -1,17 +1,16 @@
 import shading { vec2 }
 import test_tabs { css, wait }
+import ./helpers/hands { drag_through, point_in_hall, slide, tap_in_hall, touch }
+import ./helpers/picture { color_in_hall, has_hue, is_brass, is_floor, is_rubber, redraw }
 import ./helpers/plans { backward_loop }
-import ./looking {
-  color_in_hall, drag_through, has_hue, is_brass, is_floor, is_rubber, open_laundry, open_paused,
-  opening_view, point_in_hall, redraw, tap_in_hall,
-}
+import ./helpers/tabs { open_paused, open_with_gpu, opening_view }
 import ./world { World }
 
 with test_tabs
 
 test "a loop shows in chalk while it's drawn, then is built, given a rack, erased and brought back" {
   set_time_limit(10m)
-  tab = open_laundry()
+  tab = open_with_gpu()
   middle = vec2(100.0, 94.0)
   drag_through(tab, [(130, 106), (130, 94), (88, 94)])
   redraw(tab)
@@ -43,10 +42,9 @@ test "a loop shows in chalk while it's drawn, then is built, given a rack, erase
 
 test "an interrupted touch leaves no chalk behind" {
   set_time_limit(10m)
-  tab = open_laundry()
-  (start, end) = (opening_view.on_page(vec2(130.0, 106.0)), opening_view.on_page(vec2(130.0, 92.0)))
-  tab.finger_down(css("canvas"), F64(start.x), F64(start.y))
-  tab.finger_move(css("canvas"), F64(end.x), F64(end.y))
+  tab = open_with_gpu()
+  touch(tab, opening_view.on_page(vec2(130.0, 106.0)))
+  slide(tab, opening_view.on_page(vec2(130.0, 92.0)))
   redraw(tab)
   expect has_hue(color_in_hall(tab, vec2(131.0, 93.0)), :blue)
   tab.cancel_touch()

@@ -1,30 +1,21 @@
 // Closing a rack by the switch on its card.
 import shading { vec2 }
 import test_tabs { BrowserTab, css, wait }
+import ./helpers/controls { choose_layout, flip, open_rack_card, run_dry, run_trial }
+import ./helpers/figures { counts_at }
+import ./helpers/hands { finger_tap, tap_in_hall }
+import ./helpers/picture { color_in_hall, has_hue, is_floor, redraw }
 import ./helpers/plans { starter_racks }
-import ./looking {
-  choose_layout, color_in_hall, has_hue, is_floor, open_laundry, open_paused, redraw, reload,
-  run_trial, tap_in_hall,
-}
+import ./helpers/records { lay_out_entry, read_book }
+import ./helpers/tabs { open_paused, open_with_gpu, reload, view_in }
 import ./plan/layouts
-import ./rack_counts { counts_at, run_dry }
-import ./trials/shelf { lay_out, read_book }
-import ./viewpoint { Viewpoint }
 
 with test_tabs
 
 const first_rack = (54, 11)
 
-fn open_card(tab: BrowserTab, place: (Int, Int)) { _ = counts_at(tab, place) }
-
-pub fn flip(tab: BrowserTab, place: (Int, Int)) {
-  open_card(tab, place)
-  tab.click("Closed")
-  wait(300ms)
-}
-
 fn is_closed(tab: BrowserTab, place: (Int, Int)) -> Bool {
-  open_card(tab, place)
+  open_rack_card(tab, place)
   tab.is_checked("Closed")
 }
 
@@ -82,9 +73,9 @@ test "a trial runs with a rack closed, and the book keeps those belts apart and 
     == "A ring with 5 loops and 1 closed rack"
   tab.press("escape")
   wait(1s)
-  lay_out(tab, "first")
+  lay_out_entry(tab, "first")
   expect closed_racks(tab).is_empty()
-  lay_out(tab, "second")
+  lay_out_entry(tab, "second")
   expect closed_racks(tab) == [first_rack]
 }
 
@@ -152,14 +143,10 @@ test "the keyboard reaches the switch and works it, and the shortcuts still work
 
 test "on a phone, a finger opens a rack's card without closing it, and then works the switch" {
   set_time_limit(2m)
-  (width, height) = each((320, 568), (390, 800), (568, 320))
-  tab = open_paused(has_touch: true)
-  tab.resize(width, height)
-  wait(200ms)
+  window = each((320, 568), (390, 800), (568, 320))
+  tab = open_paused(window: window, has_touch: true)
   tab.tap("Close")
-  rack = Viewpoint { window: vec2(F32(width), F32(height)) }.on_page(vec2(126.0, 75.0))
-  tab.finger_down(css("canvas"), F64(rack.x), F64(rack.y))
-  tab.finger_up()
+  finger_tap(tab, view_in(window).on_page(vec2(126.0, 75.0)))
   for is_on in [false, true, false] {
     // The page would take a quick tap in the same place for a double press.
     wait(1s)
@@ -183,7 +170,7 @@ fn barred_racks(tab: BrowserTab) -> List<Int> {
 
 test "a striped barrier lies across a closed rack, until it's opened" {
   set_time_limit(10m)
-  tab = open_laundry()
+  tab = open_with_gpu()
   for place in [first_rack, (120, 106)] { flip(tab, place) }
   tab.press("escape")
   tab.hover("Trial")

@@ -1,20 +1,10 @@
 // Playing with only a keyboard.
 import shading { vec2 }
-import test_tabs { BrowserTab, css, wait }
-import ./looking { open_paused, opening_view, tap_in_hall }
+import test_tabs { css, wait }
+import ./helpers/hands { click_on_page, point_on_page, steer_by, tap_in_hall, touch }
+import ./helpers/tabs { open_paused, opening_view }
 
 with test_tabs
-
-// Moves the crosshair by this many presses of the arrows, to the right and down.
-fn steer_by(tab: BrowserTab, across: Int, down: Int) {
-  for _ in 0..across.abs() {
-    tab.press(if across > 0 { "right" } else { "left" })
-  }
-
-  for _ in 0..down.abs() {
-    tab.press(if down > 0 { "down" } else { "up" })
-  }
-}
 
 test "the keyboard draws a loop, gives it a pattern and a rack, and erases it" {
   set_time_limit(5m)
@@ -52,7 +42,7 @@ test "with each tool, on each kind of thing, Enter does what a click does" {
       }
 
       on_page = opening_view.window / 2.0 + vec2(F32(across), F32(down)) * 16.0
-      tap_in_hall(by_mouse, opening_view.in_hall(on_page))
+      click_on_page(by_mouse, on_page)
       by_keys.focus(css("canvas"))
       steer_by(by_keys, across, down)
       by_keys.press("enter")
@@ -109,9 +99,9 @@ test "however the crosshair went, with each tool, Space does nothing and Enter o
       expect tab.count(css(".crosshair")) == 1
       match hiding {
         :click => tap_in_hall(tab, vec2(215.0, 60.0))
-        :nudge => tab.point_at(css("canvas"), F64(floor.x), F64(floor.y))
+        :nudge => point_on_page(tab, floor)
         :touch => {
-          tab.finger_down(css("canvas"), F64(floor.x), F64(floor.y))
+          touch(tab, floor)
           tab.cancel_touch()
         }
         :leave_and_return => for target in ["Trial", css("canvas")] { tab.focus(target) }

@@ -3,16 +3,15 @@ import json
 import random
 import shading { Vec2, vec2 }
 import test_tabs { BrowserTab, css, wait }
-import ./closing { flip }
 import ./editor { Editor }
+import ./helpers/controls { choose_layout, flip }
+import ./helpers/figures { counts_at }
+import ./helpers/hands { click_on_page, drag_through, finger_tap, point_in_hall, tap_in_hall }
+import ./helpers/picture { color_in_hall, has_hue, is_rubber, redraw }
 import ./helpers/plans { bridging_loop }
-import ./looking {
-  choose_layout, color_in_hall, has_hue, is_rubber, open_laundry, point_in_hall, redraw,
-  drag_through, open_paused, opening_view, tap_in_hall,
-}
+import ./helpers/tabs { open_paused, open_with_gpu, opening_view, phone_view, phone_window, resize }
 import ./plan/blueprint { Blueprint }
 import ./plan/layouts
-import ./rack_counts { counts_at }
 import ./viewpoint { Viewpoint }
 
 with test_tabs
@@ -20,19 +19,12 @@ with test_tabs
 type Hand = mouse | finger
 
 fn Hand.viewpoint(self) -> Viewpoint {
-  if self == :mouse { opening_view } else { Viewpoint { window: vec2(390.0, 800.0) } }
+  if self == :mouse { opening_view } else { phone_view }
 }
 
 fn Hand.tap(self, tab: BrowserTab, point: Vec2) {
   on_page = @viewpoint().on_page(point)
-  if self == :mouse {
-    tab.point_at(css("canvas"), F64(on_page.x), F64(on_page.y))
-    tab.pointer_down()
-    tab.pointer_up()
-  } else {
-    tab.finger_down(css("canvas"), F64(on_page.x), F64(on_page.y))
-    tab.finger_up()
-  }
+  if self == :mouse { click_on_page(tab, on_page) } else { finger_tap(tab, on_page) }
 }
 
 // Draws a loop along the stroke, if it has any points, and picks up the eraser.
@@ -43,7 +35,7 @@ fn open_with_eraser(hand: Hand, stroke: [(Int, Int)] = []) -> BrowserTab {
     tab.pointer_up()
   }
 
-  if hand == :finger { tab.resize(390, 800) }
+  if hand == :finger { resize(tab, phone_window) }
   tab.press("e")
   wait(200ms)
   tab
@@ -224,7 +216,7 @@ test "a click that erased nothing holds back no other, and one that did holds ba
 
 test "the picture has the bridge on top, and the eraser's chalk marks it and not the loop below" {
   set_time_limit(10m)
-  tab = open_laundry()
+  tab = open_with_gpu()
   drag_through(tab, bridging_loop)
   tab.pointer_up()
   tab.press("e")

@@ -1,15 +1,11 @@
 // Starting a new load, which throws the quilt away.
 import shading { vec2 }
-import test_tabs { BrowserTab, css, open_blank_tab, wait }
-import ./looking { drag_through, open_paused, tap_in_hall }
+import test_tabs { BrowserTab, css, wait }
+import ./helpers/controls { choose_new_load }
+import ./helpers/hands { drag_through, tap_in_hall }
+import ./helpers/tabs { open_paused }
 
 with test_tabs
-
-fn choose_new_load(tab: BrowserTab) {
-  tab.click("Start over")
-  tab.click("A new load of socks")
-  wait(200ms)
-}
 
 fn figures(tab: BrowserTab) -> List<Text> { tab.texts(css(".equation, .label, footer small")) }
 
@@ -93,13 +89,7 @@ test "the belts wait for the answer, so the count stays true, and then run on" {
 test "the question fits a phone, and a finger can answer either way" {
   set_time_limit(2m)
   (width, height) = each((320, 568), (568, 320))
-  tab = open_blank_tab()
-  tab.add_touch_screen()
-  tab.resize(width, height)
-  tab.set_reduced_motion(true)
-  tab.set_frame_rate(10)
-  tab.visit("/")
-  wait(300ms)
+  tab = open_paused(window: (width, height), has_touch: true)
   for (answer, pairs) in [("Keep the quilt", "609"), ("Throw it away", "0")] {
     tab.tap("Start over")
     tab.tap("A new load of socks")

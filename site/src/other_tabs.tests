@@ -1,8 +1,9 @@
 // Several tabs, which have a hall each and one set of saved belts between them.
 import random
 import test_tabs { BrowserTab, css, wait }
-import ./closing { flip }
-import ./looking { choose_layout, hall_figures, open_paused, reload }
+import ./helpers/controls { choose_layout, flip }
+import ./helpers/figures { hall_figures }
+import ./helpers/tabs { open_paused, reload }
 import ./plan/layouts { Layout }
 
 with test_tabs

@@ -1,11 +1,12 @@
 // What lies over the hall mustn't hide its labels or the buttons.
 import shading { vec2 }
 import test_tabs { BoundingBox, BrowserTab, css, wait }
-import ./looking { open_paused, run_trial, tap_in_hall }
+import ./helpers/controls { run_trial }
+import ./helpers/hands { point_on_page, tap_in_hall }
+import ./helpers/tabs { open_paused, resize, usual_window, view_in }
 import ./plan/layouts
 import ./plan/plan { Refusal }
 import ./rules/sock
-import ./viewpoint { Viewpoint }
 
 with test_tabs
 
@@ -19,12 +20,6 @@ fn is_inside(inner: BoundingBox, outer: BoundingBox) -> Bool {
     and outer.y <= inner.y
     and inner.x + inner.width <= outer.x + outer.width
     and inner.y + inner.height <= outer.y + outer.height
-}
-
-// Gives the page a frame in which to move its labels.
-fn resize(tab: BrowserTab, size: (Int, Int)) {
-  tab.resize(size.0, size.1)
-  wait(100ms)
 }
 
 fn is_uncovered(tab: BrowserTab, label: Str) -> Bool {
@@ -85,7 +80,7 @@ fn expect_room_for_cards(tab: BrowserTab) {
     }
   }
 
-  resize(tab, (1440, 810))
+  resize(tab, usual_window)
 }
 
 test "in any large window, the guide and the cards of racks and forks hide no label" {
@@ -151,8 +146,7 @@ test "a refusal covers no zoom or toolbar button, and on a laptop it leaves Tip 
   tab.click("Place a rack")
   for size in laptops + [(390, 800)] {
     resize(tab, size)
-    floor = Viewpoint { window: vec2(F32(size.0), F32(size.1)) }.on_page(bare_floor)
-    tab.point_at(css("canvas"), F64(floor.x), F64(floor.y))
+    point_on_page(tab, view_in(size).on_page(bare_floor))
     tab.click(css("canvas"))
     wait(500ms)
     expect tab.texts(css(".toast span")) == ["That has to be on a belt."]
@@ -172,7 +166,7 @@ test "in a window of any shape, the newest of three refusals shows, and covers n
   tab.click("Place a rack")
   tap_in_hall(tab, merge)
   for width in [320, 360, 390, 568, 600, 601, 667, 844, 900, 901, 1024, 1200, 1201, 1280, 1920] {
-    resize(tab, (1440, 810))
+    resize(tab, usual_window)
     for point in [bare_floor, merge, merge] { tap_in_hall(tab, point) }
     wait(500ms)
     expect tab.texts(css(".toast span")) == [longest.message]

@@ -1,41 +1,20 @@
 // What the racks' cards count, through a load and after it.
 import shading { vec2 }
 import test_tabs { BrowserTab, css, wait }
+import ./helpers/controls { choose_layout, open_rack_card, run_dry, run_trial }
+import ./helpers/figures { counts_at, number_in }
+import ./helpers/hands { tap_in_hall }
 import ./helpers/plans { starter_racks }
-import ./looking { choose_layout, open_paused, opening_view, reload, run_trial, tap_in_hall }
+import ./helpers/tabs { open_paused, reload }
 import ./plan/layouts
 
 with test_tabs
-
-fn number_in(text: Str) -> Int { text.replace(",", "").to_int() else panic("not a number") }
-
-// Taps a rack, and reads the pairs and the socks from its card. The closing notice stands over the
-// middle of the ring, so that's moved to the left by two tenths of the window.
-pub fn counts_at(tab: BrowserTab, place: (Int, Int)) -> (Int, Int) {
-  presses = if place.0 > 80 { 2 } else { 0 }
-  tab.press("escape")
-  for _ in 0..presses { tab.press_in(css("canvas"), "shift+right") }
-  tap_in_hall(tab, vec2(F32(place.0) - F32(presses) * 144.0 / opening_view.scale(), F32(place.1)))
-  line = tab.texts(css(".panel p"))[1]
-  ["It", "has", "made", pairs, "pairs", "from", socks, "socks."] =
-    line.words().list() else panic("the card says {line}")
-  (number_in(pairs), number_in(socks))
-}
 
 fn starter_counts(tab: BrowserTab) -> List<(Int, Int)> {
   starter_racks.map(place => counts_at(tab, place))
 }
 
 fn quilt_pairs(tab: BrowserTab) -> Int { number_in(tab.texts(css(".equation strong"))[0]) }
-
-// Leaves the page paused.
-pub fn run_dry(tab: BrowserTab) {
-  tab.set_frame_rate(4)
-  tab.click("20×")
-  wait(80s)
-  tab.click("Pause")
-  expect tab.is_visible("The belts have run dry")
-}
 
 test "a rack's card keeps its counts when the belts run dry, and when the strays are tipped back" {
   set_time_limit(5m)
@@ -52,7 +31,7 @@ test "a rack's card keeps its counts when the belts run dry, and when the strays
 
   expect tab.texts(css(".label strong")) == ["0", "13,246", "23,508"]
   for place in starter_racks {
-    _ = counts_at(tab, place)
+    open_rack_card(tab, place)
     expect tab.count(css(".pegs")) == 1 and tab.count(css(".pegs li")) == 0
   }
 

@@ -1,9 +1,10 @@
 import shading { vec2 }
 import test_tabs { BrowserTab, css, wait }
+import ./helpers/controls { choose_layout, run_trial }
+import ./helpers/figures { hall_figures }
+import ./helpers/hands { drag_through, tap_in_hall }
 import ./helpers/plans { backward_loop }
-import ./looking {
-  choose_layout, drag_through, hall_figures, open_paused, reload, run_trial, tap_in_hall,
-}
+import ./helpers/tabs { open_paused, reload }
 import ./plan/blueprint { Place }
 
 with test_tabs

@@ -1,7 +1,8 @@
 import shading { vec2 }
-import test_tabs { BrowserTab, css, open_blank_tab, open_tab, wait }
+import test_tabs { BrowserTab, css, open_tab, wait }
+import ./helpers/hands { drag_through, tap_in_hall }
 import ./helpers/plans { backward_loop, dip }
-import ./looking { drag_through, open_paused, tap_in_hall }
+import ./helpers/tabs { open_paused, open_running }
 import ./plan/layouts
 import ./world { World }
 
@@ -172,11 +173,8 @@ test "the toolbar doesn't cover the zoom buttons in a small laptop's window" {
 
 test "in a window of any shape, the bars, a card and the notices all fit without overlapping" {
   set_time_limit(10m)
-  tab = open_blank_tab()
-  if each(false, true) { tab.add_touch_screen() }
-  tab.resize(1440, 810)
+  tab = open_running(has_touch: each(false, true))
   tab.set_frame_rate(4)
-  tab.visit("/")
   tab.click("20×")
   wait(80s)
   expect tab.is_visible("The belts have run dry")

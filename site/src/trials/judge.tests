@@ -1,9 +1,10 @@
 import shading { vec2 }
 import test_tabs { BrowserTab, css, wait }
+import ../helpers/controls { await_score, choose_layout, run_trial }
+import ../helpers/figures { hall_figures }
+import ../helpers/hands { tap_in_hall }
 import ../helpers/plans { starter_racks, to_point }
-import ../looking {
-  await_score, choose_layout, hall_figures, open_paused, opening_view, run_trial, tap_in_hall,
-}
+import ../helpers/tabs { open_paused, opening_view }
 
 with test_tabs
 

@@ -1,50 +1,16 @@
 import json
 import shading { vec2 }
-import test_tabs { BrowserTab, css, open_blank_tab, wait }
-import ../helpers/plans { with_backward_loop }
-import ../looking {
-  await_score, choose_layout, hall_figures, open_paused, reload, run_trial, tap_in_hall,
-}
+import test_tabs { BrowserTab, css, wait }
+import ../helpers/controls { await_score, choose_layout, run_trial }
+import ../helpers/figures { hall_figures }
+import ../helpers/hands { tap_in_hall }
+import ../helpers/records { fill_book, full_book, lay_out_entry, read_book, store_entry }
+import ../helpers/tabs { open_paused, reload }
 import ../plan/blueprint { Blueprint, Place }
-import ../plan/layouts
 
 with test_tabs
 
-pub fn read_book(tab: BrowserTab) -> List<Text> {
-  tab.click("Record book")
-  lines = tab.texts(css(".feat"))
-  expect tab.count(css(".book .sketch")) == lines.size
-  tab.press("escape")
-  wait(1s)
-  lines
-}
-
 fn standing(tab: BrowserTab) -> Text { tab.texts(css(".standing"))[0] }
-
-fn store(tab: BrowserTab, id: Str, score: Score, belts: Blueprint) {
-  record = Record { score, finished: Moment.from_ms(0), belts }
-  tab.store_file("book/{id}", json.encode(record).bytes)
-}
-
-const full_book: List<Text> = [
-  "24,528 Bronze, 8 racks",
-  "17,501 No rosette, 7 racks",
-  "17,413 No rosette, 7 racks",
-  "16,515 No rosette, 7 racks",
-  "16,515 No rosette, 8 racks",
-]
-
-// book.tests runs these trials.
-fn fill_book(tab: BrowserTab) {
-  var unused_loop = with_backward_loop(layouts.starter(), :by_color([]))
-  _ = unused_loop.add_rack(vec2(118.0, 95.0))
-  store(tab, "b", 16_515, Blueprint.of(unused_loop))
-  store(tab, "c", 16_515, Blueprint.of(layouts.starter()))
-  store(tab, "d", 17_413, Blueprint.of(with_backward_loop(layouts.starter(), :by_color([:pink]))))
-  store(tab, "e", 17_501, Blueprint.of(with_backward_loop(layouts.starter(), :coin)))
-  store(tab, "f", 24_528, Blueprint.of(layouts.lay_out(:rainbow, layouts.bare_ring())))
-  wait(300ms)
-}
 
 test "a finished trial is entered once, however its belts got there, and a cancelled one isn't" {
   set_time_limit(5m)
@@ -82,11 +48,6 @@ test "a sixth trial drops the worst from the book for good, or else has no place
   expect read_book(tab) == full_book[1..3] + ["17,015 No rosette, 8 racks", full_book[3]]
 }
 
-pub fn lay_out(tab: BrowserTab, place: Str) {
-  for button in ["Record book", "Lay out the {place}"] { tab.click(button) }
-  wait(1s)
-}
-
 fn tally(tab: BrowserTab) -> List<Int> {
   tab.texts(css(".equation strong, .label strong"))
     .map(text => text.replace(",", "").to_int() else panic("not a number"))
@@ -102,7 +63,7 @@ test "Lay out is one step of Undo that keeps the quilt, and its belts outlast a 
   tab.click("Pause")
   wait(200ms)
   [_, _, strays, pairs, singles, poured] = tally(tab) else panic("a figure is missing")
-  lay_out(tab, "third")
+  lay_out_entry(tab, "third")
   expect tally(tab)[3..] == [pairs, singles, poured] and 2 * pairs + singles == poured
   expect tally(tab)[2] > strays and tab.texts(css("footer small")) == ["13 left"]
 
@@ -112,7 +73,7 @@ test "Lay out is one step of Undo that keeps the quilt, and its belts outlast a 
   tab.click("Pause")
   wait(200ms)
   before = hall_figures(tab)
-  lay_out(tab, "third")
+  lay_out_entry(tab, "third")
   expect hall_figures(tab) == before
   tab.click("Undo")
   expect tab.texts(css("footer small")) == ["12 left"]
@@ -148,7 +109,7 @@ test "bad entries and bad belts leave the rest of the book whole" {
   set_time_limit(5m)
   tab = open_paused()
   fill_book(tab)
-  store(tab, "crowded", 30_000, Blueprint {
+  store_entry(tab, "crowded", 30_000, Blueprint {
     loops: [],
     racks: List.filled(21, Place { belt: 0, stop: 70 }),
   })
@@ -177,7 +138,7 @@ test "belts and a book from before racks could close open as they were, with eve
   expect run_trial(tab) == "7,067" and read_book(tab) == ["7,067 No rosette, 2 racks"]
 
   choose_layout(tab, "Rainbow")
-  lay_out(tab, "first")
+  lay_out_entry(tab, "first")
   expect run_trial(tab) == "7,067" and read_book(tab) == ["7,067 No rosette, 2 racks"]
 }
 
@@ -229,12 +190,7 @@ test "whatever is pressed, with a full book and reloads among the steps, the pag
 test "the book fits a phone, where a finger can lay out and delete" {
   set_time_limit(5m)
   (width, height) = each((320, 568), (568, 320))
-  tab = open_blank_tab()
-  tab.add_touch_screen()
-  tab.resize(width, height)
-  tab.set_reduced_motion(true)
-  tab.set_frame_rate(10)
-  tab.visit("/")
+  tab = open_paused(window: (width, height), has_touch: true)
   fill_book(tab)
   tab.tap("Record book")
   box = tab.bounding_box(css(".book"))

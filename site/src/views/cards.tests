@@ -1,6 +1,7 @@
 import shading { Vec2, vec2 }
 import test_tabs { css, wait }
-import ../looking { drag_through, open_paused, tap_in_hall }
+import ../helpers/hands { drag_through, tap_in_hall }
+import ../helpers/tabs { open_paused }
 import ../plan/layouts
 import ../scene/belts { Belts }
 import ../scene/lens { Lens }

@@ -1,50 +1,20 @@
 // Playing with fingers, on a phone.
 import shading { Vec2, vec2 }
-import test_tabs { BrowserTab, css, open_blank_tab, wait }
+import test_tabs { BrowserTab, css, wait }
+import ../helpers/hands { finger_tap, slide, touch }
+import ../helpers/tabs { open_phone, phone_view }
 import ../plan/hall
 import ../plan/layouts
 import ../tracking
-import ../viewpoint { Viewpoint }
 import ../world { World }
 
 with test_tabs
 
-const phone = Viewpoint { window: vec2(390.0, 800.0) }
-
-// The guide is closed, so that the whole hall is within reach.
-fn open_phone() -> BrowserTab {
-  tab = open_blank_tab()
-  tab.add_touch_screen()
-  tab.resize(390, 800)
-  tab.set_reduced_motion(true)
-  tab.set_frame_rate(10)
-  tab.visit("/")
-  wait(300ms)
-  tab.tap("Close")
-
-  // The page would take another Close in the same place for a double press.
-  wait(1s)
-  tab
-}
-
-fn touch(tab: BrowserTab, on_page: Vec2, finger: Int = 1) {
-  tab.finger_down(css("canvas"), F64(on_page.x), F64(on_page.y), finger: finger)
-}
-
-fn slide(tab: BrowserTab, on_page: Vec2, finger: Int = 1) {
-  tab.finger_move(css("canvas"), F64(on_page.x), F64(on_page.y), finger: finger)
-}
-
-fn tap_at(tab: BrowserTab, on_page: Vec2) {
-  touch(tab, on_page)
-  tab.finger_up()
-}
-
 // Draws a whole loop, and leaves the finger down at its end.
 fn trace_loop(tab: BrowserTab) {
-  touch(tab, phone.on_page(vec2(130.0, 106.0)))
+  touch(tab, phone_view.on_page(vec2(130.0, 106.0)))
   for point in [vec2(130.0, 94.0), vec2(88.0, 94.0), vec2(74.0, 76.0)] {
-    slide(tab, phone.on_page(point))
+    slide(tab, phone_view.on_page(point))
   }
 }
 
@@ -62,13 +32,13 @@ fn expect_view(
 
   for k, box in tab.bounding_boxes(css(".label"))[..2] {
     seen = vec2(F32(box.x + box.width / 2.0), F32(box.y + box.height / 2.0))
-    wanted = about + (phone.on_page(places[k]) - about) * zoom + shift
+    wanted = about + (phone_view.on_page(places[k]) - about) * zoom + shift
     expect (seen - wanted).length() < 1.0
   }
 }
 
 // This is open floor, inside the ring.
-fn floor() -> Vec2 { phone.on_page(vec2(120.0, 96.0)) }
+fn floor() -> Vec2 { phone_view.on_page(vec2(120.0, 96.0)) }
 
 test "a finger draws a loop, and taps give it a pattern and a rack, and erase it" {
   tab = open_phone()
@@ -81,10 +51,10 @@ test "a finger draws a loop, and taps give it a pattern and a rack, and erase it
     == ["banded", "pinstriped", "zigzag", "candy"]
 
   tab.tap("Place a rack")
-  tap_at(tab, phone.on_page(vec2(100.0, 94.0)))
+  finger_tap(tab, phone_view.on_page(vec2(100.0, 94.0)))
   expect tab.texts(css("footer small")) == ["12 left"]
   tab.tap("Erase")
-  tap_at(tab, phone.on_page(vec2(110.0, 94.0)))
+  finger_tap(tab, phone_view.on_page(vec2(110.0, 94.0)))
   expect tab.texts(css("footer small")) == ["13 left"]
 }
 
@@ -93,7 +63,7 @@ test "a tap on a belt follows the sock that's there, and draws nothing" {
   world = World.opening()
   point = world.place_of(world.plan.belts[3].first + 20)
   sock = tracking.sock_near(world, point) else panic("the belts are empty")
-  tap_at(tab, phone.on_page(point))
+  finger_tap(tab, phone_view.on_page(point))
   wait(200ms)
   expect tab.texts(css(".portrait")) == ["A {sock.pattern.describe()}"] and tab.is_disabled("Undo")
 }
@@ -110,7 +80,7 @@ test "a finger on the floor drags the hall" {
 test "a pinch zooms about the point between the fingers, even if they land on a belt" {
   set_time_limit(2m)
   (gap, zoom) = each((F32(100.0), F32(2.0)), (F32(30.0), F32(0.6)))
-  middle = each(floor(), phone.on_page(vec2(120.0, 106.0)))
+  middle = each(floor(), phone_view.on_page(vec2(120.0, 106.0)))
   tab = open_phone()
   for finger, side in [F32(-1.0), 1.0] {
     touch(tab, middle + vec2(side * 50.0, 0.0), finger: finger + 1)
@@ -130,9 +100,9 @@ test "a second finger calls off a loop, and the one that's left drags the hall" 
   trace_loop(tab)
 
   // This is on a belt, where a first finger would draw.
-  touch(tab, phone.on_page(vec2(130.0, 106.0)), finger: 2)
+  touch(tab, phone_view.on_page(vec2(130.0, 106.0)), finger: 2)
   tab.finger_up(finger: 1)
-  slide(tab, phone.on_page(vec2(130.0, 106.0)) + vec2(0.0, -100.0), finger: 2)
+  slide(tab, phone_view.on_page(vec2(130.0, 106.0)) + vec2(0.0, -100.0), finger: 2)
   tab.finger_up(finger: 2)
   expect_view(tab, shift: vec2(0.0, -100.0))
   expect tab.is_disabled("Undo") and tab.count(css(".panel")) == 0
@@ -141,13 +111,13 @@ test "a second finger calls off a loop, and the one that's left drags the hall" 
 test "two fingers that touch and lift aren't a tap, so they erase nothing" {
   tab = open_phone()
   starter = layouts.starter()
-  rack = phone.on_page(starter.spot(starter.racks[3]).at)
+  rack = phone_view.on_page(starter.spot(starter.racks[3]).at)
   tab.tap("Erase")
   touch(tab, floor())
   touch(tab, rack, finger: 2)
   for finger in 1..=2 { tab.finger_up(finger: finger) }
   expect tab.is_disabled("Undo")
-  tap_at(tab, rack)
+  finger_tap(tab, rack)
   expect tab.texts(css("footer small")) == ["14 left"]
 }
 
@@ -163,8 +133,8 @@ test "an interrupted touch builds nothing, and the next one works" {
 
 test "tapping a fork's sign doesn't press the button that appears under the finger" {
   tab = open_phone()
-  sign = phone.on_page(layouts.starter().belts[5].sign().at)
-  tap_at(tab, sign)
+  sign = phone_view.on_page(layouts.starter().belts[5].sign().at)
+  finger_tap(tab, sign)
   button = tab.bounding_box("Color")
   under_button = vec2(F32(button.x + button.width / 2.0), F32(button.y + button.height / 2.0))
   tab.tap("Close")
@@ -172,7 +142,7 @@ test "tapping a fork's sign doesn't press the button that appears under the fing
   slide(tab, floor() + under_button - sign)
   tab.finger_up()
 
-  tap_at(tab, under_button)
+  finger_tap(tab, under_button)
   wait(500ms)
   expect tab.texts(css(".panel [aria-pressed=true]")) == ["Size", "small"]
     and tab.is_disabled("Undo")
@@ -180,7 +150,7 @@ test "tapping a fork's sign doesn't press the button that appears under the fing
 
 test "the toolbar's larger buttons don't cover a card" {
   tab = open_phone()
-  tap_at(tab, phone.on_page(layouts.starter().belts[2].sign().at))
+  finger_tap(tab, phone_view.on_page(layouts.starter().belts[2].sign().at))
   expect not tab.bounding_box(css(".panel")).overlaps(tab.bounding_box(css("footer")))
 }
 
@@ -196,7 +166,7 @@ test "the guide doesn't cover the buttons that come when a load has run dry" {
 
 test "on a phone that's turned sideways, the toolbar doesn't cover a fork's card" {
   tab = open_phone()
-  tap_at(tab, phone.on_page(layouts.starter().belts[2].sign().at))
+  finger_tap(tab, phone_view.on_page(layouts.starter().belts[2].sign().at))
   tab.resize(844, 390)
   wait(200ms)
   expect not tab.bounding_box(css(".panel")).overlaps(tab.bounding_box(css("footer")))
@@ -207,6 +177,6 @@ test "on a phone that's turned sideways, the toolbar doesn't cover a fork's card
 test "the guide leaves the whole ring within reach" {
   tab = open_phone()
   tab.tap("Guide")
-  foot_of_ring = phone.on_page(vec2(120.0, 106.0 + hall.belt_radius))
+  foot_of_ring = phone_view.on_page(vec2(120.0, 106.0 + hall.belt_radius))
   expect tab.bounding_box(css(".panel")).y > F64(foot_of_ring.y)
 }

@@ -1,11 +1,12 @@
 import shading { vec2 }
-import test_tabs { BrowserTab, css, open_blank_tab, wait }
+import test_tabs { BrowserTab, css, wait }
+import ../helpers/controls { await_score, run_trial }
+import ../helpers/hands { finger_tap, tap_in_hall }
 import ../helpers/plans { run_to_end }
-import ../looking { await_score, open_paused, run_trial, tap_in_hall }
+import ../helpers/tabs { open_paused, phone_view, phone_window }
 import ../plan/hall
 import ../plan/layouts
 import ../rules/sock
-import ../viewpoint { Viewpoint }
 
 with test_tabs
 
@@ -41,26 +42,17 @@ test "a pattern's sock is longer the more its misses, which the mouse and the ke
 
 test "on a phone, a finger runs a trial and reads its chart, and the ring stays within reach" {
   set_time_limit(5m)
-  phone = Viewpoint { window: vec2(390.0, 800.0) }
-  tab = open_blank_tab()
-  tab.add_touch_screen()
-  tab.resize(390, 800)
-  tab.set_reduced_motion(true)
-  tab.set_frame_rate(10)
-  tab.visit("/")
-  wait(300ms)
+  tab = open_paused(window: phone_window, has_touch: true)
   tab.tap("Trial")
   tab.tap("Cancel")
   wait(1s)
   tab.tap("Trial")
   expect await_score(tab) == "16,515"
-  foot_of_ring = phone.on_page(vec2(120.0, 106.0 + hall.belt_radius))
+  foot_of_ring = phone_view.on_page(vec2(120.0, 106.0 + hall.belt_radius))
   expect tab.bounding_box(css(".trial")).y > F64(foot_of_ring.y)
 
   // A rack's card takes the place of the details, until they're asked for.
-  rack = phone.on_page(vec2(104.0, 82.0))
-  tab.finger_down(css("canvas"), F64(rack.x), F64(rack.y))
-  tab.finger_up()
+  finger_tap(tab, phone_view.on_page(vec2(104.0, 82.0)))
   expect tab.is_visible("Peg rack")
     and tab.is_visible("16,515")
     and not tab.is_visible(css(".prize"))
@@ -76,13 +68,7 @@ test "on a phone, a finger runs a trial and reads its chart, and the ring stays 
 
 test "in a window of any shape, a result fits beside the other cards without overlapping" {
   set_time_limit(10m)
-  tab = open_blank_tab()
-  if each(false, true) { tab.add_touch_screen() }
-  tab.resize(1440, 810)
-  tab.set_reduced_motion(true)
-  tab.set_frame_rate(4)
-  tab.visit("/")
-  wait(500ms)
+  tab = open_paused(has_touch: each(false, true))
   _ = run_trial(tab)
   expect_fit(tab)
   tap_in_hall(tab, layouts.starter().belts[5].sign().at)
