@@ -1,5 +1,6 @@
 import shading { Vec2, direction, vec2 }
 import test_tabs { BrowserTab, css, wait }
+import ./helpers/figures { tally }
 import ./helpers/picture { color_in_hall, has_hue, is_brass, is_floor, is_rubber, redraw }
 import ./helpers/tabs { open_with_gpu }
 import ./plan/decks
@@ -166,8 +167,7 @@ test "the laundry carries on when the GPU is lost, and is drawn again when it co
   wait(200ms)
   redraw(tab)
   expect not tab.is_visible("This page needs WebGPU.")
-  expect tab.texts(css(".equation strong"))[2].replace(",", "").to_int() is some(poured)
-    and poured > 3312 + 5 * 35
+  expect tally(tab).poured > 3312 + 5 * 35
   expect has_hue(color_in_hall(tab, hall.quilt + vec2(31.0, 0.0)), :orange)
 }
 
@@ -203,9 +203,9 @@ test "whichever stages of losing the GPU the page sees, the laundry carries on" 
 
 fn expect_pouring(tab: BrowserTab) {
   wait(300ms)
-  before = tab.texts(css(".equation strong"))[2]
+  before = tally(tab).poured
   wait(300ms)
-  expect tab.texts(css(".equation strong"))[2] != before
+  expect tally(tab).poured != before
 }
 
 test "the quilt grows in its frame as the laundry runs" {

@@ -1,5 +1,7 @@
 import shading { vec2 }
 import test_tabs { css, wait }
+import ./helpers/controls { choose_layout }
+import ./helpers/figures { labels, racks_left }
 import ./helpers/hands { drag_through, point_in_hall, slide, tap_in_hall, touch }
 import ./helpers/picture { color_in_hall, has_hue, is_brass, is_floor, is_rubber, redraw }
 import ./helpers/plans { backward_loop }
@@ -26,7 +28,7 @@ test "a loop shows in chalk while it's drawn, then is built, given a rack, erase
   redraw(tab)
   expect is_rubber(color_in_hall(tab, middle + vec2(10.0, 0.0)))
     and is_brass(color_in_hall(tab, middle + vec2(0.0, -5.1)))
-  expect tab.texts(css("footer small")) == ["12 left"]
+  expect racks_left(tab) == 12
 
   tab.click("Erase")
   point_in_hall(tab, middle + vec2(10.0, 0.0))
@@ -35,9 +37,9 @@ test "a loop shows in chalk while it's drawn, then is built, given a rack, erase
 
   tap_in_hall(tab, middle + vec2(10.0, 0.0))
   redraw(tab)
-  expect is_floor(color_in_hall(tab, middle)) and tab.texts(css("footer small")) == ["13 left"]
+  expect is_floor(color_in_hall(tab, middle)) and racks_left(tab) == 13
   tab.click("Undo")
-  expect tab.texts(css("footer small")) == ["12 left"]
+  expect racks_left(tab) == 12
 }
 
 test "an interrupted touch leaves no chalk behind" {
@@ -73,7 +75,7 @@ test "a rack at a crossing and a loop through a rack are refused, with the reaso
   drag_through(tab, [(130, 106), (124, 97), (104, 82), (96, 76), (84, 70), (74, 66)])
   tab.pointer_up()
   expect tab.has_text(css(".toasts"), "A belt would run under a rack")
-  expect tab.texts(css("footer small")) == ["13 left"] and tab.is_disabled("Undo")
+  expect racks_left(tab) == 13 and tab.is_disabled("Undo")
 
   drag_through(tab, backward_loop)
   tab.pointer_up()
@@ -82,10 +84,9 @@ test "a rack at a crossing and a loop through a rack are refused, with the reaso
 
 test "the menu lays out other belts, and Undo brings back the old ones" {
   tab = open_paused()
-  for (layout, racks_left) in [("Belts: Rainbow", "12 left"), ("Belts: Bare ring", "20 left")] {
-    tab.click("Start over")
-    tab.click(layout)
-    expect tab.texts(css("footer small")) == [racks_left]
+  for (layout, spare) in [("Rainbow", 12), ("Bare ring", 20)] {
+    choose_layout(tab, layout)
+    expect racks_left(tab) == spare
   }
 
   // Every sock on a loop or a rack has been dropped in the basket.
@@ -93,9 +94,9 @@ test "the menu lays out other belts, and Undo brings back the old ones" {
   laundry = World.opening().laundry
   ring = layouts.bare_ring().belts[0]
   dropped = laundry.hanging() + laundry.riders.count(rider => not ring.has(rider.at))
-  expect tab.texts(css(".label strong"))[2] == (laundry.strays.size + dropped).with_commas()
+  expect labels(tab).strays == laundry.strays.size + dropped
   tab.click("Undo")
-  expect tab.texts(css("footer small")) == ["12 left"]
+  expect racks_left(tab) == 12
 }
 
 test "a tool points at what's under the mouse now, after Escape has moved the hall" {

@@ -2,7 +2,7 @@
 import shading { vec2 }
 import test_tabs { BrowserTab, css, wait }
 import ./helpers/controls { choose_layout, flip, open_rack_card, run_dry, run_trial }
-import ./helpers/figures { counts_at }
+import ./helpers/figures { counts_at, pairs_and_strays, racks_left, takings }
 import ./helpers/hands { finger_tap, tap_in_hall }
 import ./helpers/picture { color_in_hall, has_hue, is_floor, redraw }
 import ./helpers/plans { starter_racks }
@@ -23,15 +23,13 @@ fn closed_racks(tab: BrowserTab) -> List<(Int, Int)> {
   starter_racks.filter(place => is_closed(tab, place))
 }
 
-fn pairs_and_strays(tab: BrowserTab) -> List<Text> { tab.texts(css(".label strong"))[1..3] }
-
 test "closing a rack moves no sock and changes no count, and once it's open it works as before" {
   set_time_limit(5m)
   tab = open_paused()
   flip(tab, first_rack)
   expect closed_racks(tab) == [first_rack]
   expect counts_at(tab, first_rack) == (115, 946) and tab.count(css(".pegs li")) == 6
-  expect pairs_and_strays(tab) == ["609", "229"] and tab.texts(css("footer small")) == ["13 left"]
+  expect pairs_and_strays(tab) == (609, 229) and racks_left(tab) == 13
   expect tab.has_text(css(".panel"), "A closed rack hangs no more socks.")
 
   tab.click("Undo")
@@ -40,7 +38,7 @@ test "closing a rack moves no sock and changes no count, and once it's open it w
   expect tab.is_checked("Closed")
   tab.click("Closed")
   run_dry(tab)
-  expect pairs_and_strays(tab) == ["13,246", "23,508"]
+  expect pairs_and_strays(tab) == (13_246, 23_508)
   expect counts_at(tab, first_rack) == (2822, 27_222)
 }
 
@@ -62,8 +60,7 @@ test "a trial runs with a rack closed, and the book keeps those belts apart and 
   expect tab.is_visible("The belts have changed since this trial.")
   expect run_trial(tab) == "15,820"
   expect tab.texts(css(".totals")) == ["12,545 pairs and 24,910 strays in all."]
-  takings = tab.texts(css(".takings strong"))
-  expect (takings[0], takings[4]) == ("0", "3,239")
+  expect (takings(tab)[0], takings(tab)[4]) == (0, 3239)
   expect read_book(tab) == ["16,515 No rosette, 7 racks", "15,820 No rosette, 7 racks"]
 
   reload(tab)
@@ -85,10 +82,10 @@ test "a rack is still closed after a reload, and has been since the load began" 
   flip(tab, first_rack)
   reload(tab)
   expect counts_at(tab, first_rack) == (0, 0) and tab.count(css(".pegs li")) == 0
-  expect tab.is_checked("Closed") and pairs_and_strays(tab) == ["554", "206"]
+  expect tab.is_checked("Closed") and pairs_and_strays(tab) == (554, 206)
   tab.click("Closed")
   run_dry(tab)
-  expect pairs_and_strays(tab) == ["13,166", "23,668"]
+  expect pairs_and_strays(tab) == (13_166, 23_668)
   expect counts_at(tab, first_rack) == (2704, 26_364)
 }
 
@@ -114,7 +111,7 @@ test "closed racks stay closed through a new load, and a layout from the menu op
   wait(1s)
   expect closed_racks(tab) == starter_racks
   run_dry(tab)
-  expect pairs_and_strays(tab) == ["0", "50,000"]
+  expect pairs_and_strays(tab) == (0, 50_000)
   choose_layout(tab, "A few loops")
   wait(300ms)
   expect closed_racks(tab).is_empty()

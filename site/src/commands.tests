@@ -1,6 +1,7 @@
 // Playing with only a keyboard.
 import shading { vec2 }
 import test_tabs { css, wait }
+import ./helpers/figures { racks_left }
 import ./helpers/hands { click_on_page, point_on_page, steer_by, tap_in_hall, touch }
 import ./helpers/tabs { open_paused, opening_view }
 
@@ -23,11 +24,11 @@ test "the keyboard draws a loop, gives it a pattern and a rack, and erases it" {
   tab.press_in(css("canvas"), "r")
   steer_by(tab, 10, 6)
   tab.press("enter")
-  expect tab.texts(css("footer small")) == ["12 left"]
+  expect racks_left(tab) == 12
   tab.press("e")
   steer_by(tab, 4, 0)
   tab.press("space")
-  expect tab.texts(css("footer small")) == ["13 left"]
+  expect racks_left(tab) == 13
 }
 
 test "with each tool, on each kind of thing, Enter does what a click does" {

@@ -1,11 +1,10 @@
 // What the eraser takes, by mouse and by finger.
-import json
 import random
 import shading { Vec2, vec2 }
 import test_tabs { BrowserTab, css, wait }
 import ./editor { Editor }
 import ./helpers/controls { choose_layout, flip }
-import ./helpers/figures { counts_at }
+import ./helpers/figures { counts_at, remains, saved_belts }
 import ./helpers/hands { click_on_page, drag_through, finger_tap, point_in_hall, tap_in_hall }
 import ./helpers/picture { color_in_hall, has_hue, is_rubber, redraw }
 import ./helpers/plans { bridging_loop }
@@ -41,23 +40,12 @@ fn open_with_eraser(hand: Hand, stroke: [(Int, Int)] = []) -> BrowserTab {
   tab
 }
 
-fn saved_belts(tab: BrowserTab) -> Blueprint {
-  json.decode<Blueprint>(tab.stored(:local, "belts") else panic("nothing has been saved"))
-}
-
-// The strays, the loops and the racks that are left to place.
-fn remains(tab: BrowserTab) -> (Text, Int, Text) {
-  wait(200ms)
-  strays = tab.texts(css(".label strong"))[2]
-  (strays, saved_belts(tab).loops.size, tab.texts(css("footer small"))[0])
-}
-
 test "on a bridge, the eraser takes the loop that's on top" {
   set_time_limit(2m)
   hand = each(Hand.all)
   tab = open_with_eraser(hand, stroke: bridging_loop)
   hand.tap(tab, vec2(111.0, 35.0))
-  expect remains(tab) == ("229", 5, "13 left")
+  expect remains(tab) == (229, 5, 13)
   expect saved_belts(tab) == Blueprint.of(layouts.starter())
   tab.resize(1440, 810)
   tab.press("l")
@@ -69,7 +57,7 @@ test "where the lower loop shows, the eraser takes it and what rests on it, and 
   tab = open_with_eraser(:mouse, stroke: bridging_loop)
   bridge = saved_belts(tab).loops.last()
   Hand.mouse.tap(tab, vec2(97.0, 47.0))
-  expect remains(tab) == ("567", 4, "15 left") and saved_belts(tab).loops.last() == bridge
+  expect remains(tab) == (567, 4, 15) and saved_belts(tab).loops.last() == bridge
 }
 
 // ## The edges of a rack
@@ -81,14 +69,14 @@ test "on a rack's rim or the end of its barrier, the eraser takes only the rack"
   if is_closed { flip(tab, (54, 11)) }
   tab.press("e")
   tap_in_hall(tab, point)
-  expect remains(tab) == ("235", 5, "14 left")
+  expect remains(tab) == (235, 5, 14)
 }
 
 test "on the belt beside a rack, the eraser takes the loop with its rack" {
   set_time_limit(2m)
   tab = open_with_eraser(:mouse)
   tap_in_hall(tab, vec2(64.0, 7.0))
-  expect remains(tab) == ("383", 4, "14 left")
+  expect remains(tab) == (383, 4, 14)
 }
 
 test "with the other tools, a click on the end of a barrier opens the rack's card" {
@@ -102,7 +90,7 @@ test "with the other tools, a click on the end of a barrier opens the rack's car
     tap_in_hall(tab, vec2(58.0, 7.0))
     wait(300ms)
     expect tab.texts(css(".panel h2")) == ["Peg rack"] and tab.is_checked("Closed")
-    expect tab.count(css(".toast")) == 0 and remains(tab) == ("229", 5, "13 left")
+    expect tab.count(css(".toast")) == 0 and remains(tab) == (229, 5, 13)
   }
 }
 
@@ -114,15 +102,15 @@ test "after a click on the hall, Space does nothing, and Enter only shows the cr
   choose_layout(tab, "Rainbow")
   tap_in_hall(tab, vec2(185.0, 60.0))
   before = remains(tab)
-  expect (before.1, before.2) == (7, "12 left")
+  expect (before.1, before.2) == (7, 12)
   for (key, crosshairs) in [("space", 0), ("space", 0), ("enter", 1)] {
     tab.press(key)
     expect remains(tab) == before and tab.count(css(".crosshair")) == crosshairs
   }
 
   tab.press("space")
-  (_, loops, racks_left) = remains(tab)
-  expect (loops, racks_left) == (6, "13 left")
+  after = remains(tab)
+  expect (after.1, after.2) == (6, 13)
 }
 
 // ## Double taps
@@ -138,16 +126,16 @@ test "a double tap with the eraser takes only the rack, and a later tap takes it
   (hand, rack) = (each(Hand.all), vec2(104.0, 82.0))
   tab = open_with_eraser(hand)
   hand.double_tap(tab, rack)
-  expect remains(tab) == ("235", 5, "14 left")
+  expect remains(tab) == (235, 5, 14)
   wait(1s)
   hand.tap(tab, rack)
-  expect remains(tab) == ("567", 3, "15 left")
+  expect remains(tab) == (567, 3, 15)
 
   // Each was one step.
   tab.press("ctrl+z")
-  expect remains(tab) == ("567", 5, "14 left")
+  expect remains(tab) == (567, 5, 14)
   tab.press("ctrl+z")
-  expect remains(tab) == ("567", 5, "13 left") and tab.is_disabled("Undo")
+  expect remains(tab) == (567, 5, 13) and tab.is_disabled("Undo")
 }
 
 test "a double tap on a bridge takes only the bridge" {
@@ -155,14 +143,14 @@ test "a double tap on a bridge takes only the bridge" {
   hand = each(Hand.all)
   tab = open_with_eraser(hand, stroke: bridging_loop)
   hand.double_tap(tab, vec2(111.0, 35.0))
-  expect remains(tab) == ("229", 5, "13 left")
+  expect remains(tab) == (229, 5, 13)
 }
 
 test "the eraser takes two racks that are far apart, however quickly they're clicked" {
   set_time_limit(2m)
   tab = open_with_eraser(:mouse)
   for rack in [vec2(104.0, 82.0), vec2(54.0, 11.0)] { tap_in_hall(tab, rack) }
-  expect remains(tab) == ("241", 5, "15 left")
+  expect remains(tab) == (241, 5, 15)
 }
 
 // Three of these are by one rack, at 19, 21 and 38 pixels from the first.
@@ -208,10 +196,10 @@ test "a click that erased nothing holds back no other, and one that did holds ba
   for x in [126.0, 124.0] { tap_in_hall(tab, vec2(F32(x), 106.0)) }
   tab.press("r")
   tap_in_hall(tab, vec2(124.0, 106.0))
-  expect remains(tab) == ("235", 5, "14 left")
+  expect remains(tab) == (235, 5, 14)
   wait(1s)
   tap_in_hall(tab, vec2(124.0, 106.0))
-  expect remains(tab) == ("235", 5, "13 left")
+  expect remains(tab) == (235, 5, 13)
 }
 
 test "the picture has the bridge on top, and the eraser's chalk marks it and not the loop below" {

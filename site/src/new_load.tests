@@ -1,29 +1,28 @@
 // Starting a new load, which throws the quilt away.
 import shading { vec2 }
-import test_tabs { BrowserTab, css, wait }
+import test_tabs { css, wait }
 import ./helpers/controls { choose_new_load }
+import ./helpers/figures { hall_figures, racks_left, tally }
 import ./helpers/hands { drag_through, tap_in_hall }
 import ./helpers/tabs { open_paused }
 
 with test_tabs
 
-fn figures(tab: BrowserTab) -> List<Text> { tab.texts(css(".equation, .label, footer small")) }
-
 test "a new load asks first if there are pairs to lose, and only a yes takes them" {
   set_time_limit(2m)
   tab = open_paused()
-  before = figures(tab)
+  before = hall_figures(tab)
   choose_new_load(tab)
-  expect figures(tab) == before
+  expect hall_figures(tab) == before
   expect tab.texts(css("dialog p")) == ["The quilt's 609 pairs will be thrown away."]
   tab.click("Keep the quilt")
   wait(200ms)
-  expect figures(tab) == before and tab.count(css("dialog")) == 0
+  expect hall_figures(tab) == before and tab.count(css("dialog")) == 0
 
   choose_new_load(tab)
   tab.click("Throw it away")
   wait(200ms)
-  expect figures(tab) == [
+  expect tab.texts(css(".equation, .label, footer small")) == [
     "50,000 still to pour",
     "0 pairs for the quilt",
     "0 straysTip back",
@@ -45,7 +44,7 @@ test "Escape declines, and no key works a shortcut behind the question" {
   tap_in_hall(tab, vec2(74.0, 63.0))
   wait(200ms)
   before = (tab.screen(), tab.texts(css("[aria-pressed=true]")), tab.bounding_boxes(css(".label")))
-  expect tab.texts(css("footer small")) == ["12 left"]
+  expect racks_left(tab) == 12
 
   choose_new_load(tab)
   for key in ["e", "p", "f", "ctrl+z", "escape"] { tab.press(key) }
@@ -56,19 +55,19 @@ test "Escape declines, and no key works a shortcut behind the question" {
 
   // The shortcuts work again.
   tab.press("ctrl+z")
-  expect tab.texts(css("footer small")) == ["13 left"]
+  expect racks_left(tab) == 13
 }
 
 test "the keyboard can answer either way, and Enter alone keeps the quilt" {
   set_time_limit(2m)
   tab = open_paused()
-  for (keys, pairs) in [("enter", "609"), ("tab space", "0")] {
+  for (keys, pairs) in [("enter", 609), ("tab space", 0)] {
     tab.press_in("Start over", "enter")
     for key in ["end", "enter"] { tab.press(key) }
     expect tab.is_visible("Start a new load?")
     for key in keys.split(' ') { tab.press(key) }
     wait(1s)
-    expect tab.texts(css(".equation strong"))[0] == pairs and tab.is_focused("Start over")
+    expect tally(tab).pairs == pairs and tab.is_focused("Start over")
   }
 }
 
@@ -79,18 +78,19 @@ test "the belts wait for the answer, so the count stays true, and then run on" {
   wait(1s)
   choose_new_load(tab)
   wait(2s)
-  pairs = tab.texts(css(".equation strong"))[0]
-  expect tab.texts(css("dialog p")) == ["The quilt's {pairs} pairs will be thrown away."]
+  pairs = tally(tab).pairs
+  expect tab.texts(css("dialog p"))
+    == ["The quilt's {pairs.with_commas()} pairs will be thrown away."]
   tab.click("Keep the quilt")
   wait(1s)
-  expect tab.texts(css(".equation strong"))[0] != pairs
+  expect tally(tab).pairs != pairs
 }
 
 test "the question fits a phone, and a finger can answer either way" {
   set_time_limit(2m)
   (width, height) = each((320, 568), (568, 320))
   tab = open_paused(window: (width, height), has_touch: true)
-  for (answer, pairs) in [("Keep the quilt", "609"), ("Throw it away", "0")] {
+  for (answer, pairs) in [("Keep the quilt", 609), ("Throw it away", 0)] {
     tab.tap("Start over")
     tab.tap("A new load of socks")
     for box in tab.bounding_boxes(css("dialog, dialog button")) {
@@ -101,6 +101,6 @@ test "the question fits a phone, and a finger can answer either way" {
     expect not tab.overflows_horizontally(css("dialog"))
     tab.tap(answer)
     wait(1s)
-    expect tab.texts(css(".equation strong"))[0] == pairs
+    expect tally(tab).pairs == pairs
   }
 }

@@ -1,8 +1,8 @@
 // Several tabs, which have a hall each and one set of saved belts between them.
 import random
-import test_tabs { BrowserTab, css, wait }
+import test_tabs { BrowserTab, wait }
 import ./helpers/controls { choose_layout, flip }
-import ./helpers/figures { hall_figures }
+import ./helpers/figures { hall_figures, pairs_and_strays, racks_left }
 import ./helpers/tabs { open_paused, reload }
 import ./plan/layouts { Layout }
 
@@ -37,7 +37,7 @@ fn rival_tabs() -> (BrowserTab, BrowserTab) {
 test "a tab whose belts another has replaced says so, and asks even once that's put away" {
   set_time_limit(5m)
   (first, second) = rival_tabs()
-  expect not asks_to_reload(second) and second.texts(css(".label strong"))[1..3] == ["554", "206"]
+  expect not asks_to_reload(second) and pairs_and_strays(second) == (554, 206)
   expect notices([first, second]) == [true, false]
   if each(false, true) {
     first.click("OK")
@@ -53,7 +53,7 @@ test "a change saves a tab's belts again, and tabs with the same belts have noth
   flip(first, (159, 28))
   first.click("Undo")
   expect notices([first, second]) == [false, true]
-  expect not asks_to_reload(first) and first.texts(css(".label strong"))[1..3] == ["866", "159"]
+  expect not asks_to_reload(first) and pairs_and_strays(first) == (866, 159)
   choose_layout(second, "Rainbow")
   expect notices([first, second]) == [false, false]
   expect not asks_to_reload(first) and not asks_to_reload(second)
@@ -72,10 +72,10 @@ test "a tab whose belts were replaced goes on asking if the other's are cleared 
 
 // ## Any order of changes
 
-table racks_left(layout: Layout) -> Str {
-  :starter   => "13 left"
-  :rainbow   => "12 left"
-  :bare_ring => "20 left"
+table racks_left_by(layout: Layout) -> Int {
+  :starter   => 13
+  :rainbow   => 12
+  :bare_ring => 20
 }
 
 // `is_overtaken` says that another tab has changed the saved belts since this one saved or opened.
@@ -114,9 +114,7 @@ test "whatever three tabs do, one asks before it's left just when its belts woul
     }
 
     expect notices(tabs) == halls.map(hall => hall.is_overtaken and hall.belts != saved)
-    for index, tab in tabs {
-      expect tab.texts(css("footer small")) == [racks_left(halls[index].belts)]
-    }
+    for index, tab in tabs { expect racks_left(tab) == racks_left_by(halls[index].belts) }
   }
 }
 

@@ -2,6 +2,7 @@
 import shading { vec2 }
 import test_tabs { BoundingBox, BrowserTab, css, wait }
 import ./helpers/controls { run_trial }
+import ./helpers/figures { labels }
 import ./helpers/hands { point_on_page, tap_in_hall }
 import ./helpers/tabs { open_paused, resize, usual_window, view_in }
 import ./plan/layouts
@@ -111,7 +112,7 @@ test "in any large window, a result shows its chart and its line, and hides no l
   tab.click("20×")
   wait(35s)
   tab.click("Pause")
-  expect tab.texts(css(".label strong"))[2].size == "10,000".size
+  expect labels(tab).strays >= 10_000
 
   // A result is at its tallest when the belts have changed, and the longest name is under its
   // chart.

@@ -2,7 +2,7 @@
 import shading { vec2 }
 import test_tabs { BrowserTab, css, wait }
 import ./helpers/controls { choose_layout, open_rack_card, run_dry, run_trial }
-import ./helpers/figures { counts_at, number_in }
+import ./helpers/figures { Labels, counts_at, labels, takings, tally }
 import ./helpers/hands { tap_in_hall }
 import ./helpers/plans { starter_racks }
 import ./helpers/tabs { open_paused, reload }
@@ -13,8 +13,6 @@ with test_tabs
 fn starter_counts(tab: BrowserTab) -> List<(Int, Int)> {
   starter_racks.map(place => counts_at(tab, place))
 }
-
-fn quilt_pairs(tab: BrowserTab) -> Int { number_in(tab.texts(css(".equation strong"))[0]) }
 
 test "a rack's card keeps its counts when the belts run dry, and when the strays are tipped back" {
   set_time_limit(5m)
@@ -29,7 +27,7 @@ test "a rack's card keeps its counts when the belts run dry, and when the strays
     (195, 41_438),
   ]
 
-  expect tab.texts(css(".label strong")) == ["0", "13,246", "23,508"]
+  expect labels(tab) == Labels { unpoured: 0, pairs: 13_246, strays: 23_508 }
   for place in starter_racks {
     open_rack_card(tab, place)
     expect tab.count(css(".pegs")) == 1 and tab.count(css(".pegs li")) == 0
@@ -37,12 +35,12 @@ test "a rack's card keeps its counts when the belts run dry, and when the strays
 
   tab.click("Tip them back in")
   wait(500ms)
-  expect tab.texts(css(".label strong"))[0] == "23,508" and starter_counts(tab) == dry
+  expect labels(tab).unpoured == 23_508 and starter_counts(tab) == dry
 
   run_dry(tab)
   later = starter_counts(tab)
   for k, (pairs, socks) in later { expect pairs >= dry[k].0 and socks >= dry[k].1 }
-  expect later.sum(it => it.0) == quilt_pairs(tab) > 13_246
+  expect later.sum(it => it.0) == tally(tab).pairs > 13_246
 }
 
 test "taking a rack down starts its counts afresh, and a new load starts every rack's" {
@@ -79,5 +77,5 @@ test "once the opening load has run dry, a trial labels each rack with the pairs
 
   expect pairs.size == 8 and pairs.sum() == 19_096
   _ = run_trial(tab)
-  expect tab.texts(css(".takings strong")).map(number_in) == pairs
+  expect takings(tab) == pairs
 }

@@ -1,7 +1,7 @@
 import shading { vec2 }
-import test_tabs { BrowserTab, css, wait }
+import test_tabs { css, wait }
 import ./helpers/controls { choose_layout, run_trial }
-import ./helpers/figures { hall_figures }
+import ./helpers/figures { Labels, hall_figures, labels, racks_left, tally }
 import ./helpers/hands { drag_through, tap_in_hall }
 import ./helpers/plans { backward_loop }
 import ./helpers/tabs { open_paused, reload }
@@ -22,7 +22,7 @@ test "the page opens on the latest belts, with nothing to undo, and doesn't ask 
   tab.click("Undo")
   reload(tab)
   expect tab.browser_messages().is_empty() and not tab.is_visible(unusable)
-  expect tab.texts(css(".label strong")) == ["46,688", "640", "183"]
+  expect labels(tab) == Labels { unpoured: 46_688, pairs: 640, strays: 183 }
   expect tab.is_disabled("Undo") and tab.is_disabled("Redo")
   expect run_trial(tab) == "17,413"
 }
@@ -48,7 +48,7 @@ test "saved belts that are unreadable or break a rule aren't used, and the page 
     tab.store(:local, belts_key, text)
     reload(tab)
     expect tab.is_visible(unusable) and hall_figures(tab) == opening
-    expect tab.texts(css(".label strong"))[1] == "609"
+    expect labels(tab).pairs == 609
   }
 
   tab.click("OK")
@@ -59,7 +59,7 @@ test "saved belts that are unreadable or break a rule aren't used, and the page 
   choose_layout(tab, "Rainbow")
   expect not tab.is_visible(unusable)
   reload(tab)
-  expect not tab.is_visible(unusable) and tab.texts(css("footer small")) == ["12 left"]
+  expect not tab.is_visible(unusable) and racks_left(tab) == 12
 }
 
 test "if the belts can't be saved, the page says so and asks before leaving, until they can" {
@@ -87,11 +87,7 @@ test "a save that works makes up for one that failed" {
   }
 
   reload(tab)
-  expect tab.browser_messages().is_empty() and tab.texts(css("footer small")) == ["11 left"]
-}
-
-fn pairs(tab: BrowserTab) -> Int {
-  tab.texts(css(".equation strong"))[0].replace(",", "").to_int() else panic("not a number")
+  expect tab.browser_messages().is_empty() and racks_left(tab) == 11
 }
 
 test "the browser asks before leaving a quilt of 5,000 pairs, but not a smaller one" {
@@ -106,11 +102,11 @@ test "the browser asks before leaving a quilt of 5,000 pairs, but not a smaller 
     ("¼×", 0, 250ms),
   ] {
     tab.click(speed)
-    while pairs(tab) < least - short { wait(step) }
+    while tally(tab).pairs < least - short { wait(step) }
   }
 
   tab.click("Pause")
-  expect least <= pairs(tab) < least + 4
+  expect least <= tally(tab).pairs < least + 4
   reload(tab)
   expect tab.browser_messages().size == questions
 }
@@ -123,5 +119,5 @@ test "a tab doesn't change the belts in another's hall, and the latest are kept"
   wait(1s)
   expect hall_figures(second) == before
   reload(second)
-  expect second.texts(css("footer small")) == ["12 left"]
+  expect racks_left(second) == 12
 }

@@ -1,5 +1,6 @@
 import shading { vec2 }
 import test_tabs { BrowserTab, css, open_tab, wait }
+import ./helpers/figures { Tally, labels, tally }
 import ./helpers/hands { drag_through, tap_in_hall }
 import ./helpers/plans { backward_loop, dip }
 import ./helpers/tabs { open_paused, open_running }
@@ -7,12 +8,6 @@ import ./plan/layouts
 import ./world { World }
 
 with test_tabs
-
-// The pairs, the singles and the socks poured in.
-fn figures(tab: BrowserTab) -> List<Int> {
-  tab.texts(css(".equation strong"))
-    .map(text => text.replace(",", "").to_int() else panic("not a number"))
-}
 
 test "a browser with no GPU is told what's missing" {
   tab = open_tab("/")
@@ -35,10 +30,10 @@ test "the tally shows the laundry's own figures" {
 test "the speed buttons set how fast socks are poured, and the sum always holds" {
   tab = open_paused()
   for (button, per_second) in [("¼×", 9), ("1×", 36), ("4×", 144), ("20×", 720), ("Pause", 0)] {
-    before = figures(tab)[2]
+    before = tally(tab).poured
     tab.click(button)
     wait(2s)
-    [pairs, singles, poured] = figures(tab) else panic("a figure is missing")
+    Tally { pairs, singles, poured } = tally(tab)
     expect (poured - before - 2 * per_second).abs() <= 3
     expect 2 * pairs + singles == poured
   }
@@ -69,12 +64,12 @@ test "the labels count the socks, and stay with the hall as it's dragged and zoo
 
 test "tipping the strays back takes them out of the sum, and puts them in the well" {
   tab = open_paused()
-  before = figures(tab)
+  Tally { pairs, singles, poured } = tally(tab)
   strays = World.opening().laundry.strays.size
   tab.click("Tip back")
   wait(200ms)
-  expect figures(tab) == [before[0], before[1] - strays, before[2] - strays]
-  expect tab.texts(css(".label strong"))[0] == (46_688 + strays).with_commas()
+  expect tally(tab) == Tally { pairs, singles: singles - strays, poured: poured - strays }
+  expect labels(tab).unpoured == 46_688 + strays
   expect tab.is_disabled("Tip back")
 }
 
@@ -84,7 +79,7 @@ test "a whole load runs dry, and a new one can be started" {
   tab.set_frame_rate(4)
   tab.click("20×")
   wait(80s)
-  [pairs, singles, poured] = figures(tab) else panic("a figure is missing")
+  Tally { pairs, singles, poured } = tally(tab)
   expect poured == 50_000 == 2 * pairs + singles
   twins_left = (singles - World.opening().odd_socks) / 2
   expect tab.texts(css(".ending p"))
@@ -95,12 +90,12 @@ test "a whole load runs dry, and a new one can be started" {
   expect tab.texts(css("dialog p")) == ["The quilt's 13,246 pairs will be thrown away."]
   tab.click("Keep the quilt")
   wait(1s)
-  expect figures(tab) == [pairs, singles, poured] and tab.count(css(".ending")) == 1
+  expect tally(tab) == Tally { pairs, singles, poured } and tab.count(css(".ending")) == 1
 
   tab.click("Start a new load")
   tab.click("Throw it away")
   wait(500ms)
-  expect figures(tab) == [0, 0, 0] and tab.count(css(".ending")) == 0
+  expect tally(tab) == Tally { pairs: 0, singles: 0, poured: 0 } and tab.count(css(".ending")) == 0
 }
 
 test "the closing notice comes even if a loop keeps one color from the chute" {
@@ -129,13 +124,13 @@ test "a new load runs on the player's own belts, forks and racks" {
   tab.click("A new load of socks")
   tab.click("Throw it away")
   wait(200ms)
-  expect figures(tab) == [0, 0, 0]
+  expect tally(tab) == Tally { pairs: 0, singles: 0, poured: 0 }
   tab.click("20×")
   wait(2s)
 
   // The card and the tally are both of the laundry. Its only rack has made every pair.
   expect tab.count(css(".pegs li")) == tab.count(css(".pegs li[aria-label^=large]")) > 0
-  expect tab.texts(css(".panel p"))[1].starts_with("It has made {figures(tab)[0]} pairs from")
+  expect tab.texts(css(".panel p"))[1].starts_with("It has made {tally(tab).pairs} pairs from")
 }
 
 test "the keys pick up tools, and the guide has advice for each until it's closed" {

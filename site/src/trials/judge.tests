@@ -1,16 +1,14 @@
 import shading { vec2 }
-import test_tabs { BrowserTab, css, wait }
+import test_tabs { css, wait }
 import ../helpers/controls { await_score, choose_layout, run_trial }
-import ../helpers/figures { hall_figures }
+import ../helpers/figures { hall_figures, pairs_and_strays, racks_left, takings, tally }
 import ../helpers/hands { tap_in_hall }
 import ../helpers/plans { starter_racks, to_point }
 import ../helpers/tabs { open_paused, opening_view }
 
 with test_tabs
 
-const starter_takings: List<Text> = ["2,822", "2,673", "2,264", "2,166", "2,215", "911", "195"]
-
-fn takings(tab: BrowserTab) -> List<Text> { tab.texts(css(".takings strong")) }
+const starter_takings: List<Int> = [2822, 2673, 2264, 2166, 2215, 911, 195]
 
 test "a trial of the paused hall gives its result, labels the racks and changes nothing" {
   set_time_limit(5m)
@@ -34,7 +32,7 @@ test "a trial of the paused hall gives its result, labels the racks and changes 
   }
 
   expect hall_figures(tab) == before and tab.is_disabled("Undo")
-  expect tab.texts(css(".label strong"))[1..3] == ["609", "229"]
+  expect pairs_and_strays(tab) == (609, 229)
 
   // A label doesn't keep a tap from its rack, and the rack's card doesn't put the result away.
   tap_in_hall(tab, vec2(104.0, 82.0))
@@ -48,7 +46,7 @@ test "a trial is of the belts as they stood, and the labels show only while the 
   tab = open_paused()
   for key in ["r", "t"] { tab.press(key) }
   tap_in_hall(tab, vec2(74.0, 51.0))
-  expect tab.is_visible("Cancel") and tab.texts(css("footer small")) == ["12 left"]
+  expect tab.is_visible("Cancel") and racks_left(tab) == 12
 
   // Only one runs at a time.
   tab.press("t")
@@ -63,7 +61,7 @@ test "a trial is of the belts as they stood, and the labels show only while the 
   choose_layout(tab, "A few loops")
   expect takings(tab) == starter_takings
   tab.click("Undo")
-  expect run_trial(tab) == "17,015" and takings(tab)[7] == "3,613"
+  expect run_trial(tab) == "17,015" and takings(tab)[7] == 3613
 }
 
 test "a trial is of the opening load, even after a new one" {
@@ -113,5 +111,5 @@ test "a running hall goes on just the same, with a trial or without" {
   for tab in [tried, untried] { tab.click("4×") }
   expect run_trial(tried) == "16,515"
   expect hall_figures(tried) == hall_figures(untried)
-  expect tried.texts(css(".equation strong"))[0] != "609"
+  expect tally(tried).pairs != 609
 }

@@ -2,7 +2,7 @@ import json
 import shading { vec2 }
 import test_tabs { BrowserTab, css, wait }
 import ../helpers/controls { await_score, choose_layout, run_trial }
-import ../helpers/figures { hall_figures }
+import ../helpers/figures { Labels, hall_figures, labels, racks_left, takings, tally }
 import ../helpers/hands { tap_in_hall }
 import ../helpers/records { fill_book, full_book, lay_out_entry, read_book, store_entry }
 import ../helpers/tabs { open_paused, reload }
@@ -48,11 +48,6 @@ test "a sixth trial drops the worst from the book for good, or else has no place
   expect read_book(tab) == full_book[1..3] + ["17,015 No rosette, 8 racks", full_book[3]]
 }
 
-fn tally(tab: BrowserTab) -> List<Int> {
-  tab.texts(css(".equation strong, .label strong"))
-    .map(text => text.replace(",", "").to_int() else panic("not a number"))
-}
-
 test "Lay out is one step of Undo that keeps the quilt, and its belts outlast a reload" {
   set_time_limit(5m)
   tab = open_paused()
@@ -62,10 +57,10 @@ test "Lay out is one step of Undo that keeps the quilt, and its belts outlast a 
   wait(10s)
   tab.click("Pause")
   wait(200ms)
-  [_, _, strays, pairs, singles, poured] = tally(tab) else panic("a figure is missing")
+  (sum, strays) = (tally(tab), labels(tab).strays)
   lay_out_entry(tab, "third")
-  expect tally(tab)[3..] == [pairs, singles, poured] and 2 * pairs + singles == poured
-  expect tally(tab)[2] > strays and tab.texts(css("footer small")) == ["13 left"]
+  expect tally(tab) == sum and 2 * sum.pairs + sum.singles == sum.poured
+  expect labels(tab).strays > strays and takings(tab).is_empty() and racks_left(tab) == 13
 
   // By now there are socks on its loops, which would fall if those were built again.
   tab.click("1×")
@@ -76,12 +71,12 @@ test "Lay out is one step of Undo that keeps the quilt, and its belts outlast a 
   lay_out_entry(tab, "third")
   expect hall_figures(tab) == before
   tab.click("Undo")
-  expect tab.texts(css("footer small")) == ["12 left"]
+  expect racks_left(tab) == 12
 
   tab.click("Redo")
   reload(tab)
   expect tab.browser_messages().is_empty() and read_book(tab) == full_book
-  expect tab.texts(css(".label strong"))[1..] == ["640", "183"]
+  expect labels(tab) == Labels { unpoured: 46_688, pairs: 640, strays: 183 }
   expect run_trial(tab) == "17,413" and standing(tab) == "It's third in the record book."
 }
 
@@ -93,14 +88,14 @@ test "the keyboard opens the book, lays out an entry, and deletes one only after
   for key in ["tab", "tab", "enter"] { tab.press(key) }
   expect tab.is_visible("The belts that scored 24,528 will be struck from the book.")
   for key in ["escape", "shift+tab", "enter"] { tab.press(key) }
-  expect tab.texts(css("footer small")) == ["12 left"] and tab.is_focused("Record book")
+  expect racks_left(tab) == 12 and tab.is_focused("Record book")
   wait(1s)
   expect read_book(tab) == full_book
 
   tab.press_in("Record book", "enter")
   for key in ["tab", "tab", "enter", "tab", "space"] { tab.press(key) }
   wait(1s)
-  expect tab.texts(css(".feat")) == full_book[1..] and tab.texts(css("footer small")) == ["12 left"]
+  expect tab.texts(css(".feat")) == full_book[1..] and racks_left(tab) == 12
   tab.press("tab")
   expect tab.is_focused("Lay out the first")
 }
@@ -121,7 +116,7 @@ test "bad entries and bad belts leave the rest of the book whole" {
   )
   tab.store(:local, "belts", "torn")
   reload(tab)
-  expect read_book(tab) == full_book and tab.texts(css(".label strong"))[1] == "609"
+  expect read_book(tab) == full_book and labels(tab).pairs == 609
 }
 
 // The page wrote this entry before racks could close.
@@ -133,7 +128,7 @@ test "belts and a book from before racks could close open as they were, with eve
   tab.store_file("book/old", old_entry)
   tab.store(:local, "belts", json.parse(old_entry).at("belts").json())
   reload(tab)
-  expect tab.count(css(".mishap")) == 0 and tab.texts(css("footer small")) == ["18 left"]
+  expect tab.count(css(".mishap")) == 0 and racks_left(tab) == 18
   expect read_book(tab) == ["7,067 No rosette, 2 racks"]
   expect run_trial(tab) == "7,067" and read_book(tab) == ["7,067 No rosette, 2 racks"]
 
@@ -175,7 +170,7 @@ test "two tabs share the book, even if their trials end together" {
   expect run_trial(second) == "16,515" and await_score(first) == "24,528"
   for tab in [first, second] { expect read_book(tab) == [full_book[0], full_book[3]] }
   expect standing(second) == "It's second in the record book."
-  expect second.is_disabled("Undo") and second.texts(css("footer small")) == ["13 left"]
+  expect second.is_disabled("Undo") and racks_left(second) == 13
 }
 
 test "whatever is pressed, with a full book and reloads among the steps, the page carries on" {
@@ -206,5 +201,5 @@ test "the book fits a phone, where a finger can lay out and delete" {
   wait(1s)
   expect tab.texts(css(".feat")) == full_book[..4]
   tab.tap("Lay out the first")
-  expect tab.texts(css("footer small")) == ["12 left"] and tab.count(css(".book")) == 0
+  expect racks_left(tab) == 12 and tab.count(css(".book")) == 0
 }

@@ -1,6 +1,7 @@
 // Playing with fingers, on a phone.
 import shading { Vec2, vec2 }
 import test_tabs { BrowserTab, css, wait }
+import ../helpers/figures { racks_left }
 import ../helpers/hands { finger_tap, slide, touch }
 import ../helpers/tabs { open_phone, phone_view }
 import ../plan/hall
@@ -52,10 +53,10 @@ test "a finger draws a loop, and taps give it a pattern and a rack, and erase it
 
   tab.tap("Place a rack")
   finger_tap(tab, phone_view.on_page(vec2(100.0, 94.0)))
-  expect tab.texts(css("footer small")) == ["12 left"]
+  expect racks_left(tab) == 12
   tab.tap("Erase")
   finger_tap(tab, phone_view.on_page(vec2(110.0, 94.0)))
-  expect tab.texts(css("footer small")) == ["13 left"]
+  expect racks_left(tab) == 13
 }
 
 test "a tap on a belt follows the sock that's there, and draws nothing" {
@@ -118,7 +119,7 @@ test "two fingers that touch and lift aren't a tap, so they erase nothing" {
   for finger in 1..=2 { tab.finger_up(finger: finger) }
   expect tab.is_disabled("Undo")
   finger_tap(tab, rack)
-  expect tab.texts(css("footer small")) == ["14 left"]
+  expect racks_left(tab) == 14
 }
 
 test "an interrupted touch builds nothing, and the next one works" {
