@@ -1,5 +1,6 @@
+// The picture that the GPU draws, and how the page gets on without one.
 import shading { Vec2, direction, vec2 }
-import test_tabs { BrowserTab, css, wait }
+import test_tabs { BrowserTab, css, open_tab, wait }
 import ./helpers/figures { tally }
 import ./helpers/picture { color_in_hall, has_hue, is_brass, is_floor, is_rubber, redraw }
 import ./helpers/tabs { open_with_gpu }
@@ -152,6 +153,12 @@ test "the camera closes in on a followed sock, and the spotlight dims all but it
   expect middle.any(color => has_hue(color, sock.pattern.color))
   far_floor = tab.color_at(css("canvas"), 720.0, 70.0)
   expect 110 < far_floor.g < 175
+}
+
+test "a browser with no GPU is told what's missing" {
+  tab = open_tab("/")
+  wait(100ms)
+  expect tab.is_visible("This page needs WebGPU.")
 }
 
 test "the laundry carries on when the GPU is lost, and is drawn again when it comes back" {

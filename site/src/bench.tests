@@ -1,3 +1,4 @@
+// Drawing, pointing and undoing with a mouse.
 import shading { vec2 }
 import test_tabs { css, wait }
 import ./helpers/controls { choose_layout }

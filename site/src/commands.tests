@@ -1,7 +1,8 @@
 // Playing with only a keyboard.
 import shading { vec2 }
 import test_tabs { css, wait }
-import ./helpers/figures { racks_left }
+import ./helpers/controls { choose_layout }
+import ./helpers/figures { racks_left, remains }
 import ./helpers/hands { click_on_page, point_on_page, steer_by, tap_in_hall, touch }
 import ./helpers/tabs { open_paused, opening_view }
 
@@ -83,6 +84,24 @@ test "the crosshair shows while the keys have the hall, and a mouse doesn't spoi
   expect tab.is_disabled("Undo")
 }
 
+test "after a click on the hall, Space does nothing, and Enter only shows the crosshair" {
+  set_time_limit(2m)
+  tab = open_paused()
+  tab.press("e")
+  choose_layout(tab, "Rainbow")
+  tap_in_hall(tab, vec2(185.0, 60.0))
+  before = remains(tab)
+  expect (before.1, before.2) == (7, 12)
+  for (key, crosshairs) in [("space", 0), ("space", 0), ("enter", 1)] {
+    tab.press(key)
+    expect remains(tab) == before and tab.count(css(".crosshair")) == crosshairs
+  }
+
+  tab.press("space")
+  after = remains(tab)
+  expect (after.1, after.2) == (6, 13)
+}
+
 type Hiding = click | nudge | touch | leave_and_return
 
 test "however the crosshair went, with each tool, Space does nothing and Enter only shows it" {
@@ -128,4 +147,21 @@ test "an arrow moves the hall a little, and with Shift by a tenth of the window"
   tab.press("shift+down")
   after = tab.bounding_boxes(css(".label"))[0]
   expect (before.x - after.x).is_near(16.0, 0.5) and (before.y - after.y).is_near(81.0, 0.5)
+}
+
+test "the keys pick up tools, and the guide has advice for each until it's closed" {
+  tab = open_paused()
+  expect tab.texts(css(".advice strong"))[0] == "Drag from a belt to a belt"
+  tab.press("r")
+  expect tab.texts(css(".advice strong")) == ["Tap a belt"]
+  tab.press("e")
+  expect tab.texts(css(".advice strong")) == ["Tap a rack or a loop"]
+  tab.click("Close")
+  expect tab.count(css(".advice")) == 0
+  tab.press("f")
+  wait(200ms)
+  expect tab.texts(css(".panel h2")) == ["Following"]
+  tab.press("escape")
+  tab.click("Guide")
+  expect tab.texts(css(".advice strong"))[0] == "Drag from a belt to a belt"
 }

@@ -94,25 +94,6 @@ test "with the other tools, a click on the end of a barrier opens the rack's car
   }
 }
 
-// ## The keys
-
-test "after a click on the hall, Space does nothing, and Enter only shows the crosshair" {
-  set_time_limit(2m)
-  tab = open_with_eraser(:mouse)
-  choose_layout(tab, "Rainbow")
-  tap_in_hall(tab, vec2(185.0, 60.0))
-  before = remains(tab)
-  expect (before.1, before.2) == (7, 12)
-  for (key, crosshairs) in [("space", 0), ("space", 0), ("enter", 1)] {
-    tab.press(key)
-    expect remains(tab) == before and tab.count(css(".crosshair")) == crosshairs
-  }
-
-  tab.press("space")
-  after = remains(tab)
-  expect (after.1, after.2) == (6, 13)
-}
-
 // ## Double taps
 
 fn Hand.double_tap(self, tab: BrowserTab, point: Vec2) {

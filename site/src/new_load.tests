@@ -1,10 +1,12 @@
 // Starting a new load, which throws the quilt away.
 import shading { vec2 }
 import test_tabs { css, wait }
-import ./helpers/controls { choose_new_load }
-import ./helpers/figures { hall_figures, racks_left, tally }
+import ./helpers/controls { choose_layout, choose_new_load }
+import ./helpers/figures { Tally, hall_figures, racks_left, tally }
 import ./helpers/hands { drag_through, tap_in_hall }
+import ./helpers/plans { dip }
 import ./helpers/tabs { open_paused }
+import ./world { World }
 
 with test_tabs
 
@@ -103,4 +105,49 @@ test "the question fits a phone, and a finger can answer either way" {
     wait(1s)
     expect tally(tab).pairs == pairs
   }
+}
+
+test "a whole load runs dry, and a new one can be started" {
+  set_time_limit(3m)
+  tab = open_paused()
+  tab.set_frame_rate(4)
+  tab.click("20×")
+  wait(80s)
+  Tally { pairs, singles, poured } = tally(tab)
+  expect poured == 50_000 == 2 * pairs + singles
+  twins_left = (singles - World.opening().odd_socks) / 2
+  expect tab.texts(css(".ending p"))
+    == ["The strays could still make {twins_left.with_commas()} pairs."]
+
+  tab.click("Pause")
+  tab.click("Start a new load")
+  expect tab.texts(css("dialog p")) == ["The quilt's 13,246 pairs will be thrown away."]
+  tab.click("Keep the quilt")
+  wait(1s)
+  expect tally(tab) == Tally { pairs, singles, poured } and tab.count(css(".ending")) == 1
+
+  tab.click("Start a new load")
+  tab.click("Throw it away")
+  wait(500ms)
+  expect tally(tab) == Tally { pairs: 0, singles: 0, poured: 0 } and tab.count(css(".ending")) == 0
+}
+
+test "a new load runs on the player's own belts, forks and racks" {
+  tab = open_paused()
+  choose_layout(tab, "Bare ring")
+  drag_through(tab, dip)
+  tab.pointer_up()
+  for button in ["Size", "small", "large", "Place a rack"] { tab.click(button) }
+  tap_in_hall(tab, vec2(115.0, 60.0))
+
+  choose_new_load(tab)
+  tab.click("Throw it away")
+  wait(200ms)
+  expect tally(tab) == Tally { pairs: 0, singles: 0, poured: 0 }
+  tab.click("20×")
+  wait(2s)
+
+  // The card and the tally are both of the laundry. Its only rack has made every pair.
+  expect tab.count(css(".pegs li")) == tab.count(css(".pegs li[aria-label^=large]")) > 0
+  expect tab.texts(css(".panel p"))[1].starts_with("It has made {tally(tab).pairs} pairs from")
 }

@@ -34,6 +34,17 @@ fn rival_tabs() -> (BrowserTab, BrowserTab) {
   (first, second)
 }
 
+test "a tab doesn't change the belts in another's hall, and the latest are kept" {
+  set_time_limit(2m)
+  (first, second) = (open_paused(), open_paused())
+  before = hall_figures(second)
+  choose_layout(first, "Rainbow")
+  wait(1s)
+  expect hall_figures(second) == before
+  reload(second)
+  expect racks_left(second) == 12
+}
+
 test "a tab whose belts another has replaced says so, and asks even once that's put away" {
   set_time_limit(5m)
   (first, second) = rival_tabs()

@@ -1,3 +1,4 @@
+// Saving the belts, in one tab. other_tabs.tests has several.
 import shading { vec2 }
 import test_tabs { css, wait }
 import ./helpers/controls { choose_layout, run_trial }
@@ -109,15 +110,4 @@ test "the browser asks before leaving a quilt of 5,000 pairs, but not a smaller 
   expect least <= tally(tab).pairs < least + 4
   reload(tab)
   expect tab.browser_messages().size == questions
-}
-
-test "a tab doesn't change the belts in another's hall, and the latest are kept" {
-  set_time_limit(2m)
-  (first, second) = (open_paused(), open_paused())
-  before = hall_figures(second)
-  choose_layout(first, "Rainbow")
-  wait(1s)
-  expect hall_figures(second) == before
-  reload(second)
-  expect racks_left(second) == 12
 }

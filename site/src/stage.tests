@@ -1,19 +1,13 @@
-import shading { vec2 }
-import test_tabs { BrowserTab, css, open_tab, wait }
+// The laundry as it runs on the page: its figures, its speeds and its notices.
+import test_tabs { BrowserTab, css, wait }
 import ./helpers/figures { Tally, labels, tally }
 import ./helpers/hands { drag_through, tap_in_hall }
-import ./helpers/plans { backward_loop, dip }
+import ./helpers/plans { backward_loop }
 import ./helpers/tabs { open_paused, open_running }
 import ./plan/layouts
 import ./world { World }
 
 with test_tabs
-
-test "a browser with no GPU is told what's missing" {
-  tab = open_tab("/")
-  wait(100ms)
-  expect tab.is_visible("This page needs WebGPU.")
-}
 
 test "the tally shows the laundry's own figures" {
   tab = open_paused()
@@ -73,31 +67,6 @@ test "tipping the strays back takes them out of the sum, and puts them in the we
   expect tab.is_disabled("Tip back")
 }
 
-test "a whole load runs dry, and a new one can be started" {
-  set_time_limit(3m)
-  tab = open_paused()
-  tab.set_frame_rate(4)
-  tab.click("20×")
-  wait(80s)
-  Tally { pairs, singles, poured } = tally(tab)
-  expect poured == 50_000 == 2 * pairs + singles
-  twins_left = (singles - World.opening().odd_socks) / 2
-  expect tab.texts(css(".ending p"))
-    == ["The strays could still make {twins_left.with_commas()} pairs."]
-
-  tab.click("Pause")
-  tab.click("Start a new load")
-  expect tab.texts(css("dialog p")) == ["The quilt's 13,246 pairs will be thrown away."]
-  tab.click("Keep the quilt")
-  wait(1s)
-  expect tally(tab) == Tally { pairs, singles, poured } and tab.count(css(".ending")) == 1
-
-  tab.click("Start a new load")
-  tab.click("Throw it away")
-  wait(500ms)
-  expect tally(tab) == Tally { pairs: 0, singles: 0, poured: 0 } and tab.count(css(".ending")) == 0
-}
-
 test "the closing notice comes even if a loop keeps one color from the chute" {
   set_time_limit(5m)
   tab = open_paused()
@@ -109,45 +78,6 @@ test "the closing notice comes even if a loop keeps one color from the chute" {
   tab.click("20×")
   wait(80s)
   expect tab.is_visible("The belts have run dry")
-}
-
-test "a new load runs on the player's own belts, forks and racks" {
-  tab = open_paused()
-  tab.click("Start over")
-  tab.click("Belts: Bare ring")
-  drag_through(tab, dip)
-  tab.pointer_up()
-  for button in ["Size", "small", "large", "Place a rack"] { tab.click(button) }
-  tap_in_hall(tab, vec2(115.0, 60.0))
-
-  tab.click("Start over")
-  tab.click("A new load of socks")
-  tab.click("Throw it away")
-  wait(200ms)
-  expect tally(tab) == Tally { pairs: 0, singles: 0, poured: 0 }
-  tab.click("20×")
-  wait(2s)
-
-  // The card and the tally are both of the laundry. Its only rack has made every pair.
-  expect tab.count(css(".pegs li")) == tab.count(css(".pegs li[aria-label^=large]")) > 0
-  expect tab.texts(css(".panel p"))[1].starts_with("It has made {tally(tab).pairs} pairs from")
-}
-
-test "the keys pick up tools, and the guide has advice for each until it's closed" {
-  tab = open_paused()
-  expect tab.texts(css(".advice strong"))[0] == "Drag from a belt to a belt"
-  tab.press("r")
-  expect tab.texts(css(".advice strong")) == ["Tap a belt"]
-  tab.press("e")
-  expect tab.texts(css(".advice strong")) == ["Tap a rack or a loop"]
-  tab.click("Close")
-  expect tab.count(css(".advice")) == 0
-  tab.press("f")
-  wait(200ms)
-  expect tab.texts(css(".panel h2")) == ["Following"]
-  tab.press("escape")
-  tab.click("Guide")
-  expect tab.texts(css(".advice strong"))[0] == "Drag from a belt to a belt"
 }
 
 test "the bars and the guide fit a phone" {
