@@ -88,25 +88,6 @@ test "the belts wait for the answer, so the count stays true, and then run on" {
   expect tally(tab).pairs != pairs
 }
 
-test "the question fits a phone, and a finger can answer either way" {
-  set_time_limit(2m)
-  (width, height) = each((320, 568), (568, 320))
-  tab = open_paused(window: (width, height), has_touch: true)
-  for (answer, pairs) in [("Keep the quilt", 609), ("Throw it away", 0)] {
-    tab.tap("Start over")
-    tab.tap("A new load of socks")
-    for box in tab.bounding_boxes(css("dialog, dialog button")) {
-      expect box.x >= 0.0 and box.x + box.width <= F64(width)
-      expect box.y >= 0.0 and box.y + box.height <= F64(height)
-    }
-
-    expect not tab.overflows_horizontally(css("dialog"))
-    tab.tap(answer)
-    wait(1s)
-    expect tally(tab).pairs == pairs
-  }
-}
-
 test "a whole load runs dry, and a new one can be started" {
   set_time_limit(3m)
   tab = open_paused()

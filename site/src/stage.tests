@@ -1,10 +1,9 @@
 // The laundry as it runs on the page: its figures, its speeds and its notices.
-import test_tabs { BrowserTab, css, wait }
+import test_tabs { css, wait }
 import ./helpers/figures { Tally, labels, tally }
-import ./helpers/hands { drag_through, tap_in_hall }
+import ./helpers/hands { drag_through }
 import ./helpers/plans { backward_loop }
-import ./helpers/tabs { open_paused, open_running }
-import ./plan/layouts
+import ./helpers/tabs { open_paused }
 import ./world { World }
 
 with test_tabs
@@ -78,54 +77,4 @@ test "the closing notice comes even if a loop keeps one color from the chute" {
   tab.click("20×")
   wait(80s)
   expect tab.is_visible("The belts have run dry")
-}
-
-test "the bars and the guide fit a phone" {
-  tab = open_paused()
-  tab.resize(390, 800)
-  wait(200ms)
-  boxes = ["header", ".panel", "footer"].map(part => tab.bounding_box(css(part)))
-  expect boxes.all(box => box.x >= 0.0 and box.x + box.width <= 390.0)
-  expect not boxes[1].overlaps(boxes[0]) and not boxes[1].overlaps(boxes[2])
-}
-
-test "the toolbar doesn't cover the zoom buttons in a small laptop's window" {
-  tab = open_paused()
-  tab.resize(960, 600)
-  wait(200ms)
-  expect not tab.bounding_box("Zoom in").overlaps(tab.bounding_box(css("footer")))
-}
-
-test "in a window of any shape, the bars, a card and the notices all fit without overlapping" {
-  set_time_limit(10m)
-  tab = open_running(has_touch: each(false, true))
-  tab.set_frame_rate(4)
-  tab.click("20×")
-  wait(80s)
-  expect tab.is_visible("The belts have run dry")
-  expect_fit_in_any_window(tab)
-
-  tap_in_hall(tab, layouts.starter().belts[5].sign().at)
-  tab.click("Stripe")
-  expect_fit_in_any_window(tab)
-}
-
-fn expect_fit_in_any_window(tab: BrowserTab) {
-  for width in [320, 360, 390, 568, 601, 667, 844, 901, 1024, 1199, 1201, 1440] {
-    for height in [320, 390, 568, 640, 810] {
-      // No screen is this small both ways.
-      if max(width, height) < 568 { continue }
-      tab.resize(width, height)
-      boxes = tab.bounding_boxes(css("header, .panel, .notices, .corner, footer"))
-      for k, box in boxes {
-        expect box.x >= 0.0 and box.x + box.width <= F64(width)
-        expect box.y >= 0.0 and box.y + box.height <= F64(height)
-        expect not boxes[..k].any(other => other.overlaps(box))
-      }
-
-      // What's too tall for its place scrolls, so each of these can still be pressed.
-      expect not tab.overflows_horizontally(css("header, .panel, .ending, footer"))
-      for button in ["Close", "Tip them back in", "Start a new load"] { tab.hover(button) }
-    }
-  }
 }

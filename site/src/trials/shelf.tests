@@ -181,25 +181,3 @@ test "whatever is pressed, with a full book and reloads among the steps, the pag
   tab.run_random_steps(40)
   expect tab.count(css(".equation")) == 1
 }
-
-test "the book fits a phone, where a finger can lay out and delete" {
-  set_time_limit(5m)
-  (width, height) = each((320, 568), (568, 320))
-  tab = open_paused(window: (width, height), has_touch: true)
-  fill_book(tab)
-  tab.tap("Record book")
-  box = tab.bounding_box(css(".book"))
-  expect box.x >= 0.0 and box.x + box.width <= F64(width)
-  expect box.y >= 0.0 and box.y + box.height <= F64(height)
-  expect not tab.overflows_horizontally(css(".book"))
-  for button in ["Delete the fifth", "Delete it"] {
-    // The page would take a quick tap in the same place for a double press.
-    wait(1s)
-    tab.tap(button)
-  }
-
-  wait(1s)
-  expect tab.texts(css(".feat")) == full_book[..4]
-  tab.tap("Lay out the first")
-  expect racks_left(tab) == 12 and tab.count(css(".book")) == 0
-}

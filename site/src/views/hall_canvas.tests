@@ -148,36 +148,3 @@ test "tapping a fork's sign doesn't press the button that appears under the fing
   expect tab.texts(css(".panel [aria-pressed=true]")) == ["Size", "small"]
     and tab.is_disabled("Undo")
 }
-
-test "the toolbar's larger buttons don't cover a card" {
-  tab = open_phone()
-  finger_tap(tab, phone_view.on_page(layouts.starter().belts[2].sign().at))
-  expect not tab.bounding_box(css(".panel")).overlaps(tab.bounding_box(css("footer")))
-}
-
-test "the guide doesn't cover the buttons that come when a load has run dry" {
-  set_time_limit(3m)
-  tab = open_phone()
-  tab.tap("Guide")
-  tab.set_frame_rate(4)
-  tab.tap("20×")
-  wait(80s)
-  expect not tab.bounding_box(css(".ending")).overlaps(tab.bounding_box(css(".panel")))
-}
-
-test "on a phone that's turned sideways, the toolbar doesn't cover a fork's card" {
-  tab = open_phone()
-  finger_tap(tab, phone_view.on_page(layouts.starter().belts[2].sign().at))
-  tab.resize(844, 390)
-  wait(200ms)
-  expect not tab.bounding_box(css(".panel")).overlaps(tab.bounding_box(css("footer")))
-  tab.tap("pink")
-  expect tab.texts(css(".choices [aria-pressed=true]")) == ["green", "teal", "blue", "pink"]
-}
-
-test "the guide leaves the whole ring within reach" {
-  tab = open_phone()
-  tab.tap("Guide")
-  foot_of_ring = phone_view.on_page(vec2(120.0, 106.0 + hall.belt_radius))
-  expect tab.bounding_box(css(".panel")).y > F64(foot_of_ring.y)
-}

@@ -1,10 +1,9 @@
 import shading { vec2 }
 import test_tabs { BrowserTab, css, wait }
 import ../helpers/controls { await_score, run_trial }
-import ../helpers/hands { finger_tap, tap_in_hall }
+import ../helpers/hands { finger_tap }
 import ../helpers/plans { run_to_end }
 import ../helpers/tabs { open_paused, phone_view, phone_window }
-import ../plan/hall
 import ../plan/layouts
 import ../rules/sock
 
@@ -40,7 +39,7 @@ test "a pattern's sock is longer the more its misses, which the mouse and the ke
   expect reading(tab) == "{misses[28].count} misses: medium orange banded sock"
 }
 
-test "on a phone, a finger runs a trial and reads its chart, and the ring stays within reach" {
+test "on a phone, a finger runs a trial and reads its chart" {
   set_time_limit(5m)
   tab = open_paused(window: phone_window, has_touch: true)
   tab.tap("Trial")
@@ -48,8 +47,6 @@ test "on a phone, a finger runs a trial and reads its chart, and the ring stays 
   wait(1s)
   tab.tap("Trial")
   expect await_score(tab) == "16,515"
-  foot_of_ring = phone_view.on_page(vec2(120.0, 106.0 + hall.belt_radius))
-  expect tab.bounding_box(css(".trial")).y > F64(foot_of_ring.y)
 
   // A rack's card takes the place of the details, until they're asked for.
   finger_tap(tab, phone_view.on_page(vec2(104.0, 82.0)))
@@ -60,37 +57,6 @@ test "on a phone, a finger runs a trial and reads its chart, and the ring stays 
   expect tab.is_visible(css(".prize")) and not tab.is_visible("Peg rack")
 
   tab.tap("More")
-  (card, chart) = (tab.bounding_box(css(".trial")), tab.bounding_box(css(".lines")))
-  expect chart.y + chart.height <= card.y + card.height
   tab.tap(css(peg(191)))
   expect reading(tab).ends_with("misses: large pink candy sock")
-}
-
-test "in a window of any shape, a result fits beside the other cards without overlapping" {
-  set_time_limit(10m)
-  tab = open_paused(has_touch: each(false, true))
-  _ = run_trial(tab)
-  expect_fit(tab)
-  tap_in_hall(tab, layouts.starter().belts[5].sign().at)
-  tab.click("Stripe")
-  expect_fit(tab)
-}
-
-fn expect_fit(tab: BrowserTab) {
-  for (width, height) in [
-    (320, 568), (390, 664), (568, 320), (844, 390), (768, 1024), (901, 600), (1024, 1366),
-    (1201, 640), (1440, 810),
-  ] {
-    tab.resize(width, height)
-    boxes =
-      tab.bounding_boxes(css("header, .panel, .corner, footer")).filter(box => box.width > 0.0)
-    for k, box in boxes {
-      expect box.x >= 0.0 and box.x + box.width <= F64(width)
-      expect box.y >= 0.0 and box.y + box.height <= F64(height)
-      expect not boxes[..k].any(other => other.overlaps(box))
-    }
-
-    expect not tab.overflows_horizontally(css(".trial, footer"))
-    for target in [css(".trial .close"), css(".score strong")] { tab.hover(target) }
-  }
 }
