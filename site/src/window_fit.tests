@@ -3,10 +3,10 @@ import shading { vec2 }
 import test_tabs { BoundingBox, BrowserTab, css, wait }
 import ./helpers/controls { await_score, run_trial }
 import ./helpers/figures { labels, racks_left, tally }
-import ./helpers/hands { finger_tap, point_on_page, tap_in_hall }
+import ./helpers/hands { click_on_page, finger_tap, point_on_page, tap_in_hall }
 import ./helpers/records { fill_book, full_book }
 import ./helpers/tabs {
-  open_paused, open_phone, open_running, phone_view, resize, usual_window, view_in,
+  open_paused, open_phone, open_running, phone_view, phone_window, resize, usual_window, view_in,
 }
 import ./plan/hall
 import ./plan/layouts
@@ -103,26 +103,18 @@ test "in a window of any shape, a result fits beside the other cards without ove
 
 // ## Small windows
 
-test "the bars and the guide fit a phone" {
-  tab = open_paused()
-  tab.resize(390, 800)
-  wait(200ms)
-  boxes = ["header", ".panel", "footer"].map(part => tab.bounding_box(css(part)))
-  expect boxes.all(box => box.x >= 0.0 and box.x + box.width <= 390.0)
-  expect not boxes[1].overlaps(boxes[0]) and not boxes[1].overlaps(boxes[2])
-}
+test "on a phone and a small laptop, the first screen fits, and so does a fork's card" {
+  set_time_limit(2m)
+  window = each(phone_window, (960, 600))
+  tab = open_paused(window: window, has_touch: each(false, true))
+  expect ["header", ".guide", "footer"].all(part => tab.is_visible(css(part)))
+  expect is_inside(tab.bounding_box("Zoom in"), tab.bounding_box(css(".corner")))
+  expect_fit(tab, [window], ["Close", "Zoom in"])
 
-test "the toolbar doesn't cover the zoom buttons in a small laptop's window" {
-  tab = open_paused()
-  tab.resize(960, 600)
-  wait(200ms)
-  expect not tab.bounding_box("Zoom in").overlaps(tab.bounding_box(css("footer")))
-}
-
-test "the toolbar's larger buttons don't cover a card" {
-  tab = open_phone()
-  finger_tap(tab, phone_view.on_page(layouts.starter().belts[2].sign().at))
-  expect not tab.bounding_box(css(".panel")).overlaps(tab.bounding_box(css("footer")))
+  tab.click("Close")
+  click_on_page(tab, view_in(window).on_page(layouts.starter().belts[2].sign().at))
+  expect tab.is_visible("Fork")
+  expect_fit(tab, [window], ["Close", "Zoom in"])
 }
 
 test "the guide doesn't cover the buttons that come when a load has run dry" {
@@ -196,40 +188,21 @@ test "the book fits a phone, where a finger can lay out and delete" {
   expect racks_left(tab) == 12 and tab.count(css(".book")) == 0
 }
 
-// ## Laptops
-
-test "on a laptop, the first screen shows the whole guide and the well's label" {
-  tab = open_paused()
-  for size in laptops {
-    resize(tab, size)
-    expect tab.texts(well_label) == ["46,688 still to pour"] and is_uncovered(tab, well_label)
-    expect shows_all_of(tab, ".guide", "h2, p, li")
-  }
-}
-
-test "on a laptop, a result shows its chart and the line under it, and leaves the strays' label" {
-  set_time_limit(5m)
-  tab = open_paused()
-  _ = run_trial(tab)
-  for size in laptops {
-    resize(tab, size)
-    expect tab.texts(css("figcaption p"))[0] == "215 misses: large pink checked sock"
-    expect shows_all_of(tab, ".trial", ".lines, figcaption p:first-child")
-    expect tab.texts(strays_label) == ["229 straysTip back"] and is_uncovered(tab, strays_label)
-  }
-}
-
 // ## Every card, in every large window
 
 // A window that's taller than it's wide doesn't show the whole hall.
 fn large_windows() -> List<(Int, Int)> {
-  windows_of([1280, 1366, 1536, 1920], [650, 690, 730, 768, 800, 801, 900, 901, 1280])
+  windows_of([1280, 1366, 1536, 1920], [650, 690, 730, 768, 800, 801, 900, 901, 1280]) + laptops
 }
 
-// Checks the cards that are open, and leaves the window as it was.
+// Checks the cards that are open, and leaves the window as it was. No size changes what the labels
+// or a chart's line say.
 fn expect_room_for_cards(tab: BrowserTab) {
+  words = css(".label, figcaption p:first-child")
+  before = tab.texts(words)
   for size in large_windows() {
     resize(tab, size)
+    expect tab.texts(words) == before
     expect is_uncovered(tab, well_label) and is_uncovered(tab, strays_label)
     expect shows_all_of(tab, ".panel:not(.trial)", "h2, p, li, button, label, small")
     if tab.count(css(".lines")) > 0 {
@@ -248,11 +221,14 @@ fn expect_room_for_cards(tab: BrowserTab) {
 test "in any large window, the guide and the cards of racks and forks hide no label" {
   set_time_limit(10m)
   tab = open_paused(has_touch: each(false, true))
-  for tool in ["r", "e", "l"] {
+  expect tab.texts(well_label) == ["46,688 still to pour"]
+  for tool in ["l", "r", "e"] {
     tab.press(tool)
+    expect tab.is_visible(css(".guide"))
     expect_room_for_cards(tab)
   }
 
+  tab.press("l")
   tap_in_hall(tab, vec2(104.0, 82.0))
   expect tab.is_visible("Peg rack")
   expect_room_for_cards(tab)
@@ -267,6 +243,8 @@ test "in any large window, a result shows its chart and its line, and hides no l
   set_time_limit(10m)
   tab = open_paused(has_touch: each(false, true))
   _ = run_trial(tab)
+  expect tab.texts(css("figcaption p"))[0] == "215 misses: large pink checked sock"
+  expect tab.texts(strays_label) == ["229 straysTip back"]
   expect_room_for_cards(tab)
 
   // Five figures make the strays' label as wide as it gets.
