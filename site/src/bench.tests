@@ -1,8 +1,8 @@
 // Drawing, pointing and undoing with a mouse.
 import shading { vec2 }
 import test_tabs { css, wait }
-import ./helpers/controls { choose_layout }
-import ./helpers/figures { labels, racks_left }
+import ./helpers/controls { choose_layout, open_rack_card }
+import ./helpers/figures { labels, racks_left, saved_belts }
 import ./helpers/hands { drag_through, point_in_hall, slide, tap_in_hall, touch }
 import ./helpers/picture { color_in_hall, has_hue, is_brass, is_floor, is_rubber, redraw }
 import ./helpers/plans { backward_loop }
@@ -98,6 +98,20 @@ test "the menu lays out other belts, and Undo brings back the old ones" {
   expect labels(tab).strays == laundry.strays.size + dropped
   tab.click("Undo")
   expect racks_left(tab) == 12
+}
+
+test "Undo goes back 100 steps, and no further" {
+  set_time_limit(5m)
+  tab = open_paused()
+  choose_layout(tab, "Rainbow")
+  wait(300ms)
+  open_rack_card(tab, (159, 28))
+  for _ in 0..101 { tab.click("Closed") }
+  for _ in 0..100 { tab.click("Undo") }
+  expect tab.is_disabled("Undo") and racks_left(tab) == 12
+  expect tab.is_checked("Closed") and saved_belts(tab).closed.size == 1
+  tab.press("ctrl+shift+z")
+  expect not tab.is_checked("Closed") and saved_belts(tab).closed.is_empty()
 }
 
 test "a tool points at what's under the mouse now, after Escape has moved the hall" {

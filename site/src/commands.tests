@@ -58,6 +58,19 @@ test "with each tool, on each kind of thing, Enter does what a click does" {
   }
 }
 
+test "a second Enter with the eraser isn't held back, as a second tap would be" {
+  set_time_limit(2m)
+  tab = open_paused()
+  for key in ["tab", "e"] { tab.press(key) }
+
+  // This is the rack at (126, 75). Each reading takes a fifth of a second.
+  steer_by(tab, 1, 4)
+  for left in [(235, 5, 14), (314, 4, 14)] {
+    tab.press("enter")
+    expect remains(tab) == left
+  }
+}
+
 test "the crosshair shows while the keys have the hall, and a mouse doesn't spoil their loop" {
   set_time_limit(5m)
   tab = open_paused()

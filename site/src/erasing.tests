@@ -4,7 +4,7 @@ import shading { Vec2, vec2 }
 import test_tabs { BrowserTab, css, wait }
 import ./editor { Editor }
 import ./helpers/controls { choose_layout, flip }
-import ./helpers/figures { counts_at, remains, saved_belts }
+import ./helpers/figures { counts_at, racks_left, remains, saved_belts }
 import ./helpers/hands { click_on_page, drag_through, finger_tap, point_in_hall, tap_in_hall }
 import ./helpers/picture { color_in_hall, has_hue, is_rubber, redraw }
 import ./helpers/plans { bridging_loop }
@@ -58,6 +58,15 @@ test "where the lower loop shows, the eraser takes it and what rests on it, and 
   bridge = saved_belts(tab).loops.last()
   Hand.mouse.tap(tab, vec2(97.0, 47.0))
   expect remains(tab) == (567, 4, 15) and saved_belts(tab).loops.last() == bridge
+}
+
+test "where a loop goes under the ring, the eraser takes nothing, and holds back no tap beside it" {
+  set_time_limit(2m)
+  tab = open_with_eraser(:mouse)
+  tap_in_hall(tab, vec2(164.0, 60.0))
+  expect tab.is_disabled("Undo") and racks_left(tab) == 13
+  tap_in_hall(tab, vec2(160.0, 60.0))
+  expect remains(tab) == (354, 4, 14)
 }
 
 // ## The edges of a rack

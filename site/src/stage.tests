@@ -1,9 +1,10 @@
 // The laundry as it runs on the page: its figures, its speeds and its notices.
-import test_tabs { css, wait }
+import test_tabs { becomes_true, css, wait }
+import ./helpers/controls { choose_layout }
 import ./helpers/figures { Tally, labels, tally }
 import ./helpers/hands { drag_through }
 import ./helpers/plans { backward_loop }
-import ./helpers/tabs { open_paused }
+import ./helpers/tabs { open_paused, reload }
 import ./world { World }
 
 with test_tabs
@@ -77,4 +78,50 @@ test "the closing notice comes even if a loop keeps one color from the chute" {
   tab.click("20×")
   wait(80s)
   expect tab.is_visible("The belts have run dry")
+}
+
+test "with the strays tipped back whenever that's offered, the quilt is finished" {
+  set_time_limit(10m)
+  tab = open_paused()
+  choose_layout(tab, "Rainbow")
+  reload(tab)
+  tab.set_frame_rate(4)
+  tab.click("20×")
+  var tips = 0
+  loop {
+    while tab.count(css(".ending")) == 0 { wait(2s) }
+    if not tab.is_visible("Tip them back in") { break }
+    tab.click("Tip them back in")
+    tips += 1
+    expect tips <= 9
+    wait(500ms)
+  }
+
+  expect tips >= 5
+    and tab.texts(css(".ending > *")) == [
+      "The quilt is finished",
+      "Every twin has been found, and only 102 odd socks remain.",
+      "Start a new load",
+    ]
+
+  expect tab.texts(css(".equation")) == ["2 × 24,949 pairs + 102 singles = 50,000 poured in"]
+}
+
+test "a loop that traps every sock brings a notice, which goes with the loop" {
+  set_time_limit(5m)
+  jam = "The belts are full, so the pouring has to wait. Are socks trapped on a loop?"
+  tab = open_paused()
+  choose_layout(tab, "Bare ring")
+  drag_through(tab, backward_loop)
+  tab.pointer_up()
+  for button in ["Size", "medium", "large"] { tab.click(button) }
+  expect tab.texts(css(".choices [aria-pressed=true]")) == ["small", "medium", "large"]
+  expect not tab.is_visible(jam)
+  tab.click("20×")
+  expect becomes_true(20s, () => tab.is_visible(jam))
+
+  tab.click("Pause")
+  choose_layout(tab, "Bare ring")
+  wait(300ms)
+  expect not tab.is_visible(jam) and tally(tab).pairs == 609
 }

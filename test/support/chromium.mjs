@@ -56,8 +56,11 @@ export async function read(selector, property) {
 
 // A point is in the hall's units, in a window of 1440 by 810. `buttons` are those that are down.
 export const scale = 680 / 128;
-export const mouse = (type, [x, y], button, buttons) =>
-  send("Input.dispatchMouseEvent", { type, x: 720 + (x - 122) * scale, y: 405 + (y - 64) * scale, button, buttons });
+const onPage = ([x, y]) => ({ x: 720 + (x - 122) * scale, y: 405 + (y - 64) * scale });
+export const mouse = (type, point, button, buttons) =>
+  send("Input.dispatchMouseEvent", { type, ...onPage(point), button, buttons });
+export const wheel = (point, deltaY) =>
+  send("Input.dispatchMouseEvent", { type: "mouseWheel", ...onPage(point), deltaX: 0, deltaY });
 
 export async function drag(button, buttons, points) {
   await mouse("mousePressed", points[0], button, buttons);

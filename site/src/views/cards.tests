@@ -1,5 +1,7 @@
 import shading { Vec2, vec2 }
 import test_tabs { css, wait }
+import ../helpers/controls { choose_layout }
+import ../helpers/figures { labels }
 import ../helpers/hands { drag_through, tap_in_hall }
 import ../helpers/tabs { open_paused }
 import ../plan/layouts
@@ -99,6 +101,22 @@ test "a tapped sock is followed until it finds its twin or gives up" {
   world.run(120.0)
   expect tracking.find(world.laundry, sock) is :paired(_) | :stray(_)
   expect tab.is_visible(tracking.tell(world.laundry, sock))
+}
+
+test "a followed sock's card goes with it to the strays, and back to the well" {
+  set_time_limit(2m)
+  tab = open_paused()
+  tap_in_hall(tab, vec2(78.0, 7.0))
+  wait(300ms)
+  choose_layout(tab, "Bare ring")
+  wait(300ms)
+  expect labels(tab).strays == 939 and tab.is_visible("It has ended up among the strays.")
+
+  tab.click("Tip back")
+  wait(300ms)
+  expect tab.is_visible("It's back in the well, waiting for another try.")
+  expect labels(tab).unpoured == 47_627
+  expect tab.texts(css(".equation")) == ["2 × 609 pairs + 1,155 singles = 2,373 poured in"]
 }
 
 test "a rack that's tapped on a merge stands past it, and both belts' patterns come to it" {
