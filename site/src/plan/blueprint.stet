@@ -6,7 +6,7 @@ import shading { vec2 }
 import ../rules/fork { Fork }
 import ../rules/routes { StopId }
 import ./path { Spot }
-import ./plan { Belt, Plan, Refusal, Source }
+import ./plan { Belt, Plan, Refusal, Source, index_of_belt }
 
 // Belt 0 is the ring, and the loops follow. `stop` counts along that belt, from 0.
 pub data Place { belt: Int, stop: Int }
@@ -71,7 +71,7 @@ fn loop_of(belts: [Belt], belt: Belt) -> Loop {
 }
 
 fn place_of(belts: [Belt], stop: StopId) -> Place {
-  belt = belts.find_where(it => it.has(stop)) else panic("no belt has that stop")
+  belt = index_of_belt(belts, stop)
   Place { belt, stop: stop - belts[belt].first }
 }
 

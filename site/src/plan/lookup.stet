@@ -1,10 +1,12 @@
 // Finding a plan's belts, stops and forks.
 part of plan
 
-pub fn Plan.belt_of(self, stop: StopId) -> read Belt {
-  index = @belts.find_where(belt => belt.has(stop)) else panic("no belt has that stop")
-  @belts[index]
+// Which of these belts has the stop.
+pub fn index_of_belt(belts: [Belt], stop: StopId) -> Int {
+  belts.find_where(belt => belt.has(stop)) else panic("no belt has that stop")
 }
+
+pub fn Plan.belt_of(self, stop: StopId) -> read Belt { @belts[index_of_belt(@belts, stop)] }
 
 fn Plan.has_stop(self, stop: StopId) -> Bool { @belts.any(belt => belt.has(stop)) }
 
@@ -13,8 +15,8 @@ pub fn Plan.spot(self, stop: StopId) -> Spot { spot_among(@belts, stop) }
 fn spot_among(belts: [Belt], stop: StopId) -> Spot {
   claim identical(spot_on(belts, stop), some(result))
 
-  index = belts.find_where(belt => belt.has(stop)) else panic("no belt has that stop")
-  belts[index].spots[stop - belts[index].first]
+  belt = belts[index_of_belt(belts, stop)]
+  belt.spots[stop - belt.first]
 }
 
 fn Plan.distance(self, stop: StopId, point: Vec2) -> F32 { (@spot(stop).at - point).length() }

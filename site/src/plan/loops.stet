@@ -5,7 +5,7 @@ part of plan
 const run_up = 3
 
 // The loop that a stroke from one belt to another would make.
-pub fn Plan.loop_along(self, stroke: [Vec2]) -> Belt {
+pub fn Plan.loop_along(self, stroke: [Vec2], fork: Fork = :coin) -> Belt {
   claim if succeeds {
     result.first == @next_stop and result.spots.size > 0 and @has(result.joins)
   }
@@ -25,7 +25,7 @@ pub fn Plan.loop_along(self, stroke: [Vec2]) -> Belt {
 
   // The line's two ends are stops of the older belts.
   if not [line[0], line[line.size - 1]].all(spot => hall.is_clear(spot.at)) { fail Refusal.blocked }
-  source = Source { stop: start, fork: :coin }
+  source = Source { stop: start, fork }
   belt = Belt { first: @next_stop, spots: line[1..line.size - 1], joins: goals[goal], source }
   @check_loop(belt)
   belt
@@ -37,8 +37,7 @@ pub fn Plan.fork_site(self, point: Vec2) -> StopId {
 
   touched = @stop_near(point) else fail Refusal.starts_off_belt
   earliest = max(touched - run_up, @belt_of(touched).first)
-  @stops_from(earliest, 8).first_where(stop => @has_room(stop, hall.rack_radius, fork_spacing))
-    else fail Refusal.crowded
+  @stops_from(earliest, 8).first_where(stop => @has_room(fork_room, stop)) else fail Refusal.crowded
 }
 
 // Refuses a loop that doesn't fit among the belts, signs and racks that are here.
@@ -51,7 +50,7 @@ fn Plan.check_loop(self, belt: Belt) {
 
   if not belt.spots.all(spot => hall.is_clear(spot.at)) { fail Refusal.blocked }
   if @belts.sum(it => it.spots.size) + belt.course().size > most_stops { fail Refusal.too_long }
-  if not @has_room_at(belt.sign().at, hall.rack_radius, fork_spacing) { fail Refusal.crowded }
+  if not @is_clear_of_racks_and_signs(fork_room, belt.sign().at) { fail Refusal.crowded }
   belts = @belts + [belt]
   if @racks.any(rack => not bypasses(belts, belt, rack).is_empty()) { fail Refusal.under_rack }
 }
@@ -61,17 +60,10 @@ pub fn Plan.add_loop(edit self, stroke: [Vec2], fork: Fork = :coin) -> StopId {
   claim if fails { identical(self, old self) } else { @fork_at(result) == fork }
   claim @racks == old @racks
 
-  belt = @loop_along(stroke)
-  source = belt.source else panic("a loop has a source")
-  spec checked = @belts + [belt]
-  @next_stop += belt.spots.size
-  @belts.push(Belt { ..belt, source: Source { stop: source.stop, fork } })
-  prove every stop: StopId { identical(spot_on(@belts, stop), spot_on(checked, stop)) }
-  prove every stop: StopId {
-    if (old self).has(stop) { identical(spot_on(@belts, stop), spot_on(old @belts, stop)) }
-  }
-
-  source.stop
+  belt = @loop_along(stroke, fork: fork)
+  stop = belt.source?.stop else panic("a loop has a source")
+  @append_loop(belt)
+  stop
 }
 
 // Builds a loop again, spot for spot. It's refused unless it keeps the rules of one that's drawn.
@@ -86,9 +78,20 @@ pub fn Plan.restore_loop(edit self, source: Source, take spots: List<Spot>, join
   line = [@spot(source.stop)] + spots + [@spot(joins)]
   if line.size < shortest_loop { fail Refusal.too_short }
   if not path.is_smooth(line) { fail Refusal.broken }
-  if not @has_room(source.stop, hall.rack_radius, fork_spacing) { fail Refusal.crowded }
+  if not @has_room(fork_room, source.stop) { fail Refusal.crowded }
   belt = Belt { first: @next_stop, spots, joins, source }
   @check_loop(belt)
+  @append_loop(belt)
+}
+
+// Every loop goes in by here, whether it's drawn or restored.
+fn Plan.append_loop(edit self, take belt: Belt) {
+  proved require belt.first == @next_stop and belt.spots.size > 0 and @has(belt.joins)
+  proved require belt.source is some(source) and @can_fork_at(source.stop)
+  proved require every rack in @racks { calls_at(@belts + [belt], belt, rack) }
+
+  claim identical(@belts, old @belts + [old belt]) and @racks == old @racks
+
   @next_stop += belt.spots.size
   @belts.push(belt)
   prove every stop: StopId {

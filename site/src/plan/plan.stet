@@ -18,7 +18,6 @@ pub const most_stops = 4000
 pub const reach: F32 = 4.5
 
 const shortest_loop = 10
-const fork_spacing: F32 = 5.0
 
 pub table Refusal | message: Str {
   starts_off_belt | "That has to be on a belt."

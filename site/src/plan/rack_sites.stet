@@ -14,21 +14,24 @@ pub fn Plan.rack_site(self, point: Vec2) -> StopId {
     every belt in @belts { calls_at(@belts, belt, result) }
   }
 
-  stop = @stop_near(point) else fail Refusal.starts_off_belt
-  if @racks.size >= most_racks { fail Refusal.no_racks_left }
+  touched = @stop_near(point) else fail Refusal.starts_off_belt
+  refusal = @refusal_of_rack(touched) else return touched
+  if refusal == :no_racks_left { fail refusal }
 
   // On a merge, the rack moves on to where the belts have joined, and so serves both.
-  passing = @all_bypasses(stop)
-  merges = passing.filter_map(other => @merge_of(stop, other))
-  if not merges.is_empty() {
-    return merges.first_where(
-      merge => @has_room_for_rack(merge) and @all_bypasses(merge).is_empty()
-    ) else fail Refusal.crowded_merge
-  }
+  merges = @all_bypasses(touched).filter_map(other => @merge_of(touched, other))
+  if merges.is_empty() { fail refusal }
+  merges.first_where(merge => @refusal_of_rack(merge) is none) else fail Refusal.crowded_merge
+}
 
-  if not @has_room_for_rack(stop) { fail Refusal.crowded }
-  if not passing.is_empty() { fail Refusal.under_rack }
-  stop
+// All that a rack needs, whether it's new or restored. It's none if one may stand at this stop.
+fn Plan.refusal_of_rack(self, stop: StopId) -> Refusal? {
+  if @racks.size >= most_racks { return :no_racks_left }
+
+  // Socks land on the intake without passing it, so a rack there would miss them.
+  if stop == routes.intake or not @has_room(rack_room, stop) { return :crowded }
+  if not @all_bypasses(stop).is_empty() { return :under_rack }
+  none
 }
 
 // Where the belts through these stops join, if they run side by side until then.
@@ -65,9 +68,7 @@ pub fn Plan.restore_rack(edit self, stop: StopId) {
   }
 
   if not @has_stop(stop) { fail Refusal.starts_off_belt }
-  if @racks.size >= most_racks { fail Refusal.no_racks_left }
-  if not @has_room_for_rack(stop) { fail Refusal.crowded }
-  if not @all_bypasses(stop).is_empty() { fail Refusal.under_rack }
+  if @refusal_of_rack(stop) is some(refusal) { fail refusal }
   @racks.push(stop)
 }
 

@@ -1,21 +1,34 @@
 // What forks and racks need around them: room, and no belt that runs under a rack without calling.
 part of plan
 
-fn Plan.has_room(self, stop: StopId, from_racks: F32, from_forks: F32) -> Bool {
+// How far something has to stand from the middle of each rack, and from each fork and its sign.
+// They're kept apart so that each can be seen and tapped.
+data Room { from_racks: F32, from_forks: F32 }
+
+// Two racks' discs would just touch at 2.0 radii. They may overlap by a tenth of one, which is half
+// a stop, so that racks ten stops apart also fit where the belt bends a little.
+const radii_between_racks: F32 = 1.9
+
+// A fork and its sign each need this room. Neither may be under a rack's disc.
+const fork_room = Room { from_racks: hall.rack_radius, from_forks: 5.0 }
+
+const rack_room = Room {
+  from_racks: hall.rack_radius * radii_between_racks,
+  from_forks: hall.rack_radius,
+}
+
+fn Plan.has_room(self, room: Room, stop: StopId) -> Bool {
   at = @spot(stop).at
-  @has_room_at(at, from_racks, from_forks)
-    and @forks().all(source => source.stop != stop and @distance(source.stop, at) >= from_forks)
+  @is_clear_of_racks_and_signs(room, at)
+    and @forks()
+      .all(source => source.stop != stop and @distance(source.stop, at) >= room.from_forks)
 }
 
-// Racks and signs are kept apart, so that each can be seen and tapped.
-fn Plan.has_room_at(self, point: Vec2, from_racks: F32, from_signs: F32) -> Bool {
-  @racks.all(rack => @distance(rack, point) >= from_racks)
-    and @belts.all(belt => belt.source is none or (belt.sign().at - point).length() >= from_signs)
-}
-
-// Socks land on the intake without passing it, so a rack there would miss them.
-fn Plan.has_room_for_rack(self, stop: StopId) -> Bool {
-  stop != routes.intake and @has_room(stop, hall.rack_radius * 1.9, hall.rack_radius)
+fn Plan.is_clear_of_racks_and_signs(self, room: Room, point: Vec2) -> Bool {
+  @racks.all(rack => @distance(rack, point) >= room.from_racks)
+    and @belts.all(
+      belt => belt.source is none or (belt.sign().at - point).length() >= room.from_forks
+    )
 }
 
 // The stops to which this belt would carry socks under a rack at that stop, without their calling.
@@ -23,6 +36,7 @@ fn bypasses(belts: [Belt], belt: Belt, rack: StopId) -> List<StopId> {
   claim if result.is_empty() and belt.spots.size > 0 { calls_at(belts, belt, rack) }
 
   (stops, center) = (belt.course(), spot_among(belts, rack))
+  spots = stops.map(stop => spot_among(belts, stop))
   var found = List<StopId>()
   for k in 1..stops.size {
     invariant if found.is_empty() {
@@ -36,7 +50,7 @@ fn bypasses(belts: [Belt], belt: Belt, rack: StopId) -> List<StopId> {
       }
     }
 
-    (from, to) = (spot_among(belts, stops[k - 1]), spot_among(belts, stops[k]))
+    (from, to) = (spots[k - 1], spots[k])
     if stops[k] != rack and from.passes(to, center.at, hall.rack_radius) { found.push(stops[k]) }
   }
 
