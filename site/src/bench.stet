@@ -5,6 +5,7 @@ import widgets/toasts
 import ./camera
 import ./editor { Editor, Tool }
 import ./marks
+import ./picking
 import ./plan/blueprint { Blueprint, Shape }
 import ./plan/layouts { Layout }
 import ./plan/plan { Plan }
@@ -47,8 +48,9 @@ live hovering: Vec2? = match @aim {
 pub live has_crosshair = @aim == :crosshair
 pub live chalk = marks.of(@editor, @hovering)
 
-pub live is_over_something = @hovering is some(point)
-  and (@editor.part_at(point) is not none or @plan.stop_near(point) is not none)
+// The cursor doesn't care which belt it's over.
+pub live is_over_something =
+  @hovering is some(point) and picking.target_at(@plan, point, :nearest) != :floor
 
 pub fn pick_up(tool: Tool) { @editor.pick_up(tool) }
 

@@ -1,20 +1,15 @@
 // What the player's tools do to the plan. Points are in the hall's units.
 import shading { Vec2 }
 import extra/undo { History }
+import ./picking { BeltChoice, Part, Target }
 import ./plan/plan { Plan }
 import ./rules/fork { Fork }
 import ./rules/routes { StopId }
 import ./scene/belts { Belts }
-import ./scene/racks
-import ./scene/signs
 
 pub type Tool = draw | rack | erase
 
-// A fork goes by the stop that its loop leaves from.
-pub type Part = fork(StopId) | rack(StopId)
-
 // `stroke` is empty unless a loop is being drawn. `revision` changes whenever the plan does.
-// `picture` is the plan's belts as they're drawn. It's slow to make, so only the eraser has one.
 pub type Editor {
   pub readonly plan: Plan,
   pub readonly revision: Int = 0,
@@ -22,7 +17,7 @@ pub type Editor {
   pub readonly stroke: List<Vec2> = [],
   pub readonly selection: Part? = none,
   pub readonly history: History<Plan> = History.new(max_steps: 100),
-  picture: Belts? = none,
+  belt_choice: BeltChoice = :nearest,
 }
   // The stage refits the laundry when the revision changes, so no change can go by without that.
   claim every method { identical(@plan, old @plan) or @revision > old @revision }
@@ -45,25 +40,26 @@ pub fn Editor.new(take plan: Plan) -> Editor { Editor { plan } }
 
 pub fn Editor.pick_up(edit self, tool: Tool) {
   (@tool, @stroke, @selection) = (tool, [], none)
-  @update_picture()
+  @update_belt_choice()
 }
 
-fn Editor.update_picture(edit self) {
-  @picture = if @tool == :erase { Belts.new(@plan) } else { none }
+// The eraser takes the belt that's drawn on top. The other tools go by the nearest, and so don't
+// wait for a picture, which is slow to make.
+fn Editor.update_belt_choice(edit self) {
+  @belt_choice = if @tool == :erase { :by_sight(Belts.new(@plan)) } else { :nearest }
+}
+
+// What the tool in hand would be used on.
+pub fn Editor.target_at(self, point: Vec2) -> Target {
+  picking.target_at(@plan, point, @belt_choice)
 }
 
 pub fn Editor.deselect(edit self) { @selection = none }
 
-// Racks are drawn over signs, and both over the belts.
-pub fn Editor.part_at(self, point: Vec2) -> Part? {
-  if racks.rack_at(@plan, point) is some(rack) { return :rack(rack) }
-  :fork(try signs.fork_at(@plan, point))
-}
-
 // ## Drawing a loop
 
 pub fn Editor.can_draw_from(self, point: Vec2) -> Bool {
-  @tool == :draw and @part_at(point) is none and @plan.stop_near(point) is not none
+  @tool == :draw and @target_at(point) is :belt(_)
 }
 
 pub fn Editor.begin_stroke(edit self, point: Vec2) {
@@ -89,24 +85,33 @@ pub fn Editor.finish_stroke(edit self) {
 // ## Other changes
 
 pub fn Editor.tap(edit self, point: Vec2) {
-  part = @part_at(point)
+  target = @target_at(point)
+  @selection = none
+  match (@tool, target) {
+    (:erase, _) => @erase(target)
+    (_, :part(part)) => @selection = part
+    (:rack, _) => @add_rack(point)
+    (:draw, _) => {}
+  }
+}
+
+fn Editor.erase(edit self, target: Target) {
+  proved require @tool == :erase
+
   var plan = @plan
-  @selection = if @tool == :erase { none } else { part }
-  match (@tool, part) {
-    (:erase, some(:rack(stop))) => plan.erase_rack(stop)
-    (:erase, _) => plan.erase_loop(@loop_at(point) else return)
-    (:rack, none) => @selection = :rack(plan.add_rack(point))
-    else => return
+  if target is :part(:rack(stop)) {
+    plan.erase_rack(stop)
+  } else {
+    plan.erase_loop(target.loop_in(@plan) else return)
   }
 
   @adopt(plan)
 }
 
-// A stop on the loop that the eraser would take from here.
-pub fn Editor.loop_at(self, point: Vec2) -> StopId? {
-  if @part_at(point) is some(:fork(stop)) { return @plan.loop_from(stop)?.first }
-  stop = (try @picture).belt_at(point) else try @plan.stop_near(point)
-  if @plan.belt_of(stop).source is none { none } else { stop }
+fn Editor.add_rack(edit self, point: Vec2) {
+  var plan = @plan
+  @selection = :rack(plan.add_rack(point))
+  @adopt(plan)
 }
 
 pub fn Editor.set_fork(edit self, stop: StopId, fork: Fork) {
@@ -154,7 +159,7 @@ pub fn Editor.redo(edit self) {
 fn Editor.note_change(edit self, next_stop: StopId) {
   @plan.retire_stops_below(next_stop)
   @revision += 1
-  @update_picture()
+  @update_belt_choice()
   still_exists = match @selection {
     some(:fork(stop)) => @plan.loop_from(stop) is not none
     some(:rack(stop)) => @plan.racks.has(stop)

@@ -89,7 +89,7 @@ test "the chalk shows where a rack will stand, or that a rack or a loop will be 
 
 fn expect_each_part_can_be_tapped(editor: Editor) {
   for rack in editor.plan.racks {
-    expect editor.part_at(editor.plan.spot(rack).at) == :rack(rack)
+    expect editor.target_at(editor.plan.spot(rack).at) == :part(:rack(rack))
   }
 
   for belt in editor.plan.belts {
@@ -99,7 +99,7 @@ fn expect_each_part_can_be_tapped(editor: Editor) {
     // A rack's rim may be drawn over the middle of a sign, and then the rest of it has to serve.
     around = List.filled_by(12, k => middle + direction(F32(k) * 0.52) * 2.5)
     points: List<Vec2> = if painted_rack(editor.plan, middle) is none { [middle] } else { around }
-    expect points.any(point => editor.part_at(point) == :fork(source.stop))
+    expect points.any(point => editor.target_at(point) == :part(:fork(source.stop)))
   }
 }
 

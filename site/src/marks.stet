@@ -1,9 +1,11 @@
 // The chalk marks that show what a tool is about to do, and what's selected.
 import shading { Vec2 }
-import ./editor { Editor, Part }
+import ./editor { Editor }
+import ./picking { Part }
 import ./plan/hall { belt_radius, rack_radius, sign_radius }
 import ./plan/path
 import ./plan/plan { Plan }
+import ./rules/routes { StopId }
 
 pub type Tone = neutral | ready | refused | white | dark
 pub data Mark { at: Vec2, radius: F32, tone: Tone, is_ring: Bool = false }
@@ -26,26 +28,25 @@ fn around(plan: Plan, part: Part, tone: Tone) -> Mark {
 
 fn under_pointer(editor: Editor, point: Vec2) -> List<Mark> {
   plan = editor.plan
-  part = editor.part_at(point)
-  if editor.tool == :erase and part is not some(:rack(_)) {
-    doomed = plan.resting_on(editor.loop_at(point) else return [])
-    return doomed.flat_map(belt => band(belt.spots.map(spot => spot.at), :refused, 1.2))
+  target = editor.target_at(point)
+  match (editor.tool, target) {
+    (:erase, :part(:rack(stop))) => [around(plan, :rack(stop), :refused)]
+    (:erase, _) => {
+      doomed = plan.resting_on(target.loop_in(plan) else return [])
+      doomed.flat_map(belt => band(belt.spots.map(spot => spot.at), :refused, 1.2))
+    }
+    (_, :part(part)) => [around(plan, part, :neutral)]
+    (_, :floor) => []
+    (:draw, :belt(stop)) => [circle(plan, stop, belt_radius + 1.0, :neutral)]
+    (:rack, :belt(stop)) => {
+      site = plan.rack_site(point) catch _ { return [circle(plan, stop, rack_radius, :refused)] }
+      [circle(plan, site, rack_radius, :ready)]
+    }
   }
+}
 
-  if part is some(found) {
-    return [around(plan, found, if editor.tool == :erase { :refused } else { :neutral })]
-  }
-
-  at = plan.spot(plan.stop_near(point) else return []).at
-  if editor.tool == :draw {
-    return [Mark { at, radius: belt_radius + 1.0, tone: :neutral, is_ring: true }]
-  }
-
-  site = plan.rack_site(point) catch _ {
-    return [Mark { at, radius: rack_radius, tone: :refused, is_ring: true }]
-  }
-
-  [Mark { at: plan.spot(site).at, radius: rack_radius, tone: :ready, is_ring: true }]
+fn circle(plan: Plan, stop: StopId, radius: F32, tone: Tone) -> Mark {
+  Mark { at: plan.spot(stop).at, radius, tone, is_ring: true }
 }
 
 // The loop as it would be built, or as much of it as there is so far.

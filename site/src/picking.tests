@@ -1,14 +1,13 @@
 // What a tap picks, against what the shaders paint there.
 import math { tau }
 import random
-import shading { Vec2, direction, vec2 }
-import ./editor { Editor, Part, Tool }
+import shading { direction, vec2 }
+import ./editor { Editor, Tool }
 import ./helpers/plans { Edit, apply, bridging_loop, crowded_plan, stroke }
 import ./marks
 import ./plan/layouts { Layout }
-import ./plan/plan { Plan }
 import ./rules/fork { Fork }
-import ./scene/belts { Belts, painted_belt }
+import ./scene/belts { painted_belt }
 import ./scene/racks { painted_rack }
 import ./scene/signs { Signs, painted_sign }
 
@@ -118,7 +117,7 @@ test "the eraser goes by the belts as they are now, after it has taken one and a
   (bridge, under) = (editor.plan.belts[6].first, editor.plan.belts[2].first)
   point = vec2(111.0, 35.0)
   editor.tap(point)
-  expect editor.loop_at(point) == under
+  expect editor.target_at(point).loop_in(editor.plan) == under
   editor.undo()
-  expect editor.loop_at(point) == bridge
+  expect editor.target_at(point).loop_in(editor.plan) == bridge
 }
