@@ -3,22 +3,19 @@ import shading { Vec2, vec2 }
 import extra/gestures
 import widgets/toasts
 import ./camera
+import ./double_tap { Tap }
 import ./editor { Editor, Tool }
 import ./marks
 import ./picking
 import ./plan/blueprint { Blueprint, Shape }
 import ./plan/layouts { Layout }
-import ./plan/plan { Plan }
+import ./plan/plan { Plan, Refusal }
 import ./rules/fork { Fork }
 import ./rules/routes { StopId }
 import ./saving
 import ./stage
 
 const right_button = 2
-
-// A tap that's this soon after an erasure, and this near it, is the rest of a double tap.
-const double_tap_ms = 500.0
-const double_tap_pixels: F32 = 20.0
 
 pub var editor = Editor.new(saving.found.opening_plan())
 
@@ -27,11 +24,7 @@ pub live plan = @editor.plan
 pub live shape = Shape.of(@plan)
 
 var pointers = gestures.Pointers.new()
-
-// A click or a finger's tap with which the eraser took something.
-data Erasure { on_page: Vec2, time_stamp: F64 }
-
-var recent_erasures: List<Erasure> = []
+var double_taps = double_tap.Guard.new()
 
 // What the tools point with. A mouse's place is on the page, since the hall can move under it. The
 // keyboard's crosshair stays in the middle of the window.
@@ -100,33 +93,34 @@ pub fn move(event: PointerEvent) {
 
 pub fn lift(event: PointerEvent) {
   is_tap = @pointers.lift(event) and event.button == 0
-  (on_page, time_stamp) = (vec2(F32(event.x), F32(event.y)), event.time_stamp)
-  @recent_erasures.retain(it => time_stamp - it.time_stamp <= double_tap_ms)
-  if is_tap and @recent_erasures.any(it => (it.on_page - on_page).length() <= double_tap_pixels) {
-    @editor.drop_stroke()
-    return
-  }
-
-  revision = @editor.revision
-  let_go(camera.in_hall(event), is_tap)
-  if @editor.tool == :erase and @editor.revision > revision {
-    @recent_erasures.push(Erasure { on_page, time_stamp })
-  }
-}
-
-fn let_go(point: Vec2, is_tap: Bool) {
-  _ = {
-    if is_tap { tap(point) } else if @editor.is_drawing() { @editor.finish_stroke() }
-  } catch refusal {
-    toasts.show(refusal.message, duration: 3s)
-  }
-}
-
-// A tap on a belt draws nothing, so it follows the sock that's there.
-fn tap(point: Vec2) {
+  if not is_tap { return finish_stroke() }
   @editor.drop_stroke()
-  if @editor.can_draw_from(point) { follow_sock_near(point) } else { @editor.tap(point) }
+  tap = Tap { on_page: vec2(F32(event.x), F32(event.y)), time_stamp: event.time_stamp }
+  if @double_taps.holds_back(tap) { return }
+  has_erased = tap_at(camera.in_hall(event))
+  if has_erased { @double_taps.note_erasure(tap) }
 }
+
+fn finish_stroke() {
+  if not @editor.is_drawing() { return }
+  @editor.finish_stroke() catch refusal { explain(refusal) }
+}
+
+// Returns whether it erased something. A tap on a belt draws nothing, so it follows the sock that's
+// there.
+fn tap_at(point: Vec2) -> ignorable Bool {
+  if @editor.can_draw_from(point) {
+    follow_sock_near(point)
+    return false
+  }
+
+  @editor.tap(point) catch refusal {
+    explain(refusal)
+    false
+  }
+}
+
+fn explain(refusal: Refusal) { toasts.show(refusal.message, duration: 3s) }
 
 pub fn follow_sock_near(point: Vec2) {
   @editor.deselect()
@@ -170,7 +164,10 @@ pub fn press_crosshair() {
   point = camera.under_crosshair()
   if not @editor.is_drawing() and @editor.can_draw_from(point) {
     @editor.begin_stroke(point)
+  } else if @editor.stroke.size > 1 {
+    finish_stroke()
   } else {
-    let_go(point, @editor.stroke.size <= 1)
+    @editor.drop_stroke()
+    tap_at(point)
   }
 }

@@ -84,28 +84,33 @@ pub fn Editor.finish_stroke(edit self) {
 
 // ## Other changes
 
-pub fn Editor.tap(edit self, point: Vec2) {
+// Returns whether it erased something.
+pub fn Editor.tap(edit self, point: Vec2) -> ignorable Bool {
   target = @target_at(point)
   @selection = none
   match (@tool, target) {
-    (:erase, _) => @erase(target)
+    (:erase, _) => return @erase(target)
     (_, :part(part)) => @selection = part
     (:rack, _) => @add_rack(point)
     (:draw, _) => {}
   }
+
+  false
 }
 
-fn Editor.erase(edit self, target: Target) {
+// Returns false if that's the ring or the floor.
+fn Editor.erase(edit self, target: Target) -> Bool {
   proved require @tool == :erase
 
   var plan = @plan
   if target is :part(:rack(stop)) {
     plan.erase_rack(stop)
   } else {
-    plan.erase_loop(target.loop_in(@plan) else return)
+    plan.erase_loop(target.loop_in(@plan) else return false)
   }
 
   @adopt(plan)
+  true
 }
 
 fn Editor.add_rack(edit self, point: Vec2) {
