@@ -1,6 +1,6 @@
 // Several tabs, which have a hall each and one set of saved belts between them.
 import random
-import test_tabs { BrowserTab, wait }
+import test_tabs { BrowserTab, css, wait }
 import ./helpers/controls { choose_layout, flip }
 import ./helpers/figures { hall_figures, pairs_and_strays, racks_left }
 import ./helpers/tabs { open_paused, reload }
@@ -79,6 +79,22 @@ test "a tab whose belts were replaced goes on asking if the other's are cleared 
   }
 
   expect asks_to_reload(first)
+}
+
+test "a failed save is reported unless the saved belts are the same, whichever tab saved them" {
+  set_time_limit(5m)
+  (first, second) = (open_paused(), open_paused())
+  first.set_storage_full(true)
+  choose_layout(first, "Rainbow")
+  first.set_storage_full(false)
+  expect notices([first]) == [false] and first.has_text(css(".notices"), "couldn't save")
+  for (layout, count) in [("Bare ring", 2), ("Rainbow", 0), ("Bare ring", 2)] {
+    choose_layout(second, layout)
+    expect notices([first]) == [count > 0] and first.count(css(".mishap")) == count
+  }
+
+  choose_layout(first, "A few loops")
+  expect notices([first, second]) == [false, true] and first.count(css(".mishap")) == 0
 }
 
 // ## Any order of changes

@@ -16,17 +16,30 @@ const quilt_worth_keeping = 5000
 
 pub type Found = nothing | unusable | belts(Plan)
 
-// The saved text, as this tab last read or wrote it.
-var known_text = Storage.get(:local, belts_key)
+// Whose belts are in storage, as far as this tab knows. They're `ours` once it has opened or saved,
+// and `out_of_date` if a save has failed since. They're `theirs` once another tab has saved, even
+// if that's then cleared or spoiled, and `has_failed` is whether this tab's last save failed too.
+type Stored = ours | out_of_date | theirs(belts: Shape, has_failed: Bool)
 
-pub var found = belts_in(@known_text)
-var are_belts_unsaved = false
+fn Stored.has_failed(self) -> Bool { self is :out_of_date | :theirs(_, true) }
 
-// The belts that another tab has saved since this one opened, or last saved its own.
-var rival: Shape? = none
+// This is kept only to notice when another tab has written something else.
+var last_seen_text = Storage.get(:local, belts_key)
 
-pub live has_failed = (@are_belts_unsaved and @rival != bench.shape) or shelf.has_failed
-pub live are_belts_replaced = @rival is some(shape) and shape != bench.shape
+pub var found = belts_in(@last_seen_text)
+var stored = Stored.ours
+
+// It doesn't matter which tab saved them. So a failed save loses nothing, and needs no notice,
+// while another tab has saved the same belts.
+live are_belts_saved = match @stored {
+  :ours => true
+  :out_of_date => false
+  :theirs(belts, _) => belts == bench.shape
+}
+
+// These say why something isn't saved, and both may be true.
+pub live has_failed = (not @are_belts_saved and @stored.has_failed()) or shelf.has_failed
+pub live are_belts_replaced = not @are_belts_saved and @stored is :theirs(_, _)
 
 fn belts_in(stored: Str?) -> Found {
   text = stored else return :nothing
@@ -43,15 +56,21 @@ task save_belts {
   restart on bench.editor.revision
 
   text = json.encode(Blueprint.of(bench.editor.plan))
-  @are_belts_unsaved = not Storage.set(:local, belts_key, text)
-  if not @are_belts_unsaved { (@known_text, @rival) = (text, none) }
+  if Storage.set(:local, belts_key, text) {
+    (@stored, @last_seen_text) = (:ours, text)
+  } else {
+    @stored = if @stored is :theirs(belts, _) { :theirs(belts, true) } else { :out_of_date }
+  }
 }
 
 task watch_other_tabs {
   loop {
     text = Storage.get(:local, belts_key)
-    if text != @known_text and belts_in(text) is :belts(plan) { @rival = Shape.of(plan) }
-    @known_text = text
+    if text != @last_seen_text and belts_in(text) is :belts(plan) {
+      @stored = :theirs(Shape.of(plan), @stored.has_failed())
+    }
+
+    @last_seen_text = text
 
     // A tab that's frozen, or has been left for another site, hears nothing until it's back.
     await Window.wait_for(["storage", "visibilitychange"])
@@ -59,7 +78,7 @@ task watch_other_tabs {
 }
 
 task guard_what_isnt_saved {
-  run while @has_failed or @are_belts_replaced or stage.report.pairs >= quilt_worth_keeping
+  run while not @are_belts_saved or shelf.has_failed or stage.report.pairs >= quilt_worth_keeping
 
   await router.ask_before_leaving("Leave the laundry? What hasn't been saved will be lost.")
 }
