@@ -135,7 +135,7 @@ fn check_basket(tab: BrowserTab, world: World, lens: Lens) {
   expect slide.any(color => (color.r - color.b).abs() < 16 and 130 < color.r < 180)
 }
 
-test "the camera closes in on a followed sock, and the spotlight dims all but it" {
+test "the camera zooms in on a followed sock, and the spotlight dims all but it" {
   set_time_limit(5m)
   tab = open_with_gpu()
   sock = tracking.sock_near(World.opening(), hall.intake) else panic("the belts are empty")

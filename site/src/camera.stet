@@ -7,9 +7,9 @@ import ./viewpoint { Viewpoint }
 pub var viewpoint = Viewpoint { window: window_size() }
 pub var followed: Sock? = none
 
-// The camera closes in on a sock for this many more seconds, and then leaves the zoom to the
+// The camera zooms in on a sock for this many more seconds, and then leaves the zoom to the
 // player.
-var closing_in: F32 = 0.0
+var zooming_in: F32 = 0.0
 
 const following_zoom: F32 = 3.2
 
@@ -40,17 +40,17 @@ pub fn go_home() {
   (@viewpoint, @followed) = (Viewpoint { window: @viewpoint.window }, none)
 }
 
-pub fn follow(sock: Sock?) { (@followed, @closing_in) = (sock, 1.5) }
+pub fn follow(sock: Sock?) { (@followed, @zooming_in) = (sock, 1.5) }
 
 // Call this on each frame while a sock is followed.
 pub fn glide_toward(point: Vec2, seconds: F32) {
   ease = min(seconds * 4.0, 1.0)
   @viewpoint.center = @viewpoint.center.mix(point, ease)
-  if @closing_in > 0.0 {
+  if @zooming_in > 0.0 {
     @viewpoint.zoom += max(following_zoom - @viewpoint.zoom, 0.0) * ease
   }
 
-  @closing_in -= seconds
+  @zooming_in -= seconds
 }
 
 pub fn in_hall(event: PointerEvent) -> Vec2 { @viewpoint.in_hall(vec2(F32(event.x), F32(event.y))) }

@@ -18,7 +18,7 @@ pub type BeltChoice = nearest | by_sight(Belts)
 // Racks are drawn over signs, and both over the belts.
 pub fn target_at(plan: Plan, point: Vec2, choice: BeltChoice) -> Target {
   if racks.rack_at(plan, point) is some(rack) { return :part(:rack(rack)) }
-  if signs.fork_at(plan, point) is some(fork) { return :part(:fork(fork)) }
+  if signs.sign_at(plan, point) is some(fork) { return :part(:fork(fork)) }
   if choice is :by_sight(picture) and picture.belt_at(point) is some(top) { return :belt(top) }
   :belt(plan.stop_near(point) else return :floor)
 }

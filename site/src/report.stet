@@ -26,7 +26,7 @@ pub fn Report.on(world: World) -> Report {
   claim 2 * result.pairs + result.singles == result.poured
   claim result.pairs == world.laundry.pairs.size and result.poured == world.laundry.poured
 
-  // The closing notice counts the strays, so by then there must be no other singles.
+  // The notice that the belts have run dry counts the strays, so there must be no other singles.
   claim if result.state is :run_dry(_) { result.strays == result.singles }
 
   // Each rack's card has that rack's own counts, and they account for the whole quilt.

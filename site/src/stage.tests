@@ -67,7 +67,7 @@ test "tipping the strays back takes them out of the sum, and puts them in the we
   expect tab.is_disabled("Tip back")
 }
 
-test "the closing notice comes even if a loop keeps one color from the chute" {
+test "the belts run dry even if a loop keeps one color from the chute" {
   set_time_limit(5m)
   tab = open_paused()
   drag_through(tab, backward_loop)

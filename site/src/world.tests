@@ -81,7 +81,7 @@ test "with the strays tipped back often enough, only the odd socks are left, and
 
 // ## The opening load, from its first beat to its last
 
-// Returns the closing figures.
+// Returns the pairs and the strays at the end.
 fn run_dry_within(minutes: Int, plan: Plan) -> (Int, Int) {
   var world = World.new(1, plan)
   world.run(F64(minutes) * 60.0)

@@ -117,8 +117,8 @@ pub fn Blueprint.build(self, take plan: Plan) -> Plan {
 }
 
 fn stop_at(plan: Plan, place: Place) -> StopId {
-  belt = plan.belts.get(place.belt) else fail Refusal.starts_off_belt
-  if not (0 <= place.stop < belt.spots.size) { fail Refusal.starts_off_belt }
+  belt = plan.belts.get(place.belt) else fail Refusal.off_belt
+  if not (0 <= place.stop < belt.spots.size) { fail Refusal.off_belt }
   belt.first + place.stop
 }
 

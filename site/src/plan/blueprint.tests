@@ -102,9 +102,9 @@ fn place_near(x: F32, y: F32) -> Place {
 
 test "a loop has to leave and join older belts, just where its ends are" {
   for (belt, stop) in [(9, 0), (-1, 0), (0, -1), (0, 9999), (2, 0), (3, 0), (0, Int.max_value())] {
-    expect refusal_of(it => it.loops[1].joins = Place { belt, stop }) == :starts_off_belt
-    expect refusal_of(it => it.loops[1].leaves = Place { belt, stop }) == :starts_off_belt
-    expect belt is 2 | 3 or refusal_of(it => it.racks[0] = Place { belt, stop }) == :starts_off_belt
+    expect refusal_of(it => it.loops[1].joins = Place { belt, stop }) == :off_belt
+    expect refusal_of(it => it.loops[1].leaves = Place { belt, stop }) == :off_belt
+    expect belt is 2 | 3 or refusal_of(it => it.racks[0] = Place { belt, stop }) == :off_belt
   }
 
   for shift in [-1, 1, 40] {
@@ -138,7 +138,7 @@ test "a rack can't be on a crossing, a merge, a sign, another rack or the intake
 test "only a rack can be closed" {
   expect refusal_of(it => it.closed = [place_near(54.0, 11.0)]) is none
   expect refusal_of(it => it.closed = [place_near(74.0, 80.0)]) == :not_a_rack
-  expect refusal_of(it => it.closed = [Place { belt: 9, stop: 0 }]) == :starts_off_belt
+  expect refusal_of(it => it.closed = [Place { belt: 9, stop: 0 }]) == :off_belt
 }
 
 test "there can be twenty racks, and no more" {

@@ -73,7 +73,7 @@ fn junction_length(plan: Plan, belt: Belt) -> Int {
   run_along(belt.spots, plan.belt_of(source.stop).spots)
 }
 
-// How many of its last stops lie on the belt that it joins. The main belt joins its own beginning.
+// How many of its last stops lie on the belt that it joins. The ring joins its own beginning.
 fn merge_length(plan: Plan, belt: Belt) -> Int {
   joined = if belt.source is none {
     belt.spots[..belt.spots.size / 2]

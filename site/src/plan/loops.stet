@@ -15,7 +15,7 @@ pub fn Plan.loop_along(self, stroke: [Vec2], fork: Fork = :coin) -> Belt {
     every rack in @racks { calls_at(@belts + [result], result, rack) }
   }
 
-  start = @fork_site(stroke.first() else fail Refusal.starts_off_belt)
+  start = @fork_site(stroke.first() else fail Refusal.off_belt)
   end = @stop_near(stroke[stroke.size - 1]) else fail Refusal.ends_off_belt
   if path.length_of(stroke) < F32(shortest_loop) { fail Refusal.too_short }
   goals = @stops_from(end, 12)
@@ -35,7 +35,7 @@ pub fn Plan.loop_along(self, stroke: [Vec2], fork: Fork = :coin) -> Belt {
 pub fn Plan.fork_site(self, point: Vec2) -> StopId {
   claim if succeeds { @can_fork_at(result) }
 
-  touched = @stop_near(point) else fail Refusal.starts_off_belt
+  touched = @stop_near(point) else fail Refusal.off_belt
   earliest = max(touched - run_up, @belt_of(touched).first)
   @stops_from(earliest, 8).first_where(stop => @has_room(fork_room, stop)) else fail Refusal.crowded
 }
@@ -73,7 +73,7 @@ pub fn Plan.restore_loop(edit self, source: Source, take spots: List<Spot>, join
     identical(@belts, old @belts + [restored]) and @racks == old @racks
   }
 
-  if not @has_stop(source.stop) { fail Refusal.starts_off_belt }
+  if not @has_stop(source.stop) { fail Refusal.off_belt }
   if not @has_stop(joins) { fail Refusal.ends_off_belt }
   line = [@spot(source.stop)] + spots + [@spot(joins)]
   if line.size < shortest_loop { fail Refusal.too_short }
@@ -120,7 +120,7 @@ pub fn Plan.set_fork(edit self, stop: StopId, fork: Fork) {
   prove every at: StopId { identical(spot_on(@belts, at), spot_on(old @belts, at)) }
 }
 
-// The loop that has this stop, and every loop that would be left hanging without it. The main belt
+// The loop that has this stop, and every loop that would be left hanging without it. The ring
 // can't be erased, so for one of its stops there are none.
 pub fn Plan.resting_on(self, stop: StopId) -> List<Belt> {
   claim every gone in result {

@@ -19,7 +19,7 @@ test "a rack where the new socks join the ring is called at from the well and fr
     }
   }
 
-  // The ring's last stop is the main belt's last.
+  // They come from the well, and from the ring's last stop.
   expect comes_from == Set.of([rack - 1, plan.belts[0].spots.size - 1])
   expect (plan.spot(rack).at - vec2(74.0, 55.0)).length() < hall.rack_radius
 }

@@ -19,8 +19,10 @@ pub const reach: F32 = 4.5
 
 const shortest_loop = 10
 
+// `off_belt` is for any place that has to be on a belt and isn't. The end of a stroke has its own
+// advice.
 pub table Refusal | message: Str {
-  starts_off_belt | "That has to be on a belt."
+  off_belt        | "That has to be on a belt."
   ends_off_belt   | "End on a belt, so that the socks can get back."
   too_short       | "That's too short for a loop."
   too_long        | "The laundry has run out of belt."
@@ -36,7 +38,7 @@ pub table Refusal | message: Str {
 pub data Source { stop: StopId, fork: Fork }
 
 // A belt's stops are numbered on from `first`, and its last one leads to `joins`. Every belt but
-// the main one is a loop, which leaves an older belt at its `source` and joins an older one.
+// the ring is a loop, which leaves an older belt at its `source` and joins an older one.
 pub data Belt { first: StopId, spots: List<Spot>, joins: StopId, source: Source? }
 
 pub fn Belt.has(self, stop: StopId) -> Bool { @first <= stop < @first + @spots.size }
@@ -68,12 +70,12 @@ pub type Plan {
   pub readonly chute: StopId,
   pub readonly next_stop: StopId,
 }
-  // The main belt comes first. It has the intake and the chute, and comes round to itself.
-  claim @belts.first() is some(main)
-    and main.source is none
-    and main.first == routes.intake
-    and main.has(main.joins)
-    and main.has(@chute)
+  // The ring comes first. It has the intake and the chute, and comes round to itself.
+  claim @belts.first() is some(ring)
+    and ring.source is none
+    and ring.first == routes.intake
+    and ring.has(ring.joins)
+    and ring.has(@chute)
   // No two belts share a stop, and a new belt's stops are new.
   claim every belt in @belts { belt.first < belt.end() <= @next_stop }
   claim every later in 0..@belts.size {
@@ -107,16 +109,16 @@ pub type Plan {
   claim every stop in @closed { @racks.has(stop) }
   claim every method except [set_closed] { @keeps_closed_as(old self) }
 
-// The main belt follows these points, and then goes on from its own spot that's nearest to its end.
+// The ring follows these points, and then goes on from its own spot that's nearest to its end.
 pub fn Plan.new(points: [Vec2], chute_near: Vec2) -> Plan {
   spots = path.smooth(points)
-  if spots.size < shortest_loop { panic("the main belt is too short") }
+  if spots.size < shortest_loop { panic("the ring is too short") }
   joins = nearest(spots[..spots.size / 2], spots[spots.size - 1].at)
   belt = Belt { first: 0, spots: spots[..spots.size - 1], joins, source: none }
   Plan { belts: [belt], chute: nearest(belt.spots, chute_near), next_stop: belt.spots.size }
 }
 
-// Leaves only the main belt.
+// Leaves only the ring.
 pub fn Plan.strip(edit self) {
   @belts.truncate(1)
   @racks.clear()

@@ -40,8 +40,8 @@ test "each layout is sound, and can be built over any other" {
 
 test "a stroke that can't be a loop is refused" {
   plan = layouts.bare_ring()
-  expect plan.loop_along([]) fails Refusal.starts_off_belt
-  expect plan.loop_along(stroke([(120, 64), (120, 22)])) fails Refusal.starts_off_belt
+  expect plan.loop_along([]) fails Refusal.off_belt
+  expect plan.loop_along(stroke([(120, 64), (120, 22)])) fails Refusal.off_belt
   expect plan.loop_along(stroke([(120, 22), (120, 64)])) fails Refusal.ends_off_belt
   expect plan.loop_along(stroke([(120, 22), (122, 23)])) fails Refusal.too_short
   expect plan.loop_along(stroke([(166, 50), (210, 40), (166, 70)])) fails Refusal.blocked

@@ -14,7 +14,7 @@ pub fn Plan.rack_site(self, point: Vec2) -> StopId {
     every belt in @belts { calls_at(@belts, belt, result) }
   }
 
-  touched = @stop_near(point) else fail Refusal.starts_off_belt
+  touched = @stop_near(point) else fail Refusal.off_belt
   refusal = @refusal_of_rack(touched) else return touched
   if refusal == :no_racks_left { fail refusal }
 
@@ -67,7 +67,7 @@ pub fn Plan.restore_rack(edit self, stop: StopId) {
     @racks == old @racks + [stop] and identical(@belts, old @belts)
   }
 
-  if not @has_stop(stop) { fail Refusal.starts_off_belt }
+  if not @has_stop(stop) { fail Refusal.off_belt }
   if @refusal_of_rack(stop) is some(refusal) { fail refusal }
   @racks.push(stop)
 }

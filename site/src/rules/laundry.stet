@@ -412,11 +412,15 @@ pub fn Laundry.clear_pegs(edit self) {
     @empty_rack(stop)
   }
 
-  // The racks' order decides how the next strays will tumble, and from here on it's the plan's.
-  @racks = in_order(@racks, @routes.racks)
+  @racks = in_plan_order(@racks, @routes.racks)
 }
 
-fn in_order(take racks: Map<StopId, Rack>, stops: [StopId]) -> Map<StopId, Rack> {
+// Taking a rack down shuffles the others in their Map. The pegs are cleared in that Map's order,
+// which decides the order of the strays, how they tumble when they're tipped back, and so every
+// later pair. No rule prefers the plan's order, but it's the one that the racks have always had
+// after running dry, and the same play has to go on making the same pairs. world.tests checks that
+// it does.
+fn in_plan_order(take racks: Map<StopId, Rack>, stops: [StopId]) -> Map<StopId, Rack> {
   proved require every stop, _ in racks { stops.has(stop) }
 
   claim every stop: StopId { identical(result.get(stop), (old racks).get(stop)) }

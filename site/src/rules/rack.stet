@@ -19,8 +19,9 @@ pub fn Waiter.pattern(self) -> Pattern { @single.sock.pattern }
 // in the place of a sock that the rack released.
 pub type Meeting = paired(twin: Waiter) | hung | swapped(released: Waiter)
 
-// `sightings` counts the socks that have come by, and `last_seen` has what that count was when each
-// pattern last did.
+// `sightings` counts the calls that socks have paid it, and `last_seen` has what that count was
+// when each pattern last called. A sock calls each time that it passes an open rack, but calls at a
+// closed one only to take its twin.
 pub type Rack {
   pub readonly waiters: List<Waiter> = [],
   pub readonly sightings: Size = 0,
@@ -50,7 +51,7 @@ pub proof fn never_holds_twins(rack: Rack, earlier: Int, later: Int) {
   claim not rack.waiters[earlier].single.sock.is_twin_of(rack.waiters[later].single.sock)
 }
 
-// It's -1 for a pattern that has never come by.
+// It's -1 for a pattern that has never called.
 pub fn Rack.seen_at(self, pattern: Pattern) -> Int { @last_seen.get(pattern) else -1 }
 
 pub fn Rack.holds_twin_of(self, sock: Sock) -> Bool {

@@ -11,8 +11,8 @@ pub const intake: StopId = 0
 pub data Branch { fork: Fork, first: StopId }
 pub data Stop { next: StopId, branch: Branch? = none }
 
-// `racks` are the stops that have a rack, and `closed` those whose rack hangs no more socks. Socks
-// that give up leave the belts at `chute`.
+// `racks` are the stops that have a rack, and `closed` those whose rack hangs no more socks. A sock
+// whose minute is up leaves the belts at `chute`. After three minutes, it leaves wherever it is.
 pub data Routes {
   stops: Map<StopId, Stop>,
   racks: List<StopId> = [],

@@ -55,8 +55,9 @@ fn Signs.add_wedges(edit self, at: Vec2, swatches: [(Rgb, Stripe)]) {
   }
 }
 
-// The fork whose sign is drawn on top at this point. Every face lies over every plate.
-pub fn fork_at(plan: Plan, point: Vec2) -> StopId? {
+// The sign that's drawn on top at this point, which goes by its fork's stop. Every face lies over
+// every plate.
+pub fn sign_at(plan: Plan, point: Vec2) -> StopId? {
   var on_plate: StopId? = none
   for belt in plan.belts {
     source = belt.source else continue
