@@ -10,6 +10,33 @@ stays until it's taken or released. A stray that's tipped back starts afresh.
 There are 192 patterns (8 colors, 8 stripes and 3 sizes) and only 20 racks, so the game is to divide the
 socks until few patterns pass each rack. The figure at the top right shows how well that's going.
 
+## Running it
+
+It's written in Stet, and needs a browser that has WebGPU and CSS anchor positioning. From this folder:
+
+    stet run      # serves the game at http://127.0.0.1:8080
+    stet prove    # proves the claims
+    stet test     # runs the tests, some of them in Chromium with a software GPU. --scripts adds test/
+
+## A first game
+
+Start `stet run`, and open http://127.0.0.1:8080 in a window that's wider than it's tall. The laundry is
+already at work, unless your device asks for reduced motion, in which case it opens paused.
+
+1. Press **Start over**, and choose **Belts: Bare ring**. That leaves only the ring.
+2. Draw a loop. In the middle of the window, drag straight down from the top of the ring to its foot. A new
+   belt appears, and the card of its fork opens.
+3. Set the fork. Press **Size** on that card, so that only the small socks turn off. The card says
+   "Patterns: 64 turn off, and 128 go straight on."
+4. Place a rack. Press **Rack** in the toolbar, and click the new belt half way down. The rack's card says
+   "64 patterns can come to its 6 pegs. The fewer, the better."
+5. Press **Trial**. In a few seconds, its card says "3,955 socks paired within 30 seconds". That's the score
+   for a line exactly down the middle, so one that's drawn by hand may get another.
+
+More loops and racks do better. The menu's "A few loops" scores 16,515, and its "Rainbow" scores 24,528.
+
+## How it's played
+
 - **Drag from a belt to a belt** to draw a loop, which bridges any belt that it crosses.
 - **Tap a fork's round sign** to choose the colors, stripes or sizes that turn off. A new fork tosses a coin.
 - **Place racks, erase, and undo.** Socks on whatever is erased go to the strays, which can be tipped back.
@@ -83,15 +110,6 @@ It has these limits:
 - **Saved belts that are unreadable, or break a rule on this page, are never used.** The page says so, and
   opens on "A few loops". Closing a place that has no rack is such a fault. A bad entry is left out of the
   book, and the rest stay.
-
-## Running it
-
-It's written in Stet, and needs a browser that has WebGPU and CSS anchor positioning. It opens paused if
-the device asks for reduced motion.
-
-    stet run      # serves it at http://127.0.0.1:8080
-    stet prove    # proves the claims
-    stet test     # runs the tests, some of them in Chromium with a software GPU. --scripts adds test/
 
 ## The rules, and what's proved
 
