@@ -3,10 +3,10 @@ import shading { vec2 }
 import test_tabs { css, wait }
 import ./helpers/controls { choose_layout, open_rack_card }
 import ./helpers/figures { labels, racks_left, saved_belts }
-import ./helpers/hands { drag_through, point_in_hall, slide, tap_in_hall, touch }
+import ./helpers/hands { drag_through, point_in_hall, tap_in_hall }
 import ./helpers/picture { color_in_hall, has_hue, is_brass, is_floor, is_rubber, redraw }
 import ./helpers/plans { backward_loop }
-import ./helpers/tabs { open_paused, open_with_gpu, opening_view }
+import ./helpers/tabs { open_paused, open_with_gpu }
 import ./world { World }
 
 with test_tabs
@@ -41,18 +41,6 @@ test "a loop shows in chalk while it's drawn, then is built, given a rack, erase
   expect is_floor(color_in_hall(tab, middle)) and racks_left(tab) == 13
   tab.click("Undo")
   expect racks_left(tab) == 12
-}
-
-test "an interrupted touch leaves no chalk behind" {
-  set_time_limit(10m)
-  tab = open_with_gpu()
-  touch(tab, opening_view.on_page(vec2(130.0, 106.0)))
-  slide(tab, opening_view.on_page(vec2(130.0, 92.0)))
-  redraw(tab)
-  expect has_hue(color_in_hall(tab, vec2(131.0, 93.0)), :blue)
-  tab.cancel_touch()
-  redraw(tab)
-  expect is_floor(color_in_hall(tab, vec2(131.0, 93.0)))
 }
 
 test "a stroke that ends on the floor is refused, with the reason" {

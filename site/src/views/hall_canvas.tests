@@ -3,7 +3,8 @@ import shading { Vec2, vec2 }
 import test_tabs { BrowserTab, css, wait }
 import ../helpers/figures { racks_left }
 import ../helpers/hands { finger_tap, slide, touch }
-import ../helpers/tabs { open_phone, phone_view }
+import ../helpers/picture { color_in_hall, has_hue, is_floor, redraw }
+import ../helpers/tabs { open_phone, open_with_gpu, opening_view, phone_view }
 import ../plan/hall
 import ../plan/layouts
 import ../tracking
@@ -130,6 +131,18 @@ test "an interrupted touch builds nothing, and the next one works" {
   trace_loop(tab)
   tab.finger_up()
   expect not tab.is_disabled("Undo")
+}
+
+test "an interrupted touch leaves no chalk behind" {
+  set_time_limit(10m)
+  tab = open_with_gpu()
+  touch(tab, opening_view.on_page(vec2(130.0, 106.0)))
+  slide(tab, opening_view.on_page(vec2(130.0, 92.0)))
+  redraw(tab)
+  expect has_hue(color_in_hall(tab, vec2(131.0, 93.0)), :blue)
+  tab.cancel_touch()
+  redraw(tab)
+  expect is_floor(color_in_hall(tab, vec2(131.0, 93.0)))
 }
 
 test "tapping a fork's sign doesn't press the button that appears under the finger" {
