@@ -41,8 +41,8 @@ live are_belts_saved = match @stored {
 pub live has_failed = (not @are_belts_saved and @stored.has_failed()) or shelf.has_failed
 pub live are_belts_replaced = not @are_belts_saved and @stored is :theirs(_, _)
 
-fn belts_in(stored: Str?) -> Found {
-  text = stored else return :nothing
+fn belts_in(found_text: Str?) -> Found {
+  text = found_text else return :nothing
   saved = json.try_decode<Blueprint>(text) else return :unusable
   :belts(saved.build(layouts.bare_ring()) catch _ { return :unusable })
 }

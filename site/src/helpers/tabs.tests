@@ -13,7 +13,12 @@ pub const opening_view = view_in(usual_window)
 pub const phone_view = view_in(phone_window)
 
 // With reduced motion the page opens paused, and so shows exactly `World.opening()`.
-fn open(window: (Int, Int), has_touch: Bool, has_gpu: Bool, is_paused: Bool) -> BrowserTab {
+fn open(
+  window: (Int, Int),
+  has_touch: Bool = false,
+  has_gpu: Bool = false,
+  is_paused: Bool = true,
+) -> BrowserTab {
   tab = open_blank_tab()
   if has_touch { tab.add_touch_screen() }
   tab.resize(window.0, window.1)
@@ -32,15 +37,15 @@ fn open(window: (Int, Int), has_touch: Bool, has_gpu: Bool, is_paused: Bool) -> 
 
 // The laundry runs without a GPU too, which is much quicker for a test that needs no picture.
 pub fn open_paused(window: (Int, Int) = usual_window, has_touch: Bool = false) -> BrowserTab {
-  open(window, has_touch, false, true)
+  open(window, has_touch: has_touch)
 }
 
 pub fn open_running(has_touch: Bool = false) -> BrowserTab {
-  open(usual_window, has_touch, false, false)
+  open(usual_window, has_touch: has_touch, is_paused: false)
 }
 
 // It's paused too. The GPU is software, so it draws only when a test asks, by `redraw`.
-pub fn open_with_gpu() -> BrowserTab { open(usual_window, false, true, true) }
+pub fn open_with_gpu() -> BrowserTab { open(usual_window, has_gpu: true) }
 
 // The guide is closed, so that the whole hall is within reach.
 pub fn open_phone() -> BrowserTab {
